@@ -1,0 +1,123 @@
+// One lot, from its listing to its last sale. Only this module can change a Lot, and everything in
+// it has to keep the claims below.
+import json { Json }
+import ./book { Bid, Paddle, Prompt, WrittenBid, max_items }
+import ./money { Price }
+import ./refusal { Refusal }
+
+part lot/bidding
+
+pub type SellerId = Int
+
+// What the catalog says. A lot with several items is sold by choice, and its prices are for each.
+// An item's text tells it from the others, and may be empty.
+pub data Listing is Json {
+  title: Text,
+  seller: SellerId,
+  opening: Price,
+  reserve: Price? = none,
+  items: List<Text> = [""],
+} where 1 <= items.size <= max_items
+
+pub data Win is Json { paddle: Paddle, price: Price, is_absentee: Bool }
+
+// One item on someone's bill. Items that were taken together have the same `sale` number.
+pub data Charge is Json { item: Size, sale: Int, win: Win }
+
+// A lot that's `open` takes bids for as long as it has items left.
+pub type Stage = open | choosing(Win) | passed
+pub Stage is Json
+
+pub type Lot {
+  pub readonly listing: Listing,
+  pub readonly written: List<WrittenBid> = [],
+  pub readonly bids: List<Bid> = [],
+  pub readonly charges: List<Charge> = [],
+  pub readonly stage: Stage = :open,
+}
+  // No item is sold twice, and nothing is sold that isn't in the lot.
+  // allow(slow-guard): A lot has at most 99 items.
+  claim every i, charge in @charges {
+    charge.item < @listing.items.size and every j in 0..i { @charges[j].item != charge.item }
+  }
+
+  // An absent buyer is never bid above their limit.
+  // allow(slow-guard): A round has a few dozen bids, each keyed by hand.
+  claim every bid in @bids {
+    bid.absentee is none
+      or any left in @written { bid.absentee == left.paddle and bid.amount <= left.limit }
+  }
+  claim if @stage is :choosing(win) {
+    every left in @written { keeps_to_limit(win, left) }
+  }
+
+  // They have just one written bid, and aren't charged more, or for more items, than it says.
+  // allow(slow-guard): A lot has a handful of written bids, each keyed by hand.
+  claim every i, left in @written {
+    (every j in 0..i { @written[j].paddle != left.paddle })
+      and (every charge in @charges { keeps_to_limit(charge.win, left) })
+      and @charges.count(it => it.win.paddle == left.paddle) <= left.quantity
+  }
+
+pub Lot is Json
+
+spec fn keeps_to_limit(win: Win, left: WrittenBid) -> Bool {
+  win.paddle != left.paddle or win.price <= left.limit
+}
+
+pub fn Lot.new(listing: Listing) -> Lot { Lot { listing } }
+
+pub fn Lot.is_choice(self) -> Bool { @listing.items.size > 1 }
+
+pub fn Lot.is_sold(self, item: Int) -> Bool { @charges.any(charge => charge.item == item) }
+
+pub fn Lot.unsold_items(self) -> List<Size> {
+  claim every item: Size {
+    result.has(item) == (item < @listing.items.size and not @is_sold(item))
+  }
+
+  var items = List<Size>()
+  for item in 0..@listing.items.size {
+    if not @is_sold(item) { items.push(item) }
+  }
+
+  items
+}
+
+pub fn Lot.is_sold_out(self) -> Bool { @charges.size >= @listing.items.size }
+
+pub fn Lot.takes_bids(self) -> Bool { @stage is :open and not @is_sold_out() }
+
+pub fn Lot.bought_by(self, paddle: Paddle) -> Int { @charges.count(it => it.win.paddle == paddle) }
+
+pub fn Lot.has_written_bid(self, paddle: Paddle) -> Bool {
+  @written.any(left => left.paddle == paddle)
+}
+
+pub fn Lot.still_wants(self, left: WrittenBid) -> Bool { @bought_by(left.paddle) < left.quantity }
+
+// Adds a written bid behind those that came before it.
+pub fn Lot.leave_bid(edit self, left: WrittenBid) {
+  claim if fails { identical(self, old self) } else { @written == old @written + [left] }
+  claim @charges == old @charges
+
+  if @is_sold_out() { fail Refusal.sold_out }
+  if @stage is :choosing(_) { fail Refusal.choice_pending }
+  if @has_written_bid(left.paddle) { fail Refusal.bid_already_left(left.paddle) }
+  if @bought_by(left.paddle) > 0 { fail Refusal.already_bought(left.paddle) }
+  @written.push(left)
+}
+
+// Takes away a written bid, with the bids that it has made in this round. What it has won stays
+// sold.
+pub fn Lot.withdraw_bid(edit self, paddle: Paddle) {
+  claim if succeeds {
+    @written == (old @written).filter(left => left.paddle != paddle)
+  }
+
+  claim @charges == old @charges
+
+  if @stage is :choosing(_) { fail Refusal.choice_pending }
+  @written.retain(left => left.paddle != paddle)
+  @bids.retain(bid => bid.absentee != paddle)
+}

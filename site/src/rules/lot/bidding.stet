@@ -1,0 +1,107 @@
+part of lot
+
+// A round of bidding, from the first bid to the fall of the hammer.
+
+pub fn Lot.standing(self) -> Bid? { @bids.last() }
+
+pub fn Lot.asking(self) -> Price { book.asking(@standing(), @listing.opening) }
+
+// The written bids that haven't been filled yet, in the order that they came in.
+pub fn Lot.waiting(self) -> List<WrittenBid> { @written.filter(left => @still_wants(left)) }
+
+pub fn Lot.prompt(self) -> Prompt? {
+  if not @takes_bids() { return none }
+  book.prompt(@waiting(), @standing(), @listing.opening, @listing.reserve)
+}
+
+fn Lot.check_takes_bids(self) {
+  if @is_sold_out() { fail Refusal.sold_out }
+  match @stage {
+    :open => {}
+    :choosing(_) => fail Refusal.choice_pending
+    :passed => fail Refusal.passed
+  }
+}
+
+pub fn Lot.bid_from_room(edit self, amount: Price) {
+  claim succeeds == (old @takes_bids() and amount > (old @standing()?.amount else 0))
+  claim if succeeds { @standing() == Bid { amount } }
+  claim identical(self, Lot { ..old self, bids: @bids })
+
+  @check_takes_bids()
+  if @standing() is some(bid) and amount <= bid.amount { fail Refusal.too_low(bid.amount) }
+  @bids.push(Bid { amount })
+}
+
+// Makes the bid that's prompted, or bids `called` if the auctioneer has named another amount.
+pub fn Lot.bid_from_book(edit self, called: Price? = none) {
+  claim if called is none { succeeds == (old @prompt() is not none) }
+  claim identical(self, Lot { ..old self, bids: @bids })
+
+  @check_takes_bids()
+  due = @prompt() else fail Refusal.book_is_silent
+  amount = called else due.amount
+  if amount > due.written.limit {
+    fail Refusal.above_limit(due.written.paddle, due.written.limit)
+  }
+
+  if @standing() is some(bid) and amount <= bid.amount and amount != due.amount {
+    fail Refusal.too_low(bid.amount)
+  }
+
+  @bids.push(Bid { amount, absentee: due.written.paddle })
+}
+
+pub fn Lot.strike_last_bid(edit self) {
+  @check_takes_bids()
+  _ = @bids.pop() else fail Refusal.no_bid
+}
+
+// Ends the round, and leaves the winner to say which items they'll take.
+pub fn Lot.knock_down(edit self, paddle: Paddle) -> ignorable Win {
+  claim if fails { identical(self, old self) }
+  claim if succeeds {
+    identical(self, Lot { ..old self, stage: :choosing(result) })
+  }
+
+  claim if succeeds {
+    result.paddle == paddle and @standing()?.amount == result.price
+  }
+
+  claim if succeeds and @listing.reserve is some(reserve) { result.price >= reserve }
+
+  // The room only wins by going above every absent buyer who still wants an item.
+  claim if succeeds and not @has_written_bid(paddle) {
+    every left in @written { not @still_wants(left) or left.limit < result.price }
+  }
+
+  // An absent buyer never loses to a lower limit, or to an equal one that came in later.
+  claim if succeeds {
+    every won in 0..@written.size {
+      every lost in 0..@written.size {
+        if @written[won].paddle == paddle and @still_wants(@written[lost]) {
+          @written[lost].limit < @written[won].limit
+            or (@written[lost].limit == @written[won].limit and won <= lost)
+        }
+      }
+    }
+  }
+
+  @check_takes_bids()
+  if @prompt() is some(due) { fail Refusal.book_is_due(due) }
+  bid = @standing() else fail Refusal.no_bid
+  if @listing.reserve is some(reserve) and bid.amount < reserve {
+    fail Refusal.below_reserve(reserve)
+  }
+
+  match bid.absentee {
+    some(holder) => if holder != paddle { fail Refusal.held_by_book(holder) }
+
+    // Without this, a mistyped paddle could charge an absent buyer more than their limit.
+    none => if @has_written_bid(paddle) { fail Refusal.buyer_is_absent(paddle) }
+  }
+
+  win = Win { paddle, price: bid.amount, is_absentee: bid.absentee is not none }
+  @stage = :choosing(win)
+  win
+}

@@ -1,0 +1,39 @@
+// The reasons that a change to the auction can be turned down, and how each is put to the clerk.
+import ./book { Paddle, Prompt }
+import ./money { Price, spoken }
+
+pub type Refusal =
+  | sold_out
+  | passed
+  | choice_pending
+  | no_bid
+  | too_low(standing: Price)
+  | book_is_silent
+  | above_limit(paddle: Paddle, limit: Price)
+  | bid_already_left(Paddle)
+  | already_bought(Paddle)
+  | book_is_due(Prompt)
+  | held_by_book(Paddle)
+  | buyer_is_absent(Paddle)
+  | below_reserve(Price)
+
+pub fn Refusal.message(self) -> Text {
+  match self {
+    :sold_out => "That lot is sold. Reopen it first."
+    :passed => "That lot was passed. Offer it again first."
+    :choice_pending => "The winner of that lot is still choosing."
+    :no_bid => "There's no bid yet."
+    :too_low(standing) => "The bid is already {spoken(standing)}."
+    :book_is_silent => "No written bid is due."
+    :above_limit(paddle, limit) => "Paddle {paddle} can't go above {spoken(limit)}."
+    :bid_already_left(paddle) => "Paddle {paddle} already has a written bid on that lot."
+    :already_bought(paddle) => "Paddle {paddle} has already bought from that lot."
+    :book_is_due(due) =>
+      "Not sold. Bid {spoken(due.amount)} for absent paddle {due.written.paddle} first."
+    :held_by_book(paddle) =>
+      "Not sold. Absent paddle {paddle} holds the bid, so key the room's bid first."
+    :buyer_is_absent(paddle) =>
+      "Not sold. Paddle {paddle} left a written bid. If they're here, withdraw it first."
+    :below_reserve(reserve) => "Not sold. The reserve is {spoken(reserve)}."
+  }
+}
