@@ -5,7 +5,7 @@ import ./book { Bid, Paddle, Prompt, WrittenBid, max_items }
 import ./money { Price }
 import ./refusal { Refusal }
 
-part lot/bidding
+part lot/bidding, lot/selling
 
 pub type SellerId = Int
 

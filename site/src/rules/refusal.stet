@@ -16,6 +16,12 @@ pub type Refusal =
   | held_by_book(Paddle)
   | buyer_is_absent(Paddle)
   | below_reserve(Price)
+  | nobody_choosing
+  | nothing_chosen
+  | item_gone
+  | too_many(allowed: Int)
+  | nothing_sold
+  | item_is_billed
 
 pub fn Refusal.message(self) -> Text {
   match self {
@@ -35,5 +41,11 @@ pub fn Refusal.message(self) -> Text {
     :buyer_is_absent(paddle) =>
       "Not sold. Paddle {paddle} left a written bid. If they're here, withdraw it first."
     :below_reserve(reserve) => "Not sold. The reserve is {spoken(reserve)}."
+    :nobody_choosing => "Nobody has won a choice of that lot."
+    :nothing_chosen => "Pick the items, or type how many."
+    :item_gone => "That item isn't for sale any more."
+    :too_many(allowed) => "This buyer can take {allowed} at most."
+    :nothing_sold => "There's no sale to reopen."
+    :item_is_billed => "An item that's sold can't be renamed, moved or removed. Reopen it first."
   }
 }

@@ -1,0 +1,105 @@
+part of lot
+
+// What follows the hammer: the winner's choice, a pass, or a reopening.
+
+// The most items that a winner may take. Only a written bid limits that.
+pub fn Lot.allowance(self, paddle: Paddle) -> Int {
+  remaining = @unsold_items().size
+  left = @written.first_where(it => it.paddle == paddle) else return remaining
+  min(remaining, left.quantity - @bought_by(paddle))
+}
+
+// Charges the winner the winning price for each of these items, and offers the rest again.
+pub fn Lot.award(edit self, items: [Size], sale: Int) -> ignorable Win {
+  claim if fails { identical(self, old self) }
+  claim if succeeds {
+    old @stage == :choosing(result) and @stage is :open and @bids.is_empty()
+  }
+
+  claim if succeeds {
+    @charges == old @charges + items.map(item => Charge { item, sale, win: result })
+  }
+
+  claim @listing == old @listing and @written == old @written
+
+  :choosing(win) = copy @stage else fail Refusal.nobody_choosing
+  if items.is_empty() { fail Refusal.nothing_chosen }
+  for i, item in items {
+    if item >= @listing.items.size or @is_sold(item) or items[..i].has(item) {
+      fail Refusal.item_gone
+    }
+  }
+
+  if items.size > @allowance(win.paddle) { fail Refusal.too_many(@allowance(win.paddle)) }
+  @charges.append(items.map(item => Charge { item, sale, win }))
+  @bids = []
+  @stage = :open
+  win
+}
+
+// Gives up on the items that are left.
+pub fn Lot.pass(edit self) {
+  claim @charges == old @charges
+
+  @check_takes_bids()
+  @bids = []
+  @stage = :passed
+}
+
+// Goes back to bidding, after a pass or in the middle of a choice.
+pub fn Lot.resume(edit self) {
+  claim @charges == old @charges
+
+  @stage = :open
+}
+
+// A choice lot may have had several sales, and a dispute is usually about just one of them.
+pub type Scope = whole_lot | sale(Int)
+
+fn Scope.covers(self, charge: Charge) -> Bool {
+  match self {
+    :whole_lot => true
+    :sale(number) => charge.sale == number
+  }
+}
+
+// Takes charges off their bills, and returns them. The bidding goes on from the earliest one's
+// price.
+pub fn Lot.reopen(edit self, scope: Scope) -> ignorable List<Charge> {
+  claim if fails { identical(self, old self) } else { @stage is :open }
+  claim if succeeds and scope is :whole_lot { @charges.is_empty() }
+  claim if succeeds and scope is :sale(number) {
+    @charges == (old @charges).filter(charge => charge.sale != number)
+  }
+
+  claim if old @stage is not :choosing(_) and (old @charges).any(it => scope.covers(it)) {
+    never fails
+  }
+
+  if @stage is :choosing(_) { fail Refusal.choice_pending }
+  removed = @charges.filter(charge => scope.covers(charge))
+  first = removed.first() else fail Refusal.nothing_sold
+  @charges.retain(charge => not scope.covers(charge))
+  @bids = @bids_behind(first.win)
+  @stage = :open
+  removed
+}
+
+// The bid that won is put back, unless it came from a written bid that has since been withdrawn.
+fn Lot.bids_behind(self, win: Win) -> List<Bid> {
+  if not win.is_absentee { return [Bid { amount: win.price }] }
+  if not @has_written_bid(win.paddle) { return [] }
+  [Bid { amount: win.price, absentee: win.paddle }]
+}
+
+// Corrects the listing. An item that's on a bill has to stay where it is, under the same name.
+pub fn Lot.relist(edit self, listing: Listing) {
+  claim @charges == old @charges
+
+  if @stage is :choosing(_) { fail Refusal.choice_pending }
+  if @charges.any(it => listing.items.get(it.item) != @listing.items.get(it.item)) {
+    fail Refusal.item_is_billed
+  }
+
+  @listing = listing
+}
