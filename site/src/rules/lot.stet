@@ -94,6 +94,11 @@ pub fn Lot.has_written_bid(self, paddle: Paddle) -> Bool {
   @written.any(left => left.paddle == paddle)
 }
 
+pub fn Lot.involves(self, paddle: Paddle) -> Bool {
+  if @stage is :choosing(win) and win.paddle == paddle { return true }
+  @has_written_bid(paddle) or @bought_by(paddle) > 0
+}
+
 pub fn Lot.still_wants(self, left: WrittenBid) -> Bool { @bought_by(left.paddle) < left.quantity }
 
 // Adds a written bid behind those that came before it.

@@ -22,6 +22,15 @@ pub type Refusal =
   | too_many(allowed: Int)
   | nothing_sold
   | item_is_billed
+  | no_such_lot(Int)
+  | no_such_paddle(Paddle)
+  | no_such_seller
+  | lot_taken(Int)
+  | paddle_taken(Paddle)
+  | seller_exists
+  | lot_in_use
+  | buyer_in_use
+  | seller_in_use
 
 pub fn Refusal.message(self) -> Text {
   match self {
@@ -47,5 +56,14 @@ pub fn Refusal.message(self) -> Text {
     :too_many(allowed) => "This buyer can take {allowed} at most."
     :nothing_sold => "There's no sale to reopen."
     :item_is_billed => "An item that's sold can't be renamed, moved or removed. Reopen it first."
+    :no_such_lot(number) => "There's no lot {number}."
+    :no_such_paddle(paddle) => "Paddle {paddle} isn't registered."
+    :no_such_seller => "Choose a seller."
+    :lot_taken(number) => "There's already a lot {number}."
+    :paddle_taken(paddle) => "Someone already has paddle {paddle}."
+    :seller_exists => "There's already a seller with that name."
+    :lot_in_use => "A lot with a sale or a written bid can't be removed."
+    :buyer_in_use => "A buyer with a purchase, a written bid or a payment can't be removed."
+    :seller_in_use => "A seller who has lots can't be removed."
   }
 }

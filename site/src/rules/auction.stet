@@ -1,0 +1,131 @@
+// A whole auction: its terms, its people and its lots. This is the one value that's saved.
+import json { Json }
+import unicode
+import ./book { Paddle, WrittenBid }
+import ./lot { Listing, Lot, SellerId }
+import ./money { Rate, Usd }
+import ./refusal { Refusal }
+
+pub type LotNumber = Int where 1 <= it <= 9999, "A lot's number is from 1 to 9999."
+
+// Tax is charged on the hammer price and the buyer's premium together.
+pub data Terms is Json { name: Text = "My auction", premium: Rate = 0, tax: Rate = 0 }
+
+// A buyer has no name if their paddle won something before it was registered.
+pub data Buyer is Json {
+  name: Text = "",
+  phone: Text = "",
+  is_tax_exempt: Bool = false,
+  paid: Usd = 0,
+}
+
+pub data Seller is Json { name: Text, commission: Rate }
+
+pub type Auction {
+  pub terms: Terms = Terms {},
+  pub readonly buyers: Map<Paddle, Buyer> = Map(),
+  pub readonly sellers: Map<SellerId, Seller> = Map(),
+  pub readonly lots: Map<LotNumber, Lot> = Map(),
+}
+  // Every charge has a buyer to bill and a seller to pay.
+  claim every _, lot in @lots { @sellers.has(lot.listing.seller) }
+  claim every _, lot in @lots {
+    (every charge in lot.charges { @buyers.has(charge.win.paddle) })
+      and every left in lot.written { @buyers.has(left.paddle) }
+  }
+
+pub Auction is Json
+
+pub fn Auction.new() -> Auction { Auction {} }
+
+pub fn Auction.lot_numbers(self) -> List<LotNumber> { @lots.keys().sorted() }
+
+pub fn Auction.buyer_name(self, paddle: Paddle) -> Text {
+  name = @buyers.get(paddle)?.name else ""
+  if name.is_empty() { "Name needed" } else { name }
+}
+
+pub fn Auction.register(edit self, paddle: Paddle, buyer: Buyer) {
+  if @buyers.has(paddle) { fail Refusal.paddle_taken(paddle) }
+  @buyers[paddle] = buyer
+}
+
+// Corrects a buyer's details, and keeps what they've paid.
+pub fn Auction.correct_buyer(edit self, paddle: Paddle, details: Buyer) {
+  paid = @buyers.get(paddle)?.paid else fail Refusal.no_such_paddle(paddle)
+  @buyers[paddle] = Buyer { ..details, paid }
+}
+
+// A refund is a payment below zero.
+pub fn Auction.take_payment(edit self, paddle: Paddle, amount: Usd) {
+  if not @buyers.has(paddle) { fail Refusal.no_such_paddle(paddle) }
+  @buyers[paddle].paid += amount
+}
+
+pub fn Auction.remove_buyer(edit self, paddle: Paddle) {
+  has_paid = (@buyers.get(paddle)?.paid else 0) != 0
+  if has_paid or @lots.any((_, lot) => lot.involves(paddle)) { fail Refusal.buyer_in_use }
+  @buyers.retain((other, _) => other != paddle)
+}
+
+pub fn Auction.seller_named(self, name: Str) -> SellerId? {
+  wanted = unicode.name_key(name)
+  for id, seller in @sellers {
+    if unicode.name_key(seller.name) == wanted { return id }
+  }
+
+  none
+}
+
+// Adds a seller, or corrects the one that has this id.
+pub fn Auction.put_seller(edit self, seller: Seller, id: SellerId? = none) -> ignorable SellerId {
+  if @seller_named(seller.name) is some(other) and other != id { fail Refusal.seller_exists }
+  chosen = id else ((@sellers.keys().max() else 0) + 1)
+  @sellers[chosen] = seller
+  chosen
+}
+
+pub fn Auction.remove_seller(edit self, id: SellerId) {
+  if @lots.any((_, lot) => lot.listing.seller == id) { fail Refusal.seller_in_use }
+  @sellers.retain((other, _) => other != id)
+}
+
+pub fn Auction.add_lot(edit self, number: LotNumber, listing: Listing) {
+  claim every other, lot in old @lots { @lots.get(other) == lot }
+
+  if @lots.has(number) { fail Refusal.lot_taken(number) }
+  if not @sellers.has(listing.seller) { fail Refusal.no_such_seller }
+  @lots[number] = Lot(listing)
+}
+
+fn Auction.check_has_lot(self, number: LotNumber) {
+  if not @lots.has(number) { fail Refusal.no_such_lot(number) }
+}
+
+pub fn Auction.relist(edit self, number: LotNumber, listing: Listing) {
+  @check_has_lot(number)
+  if not @sellers.has(listing.seller) { fail Refusal.no_such_seller }
+  @lots[number].relist(listing)
+}
+
+pub fn Auction.remove_lot(edit self, number: LotNumber) {
+  claim every other, lot in old @lots { lot.charges.is_empty() or @lots.get(other) == lot }
+
+  @check_has_lot(number)
+  if not (@lots[number].charges.is_empty() and @lots[number].written.is_empty()) {
+    fail Refusal.lot_in_use
+  }
+
+  @lots.retain((other, _) => other != number)
+}
+
+pub fn Auction.leave_bid(edit self, number: LotNumber, left: WrittenBid) {
+  @check_has_lot(number)
+  if not @buyers.has(left.paddle) { fail Refusal.no_such_paddle(left.paddle) }
+  @lots[number].leave_bid(left)
+}
+
+pub fn Auction.withdraw_bid(edit self, number: LotNumber, paddle: Paddle) {
+  @check_has_lot(number)
+  @lots[number].withdraw_bid(paddle)
+}
