@@ -1,10 +1,12 @@
 // A whole auction: its terms, its people and its lots. This is the one value that's saved.
 import json { Json }
 import unicode
-import ./book { Paddle, WrittenBid }
-import ./lot { Listing, Lot, SellerId }
-import ./money { Rate, Usd }
+import ./book { Bid, Paddle, WrittenBid }
+import ./lot { Charge, Listing, Lot, Scope, SellerId, Win }
+import ./money { Price, Rate, Usd }
 import ./refusal { Refusal }
+
+part auction/calls
 
 pub type LotNumber = Int where 1 <= it <= 9999, "A lot's number is from 1 to 9999."
 
@@ -26,6 +28,8 @@ pub type Auction {
   pub readonly buyers: Map<Paddle, Buyer> = Map(),
   pub readonly sellers: Map<SellerId, Seller> = Map(),
   pub readonly lots: Map<LotNumber, Lot> = Map(),
+  called: LotNumber? = none,
+  last_sale: Int = 0,
 }
   // Every charge has a buyer to bill and a seller to pay.
   claim every _, lot in @lots { @sellers.has(lot.listing.seller) }

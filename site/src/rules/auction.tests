@@ -44,3 +44,36 @@ test "a payment outlasts a correction, and keeps its buyer on the list" {
   expect auction.buyers[7] == Buyer { name: "Anne", paid: 25 }
   expect auction.remove_buyer(7) fails :buyer_in_use
 }
+
+fn record_all(edit auction: Auction, calls: [Call]) {
+  for call in calls { auction.record(call) }
+}
+
+test "the block moves on in order, stays on a choice, and comes back for a skipped lot" {
+  var auction = small_auction()
+  expect auction.on_block() == 1
+  record_all(edit auction, [:go_to(2), :room_bid(20), :hammer(7), :choice([0, 2])])
+  expect auction.on_block() == 2
+  record_all(edit auction, [:room_bid(5), :hammer(7)])
+  expect auction.on_block() == 3
+  auction.record(:pass)
+  expect auction.on_block() == 1
+  auction.record(:pass)
+  expect auction.on_block() is none
+  expect auction.record(:room_bid(5)) fails :nothing_on_block
+}
+
+test "a reopened lot goes back on the block, and the sale then picks up where it was" {
+  var auction = small_auction()
+  record_all(edit auction, [:room_bid(20), :hammer(7), :room_bid(35), :reopen(1, :whole_lot)])
+  expect auction.on_block() == 1 and auction.lots[1].charges.is_empty()
+  auction.record(:hammer(8))
+  expect auction.lots[1].charges.map(charge => charge.win.paddle) == [8]
+  expect auction.on_block() == 2 and auction.lots[2].asking() == 40
+}
+
+test "a paddle that wins before it's registered gets an account with no name" {
+  var auction = small_auction()
+  record_all(edit auction, [:room_bid(20), :hammer(55)])
+  expect auction.buyers.has(55) and auction.buyer_name(55) == "Name needed"
+}

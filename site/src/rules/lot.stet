@@ -86,6 +86,8 @@ pub fn Lot.unsold_items(self) -> List<Size> {
 
 pub fn Lot.is_sold_out(self) -> Bool { @charges.size >= @listing.items.size }
 
+pub fn Lot.is_closed(self) -> Bool { @stage is :passed or @is_sold_out() }
+
 pub fn Lot.takes_bids(self) -> Bool { @stage is :open and not @is_sold_out() }
 
 pub fn Lot.bought_by(self, paddle: Paddle) -> Int { @charges.count(it => it.win.paddle == paddle) }

@@ -23,7 +23,7 @@ test "the hammer waits for a written bid that's due" {
   lot.leave_bid(WrittenBid { paddle: 901, limit: 50 })
   lot.bid_from_room(50)
   expect lot.knock_down(7) fails :book_is_due(_)
-  lot.bid_from_book()
+  lot.bid_from_book(50)
   expect lot.knock_down(7) fails :held_by_book(901)
   expect lot.knock_down(901) == Win { paddle: 901, price: 50, is_absentee: true }
 }
@@ -32,9 +32,9 @@ test "an amount that's called for the book is held to the limit" {
   var lot = crocks(1)
   lot.leave_bid(WrittenBid { paddle: 901, limit: 50 })
   lot.bid_from_room(30)
-  expect lot.bid_from_book(called: 50.01) fails :above_limit(901, _)
-  expect lot.bid_from_book(called: 30) fails :too_low(_)
-  lot.bid_from_book(called: 32.5)
+  expect lot.bid_from_book(50.01) fails :above_limit(901, _)
+  expect lot.bid_from_book(30) fails :too_low(_)
+  lot.bid_from_book(32.5)
   expect lot.standing() == Bid { amount: 32.5, absentee: 901 }
 }
 
@@ -52,7 +52,7 @@ test "a written bid that's withdrawn and left again loses its bids and its place
   lot.leave_bid(WrittenBid { paddle: 901, limit: 50 })
   lot.leave_bid(WrittenBid { paddle: 902, limit: 50 })
   expect lot.leave_bid(WrittenBid { paddle: 901, limit: 70 }) fails :bid_already_left(901)
-  lot.bid_from_book()
+  lot.bid_from_book(50)
   lot.withdraw_bid(901)
   expect lot.standing() is none
   lot.leave_bid(WrittenBid { paddle: 901, limit: 50 })
@@ -100,7 +100,7 @@ test "an absent buyer bids in each round until they have as many as they asked f
   var lot = crocks(4)
   lot.leave_bid(WrittenBid { paddle: 901, limit: 50, quantity: 2 })
   for item in 0..2 {
-    lot.bid_from_book()
+    lot.bid_from_book(10)
     lot.knock_down(901)
     expect lot.award([1, 2, 3], item) fails :too_many(_)
     lot.award([item], item)
@@ -126,7 +126,7 @@ test "reopening one sale leaves the others, and reopening the lot leaves none" {
 test "reopening doesn't bring back a bid that was withdrawn" {
   var lot = crocks(1)
   lot.leave_bid(WrittenBid { paddle: 901, limit: 50 })
-  lot.bid_from_book()
+  lot.bid_from_book(10)
   lot.knock_down(901)
   lot.award([0], 1)
   lot.withdraw_bid(901)

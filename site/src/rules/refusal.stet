@@ -3,6 +3,7 @@ import ./book { Paddle, Prompt }
 import ./money { Price, spoken }
 
 pub type Refusal =
+  | nothing_on_block
   | sold_out
   | passed
   | choice_pending
@@ -34,6 +35,7 @@ pub type Refusal =
 
 pub fn Refusal.message(self) -> Text {
   match self {
+    :nothing_on_block => "There's no lot on the block."
     :sold_out => "That lot is sold. Reopen it first."
     :passed => "That lot was passed. Offer it again first."
     :choice_pending => "The winner of that lot is still choosing."

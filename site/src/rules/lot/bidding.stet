@@ -23,24 +23,25 @@ fn Lot.check_takes_bids(self) {
   }
 }
 
-pub fn Lot.bid_from_room(edit self, amount: Price) {
+pub fn Lot.bid_from_room(edit self, amount: Price) -> ignorable Bid {
   claim succeeds == (old @takes_bids() and amount > (old @standing()?.amount else 0))
   claim if succeeds { @standing() == Bid { amount } }
   claim identical(self, Lot { ..old self, bids: @bids })
 
   @check_takes_bids()
   if @standing() is some(bid) and amount <= bid.amount { fail Refusal.too_low(bid.amount) }
-  @bids.push(Bid { amount })
+  placed = Bid { amount }
+  @bids.push(placed)
+  placed
 }
 
-// Makes the bid that's prompted, or bids `called` if the auctioneer has named another amount.
-pub fn Lot.bid_from_book(edit self, called: Price? = none) {
-  claim if called is none { succeeds == (old @prompt() is not none) }
+// Bids for the absent buyer who's prompted. The auctioneer may have called another amount for them.
+pub fn Lot.bid_from_book(edit self, amount: Price) -> ignorable Bid {
+  claim if old @prompt()?.amount == amount { never fails }
   claim identical(self, Lot { ..old self, bids: @bids })
 
   @check_takes_bids()
   due = @prompt() else fail Refusal.book_is_silent
-  amount = called else due.amount
   if amount > due.written.limit {
     fail Refusal.above_limit(due.written.paddle, due.written.limit)
   }
@@ -49,7 +50,9 @@ pub fn Lot.bid_from_book(edit self, called: Price? = none) {
     fail Refusal.too_low(bid.amount)
   }
 
-  @bids.push(Bid { amount, absentee: due.written.paddle })
+  placed = Bid { amount, absentee: due.written.paddle }
+  @bids.push(placed)
+  placed
 }
 
 pub fn Lot.strike_last_bid(edit self) {

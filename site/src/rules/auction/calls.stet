@@ -1,0 +1,111 @@
+part of auction
+
+// What the clerk records as the auctioneer calls it.
+
+// Each call is about the lot that's on the block, unless it names another.
+pub type Call =
+  | room_bid(Price)
+  | book_bid(Price)
+  | strike_bid
+  | hammer(Paddle)
+  | choice(items: List<Size>)
+  | pass
+  | resume
+  | go_to(LotNumber)
+  | reopen(LotNumber, Scope)
+
+// What came of a call, to read back to the clerk.
+pub type Outcome =
+  | bid_taken(Bid)
+  | bid_struck
+  | choosing(Win)
+  | sold(number: LotNumber, win: Win, count: Int)
+  | passed(LotNumber)
+  | offered(LotNumber)
+  | reopened(LotNumber, List<Charge>)
+
+// The lot that's being sold. It's none once every lot has been sold or passed.
+pub fn Auction.on_block(self) -> LotNumber? {
+  claim if result is some(number) { @lots.has(number) }
+
+  if @called is some(number) and @lots.has(number) { return number }
+  @next_lots(0).first()
+}
+
+// The lots that are still to sell, in order from the one after `number`, and round to any skipped.
+pub fn Auction.next_lots(self, number: Int) -> List<LotNumber> {
+  claim every next in result { @lots.has(next) }
+
+  var waiting = @lots.keys().filter(other => other != number and not @lots[other].is_closed())
+  waiting.sort_by(other => (other < number, other))
+  waiting
+}
+
+pub fn Auction.record(edit self, call: Call) -> ignorable Outcome {
+  // Nothing but a reopening takes a charge off a bill or alters one, and only in the lot it names.
+  claim every number, before in old @lots {
+    (call is :reopen(reopened, _) and reopened == number)
+      or (@lots.get(number) is some(after)
+        and every charge in before.charges { after.charges.has(charge) })
+  }
+
+  claim if succeeds and call is :reopen(number, :whole_lot) { @lots[number].charges.is_empty() }
+  claim if succeeds and call is :reopen(number, :sale(sale)) {
+    @lots[number].charges == (old @lots)[number].charges.filter(charge => charge.sale != sale)
+  }
+
+  number = match call {
+    :go_to(named) | :reopen(named, _) => named
+    else => @on_block() else fail Refusal.nothing_on_block
+  }
+
+  @check_has_lot(number)
+  outcome = @apply(call, number)
+  is_done = outcome is :sold(..) | :passed(_) and @lots[number].is_closed()
+  @called = if is_done { @next_lots(number).first() } else { number }
+  outcome
+}
+
+fn Auction.apply(edit self, call: Call, number: LotNumber) -> Outcome {
+  require @lots.has(number)
+
+  match call {
+    :room_bid(amount) => :bid_taken(@lots[number].bid_from_room(amount))
+    :book_bid(amount) => :bid_taken(@lots[number].bid_from_book(amount))
+    :hammer(paddle) => @knock_down(number, paddle)
+    :choice(items) => @award(number, items)
+    :go_to(_) => :offered(number)
+    :reopen(_, scope) => :reopened(number, @lots[number].reopen(scope))
+    :strike_bid => {
+      @lots[number].strike_last_bid()
+      :bid_struck
+    }
+    :pass => {
+      @lots[number].pass()
+      :passed(number)
+    }
+    :resume => {
+      @lots[number].resume()
+      :offered(number)
+    }
+  }
+}
+
+// With only one item left there's nothing to choose, so the hammer sells it.
+fn Auction.knock_down(edit self, number: LotNumber, paddle: Paddle) -> Outcome {
+  require @lots.has(number)
+
+  win = @lots[number].knock_down(paddle)
+  items = @lots[number].unsold_items()
+  if items.size == 1 { @award(number, items) } else { :choosing(win) }
+}
+
+// The sale can't wait for the office, so a paddle that isn't known is registered without a name.
+fn Auction.award(edit self, number: LotNumber, items: [Size]) -> Outcome {
+  require @lots.has(number)
+
+  win = @lots[number].award(items, @last_sale + 1)
+  @last_sale += 1
+  if not @buyers.has(win.paddle) { @buyers[win.paddle] = Buyer {} }
+  :sold(number, win, items.size)
+}
