@@ -2,7 +2,7 @@
 // it has to keep the claims below.
 import json { Json }
 import ./book { Bid, Paddle, Prompt, WrittenBid, max_items }
-import ./money { Price }
+import ./money { Price, Usd }
 import ./refusal { Refusal }
 
 part lot/bidding, lot/selling
@@ -68,6 +68,20 @@ spec fn keeps_to_limit(win: Win, left: WrittenBid) -> Bool {
 pub fn Lot.new(listing: Listing) -> Lot { Lot { listing } }
 
 pub fn Lot.is_choice(self) -> Bool { @listing.items.size > 1 }
+
+// Items are lettered A to Z and then AA onward, so that nobody takes one for a count or a paddle.
+pub fn letter(item: Size) -> Text {
+  last = "{Char(u8('A') + u8(item % 26))}"
+  if item < 26 { last } else { letter(item / 26 - 1) + last }
+}
+
+pub fn Lot.describe(self, item: Size) -> Text {
+  name = @listing.items[item]
+  title = if name.is_empty() { @listing.title } else { "{@listing.title}: {name}" }
+  if @is_choice() { "{title} ({letter(item)})" } else { title }
+}
+
+pub fn Lot.hammer_total(self) -> Usd { @charges.sum(charge => charge.win.price) }
 
 pub fn Lot.is_sold(self, item: Int) -> Bool { @charges.any(charge => charge.item == item) }
 

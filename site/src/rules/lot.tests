@@ -151,3 +151,11 @@ test "a listing can't drop or rename an item that's sold" {
   expect lot.relist(Listing { ..lot.listing, items: ["", "Jug"] }) fails :item_is_billed
   lot.relist(Listing { ..lot.listing, items: ["Jug", ""] })
 }
+
+test "an item is described by its name and its letter" {
+  var lot = crocks(1)
+  expect lot.describe(0) == "Crocks"
+  lot.relist(Listing { ..lot.listing, items: ["", "Jug"] })
+  expect lot.describe(0) == "Crocks (A)" and lot.describe(1) == "Crocks: Jug (B)"
+  expect letter(25) == "Z" and letter(26) == "AA" and letter(98) == "CU"
+}

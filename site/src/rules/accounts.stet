@@ -1,0 +1,144 @@
+// Bills and statements. They're worked out afresh from the lots' charges and never stored, so a
+// sale that's reopened leaves nothing behind on either.
+import ./auction { Auction, Buyer, LotNumber, Seller, Terms }
+import ./book { Paddle }
+import ./lot { Charge, Lot, SellerId }
+import ./money { Usd, share }
+
+part accounts/specs
+
+// One item that's been sold. It's on one bill and on one statement.
+pub data Line { number: LotNumber, seller: SellerId, description: Text, charge: Charge }
+
+pub fn Line.price(self) -> Usd { @charge.win.price }
+
+pub fn Line.paddle(self) -> Paddle { @charge.win.paddle }
+
+pub data Bill {
+  key paddle: Paddle,
+  buyer: Buyer,
+  lines: List<Line>,
+  hammer: Usd,
+  premium: Usd,
+  tax: Usd,
+}
+
+pub fn Bill.total(self) -> Usd { @hammer + @premium + @tax }
+
+// This is below zero if a sale was reopened after the buyer had paid for it.
+pub fn Bill.balance(self) -> Usd { @total() - @buyer.paid }
+
+pub data Statement {
+  key id: SellerId,
+  seller: Seller,
+  lines: List<Line>,
+  hammer: Usd,
+  commission: Usd,
+}
+
+pub fn Statement.proceeds(self) -> Usd { @hammer - @commission }
+
+pub data Totals { billed: Usd, proceeds: Usd, commissions: Usd, premiums: Usd, tax: Usd }
+
+pub data Accounts { bills: List<Bill>, statements: List<Statement>, totals: Totals }
+
+pub fn settle(auction: Auction) -> Accounts {
+  // What the buyers are billed is what the sellers, the house and the tax office get, to the cent.
+  claim result.totals.billed
+    == result.totals.proceeds
+      + result.totals.commissions
+      + result.totals.premiums
+      + result.totals.tax
+  claim result.bills.sum(bill => bill.hammer) == charged(auction.lots.values())
+
+  // Each account has just its own items, and adds them up.
+  claim every bill in result.bills {
+    bill.lines == sold_lines(auction).filter(line => line.paddle() == bill.paddle)
+      and bill.hammer == worth(bill.lines)
+  }
+
+  claim every statement in result.statements {
+    statement.lines == sold_lines(auction).filter(line => line.seller == statement.id)
+      and statement.hammer == worth(statement.lines)
+  }
+
+  lines = sold_lines(auction)
+  bills = bills_for(auction, lines)
+  statements = statements_for(auction, lines)
+  Accounts { bills, statements, totals: add_up(bills, statements) }
+}
+
+fn add_up(bills: [Bill], statements: [Statement]) -> Totals {
+  claim if bills.sum(bill => bill.hammer) == statements.sum(statement => statement.hammer) {
+    result.billed == result.proceeds + result.commissions + result.premiums + result.tax
+  }
+
+  Totals {
+    billed: bills.sum(bill => bill.total()),
+    proceeds: statements.sum(statement => statement.proceeds()),
+    commissions: statements.sum(statement => statement.commission),
+    premiums: bills.sum(bill => bill.premium),
+    tax: bills.sum(bill => bill.tax),
+  }
+}
+
+// Every item that's sold, in the catalog's order.
+pub fn sold_lines(auction: Auction) -> List<Line> {
+  claim worth(result) == charged(auction.lots.values())
+  claim every line in result { is_charged(auction, line) }
+
+  var lines = List<Line>()
+  numbers = auction.lots.keys()
+  for at, number in numbers {
+    invariant worth(lines) == charged(auction.lots.values()[..at])
+    invariant every line in lines { is_charged(auction, line) }
+
+    lines.append(lines_of(number, auction.lots[number]))
+  }
+
+  lines.sort_by(line => (line.number, line.charge.item))
+  lines
+}
+
+fn lines_of(number: LotNumber, lot: Lot) -> List<Line> {
+  claim worth(result) == lot.charges.sum(charge => charge.win.price)
+
+  seller = lot.listing.seller
+  lot.charges.map(charge => Line { number, seller, description: lot.describe(charge.item), charge })
+}
+
+fn bills_for(auction: Auction, sold: [Line]) -> List<Bill> {
+  proved require every line in sold { auction.buyers.has(line.paddle()) }
+  claim result.sum(bill => bill.hammer) == worth(sold)
+
+  bills = auction.buyers.map((paddle, buyer) => bill_for(paddle, buyer, sold, auction.terms))
+  proof shared_out(sold, bills, line => line.paddle(), bill => bill.paddle, bill => bill.hammer)
+  bills
+}
+
+fn statements_for(auction: Auction, sold: [Line]) -> List<Statement> {
+  proved require every line in sold { auction.sellers.has(line.seller) }
+  claim result.sum(statement => statement.hammer) == worth(sold)
+
+  statements = auction.sellers.map((id, seller) => statement_for(id, seller, sold))
+  proof shared_out(sold, statements, line => line.seller, it => it.id, it => it.hammer)
+  statements
+}
+
+// Each fee is rounded once, on the whole account, so that anyone can check it with a calculator.
+fn bill_for(paddle: Paddle, buyer: Buyer, sold: [Line], terms: Terms) -> Bill {
+  lines = sold.filter(line => line.paddle() == paddle)
+  hammer = lines.sum(line => line.price())
+  premium = share(hammer, terms.premium)
+  tax: Usd = if buyer.is_tax_exempt { 0 } else { share(hammer + premium, terms.tax) }
+  Bill { paddle, buyer, lines, hammer, premium, tax }
+}
+
+fn statement_for(id: SellerId, seller: Seller, sold: [Line]) -> Statement {
+  // Selling something never leaves a seller in debt.
+  claim result.proceeds() >= 0
+
+  lines = sold.filter(line => line.seller == id)
+  hammer = lines.sum(line => line.price())
+  Statement { id, seller, lines, hammer, commission: share(hammer, seller.commission) }
+}

@@ -1,0 +1,39 @@
+part of accounts
+
+// What the claims about accounts are written in, and the one lemma that they need.
+
+spec fn worth(lines: [Line]) -> Usd { lines.sum(line => line.price()) }
+
+spec fn charged(lots: [Lot]) -> Usd { lots.sum(lot => lot.charges.sum(charge => charge.win.price)) }
+
+spec fn is_charged(auction: Auction, line: Line) -> Bool {
+  lot = auction.lots.get(line.number) else return false
+  lot.charges.has(line.charge) and line.seller == lot.listing.seller
+}
+
+// If no two accounts have the same owner, they count each of those owners' lines just once.
+proof fn shared_out<A>(
+  lines: [Line],
+  accounts: [A],
+  owner_of: fn(Line) -> Int,
+  holder_of: fn(A) -> Int,
+  hammer: fn(A) -> Usd,
+) {
+  require every i in 0..accounts.size {
+    every j in 0..i { holder_of(accounts[j]) != holder_of(accounts[i]) }
+  }
+
+  require every account in accounts {
+    hammer(account)
+      == lines.filter(line => owner_of(line) == holder_of(account)).sum(line => line.price())
+  }
+
+  claim accounts.sum(hammer)
+    == lines
+      .filter(line => accounts.any(it => holder_of(it) == owner_of(line)))
+      .sum(line => line.price())
+
+  if accounts.size > 0 {
+    shared_out(lines, accounts[1..], owner_of, holder_of, hammer)
+  }
+}
