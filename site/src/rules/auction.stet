@@ -2,7 +2,7 @@
 import json { Json }
 import unicode
 import ./book { Bid, Paddle, WrittenBid }
-import ./lot { Charge, Listing, Lot, Scope, SellerId, Win }
+import ./lot { Charge, Listing, Lot, Sale, Scope, SellerId, Win }
 import ./money { Price, Rate, Usd }
 import ./refusal { Refusal }
 

@@ -32,6 +32,10 @@ pub type Refusal =
   | lot_in_use
   | buyer_in_use
   | seller_in_use
+  | not_a_price
+  | paddle_needed
+  | lot_needed
+  | stray_number
 
 pub fn Refusal.message(self) -> Text {
   match self {
@@ -67,5 +71,9 @@ pub fn Refusal.message(self) -> Text {
     :lot_in_use => "A lot with a sale or a written bid can't be removed."
     :buyer_in_use => "A buyer with a purchase, a written bid or a payment can't be removed."
     :seller_in_use => "A seller who has lots can't be removed."
+    :not_a_price => "That isn't a price. Type it again."
+    :paddle_needed => "Type the winner's paddle first."
+    :lot_needed => "Type the lot's number first."
+    :stray_number => "That key doesn't take a number, so nothing was done."
   }
 }

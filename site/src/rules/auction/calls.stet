@@ -10,7 +10,7 @@ pub type Call =
   | hammer(Paddle)
   | choice(items: List<Size>)
   | pass
-  | resume
+  | resume(LotNumber)
   | go_to(LotNumber)
   | reopen(LotNumber, Scope)
 
@@ -41,6 +41,13 @@ pub fn Auction.next_lots(self, number: Int) -> List<LotNumber> {
   waiting
 }
 
+// Every sale that stands, from the first to the latest.
+pub fn Auction.sales(self) -> List<(LotNumber, Sale)> {
+  @lots.keys()
+    .flat_map(number => @lots[number].sales().map(sale => (number, sale)))
+    .sorted_by(((_, sale)) => sale.id)
+}
+
 pub fn Auction.record(edit self, call: Call) -> ignorable Outcome {
   // Nothing but a reopening takes a charge off a bill or alters one, and only in the lot it names.
   claim every number, before in old @lots {
@@ -55,7 +62,7 @@ pub fn Auction.record(edit self, call: Call) -> ignorable Outcome {
   }
 
   number = match call {
-    :go_to(named) | :reopen(named, _) => named
+    :resume(named) | :go_to(named) | :reopen(named, _) => named
     else => @on_block() else fail Refusal.nothing_on_block
   }
 
@@ -84,7 +91,7 @@ fn Auction.apply(edit self, call: Call, number: LotNumber) -> Outcome {
       @lots[number].pass()
       :passed(number)
     }
-    :resume => {
+    :resume(_) => {
       @lots[number].resume()
       :offered(number)
     }

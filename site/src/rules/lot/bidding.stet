@@ -14,6 +14,12 @@ pub fn Lot.prompt(self) -> Prompt? {
   book.prompt(@waiting(), @standing(), @listing.opening, @listing.reserve)
 }
 
+// Whether the lot would sell if the room made no more bids.
+pub fn Lot.has_buyer(self) -> Bool {
+  best = @prompt()?.amount else @standing()?.amount else return false
+  best >= (@listing.reserve else 0)
+}
+
 fn Lot.check_takes_bids(self) {
   if @is_sold_out() { fail Refusal.sold_out }
   match @stage {

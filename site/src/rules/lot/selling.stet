@@ -37,6 +37,17 @@ pub fn Lot.award(edit self, items: [Size], sale: Int) -> ignorable Win {
   win
 }
 
+// The items that one winner took at one fall of the hammer.
+pub data Sale { key id: Int, win: Win, items: List<Size> }
+
+pub fn Sale.letters(self) -> Text { @items.map(letter).join(", ") }
+
+pub fn Lot.sales(self) -> List<Sale> {
+  @charges
+    .group_by(charge => charge.sale)
+    .map((id, charges) => Sale { id, win: charges[0].win, items: charges.map(it => it.item) })
+}
+
 // Gives up on the items that are left.
 pub fn Lot.pass(edit self) {
   claim @charges == old @charges

@@ -1,0 +1,90 @@
+import ./auction { Buyer, Seller }
+import ./book { WrittenBid }
+import ./lot { Listing }
+
+// Lot 2 is a choice of four, on which paddle 901 has left $30 each for two.
+fn small_auction() -> Auction {
+  var auction = Auction()
+  seller = auction.put_seller(Seller { name: "Hale", commission: 20 })
+  for paddle in [7, 8, 901] { auction.register(paddle, Buyer { name: "Buyer {paddle}" }) }
+  auction.add_lot(1, Listing { title: "Anvil", seller, opening: 10 })
+  auction.add_lot(2, Listing { title: "Crocks", seller, opening: 10, items: ["", "", "", ""] })
+  auction.add_lot(3, Listing { title: "Churn", seller, opening: 10 })
+  auction.leave_bid(2, WrittenBid { paddle: 901, limit: 30, quantity: 2 })
+  auction
+}
+
+table action_for(sign: Char) -> Action? {
+  '+'  => :bid
+  '*'  => :book
+  '='  => :sold
+  '-'  => :pass
+  '/'  => :go_to
+  'R'  => :reopen
+  else => none
+}
+
+// Keys a script, in which "=" is Enter and a small letter picks an item, and lists what's charged.
+fn charged_after(script: Str) -> Text {
+  var auction = small_auction(), keypad = Keypad()
+  for sign in script.chars {
+    if sign is '0'..='9' | '.' { keypad.add_digit("{sign}") }
+    if sign is 'a'..='d' { keypad.toggle(Int(sign) - Int('a')) }
+    if action_for(sign) is some(action) and keypad.press(action, auction) is some(call) {
+      auction.record(call)
+    }
+  }
+
+  auction.sales()
+    .map(((number, sale)) => "{number}{sale.letters()} to {sale.win.paddle} at {sale.win.price}")
+    .join("; ")
+}
+
+test "a sale is a price and a paddle, and a bare bid key takes the next step" {
+  expect charged_after("42.5+ 7=") == "1A to 7 at 42.50"
+  expect charged_after("20+++ 7=") == "1A to 7 at 30.00"
+  expect charged_after("20+ =") fails :paddle_needed
+  expect charged_after("0+") fails :not_a_price
+}
+
+test "a choice is made by letters, by a count, or by taking all" {
+  expect charged_after("2/ 40+ 7= dbaa=") == "2B, D to 7 at 40.00"
+  expect charged_after("2/ 40+ 7= b= 35+ 8= 2=") == "2B to 7 at 40.00; 2A, C to 8 at 35.00"
+  expect charged_after("2/ 40+ 7= *") == "2A, B, C, D to 7 at 40.00"
+}
+
+test "a slip in a choice takes nothing" {
+  expect charged_after("2/ 40+ 7==") fails :nothing_chosen
+  expect charged_after("2/ 40+ 7= 8=") fails :too_many(4)
+  expect charged_after("2/ 40+ 7= 2*") fails :stray_number
+  expect charged_after("2/ 40+ 7= - 8= 1=") == "2A to 8 at 40.00"
+}
+
+test "an absent winner needs no paddle, and gets as many as they asked for" {
+  expect charged_after("2/ *==") == "2A, B to 901 at 10.00"
+  expect charged_after("2/ *= cd=") == "2C, D to 901 at 10.00"
+  expect charged_after("2/ *= bcd=") fails :too_many(2)
+}
+
+test "a likely slip needs a second press, and any other key drops it" {
+  expect charged_after("20+ 77=") == ""
+  expect charged_after("20+ 77==") == "1A to 77 at 20.00"
+  expect charged_after("20+ 77= 7=") == "1A to 7 at 20.00"
+  expect charged_after("20+ 2530+ 7=") == "1A to 7 at 20.00"
+  expect charged_after("2530++ 7=") == "1A to 7 at 2530.00"
+  expect charged_after("20+ - 7=") == "1A to 7 at 20.00"
+  expect charged_after("20-") fails :stray_number
+}
+
+test "the reopen key takes back one sale, however often it's pressed" {
+  expect charged_after("20+ 7= R 8=") == "1A to 8 at 20.00"
+  expect charged_after("20+ 7= 3/ 15+ 8= R") == "1A to 7 at 20.00"
+  expect charged_after("20+ 7= 3/ 15+ 8= RR") fails :lot_needed
+  expect charged_after("R") fails :nothing_sold
+}
+
+test "reopening a whole lot asks first if it has had several sales" {
+  sales = "2/ 40+ 7= a= 35+ 8= b="
+  expect charged_after("{sales} 2R") == "2A to 7 at 40.00; 2B to 8 at 35.00"
+  expect charged_after("{sales} 2RR") == ""
+}

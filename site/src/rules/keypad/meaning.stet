@@ -1,0 +1,86 @@
+part of keypad
+
+// Returns what a key would do now. The page shows this on the key before it's pressed.
+pub fn Keypad.meaning(self, action: Action, auction: Auction) -> Call {
+  if @question is some(asked) and asked.action == action { return asked.call }
+  match action {
+    :bid => :room_bid(@price_or(lot_on_block(auction).asking()))
+    :book => @book_call(lot_on_block(auction))
+    :sold => @sold_call(lot_on_block(auction))
+    :pass => @pass_call(auction)
+    :go_to => :go_to(@lot_number(auction))
+    :reopen => @reopen_call(auction)
+    :strike => :strike_bid
+  }
+}
+
+fn lot_on_block(auction: Auction) -> read Lot {
+  auction.lots[auction.on_block() else fail Refusal.nothing_on_block]
+}
+
+fn Keypad.price_or(self, usual: Price) -> Price {
+  if @digits.is_empty() { return usual }
+  read_price(@digits) else fail Refusal.not_a_price
+}
+
+fn Keypad.lot_number(self, auction: Auction) -> LotNumber {
+  if @digits.is_empty() {
+    return auction.next_lots(auction.on_block() else 0).first() else fail Refusal.lot_needed
+  }
+
+  typed = @digits.to_int() else fail Refusal.lot_needed
+  if LotNumber.of(typed) is some(number) and auction.lots.has(number) { return number }
+  fail Refusal.no_such_lot(typed)
+}
+
+// In a choice, the same key takes everything that the winner may have.
+fn Keypad.book_call(self, lot: Lot) -> Call {
+  if lot.stage is :choosing(win) {
+    if not @digits.is_empty() { fail Refusal.stray_number }
+    return :choice(lot.unsold_items()[..lot.allowance(win.paddle)])
+  }
+
+  due = lot.prompt() else fail Refusal.book_is_silent
+  :book_bid(@price_or(due.amount))
+}
+
+fn Keypad.sold_call(self, lot: Lot) -> Call {
+  if lot.stage is :choosing(win) {
+    allowed = lot.allowance(win.paddle)
+    if (@digits.to_int() else 0) > allowed { fail Refusal.too_many(allowed) }
+    return :choice(@chosen(lot, win))
+  }
+
+  if @digits.is_empty() {
+    return :hammer(lot.standing()?.absentee else fail Refusal.paddle_needed)
+  }
+
+  :hammer(Paddle.of(@digits.to_int() else 0) else fail Refusal.paddle_needed)
+}
+
+// This key is next to the bid key, so a number before it was probably meant as a bid.
+fn Keypad.pass_call(self, auction: Auction) -> Call {
+  if not @digits.is_empty() { fail Refusal.stray_number }
+  number = auction.on_block() else fail Refusal.nothing_on_block
+  if auction.lots[number].stage is :open { :pass } else { :resume(number) }
+}
+
+// With a number, this reopens that whole lot. Without one, it reopens the last sale on the block's
+// lot, or else the last of all. That stops once there's a bid, so a double press can't take two.
+fn Keypad.reopen_call(self, auction: Auction) -> Call {
+  if not @digits.is_empty() {
+    number = @lot_number(auction)
+    lot = auction.lots[number]
+    was_passed = lot.stage is :passed and lot.charges.is_empty()
+    return if was_passed { :resume(number) } else { :reopen(number, :whole_lot) }
+  }
+
+  if auction.on_block() is some(number) {
+    lot = auction.lots[number]
+    if not lot.bids.is_empty() { fail Refusal.lot_needed }
+    if lot.sales().last() is some(sale) { return :reopen(number, :sale(sale.id)) }
+  }
+
+  (number, sale) = auction.sales().last() else fail Refusal.nothing_sold
+  :reopen(number, :sale(sale.id))
+}
