@@ -72,6 +72,8 @@ pub fn Auction.remove_buyer(edit self, paddle: Paddle) {
   @buyers.retain((other, _) => other != paddle)
 }
 
+pub fn Auction.seller_name(self, id: SellerId) -> Text { @sellers[id].name }
+
 pub fn Auction.seller_named(self, name: Str) -> SellerId? {
   wanted = unicode.name_key(name)
   for id, seller in @sellers {

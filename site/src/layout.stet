@@ -1,0 +1,13 @@
+import icons { Icon }
+import ./ledger
+
+pub view Layout(children: view()) {
+  <div class="shell">
+    <header>
+      <a class="brand" href="/">
+        <Icon name={icons.gavel}/><span>{ledger.current.terms.name}</span>
+      </a>
+    </header>
+    children()
+  </div>
+}
