@@ -10,9 +10,23 @@
   --manila: #eedcae;
   --amber: #ffc53d;
   --on-amber: #2e2100;
-  --background: light-dark(#fbf8f1, #171613);
+  --background: #fbf8f1;
+  --keypad: #ede6d6;
+  --digit-key: white;
+  --action-key: #d9cfb8;
   --font-heading: "Iowan Old Style", Charter, "Palatino Linotype", "Liberation Serif", serif;
   --font-size: 0.95rem;
 }
 
-.brand span { overflow: hidden; text-overflow: ellipsis; white-space: nowrap; font: 700 1.15rem var(--font-heading) }
+@media screen and (prefers-color-scheme: dark) {
+  :root { --background: #171613; --keypad: #26241f; --digit-key: #36332c; --action-key: #48443a }
+}
+
+.brand span {
+  overflow: hidden;
+  text-overflow: ellipsis;
+  white-space: nowrap;
+  font: 700 1.15rem var(--font-heading);
+}
+
+:where(.clerk) :where(h1, h2, p) { margin: 0 }

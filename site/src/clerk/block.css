@@ -25,15 +25,37 @@ h1 { font-size: 1.9rem; line-height: 1.15; overflow-wrap: anywhere }
   text-align: center;
 }
 
-.tag small { display: block; font: 700 0.7rem / 1.4 var(--font-sans); letter-spacing: 0.12em; text-transform: uppercase; color: inherit }
+.tag small {
+  display: block;
+  font: 700 0.7rem / 1.4 var(--font-sans);
+  letter-spacing: 0.12em;
+  text-transform: uppercase;
+  color: inherit;
+}
 
-.bidding { flex: 1; display: flex; gap: 1rem; align-items: center; justify-content: space-between; min-height: 7.5rem }
+.bidding {
+  flex: 1;
+  display: flex;
+  gap: 1rem;
+  align-items: center;
+  justify-content: space-between;
+  min-height: 7.5rem;
+}
+
 .standing small { display: block; font-size: 1.05rem; color: var(--faint-chalk) }
 .standing strong { margin-inline-end: 0.5rem; font: 700 5.5rem / 1 var(--font-heading) }
 .standing span { font-size: 1.25rem; color: var(--faint-chalk) }
 .standing.quiet strong { color: var(--faint-chalk) }
 
-.ladder { margin: 0; padding: 0; list-style: none; text-align: end; white-space: nowrap; font-variant-numeric: tabular-nums }
+.ladder {
+  margin: 0;
+  padding: 0;
+  list-style: none;
+  text-align: end;
+  white-space: nowrap;
+  font-variant-numeric: tabular-nums;
+}
+
 .ladder li { margin: 0; font-weight: 600; line-height: 1.45rem }
 .ladder li:not(:last-child) { opacity: 0.7 }
 .ladder small { font-weight: 400; color: inherit }

@@ -8,7 +8,7 @@ import ./book_panel { BookPanel }
 const bids_shown = 5
 
 pub view Block(number: Int, lot: Lot) {
-  <section class="block dark" aria-label="On the block">
+  <section class="block" aria-label="On the block">
     <header>
       <p class="tag"><small>"Lot "</small>"{number}"</p>
       <div>

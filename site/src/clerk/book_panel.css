@@ -15,9 +15,30 @@
 .prompt { flex: 1 1 14rem }
 .prompt strong { display: block; font-size: 1.5rem; font-weight: 700; line-height: 1.25 }
 
-ol { display: grid; grid-template-columns: repeat(3, auto); gap: 0.15rem 0.75rem; margin: 0; padding: 0 }
-.written { display: grid; grid-column: 1 / -1; grid-template-columns: subgrid; align-items: baseline; margin: 0; font-size: 0.9rem }
-.written b { padding-inline: 0.5rem; border: 1px solid; border-radius: 1rem; font-size: 0.75rem; text-align: center }
+ol {
+  display: grid;
+  grid-template-columns: repeat(3, auto);
+  gap: 0.15rem 0.75rem;
+  margin: 0;
+  padding: 0;
+}
+
+.written {
+  display: grid;
+  grid-column: 1 / -1;
+  grid-template-columns: subgrid;
+  align-items: baseline;
+  margin: 0;
+  font-size: 0.9rem;
+}
+
+.written b {
+  padding-inline: 0.5rem;
+  border: 1px solid;
+  border-radius: 1rem;
+  font-size: 0.75rem;
+  text-align: center;
+}
 
 @media (width < 56rem) {
   .book { min-height: 5.5rem; padding: 0.4rem 0.75rem; font-size: 0.85rem }

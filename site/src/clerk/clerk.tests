@@ -1,0 +1,107 @@
+import test_tabs { css, open_tab }
+import ../helpers { key_in, reply, text_of }
+
+with test_tabs
+
+test "the book is prompted up to its limit, and then the room wins" {
+  tab = open_tab("/")
+  key_in(tab, "*")
+  expect text_of(tab, ".standing") == "Absent paddle 901 has it at $140 asking $150"
+  expect text_of(tab, ".written b") == "leading"
+  key_in(tab, "175+")
+  expect text_of(tab, ".prompt") == "Bid $180 for paddle 901 That's their limit."
+  key_in(tab, "*+")
+  expect text_of(tab, ".prompt") == "No written bid is due." and text_of(tab, ".written b") == "out"
+  key_in(tab, "27;")
+  expect reply(tab) == "Lot 4 sold to 27 (Rosa Alvarez) for $190."
+  expect text_of(tab, "h1") == "Stoneware crocks"
+}
+
+test "an absent buyer can't be passed over, overbid or charged for the room's bid" {
+  tab = open_tab("/")
+  key_in(tab, "180+ 27;")
+  expect reply(tab) == "Not sold. Bid $180 for absent paddle 901 first."
+  expect text_of(tab, ".prompt span") == "They left this bid before the room made it."
+  key_in(tab, "190*")
+  expect reply(tab) == "Paddle 901 can't go above $180."
+  key_in(tab, "190+ 901;")
+  expect reply(tab).starts_with("Not sold. Paddle 901 left a written bid.")
+}
+
+test "equal limits go to the earlier instruction, though its paddle is the higher" {
+  tab = open_tab("/")
+  key_in(tab, "6/")
+  expect text_of(tab, ".prompt")
+    == "Bid $200 for paddle 902 The limits are equal, and theirs came in first."
+  key_in(tab, "*")
+  expect text_of(tab, ".written b") == "leading | out"
+  key_in(tab, ";")
+  expect reply(tab) == "Lot 6 sold to 902 (Tom Bellweather) for $200."
+}
+
+test "the higher of two limits pays one step over the lower" {
+  tab = open_tab("/")
+  key_in(tab, "9/")
+  expect text_of(tab, ".prompt") == "Bid $325 for paddle 902 That tops the next written bid."
+}
+
+test "each key says what it would do with the typed number" {
+  tab = open_tab("/")
+  expect tab.texts(css(".key small")) == ["", "lot 5", "$140", "", "$140", ""]
+  key_in(tab, "200+ 129")
+  tab.press("backspace")
+  expect tab.texts(css(".key small")) == ["", "lot 12", "", "", "", "to 12"]
+  expect text_of(tab, ".entry small") == "Dale Hutchins"
+  tab.press("escape")
+  expect tab.texts(css(".key small")) == ["", "lot 5", "", "", "$210", ""]
+}
+
+test "Enter still means Sold after a key on the screen is clicked" {
+  tab = open_tab("/")
+  for label in ["2", "0", "0", "Bid", "4", "8"] { tab.click(label) }
+  tab.press("enter")
+  expect reply(tab) == "Lot 4 sold to 48 (Amos Yoder) for $200."
+}
+
+test "Enter presses a button that was reached by the keyboard" {
+  tab = open_tab("/")
+  tab.press_in("Strike last bid", "enter")
+  expect text_of(tab, ".standing strong") == "$120"
+}
+
+test "a lot that misses its reserve is passed, and can be offered again" {
+  tab = open_tab("/")
+  key_in(tab, "7/ 1500+ 12;")
+  expect reply(tab) == "Not sold. The reserve is $1,800."
+  key_in(tab, "- 7/")
+  expect text_of(tab, ".standing") == "Not sold Passed"
+  tab.click("Reoffer")
+  key_in(tab, "1800+ 12;")
+  expect reply(tab) == "Lot 7 sold to 12 (Dale Hutchins) for $1,800."
+}
+
+test "a reload in the middle of a lot loses no bid" {
+  tab = open_tab("/")
+  key_in(tab, "* 155+")
+  tab.reload()
+  expect text_of(tab, ".standing") == "The room has it at $155 asking $160"
+}
+
+test "two tabs that are both about to sell a lot only sell it once" {
+  first = open_tab("/")
+  second = open_tab("/")
+  key_in(first, "200+ 77;")
+  expect reply(first) == "Paddle 77 isn't registered. Press Sold again to sell to it anyway."
+  key_in(second, "12; 50+")
+  key_in(first, ";")
+  expect reply(first) == "Type the winner's paddle first."
+  expect text_of(first, ".standing") == "The room has it at $50 asking $55 each"
+}
+
+test "a key that's held down counts once" {
+  tab = open_tab("/")
+  tab.key_down("+")
+  tab.key_repeat("+")
+  tab.key_up("+")
+  expect text_of(tab, ".standing strong") == "$140"
+}
