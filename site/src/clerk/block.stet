@@ -4,6 +4,7 @@ import ../rules/book { Bid }
 import ../rules/lot { Lot }
 import ../rules/money { spoken }
 import ./book_panel { BookPanel }
+import ./items { ChoicePanel, Items }
 
 const bids_shown = 5
 
@@ -20,7 +21,9 @@ pub view Block(number: Int, lot: Lot) {
       <Standing lot={lot}/>
       <Ladder bids={lot.bids}/>
     </div>
+    if lot.is_choice() { <Items lot={lot}/> }
     if lot.takes_bids() { <BookPanel lot={lot}/> }
+    if lot.stage is :choosing(win) { <ChoicePanel lot={lot} win={win}/> }
   </section>
 }
 

@@ -22,7 +22,7 @@ view Clerk() at "/" in Layout {
 fn hear(event: KeyEvent) {
   // A key that's held down mustn't run the bidding up, or pass lot after lot.
   if event.ctrl or event.meta or event.alt or event.repeat { return }
-  if event.key == "Enter" and not event.target_is_self { return }
+  if event.key is "Enter" | " " and not event.target_is_self { return }
   if desk.hear(event.key) {
     event.prevent_default()
     desk.take_focus()

@@ -2,6 +2,7 @@
 import ../ledger
 import ../rules/auction { Call }
 import ../rules/keypad { Action, Keypad }
+import ../rules/lot { Win }
 import ./wording
 
 pub type Tone = plain | sold | asking | refused
@@ -16,6 +17,14 @@ pub var reply = ready
 
 pub live number = ledger.current.on_block()
 pub live lot = @number.map(it => ledger.current.lots[it])
+
+pub live choosing: Win? = if @lot?.stage is some(:choosing(win)) { win } else { none }
+
+pub live chosen: List<Size> = if @lot is some(lot) and @choosing is some(win) {
+  @pad.chosen(lot, win)
+} else {
+  []
+}
 
 // If another tab moves the sale on, a question or a number about the last lot mustn't reach this
 // one.
@@ -33,6 +42,10 @@ pub fn add_digit(digit: Str) {
 pub fn erase() {
   drop_question()
   @pad.erase()
+}
+
+pub fn toggle(item: Size) {
+  if @lot is some(lot) and lot.unsold_items().has(item) { @pad.toggle(item) }
 }
 
 pub fn clear() {
@@ -72,22 +85,24 @@ pub fn record(call: Call) {
 pub fn take_focus() { Window.focus("desk") }
 
 table action_for(key: Str) -> Action? {
-  "+" or "="        => :bid
-  "*" or "a" or "A" => :book
-  "Enter"           => :sold
-  "-"               => :pass
-  "/"               => :go_to
-  "r" or "R"        => :reopen
-  "Delete"          => :strike
-  else              => none
+  "+" or "=" => :bid
+  "*" or " " => :book
+  "Enter"    => :sold
+  "-"        => :pass
+  "/"        => :go_to
+  "r" or "R" => :reopen
+  "Delete"   => :strike
+  else       => none
 }
 
 // Returns false if the key isn't one of the keypad's.
 pub fn hear(key: Str) -> Bool {
+  sign = if key.size == 1 { key.lower_ascii()[0] } else { 0 }
   match key {
     "Backspace" => erase()
     "Escape" => clear()
-    _ if key.size == 1 and key[0] is '0'..='9' | '.' => add_digit(key)
+    _ if sign is '0'..='9' | '.' => add_digit(key)
+    _ if sign is 'a'..='z' and @choosing is not none => toggle(sign - 'a')
     else => press(action_for(key) else return false)
   }
 

@@ -3,6 +3,7 @@ import icons { Icon }
 import ../ledger
 import ../rules/book { Paddle }
 import ../rules/keypad { Action }
+import ../rules/lot { Stage }
 import ./desk
 import ./wording
 
@@ -14,12 +15,7 @@ pub view Keys() {
       <output aria-label="Typed number">{desk.pad.digits}</output>
     </p>
     <div class="keys">
-      <ActionKey does={:reopen} name="Reopen" sign="R"/>
-      <ActionKey does={:go_to} name="Go to" sign="/"/>
-      <ActionKey does={:book} name="Absent" sign="*"/>
-      <ActionKey does={:pass} name={pass_name()} sign="−"/>
-      <ActionKey does={:bid} name="Bid" sign="+"/>
-      <ActionKey does={:sold} name="Sold" sign="Enter"/>
+      for does in [Action.reopen, :go_to, :book, :pass, :bid, :sold] { <ActionKey does={does}/> }
       for digit in ["7", "8", "9", "4", "5", "6", "1", "2", "3", "0", "."] {
         <button class="key digit" on.click={desk.add_digit(digit)}>{digit}</button>
       }
@@ -28,15 +24,25 @@ pub view Keys() {
       </button>
     </div>
     <footer>
-      <button class="ghost small" aria-label="Strike last bid" on.click={desk.press(:strike)}>
-        <kbd>"Del"</kbd>"Strike last bid"
+      (sign, name) = label(:strike, :open)
+      <button class="ghost small" aria-label={name} on.click={desk.press(:strike)}>
+        <kbd>{sign}</kbd>{name}
       </button>
     </footer>
   </section>
 }
 
-fn pass_name() -> Str {
-  if desk.lot?.stage is some(:passed) { "Reoffer" } else { "Pass" }
+table label(does: Action, stage: Stage) -> (Str, Str) {
+  :reopen | _            => ("R", "Reopen")
+  :go_to  | _            => ("/", "Go to")
+  :book   | :choosing(_) => ("∗", "Take all")
+  :book   | _            => ("∗", "Absent")
+  :pass   | :open        => ("−", "Pass")
+  :pass   | :choosing(_) => ("−", "Back")
+  :pass   | :passed      => ("−", "Reoffer")
+  :bid    | _            => ("+", "Bid")
+  :sold   | _            => ("Enter", "Sold")
+  :strike | _            => ("Del", "Strike last bid")
 }
 
 // The name behind the typed number, so that a wrong paddle shows before the hammer does.
@@ -54,8 +60,10 @@ fn caption(does: Action) -> Text? {
 }
 
 // A key that can do nothing is dimmed but not disabled, so that pressing it says why.
-view ActionKey(does: Action, name: Str, sign: Str) {
+view ActionKey(does: Action) {
   live words = caption(does)
+
+  (sign, name) = label(does, desk.lot?.stage else :open)
 
   <button
     class="key"

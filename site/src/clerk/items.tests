@@ -1,0 +1,45 @@
+import test_tabs { css, open_tab }
+import ../helpers { key_in, reply, text_of }
+
+with test_tabs
+
+test "a choice lot goes round after round until every item is taken" {
+  tab = open_tab("/")
+  key_in(tab, "5/ 60+ 33; d")
+  tab.click("A 2 gallon")
+  expect text_of(tab, ".choice strong") == "2 for Old Mill Antiques, $120 in all"
+  key_in(tab, ";")
+  expect reply(tab) == "2 from lot 5 sold to 33 (Old Mill Antiques) at $60 each, $120 in all."
+  expect text_of(tab, ".particulars") == "Marjorie Ives · Choice, 3 of 5 left"
+  expect text_of(tab, ".item.gone") == "A 2 gallon 33 at $60 | D Cobalt bird 33 at $60"
+
+  // The absent buyer was outbid in that round, and is back in for this one.
+  expect text_of(tab, ".written") == "903 Priya Nair to $45 wants 2"
+  key_in(tab, "30+ *;")
+  expect text_of(tab, ".item[aria-pressed=true]") == "B 3 gallon | C 5 gallon"
+  key_in(tab, ";")
+  expect reply(tab) == "2 from lot 5 sold to 903 (Priya Nair) at $35 each, $70 in all."
+  expect text_of(tab, ".written b") == "filled"
+
+  key_in(tab, "15+ 48;")
+  expect reply(tab) == "Lot 5 sold to 48 (Amos Yoder) for $15." and text_of(tab, ".tag") == "Lot 6"
+}
+
+test "an item that's gone can't be picked again, and a second Enter takes nothing" {
+  tab = open_tab("/")
+  key_in(tab, "11/ 20+ 12; a; 15+ 27; az;")
+  expect reply(tab) == "Pick the items, or type how many."
+  key_in(tab, "3;")
+  expect reply(tab) == "This buyer can take 2 at most."
+  tab.click("Take all")
+  expect reply(tab) == "2 from lot 11 sold to 27 (Rosa Alvarez) at $15 each, $30 in all."
+}
+
+test "a choice waits through a reload or another lot, and can go back to bidding" {
+  tab = open_tab("/")
+  key_in(tab, "11/ 20+ 12; 12/ 11/")
+  tab.reload()
+  expect text_of(tab, ".choice strong") == "How many for Dale Hutchins?"
+  tab.click("Back")
+  expect text_of(tab, ".standing") == "The room has it at $20 asking $25 each"
+}
