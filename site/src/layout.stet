@@ -1,4 +1,5 @@
 import icons { Icon }
+import widgets/tooltips
 import ./ledger
 
 pub view Layout(children: view()) {
@@ -9,5 +10,6 @@ pub view Layout(children: view()) {
       </a>
     </header>
     children()
+    <tooltips.Tooltips/>
   </div>
 }

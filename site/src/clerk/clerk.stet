@@ -3,6 +3,7 @@ import ../layout { Layout }
 import ./block { Block }
 import ./desk
 import ./keys { Keys }
+import ./lists { Lists }
 
 view Clerk() at "/" in Layout {
   <title>"Live Auction Clerk"</title>
@@ -16,6 +17,7 @@ view Clerk() at "/" in Layout {
   >
     if desk.number is some(number) and desk.lot is some(lot) { <Block number={number} lot={lot}/> }
     <Keys/>
+    <Lists/>
   </main>
 }
 

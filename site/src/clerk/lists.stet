@@ -1,0 +1,83 @@
+// The lists under the block: what has just been sold, and what's coming up.
+import icons { Icon }
+import ../ledger
+import ../rules/auction { LotNumber }
+import ../rules/lot { Lot, Sale }
+import ../rules/money { spoken }
+import ./desk
+
+const rows_shown = 4
+
+pub view Lists() {
+  live latest = first_few(ledger.current.sales().reversed())
+  live waiting = ledger.current.next_lots(desk.number else 0)
+  live hammer_total = ledger.current.lots.values().sum(lot => lot.hammer_total())
+
+  <div class="lists">
+    <section class="latest">
+      <h2>"Just sold " <small>"{spoken(@hammer_total)} so far"</small></h2>
+      if @latest.is_empty() { <p class="muted">"Nothing has been sold yet."</p> }
+      <ul>
+        for (number, sale) in @latest key sale.id {
+          lot = ledger.current.lots.get(number) else continue
+          <SaleRow number={number} lot={lot} sale={sale}/>
+        }
+      </ul>
+    </section>
+    <section class="coming">
+      <h2>"Coming up " <small>"{@waiting.size.with_noun("lot", "lots")} to go"</small></h2>
+      if @waiting.is_empty() { <p class="muted">"There are no more lots."</p> }
+      <ul>
+        for number in first_few(@waiting) {
+          lot = ledger.current.lots.get(number) else continue
+          <ComingRow number={number} lot={lot}/>
+        }
+      </ul>
+    </section>
+  </div>
+}
+
+fn first_few<T: Copy>(rows: [T]) -> List<T> { rows[..min(rows_shown, rows.size)] }
+
+view SaleRow(number: LotNumber, lot: Lot, sale: Sale) {
+  live items: Text = if lot.is_choice() { " ({sale.letters()})" } else { "" }
+  live times: Text = if sale.items.size > 1 { "{sale.items.size} × " } else { "" }
+
+  <li>
+    <b class="lot-number">"{number} "</b>
+    <div>
+      <span>"{lot.listing.title}{@items} "</span>
+      <small>"{sale.win.paddle} {ledger.current.buyer_name(sale.win.paddle)} "</small>
+    </div>
+    <b>"{@times}{spoken(sale.win.price)}"</b>
+    <button
+      class="ghost icon small"
+      aria-label="Reopen lot {number}{@items}"
+      data-tip="Reopen this sale"
+      on.click={desk.record(:reopen(number, :sale(sale.id)))}
+    >
+      <Icon name={icons.rotate_ccw}/>
+    </button>
+  </li>
+}
+
+view ComingRow(number: LotNumber, lot: Lot) {
+  <li>
+    <b class="lot-number">"{number} "</b>
+    <div>
+      <span>"{lot.listing.title} "</span>
+      if lot.is_choice() { <small>"Choice of {lot.unsold_items().size} "</small> }
+    </div>
+    if not lot.waiting().is_empty() {
+      <span class="badge absent">"{lot.waiting().size} absent"</span>
+    }
+    <button
+      class="ghost icon small"
+      aria-label="Go to lot {number}"
+      data-tip="Sell this now"
+      on.click={desk.record(:go_to(number))}
+    >
+      <Icon name={icons.gavel}/>
+    </button>
+  </li>
+}

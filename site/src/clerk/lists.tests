@@ -1,0 +1,39 @@
+import test_tabs { css, open_tab }
+import ../helpers { key_in, reply, text_of }
+
+with test_tabs
+
+test "the latest sales come first, and the lots to come leave out those that are done" {
+  tab = open_tab("/")
+  key_in(tab, "7/ 2000+ 48; 4/")
+  expect text_of(tab, ".lists h2 small") == "$2,102.50 so far | 7 lots to go"
+  expect tab.texts(css(".latest li")) == [
+    "7 1951 Ford 8N tractor, runs 48 Amos Yoder $2,000",
+    "2 Painted milk cans (A, B) 33 Old Mill Antiques 2 × $30",
+    "1 Box of hand planes and spokeshaves 12 Dale Hutchins $42.50",
+  ]
+  expect tab.texts(css(".coming li")) == [
+    "5 Stoneware crocks Choice of 5 1 absent",
+    "6 Log cabin quilt, about 1890 2 absent",
+    "8 Oak folding chairs Choice of 8",
+    "9 Copper rooster weathervane 2 absent",
+  ]
+}
+
+test "a reopened sale loses its charge, and the interrupted lot keeps its bids" {
+  tab = open_tab("/")
+  tab.click("Reopen lot 1")
+  expect reply(tab) == "Lot 1 reopened. $42.50 is off paddle 12's bill."
+  expect text_of(tab, ".latest h2 small") == "$60 so far"
+  key_in(tab, "+ 27;")
+  expect reply(tab) == "Lot 1 sold to 27 (Rosa Alvarez) for $45."
+  expect text_of(tab, ".latest h2 small") == "$105 so far"
+  expect text_of(tab, ".standing") == "The room has it at $130 asking $140"
+}
+
+test "a double click reopens one sale, and not the one that slides under the pointer" {
+  test_tabs.browser_only()
+  tab = open_tab("/")
+  tab.double_click("Reopen lot 2 (A, B)")
+  expect text_of(tab, ".latest h2 small") == "$42.50 so far"
+}
