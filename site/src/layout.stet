@@ -1,15 +1,78 @@
+// The frame around every screen. It hears the keys, so that they work wherever the focus is.
 import icons { Icon }
+import router
+import widgets/shortcuts { Command }
+import widgets/toasts
 import widgets/tooltips
+import ./clerk/desk
 import ./ledger
 
+type Shortcut = undo | redo
+
+const commands = [
+  Command { id: Shortcut.undo, label: "Undo", keys: "mod+z" },
+  Command { id: Shortcut.redo, label: "Redo", keys: "mod+shift+z" },
+]
+
+live is_clerking = router.segments().is_empty()
+
 pub view Layout(children: view()) {
-  <div class="shell">
+  var listener = shortcuts.Listener()
+
+  <div
+    class="shell"
+    on.keydown={
+      if @listener.press(event, commands) is some(shortcut) {
+        run(shortcut)
+      } else if @is_clerking {
+        desk.hear(event)
+      }
+    }
+  >
     <header>
       <a class="brand" href="/">
         <Icon name={icons.gavel}/><span>{ledger.current.terms.name}</span>
       </a>
+      <div class="row tools">
+        <button
+          class="ghost icon"
+          aria-label="Undo"
+          data-tip="Undo"
+          disabled={not ledger.can_undo}
+          on.click={run(:undo)}
+        >
+          <Icon name={icons.undo_2}/>
+        </button>
+        <button
+          class="ghost icon"
+          aria-label="Redo"
+          data-tip="Redo"
+          disabled={not ledger.can_redo}
+          on.click={run(:redo)}
+        >
+          <Icon name={icons.redo_2}/>
+        </button>
+      </div>
     </header>
     children()
+    <toasts.ToastList/>
     <tooltips.Tooltips/>
   </div>
+}
+
+fn run(shortcut: Shortcut) {
+  match shortcut {
+    :undo => announce(
+      if ledger.step_back() is some(name) { "Undid {name}." } else { "There's nothing to undo." }
+    )
+    :redo => announce(
+      if ledger.step_forward() is some(name) { "Redid {name}." } else { "There's nothing to redo." }
+    )
+  }
+}
+
+// A toast would cover the Sold key, so the keypad says it there.
+fn announce(news: Str) {
+  desk.start_over(news)
+  if not @is_clerking { toasts.show(news) }
 }

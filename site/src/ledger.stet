@@ -1,15 +1,61 @@
-// The auction as it's saved in the browser. Every change goes through here.
+// The auction as it's saved in the browser. Every change goes through here, so each can be undone.
 import storage
+import extra/undo { History }
 import ./rules/auction { Auction }
 import ./rules/refusal { Refusal }
 import ./rules/sample
 
-// This area outlasts a crash of the browser, where the usual one could lose the last two lots.
-live saved = storage.slot("auction", sample.auction_in_progress(), area: :unsent)
+// `made_by` names the change that led to this version, in words that can follow "Undid".
+data Version { auction: Auction, made_by: Text }
+
+var history = History<Version>.new(max_steps: 200)
+var last_change = ""
+
+// This area outlasts a crash of the browser, where the usual one could lose the last two lots. The
+// history goes when another tab saves, or else Undo would erase that tab's work.
+live saved = storage.slot(
+  "auction",
+  sample.auction_in_progress(),
+  area: :unsent,
+  on.outside_change: @history.clear(),
+)
 
 pub live current: Auction = @saved.value
+pub live can_undo = @history.can_undo()
+pub live can_redo = @history.can_redo()
+
+fn this_version() -> Version { Version { auction: @current, made_by: @last_change } }
 
 // A change that's refused saves nothing.
-pub fn change<R: Owned>(make_change: pure fn(edit Auction) -> R fails Refusal) -> R fails Refusal {
-  @saved.change(make_change)
+pub fn change<R: Owned>(name: Str, make_change: pure fn(edit Auction) -> R fails Refusal) -> R
+    fails Refusal {
+  @saved.read_again()
+  before = this_version()
+  answer = @saved.change(make_change)
+  @history.record(before)
+  @last_change = name
+  answer
+}
+
+// Returns the name of the change that was undone.
+pub fn step_back() -> Text? {
+  @saved.read_again()
+  var version = this_version()
+  undone = copy @last_change
+  if not @history.undo(edit version) { return none }
+  restore(version)
+  undone
+}
+
+pub fn step_forward() -> Text? {
+  @saved.read_again()
+  var version = this_version()
+  if not @history.redo(edit version) { return none }
+  restore(version)
+  version.made_by
+}
+
+fn restore(version: Version) {
+  @saved.set(version.auction)
+  @last_change = version.made_by
 }

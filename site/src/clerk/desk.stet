@@ -53,6 +53,12 @@ pub fn clear() {
   @pad = Keypad()
 }
 
+pub fn start_over(news: Str) {
+  @pad = Keypad()
+  @reply = Reply { text: news }
+  take_focus()
+}
+
 fn drop_question() {
   if @reply.tone is :asking { @reply = ready }
 }
@@ -72,7 +78,7 @@ pub fn press(key: Action) {
 
 pub fn record(call: Call) {
   @pad = Keypad()
-  outcome = ledger.change(auction => auction.record(call)) catch refusal {
+  outcome = ledger.change(wording.name(call), auction => auction.record(call)) catch refusal {
     @reply = Reply { text: refusal.message(), tone: :refused }
     return
   }
@@ -95,8 +101,23 @@ table action_for(key: Str) -> Action? {
   else       => none
 }
 
+pub fn hear(event: KeyEvent) {
+  if event.ctrl or event.meta or event.alt { return }
+
+  // A key that's held down mustn't run the bidding up, or pass lot after lot.
+  if event.repeat { return }
+  if event.key is "Enter" | " " and not Window.find("a:focus, button:focus", "").is_empty() {
+    return
+  }
+
+  if obey(event.key) {
+    event.prevent_default()
+    take_focus()
+  }
+}
+
 // Returns false if the key isn't one of the keypad's.
-pub fn hear(key: Str) -> Bool {
+fn obey(key: Str) -> Bool {
   sign = if key.size == 1 { key.lower_ascii()[0] } else { 0 }
   match key {
     "Backspace" => erase()

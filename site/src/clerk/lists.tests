@@ -32,8 +32,11 @@ test "a reopened sale loses its charge, and the interrupted lot keeps its bids" 
 }
 
 test "a double click reopens one sale, and not the one that slides under the pointer" {
-  test_tabs.browser_only()
   tab = open_tab("/")
+  tab.resize(1280, 900)
+  key_in(tab, "11/")
+  clicked = tab.bounding_box("Reopen lot 2 (A, B)")
   tab.double_click("Reopen lot 2 (A, B)")
+  expect tab.bounding_box("Reopen lot 1").overlaps(clicked)
   expect text_of(tab, ".latest h2 small") == "$42.50 so far"
 }

@@ -15,6 +15,20 @@ pub fn caption(call: Call) -> Text {
   }
 }
 
+// What Undo and Redo call it.
+pub fn name(call: Call) -> Text {
+  match call {
+    :room_bid(amount) | :book_bid(amount) => "the {spoken(amount)} bid"
+    :strike_bid => "striking out a bid"
+    :hammer(paddle) => "the sale to paddle {paddle}"
+    :choice(_) => "the choice of {caption(call)}"
+    :pass => "the pass"
+    :resume(number) => "offering lot {number} again"
+    :go_to(number) => "the move to lot {number}"
+    :reopen(number, _) => "reopening lot {number}"
+  }
+}
+
 pub fn question(doubt: Doubt) -> Text {
   match doubt {
     :unknown_paddle(paddle) =>

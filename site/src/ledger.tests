@@ -1,0 +1,46 @@
+import test_tabs { open_tab }
+import ./helpers { key_in, reply, text_of }
+
+with test_tabs
+
+test "undo takes back a sale and then its bid, and redo puts them back" {
+  tab = open_tab("/")
+  expect tab.is_disabled("Undo")
+  key_in(tab, "200+ 5+ 27;")
+  tab.press("ctrl+z")
+  expect reply(tab) == "Undid the sale to paddle 27."
+  expect text_of(tab, ".latest h2 small") == "$102.50 so far"
+  tab.press("ctrl+z")
+  expect reply(tab) == "Undid the $200 bid." and tab.is_disabled("Undo")
+  tab.click("Redo")
+  tab.click("Redo")
+  expect text_of(tab, ".latest h2 small") == "$302.50 so far"
+}
+
+test "the keypad works straight after a click on Undo" {
+  tab = open_tab("/")
+  key_in(tab, "*;")
+  tab.click("Undo")
+  key_in(tab, ";")
+  expect reply(tab) == "Lot 4 sold to 901 (Edith Crane) for $140."
+}
+
+test "undo never erases another tab's work" {
+  first = open_tab("/")
+  second = open_tab("/")
+  key_in(first, "200+")
+  key_in(second, "27;")
+  first.press("ctrl+z")
+  expect reply(first) == "There's nothing to undo."
+  expect text_of(first, ".latest h2 small") == "$302.50 so far"
+}
+
+test "nor does it when this tab hasn't heard of that work yet" {
+  tab = open_tab("/")
+  key_in(tab, "200+ 27;")
+  after_sale = tab.stored(:unsent, "auction")
+  tab.press("ctrl+z")
+  tab.store(:unsent, "auction", after_sale, is_heard: false)
+  tab.press("ctrl+z")
+  expect text_of(tab, ".latest h2 small") == "$302.50 so far"
+}
