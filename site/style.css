@@ -30,3 +30,12 @@
 }
 
 :where(.clerk) :where(h1, h2, p) { margin: 0 }
+
+.pair {
+  display: grid;
+  grid-template-columns: repeat(2, minmax(0, 1fr));
+  gap: 1rem;
+  align-items: start;
+}
+
+footer .remove { margin-inline-end: auto }

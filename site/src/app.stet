@@ -2,6 +2,7 @@
 import calls { CallError }
 import ./clerk/clerk
 import ./layout { Layout }
+import ./office/lots
 
 view NotFound(error: CallError) at else in Layout {
   <title>"Not found"</title>

@@ -12,3 +12,16 @@ pub fn key_in(tab: BrowserTab, script: Str) {
 pub fn text_of(tab: BrowserTab, selector: Str) -> Text { tab.texts(css(selector)).join(" | ") }
 
 pub fn reply(tab: BrowserTab) -> Text { text_of(tab, ".reply") }
+
+pub fn fill(tab: BrowserTab, entries: [(Str, Str)]) {
+  for (label, text) in entries { tab.type(label, text) }
+}
+
+// Each row of the one table that's showing, without its empty cells.
+pub fn rows(tab: BrowserTab) -> List<Text> {
+  List.filled_by(tab.count(css("tbody tr")), row => {
+    tab.texts(css("tbody tr:nth-child({row + 1}) > *"))
+      .filter(cell => not cell.is_empty())
+      .join(" | ")
+  })
+}

@@ -33,6 +33,10 @@ pub view Layout(children: view()) {
       <a class="brand" href="/">
         <Icon name={icons.gavel}/><span>{ledger.current.terms.name}</span>
       </a>
+      <nav>
+        <NavLink href="/" icon={icons.calculator} label="Keypad"/>
+        <NavLink href="/lots" icon={icons.tags} label="Lots"/>
+      </nav>
       <div class="row tools">
         <button
           class="ghost icon"
@@ -58,6 +62,14 @@ pub view Layout(children: view()) {
     <toasts.ToastList/>
     <tooltips.Tooltips/>
   </div>
+}
+
+view NavLink(href: Href, icon: icons.Drawing, label: Str) {
+  live is_current = "{href}" == "/{router.segments().first() else ""}"
+
+  <a href={href} aria-current={if @is_current { "page" }}>
+    <Icon name={icon}/>{label}
+  </a>
 }
 
 fn run(shortcut: Shortcut) {

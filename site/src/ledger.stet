@@ -37,6 +37,12 @@ pub fn change<R: Owned>(name: Str, make_change: pure fn(edit Auction) -> R fails
   answer
 }
 
+// The same for a form. It returns why the change was refused, or none if it was made.
+pub fn attempt(name: Str, make_change: pure fn(edit Auction) fails Refusal) -> Text? {
+  change(name, make_change) catch refusal { return refusal.message() }
+  none
+}
+
 // Returns the name of the change that was undone.
 pub fn step_back() -> Text? {
   @saved.read_again()

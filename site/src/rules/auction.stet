@@ -10,8 +10,14 @@ part auction/calls
 
 pub type LotNumber = Int where 1 <= it <= 9999, "A lot's number is from 1 to 9999."
 
-// Tax is charged on the hammer price and the buyer's premium together.
-pub data Terms is Json { name: Text = "My auction", premium: Rate = 0, tax: Rate = 0 }
+// Tax is charged on the hammer price and the buyer's premium together. `commission` is the rate
+// that a new seller starts with.
+pub data Terms is Json {
+  name: Text = "My auction",
+  premium: Rate = 0,
+  tax: Rate = 0,
+  commission: Rate = 0,
+}
 
 // A buyer has no name if their paddle won something before it was registered.
 pub data Buyer is Json {

@@ -32,6 +32,8 @@ pub type Refusal =
   | lot_in_use
   | buyer_in_use
   | seller_in_use
+  | incomplete_lot
+  | too_many_names
   | not_a_price
   | paddle_needed
   | lot_needed
@@ -71,6 +73,8 @@ pub fn Refusal.message(self) -> Text {
     :lot_in_use => "A lot with a sale or a written bid can't be removed."
     :buyer_in_use => "A buyer with a purchase, a written bid or a payment can't be removed."
     :seller_in_use => "A seller who has lots can't be removed."
+    :incomplete_lot => "A lot needs a description and a seller."
+    :too_many_names => "There are more names than items."
     :not_a_price => "That isn't a price. Type it again."
     :paddle_needed => "Type the winner's paddle first."
     :lot_needed => "Type the lot's number first."

@@ -63,7 +63,13 @@ pub fn auction_in_progress() -> Auction {
 }
 
 fn fill(edit auction: Auction) {
-  auction.terms = Terms { name: "Hale Farm Auction (sample)", premium: 10, tax: 6.25 }
+  auction.terms = Terms {
+    name: "Hale Farm Auction (sample)",
+    premium: 10,
+    tax: 6.25,
+    commission: 20,
+  }
+
   for seller in sellers { auction.put_seller(seller) }
   for (paddle, buyer) in buyers { auction.register(paddle, buyer) }
   for i, listing in listings { auction.add_lot(i + 1, listing) }

@@ -1,0 +1,61 @@
+import test_tabs { open_tab, role }
+import ../helpers { fill, key_in, rows, text_of }
+
+with test_tabs
+
+test "the catalog shows how each lot has done" {
+  tab = open_tab("/")
+  key_in(tab, "5/ 60+ 33; 2;")
+  tab.click("Lots")
+  expect rows(tab)[..5] == [
+    "1 | Box of hand planes and spokeshaves | Estate of Walter Hale | 1 | Sold | 12 | $42.50",
+    "2 | Painted milk cans | Marjorie Ives | 2 | Sold | 33 | $60.00",
+    "3 | Parlor pump organ, needs bellows | Tolland Grange | 1 | Passed",
+    "4 | Blacksmith's anvil, 140 lb | Estate of Walter Hale | 1 | To come",
+    "5 | Stoneware crocks | Marjorie Ives | 5 | Part sold | 33 | $120.00",
+  ]
+}
+
+test "lots are added one after another, and a reserve doesn't carry over" {
+  tab = open_tab("/lots")
+  tab.click("Add lots")
+  fill(tab, [
+    ("Description", "Saws"),
+    ("Seller", "Ned"),
+    ("Reserve", "8"),
+    ("Items to choose from", "3"),
+    ("The items' names", "Buck\nCrosscut"),
+  ])
+  tab.click("Add")
+  tab.type("Description", "Ladder")
+  tab.click("Add")
+  tab.click("Close")
+  expect rows(tab)[12..] == ["13 | Saws | Ned | 3 | To come", "14 | Ladder | Ned | 1 | To come"]
+  tab.click("Go to lot 13")
+  expect text_of(tab, ".item") == "A Buck | B Crosscut | C"
+  expect text_of(tab, ".particulars") == "Ned · Choice, 3 of 3 left · Reserve $8"
+  key_in(tab, "/")
+  expect text_of(tab, ".particulars") == "Ned"
+}
+
+test "a lot that's refused leaves no new seller behind" {
+  tab = open_tab("/lots")
+  tab.click("Add lots")
+  fill(tab, [("Description", "Saw"), ("Seller", "Ned"), ("Lot number", "4")])
+  tab.click("Add")
+  expect text_of(tab, ".alert") == "There's already a lot 4."
+  expect tab.is_visible("This will be a new seller, at 20% commission.")
+}
+
+test "a lot can be corrected, and removed only if it's unsold" {
+  tab = open_tab("/lots")
+  tab.click("Edit lot 2")
+  tab.click("Remove")
+  expect text_of(tab, ".alert") == "A lot with a sale or a written bid can't be removed."
+  fill(tab, [("Seller", "tolland grange"), ("Description", "Cans")])
+  tab.click("Save")
+  tab.click("Edit lot 3")
+  tab.click("Remove")
+  expect rows(tab)[1] == "2 | Cans | Tolland Grange | 2 | Sold | 33 | $60.00"
+  expect rows(tab)[2].starts_with("4 |")
+}
