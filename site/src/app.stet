@@ -3,6 +3,7 @@ import calls { CallError }
 import ./clerk/clerk
 import ./layout { Layout }
 import ./office/lots
+import ./office/written_bids
 
 view NotFound(error: CallError) at else in Layout {
   <title>"Not found"</title>

@@ -36,6 +36,7 @@ pub view Layout(children: view()) {
       <nav>
         <NavLink href="/" icon={icons.calculator} label="Keypad"/>
         <NavLink href="/lots" icon={icons.tags} label="Lots"/>
+        <NavLink href="/absent" icon={icons.book_open_text} label="Absentees"/>
       </nav>
       <div class="row tools">
         <button
