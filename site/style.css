@@ -39,3 +39,11 @@
 }
 
 footer .remove { margin-inline-end: auto }
+
+main.papers { width: 100%; max-width: 50rem; margin-inline: auto; padding-inline: 1rem }
+
+@media print {
+  :root { --background: white }
+  .screen-only, .shell > header { display: none }
+  main.papers { display: block; padding: 0 }
+}

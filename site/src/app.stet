@@ -2,6 +2,8 @@
 import calls { CallError }
 import ./clerk/clerk
 import ./layout { Layout }
+import ./office/bills
+import ./office/buyers
 import ./office/lots
 import ./office/written_bids
 

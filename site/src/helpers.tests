@@ -18,9 +18,9 @@ pub fn fill(tab: BrowserTab, entries: [(Str, Str)]) {
 }
 
 // Each row of the one table that's showing, without its empty cells.
-pub fn rows(tab: BrowserTab) -> List<Text> {
-  List.filled_by(tab.count(css("tbody tr")), row => {
-    tab.texts(css("tbody tr:nth-child({row + 1}) > *"))
+pub fn rows(tab: BrowserTab, within: Str = "tbody") -> List<Text> {
+  List.filled_by(tab.count(css("{within} tr")), row => {
+    tab.texts(css("{within} tr:nth-child({row + 1}) > *"))
       .filter(cell => not cell.is_empty())
       .join(" | ")
   })

@@ -37,6 +37,7 @@ pub view Layout(children: view()) {
         <NavLink href="/" icon={icons.calculator} label="Keypad"/>
         <NavLink href="/lots" icon={icons.tags} label="Lots"/>
         <NavLink href="/absent" icon={icons.book_open_text} label="Absentees"/>
+        <NavLink href="/buyers" icon={icons.receipt_text} label="Buyers"/>
       </nav>
       <div class="row tools">
         <button

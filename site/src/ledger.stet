@@ -1,6 +1,7 @@
 // The auction as it's saved in the browser. Every change goes through here, so each can be undone.
 import storage
 import extra/undo { History }
+import ./rules/accounts
 import ./rules/auction { Auction }
 import ./rules/refusal { Refusal }
 import ./rules/sample
@@ -21,6 +22,7 @@ live saved = storage.slot(
 )
 
 pub live current: Auction = @saved.value
+pub live settled = accounts.settle(@current)
 pub live can_undo = @history.can_undo()
 pub live can_redo = @history.can_redo()
 

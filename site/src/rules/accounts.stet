@@ -28,6 +28,8 @@ pub fn Bill.total(self) -> Usd { @hammer + @premium + @tax }
 // This is below zero if a sale was reopened after the buyer had paid for it.
 pub fn Bill.balance(self) -> Usd { @total() - @buyer.paid }
 
+pub fn Bill.is_blank(self) -> Bool { @lines.is_empty() and @buyer.paid == 0 }
+
 pub data Statement {
   key id: SellerId,
   seller: Seller,

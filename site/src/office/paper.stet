@@ -1,0 +1,55 @@
+// The parts that a bill and a statement share. Each prints on a sheet of its own.
+import icons { Icon }
+import ../ledger
+import ../rules/accounts { Line }
+import ../rules/money { Usd, exact }
+
+pub view Paper(kind: Str, addressee: Str, detail: Str, children: view()) {
+  <article class="paper">
+    <header>
+      <p class="letterhead"><span>{ledger.current.terms.name}</span><span>{kind}</span></p>
+      <h2>{addressee}</h2>
+      <p class="muted">{detail}</p>
+    </header>
+    children()
+  </article>
+}
+
+// `children` are the sums that go under the items.
+pub view Account(lines: [Line], empty: Str, children: view()) {
+  <table>
+    <thead>
+      <tr><th>"Lot"</th><th class="description">"Item"</th><th class="amount">"Price"</th></tr>
+    </thead>
+    <tbody>
+      for i, line in lines key i {
+        <tr>
+          <td>"{line.number}"</td>
+          <td>
+            {line.description} if line.charge.win.is_absentee { <small>" · written bid"</small> }
+          </td>
+          <td class="amount">{exact(line.price())}</td>
+        </tr>
+      }
+      if lines.is_empty() { <tr><td colspan="3" class="muted">{empty}</td></tr> }
+    </tbody>
+    <tfoot>children()</tfoot>
+  </table>
+}
+
+pub view Sum(label: Str, amount: Usd, is_total: Bool = false) {
+  <tr class.total={is_total}>
+    <th colspan="2" scope="row">{label}</th><td class="amount">{exact(amount)}</td>
+  </tr>
+}
+
+pub view PrintButton() {
+  <button on.click={Window.print()}><Icon name={icons.printer}/>"Print"</button>
+}
+
+pub view Toolbar(back: Href, label: Str, children: view()) {
+  <div class="row screen-only">
+    <a class="button ghost back" href={back}><Icon name={icons.arrow_left}/>{label}</a>
+    children()
+  </div>
+}
