@@ -5,6 +5,8 @@ import ./layout { Layout }
 import ./office/bills
 import ./office/buyers
 import ./office/lots
+import ./office/sellers
+import ./office/statements
 import ./office/written_bids
 
 view NotFound(error: CallError) at else in Layout {

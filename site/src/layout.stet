@@ -38,6 +38,7 @@ pub view Layout(children: view()) {
         <NavLink href="/lots" icon={icons.tags} label="Lots"/>
         <NavLink href="/absent" icon={icons.book_open_text} label="Absentees"/>
         <NavLink href="/buyers" icon={icons.receipt_text} label="Buyers"/>
+        <NavLink href="/sellers" icon={icons.tractor} label="Sellers"/>
       </nav>
       <div class="row tools">
         <button

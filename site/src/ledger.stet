@@ -5,6 +5,7 @@ import ./rules/accounts
 import ./rules/auction { Auction }
 import ./rules/refusal { Refusal }
 import ./rules/sample
+import ./rules/unsold
 
 // `made_by` names the change that led to this version, in words that can follow "Undid".
 data Version { auction: Auction, made_by: Text }
@@ -23,6 +24,7 @@ live saved = storage.slot(
 
 pub live current: Auction = @saved.value
 pub live settled = accounts.settle(@current)
+pub live unsold_goods = unsold.goods(@current)
 pub live can_undo = @history.can_undo()
 pub live can_redo = @history.can_redo()
 

@@ -12,7 +12,7 @@ pub view Items(lot: Lot) {
         <button
           class="item plain"
           class.gone={charge is not none}
-          aria-pressed={desk.chosen.has(item)}
+          aria-pressed={desk.chosen.has(Size(item))}
           disabled={desk.choosing is none or charge is not none}
           on.click={desk.toggle(item)}
         >

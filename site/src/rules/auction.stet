@@ -91,6 +91,7 @@ pub fn Auction.seller_named(self, name: Str) -> SellerId? {
 
 // Adds a seller, or corrects the one that has this id.
 pub fn Auction.put_seller(edit self, seller: Seller, id: SellerId? = none) -> ignorable SellerId {
+  if seller.name.is_blank() { fail Refusal.unnamed_seller }
   if @seller_named(seller.name) is some(other) and other != id { fail Refusal.seller_exists }
   chosen = id else ((@sellers.keys().max() else 0) + 1)
   @sellers[chosen] = seller

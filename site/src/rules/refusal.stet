@@ -28,6 +28,7 @@ pub type Refusal =
   | no_such_seller
   | lot_taken(Int)
   | paddle_taken(Paddle)
+  | unnamed_seller
   | seller_exists
   | lot_in_use
   | buyer_in_use
@@ -69,6 +70,7 @@ pub fn Refusal.message(self) -> Text {
     :no_such_seller => "Choose a seller."
     :lot_taken(number) => "There's already a lot {number}."
     :paddle_taken(paddle) => "Someone already has paddle {paddle}."
+    :unnamed_seller => "Give the seller a name."
     :seller_exists => "There's already a seller with that name."
     :lot_in_use => "A lot with a sale or a written bid can't be removed."
     :buyer_in_use => "A buyer with a purchase, a written bid or a payment can't be removed."
