@@ -10,7 +10,6 @@
   --manila: #eedcae;
   --amber: #ffc53d;
   --on-amber: #2e2100;
-  --background: #fbf8f1;
   --keypad: #ede6d6;
   --digit-key: white;
   --action-key: #d9cfb8;
@@ -18,8 +17,12 @@
   --font-size: 0.95rem;
 }
 
+@media screen and (prefers-color-scheme: light) {
+  :root { --background: #fbf8f1 }
+}
+
 @media screen and (prefers-color-scheme: dark) {
-  :root { --background: #171613; --keypad: #26241f; --digit-key: #36332c; --action-key: #48443a }
+  :root { --keypad: #26241f; --digit-key: #36332c; --action-key: #48443a }
 }
 
 .brand span {
@@ -43,7 +46,6 @@ footer .remove { margin-inline-end: auto }
 main.papers { width: 100%; max-width: 50rem; margin-inline: auto; padding-inline: 1rem }
 
 @media print {
-  :root { --background: white }
   .screen-only, .shell > header { display: none }
   main.papers { display: block; padding: 0 }
 }

@@ -4,6 +4,7 @@ import ./clerk/clerk
 import ./layout { Layout }
 import ./office/bills
 import ./office/buyers
+import ./office/closing
 import ./office/lots
 import ./office/sellers
 import ./office/statements

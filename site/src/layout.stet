@@ -39,6 +39,7 @@ pub view Layout(children: view()) {
         <NavLink href="/absent" icon={icons.book_open_text} label="Absentees"/>
         <NavLink href="/buyers" icon={icons.receipt_text} label="Buyers"/>
         <NavLink href="/sellers" icon={icons.tractor} label="Sellers"/>
+        <NavLink href="/totals" icon={icons.scale} label="Totals"/>
       </nav>
       <div class="row tools">
         <button

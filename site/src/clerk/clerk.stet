@@ -2,13 +2,18 @@
 import ../layout { Layout }
 import ./block { Block }
 import ./desk
+import ./empty_block { EmptyBlock }
 import ./keys { Keys }
 import ./lists { Lists }
 
 view Clerk() at "/" in Layout {
   <title>"Live Auction Clerk"</title>
   <main class="clerk" id="desk" tabindex="-1" autofocus on.pointerup={desk.take_focus()}>
-    if desk.number is some(number) and desk.lot is some(lot) { <Block number={number} lot={lot}/> }
+    if desk.number is some(number) and desk.lot is some(lot) {
+      <Block number={number} lot={lot}/>
+    } else {
+      <EmptyBlock/>
+    }
     <Keys/>
     <Lists/>
   </main>
