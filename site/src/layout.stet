@@ -1,11 +1,13 @@
 // The frame around every screen. It hears the keys, so that they work wherever the focus is.
 import icons { Icon }
 import router
+import widgets/dialog
 import widgets/shortcuts { Command }
 import widgets/toasts
 import widgets/tooltips
 import ./clerk/desk
 import ./ledger
+import ./office/auction_menu { AuctionMenu }
 
 type Shortcut = undo | redo
 
@@ -13,8 +15,6 @@ const commands = [
   Command { id: Shortcut.undo, label: "Undo", keys: "mod+z" },
   Command { id: Shortcut.redo, label: "Redo", keys: "mod+shift+z" },
 ]
-
-live is_clerking = router.segments().is_empty()
 
 pub view Layout(children: view()) {
   var listener = shortcuts.Listener()
@@ -24,7 +24,7 @@ pub view Layout(children: view()) {
     on.keydown={
       if @listener.press(event, commands) is some(shortcut) {
         run(shortcut)
-      } else if @is_clerking {
+      } else if desk.is_showing {
         desk.hear(event)
       }
     }
@@ -60,12 +60,27 @@ pub view Layout(children: view()) {
         >
           <Icon name={icons.redo_2}/>
         </button>
+        <AuctionMenu/>
       </div>
     </header>
+    <Trouble/>
     children()
+    <dialog.ConfirmDialog/>
     <toasts.ToastList/>
     <tooltips.Tooltips/>
   </div>
+}
+
+view Trouble() {
+  if ledger.has_save_failed {
+    <p class="alert danger trouble" role="alert">
+      "This browser isn't saving. Keep this tab open, and save a backup from the menu."
+    </p>
+  } else if ledger.is_unreadable {
+    <p class="alert danger trouble" role="alert">
+      "The saved auction couldn't be read, so this is the sample. Open a backup from the menu."
+    </p>
+  }
 }
 
 view NavLink(href: Href, icon: icons.Drawing, label: Str) {
@@ -90,5 +105,5 @@ fn run(shortcut: Shortcut) {
 // A toast would cover the Sold key, so the keypad says it there.
 fn announce(news: Str) {
   desk.start_over(news)
-  if not @is_clerking { toasts.show(news) }
+  if not desk.is_showing { toasts.show(news) }
 }

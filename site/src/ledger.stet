@@ -19,12 +19,15 @@ live saved = storage.slot(
   "auction",
   sample.auction_in_progress(),
   area: :unsent,
+  shows_notice: false,
   on.outside_change: @history.clear(),
 )
 
 pub live current: Auction = @saved.value
 pub live settled = accounts.settle(@current)
 pub live unsold_goods = unsold.goods(@current)
+pub live has_save_failed = @saved.has_failed
+pub live is_unreadable = @saved.is_unreadable
 pub live can_undo = @history.can_undo()
 pub live can_redo = @history.can_redo()
 

@@ -44,3 +44,23 @@ test "nor does it when this tab hasn't heard of that work yet" {
   tab.press("ctrl+z")
   expect text_of(tab, ".latest h2 small") == "$302.50 so far"
 }
+
+test "if the browser can't save, the sale goes on under a warning" {
+  tab = open_tab("/")
+  key_in(tab, "200+")
+  tab.set_storage_full(true)
+  key_in(tab, "27; 50+")
+  expect text_of(tab, ".trouble").starts_with("This browser isn't saving.")
+  expect text_of(tab, ".latest h2 small") == "$302.50 so far"
+  tab.set_storage_full(false)
+  key_in(tab, "+")
+  tab.reload()
+  expect text_of(tab, ".standing strong") == "$55" and text_of(tab, ".trouble") == ""
+}
+
+test "a saved auction that can't be read isn't silently replaced by the sample" {
+  tab = open_tab("/")
+  tab.store(:unsent, "auction", "nonsense")
+  tab.reload()
+  expect text_of(tab, ".trouble").starts_with("The saved auction couldn't be read")
+}

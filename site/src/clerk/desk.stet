@@ -1,4 +1,5 @@
 // What the clerk has half typed, and what the keypad last told her.
+import router
 import ../ledger
 import ../rules/auction { Call }
 import ../rules/keypad { Action, Keypad }
@@ -8,13 +9,12 @@ import ./wording
 pub type Tone = plain | sold | asking | refused
 pub data Reply { text: Text, tone: Tone = :plain }
 
-const ready = Reply {
-  text: "Type a price and press +. At the hammer, type the paddle and press Enter.",
-}
+pub const first_hint = "Type a price and press +, or press ∗ to bid for an absent buyer. At the hammer, type the paddle and press Enter."
 
 pub var pad = Keypad()
-pub var reply = ready
+pub var reply = Reply { text: first_hint }
 
+pub live is_showing = router.segments().is_empty()
 pub live number = ledger.current.on_block()
 pub live lot = @number.map(it => ledger.current.lots[it])
 
@@ -60,7 +60,7 @@ pub fn start_over(news: Str) {
 }
 
 fn drop_question() {
-  if @reply.tone is :asking { @reply = ready }
+  if @reply.tone is :asking { @reply = Reply { text: first_hint } }
 }
 
 pub fn press(key: Action) {
@@ -88,7 +88,9 @@ pub fn record(call: Call) {
 }
 
 // Takes the focus from whichever button has it, so that Enter means Sold again.
-pub fn take_focus() { Window.focus("desk") }
+pub fn take_focus() {
+  if @is_showing { Window.focus("desk") }
+}
 
 table action_for(key: Str) -> Action? {
   "+" or "=" => :bid
@@ -102,19 +104,19 @@ table action_for(key: Str) -> Action? {
 }
 
 pub fn hear(event: KeyEvent) {
-  if event.ctrl or event.meta or event.alt { return }
+  if event.ctrl or event.meta or event.alt or has_focus("[role=menu]") { return }
 
   // A key that's held down mustn't run the bidding up, or pass lot after lot.
   if event.repeat { return }
-  if event.key is "Enter" | " " and not Window.find("a:focus, button:focus", "").is_empty() {
-    return
-  }
+  if event.key is "Enter" | " " and has_focus(":is(a, button)") { return }
 
   if obey(event.key) {
     event.prevent_default()
     take_focus()
   }
 }
+
+fn has_focus(selector: Str) -> Bool { not Window.find("{selector}:focus-within", "").is_empty() }
 
 // Returns false if the key isn't one of the keypad's.
 fn obey(key: Str) -> Bool {

@@ -46,7 +46,7 @@ pub type Auction {
 
 pub Auction is Json
 
-pub fn Auction.new() -> Auction { Auction {} }
+pub fn Auction.new(terms: Terms = Terms {}) -> Auction { Auction { terms } }
 
 pub fn Auction.lot_numbers(self) -> List<LotNumber> { @lots.keys().sorted() }
 

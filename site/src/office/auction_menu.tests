@@ -1,0 +1,75 @@
+import test_tabs { BrowserTab, css, open_tab }
+import ../helpers { fill, key_in, reply, text_of }
+
+with test_tabs
+
+fn choose(tab: BrowserTab, item: Str) {
+  tab.click("More")
+  tab.click(item)
+}
+
+fn saved_backup(tab: BrowserTab) -> Text {
+  choose(tab, "Backups…")
+  tab.click("Save a backup")
+  tab.click("Close")
+  tab.downloads()[0].text()
+}
+
+fn open_backup(tab: BrowserTab, text: Str) {
+  choose(tab, "Backups…")
+  tab.add_file("sale.json", "application/json", text.bytes)
+  tab.type(css("input[type=file]"), "sale.json")
+}
+
+test "new terms change the bills" {
+  tab = open_tab("/buyers/12")
+  choose(tab, "Terms of sale…")
+  fill(tab, [("Buyer's premium, %", "20"), ("Sales tax, %", "8.875")])
+  tab.click("Save")
+  expect text_of(tab, "tfoot td") == "$42.50 | $8.50 | $4.53 | $55.53"
+}
+
+test "a new auction starts empty, and a backup brings the last one back" {
+  set_time_limit(120s)
+  tab = open_tab("/")
+  key_in(tab, "200+ 27;")
+  backup = saved_backup(tab)
+  choose(tab, "Start a new auction…")
+  tab.type("The auction's name", "Spring sale")
+  tab.click("Replace and start")
+  expect tab.is_visible("There are no lots yet. Add the first one.")
+  for (screen, words) in [
+    ("Absentees", "Nobody has left a bid."),
+    ("Buyers", "Nobody has a paddle yet."),
+    ("Sellers", "There are no sellers yet."),
+    ("Totals", "There's nothing unsold."),
+    ("Keypad", "Nothing to sell yet"),
+  ] {
+    tab.click(screen)
+    expect tab.is_visible(words)
+  }
+
+  key_in(tab, "5+")
+  expect reply(tab) == "There's no lot on the block."
+  open_backup(tab, backup)
+  tab.click("Replace")
+  expect text_of(tab, ".latest h2 small") == "$302.50 so far"
+}
+
+test "a backup that sells an item twice, or bids over a limit, isn't opened" {
+  (sound, broken) = each((`"item":1`, `"item":0`), (`"limit":180`, `"limit":110`))
+  tab = open_tab("/")
+  open_backup(tab, saved_backup(tab).replace(sound, broken))
+  expect tab.has_text(css(".toast"), "That file isn't a sound backup")
+}
+
+test "keys that are pressed in the menu don't reach the keypad" {
+  tab = open_tab("/")
+  tab.click("More")
+  key_in(tab, "+")
+  tab.press("delete")
+  tab.press("escape")
+  expect text_of(tab, ".standing strong") == "$130" and tab.is_disabled("Undo")
+  key_in(tab, "200+ 27;")
+  expect reply(tab) == "Lot 4 sold to 27 (Rosa Alvarez) for $200."
+}

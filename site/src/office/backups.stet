@@ -1,0 +1,47 @@
+// Saving the auction to a file, and putting another in its place.
+import browser
+import json
+import widgets/dialog
+import widgets/toasts
+import ../clerk/desk
+import ../ledger
+import ../rules/auction { Auction }
+import ../rules/sample
+
+pub fn save() {
+  Files.download(File([json.encode(ledger.current)], "{ledger.current.terms.name}.json"))
+}
+
+// Reading an auction tests its types' claims, so a file that breaks a rule is never opened.
+pub action open(file: File) {
+  queue if running
+
+  text = (await Files.read_text(file)) else ""
+  auction = json.try_decode<Auction>(text) else {
+    toasts.show("That file isn't a sound backup, so nothing was changed.", kind: :error)
+    return
+  }
+
+  if await confirm_switch(auction) { switch_to(auction, "opening a backup") }
+}
+
+pub action open_sample() {
+  skip if running
+
+  auction = sample.auction_in_progress()
+  if await confirm_switch(auction) { switch_to(auction, "opening the sample") }
+}
+
+fn confirm_switch(next: Auction) -> Bool {
+  await dialog.confirm(
+    "Open {next.terms.name}?",
+    detail: "It replaces {ledger.current.terms.name}, so save a backup first if you need that.",
+    accept: "Replace",
+    is_destructive: true,
+  )
+}
+
+pub fn switch_to(next: Auction, change_name: Str) {
+  _ = ledger.attempt(change_name, auction => auction = next)
+  desk.start_over(desk.first_hint)
+}

@@ -1,0 +1,59 @@
+import router
+import ../ledger
+import ../rules/auction { Auction, Terms }
+import ../rules/money { Rate }
+import ./backups
+import ./form_dialog { FormDialog }
+
+// This corrects the auction's terms, or with `is_new` asks for those of the next auction.
+pub view TermsForm(is_new: Bool, on.close) {
+  var name: Text = if is_new { "" } else { ledger.current.terms.name }
+  var premium: Rate? = ledger.current.terms.premium
+  var tax: Rate? = ledger.current.terms.tax
+  var commission: Rate? = ledger.current.terms.commission
+
+  fn typed_terms() -> Terms? {
+    Terms { name: @name.trim(), premium: try @premium, tax: try @tax, commission: try @commission }
+  }
+
+  fn save() {
+    terms = typed_terms() else return
+    if is_new {
+      backups.switch_to(Auction(terms), "starting a new auction")
+      router.push("/lots")
+    } else {
+      _ = ledger.attempt("the change of terms", auction => auction.terms = terms)
+    }
+
+    on.close()
+  }
+
+  <FormDialog
+    title={if is_new { "A new auction" } else { "Terms of sale" }}
+    submit={if is_new { "Replace and start" } else { "Save" }}
+    problem={none}
+    on.save={save()}
+    on.close={on.close()}
+  >
+    if is_new {
+      <p class="alert warning">
+        <span>
+          "This replaces {ledger.current.terms.name}. "
+          <button type="button" class="link" on.click={backups.save()}>
+            "Save a backup first"
+          </button>
+        </span>
+      </p>
+    }
+    <label>"The auction's name" <input required autofocus value={edit @name}/></label>
+    <div class="pair">
+      <label>
+        "Buyer's premium, %" <input inputmode="decimal" required value={edit @premium}/>
+      </label>
+      <label>"Sales tax, %" <input inputmode="decimal" required value={edit @tax}/></label>
+    </div>
+    <label>
+      "Commission for new sellers, %" <input inputmode="decimal" required value={edit @commission}/>
+    </label>
+  </FormDialog>
+}
