@@ -11,6 +11,7 @@ import ../rules/catalog { Entry }
 import ../rules/lot { Lot }
 import ../rules/money { Usd, exact }
 import ./lot_form { LotForm }
+import ./paste_form { PasteForm }
 
 table Status | label: Str  | tone: Literal {
   to_come    | "To come"   | "neutral"
@@ -62,6 +63,7 @@ live columns = [
 
 view Lots() at "/lots" in Layout {
   var is_adding = false
+  var is_pasting = false
   var edited: Entry? = none
 
   live rows = ledger.current.lots.map((number, lot) => row_for(number, lot))
@@ -73,6 +75,7 @@ view Lots() at "/lots" in Layout {
       <hgroup>
         <h1>"Lots"</h1><p>"They're sold in order. A lot with several items is sold by choice."</p>
       </hgroup>
+      <button on.click={@is_pasting = true}>"Paste a catalog"</button>
       <button class="primary" on.click={@is_adding = true}>"Add lots"</button>
     </header>
     <DataTable table={@table} label="Lots" empty="There are no lots yet. Add the first one.">
@@ -89,6 +92,7 @@ view Lots() at "/lots" in Layout {
       }
     </DataTable>
     if @is_adding { <LotForm existing={none} on.close={@is_adding = false}/> }
+    if @is_pasting { <PasteForm on.close={@is_pasting = false}/> }
     if @edited is not none { <LotForm existing={@edited} on.close={@edited = none}/> }
   </main>
 }

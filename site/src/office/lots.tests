@@ -59,3 +59,14 @@ test "a lot can be corrected, and removed only if it's unsold" {
   expect rows(tab)[1] == "2 | Cans | Tolland Grange | 2 | Sold | 33 | $60.00"
   expect rows(tab)[2].starts_with("4 |")
 }
+
+test "a pasted catalog is added whole or not at all" {
+  tab = open_tab("/lots")
+  tab.click("Paste a catalog")
+  tab.type("Rows from a spreadsheet", "20, Plow, Ned\n4, Saw, Ned")
+  tab.click("Add")
+  expect text_of(tab, ".alert") == "Row 2: There's already a lot 4. No lots were added."
+  tab.type("Rows from a spreadsheet", "20, Plow, Ned\n1021, Saws, Ned, 2, , 3")
+  tab.click("Add")
+  expect rows(tab)[12..] == ["20 | Plow | Ned | 1 | To come", "1021 | Saws | Ned | 3 | To come"]
+}

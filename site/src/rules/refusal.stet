@@ -35,6 +35,9 @@ pub type Refusal =
   | seller_in_use
   | incomplete_lot
   | too_many_names
+  | too_many_cells
+  | unreadable_cell(heading: Text)
+  | bad_row(row: Int, reason: Text)
   | not_a_price
   | paddle_needed
   | lot_needed
@@ -77,6 +80,9 @@ pub fn Refusal.message(self) -> Text {
     :seller_in_use => "A seller who has lots can't be removed."
     :incomplete_lot => "A lot needs a description and a seller."
     :too_many_names => "There are more names than items."
+    :too_many_cells => "There are more than six columns."
+    :unreadable_cell(heading) => "The {heading} can't be read."
+    :bad_row(row, reason) => "Row {row}: {reason}"
     :not_a_price => "That isn't a price. Type it again."
     :paddle_needed => "Type the winner's paddle first."
     :lot_needed => "Type the lot's number first."

@@ -1,0 +1,38 @@
+fn entries(text: Str) -> List<Entry> {
+  var auction = Auction()
+  _ = add_lots(edit auction, text)
+  auction.lots.keys().filter_map(number => catalog.entry_for(auction, number))
+}
+
+fn problem(text: Str) -> Text {
+  _ = entries(text) catch refusal { return refusal.message() }
+  ""
+}
+
+test "pasted cells are read, without their headings or blank rows" {
+  expect entries("Lot\tWhat\tWho\r\n7\tPlow, red\tNed\t$1,000\t1500\t2\r\n\t\t\r\n") == [
+    Entry {
+      number: 7,
+      title: "Plow, red",
+      seller: "Ned",
+      opening: 1000,
+      reserve: 1500,
+      quantity: 2,
+      names: ["", ""],
+    },
+  ]
+}
+
+test "a description may have quotes round it, or an inch mark in it" {
+  expect entries("1,\"Plow, red\",Ned\n2, 12\" skillet, Ned").map(it => it.title)
+    == ["Plow, red", "12\" skillet"]
+}
+
+test "a row that can't be used is named" {
+  expect problem("1,Plow,Ned\n1,Saw,Ned") == "Row 2: There's already a lot 1."
+  expect problem("1A,Plow,Ned") == "Row 1: The lot number can't be read."
+  expect problem("1,Plow,red,Ned") == "Row 1: The opening bid can't be read."
+  expect problem("1,Plow,Ned,,,100") == "Row 1: The number of items can't be read."
+  expect problem("1,Plow,Ned,1,2,3,4") == "Row 1: There are more than six columns."
+  expect problem("1,Plow") == "Row 1: A lot needs a description and a seller."
+}
