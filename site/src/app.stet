@@ -1,5 +1,6 @@
 // A clerk's desk for a spoken auction. Each screen has its own file and its own address.
 import calls { CallError }
+import ./board
 import ./clerk/clerk
 import ./layout { Layout }
 import ./office/bills

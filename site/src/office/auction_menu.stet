@@ -1,7 +1,7 @@
 import icons { Icon }
 import uploads
 import widgets/dialog
-import widgets/menus { Menu, MenuItem }
+import widgets/menus { Menu, MenuItem, MenuLink }
 import ./backups
 import ./terms_form { TermsForm }
 
@@ -12,6 +12,7 @@ pub view AuctionMenu() {
 
   <Menu class="ghost icon" aria-label="More">
     view label() { <Icon name={icons.ellipsis}/> }
+    <MenuLink href="/board" target="_blank">"Show a board to the room"</MenuLink>
     <MenuItem on.click={@opened = :terms}>"Terms of sale…"</MenuItem>
     <MenuItem on.click={@opened = :backups}>"Backups…"</MenuItem>
     <MenuItem on.click={@opened = :new_auction}>"Start a new auction…"</MenuItem>

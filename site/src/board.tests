@@ -1,0 +1,23 @@
+import test_tabs { open_tab }
+import ./helpers { key_in, text_of }
+
+with test_tabs
+
+test "the board follows the clerk" {
+  clerk = open_tab("/")
+  board = open_tab("/board")
+  expect text_of(board, ".stage > *")
+    == "Lot 4 | Blacksmith's anvil, 140 lb | $130 | Who'll give $140?"
+  key_in(clerk, "5/ 60+ 33; 2;")
+  expect text_of(board, ".stage p")
+    == "Lot 5 | $20 | Each, for your choice of 3. Who'll start us off?"
+  expect text_of(board, "footer") == "Last sale: lot 5 to paddle 33 at $60 each"
+}
+
+test "the board keeps limits and reserves from the room" {
+  clerk = open_tab("/")
+  board = open_tab("/board")
+  expect clerk.screen().contains("$180") and not board.screen().contains("180")
+  key_in(clerk, "7/")
+  expect clerk.screen().contains("$1,800") and not board.screen().contains("800")
+}
