@@ -12,6 +12,16 @@
 
 .book.due { background: var(--amber); color: var(--on-amber) }
 
+button {
+  width: 3.25rem;
+  height: 3.25rem;
+  padding: 0;
+  border-radius: 0.6rem;
+  background: var(--on-amber);
+  color: var(--amber);
+  font-size: 2rem;
+}
+
 .prompt { flex: 1 1 14rem }
 .prompt strong { display: block; font-size: 1.5rem; font-weight: 700; line-height: 1.25 }
 
@@ -42,6 +52,7 @@ ol {
 
 @media (width < 56rem) {
   .book { min-height: 5.5rem; padding: 0.4rem 0.75rem; font-size: 0.85rem }
+  button { display: none }
   .prompt strong { font-size: 1.2rem }
   .written { font-size: 0.8rem }
 }

@@ -3,10 +3,13 @@ import ../layout { Layout }
 import ./block { Block }
 import ./desk
 import ./empty_block { EmptyBlock }
+import ./help { Help }
 import ./keys { Keys }
 import ./lists { Lists }
 
 view Clerk() at "/" in Layout {
+  var shows_help = false
+
   <title>"Live Auction Clerk"</title>
   <main class="clerk" id="desk" tabindex="-1" autofocus on.pointerup={desk.take_focus()}>
     if desk.number is some(number) and desk.lot is some(lot) {
@@ -14,7 +17,8 @@ view Clerk() at "/" in Layout {
     } else {
       <EmptyBlock/>
     }
-    <Keys/>
+    <Keys on.help={@shows_help = true}/>
     <Lists/>
   </main>
+  if @shows_help { <Help on.close={@shows_help = false}/> }
 }

@@ -105,3 +105,20 @@ test "a key that's held down counts once" {
   tab.key_up("+")
   expect text_of(tab, ".standing strong") == "$140"
 }
+
+test "the prompt's own button makes its bid" {
+  tab = open_tab("/")
+  tab.click("Make this bid")
+  key_in(tab, ";")
+  expect reply(tab) == "Lot 4 sold to 901 (Edith Crane) for $140."
+}
+
+test "the help keeps keys to itself, and its spare keys work once it's closed" {
+  tab = open_tab("/")
+  tab.click("How to key a sale")
+  key_in(tab, "+")
+  tab.click("Close")
+  tab.press("space")
+  key_in(tab, "=")
+  expect tab.texts(css(".ladder li"))[2..] == ["room $130", "for 901 $140", "room $150"]
+}

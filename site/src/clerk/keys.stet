@@ -7,7 +7,7 @@ import ../rules/lot { Stage }
 import ./desk
 import ./wording
 
-pub view Keys() {
+pub view Keys(on.help) {
   <section class="keypad" aria-label="Keypad">
     <p class="reply" role="status" data-tone={desk.reply.tone}>{desk.reply.text}</p>
     <p class="entry">
@@ -27,6 +27,9 @@ pub view Keys() {
       (sign, name) = label(:strike, :open)
       <button class="ghost small" aria-label={name} on.click={desk.press(:strike)}>
         <kbd>{sign}</kbd>{name}
+      </button>
+      <button class="ghost small" on.click={on.help()}>
+        <Icon name={icons.keyboard}/>"How to key a sale"
       </button>
     </footer>
   </section>
