@@ -122,3 +122,29 @@ test "the help keeps keys to itself, and its spare keys work once it's closed" {
   key_in(tab, "=")
   expect tab.texts(css(".ladder li"))[2..] == ["room $130", "for 901 $140", "room $150"]
 }
+
+test "a key isn't applied to another lot, if the sale has moved on unheard" {
+  tab = open_tab("/")
+  key_in(tab, "12/ 30+")
+  moved_on = tab.stored(:unsent, "auction")
+  key_in(tab, "10/ 70+ 27")
+  tab.store(:unsent, "auction", moved_on, is_heard: false)
+  key_in(tab, ";")
+  expect reply(tab) == "Another tab has moved the sale on, so nothing was done."
+  expect text_of(tab, ".tag") == "Lot 12"
+}
+
+test "Delete with a number half typed clears it, and strikes no bid" {
+  tab = open_tab("/")
+  key_in(tab, "15")
+  tab.press("delete")
+  expect text_of(tab, "output") == "" and text_of(tab, ".standing strong") == "$130"
+}
+
+test "two quick taps on a key both count" {
+  tab = open_tab("/")
+  tab.click("2")
+  tab.double_click("0")
+  tab.double_click("Bid")
+  expect text_of(tab, ".standing strong") == "$210"
+}

@@ -4,6 +4,7 @@ import ../ledger
 import ../rules/auction { Call }
 import ../rules/keypad { Action, Keypad }
 import ../rules/lot { Win }
+import ../rules/refusal { Refusal }
 import ./wording
 
 pub type Tone = plain | sold | asking | refused
@@ -78,7 +79,11 @@ pub fn press(key: Action) {
 
 pub fn record(call: Call) {
   @pad = Keypad()
-  outcome = ledger.change(wording.name(call), auction => auction.record(call)) catch refusal {
+  shown = copy @number
+  outcome = ledger.change(wording.name(call), auction => {
+    if auction.on_block() != shown { fail Refusal.moved_on }
+    auction.record(call)
+  }) catch refusal {
     @reply = Reply { text: refusal.message(), tone: :refused }
     return
   }

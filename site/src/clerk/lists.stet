@@ -9,7 +9,7 @@ import ./desk
 const rows_shown = 4
 
 pub view Lists() {
-  live latest = first_few(ledger.current.sales().reversed())
+  live latest = sales_to_show()
   live waiting = ledger.current.next_lots(desk.number else 0)
   live hammer_total = ledger.current.lots.values().sum(lot => lot.hammer_total())
 
@@ -28,7 +28,7 @@ pub view Lists() {
       <h2>"Coming up " <small>"{@waiting.size.with_noun("lot", "lots")} to go"</small></h2>
       if @waiting.is_empty() { <p class="muted">"There are no more lots."</p> }
       <ul>
-        for number in first_few(@waiting) {
+        for number in @waiting[..min(rows_shown, @waiting.size)] {
           lot = ledger.current.lots.get(number) else continue
           <ComingRow number={number} lot={lot}/>
         }
@@ -37,7 +37,15 @@ pub view Lists() {
   </div>
 }
 
-fn first_few<T: Copy>(rows: [T]) -> List<T> { rows[..min(rows_shown, rows.size)] }
+// The latest few, and every sale from the block's lot, so that any of those can be reopened alone.
+fn sales_to_show() -> List<(LotNumber, Sale)> {
+  var shown = List<(LotNumber, Sale)>()
+  for (number, sale) in reverse ledger.current.sales() {
+    if shown.size < rows_shown or desk.number == number { shown.push((number, sale)) }
+  }
+
+  shown
+}
 
 view SaleRow(number: LotNumber, lot: Lot, sale: Sale) {
   live items: Text = if lot.is_choice() { " ({sale.letters()})" } else { "" }

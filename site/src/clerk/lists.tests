@@ -40,3 +40,11 @@ test "a double click reopens one sale, and not the one that slides under the poi
   expect tab.bounding_box("Reopen lot 1").overlaps(clicked)
   expect text_of(tab, ".latest h2 small") == "$42.50 so far"
 }
+
+test "an old sale in a choice lot can be reopened by itself" {
+  tab = open_tab("/")
+  key_in(tab, "8/ 9+ 12; 1; 8+ 27; 1; 7+ 33; 1; 6+ 48; 1; 5+ 56; * 8/")
+  tab.click("Reopen lot 8 (A)")
+  expect reply(tab) == "Lot 8 reopened. $9 is off paddle 12's bill."
+  expect text_of(tab, ".particulars") == "Tolland Grange · Choice, 1 of 8 left"
+}

@@ -42,6 +42,7 @@ pub type Refusal =
   | paddle_needed
   | lot_needed
   | stray_number
+  | moved_on
 
 pub fn Refusal.message(self) -> Text {
   match self {
@@ -87,5 +88,6 @@ pub fn Refusal.message(self) -> Text {
     :paddle_needed => "Type the winner's paddle first."
     :lot_needed => "Type the lot's number first."
     :stray_number => "That key doesn't take a number, so nothing was done."
+    :moved_on => "Another tab has moved the sale on, so nothing was done."
   }
 }

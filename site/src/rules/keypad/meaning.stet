@@ -10,7 +10,7 @@ pub fn Keypad.meaning(self, action: Action, auction: Auction) -> Call {
     :pass => @pass_call(auction)
     :go_to => :go_to(@lot_number(auction))
     :reopen => @reopen_call(auction)
-    :strike => :strike_bid
+    :strike => if @digits.is_empty() { :strike_bid } else { fail Refusal.stray_number }
   }
 }
 
