@@ -1,4 +1,9 @@
+import json
 import test_tabs { css, open_tab }
+import ./helpers { key_in, text_of }
+import ./rules/auction { Auction, Buyer, Terms }
+import ./rules/money { Usd }
+import ./rules/spreadsheet
 
 with test_tabs
 
@@ -15,4 +20,43 @@ test "an unknown address leads back to the keypad" {
   tab = open_tab("/nowhere")
   tab.click("Back to the keypad")
   expect tab.is_visible("Blacksmith's anvil, 140 lb")
+}
+
+test "random clicking and typing breaks nothing" {
+  set_time_limit(120s)
+  open_tab("/").run_random_steps(60)
+}
+
+// That's over eight hours at two lots a minute. Every lot but the last is sold, for its number.
+fn long_day() -> Auction {
+  var auction = Auction()
+  for paddle in 1..=300 { auction.register(paddle, Buyer { name: "Buyer {paddle}" }) }
+  lots = List.filled_by(1000, i => "{i + 1}, Box of sundries, Seller {i % 40}")
+  _ = spreadsheet.add_lots(edit auction, lots.join("\n"))
+  for number in 1..1000 {
+    auction.record(:room_bid(Usd(number)))
+    auction.record(:hammer(number % 300 + 1))
+  }
+
+  auction
+}
+
+test "the thousandth lot is sold like the first" {
+  set_time_limit(120s)
+  tab = open_tab("/")
+  tab.store(:unsent, "auction", json.encode(long_day()))
+  key_in(tab, "500+ 7;")
+  expect tab.is_visible("That was the last lot")
+  tab.click("Totals")
+  expect text_of(tab, ".billed strong") == "$500,000.00"
+}
+
+test "the largest sale that can be keyed is billed to the cent" {
+  var auction = Auction(Terms { premium: 99.999, tax: 99.999 })
+  _ = spreadsheet.add_lots(edit auction, "1, Gold bars, Midas, , , 99")
+  tab = open_tab("/")
+  tab.store(:unsent, "auction", json.encode(auction))
+  key_in(tab, "9999999.99++ 7;; *")
+  tab.visit("/buyers/7")
+  expect text_of(tab, ".total td") == "$3,959,960,396.14"
 }

@@ -1,0 +1,65 @@
+// Random sessions at the keypad, checked against a plain tally of what the clerk was told.
+import json
+import ./accounts
+import ./auction { Outcome }
+import ./keypad { Action, Keypad }
+import ./money { Usd }
+import ./unsold
+
+// These are paddles, lots, counts and prices that mean something in the sample.
+const numbers = ["", "", "", "1", "2", "5", "6", "12", "45", "77", "180", "200", "901", "903"]
+
+// Few random presses end in a sale, so `sell` does all that one takes.
+type Step = press(number: u8, action: Action) | sell(number: u8) | withdraw_leader
+
+type Session { auction: Auction, keypad: Keypad = Keypad(), tally: Map<Paddle, Usd> = Map() }
+
+fn Session.press(edit self, digits: Str, action: Action) {
+  if not digits.is_empty() { @keypad.add_digit(digits) }
+  before = copy @auction
+  call = (@keypad.press(action, @auction) catch _ { none }) else return
+  outcome = @auction.record(call) catch _ {
+    expect @auction == before
+    return
+  }
+
+  @note(outcome)
+}
+
+fn Session.note(edit self, outcome: Outcome) {
+  if outcome is :sold(_, win, count) { @tally.get_or_insert(win.paddle, 0) += win.price * count }
+  if outcome is :reopened(_, charges) {
+    for charge in charges { @tally[charge.win.paddle] -= charge.win.price }
+  }
+}
+
+fn Session.take_step(edit self, step: Step) {
+  match step {
+    :press(number, action) => @press(numbers[number % numbers.size], action)
+    :sell(number) => {
+      @press(numbers[number % numbers.size], :bid)
+      @press("", :book)
+      for digits in ["", "27", "2"] { @press(digits, :sold) }
+    }
+    :withdraw_leader => {
+      number = @auction.on_block() else return
+      due = @auction.lots[number].prompt() else return
+      @auction.withdraw_bid(number, due.written.paddle)
+    }
+  }
+}
+
+test "after any keys, the bills are what was read back to the clerk" (steps: List<Step>) {
+  var session = Session { auction: auction_in_progress() }
+  session.tally[12] = 42.5
+  session.tally[33] = 60
+  for step in steps { session.take_step(step) }
+
+  bills = accounts.settle(session.auction).bills
+  for bill in bills {
+    expect bill.hammer == (session.tally.get(bill.paddle) else 0)
+  }
+
+  expect bills.sum(bill => bill.lines.size) + unsold.goods(session.auction).size == 26
+  expect json.try_decode<Auction>(json.encode(session.auction)) == session.auction
+}
