@@ -25,6 +25,14 @@
   :root { --keypad: #26241f; --digit-key: #36332c; --action-key: #48443a }
 }
 
+/* A long name gives way to the links and the buttons. */
+.brand { flex: 0 1 auto; min-width: 1.75rem }
+.tools { flex: none }
+
+@media (48rem <= width < 60rem) {
+  nav svg { display: none }
+}
+
 .brand span {
   overflow: hidden;
   text-overflow: ellipsis;
@@ -32,7 +40,7 @@
   font: 700 1.15rem var(--font-heading);
 }
 
-:where(.clerk) :where(h1, h2, p) { margin: 0 }
+:where(.clerk) :where(h1, h2, p) { max-width: none; margin: 0 }
 
 .pair {
   display: grid;

@@ -60,3 +60,21 @@ test "the largest sale that can be keyed is billed to the cent" {
   tab.visit("/buyers/7")
   expect text_of(tab, ".total td") == "$3,959,960,396.14"
 }
+
+test "on a phone every screen fits, and the keys stay put from lot to lot" {
+  set_time_limit(120s)
+  tab = open_tab("/")
+  tab.resize(360, 740)
+  sold_key = tab.bounding_box("Sold")
+  for keys in ["5/", "60+ 12;", "6/"] {
+    key_in(tab, keys)
+    expect tab.bounding_box("Sold") == sold_key
+  }
+
+  for address in [
+    "/", "/lots", "/absent", "/buyers", "/buyers/12", "/sellers", "/totals", "/board",
+  ] {
+    tab.visit(address)
+    expect not tab.overflows_horizontally(css("html"))
+  }
+}

@@ -62,11 +62,12 @@ h1 { font-size: 1.9rem; line-height: 1.15; overflow-wrap: anywhere }
 .ladder .absent { color: var(--amber) }
 
 @media (width < 56rem) {
-  .block { gap: 0.5rem; min-height: 16.5rem; padding: 0.75rem }
+  /* The keypad is underneath, so the height is fixed to keep its keys from moving. */
+  .block { gap: 0.5rem; height: 19rem; min-height: 0; padding: 0.75rem; overflow: auto }
   h1 { font-size: 1.2rem }
   .particulars { font-size: 0.8rem }
   .tag { font-size: 1.3rem }
-  .bidding { min-height: 0 }
+  .bidding { flex: 1 0 auto; min-height: 0 }
   .standing small, .standing span { font-size: 0.9rem }
   .standing strong { font-size: 2.6rem }
   .ladder { display: none }

@@ -1,4 +1,5 @@
 .book {
+  flex: none;
   display: flex;
   flex-wrap: wrap;
   gap: 0.25rem 1rem;

@@ -1,6 +1,6 @@
 .clerk {
   display: grid;
-  grid-template: "block keypad" auto "lists keypad" 1fr / minmax(0, 1fr) minmax(22rem, 27rem);
+  grid-template: "block keypad" auto "lists keypad" 1fr / minmax(0, 1fr) clamp(21rem, 34vw, 27rem);
   gap: 1.25rem 1.5rem;
   align-items: start;
   width: 100%;

@@ -10,7 +10,8 @@ import ./wording
 pub type Tone = plain | sold | asking | refused
 pub data Reply { text: Text, tone: Tone = :plain }
 
-pub const first_hint = "Type a price and press +, or press ∗ to bid for an absent buyer. At the hammer, type the paddle and press Enter."
+pub const first_hint =
+  "For a bid, type the price and press +. At the hammer, type the paddle and press Enter."
 
 pub var pad = Keypad()
 pub var reply = Reply { text: first_hint }

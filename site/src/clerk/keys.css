@@ -129,7 +129,7 @@ footer { display: flex; justify-content: space-between }
 
   .entry small { max-width: 5.5rem; font-size: 0.7rem }
   .entry output { font-size: 1.6rem }
-  .keys { grid-template-rows: repeat(5, 2.9rem); gap: 0.35rem }
+  .keys { grid-template-rows: repeat(5, clamp(2.4rem, (100dvh - 33rem) / 5, 4.5rem)); gap: 0.35rem }
   .keys, footer { grid-column: 1 / -1 }
   .key:not([data-does="bid"], [data-does="sold"]) kbd { display: none }
 }

@@ -60,7 +60,6 @@ view Buyers() at "/buyers" in Layout {
     <DataTable table={@table} label="Buyers" empty="Nobody has a paddle yet.">
       view cell(row, field) {
         match field {
-          "paddle" => "{row.paddle}"
           "name" => <a class="row-link" href="/buyers/{row.paddle}">{row.name}</a>
           "status" => <span class="badge {row.status.tone}">{row.status.label}</span>
           "total" => "{exact(row.total)}"

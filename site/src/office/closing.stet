@@ -92,7 +92,7 @@ pub Row is fields.Fields
 
 live columns = [
   column("number", "Lot", width: 90),
-  column("description", "Item", cell_class: "wrap card-top"),
+  column("description", "Item", cell_class: "wrap"),
   column("seller", "Seller", filter: true),
   column("reason", "Why", filter: true),
 ]

@@ -52,7 +52,7 @@ fn row_for(number: LotNumber, lot: Lot) -> Row {
 
 live columns = [
   column("number", "Lot", width: 90),
-  column("title", "Description", cell_class: "wrap card-top"),
+  column("title", "Description", cell_class: "wrap"),
   column("seller", "Seller", filter: true),
   column("items", "Items"),
   column("status", "Status", filter: true),
@@ -98,23 +98,25 @@ view Lots() at "/lots" in Layout {
 }
 
 view Actions(number: LotNumber, on.edit) {
-  <button
-    class="ghost icon small"
-    aria-label="Edit lot {number}"
-    data-tip="Edit"
-    on.click={on.edit()}
-  >
-    <Icon name={icons.pencil}/>
-  </button>
-  <button
-    class="ghost icon small"
-    aria-label="Go to lot {number}"
-    data-tip="Put on the block"
-    on.click={
-      desk.record(:go_to(number))
-      router.push("/")
-    }
-  >
-    <Icon name={icons.gavel}/>
-  </button>
+  <div class="lot-actions">
+    <button
+      class="ghost icon small"
+      aria-label="Edit lot {number}"
+      data-tip="Edit"
+      on.click={on.edit()}
+    >
+      <Icon name={icons.pencil}/>
+    </button>
+    <button
+      class="ghost icon small"
+      aria-label="Go to lot {number}"
+      data-tip="Put on the block"
+      on.click={
+        desk.record(:go_to(number))
+        router.push("/")
+      }
+    >
+      <Icon name={icons.gavel}/>
+    </button>
+  </div>
 }

@@ -7,7 +7,7 @@
 }
 
 header { display: block; margin-block-end: 1.5rem }
-header p { margin: 0 }
+header p { max-width: none; margin: 0 }
 h2 { margin: 1.25rem 0 0.25rem; font: 700 2rem / 1.1 var(--font-heading); overflow-wrap: anywhere }
 
 .letterhead {

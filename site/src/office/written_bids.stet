@@ -51,7 +51,7 @@ fn outcome_of(left: WrittenBid, lot: Lot) -> Text {
 
 live columns = [
   column("number", "Lot", width: 90),
-  column("title", "Description", cell_class: "wrap card-top"),
+  column("title", "Description", cell_class: "wrap"),
   column("place", "Came in"),
   column("name", "Buyer", also_shows: ["paddle"]),
   column("limit", "Limit"),
