@@ -115,7 +115,11 @@ pub fn Lot.involves(self, paddle: Paddle) -> Bool {
   @has_written_bid(paddle) or @bought_by(paddle) > 0
 }
 
-pub fn Lot.still_wants(self, left: WrittenBid) -> Bool { @bought_by(left.paddle) < left.quantity }
+pub fn Lot.still_wants(self, left: WrittenBid) -> Bool {
+  claim result == (@charges.count(charge => charge.win.paddle == left.paddle) < left.quantity)
+
+  @bought_by(left.paddle) < left.quantity
+}
 
 // Adds a written bid behind those that came before it.
 pub fn Lot.leave_bid(edit self, left: WrittenBid) {

@@ -10,6 +10,10 @@ pub fn Lot.asking(self) -> Price { book.asking(@standing(), @listing.opening) }
 pub fn Lot.waiting(self) -> List<WrittenBid> { @written.filter(left => @still_wants(left)) }
 
 pub fn Lot.prompt(self) -> Prompt? {
+  claim if result is some(due) {
+    @written.has(due.written) and due.amount <= due.written.limit
+  }
+
   if not @takes_bids() { return none }
   book.prompt(@waiting(), @standing(), @listing.opening, @listing.reserve)
 }
@@ -82,6 +86,20 @@ pub fn Lot.knock_down(edit self, paddle: Paddle) -> ignorable Win {
   // The room only wins by going above every absent buyer who still wants an item.
   claim if succeeds and not @has_written_bid(paddle) {
     every left in @written { not @still_wants(left) or left.limit < result.price }
+  }
+
+  // The seller never gets less than another absent buyer had offered.
+  claim if succeeds {
+    every left in @written {
+      left.paddle == paddle or not @still_wants(left) or left.limit <= result.price
+    }
+  }
+
+  // A bid from the room that clears the reserve and every limit is never turned down.
+  claim if old @takes_bids() and old @standing() is some(top) and not old @has_written_bid(paddle) {
+    if top.amount >= (@listing.reserve else 0) and @written.all(left => left.limit < top.amount) {
+      succeeds
+    }
   }
 
   // An absent buyer never loses to a lower limit, or to an equal one that came in later.
