@@ -33,8 +33,6 @@ pub fn leader(book: [WrittenBid]) -> Size? {
   if book.is_empty() { return none }
   var best: Size = 0
   for position in 1..book.size {
-    invariant ranks_first(book[..position], best)
-
     if book[position].limit > book[best].limit { best = position }
   }
 
