@@ -148,3 +148,13 @@ test "two quick taps on a key both count" {
   tab.double_click("Bid")
   expect text_of(tab, ".standing strong") == "$210"
 }
+
+test "after a visit to another screen, the number is clear and Enter means Sold" {
+  tab = open_tab("/")
+  key_in(tab, "* 15")
+  tab.click("Buyers")
+  key_in(tab, "+")
+  tab.click("Keypad")
+  key_in(tab, ";")
+  expect reply(tab) == "Lot 4 sold to 901 (Edith Crane) for $140."
+}

@@ -28,10 +28,10 @@ pub live chosen: List<Size> = if @lot is some(lot) and @choosing is some(win) {
   []
 }
 
-// If another tab moves the sale on, a question or a number about the last lot mustn't reach this
-// one.
+// A question or a half-typed number is dropped if the clerk leaves the screen, or if another tab
+// moves the sale on.
 task start_afresh {
-  restart on @number, @lot?.stage
+  restart on @number, @lot?.stage, @is_showing
 
   clear()
 }
@@ -116,7 +116,9 @@ pub fn hear(event: KeyEvent) {
   if event.repeat { return }
   if event.key is "Enter" | " " and has_focus(":is(a, button)") { return }
 
-  if obey(event.key) {
+  // Some number pads have a comma for their point, and to skip it would turn 2,50 into $250.
+  is_point = event.code == "NumpadDecimal" and event.key == ","
+  if obey(if is_point { "." } else { event.key }) {
     event.prevent_default()
     take_focus()
   }

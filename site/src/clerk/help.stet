@@ -32,7 +32,8 @@ pub view Help(on.close) {
       }
     </dl>
     <p class="muted">
-      "You needn't key every bid, only the last. With no number pad, = works for + and Space for ∗. Esc clears the number, and Ctrl+Z undoes."
+      "You needn't key every bid, only the last. With no number pad, = works for + "
+      "and Space for ∗. Esc clears the number, and Ctrl+Z undoes."
     </p>
     <footer><button class="primary" on.click={on.close()}>"Close"</button></footer>
   </dialog.Dialog>

@@ -49,7 +49,10 @@ pub fn read_back(outcome: Outcome, auction: Auction) -> Text {
     :bid_struck => "The last bid is struck out."
     :choosing(win) => "{winner(win, auction)} has the choice at {spoken(win.price)} each."
     :sold(number, win, 1) => "Lot {number} sold to {winner(win, auction)} for {spoken(win.price)}."
-    :sold(number, win, count) => "{count} from lot {number} sold to {winner(win, auction)} at {spoken(win.price)} each, {spoken(win.price * count)} in all."
+    :sold(number, win, count) => {
+      prices = "{spoken(win.price)} each, {spoken(win.price * count)} in all"
+      "{count} from lot {number} sold to {winner(win, auction)} at {prices}."
+    }
     :passed(number) => "Lot {number} passed."
     :offered(number) => "Lot {number} is on the block."
     :reopened(number, charges) => "Lot {number} reopened. {taken_off(charges)}"

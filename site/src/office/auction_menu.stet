@@ -35,7 +35,8 @@ view BackupsDialog(on.close) {
   <dialog.Dialog aria-label="Backups" on.close={on.close()}>
     <h2>"Backups"</h2>
     <p>
-      "The auction is saved in this browser after every change, and nowhere else. A backup is a file to keep, or to carry to another computer."
+      "The auction is saved in this browser after every change, and nowhere else. "
+      "A backup is a file to keep, or to carry to another computer."
     </p>
     <footer>
       <button on.click={on.close()}>"Close"</button>

@@ -53,7 +53,7 @@ fn row_for(number: LotNumber, lot: Lot) -> Row {
 live columns = [
   column("number", "Lot", width: 90),
   column("title", "Description", cell_class: "wrap"),
-  column("seller", "Seller", filter: true),
+  column("seller", "Seller", filter: true, cell_class: "wrap"),
   column("items", "Items"),
   column("status", "Status", filter: true),
   column("buyers", "Sold to"),

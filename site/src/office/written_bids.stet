@@ -77,7 +77,8 @@ view WrittenBids() at "/absent" in Layout {
       <hgroup>
         <h1>"Absent bids"</h1>
         <p>
-          "The keypad prompts you to bid for each, up to its limit. Equal limits go to the one that came in first."
+          "The keypad prompts you to bid for each, up to its limit. "
+          "Equal limits go to the one that came in first."
         </p>
       </hgroup>
       <button class="primary" on.click={@is_adding = true}>"Leave a bid"</button>
