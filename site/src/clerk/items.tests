@@ -43,3 +43,12 @@ test "a choice waits through a reload or another lot, and can go back to bidding
   tab.click("Back")
   expect text_of(tab, ".standing") == "The room has it at $20 asking $25 each"
 }
+
+test "counts go by what's left, once part of a choice is sold" {
+  tab = open_tab("/")
+  key_in(tab, "5/ *; 1;")
+  expect text_of(tab, ".written b") == "wants 1"
+  key_in(tab, "2/")
+  expect text_of(tab, ".standing") == "Sold for $60"
+  expect tab.texts(css(".coming li"))[1] == "5 Stoneware crocks Choice of 4 1 absent"
+}

@@ -65,3 +65,9 @@ test "a buyer is registered under a free paddle, and can be removed again" {
   for label in ["Gus", "Edit", "Remove"] { tab.click(label) }
   expect rows(tab).size == 8
 }
+
+test "a buyer who shows an exemption at the desk loses the tax" {
+  tab = open_tab("/buyers/12")
+  for label in ["Edit", "Pays no sales tax", "Save"] { tab.click(label) }
+  expect text_of(tab, "tfoot td") == "$42.50 | $4.25 | $0.00 | $46.75"
+}

@@ -70,3 +70,10 @@ test "a pasted catalog is added whole or not at all" {
   tab.click("Add")
   expect rows(tab)[12..] == ["20 | Plow | Ned | 1 | To come", "1021 | Saws | Ned | 3 | To come"]
 }
+
+test "a correction keeps the lot's reserve and opening bid" {
+  tab = open_tab("/lots")
+  for label in ["Edit lot 7", "Save", "Go to lot 7"] { tab.click(label) }
+  expect text_of(tab, ".particulars") == "Estate of Walter Hale · Reserve $1,800"
+  expect text_of(tab, ".standing strong") == "$1,000"
+}

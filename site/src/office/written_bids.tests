@@ -46,3 +46,13 @@ test "a bid on a missing lot, a sold lot or the same lot twice is refused" {
     expect text_of(tab, ".alert") == problem
   }
 }
+
+test "a bid on a choice lot says how many it's for" {
+  tab = open_tab("/absent")
+  tab.click("Leave a bid")
+  fill(tab, [
+    ("Lot number", "8"), ("Highest bid", "7.5"), ("Paddle", "12"), ("How many, at most", "6"),
+  ])
+  tab.click("Save")
+  expect rows(tab)[4] == "8 | Oak folding chairs | #1 | 12 Dale Hutchins | $7.50 | 6 | Waiting"
+}
