@@ -39,6 +39,14 @@ test "equal limits go to the earlier instruction, though its paddle is the highe
   expect reply(tab) == "Lot 6 sold to 902 (Tom Bellweather) for $200."
 }
 
+test "the earlier instruction wins again once its lot is reopened" {
+  tab = open_tab("/")
+  key_in(tab, "6/ *; 6r")
+  expect reply(tab) == "Lot 6 reopened. $200 is off paddle 902's bill."
+  key_in(tab, "*;")
+  expect reply(tab) == "Lot 6 sold to 902 (Tom Bellweather) for $200."
+}
+
 test "the higher of two limits pays one step over the lower" {
   tab = open_tab("/")
   key_in(tab, "9/")

@@ -6,7 +6,7 @@ import ./lot { Charge, Listing, Lot, Sale, Scope, SellerId, Win }
 import ./money { Price, Rate, Usd }
 import ./refusal { Refusal }
 
-part auction/calls
+part auction/calls, auction/specs
 
 pub type LotNumber = Int where 1 <= it <= 9999, "A lot's number is from 1 to 9999."
 
@@ -42,6 +42,11 @@ pub type Auction {
   claim every _, lot in @lots {
     (every charge in lot.charges { @buyers.has(charge.win.paddle) })
       and every left in lot.written { @buyers.has(left.paddle) }
+  }
+
+  // A written bid keeps its place until it's withdrawn, whatever the keypad or the office does.
+  claim every method except [leave_bid, withdraw_bid] {
+    every number: LotNumber { written_on(@lots, number) == written_on(old @lots, number) }
   }
 
 pub Auction is Json
@@ -133,12 +138,28 @@ pub fn Auction.remove_lot(edit self, number: LotNumber) {
 }
 
 pub fn Auction.leave_bid(edit self, number: LotNumber, left: WrittenBid) {
+  claim if succeeds {
+    written_on(@lots, number) == written_on(old @lots, number) + [left]
+  }
+
+  claim every other: LotNumber {
+    (succeeds and other == number) or written_on(@lots, other) == written_on(old @lots, other)
+  }
+
   @check_has_lot(number)
   if not @buyers.has(left.paddle) { fail Refusal.no_such_paddle(left.paddle) }
   @lots[number].leave_bid(left)
 }
 
 pub fn Auction.withdraw_bid(edit self, number: LotNumber, paddle: Paddle) {
+  claim if succeeds {
+    written_on(@lots, number) == written_on(old @lots, number).filter(left => left.paddle != paddle)
+  }
+
+  claim every other: LotNumber {
+    (succeeds and other == number) or written_on(@lots, other) == written_on(old @lots, other)
+  }
+
   @check_has_lot(number)
   @lots[number].withdraw_bid(paddle)
 }

@@ -77,3 +77,19 @@ test "a paddle that wins before it's registered gets an account with no name" {
   record_all(edit auction, [:room_bid(20), :hammer(55)])
   expect auction.buyers.has(55) and auction.buyer_name(55) == "Name needed"
 }
+
+test "the earlier of two equal limits still wins after any detour" {
+  var auction = small_auction()
+  auction.register(6, Buyer { name: "Bo" })
+  for paddle in [7, 6] { auction.leave_bid(1, WrittenBid { paddle, limit: 50 }) }
+  detours: List<List<Call>> = [
+    [:book_bid(50), :hammer(7), :reopen(1, :whole_lot)],
+    [:book_bid(50), :hammer(7), :reopen(1, :sale(1)), :strike_bid, :book_bid(50)],
+    [:pass, :resume(1), :book_bid(50)],
+    [:room_bid(20), :strike_bid, :book_bid(50)],
+  ]
+  record_all(edit auction, detours[each(0..4)])
+  auction.relist(1, Listing { title: "Large anvil", seller: 1, opening: 15 })
+  expect auction.record(:hammer(6)) fails :held_by_book(7)
+  expect auction.record(:hammer(7)) == :sold(1, Win { paddle: 7, price: 50, is_absentee: true }, 1)
+}

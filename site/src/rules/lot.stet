@@ -59,6 +59,9 @@ pub type Lot {
       and @charges.count(it => it.win.paddle == left.paddle) <= left.quantity
   }
 
+  // The order of the written bids settles equal limits, so nothing else may touch them.
+  claim every method except [leave_bid, withdraw_bid] { @written == old @written }
+
 pub Lot is Json
 
 spec fn keeps_to_limit(win: Win, left: WrittenBid) -> Bool {
@@ -136,6 +139,7 @@ pub fn Lot.leave_bid(edit self, left: WrittenBid) {
 // Takes away a written bid, with the bids that it has made in this round. What it has won stays
 // sold.
 pub fn Lot.withdraw_bid(edit self, paddle: Paddle) {
+  claim if fails { identical(self, old self) }
   claim if succeeds {
     @written == (old @written).filter(left => left.paddle != paddle)
   }
