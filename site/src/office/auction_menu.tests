@@ -63,6 +63,12 @@ test "a backup that sells an item twice, or bids over a limit, isn't opened" {
   expect tab.has_text(css(".toast"), "That file isn't a sound backup")
 }
 
+test "nor is one that would give the next sale an earlier one's number" {
+  tab = open_tab("/")
+  open_backup(tab, saved_backup(tab).replace(`"last_sale":2`, `"last_sale":1`))
+  expect tab.has_text(css(".toast"), "That file isn't a sound backup")
+}
+
 test "keys that are pressed in the menu don't reach the keypad" {
   tab = open_tab("/")
   tab.click("More")

@@ -6,7 +6,7 @@ import ./lot { Charge, Listing, Lot, Sale, Scope, SellerId, Win }
 import ./money { Price, Rate, Usd }
 import ./refusal { Refusal }
 
-part auction/calls, auction/specs
+part auction/calls, auction/sale_numbers, auction/specs
 
 pub type LotNumber = Int where 1 <= it <= 9999, "A lot's number is from 1 to 9999."
 
@@ -43,6 +43,13 @@ pub type Auction {
     (every charge in lot.charges { @buyers.has(charge.win.paddle) })
       and every left in lot.written { @buyers.has(left.paddle) }
   }
+
+  // A sale is reopened by its number, so no two sales share one, and the next one is still free.
+  // allow(slow-guard): This looks at each charge once.
+  claim every _, lot in @lots {
+    every charge in lot.charges { charge.sale <= @last_sale }
+  }
+  claim has_distinct_sales(@lots)
 
   // A written bid keeps its place until it's withdrawn, whatever the keypad or the office does.
   claim every method except [leave_bid, withdraw_bid] {

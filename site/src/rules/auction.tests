@@ -93,3 +93,29 @@ test "the earlier of two equal limits still wins after any detour" {
   expect auction.record(:hammer(6)) fails :held_by_book(7)
   expect auction.record(:hammer(7)) == :sold(1, Win { paddle: 7, price: 50, is_absentee: true }, 1)
 }
+
+// Sale 1 is the anvil, sale 2 is two crocks, and sale 3 is the last crock.
+fn three_sales() -> Auction {
+  var auction = small_auction()
+  record_all(edit auction, [:room_bid(20), :hammer(7)])
+  record_all(edit auction, [:room_bid(20), :hammer(7), :choice([0, 2])])
+  record_all(edit auction, [:room_bid(15), :hammer(8)])
+  auction
+}
+
+test "a sale's number isn't used again, even after it's reopened and read back" {
+  var auction = three_sales()
+  auction.record(:reopen(2, :sale(3)))
+  auction = json.decode<Auction>(json.encode(auction))
+  auction.record(:hammer(7))
+  expect auction.sales().map(((number, sale)) => "{sale.id}: {number}{sale.letters()}")
+    == ["1: 1A", "2: 2A, C", "4: 2B"]
+}
+
+test "an auction isn't read if two sales share a number, or the next one would" {
+  text = json.encode(three_sales())
+  (sound, broken) =
+    each((`"last_sale":3`, `"last_sale":2`), (`"sale":3`, `"sale":2`), (`"sale":1`, `"sale":2`))
+  expect json.try_decode<Auction>(text) == three_sales()
+  expect json.try_decode<Auction>(text.replace(sound, broken)) is none
+}
