@@ -61,6 +61,46 @@ pub fn Auction.record(edit self, call: Call) -> ignorable Outcome {
     @lots[number].charges == (old @lots)[number].charges.filter(charge => charge.sale != sale)
   }
 
+  // Only a hammer or a choice adds a charge, and only in the lot on the block. A call that's
+  // refused changes no bill.
+  spec block = old @on_block()
+  claim every number: LotNumber {
+    charges_on(@lots, number) == charges_on(old @lots, number)
+      or (succeeds and call is :hammer(_) | :choice(_) and block == number)
+      or (succeeds and call is :reopen(reopened, _) and reopened == number)
+  }
+
+  // The hammer's win is the paddle that was called, at the last bid. They're charged for the last
+  // item, or else are left to choose.
+  claim if succeeds and call is :hammer(paddle) {
+    block is some(number)
+      and winning((old @lots)[number], paddle) is some(win)
+      and if (old @lots)[number].unsold_items() is [item] {
+        is_sale(old self, self, number, win, [item]) and result == :sold(number, win, 1)
+      } else {
+        @lots[number].charges == (old @lots)[number].charges
+          and @lots[number].stage == :choosing(win)
+          and result == :choosing(win)
+      }
+  }
+
+  // A choice charges that win for each item that's named.
+  claim if succeeds and call is :choice(items) {
+    block is some(number)
+      and (old @lots)[number].stage is :choosing(win)
+      and is_sale(old self, self, number, win, items)
+      and result == :sold(number, win, items.size)
+  }
+
+  // A bid becomes the last one on the block's lot, and that lot stays on the block.
+  claim if succeeds and call is :room_bid(amount) | :book_bid(amount) {
+    block is some(number) and @lots[number].bids.last()?.amount == amount and @on_block() == number
+  }
+
+  claim if succeeds and call is :go_to(number) | :resume(number) | :reopen(number, _) {
+    @on_block() == number
+  }
+
   number = match call {
     :resume(named) | :go_to(named) | :reopen(named, _) => named
     else => @on_block() else fail Refusal.nothing_on_block

@@ -7,3 +7,28 @@ spec fn written_on(lots: Map<LotNumber, Lot>, number: LotNumber) -> [WrittenBid]
   lot = lots.get(number) else return []
   lot.written
 }
+
+spec fn charges_on(lots: Map<LotNumber, Lot>, number: LotNumber) -> [Charge] {
+  lot = lots.get(number) else return []
+  lot.charges
+}
+
+spec fn winning(lot: Lot, paddle: Paddle) -> Win? {
+  bid = try lot.bids.last()
+  Win { paddle, price: bid.amount, is_absentee: bid.absentee == paddle }
+}
+
+// Whether the lot has gained a charge for each of these items and no other, under a new sale
+// number.
+spec fn is_sale(
+  before: Auction,
+  after: Auction,
+  number: LotNumber,
+  win: Win,
+  items: [Size],
+) -> Bool {
+  sale = after.last_sale
+  sale > before.last_sale
+    and charges_on(after.lots, number)
+      == charges_on(before.lots, number) + items.map(item => Charge { item, sale, win })
+}
