@@ -56,6 +56,16 @@ pub type Auction {
     every number: LotNumber { written_on(@lots, number) == written_on(old @lots, number) }
   }
 
+  // Nothing that's done in the office adds, alters or removes a charge.
+  claim every pub method except [record] {
+    every number: LotNumber { charges_on(@lots, number) == charges_on(old @lots, number) }
+  }
+
+  // What a buyer has paid is never lost, even if they're corrected, removed or sold to again.
+  claim every method except [register, take_payment] {
+    every payer: Paddle { paid_by(@buyers, payer) == paid_by(old @buyers, payer) }
+  }
+
 pub Auction is Json
 
 pub fn Auction.new(terms: Terms = Terms {}) -> Auction { Auction { terms } }
@@ -68,6 +78,8 @@ pub fn Auction.buyer_name(self, paddle: Paddle) -> Text {
 }
 
 pub fn Auction.register(edit self, paddle: Paddle, buyer: Buyer) {
+  claim every other, known in old @buyers { @buyers.get(other) == known }
+
   if @buyers.has(paddle) { fail Refusal.paddle_taken(paddle) }
   @buyers[paddle] = buyer
 }
@@ -80,6 +92,12 @@ pub fn Auction.correct_buyer(edit self, paddle: Paddle, details: Buyer) {
 
 // A refund is a payment below zero.
 pub fn Auction.take_payment(edit self, paddle: Paddle, amount: Usd) {
+  claim succeeds == (old @buyers).has(paddle)
+  claim every payer: Paddle {
+    paid_by(@buyers, payer)
+      == paid_by(old @buyers, payer) + if succeeds and payer == paddle { amount } else { 0 }
+  }
+
   if not @buyers.has(paddle) { fail Refusal.no_such_paddle(paddle) }
   @buyers[paddle].paid += amount
 }

@@ -62,6 +62,13 @@ pub type Lot {
   // The order of the written bids settles equal limits, so nothing else may touch them.
   claim every method except [leave_bid, withdraw_bid] { @written == old @written }
 
+  // A charge only comes from a win, and a win only from the hammer, so no sale escapes its rules.
+  claim every method except [award, reopen] { @charges == old @charges }
+  claim every method except [knock_down] { @stage is not :choosing(_) or @stage == old @stage }
+
+  // The seller, the reserve and the items only change by a correction.
+  claim every method except [relist] { @listing == old @listing }
+
 pub Lot is Json
 
 spec fn keeps_to_limit(win: Win, left: WrittenBid) -> Bool {
@@ -127,7 +134,6 @@ pub fn Lot.still_wants(self, left: WrittenBid) -> Bool {
 // Adds a written bid behind those that came before it.
 pub fn Lot.leave_bid(edit self, left: WrittenBid) {
   claim if fails { identical(self, old self) } else { @written == old @written + [left] }
-  claim @charges == old @charges
 
   if @is_sold_out() { fail Refusal.sold_out }
   if @stage is :choosing(_) { fail Refusal.choice_pending }
@@ -143,8 +149,6 @@ pub fn Lot.withdraw_bid(edit self, paddle: Paddle) {
   claim if succeeds {
     @written == (old @written).filter(left => left.paddle != paddle)
   }
-
-  claim @charges == old @charges
 
   if @stage is :choosing(_) { fail Refusal.choice_pending }
   @written.retain(left => left.paddle != paddle)

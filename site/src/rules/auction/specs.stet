@@ -13,6 +13,10 @@ spec fn charges_on(lots: Map<LotNumber, Lot>, number: LotNumber) -> [Charge] {
   lot.charges
 }
 
+spec fn paid_by(buyers: Map<Paddle, Buyer>, paddle: Paddle) -> Usd {
+  buyers.get(paddle)?.paid else 0
+}
+
 spec fn winning(lot: Lot, paddle: Paddle) -> Win? {
   bid = try lot.bids.last()
   Win { paddle, price: bid.amount, is_absentee: bid.absentee == paddle }

@@ -20,8 +20,6 @@ pub fn Lot.award(edit self, items: [Size], sale: Int) -> ignorable Win {
     @charges == old @charges + items.map(item => Charge { item, sale, win: result })
   }
 
-  claim @listing == old @listing and @written == old @written
-
   :choosing(win) = copy @stage else fail Refusal.nobody_choosing
   if items.is_empty() { fail Refusal.nothing_chosen }
   for i, item in items {
@@ -50,19 +48,13 @@ pub fn Lot.sales(self) -> List<Sale> {
 
 // Gives up on the items that are left.
 pub fn Lot.pass(edit self) {
-  claim @charges == old @charges
-
   @check_takes_bids()
   @bids = []
   @stage = :passed
 }
 
 // Goes back to bidding, after a pass or in the middle of a choice.
-pub fn Lot.resume(edit self) {
-  claim @charges == old @charges
-
-  @stage = :open
-}
+pub fn Lot.resume(edit self) { @stage = :open }
 
 // A choice lot may have had several sales, and a dispute is usually about just one of them.
 pub type Scope = whole_lot | sale(Int)
@@ -78,9 +70,10 @@ fn Scope.covers(self, charge: Charge) -> Bool {
 // price.
 pub fn Lot.reopen(edit self, scope: Scope) -> ignorable List<Charge> {
   claim if fails { identical(self, old self) } else { @stage is :open }
-  claim if succeeds and scope is :whole_lot { @charges.is_empty() }
+  claim if succeeds and scope is :whole_lot { @charges.is_empty() and result == old @charges }
   claim if succeeds and scope is :sale(number) {
     @charges == (old @charges).filter(charge => charge.sale != number)
+      and result == (old @charges).filter(charge => charge.sale == number)
   }
 
   claim if old @stage is not :choosing(_) and (old @charges).any(it => scope.covers(it)) {
@@ -105,7 +98,10 @@ fn Lot.bids_behind(self, win: Win) -> List<Bid> {
 
 // Corrects the listing. An item that's on a bill has to stay where it is, under the same name.
 pub fn Lot.relist(edit self, listing: Listing) {
-  claim @charges == old @charges
+  claim if fails { identical(self, old self) } else { @listing == listing }
+  claim every charge in @charges {
+    @listing.items[charge.item] == (old @listing).items[charge.item]
+  }
 
   if @stage is :choosing(_) { fail Refusal.choice_pending }
   if @charges.any(it => listing.items.get(it.item) != @listing.items.get(it.item)) {
