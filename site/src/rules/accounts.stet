@@ -3,7 +3,7 @@
 import ./auction { Auction, Buyer, LotNumber, Seller, Terms }
 import ./book { Paddle }
 import ./lot { Charge, Lot, SellerId }
-import ./money { Usd, share }
+import ./money { Rate, Usd, share }
 
 part accounts/specs
 
@@ -52,16 +52,41 @@ pub fn settle(auction: Auction) -> Accounts {
       + result.totals.premiums
       + result.totals.tax
   claim result.bills.sum(bill => bill.hammer) == charged(auction.lots.values())
+  claim result.statements.sum(statement => statement.hammer) == charged(auction.lots.values())
+
+  // Those totals are the sums of these bills and statements.
+  claim result.totals.billed == result.bills.sum(bill => bill.total())
+  claim result.totals.premiums == result.bills.sum(bill => bill.premium)
+  claim result.totals.tax == result.bills.sum(bill => bill.tax)
+  claim result.totals.proceeds == result.statements.sum(statement => statement.proceeds())
+  claim result.totals.commissions == result.statements.sum(statement => statement.commission)
+
+  // Each buyer has one bill, and each seller one statement.
+  claim result.bills.map(bill => bill.paddle) == auction.buyers.keys()
+  claim result.statements.map(statement => statement.id) == auction.sellers.keys()
+
+  // Each fee is taken from the right amount, at the rate that applies to that person.
+  claim every bill in result.bills {
+    auction.buyers.get(bill.paddle) == bill.buyer and has_agreed_fees(bill, auction.terms)
+  }
+
+  claim every statement in result.statements {
+    auction.sellers.get(statement.id) == statement.seller
+      and is_share(statement.commission, statement.hammer, statement.seller.commission)
+      and statement.proceeds() >= 0
+  }
 
   // Each account has just its own items, and adds them up.
   claim every bill in result.bills {
     bill.lines == sold_lines(auction).filter(line => line.paddle() == bill.paddle)
       and bill.hammer == worth(bill.lines)
+      and bill.total() == bill.hammer + bill.premium + bill.tax
   }
 
   claim every statement in result.statements {
     statement.lines == sold_lines(auction).filter(line => line.seller == statement.id)
       and statement.hammer == worth(statement.lines)
+      and statement.proceeds() == statement.hammer - statement.commission
   }
 
   lines = sold_lines(auction)
@@ -112,6 +137,15 @@ fn lines_of(number: LotNumber, lot: Lot) -> List<Line> {
 fn bills_for(auction: Auction, sold: [Line]) -> List<Bill> {
   proved require every line in sold { auction.buyers.has(line.paddle()) }
   claim result.sum(bill => bill.hammer) == worth(sold)
+  claim result.map(bill => bill.paddle) == auction.buyers.keys()
+  claim every bill in result {
+    bill.lines == sold.filter(line => line.paddle() == bill.paddle)
+      and bill.hammer == worth(bill.lines)
+  }
+
+  claim every bill in result {
+    auction.buyers.get(bill.paddle) == bill.buyer and has_agreed_fees(bill, auction.terms)
+  }
 
   bills = auction.buyers.map((paddle, buyer) => bill_for(paddle, buyer, sold, auction.terms))
   proof shared_out(sold, bills, line => line.paddle(), bill => bill.paddle, bill => bill.hammer)
@@ -129,6 +163,8 @@ fn statements_for(auction: Auction, sold: [Line]) -> List<Statement> {
 
 // Each fee is rounded once, on the whole account, so that anyone can check it with a calculator.
 fn bill_for(paddle: Paddle, buyer: Buyer, sold: [Line], terms: Terms) -> Bill {
+  claim has_agreed_fees(result, terms)
+
   lines = sold.filter(line => line.paddle() == paddle)
   hammer = lines.sum(line => line.price())
   premium = share(hammer, terms.premium)

@@ -11,6 +11,16 @@ spec fn is_charged(auction: Auction, line: Line) -> Bool {
   lot.charges.has(line.charge) and line.seller == lot.listing.seller
 }
 
+// Whether a fee is that percentage of an amount, to the nearest cent, with half a cent going up.
+spec fn is_share(fee: Usd, amount: Usd, rate: Rate) -> Bool {
+  -50_000 < fee.units * 100_000 - amount.units * rate.units <= 50_000
+}
+
+spec fn has_agreed_fees(bill: Bill, terms: Terms) -> Bool {
+  taxed: Usd = if bill.buyer.is_tax_exempt { 0 } else { bill.hammer + bill.premium }
+  is_share(bill.premium, bill.hammer, terms.premium) and is_share(bill.tax, taxed, terms.tax)
+}
+
 // If no two accounts have the same owner, they count each of those owners' lines just once.
 proof fn shared_out<A>(
   lines: [Line],
