@@ -114,11 +114,18 @@ pub fn sold_lines(auction: Auction) -> List<Line> {
   claim worth(result) == charged(auction.lots.values())
   claim every line in result { is_charged(auction, line) }
 
+  // Every charge has a line, and no item has two.
+  claim every number, lot in auction.lots { lists_charges(result, number, lot) }
+  claim result.all_distinct(line => (line.number, line.charge.item))
+
   var lines = List<Line>()
   numbers = auction.lots.keys()
   for at, number in numbers {
     invariant worth(lines) == charged(auction.lots.values()[..at])
     invariant every line in lines { is_charged(auction, line) }
+    invariant every done in numbers[..at] { lists_charges(lines, done, auction.lots[done]) }
+    invariant every line in lines { numbers[..at].has(line.number) }
+    invariant lines.all_distinct(line => (line.number, line.charge.item))
 
     lines.append(lines_of(number, auction.lots[number]))
   }
@@ -129,6 +136,7 @@ pub fn sold_lines(auction: Auction) -> List<Line> {
 
 fn lines_of(number: LotNumber, lot: Lot) -> List<Line> {
   claim worth(result) == lot.charges.sum(charge => charge.win.price)
+  claim lists_charges(result, number, lot)
 
   seller = lot.listing.seller
   lot.charges.map(charge => Line { number, seller, description: lot.describe(charge.item), charge })

@@ -1,3 +1,4 @@
+import ./auction { Call }
 import ./lot { Listing }
 import ./money { Price }
 
@@ -40,4 +41,22 @@ test "reopening a lot that was paid for leaves a refund due" {
   accounts = settle(auction)
   expect accounts.bills[1].lines.is_empty() and accounts.bills[1].balance() == -110
   expect accounts.statements[0].hammer == 12.25
+}
+
+test "items of one price each have a line, in the catalog's order" {
+  var auction = finished_auction()
+  auction.add_lot(9, Listing { title: "Crocks", seller: 1, opening: 1, items: ["Jug", "", "Pot"] })
+  auction.add_lot(5, Listing { title: "Vise", seller: 2, opening: 1 })
+  calls: List<Call> = [
+    :go_to(9),
+    :room_bid(5),
+    :hammer(9),
+    :choice([2, 0]),
+    :pass,
+    :room_bid(5),
+    :hammer(9),
+  ]
+  for call in calls { auction.record(call) }
+  expect settle(auction).bills[2].lines.map(line => "{line.number} {line.description}")
+    == ["5 Vise", "9 Crocks: Jug (A)", "9 Crocks: Pot (C)"]
 }

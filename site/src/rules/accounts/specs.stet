@@ -11,6 +11,12 @@ spec fn is_charged(auction: Auction, line: Line) -> Bool {
   lot.charges.has(line.charge) and line.seller == lot.listing.seller
 }
 
+spec fn lists_charges(lines: [Line], number: LotNumber, lot: Lot) -> Bool {
+  every charge in lot.charges {
+    any line in lines { line.number == number and line.charge == charge }
+  }
+}
+
 // Whether a fee is that percentage of an amount, to the nearest cent, with half a cent going up.
 spec fn is_share(fee: Usd, amount: Usd, rate: Rate) -> Bool {
   -50_000 < fee.units * 100_000 - amount.units * rate.units <= 50_000
