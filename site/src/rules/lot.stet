@@ -100,6 +100,8 @@ pub fn Lot.unsold_items(self) -> List<Size> {
     result.has(item) == (item < @listing.items.size and not @is_sold(item))
   }
 
+  claim result.all_distinct(item => item)
+
   var items = List<Size>()
   for item in 0..@listing.items.size {
     if not @is_sold(item) { items.push(item) }

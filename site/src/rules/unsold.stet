@@ -20,9 +20,16 @@ pub fn goods(auction: Auction) -> List<Unsold> {
   claim every good in result { is_unsold(auction, good) }
   claim every number, lot in auction.lots { accounts_for(result, number, lot) }
 
+  // Each is listed once, under the seller who's to get it back.
+  claim result.all_distinct(good => (good.number, good.item))
+  claim every good in result { auction.lots.get(good.number)?.listing.seller == good.seller }
+
   var found = List<Unsold>()
   for number, lot in auction.lots {
     invariant every good in found { is_unsold(auction, good) }
+    invariant every good in found { auction.lots.get(good.number)?.listing.seller == good.seller }
+    invariant every good in found { not _rest.has(good.number) }
+    invariant found.all_distinct(good => (good.number, good.item))
     invariant every other, seen in auction.lots {
       _rest.has(other) or accounts_for(found, other, seen)
     }
