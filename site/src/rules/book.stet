@@ -56,6 +56,17 @@ pub fn prompt(book: [WrittenBid], standing: Bid?, opening: Price, reserve: Price
   claim if result is some(due) { leader(book) is some(first) and due.written == book[first] }
   claim if result is some(due) and standing is some(bid) { due.amount >= bid.amount }
 
+  // Nobody is run up. A bid only answers the auctioneer, the reserve or another written bid, and a
+  // buyer who holds the bid isn't raised just because the auctioneer asks for more.
+  claim if result is some(due) {
+    (standing?.absentee != due.written.paddle
+        and due.amount <= if standing is some(bid) { step_above(bid.amount) } else { opening })
+      or due.amount == reserve
+      or any rival in book {
+        rival.paddle != due.written.paddle and due.amount <= step_above(rival.limit)
+      }
+  }
+
   // The book is only silent if it's been outbid, or if its leader holds the bid.
   claim if result is none and leader(book) is some(first) {
     standing is some(bid) and (bid.amount > book[first].limit or bid.absentee == book[first].paddle)

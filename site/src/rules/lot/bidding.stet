@@ -14,6 +14,10 @@ pub fn Lot.prompt(self) -> Prompt? {
     @written.has(due.written) and due.amount <= due.written.limit
   }
 
+  claim if @takes_bids() {
+    result == book.prompt(@waiting(), @bids.last(), @listing.opening, @listing.reserve)
+  }
+
   if not @takes_bids() { return none }
   book.prompt(@waiting(), @standing(), @listing.opening, @listing.reserve)
 }
@@ -48,6 +52,10 @@ pub fn Lot.bid_from_room(edit self, amount: Price) -> ignorable Bid {
 // Bids for the absent buyer who's prompted. The auctioneer may have called another amount for them.
 pub fn Lot.bid_from_book(edit self, amount: Price) -> ignorable Bid {
   claim if old @prompt()?.amount == amount { never fails }
+  claim if succeeds {
+    old @prompt() is some(due) and @standing() == Bid { amount, absentee: due.written.paddle }
+  }
+
   claim identical(self, Lot { ..old self, bids: @bids })
 
   @check_takes_bids()
