@@ -136,6 +136,7 @@ pub fn Lot.still_wants(self, left: WrittenBid) -> Bool {
 // Adds a written bid behind those that came before it.
 pub fn Lot.leave_bid(edit self, left: WrittenBid) {
   claim if fails { identical(self, old self) } else { @written == old @written + [left] }
+  claim if old @takes_bids() and not old @involves(left.paddle) { succeeds }
 
   if @is_sold_out() { fail Refusal.sold_out }
   if @stage is :choosing(_) { fail Refusal.choice_pending }

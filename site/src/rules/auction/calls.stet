@@ -92,6 +92,20 @@ pub fn Auction.record(edit self, call: Call) -> ignorable Outcome {
       and result == :sold(number, win, items.size)
   }
 
+  // A winner's choice of what's left is never refused, and nor is reopening a sale that stands,
+  // unless a choice is still being made in that lot.
+  claim if call is :choice(items)
+      and block is some(number)
+      and (old @lots)[number].stage is :choosing(win) {
+    if (old @lots)[number].may_take(win.paddle, items) { succeeds }
+  }
+
+  claim if call is :reopen(number, scope) and (old @lots).get(number) is some(lot) {
+    succeeds
+      == (lot.stage is not :choosing(_)
+        and any charge in lot.charges { scope is :whole_lot or scope == :sale(charge.sale) })
+  }
+
   // A bid becomes the last one on the block's lot, and that lot stays on the block.
   claim if succeeds and call is :room_bid(amount) | :book_bid(amount) {
     block is some(number) and @lots[number].bids.last()?.amount == amount and @on_block() == number

@@ -110,6 +110,11 @@ pub fn Lot.knock_down(edit self, paddle: Paddle) -> ignorable Win {
     }
   }
 
+  // Nor is an absent buyer who holds the bid, once it meets the reserve and the book is silent.
+  claim if old @takes_bids() and old @standing() is some(top) and top.absentee == paddle {
+    if top.amount >= (@listing.reserve else 0) and old @prompt() is none { succeeds }
+  }
+
   // An absent buyer never loses to a lower limit, or to an equal one that came in later.
   claim if succeeds {
     every won in 0..@written.size {

@@ -9,6 +9,19 @@ pub fn Lot.allowance(self, paddle: Paddle) -> Int {
   min(remaining, left.quantity - @bought_by(paddle))
 }
 
+// A winner may take any of the items that are left, up to what their written bid still asks for.
+pub spec fn Lot.may_take(self, paddle: Paddle, items: [Size]) -> Bool {
+  bought = @charges.count(charge => charge.win.paddle == paddle)
+  items.size > 0
+    and items.all_distinct(item => item)
+    and (every item in items {
+      item < @listing.items.size and every charge in @charges { charge.item != item }
+    })
+    and every left in @written {
+      left.paddle != paddle or bought + items.size <= left.quantity
+    }
+}
+
 // Charges the winner the winning price for each of these items, and offers the rest again.
 pub fn Lot.award(edit self, items: [Size], sale: Int) -> ignorable Win {
   claim if fails { identical(self, old self) }
@@ -20,6 +33,8 @@ pub fn Lot.award(edit self, items: [Size], sale: Int) -> ignorable Win {
     @charges == old @charges + items.map(item => Charge { item, sale, win: result })
   }
 
+  claim succeeds == (old @stage is :choosing(won) and (old self).may_take(won.paddle, items))
+
   :choosing(win) = copy @stage else fail Refusal.nobody_choosing
   if items.is_empty() { fail Refusal.nothing_chosen }
   for i, item in items {
@@ -28,7 +43,10 @@ pub fn Lot.award(edit self, items: [Size], sale: Int) -> ignorable Win {
     }
   }
 
-  if items.size > @allowance(win.paddle) { fail Refusal.too_many(@allowance(win.paddle)) }
+  // Different items that are all unsold can't outnumber what's left.
+  allowed = @allowance(win.paddle)
+  proof pigeonhole(items, item => item, @unsold_items())
+  if items.size > allowed { fail Refusal.too_many(allowed) }
   @charges.append(items.map(item => Charge { item, sale, win }))
   @bids = []
   @stage = :open
