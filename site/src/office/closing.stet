@@ -98,6 +98,8 @@ live columns = [
 ]
 
 view UnsoldGoods() {
+  var is_printing = false
+
   live rows = ledger.unsold_goods.map(good => Row {
     number: good.number,
     item: good.item,
@@ -108,6 +110,15 @@ view UnsoldGoods() {
 
   live table = data_table.table(@rows, row => "{row.number}-{row.item}", @columns, is_paged: false)
 
+  task watch_printing {
+    loop {
+      await Window.wait_for(["beforeprint"])
+      @is_printing = true
+      await Window.wait_for(["afterprint"])
+      @is_printing = false
+    }
+  }
+
   <section>
     <h2>"Unsold goods"</h2>
     <data_table.Toolbar table={@table}/>
@@ -116,6 +127,22 @@ view UnsoldGoods() {
       class="unsold"
       label="Unsold goods"
       empty="There's nothing unsold."
-    />
+    >
+      // The table fills in the other rows for a printout by itself, but if it had been scrolled and
+      // the page goes on running, it drops those that were in view.
+      view body() {
+        if @is_printing {
+          for index, row in @table.page key row.id {
+            <data_table.TableRow table={@table} index={index} row={row}/>
+          }
+        } else {
+          <data_table.Rows table={@table}>
+            view row(index, row) {
+              <data_table.TableRow table={@table} index={index} row={row}/>
+            }
+          </data_table.Rows>
+        }
+      }
+    </data_table.Table>
   </section>
 }

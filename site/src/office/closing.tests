@@ -1,5 +1,8 @@
-import test_tabs { BrowserTab, css, open_tab }
+import json
+import test_tabs { BrowserTab, css, open_tab, wait }
 import ../helpers { key_in, rows, text_of }
+import ../rules/auction { Auction }
+import ../rules/spreadsheet
 
 with test_tabs
 
@@ -57,4 +60,26 @@ test "a refund that's due isn't hidden by what others owe" {
   tab.click("Totals")
   expect text_of(tab, ".stats dd") == "1 of 26 | $42.50 | $66.00 | $49.67 | $66.00"
   expect rows(tab)[0] == "2 | Painted milk cans: Red (A) | Marjorie Ives | Still to be sold"
+}
+
+test "a long list of unsold goods prints whole, wherever it's scrolled to" {
+  set_time_limit(120s)
+  var auction = Auction()
+  _ = spreadsheet.add_lots(edit auction, List.filled_by(400, i => "{i + 1}, Box, Hale").join("\n"))
+  tab = open_tab("/totals")
+  tab.store(:unsent, "auction", json.encode(auction))
+  tab.scroll_by(css(".unsold"), 0.0, each(0.0, 5000.0))
+  expect tab.count(css("tbody tr")) < 100
+  tab.set_printing(true)
+  wait(1s)
+  expect tab.texts(css("tbody tr")) == List.filled_by(400, i => "{i + 1} Box Hale Still to be sold")
+
+  // Nothing around the rows is short enough to cut them off.
+  last = tab.bounding_box(css("tbody tr", text: "400 Box Hale Still to be sold"))
+  for frame in tab.bounding_boxes(css(".unsold, :has(.unsold)")) {
+    expect last.y + last.height <= frame.y + frame.height
+  }
+
+  tab.set_printing(false)
+  expect 0 < tab.count(css("tbody tr")) < 100
 }
