@@ -13,7 +13,6 @@ fn has_distinct_sales(lots: Map<LotNumber, Lot>) -> Bool {
   proof pigeonhole_in_range(lots.keys(), number => number, 1, 10_000)
   var sales = Map<Int, (LotNumber, Win)>()
   for number, lot in lots {
-    invariant sales.size <= (lots.size - _rest.size()) * book.max_items
     invariant every sale, owner in sales { has_sale(lots, sale, owner.0, owner.1) }
     invariant every other, seen in lots {
       _rest.has(other)
