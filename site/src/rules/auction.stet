@@ -56,9 +56,19 @@ pub type Auction {
     every number: LotNumber { written_on(@lots, number) == written_on(old @lots, number) }
   }
 
-  // Nothing that's done in the office adds, alters or removes a charge.
+  // Nothing that's done in the office adds, alters or removes a charge, or makes a winner.
   claim every pub method except [record] {
     every number: LotNumber { charges_on(@lots, number) == charges_on(old @lots, number) }
+  }
+  claim every pub method except [record] {
+    every number: LotNumber { not has_new_winner(old @lots, @lots, number) }
+  }
+
+  // Only a correction can move an item to another seller, or change its reserve.
+  claim every method except [relist] {
+    every other, before in old @lots {
+      if @lots.get(other) is some(after) { after.listing == before.listing }
+    }
   }
 
   // What a buyer has paid is never lost, even if they're corrected, removed or sold to again.
@@ -146,6 +156,9 @@ fn Auction.check_has_lot(self, number: LotNumber) {
 }
 
 pub fn Auction.relist(edit self, number: LotNumber, listing: Listing) {
+  claim if succeeds { @lots[number].listing == listing }
+  claim every other, lot in old @lots { (succeeds and other == number) or @lots.get(other) == lot }
+
   @check_has_lot(number)
   if not @sellers.has(listing.seller) { fail Refusal.no_such_seller }
   @lots[number].relist(listing)

@@ -84,6 +84,11 @@ pub fn Auction.record(edit self, call: Call) -> ignorable Outcome {
       }
   }
 
+  // No other call makes a winner.
+  claim every number: LotNumber {
+    if has_new_winner(old @lots, @lots, number) { call is :hammer(_) and block == number }
+  }
+
   // A choice charges that win for each item that's named.
   claim if succeeds and call is :choice(items) {
     block is some(number)

@@ -22,6 +22,15 @@ spec fn winning(lot: Lot, paddle: Paddle) -> Win? {
   Win { paddle, price: bid.amount, is_absentee: bid.absentee == paddle }
 }
 
+spec fn has_new_winner(
+  before: Map<LotNumber, Lot>,
+  after: Map<LotNumber, Lot>,
+  number: LotNumber,
+) -> Bool {
+  lot = after.get(number) else return false
+  lot.stage is :choosing(_) and before.get(number)?.stage != lot.stage
+}
+
 // Whether the lot has gained a charge for each of these items and no other, under a new sale
 // number.
 spec fn is_sale(
