@@ -6,10 +6,11 @@ absent buyers, sells choice lots, and has every bill and statement ready when th
 It's a web page with no server, written in Stet. Stet's pages are experimental, and this one has
 only been tried in Chromium.
 
-    stet run --watch    # serves it, and prints its address
-    stet test           # runs the tests
-    stet prove          # proves the claims
-    stet release        # writes the site to site/dist
+    stet run --watch     # serves it, and prints its address
+    stet test            # runs the tests
+    stet test --scripts  # also tries the built site, by test/built_site.py, which needs Python
+    stet prove           # proves the claims
+    stet release         # writes the site to site/dist
 
 ## Using it
 
@@ -36,31 +37,53 @@ backup, and opens a board for the room that shows no limits or reserves.
 
 ## The rules, and what's proved
 
-These are proved for the code in site/src/rules, for every call that returns.
+These are proved for the code in site/src/rules, for every call that returns. The rules about what
+may change are on every method of a lot or an auction, so they also cover one that's added later.
 
-- **No item is sold twice.** A choice's winner is charged the winning price for each item taken.
-  Every item is either charged or on the list of unsold goods, and never both.
-- **Reopening a lot removes its charges.** Reopening one sale of a choice lot removes just that
-  sale's. No other call from the keypad removes or alters a charge, and a bill or a statement only
-  has lines for charges that still stand.
+- **No item is sold twice.** Every item is either charged once, or listed once as unsold under its
+  own seller, and never both.
+- **Only a hammer or a choice adds a charge.** It's in the lot on the block, to the paddle that was
+  called, at the last bid, for each item taken. A call that's refused changes no charge, and nor
+  does a change to the catalog, the people or the written bids.
+- **Reopening a lot removes its charges.** No two sales share a number, so reopening one sale of a
+  choice lot removes just that sale's. No other call removes or alters a charge.
 - **An absent buyer is never prompted, bid or charged above their limit,** or sold more items than
-  they asked for, for as long as their written bid stands.
-- **Equal limits go to the earlier instruction.** At the hammer, an absent buyer who still wants an
-  item never loses to a lower limit, to an equal one that came in later, or to a bid from the room
-  that isn't above their own. The price is never below the reserve, or below such a loser's limit.
-- **The bills add up to the sellers' proceeds, commissions, premiums and tax, to the cent.** Each
-  account has just its own items, and no seller ends up owing money.
+  they asked for, for as long as their written bid stands. Nor is a prompt higher than it takes to
+  open the bidding, meet the reserve, or go one step over someone else's bid or limit.
+- **Equal limits go to the earlier instruction.** A new written bid goes last, and none is changed,
+  moved or lost until it's withdrawn. At the hammer, an absent buyer who still wants an item never
+  loses to a lower limit, to an equal one that came in later, or to a bid from the room that isn't
+  above their own. The price is never below the reserve, or below such a loser's limit.
+- **The bills add up to the sellers' proceeds, commissions, premiums and tax, to the cent.** Those
+  totals are the sums of the bills and statements. Each charge is one line on its buyer's bill and
+  one on its seller's statement, and there are no other lines.
+- **Each fee is its rate of the right amount, to the nearest cent,** and no seller ends up owing
+  money. What a registered buyer has paid only changes by a payment or a refund.
+- **A fair call isn't refused.** A lot that's open takes a higher bid from the room, the bid that's
+  prompted, a written bid from someone new to it, and the hammer for a rightful winner. A winner's
+  choice of what's left goes through. So does reopening a sale, unless that lot is mid-choice.
 
-The rest is only tested:
+**Where the proofs stop.** They start from a call, and not from the key that made it, and they end
+at the figures, and not at what's drawn. Undo, a backup, a new auction and another tab each replace
+the whole auction, so the rules about what may change don't apply to them.
 
-- which call a key makes, and that a sale goes through from the first bid to the bill;
-- that the book bids no more than it needs to;
-- which rate and amount each fee is taken from (its rounding is proved);
+**Checked at run time.** An auction that's read from a backup or from the browser is refused if it
+sells an item twice, goes over a written bid, names a buyer or a seller who isn't there, or has
+sales whose numbers clash with each other or with the next. That can't show an edit by hand that
+keeps those rules, such as a lower price or two written bids that are swapped.
+
+**Only tested:**
+
+- which call a key makes, including which sale `R` picks, and which lot comes up next;
+- that a sale goes through from the first bid to the bill;
+- which bid stands after a reopening, a pass, a withdrawal or a bid that's struck out;
+- the size of a step, and the wording and order of the lines and the unsold goods;
 - undo, saving, backups, pasting a catalog, and working in two tabs;
-- everything that's drawn, including the figures on each bill.
+- everything that's drawn, including the figures on each bill and what's left to pay;
+- that a long list of unsold goods prints whole, and each bill and statement starts a sheet;
+- a number pad's comma, and opening with no network.
 
-The breaks between printed sheets, opening with no network, and the speed were checked once by hand.
-With 1,000 lots and 300 buyers, a key took 4 to 15 ms.
+The speed was measured by hand. With 1,000 lots and 300 buyers, a key typically takes 7 ms.
 
 ## Where the brief was silent
 
@@ -74,6 +97,7 @@ With 1,000 lots and 300 buyers, a key took 4 to 15 ms.
 - Fees are rounded once for each bill or statement, with half a cent going up. Tax is on the hammer
   price and the premium together. A change of rate also applies to what's already sold.
 - Amounts are in dollars. Lots and paddles go up to 9999, and a choice has up to 99 items.
+- A number pad's comma is a decimal point. The main keyboard's is skipped, as in `1,250`.
 
 The auction is saved in one browser. Its tabs follow each other, but if two save within a few
 milliseconds, one change can be lost, and two computers can't share a sale. Each screen has its own
