@@ -166,3 +166,17 @@ test "after a visit to another screen, the number is clear and Enter means Sold"
   key_in(tab, ";")
   expect reply(tab) == "Lot 4 sold to 901 (Edith Crane) for $140."
 }
+
+test "R reopens the last sale, though the next lot is already part sold" {
+  tab = open_tab("/")
+  key_in(tab, "5/ 60+ 33; 2; 4/ 200+ 27; r")
+  expect reply(tab) == "Lot 4 reopened. $200 is off paddle 27's bill."
+}
+
+test "a double R takes one sale, though its written bid has been withdrawn" {
+  tab = open_tab("/")
+  key_in(tab, "*;")
+  for label in ["Absentees", "Withdraw 901 from lot 4", "Keypad"] { tab.click(label) }
+  key_in(tab, "rr")
+  expect text_of(tab, ".latest h2 small") == "$102.50 so far"
+}
