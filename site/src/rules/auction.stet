@@ -35,7 +35,7 @@ pub type Auction {
   pub readonly sellers: Map<SellerId, Seller> = Map(),
   pub readonly lots: Map<LotNumber, Lot> = Map(),
   called: LotNumber? = none,
-  last_sale: Int = 0,
+  pub readonly last_sale: Int = 0,
 }
   // Every charge has a buyer to bill and a seller to pay.
   claim every _, lot in @lots { @sellers.has(lot.listing.seller) }

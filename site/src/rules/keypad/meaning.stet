@@ -68,6 +68,11 @@ fn Keypad.pass_call(self, auction: Auction) -> Call {
 // With a number, this reopens that whole lot. Without one, it reopens the last sale on the block's
 // lot, or else the last of all. That stops once there's a bid, so a double press can't take two.
 fn Keypad.reopen_call(self, auction: Auction) -> Call {
+  // Unless the clerk names a lot, no sale comes off a bill but the last one that was made.
+  claim if succeeds and @digits.is_empty() and result is :reopen(_, scope) {
+    scope == :sale(auction.last_sale)
+  }
+
   if not @digits.is_empty() {
     number = @lot_number(auction)
     lot = auction.lots[number]
