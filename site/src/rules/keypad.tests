@@ -83,6 +83,11 @@ test "the reopen key takes back one sale, however often it's pressed" {
   expect charged_after("R") fails :nothing_sold
 }
 
+test "the reopen key needs a number once the clerk has gone back to an earlier lot" {
+  expect charged_after("20+ 7= 3/ 15+ 8= 1/ R") fails :lot_needed
+  expect charged_after("20+ 7= 3/ 15+ 8= 3/ R") == "1A to 7 at 20.00"
+}
+
 test "reopening a whole lot asks first if it has had several sales" {
   sales = "2/ 40+ 7= a= 35+ 8= b="
   expect charged_after("{sales} 2R") == "2A to 7 at 40.00; 2B to 8 at 35.00"

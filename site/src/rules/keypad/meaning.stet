@@ -65,8 +65,7 @@ fn Keypad.pass_call(self, auction: Auction) -> Call {
   if auction.lots[number].stage is :open { :pass } else { :resume(number) }
 }
 
-// With a number, this reopens that whole lot. Without one, it reopens the last sale on the block's
-// lot, or else the last of all. That stops once there's a bid, so a double press can't take two.
+// With a number, this reopens that whole lot. Without one, it reopens the last sale.
 fn Keypad.reopen_call(self, auction: Auction) -> Call {
   // Unless the clerk names a lot, no sale comes off a bill but the last one that was made.
   claim if succeeds and @digits.is_empty() and result is :reopen(_, scope) {
@@ -80,12 +79,16 @@ fn Keypad.reopen_call(self, auction: Auction) -> Call {
     return if was_passed { :resume(number) } else { :reopen(number, :whole_lot) }
   }
 
-  if auction.on_block() is some(number) {
-    lot = auction.lots[number]
-    if not lot.bids.is_empty() { fail Refusal.lot_needed }
-    if lot.sales().last() is some(sale) { return :reopen(number, :sale(sale.id)) }
+  (number, sale) = auction.sales().last() else fail Refusal.nothing_sold
+
+  // The last sale may be off its bill already, and a double press mustn't take the one before.
+  if sale.id != auction.last_sale { fail Refusal.lot_needed }
+
+  // Once there's a bid, or she has gone back to a closed lot, she may mean the lot on the block.
+  if auction.on_block() is some(block) {
+    lot = auction.lots[block]
+    if not lot.bids.is_empty() or (block != number and lot.is_closed()) { fail Refusal.lot_needed }
   }
 
-  (number, sale) = auction.sales().last() else fail Refusal.nothing_sold
   :reopen(number, :sale(sale.id))
 }
