@@ -52,3 +52,11 @@ test "counts go by what's left, once part of a choice is sold" {
   expect text_of(tab, ".standing") == "Sold for $60"
   expect tab.texts(css(".coming li"))[1] == "5 Stoneware crocks Choice of 4 1 absent"
 }
+
+test "R still reopens while a winner is choosing" {
+  tab = open_tab("/")
+  key_in(tab, "5/ 60+ 33; r 65+")
+  expect reply(tab) == "$65 bid in the room."
+  key_in(tab, "27; 2r")
+  expect reply(tab) == "Lot 2 reopened. $60 is off paddle 33's bill."
+}
