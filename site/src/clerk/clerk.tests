@@ -180,3 +180,17 @@ test "a double R takes one sale, though its written bid has been withdrawn" {
   key_in(tab, "rr")
   expect text_of(tab, ".latest h2 small") == "$102.50 so far"
 }
+
+test "at every stage, a key on the keyboard does what the same key on the screen does" {
+  set_time_limit(120s)
+  script = each("200+", "5/ 60+ 33;", "3/") + each("", "2")
+  (key, does) =
+    each(("r", "reopen"), ("/", "go_to"), ("*", "book"), ("-", "pass"), ("+", "bid"), (";", "sold"))
+  typed = open_tab("/")
+  key_in(typed, script + key)
+  clicked = open_tab("/", browser: "tablet")
+  key_in(clicked, script)
+  clicked.click(css(".key[data-does={does}]"))
+  expect reply(typed) == reply(clicked)
+  expect typed.stored(:unsent, "auction") == clicked.stored(:unsent, "auction")
+}
