@@ -133,9 +133,14 @@ fn obey(key: Str) -> Bool {
     "Backspace" => erase()
     "Escape" => clear()
     _ if sign is '0'..='9' | '.' => add_digit(key)
-    _ if sign is 'a'..='z' and @choosing is not none => toggle(sign - 'a')
+    _ if sign is 'a'..='z' and is_in_choice(sign - 'a') => toggle(sign - 'a')
     else => press(action_for(key) else return false)
   }
 
   true
+}
+
+// R is only an item's letter in a lot that's large enough to have an item R.
+fn is_in_choice(item: Size) -> Bool {
+  @choosing is not none and @lot is some(lot) and item < lot.listing.items.size
 }

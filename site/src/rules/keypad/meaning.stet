@@ -79,6 +79,11 @@ fn Keypad.reopen_call(self, auction: Auction) -> Call {
     return if was_passed { :resume(number) } else { :reopen(number, :whole_lot) }
   }
 
+  // A winner who's still choosing has no charge yet, so the bidding just goes on.
+  if auction.on_block() is some(block) and auction.lots[block].stage is :choosing(_) {
+    return :resume(block)
+  }
+
   (number, sale) = auction.sales().last() else fail Refusal.nothing_sold
 
   // The last sale may be off its bill already, and a double press mustn't take the one before.
