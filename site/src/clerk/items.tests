@@ -1,5 +1,8 @@
-import test_tabs { css, open_tab }
+import json
+import test_tabs { BrowserTab, css, open_tab }
 import ../helpers { key_in, reply, text_of }
+import ../rules/auction { Auction }
+import ../rules/spreadsheet
 
 with test_tabs
 
@@ -59,4 +62,20 @@ test "R still reopens while a winner is choosing" {
   expect reply(tab) == "$65 bid in the room."
   key_in(tab, "27; 2r")
   expect reply(tab) == "Lot 2 reopened. $60 is off paddle 33's bill."
+}
+
+// Paddle 7 has just won the choice of this many bales.
+fn choosing_bales(count: Int) -> BrowserTab {
+  var auction = Auction()
+  _ = spreadsheet.add_lots(edit auction, "1, Hay, Ned, , , {count}")
+  tab = open_tab("/")
+  tab.store(:unsent, "auction", json.encode(auction))
+  key_in(tab, "9+ 7;;")
+  tab
+}
+
+test "keying item AB doesn't sell items A and B" {
+  tab = choosing_bales(40)
+  key_in(tab, "ab;")
+  expect text_of(tab, ".item.gone b") is "" | "AB"
 }
