@@ -79,3 +79,13 @@ test "keying item AB doesn't sell items A and B" {
   key_in(tab, "ab;")
   expect text_of(tab, ".item.gone b") is "" | "AB"
 }
+
+test "in a lot of any size, an item's letters pick just that item, or are refused aloud" {
+  count = each(2, 18, 26, 27, 28, 53, 99)
+  name = letter(each(0, count - 1))
+  tab = choosing_bales(count)
+  key_in(tab, name.lower_ascii())
+  is_refused = tab.attribute(css(".reply"), "data-tone") == "refused"
+  expect text_of(tab, ".item[aria-pressed=true]") == if is_refused { "" } else { name }
+  expect count > 26 or not is_refused
+}
