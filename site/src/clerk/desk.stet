@@ -133,7 +133,7 @@ fn obey(key: Str) -> Bool {
     "Backspace" => erase()
     "Escape" => clear()
     _ if sign is '0'..='9' | '.' => add_digit(key)
-    _ if sign is 'a'..='z' and is_in_choice(sign - 'a') => toggle(sign - 'a')
+    _ if sign is 'a'..='z' and is_in_choice(sign - 'a') => toggle_by_letter(sign - 'a')
     else => press(action_for(key) else return false)
   }
 
@@ -143,4 +143,9 @@ fn obey(key: Str) -> Bool {
 // R is only an item's letter in a lot that's large enough to have an item R.
 fn is_in_choice(item: Size) -> Bool {
   @choosing is not none and @lot is some(lot) and item < lot.listing.items.size
+}
+
+fn toggle_by_letter(item: Size) {
+  if @lot is some(lot) and lot.has_single_letters() { return toggle(item) }
+  @reply = Reply { text: "This lot is too large to pick from by letter.", tone: :refused }
 }

@@ -32,6 +32,7 @@ pub view Items(lot: Lot) {
 pub view ChoicePanel(lot: Lot, win: Win) {
   live count = desk.chosen.size
   live name = ledger.current.buyer_name(win.paddle)
+  live how = if lot.has_single_letters() { "Press the items' letters" } else { "Click the items" }
 
   <p class="choice" role="status">
     <strong>
@@ -41,8 +42,6 @@ pub view ChoicePanel(lot: Lot, win: Win) {
         "{@count} for {@name}, {spoken(win.price * @count)} in all"
       }
     </strong>
-    <span>
-      " Press the items' letters, or type a count up to {lot.allowance(win.paddle)}. Then press Enter."
-    </span>
+    <span>" {@how}, or type a count up to {lot.allowance(win.paddle)}. Then press Enter."</span>
   </p>
 }

@@ -85,6 +85,9 @@ pub fn letter(item: Size) -> Text {
   if item < 26 { last } else { letter(item / 26 - 1) + last }
 }
 
+// In a larger lot, the keys A and B could mean item AB.
+pub fn Lot.has_single_letters(self) -> Bool { @listing.items.size <= 26 }
+
 pub fn Lot.describe(self, item: Size) -> Text {
   name = @listing.items[item]
   title = if name.is_empty() { @listing.title } else { "{@listing.title}: {name}" }
