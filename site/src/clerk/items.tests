@@ -89,3 +89,10 @@ test "in a lot of any size, an item's letters pick just that item, or are refuse
   expect text_of(tab, ".item[aria-pressed=true]") == if is_refused { "" } else { name }
   expect count > 26 or not is_refused
 }
+
+test "Enter sells an item that was picked with Tab and Space" {
+  tab = choosing_bales(40)
+  tab.press_in("AB", "space")
+  tab.press("enter")
+  expect text_of(tab, ".item.gone b") == "AB"
+}

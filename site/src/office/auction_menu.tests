@@ -79,3 +79,11 @@ test "keys that are pressed in the menu don't reach the keypad" {
   key_in(tab, "200+ 27;")
   expect reply(tab) == "Lot 4 sold to 27 (Rosa Alvarez) for $200."
 }
+
+test "the keypad works straight after a backup is saved" {
+  tab = open_tab("/")
+  key_in(tab, "*")
+  _ = saved_backup(tab)
+  key_in(tab, ";")
+  expect reply(tab) == "Lot 4 sold to 901 (Edith Crane) for $140."
+}
