@@ -194,3 +194,24 @@ test "at every stage, a key on the keyboard does what the same key on the screen
   expect reply(typed) == reply(clicked)
   expect typed.stored(:unsent, "auction") == clicked.stored(:unsent, "auction")
 }
+
+test "after any errand with the mouse, Enter means Sold" {
+  set_time_limit(120s)
+  errand = each(
+    "Keypad",
+    "Hale Farm Auction (sample)",
+    "Undo > Redo",
+    "How to key a sale > Close",
+    "More > More",
+    "More > Show a board to the room",
+    "More > Terms of sale… > Save",
+    "More > Backups… > Close",
+    "More > Start a new auction… > Close",
+    "More > Open the sample… > Cancel",
+  )
+  tab = open_tab("/")
+  key_in(tab, "*")
+  for label in errand.split_text(" > ") { tab.click(label) }
+  key_in(tab, ";")
+  expect reply(tab) == "Lot 4 sold to 901 (Edith Crane) for $140."
+}
