@@ -77,6 +77,14 @@ test "Enter presses a button that was reached by the keyboard" {
   expect text_of(tab, ".standing strong") == "$120"
 }
 
+test "and so it does if Tab was pressed after a click" {
+  tab = open_tab("/")
+  tab.click("Keypad")
+  tab.press("tab")
+  tab.press("enter")
+  expect tab.address() == "/lots"
+}
+
 test "a lot that misses its reserve is passed, and can be offered again" {
   tab = open_tab("/")
   key_in(tab, "7/ 1500+ 12;")
@@ -202,7 +210,7 @@ test "after any errand with the mouse, Enter means Sold" {
     "Hale Farm Auction (sample)",
     "Undo > Redo",
     "How to key a sale > Close",
-    "More > More",
+    "More > {css(".floating-backdrop")}",
     "More > Show a board to the room",
     "More > Terms of sale… > Save",
     "More > Backups… > Close",

@@ -16,6 +16,9 @@ pub const first_hint =
 pub var pad = Keypad()
 pub var reply = Reply { text: first_hint }
 
+// A click leaves the focus on a button or a link that the clerk doesn't mean to press again.
+var is_focus_from_click = false
+
 pub live is_showing = router.segments().is_empty()
 pub live number = ledger.current.on_block()
 pub live lot = @number.map(it => ledger.current.lots[it])
@@ -98,6 +101,8 @@ pub fn take_focus() {
   if @is_showing { Window.focus("desk") }
 }
 
+pub fn hear_click() { @is_focus_from_click = true }
+
 table action_for(key: Str) -> Action? {
   "+" or "=" => :bid
   "*" or " " => :book
@@ -110,18 +115,26 @@ table action_for(key: Str) -> Action? {
 }
 
 pub fn hear(event: KeyEvent) {
+  if event.key == "Tab" { @is_focus_from_click = false }
   if event.ctrl or event.meta or event.alt or has_focus("[role=menu]") { return }
 
   // A key that's held down mustn't run the bidding up, or pass lot after lot.
   if event.repeat { return }
-  if event.key is "Enter" | " " and has_focus(":is(a, button)") { return }
+  if presses_control(event.key) { return }
 
   // Some number pads have a comma for their point, and to skip it would turn 2,50 into $250.
   is_point = event.code == "NumpadDecimal" and event.key == ","
   if obey(if is_point { "." } else { event.key }) {
     event.prevent_default()
+    @is_focus_from_click = false
     take_focus()
   }
+}
+
+// An item is picked with Space, so that Enter can still sell it.
+fn presses_control(key: Str) -> Bool {
+  if @is_focus_from_click or (key == "Enter" and has_focus(".item")) { return false }
+  key is "Enter" | " " and has_focus(":is(a, button)")
 }
 
 fn has_focus(selector: Str) -> Bool { not Window.find("{selector}:focus-within", "").is_empty() }
