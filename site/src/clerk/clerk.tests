@@ -223,3 +223,9 @@ test "after any errand with the mouse, Enter means Sold" {
   key_in(tab, ";")
   expect reply(tab) == "Lot 4 sold to 901 (Edith Crane) for $140."
 }
+
+test "2,50 on the main keyboard isn't taken for $250" {
+  tab = open_tab("/")
+  key_in(tab, "8/ 2,50+")
+  expect reply(tab) == "That isn't a price. Type it again."
+}
