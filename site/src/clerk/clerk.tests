@@ -229,3 +229,12 @@ test "2,50 on the main keyboard isn't taken for $250" {
   key_in(tab, "8/ 2,50+")
   expect reply(tab) == "That isn't a price. Type it again."
 }
+
+test "wherever a comma is typed, it's only accepted if it marks thousands" {
+  digits = each("0500", "1250", "125000")
+  at = each(0..=digits.size)
+  typed = "{digits[..at]},{digits[at..]}"
+  tab = open_tab("/")
+  key_in(tab, "7/ {typed}+")
+  expect (reply(tab) == "That isn't a price. Type it again.") == (typed is not "1,250" | "125,000")
+}

@@ -29,3 +29,10 @@ test "anything else isn't a price" {
 test "a price reads back as it was written" (price: Price) {
   expect read_price(exact(price)) == price and read_price(spoken(price)) == price
 }
+
+test "a comma is only read where a bill would print one" (dollars: u16) {
+  digits = each("", "0") + "{dollars}"
+  at = each(0..=digits.size)
+  typed = "{digits[..at]},{digits[at..]}"
+  expect (read_price(typed) is not none) == (typed == Int(dollars).with_commas())
+}
