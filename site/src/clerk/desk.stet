@@ -145,6 +145,9 @@ fn obey(key: Str) -> Bool {
   match key {
     "Backspace" => erase()
     "Escape" => clear()
+
+    // A comma between two letters mustn't start a count, which would drop the picks.
+    "," if @choosing is none or not @pad.digits.is_empty() => add_digit(key)
     _ if sign is '0'..='9' | '.' => add_digit(key)
     _ if sign is 'a'..='z' and is_in_choice(sign - 'a') => toggle_by_letter(sign - 'a')
     else => press(action_for(key) else return false)

@@ -96,3 +96,9 @@ test "Enter sells an item that was picked with Tab and Space" {
   tab.press("enter")
   expect text_of(tab, ".item.gone b") == "AB"
 }
+
+test "a comma between letters keeps both picks" {
+  tab = choosing_bales(5)
+  key_in(tab, "a,d;")
+  expect text_of(tab, ".item.gone b") == "A | D"
+}

@@ -24,8 +24,8 @@ pub type Keypad {
 
 pub fn Keypad.new() -> Keypad { Keypad {} }
 
-// That's enough for the highest price, with its cents.
-const max_digits = 10
+// That's enough for the highest price, with its commas and its cents.
+const max_digits = 12
 
 pub fn Keypad.add_digit(edit self, digit: Str) {
   if @digits.size < max_digits { self = Keypad { digits: @digits + digit } }

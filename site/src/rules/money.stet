@@ -64,6 +64,7 @@ pub fn read_price(text: Str) -> Price? {
 
   // A comma has to mark thousands, so that "2,50" isn't taken for $250.
   (dollars, cents) = number.cut('.')
-  if dollars.split(',').list()[1..].any(group => group.size != 3) { return none }
-  Price.of(try Usd.read("{dollars.replace(",", "")}.{cents else ""}"))
+  digits = dollars.replace(",", "")
+  if dollars.has(',') and (try digits.to_int()).with_commas() != dollars { return none }
+  Price.of(try Usd.read("{digits}.{cents else ""}"))
 }
