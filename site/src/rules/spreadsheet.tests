@@ -36,3 +36,21 @@ test "a row that can't be used is named" {
   expect problem("1,Plow,Ned,1,2,3,4") == "Row 1: There are more than six columns."
   expect problem("1,Plow") == "Row 1: A lot needs a description and a seller."
 }
+
+test "$1,500 between commas isn't an opening bid of $1 and a reserve of $500" {
+  expect problem("21, Tractor, Ned, $1,500") == "Row 1: Leave the comma out of its price."
+}
+
+test "a first row that lacks its number isn't dropped as the headings" {
+  expect problem("\tPlow\tNed\n2\tSaw\tNed") == "Row 1: The lot number can't be read."
+}
+
+test "two ditto marks don't swallow the lot between them" {
+  expect problem("1\tChair\tNed\n2\tTable\t\"\n3\tLamp\t\"")
+    == "Row 2: Its quotation marks don't pair up."
+}
+
+test "a column that's headed Reserve isn't read as the opening bid" {
+  expect problem("Lot\tItem\tSeller\tReserve\n1\tTractor\tNed\t1800")
+    == "Row 1: The reserve has to be in column 5."
+}
