@@ -1,3 +1,5 @@
+import ./money { exact, spoken }
+
 fn entries(text: Str) -> List<Entry> {
   var auction = Auction()
   _ = add_lots(edit auction, text)
@@ -53,4 +55,59 @@ test "two ditto marks don't swallow the lot between them" {
 test "a column that's headed Reserve isn't read as the opening bid" {
   expect problem("Lot\tItem\tSeller\tReserve\n1\tTractor\tNed\t1800")
     == "Row 1: The reserve has to be in column 5."
+}
+
+// How a person might write a cell. A ditto mark stands for the same value as the row above.
+type Style = plain | as_called | as_billed | ditto
+
+fn written(price: Price, style: Style) -> Text {
+  match style {
+    :plain => "{price}"
+    :as_called => spoken(price)
+    :as_billed => exact(price)
+    :ditto => "\""
+  }
+}
+
+test "however its prices are written, a catalog is read as it's meant or is refused" (
+  opening: Price,
+  reserve: Price?,
+  styles: [(Style, Style); 2],
+) {
+  separator = each("\t", ",", ", ")
+  var text = ""
+  for at, (first, second) in styles {
+    var cells: List<Text> = ["{at + 1}", "Plow", "Ned", written(opening, first)]
+    if reserve is some(least) { cells.push(written(least, second)) }
+    text.add("{cells.join(separator)}\n")
+  }
+
+  found = entries(text) catch _ {
+    is_split = separator != "\t" and max(opening, reserve else opening) >= 1000
+
+    // Nobody could tell whether $1,500.00 is one price or two.
+    is_ambiguous =
+      reserve is some(least) and 100 <= least < 1000 and text.contains("{spoken(opening)},{least}")
+    expect text.has('"') or is_split or is_ambiguous
+    return
+  }
+
+  meant = Entry {
+    number: 1,
+    title: "Plow",
+    seller: "Ned",
+    opening,
+    reserve,
+    quantity: 1,
+    names: [""],
+  }
+
+  expect found == [meant, Entry { ..meant, number: 2 }]
+}
+
+test "headings are accepted in their own order, and with no two swapped" {
+  var headings = ["Lot", "Description", "Seller", "Opening bid", "Reserve", "Quantity"]
+  (a, b) = (each(0..6), each(0..6))
+  headings.swap(a, b)
+  expect problem("{headings.join(",")}\n1,2,3,4,5,6").is_empty() == (a == b)
 }
