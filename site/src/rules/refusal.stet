@@ -36,6 +36,9 @@ pub type Refusal =
   | incomplete_lot
   | too_many_names
   | too_many_cells
+  | unpaired_quotes
+  | split_price
+  | misplaced_column(heading: Text, place: Int)
   | unreadable_cell(heading: Text)
   | bad_row(row: Int, reason: Text)
   | not_a_price
@@ -82,6 +85,9 @@ pub fn Refusal.message(self) -> Text {
     :incomplete_lot => "A lot needs a description and a seller."
     :too_many_names => "There are more names than items."
     :too_many_cells => "There are more than six columns."
+    :unpaired_quotes => "Its quotation marks don't pair up."
+    :split_price => "Leave the comma out of its price."
+    :misplaced_column(heading, place) => "The {heading} has to be in column {place}."
     :unreadable_cell(heading) => "The {heading} can't be read."
     :bad_row(row, reason) => "Row {row}: {reason}"
     :not_a_price => "That isn't a price. Type it again."

@@ -111,3 +111,8 @@ test "headings are accepted in their own order, and with no two swapped" {
   headings.swap(a, b)
   expect problem("{headings.join(",")}\n1,2,3,4,5,6").is_empty() == (a == b)
 }
+
+test "two plain prices, and a description on two lines, are still read" {
+  [entry] = entries("1,\"Plow,\nred\",Ned,100,500") else panic("there's one row")
+  expect entry.title == "Plow,\nred" and entry.opening == 100 and entry.reserve == 500
+}
