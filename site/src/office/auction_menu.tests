@@ -87,3 +87,9 @@ test "the keypad works straight after a backup is saved" {
   key_in(tab, ";")
   expect reply(tab) == "Lot 4 sold to 901 (Edith Crane) for $140."
 }
+
+test "some other program's JSON file isn't taken for an empty auction" {
+  tab = open_tab("/")
+  open_backup(tab, `{"theme":"dark"}`)
+  expect text_of(tab, ".toast").contains("That file isn't a sound backup")
+}
