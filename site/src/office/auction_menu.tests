@@ -93,3 +93,14 @@ test "some other program's JSON file isn't taken for an empty auction" {
   open_backup(tab, `{"theme":"dark"}`)
   expect text_of(tab, ".toast").contains("That file isn't a sound backup")
 }
+
+test "an auction that lacks any of its parts isn't read, from a file or from the browser" {
+  set_time_limit(120s)
+  missing = each("terms", "buyers", "sellers", "lots", "last_sale")
+  tab = open_tab("/")
+  partial = saved_backup(tab).replace("\"{missing}\":", `"other":`)
+  open_backup(tab, partial)
+  expect text_of(tab, ".toast").contains("That file isn't a sound backup")
+  tab.store(:unsent, "auction", partial)
+  expect text_of(tab, ".trouble").starts_with("The saved auction couldn't be read")
+}
