@@ -2,7 +2,7 @@
 import storage
 import extra/undo { History }
 import ./rules/accounts
-import ./rules/auction { Auction }
+import ./rules/auction { Auction, read_auction }
 import ./rules/refusal { Refusal }
 import ./rules/sample
 import ./rules/unsold
@@ -18,6 +18,7 @@ var last_change = ""
 live saved = storage.slot(
   "auction",
   sample.auction_in_progress(),
+  from_text: read_auction,
   area: :unsent,
   shows_notice: false,
   on.outside_change: @history.clear(),

@@ -5,19 +5,18 @@ import widgets/dialog
 import widgets/toasts
 import ../clerk/desk
 import ../ledger
-import ../rules/auction { Auction }
+import ../rules/auction { Auction, read_auction }
 import ../rules/sample
 
 pub fn save() {
   Files.download(File([json.encode(ledger.current)], "{ledger.current.terms.name}.json"))
 }
 
-// Reading an auction tests its types' claims, so a file that breaks a rule is never opened.
 pub action open(file: File) {
   queue if running
 
   text = (await Files.read_text(file)) else ""
-  auction = json.try_decode<Auction>(text) else {
+  auction = read_auction(text) else {
     toasts.show("That file isn't a sound backup, so nothing was changed.", kind: :error)
     return
   }

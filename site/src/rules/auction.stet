@@ -1,5 +1,5 @@
 // A whole auction: its terms, its people and its lots. This is the one value that's saved.
-import json { Json }
+import json { Json, RawJson }
 import unicode
 import ./book { Bid, Paddle, WrittenBid }
 import ./lot { Charge, Listing, Lot, Sale, Scope, SellerId, Win }
@@ -77,6 +77,21 @@ pub type Auction {
   }
 
 pub Auction is Json
+
+// An auction's fields all have defaults, so without this any JSON object would pass for one.
+data RequiredParts is Json {
+  terms: RawJson,
+  buyers: RawJson,
+  sellers: RawJson,
+  lots: RawJson,
+  last_sale: RawJson,
+}
+
+// Reading an auction tests its types' claims, so one that breaks a rule is never returned.
+pub fn read_auction(text: Str) -> Auction? {
+  _ = try json.try_decode<RequiredParts>(text)
+  json.try_decode<Auction>(text)
+}
 
 pub fn Auction.new(terms: Terms = Terms {}) -> Auction { Auction { terms } }
 

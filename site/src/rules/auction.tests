@@ -119,3 +119,8 @@ test "an auction isn't read if two sales share a number, or the next one would" 
   expect json.try_decode<Auction>(text) == three_sales()
   expect json.try_decode<Auction>(text.replace(sound, broken)) is none
 }
+
+test "an auction reads back, even an empty one" {
+  auction = each(Auction(), three_sales())
+  expect read_auction(json.encode(auction)) == auction
+}
