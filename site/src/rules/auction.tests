@@ -124,3 +124,9 @@ test "an auction reads back, even an empty one" {
   auction = each(Auction(), three_sales())
   expect read_auction(json.encode(auction)) == auction
 }
+
+test "a lot isn't removed while its winner is choosing" {
+  var auction = small_auction()
+  record_all(edit auction, [:go_to(2), :room_bid(20), :hammer(7)])
+  expect auction.remove_lot(2) fails :choice_pending
+}
