@@ -56,12 +56,12 @@ pub type Auction {
     every number: LotNumber { written_on(@lots, number) == written_on(old @lots, number) }
   }
 
-  // Nothing that's done in the office adds, alters or removes a charge, or makes a winner.
+  // Nothing that's done in the office adds, alters or removes a charge or a winner.
   claim every pub method except [record] {
     every number: LotNumber { charges_on(@lots, number) == charges_on(old @lots, number) }
   }
   claim every pub method except [record] {
-    every number: LotNumber { not has_new_winner(old @lots, @lots, number) }
+    every number: LotNumber { winner_on(@lots, number) == winner_on(old @lots, number) }
   }
 
   // Only a correction can move an item to another seller, or change its reserve.

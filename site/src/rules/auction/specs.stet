@@ -13,6 +13,11 @@ spec fn charges_on(lots: Map<LotNumber, Lot>, number: LotNumber) -> [Charge] {
   lot.charges
 }
 
+spec fn winner_on(lots: Map<LotNumber, Lot>, number: LotNumber) -> Win? {
+  lot = try lots.get(number)
+  if lot.stage is :choosing(win) { win } else { none }
+}
+
 spec fn paid_by(buyers: Map<Paddle, Buyer>, paddle: Paddle) -> Usd {
   buyers.get(paddle)?.paid else 0
 }
