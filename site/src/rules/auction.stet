@@ -183,6 +183,7 @@ pub fn Auction.remove_lot(edit self, number: LotNumber) {
   claim every other, lot in old @lots { lot.charges.is_empty() or @lots.get(other) == lot }
 
   @check_has_lot(number)
+  if @lots[number].stage is :choosing(_) { fail Refusal.choice_pending }
   if not (@lots[number].charges.is_empty() and @lots[number].written.is_empty()) {
     fail Refusal.lot_in_use
   }
