@@ -64,3 +64,10 @@ test "a saved auction that can't be read isn't silently replaced by the sample" 
   tab.reload()
   expect text_of(tab, ".trouble").starts_with("The saved auction couldn't be read")
 }
+
+test "nor is it replaced by the next key" {
+  tab = open_tab("/")
+  tab.store(:unsent, "auction", "nonsense")
+  key_in(tab, "+")
+  expect tab.stored(:unsent, "auction") == "nonsense"
+}
