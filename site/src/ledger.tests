@@ -71,3 +71,26 @@ test "nor is it replaced by the next key" {
   key_in(tab, "+")
   expect tab.stored(:unsent, "auction") == "nonsense"
 }
+
+test "on every screen, it stays until another auction is chosen, and can be saved to a file" {
+  set_time_limit(120s)
+  (address, clicks) = each(
+    ("/", "Make this bid"),
+    ("/lots", "Go to lot 9"),
+    ("/absent", "Withdraw 901 from lot 4"),
+    ("/buyers/33", "Take $66.00"),
+    ("/sellers/1", "Edit > Save"),
+    ("/", "More > Terms of sale… > Save"),
+  )
+  tab = open_tab(address)
+  tab.store(:unsent, "auction", "nonsense")
+  for label in clicks.split_text(" > ") { tab.click(label) }
+  expect tab.stored(:unsent, "auction") == "nonsense"
+
+  tab.visit("/")
+  for label in ["More", "Backups…", "Save a backup", "Close"] { tab.click(label) }
+  expect tab.downloads()[0].text() == "nonsense"
+
+  for label in ["More", "Open the sample…", "Replace", "Bid"] { tab.click(label) }
+  expect reply(tab) == "$140 bid in the room." and text_of(tab, ".trouble") == ""
+}
