@@ -1,4 +1,6 @@
 // The auction as it's saved in the browser. Every change goes through here, so each can be undone.
+import browser
+import json
 import storage
 import extra/undo { History }
 import ./rules/accounts
@@ -10,34 +12,46 @@ import ./rules/unsold
 // `made_by` names the change that led to this version, in words that can follow "Undid".
 data Version { auction: Auction, made_by: Text }
 
+const storage_key = "auction"
+
 var history = History<Version>.new(max_steps: 200)
 var last_change = ""
+
+// Unreadable text stays in the slot after it's replaced, if that's by the sample or the save fails.
+var is_replaced = false
 
 // This area outlasts a crash of the browser, where the usual one could lose the last two lots. The
 // history goes when another tab saves, or else Undo would erase that tab's work.
 live saved = storage.slot(
-  "auction",
+  storage_key,
   sample.auction_in_progress(),
   from_text: read_auction,
   area: :unsent,
   shows_notice: false,
-  on.outside_change: @history.clear(),
+  on.outside_change: follow_other_tab(),
 )
 
 pub live current: Auction = @saved.value
 pub live settled = accounts.settle(@current)
 pub live unsold_goods = unsold.goods(@current)
 pub live has_save_failed = @saved.has_failed
-pub live is_unreadable = @saved.is_unreadable
+pub live is_unreadable = @saved.is_unreadable and not @is_replaced
 pub live can_undo = @history.can_undo()
 pub live can_redo = @history.can_redo()
 
+fn follow_other_tab() {
+  @history.clear()
+  @is_replaced = false
+}
+
 fn this_version() -> Version { Version { auction: @current, made_by: @last_change } }
 
-// A change that's refused saves nothing.
+// A change that's refused saves nothing. While the sample stands in for an auction that can't be
+// read, they're all refused, since each would save the sample over it.
 pub fn change<R: Owned>(name: Str, make_change: pure fn(edit Auction) -> R fails Refusal) -> R
     fails Refusal {
   @saved.read_again()
+  if @is_unreadable { fail Refusal.unreadable_auction }
   before = this_version()
   answer = @saved.change(make_change)
   @history.record(before)
@@ -49,6 +63,22 @@ pub fn change<R: Owned>(name: Str, make_change: pure fn(edit Auction) -> R fails
 pub fn attempt(name: Str, make_change: pure fn(edit Auction) fails Refusal) -> Text? {
   change(name, make_change) catch refusal { return refusal.message() }
   none
+}
+
+pub fn replace_auction(name: Str, next: Auction) {
+  @saved.read_again()
+  @history.record(this_version())
+  restore(Version { auction: next, made_by: name })
+  @is_replaced = true
+}
+
+// An auction that can't be read is copied as it is, so that someone can mend it.
+pub fn backup() -> File {
+  if @is_unreadable and Storage.get(:unsent, storage_key) is some(text) {
+    return File([text], "Unreadable auction.json")
+  }
+
+  File([json.encode(@current)], "{@current.terms.name}.json")
 }
 
 // Returns the name of the change that was undone.

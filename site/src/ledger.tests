@@ -94,3 +94,12 @@ test "on every screen, it stays until another auction is chosen, and can be save
   for label in ["More", "Open the sample…", "Replace", "Bid"] { tab.click(label) }
   expect reply(tab) == "$140 bid in the room." and text_of(tab, ".trouble") == ""
 }
+
+test "its replacement can be used even if the browser can't save" {
+  tab = open_tab("/")
+  tab.store(:unsent, "auction", "nonsense")
+  tab.set_storage_full(true)
+  for label in ["More", "Open the sample…", "Replace"] { tab.click(label) }
+  key_in(tab, "200+ 27;")
+  expect text_of(tab, ".latest h2 small") == "$302.50 so far"
+}

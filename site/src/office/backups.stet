@@ -1,6 +1,4 @@
 // Saving the auction to a file, and putting another in its place.
-import browser
-import json
 import widgets/dialog
 import widgets/toasts
 import ../clerk/desk
@@ -8,9 +6,7 @@ import ../ledger
 import ../rules/auction { Auction, read_auction }
 import ../rules/sample
 
-pub fn save() {
-  Files.download(File([json.encode(ledger.current)], "{ledger.current.terms.name}.json"))
-}
+pub fn save() { Files.download(ledger.backup()) }
 
 pub action open(file: File) {
   queue if running
@@ -41,6 +37,6 @@ fn confirm_switch(next: Auction) -> Bool {
 }
 
 pub fn switch_to(next: Auction, change_name: Str) {
-  _ = ledger.attempt(change_name, auction => auction = next)
+  ledger.replace_auction(change_name, next)
   desk.start_over(desk.first_hint)
 }

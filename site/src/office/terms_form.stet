@@ -11,6 +11,7 @@ pub view TermsForm(is_new: Bool, on.close) {
   var premium: Rate? = ledger.current.terms.premium
   var tax: Rate? = ledger.current.terms.tax
   var commission: Rate? = ledger.current.terms.commission
+  var problem: Text? = none
 
   fn typed_terms() -> Terms? {
     Terms { name: @name.trim(), premium: try @premium, tax: try @tax, commission: try @commission }
@@ -22,16 +23,16 @@ pub view TermsForm(is_new: Bool, on.close) {
       backups.switch_to(Auction(terms), "starting a new auction")
       router.push("/lots")
     } else {
-      _ = ledger.attempt("the change of terms", auction => auction.terms = terms)
+      @problem = ledger.attempt("the change of terms", auction => auction.terms = terms)
     }
 
-    on.close()
+    if @problem is none { on.close() }
   }
 
   <FormDialog
     title={if is_new { "A new auction" } else { "Terms of sale" }}
     submit={if is_new { "Replace and start" } else { "Save" }}
-    problem={none}
+    problem={@problem}
     on.save={save()}
     on.close={on.close()}
   >

@@ -46,6 +46,7 @@ pub type Refusal =
   | lot_needed
   | stray_number
   | moved_on
+  | unreadable_auction
 
 pub fn Refusal.message(self) -> Text {
   match self {
@@ -95,5 +96,6 @@ pub fn Refusal.message(self) -> Text {
     :lot_needed => "Type the lot's number first."
     :stray_number => "That key doesn't take a number, so nothing was done."
     :moved_on => "Another tab has moved the sale on, so nothing was done."
+    :unreadable_auction => "Open a backup or start a new auction first."
   }
 }
