@@ -103,3 +103,15 @@ test "its replacement can be used even if the browser can't save" {
   key_in(tab, "200+ 27;")
   expect text_of(tab, ".latest h2 small") == "$302.50 so far"
 }
+
+test "the browser asks before a reload loses sales that it couldn't save, and only then" {
+  is_full = each(false, true)
+  tab = open_tab("/")
+  tab.set_storage_full(is_full)
+  key_in(tab, "200+ 27;")
+  for label in ["Buyers", "Rosa Alvarez"] { tab.click(label) }
+  tab.back()
+  expect tab.address() == "/buyers" and tab.browser_messages().is_empty()
+  tab.reload()
+  expect tab.browser_messages().has("Leave site?") == is_full
+}
