@@ -73,6 +73,15 @@ pub view Layout(children: view()) {
 }
 
 view Trouble() {
+  live leaving = router.hold_before_leaving(ledger.has_save_failed, "Leave without saving?")
+
+  // Moving between screens loses nothing, so only leaving the page is questioned.
+  task let_screens_change {
+    run while @leaving.is_held
+
+    @leaving.go_on()
+  }
+
   if ledger.has_save_failed {
     <p class="alert danger trouble" role="alert">
       "This browser isn't saving. Keep this tab open, and save a backup from the menu."
