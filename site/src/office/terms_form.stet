@@ -23,7 +23,7 @@ pub view TermsForm(is_new: Bool, on.close) {
       backups.switch_to(Auction(terms), "starting a new auction")
       router.push("/lots")
     } else {
-      @problem = ledger.attempt("the change of terms", auction => auction.terms = terms)
+      @problem = ledger.attempt("the change of terms", auction => auction.set_terms(terms))
     }
 
     if @problem is none { on.close() }

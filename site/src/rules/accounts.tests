@@ -5,7 +5,7 @@ import ./money { Price }
 // Ann buys from both sellers, Bo pays no tax, and Cy buys nothing.
 fn finished_auction() -> Auction {
   var auction = Auction()
-  auction.terms = Terms { premium: 10, tax: 6.25 }
+  auction.set_terms(Terms { premium: 10, tax: 6.25 })
   hale = auction.put_seller(Seller { name: "Hale", commission: 17.5 })
   ives = auction.put_seller(Seller { name: "Ives", commission: 20 })
   auction.register(7, Buyer { name: "Ann" })

@@ -30,7 +30,7 @@ pub data Buyer is Json {
 pub data Seller is Json { name: Text, commission: Rate }
 
 pub type Auction {
-  pub terms: Terms = Terms {},
+  pub readonly terms: Terms = Terms {},
   pub readonly buyers: Map<Paddle, Buyer> = Map(),
   pub readonly sellers: Map<SellerId, Seller> = Map(),
   pub readonly lots: Map<LotNumber, Lot> = Map(),
@@ -76,6 +76,19 @@ pub type Auction {
     every payer: Paddle { paid_by(@buyers, payer) == paid_by(old @buyers, payer) }
   }
 
+  // The fees follow from the terms, each seller's rate and each buyer's exemption, so those only
+  // change where they're edited.
+  claim every method except [set_terms] { @terms == old @terms }
+  claim every method except [put_seller, remove_seller] { identical(@sellers, old @sellers) }
+  claim every method except [correct_buyer, take_payment, remove_buyer] {
+    every other, known in old @buyers { @buyers.get(other) == known }
+  }
+
+  // A lot that was dropped would be missing from the unsold goods.
+  claim every method except [remove_lot] {
+    every other, _ in old @lots { @lots.has(other) }
+  }
+
 pub Auction is Json
 
 // An auction's fields all have defaults, so without this any JSON object would pass for one.
@@ -95,6 +108,8 @@ pub fn read_auction(text: Str) -> Auction? {
 
 pub fn Auction.new(terms: Terms = Terms {}) -> Auction { Auction { terms } }
 
+pub fn Auction.set_terms(edit self, terms: Terms) { @terms = terms }
+
 pub fn Auction.lot_numbers(self) -> List<LotNumber> { @lots.keys().sorted() }
 
 pub fn Auction.buyer_name(self, paddle: Paddle) -> Text {
@@ -111,6 +126,8 @@ pub fn Auction.register(edit self, paddle: Paddle, buyer: Buyer) {
 
 // Corrects a buyer's details, and keeps what they've paid.
 pub fn Auction.correct_buyer(edit self, paddle: Paddle, details: Buyer) {
+  claim every other, known in old @buyers { other == paddle or @buyers.get(other) == known }
+
   paid = @buyers.get(paddle)?.paid else fail Refusal.no_such_paddle(paddle)
   @buyers[paddle] = Buyer { ..details, paid }
 }
@@ -123,11 +140,17 @@ pub fn Auction.take_payment(edit self, paddle: Paddle, amount: Usd) {
       == paid_by(old @buyers, payer) + if succeeds and payer == paddle { amount } else { 0 }
   }
 
+  claim every other, known in old @buyers {
+    @buyers.get(other) is some(now) and now == Buyer { ..known, paid: now.paid }
+  }
+
   if not @buyers.has(paddle) { fail Refusal.no_such_paddle(paddle) }
   @buyers[paddle].paid += amount
 }
 
 pub fn Auction.remove_buyer(edit self, paddle: Paddle) {
+  claim every other, known in old @buyers { other == paddle or @buyers.get(other) == known }
+
   has_paid = (@buyers.get(paddle)?.paid else 0) != 0
   if has_paid or @lots.any((_, lot) => lot.involves(paddle)) { fail Refusal.buyer_in_use }
   @buyers.retain((other, _) => other != paddle)
@@ -146,6 +169,8 @@ pub fn Auction.seller_named(self, name: Str) -> SellerId? {
 
 // Adds a seller, or corrects the one that has this id.
 pub fn Auction.put_seller(edit self, seller: Seller, id: SellerId? = none) -> ignorable SellerId {
+  claim every other, known in old @sellers { other == id or @sellers.get(other) == known }
+
   if seller.name.is_blank() { fail Refusal.unnamed_seller }
   if @seller_named(seller.name) is some(other) and other != id { fail Refusal.seller_exists }
   chosen = id else ((@sellers.keys().max() else 0) + 1)
@@ -154,6 +179,8 @@ pub fn Auction.put_seller(edit self, seller: Seller, id: SellerId? = none) -> ig
 }
 
 pub fn Auction.remove_seller(edit self, id: SellerId) {
+  claim every other, known in old @sellers { other == id or @sellers.get(other) == known }
+
   if @lots.any((_, lot) => lot.listing.seller == id) { fail Refusal.seller_in_use }
   @sellers.retain((other, _) => other != id)
 }
@@ -181,6 +208,7 @@ pub fn Auction.relist(edit self, number: LotNumber, listing: Listing) {
 
 pub fn Auction.remove_lot(edit self, number: LotNumber) {
   claim every other, lot in old @lots { lot.charges.is_empty() or @lots.get(other) == lot }
+  claim every other, lot in old @lots { other == number or @lots.get(other) == lot }
 
   @check_has_lot(number)
   if @lots[number].stage is :choosing(_) { fail Refusal.choice_pending }

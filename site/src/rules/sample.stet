@@ -63,12 +63,12 @@ pub fn auction_in_progress() -> Auction {
 }
 
 fn fill(edit auction: Auction) {
-  auction.terms = Terms {
+  auction.set_terms(Terms {
     name: "Hale Farm Auction (sample)",
     premium: 10,
     tax: 6.25,
     commission: 20,
-  }
+  })
 
   for seller in sellers { auction.put_seller(seller) }
   for (paddle, buyer) in buyers { auction.register(paddle, buyer) }
