@@ -72,6 +72,11 @@ pub fn prompt(book: [WrittenBid], standing: Bid?, opening: Price, reserve: Price
     standing is some(bid) and (bid.amount > book[first].limit or bid.absentee == book[first].paddle)
   }
 
+  // A buyer whose limit meets the reserve is never left short of it.
+  claim if result is none and leader(book) is some(first) and reserve is some(least) {
+    book[first].limit < least or (standing is some(bid) and bid.amount >= least)
+  }
+
   written = book[try leader(book)]
   hurdle = least_to_win(book, written, reserve)
   if standing is some(bid) {
@@ -84,6 +89,18 @@ pub fn prompt(book: [WrittenBid], standing: Bid?, opening: Price, reserve: Price
 
   next = min(asking(standing, opening), written.limit)
   Prompt { written, amount: max(next, hurdle else next) }
+}
+
+// The hammer waits for the book, so one prompted bid has to be enough to silence it.
+pub proof fn one_bid_is_enough(
+  book: [WrittenBid],
+  standing: Bid?,
+  opening: Price,
+  reserve: Price?,
+) {
+  claim if prompt(book, standing, opening, reserve) is some(due) {
+    prompt(book, Bid { amount: due.amount, absentee: due.written.paddle }, opening, reserve) is none
+  }
 }
 
 // Returns what the auctioneer is asking for.

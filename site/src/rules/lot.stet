@@ -117,7 +117,12 @@ pub fn Lot.is_sold_out(self) -> Bool { @charges.size >= @listing.items.size }
 
 pub fn Lot.is_closed(self) -> Bool { @stage is :passed or @is_sold_out() }
 
-pub fn Lot.takes_bids(self) -> Bool { @stage is :open and not @is_sold_out() }
+pub fn Lot.takes_bids(self) -> Bool {
+  // The rest of a choice is offered again, down to the last item.
+  claim result == (@stage is :open and @charges.size < @listing.items.size)
+
+  @stage is :open and not @is_sold_out()
+}
 
 pub fn Lot.bought_by(self, paddle: Paddle) -> Int { @charges.count(it => it.win.paddle == paddle) }
 

@@ -24,6 +24,12 @@ fn Session.press(edit self, digits: Str, action: Action) {
   }
 
   @note(outcome)
+
+  // The claim that the hammer isn't refused leaves out a buyer who has all that they asked for.
+  for _, lot in @auction.lots {
+    holder = lot.standing()?.absentee else continue
+    expect lot.waiting().any(left => left.paddle == holder)
+  }
 }
 
 fn Session.note(edit self, outcome: Outcome) {

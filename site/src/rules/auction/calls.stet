@@ -116,6 +116,29 @@ pub fn Auction.record(edit self, call: Call) -> ignorable Outcome {
     block is some(number) and @lots[number].bids.last()?.amount == amount and @on_block() == number
   }
 
+  // It's put down to the room or to the prompted buyer, as it was called. A fair bid is never
+  // refused, and nor is the hammer for a rightful winner.
+  claim if call is :room_bid(amount) and block is some(number) {
+    lot = (old @lots)[number]
+    succeeds == (lot.takes_bids() and amount > (lot.standing()?.amount else 0))
+      and (fails or @lots[number].bids.last() == Bid { amount })
+  }
+
+  claim if call is :book_bid(amount) and block is some(number) {
+    due = (old @lots)[number].prompt()
+    if fails {
+      due?.amount != amount
+    } else {
+      @lots[number].bids.last()?.absentee == due?.written.paddle
+    }
+  }
+
+  claim if call is :hammer(paddle) and block is some(number) {
+    lot = (old @lots)[number]
+    wants_more = every left in lot.written { left.paddle != paddle or lot.still_wants(left) }
+    if lot.has_won(paddle) and wants_more { succeeds }
+  }
+
   claim if succeeds and call is :go_to(number) | :resume(number) | :reopen(number, _) {
     @on_block() == number
   }

@@ -78,6 +78,17 @@ pub fn Lot.strike_last_bid(edit self) {
   _ = @bids.pop() else fail Refusal.no_bid
 }
 
+// A bid from the room wins if it clears the reserve and the limit of everyone who's still waiting.
+// An absent buyer who holds the bid wins once it meets the reserve and the book is silent.
+pub spec fn Lot.has_won(self, paddle: Paddle) -> Bool {
+  top = @bids.last() else return false
+  if not @takes_bids() or top.amount < (@listing.reserve else 0) { return false }
+  if top.absentee == paddle { return @prompt() is none }
+  top.absentee is none and every left in @written {
+    left.paddle != paddle and (not @still_wants(left) or left.limit < top.amount)
+  }
+}
+
 // Ends the round, and leaves the winner to say which items they'll take.
 pub fn Lot.knock_down(edit self, paddle: Paddle) -> ignorable Win {
   claim if fails { identical(self, old self) }
@@ -103,17 +114,8 @@ pub fn Lot.knock_down(edit self, paddle: Paddle) -> ignorable Win {
     }
   }
 
-  // A bid from the room that clears the reserve and every limit is never turned down.
-  claim if old @takes_bids() and old @standing() is some(top) and not old @has_written_bid(paddle) {
-    if top.amount >= (@listing.reserve else 0) and @written.all(left => left.limit < top.amount) {
-      succeeds
-    }
-  }
-
-  // Nor is an absent buyer who holds the bid, once it meets the reserve and the book is silent.
-  claim if old @takes_bids() and old @standing() is some(top) and top.absentee == paddle {
-    if top.amount >= (@listing.reserve else 0) and old @prompt() is none { succeeds }
-  }
+  // A rightful winner is never turned down.
+  claim if (old self).has_won(paddle) { succeeds }
 
   // An absent buyer never loses to a lower limit, or to an equal one that came in later.
   claim if succeeds {
