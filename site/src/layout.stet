@@ -84,7 +84,8 @@ view Trouble() {
 
   if ledger.has_save_failed {
     <p class="alert danger trouble" role="alert">
-      "This browser isn't saving. Keep this tab open, and save a backup from the menu."
+      "This browser isn't saving. Keep this tab open, and save a backup from the menu. "
+      "Work only here, since changes in other tabs will be lost."
     </p>
   } else if ledger.is_unreadable {
     <p class="alert danger trouble" role="alert">

@@ -122,7 +122,7 @@ pub fn hear(event: KeyEvent) {
   if event.repeat { return }
   if presses_control(event.key) { return }
 
-  // Some number pads have a comma for their point, and to skip it would turn 2,50 into $250.
+  // Some number pads have a comma for their point. Any other comma marks thousands.
   is_point = event.code == "NumpadDecimal" and event.key == ","
   if obey(if is_point { "." } else { event.key }) {
     event.prevent_default()
