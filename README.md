@@ -12,6 +12,29 @@ only been tried in Chromium.
     stet prove           # proves the claims
     stet release         # writes the site to site/dist
 
+## Questions for the owner
+
+The spec doesn't settle these, and each can put a wrong figure on a bill, so decide them before
+the page is used at a real sale.
+
+1. **Should the book's bid come down when a rival withdraws?** It stands, since it has been called
+   aloud. In the sample, 902 still pays $325 for lot 9 after 903 withdraws, unless it's struck out.
+2. **Is the opening bid a floor for written bids?** Only a reserve is, so a lone $1 limit buys a lot
+   that opens at $50.
+3. **Should a paid bill be frozen?** A change of rate alters it, so a buyer who has gone home can
+   owe more. A sold lot's seller can be changed too, which moves its proceeds.
+4. **Should `R` take back a pass?** It reopens the last sale, even if a lot has been passed since.
+   To offer the passed lot again, type its number first, or undo.
+5. **Where does the sale go on after a reopened lot?** At the next open lot after that one. If the
+   auctioneer had jumped ahead, that's a skipped lot, and not the one that was interrupted.
+6. **May a buyer leave a written bid on a choice that they've bought from?** It's refused, so one
+   that's partly filled can be withdrawn, but not left again with a new limit.
+7. **Should a jump below $1,000 need a second press?** It doesn't, so that keying only the last bid
+   stays quick. But 9 and 10 run together are then taken as $910.
+8. **Must two tabs be safe to work in at once?** If they save within a few milliseconds, one change
+   is lost. And a tab that couldn't save writes over the others' changes once it can. Ruling both
+   out would mean letting only one tab make changes.
+
 ## Using it
 
 A first visit opens a sample sale, part way through lot 4. Type a number, and then press the key
@@ -20,15 +43,21 @@ that says what it is. Each key on the screen shows what it would do.
 | The auctioneer says | You key |
 |-|-|
 | "I have forty-five" | `45` `+`, or just `+` for the next step |
-| (the amber prompt wants a bid) | `*` |
+| (the amber prompt wants a bid) | `*`, or `140` `*` if another amount was called for them |
 | "Sold, to number twenty-seven" | `27` `Enter`, or just `Enter` for an absent buyer |
 | "She'll take two", in a choice | `2` `Enter`, or their letters and `Enter`, or `*` for all |
 | "Pass it" | `-` |
 | "Hold on, I missed a bid" | `R` reopens the last sale, and `2` `R` all of lot 2 |
 | "Let's jump to lot nine" | `9` `/` |
 
-A likely slip, such as an unknown paddle or two prices run together, needs a second press. Ctrl+Z
-undoes the changes made since the page was loaded or another tab saved, up to 200 of them.
+A likely slip needs a second press, such as an unknown paddle, or a bid of $1,000 or more that's ten
+times what's asked. Ctrl+Z undoes the changes made since the page was loaded or another tab saved,
+up to 200 of them.
+
+`R` needs the lot's number if the lot on the block has a bid or is another one that's closed, or if
+the last sale is already reopened. While a winner is choosing, `R` or `-` goes back to the bidding,
+but in a lot of 18 or more, `R` picks item R. Letters don't pick in a lot of more than 26, so type a
+count, click the items, or use Tab and Space.
 
 **Lots** has the catalog, which can be pasted from a spreadsheet, and **Absentees** the written
 bids. **Buyers** and **Sellers** have the bills and statements to print, and **Totals** has the
@@ -44,7 +73,8 @@ may change are on every method of a lot or an auction, so they also cover one th
   own seller, and never both.
 - **Only a hammer or a choice adds a charge.** It's in the lot on the block, to the paddle that was
   called, at the last bid, for each item taken. A call that's refused changes no charge, and nor
-  does a change to the catalog, the people or the written bids.
+  does a change to the catalog, the people or the written bids. Nor can such a change lose a winner
+  who's still choosing.
 - **Reopening a lot removes its charges.** No two sales share a number, so reopening one sale of a
   choice lot removes just that sale's. No other call removes or alters a charge.
 - **An absent buyer is never prompted, bid or charged above their limit,** or sold more items than
@@ -58,23 +88,29 @@ may change are on every method of a lot or an auction, so they also cover one th
   totals are the sums of the bills and statements. Each charge is one line on its buyer's bill and
   one on its seller's statement, and there are no other lines.
 - **Each fee is its rate of the right amount, to the nearest cent,** and no seller ends up owing
-  money. What a registered buyer has paid only changes by a payment or a refund.
+  money. What a registered buyer has paid only changes by a payment or a refund. A rate or an
+  exemption only changes where it's edited, and a lot only leaves the catalog when it's removed.
 - **A fair call isn't refused.** A lot that's open takes a higher bid from the room, the bid that's
   prompted, a written bid from someone new to it, and the hammer for a rightful winner. A winner's
   choice of what's left goes through. So does reopening a sale, unless that lot is mid-choice.
+- **The book doesn't hold up the hammer.** Once the prompted bid is made, no other is due, and it
+  has met the reserve if its limit allows.
 
 **Where the proofs stop.** They start from a call, and not from the key that made it, and they end
 at the figures, and not at what's drawn. Undo, a backup, a new auction and another tab each replace
-the whole auction, so the rules about what may change don't apply to them.
+the whole auction, so the rules about what may change don't apply to them. The last rule is
+proved for the list of bids that are still waiting, and not across two calls.
 
 **Checked at run time.** An auction that's read from a backup or from the browser is refused if it
-sells an item twice, goes over a written bid, names a buyer or a seller who isn't there, or has
-sales whose numbers clash with each other or with the next. That can't show an edit by hand that
-keeps those rules, such as a lower price or two written bids that are swapped.
+lacks its terms or one of its lists, sells an item twice, goes over a written bid, names a buyer or
+a seller who isn't there, or has sales whose numbers clash with each other or with the next. That
+can't show an edit by hand that keeps those rules, such as a lower price or two written bids that
+are swapped.
 
 **Only tested:**
 
-- which call a key makes, including which sale `R` picks, and which lot comes up next;
+- which call a key makes, though it's proved that `R` alone reopens no sale but the last;
+- which lot comes up next, and that an absent buyer who has all they asked for never holds the bid;
 - that a sale goes through from the first bid to the bill;
 - which bid stands after a reopening, a pass, a withdrawal or a bid that's struck out;
 - the size of a step, and the wording and order of the lines and the unsold goods;
@@ -97,11 +133,15 @@ The speed was measured by hand. With 1,000 lots and 300 buyers, a key typically 
 - Fees are rounded once for each bill or statement, with half a cent going up. Tax is on the hammer
   price and the premium together. A change of rate also applies to what's already sold.
 - Amounts are in dollars. Lots and paddles go up to 9999, and a choice has up to 99 items.
-- A number pad's comma is a decimal point. The main keyboard's is skipped, as in `1,250`.
+- A number pad's comma is a decimal point. The main keyboard's has to mark thousands, as in `1,250`.
+- A pasted catalog is refused if it has ditto marks for prices or across rows, known headings in the
+  wrong order, or `$1,500` between commas. But `Ned,1,500` is read as two prices.
+- If the saved auction can't be read, nothing can be changed until another is opened or started.
+  Until then, a backup holds the unreadable text.
 
-The auction is saved in one browser. Its tabs follow each other, but if two save within a few
-milliseconds, one change can be lost, and two computers can't share a sale. Each screen has its own
-address, so a host has to serve the site at its top, and answer other paths with index.html.
+The auction is saved in one browser. Its tabs follow each other, but two computers can't share a
+sale. Each screen has its own address, so a host has to serve the site at its top, and answer other
+paths with index.html.
 
 ## The code
 
