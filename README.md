@@ -119,7 +119,7 @@ are swapped.
 - that a long list of unsold goods prints whole, and each bill and statement starts a sheet;
 - a number pad's comma, and opening with no network.
 
-The speed was measured by hand. With 1,000 lots and 300 buyers, a key typically takes 7 ms.
+The speed was measured by hand. With 1,000 lots and 300 buyers, a key takes about 11 ms.
 
 ## Where the brief was silent
 
