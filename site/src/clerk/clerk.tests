@@ -238,3 +238,30 @@ test "wherever a comma is typed, it's only accepted if it marks thousands" {
   key_in(tab, "7/ {typed}+")
   expect (reply(tab) == "That isn't a price. Type it again.") == (typed is not "1,250" | "125,000")
 }
+
+test "R takes back a pass, and leaves the sale before it on its bill" {
+  tab = open_tab("/")
+  key_in(tab, "200+ 27; 10/ - r")
+  expect reply(tab) == "Lot 10 is on the block."
+  expect text_of(tab, ".standing") == "No bid yet. Asking $50"
+  expect text_of(tab, ".latest li").starts_with("4 Blacksmith's anvil, 140 lb 27 Rosa Alvarez $200")
+  expect text_of(tab, ".latest h2 small") == "$302.50 so far"
+  saved = tab.stored(:unsent, "auction")
+  key_in(tab, "r")
+  expect reply(tab) == "Type the lot's number first." and tab.stored(:unsent, "auction") == saved
+  key_in(tab, "60+ 12;")
+  expect reply(tab) == "Lot 10 sold to 12 (Dale Hutchins) for $60."
+  expect text_of(tab, ".tag") == "Lot 11"
+}
+
+test "what was sold from a choice stays sold when its pass is taken back, after a reload" {
+  tab = open_tab("/")
+  key_in(tab, "8/ 6+ 12; 3; -")
+  tab.reload()
+  key_in(tab, "r")
+  expect text_of(tab, ".tag") == "Lot 8"
+    and text_of(tab, ".standing") == "No bid yet. Asking $5 each"
+  expect text_of(tab, ".item:not(.gone)") == "D | E | F | G | H"
+  expect text_of(tab, ".item.gone") == "A 12 at $6 | B 12 at $6 | C 12 at $6"
+  expect text_of(tab, ".latest h2 small") == "$120.50 so far"
+}
