@@ -3,16 +3,30 @@ import json
 import ./accounts
 import ./auction { Outcome }
 import ./keypad { Action, Keypad }
+import ./lot { Charge }
 import ./money { Usd }
 import ./unsold
 
 // These are paddles, lots, counts and prices that mean something in the sample.
 const numbers = ["", "", "", "1", "2", "5", "6", "12", "45", "77", "180", "200", "901", "903"]
 
-// Few random presses end in a sale, so `sell` does all that one takes.
-type Step = press(number: u8, action: Action) | sell(number: u8) | withdraw_leader
+// Few random presses end in a sale or a pass, or take one back, so those have steps of their own.
+type Step =
+  | press(number: u8, action: Action)
+  | sell(number: u8)
+  | pass
+  | take_back
+  | withdraw_leader
 
-type Session { auction: Auction, keypad: Keypad = Keypad(), tally: Map<Paddle, Usd> = Map() }
+// The latest sale or pass that was read back. A pass has no charges.
+data Latest { number: LotNumber, charges: List<Charge> = [], is_taken_back: Bool = false }
+
+type Session {
+  auction: Auction,
+  keypad: Keypad = Keypad(),
+  tally: Map<Paddle, Usd> = Map(),
+  latest: Latest = Latest { number: 3 },
+}
 
 fn Session.press(edit self, digits: Str, action: Action) {
   if not digits.is_empty() { @keypad.add_digit(digits) }
@@ -24,6 +38,7 @@ fn Session.press(edit self, digits: Str, action: Action) {
   }
 
   @note(outcome)
+  @note_latest(outcome)
 
   // The claim that the hammer isn't refused leaves out a buyer who has all that they asked for.
   for _, lot in @auction.lots {
@@ -39,6 +54,48 @@ fn Session.note(edit self, outcome: Outcome) {
   }
 }
 
+fn Session.note_latest(edit self, outcome: Outcome) {
+  if outcome is :passed(number) { @latest = Latest { number } }
+  if outcome is :sold(number, _, count) {
+    @latest = Latest { number, charges: @auction.lots[number].charges.reversed()[..count] }
+  }
+
+  lot = @auction.lots[@latest.number]
+  stands = if @latest.charges.first() is some(it) { lot.charges.has(it) } else { lot.is_closed() }
+  if not stands { @latest.is_taken_back = true }
+}
+
+// Presses R alone, which has to take back the latest sale or pass and nothing else.
+fn Session.take_back(edit self) {
+  before = copy @auction
+  latest = copy @latest
+  var needs_number = latest.is_taken_back
+  if before.on_block() is some(block) {
+    lot = before.lots[block]
+    if lot.stage is :choosing(_) { return }
+    if lot.standing() is not none or (lot.is_closed() and block != latest.number) {
+      needs_number = true
+    }
+  }
+
+  @keypad = Keypad()
+  @press("", :reopen)
+  if needs_number {
+    expect @auction == before
+    return
+  }
+
+  expect @auction.on_block() == latest.number and @auction.lots[latest.number].takes_bids()
+  for number, lot in before.lots {
+    expect @auction.lots[number].charges == lot.charges.filter(it => not latest.charges.has(it))
+  }
+
+  if latest.charges.is_empty() {
+    expect @auction.lots[latest.number].standing() is none
+    expect accounts.settle(@auction) == accounts.settle(before)
+  }
+}
+
 fn Session.take_step(edit self, step: Step) {
   match step {
     :press(number, action) => @press(numbers[number % numbers.size], action)
@@ -47,6 +104,8 @@ fn Session.take_step(edit self, step: Step) {
       @press("", :book)
       for digits in ["", "27", "2"] { @press(digits, :sold) }
     }
+    :pass => @press("", :pass)
+    :take_back => @take_back()
     :withdraw_leader => {
       number = @auction.on_block() else return
       due = @auction.lots[number].prompt() else return
