@@ -23,8 +23,6 @@ the page is used at a real sale.
    that opens at $50.
 3. **Should a paid bill be frozen?** A change of rate alters it, so a buyer who has gone home can
    owe more. A sold lot's seller can be changed too, which moves its proceeds.
-4. **Should `R` take back a pass?** It reopens the last sale, even if a lot has been passed since.
-   To offer the passed lot again, type its number first, or undo.
 5. **Where does the sale go on after a reopened lot?** At the next open lot after that one. If the
    auctioneer had jumped ahead, that's a skipped lot, and not the one that was interrupted.
 6. **May a buyer leave a written bid on a choice that they've bought from?** It's refused, so one
@@ -47,15 +45,20 @@ that says what it is. Each key on the screen shows what it would do.
 | "Sold, to number twenty-seven" | `27` `Enter`, or just `Enter` for an absent buyer |
 | "She'll take two", in a choice | `2` `Enter`, or their letters and `Enter`, or `*` for all |
 | "Pass it" | `-` |
-| "Hold on, I missed a bid" | `R` reopens the last sale, and `2` `R` all of lot 2 |
+| "Hold on, I missed a bid" | `R` takes back the latest sale or pass, and `2` `R` reopens all of lot 2 |
 | "Let's jump to lot nine" | `9` `/` |
 
 A likely slip needs a second press, such as an unknown paddle, or a bid of $1,000 or more that's ten
 times what's asked. Ctrl+Z undoes the changes made since the page was loaded or another tab saved,
 up to 200 of them.
 
-`R` needs the lot's number if the lot on the block has a bid or is another one that's closed, or if
-the last sale is already reopened. While a winner is choosing, `R` or `-` goes back to the bidding,
+`R` alone takes back the latest sale or pass, whichever came last, and its key reads "lot 4" for a
+sale or "passed lot 10" for a pass. A passed lot comes back with no bid, and what was sold from it
+stays sold. `R` needs the lot's number if the lot on the block has a bid or is another one that's
+closed, or if that latest sale or pass is no longer there to take back. An auction that an earlier
+version saved doesn't say which came last, so there `R` needs a number until the next sale or pass.
+
+While a winner is choosing, `R` or `-` goes back to the bidding,
 but in a lot of 18 or more, `R` picks item R. Letters don't pick in a lot of more than 26, so type a
 count, click the items, or use Tab and Space.
 

@@ -265,3 +265,36 @@ test "what was sold from a choice stays sold when its pass is taken back, after 
   expect text_of(tab, ".item.gone") == "A 12 at $6 | B 12 at $6 | C 12 at $6"
   expect text_of(tab, ".latest h2 small") == "$120.50 so far"
 }
+
+test "the R key says beforehand whether it takes back a sale or a pass" {
+  tab = open_tab("/")
+  for (keys, caption) in [("200+ 27;", "lot 4"), ("10/ -", "passed lot 10"), ("r", "")] {
+    key_in(tab, keys)
+    expect text_of(tab, ".key[data-does=reopen] small") == caption
+  }
+}
+
+test "R follows Undo and Redo" {
+  tab = open_tab("/")
+  key_in(tab, "200+ 27; 10/ -")
+  tab.press("ctrl+z")
+  expect text_of(tab, ".key[data-does=reopen] small") == "lot 4"
+  tab.press("ctrl+shift+z")
+  key_in(tab, "r")
+  tab.press("ctrl+z")
+  key_in(tab, "r")
+  expect reply(tab) == "Lot 10 is on the block."
+}
+
+test "R takes no sale that another tab has followed unheard, with the same lot on the block" {
+  tab = open_tab("/")
+  key_in(tab, "200+ 27; 8/")
+  seen = tab.stored(:unsent, "auction")
+  key_in(tab, each("6+ 12; 1;", "10/ - 8/"))
+  followed = tab.stored(:unsent, "auction")
+  tab.store(:unsent, "auction", seen)
+  tab.store(:unsent, "auction", followed, is_heard: false)
+  key_in(tab, "r")
+  expect reply(tab) == "Another tab has moved the sale on, so nothing was done."
+  expect tab.stored(:unsent, "auction") == followed
+}

@@ -84,8 +84,15 @@ pub fn press(key: Action) {
 pub fn record(call: Call) {
   @pad = Keypad()
   shown = copy @number
+  latest = (ledger.current.latest, ledger.current.last_sale)
   outcome = ledger.change(wording.name(call), auction => {
     if auction.on_block() != shown { fail Refusal.moved_on }
+
+    // Another tab can sell or pass a lot, and leave the same one on the block.
+    if call is :reopen(..) | :resume(_) and (auction.latest, auction.last_sale) != latest {
+      fail Refusal.moved_on
+    }
+
     auction.record(call)
   }) catch refusal {
     @reply = Reply { text: refusal.message(), tone: :refused }

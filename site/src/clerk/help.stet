@@ -14,6 +14,7 @@ const examples = [
   Example { heard: "“She'll take them all”", keys: "∗" },
   Example { heard: "“No takers, pass it”", keys: "−" },
   Example { heard: "“Hold on, I missed a bid”", keys: "R" },
+  Example { heard: "“Wait, there's a hand”, after a pass", keys: "R" },
   Example { heard: "“We'll sell lot two over again”", keys: "2 R" },
   Example { heard: "“Let's jump to lot nine”", keys: "9 /" },
 ]

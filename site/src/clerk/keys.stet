@@ -59,6 +59,10 @@ fn caption(does: Action) -> Text? {
   call = desk.pad.meaning(does, ledger.current) catch _ { return none }
   var trial = copy ledger.current
   trial.record(call) catch _ { return none }
+  if does is :reopen and call is :resume(number) and ledger.current.lots[number].stage is :passed {
+    return "passed lot {number}"
+  }
+
   wording.caption(call)
 }
 

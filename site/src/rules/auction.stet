@@ -29,6 +29,11 @@ pub data Buyer is Json {
 
 pub data Seller is Json { name: Text, commission: Rate }
 
+// Which came last, a sale or a pass. It stays the latest even once it's been taken back. An auction
+// that was saved before this was kept has `unknown`, as does a new one.
+pub type Latest = unknown | sale | pass(LotNumber)
+pub Latest is Json
+
 pub type Auction {
   pub readonly terms: Terms = Terms {},
   pub readonly buyers: Map<Paddle, Buyer> = Map(),
@@ -36,6 +41,7 @@ pub type Auction {
   pub readonly lots: Map<LotNumber, Lot> = Map(),
   called: LotNumber? = none,
   pub readonly last_sale: Int = 0,
+  pub readonly latest: Latest = :unknown,
 }
   // Every charge has a buyer to bill and a seller to pay.
   claim every _, lot in @lots { @sellers.has(lot.listing.seller) }
@@ -63,6 +69,8 @@ pub type Auction {
   claim every pub method except [record] {
     every number: LotNumber { winner_on(@lots, number) == winner_on(old @lots, number) }
   }
+
+  claim every pub method except [record] { @latest == old @latest and @last_sale == old @last_sale }
 
   // Only a correction can move an item to another seller, or change its reserve.
   claim every method except [relist] {

@@ -1,4 +1,4 @@
-import ./auction { Buyer, Seller }
+import ./auction { Buyer, Seller, read_auction }
 import ./book { WrittenBid }
 import ./lot { Listing }
 
@@ -92,4 +92,47 @@ test "reopening a whole lot asks first if it has had several sales" {
   sales = "2/ 40+ 7= a= 35+ 8= b="
   expect charged_after("{sales} 2R") == "2A to 7 at 40.00; 2B to 8 at 35.00"
   expect charged_after("{sales} 2RR") == ""
+}
+
+test "the reopen key takes back a pass, though nothing is sold or the last sale was reopened" {
+  expect charged_after("- R 20+ 7=") == "1A to 7 at 20.00"
+  expect charged_after("20+ 7= R -- R 15+ 8=") == "1A to 8 at 15.00"
+  expect charged_after("- 3/ 15+ 8= R") == ""
+}
+
+test "after a pass, the reopen key needs a number if there's a bid or another closed lot" {
+  expect charged_after("20+ 7= 3/ - 40+ R") fails :lot_needed
+  expect charged_after("20+ 7= 3/ - 1/ R") fails :lot_needed
+  expect charged_after("20+ 7= 3/ - 3/ R 15+ 8=") == "1A to 7 at 20.00; 3A to 8 at 15.00"
+}
+
+test "and so it does once that pass isn't there to take back" {
+  var auction = small_auction()
+  calls: List<Call> = [:go_to(2), :room_bid(40), :hammer(7), :choice([0]), :pass]
+  for call in calls { auction.record(call) }
+  expect Keypad().meaning(:reopen, auction) == :resume(2)
+  match each("offered again", "cut to what's sold", "removed", "listed anew") {
+    "offered again" => auction.record(:resume(2))
+    "cut to what's sold" => auction.relist(2, Listing { title: "Crock", seller: 1, opening: 10 })
+    fate => {
+      auction.record(:pass)
+      auction.remove_lot(3)
+      if fate == "listed anew" {
+        auction.add_lot(3, Listing { title: "Vise", seller: 1, opening: 5 })
+      }
+    }
+  }
+
+  expect Keypad().meaning(:reopen, auction) fails :lot_needed
+}
+
+// The page wrote this before it kept which came last. Lot 1 was sold, and then lot 2 was passed.
+const older_save: Str = embed "older_save.json"
+
+test "an older save opens, and the reopen key needs a number until the next sale or pass" {
+  var auction = read_auction(older_save) else panic("it wasn't read")
+  expect auction.on_block() == 3 and auction.lots[1].hammer_total() == 20
+  expect Keypad().meaning(:reopen, auction) fails :lot_needed
+  for call in [Call.room_bid(15), :hammer(7)] { auction.record(call) }
+  expect Keypad().meaning(:reopen, auction) == :reopen(3, :sale(2))
 }

@@ -143,6 +143,18 @@ pub fn Auction.record(edit self, call: Call) -> ignorable Outcome {
     @on_block() == number
   }
 
+  // Each sale or pass becomes the latest, and nothing else does.
+  claim if succeeds and call is :pass {
+    block is some(number) and @latest == :pass(number) and @lots[number].bids.is_empty()
+  } else {
+    @latest == if @last_sale == old @last_sale { old @latest } else { :sale }
+  }
+
+  // Taking back a pass is never refused. The lot is open again, and is otherwise as it was.
+  claim if call is :resume(number) and (old @lots).get(number) is some(lot) {
+    succeeds and @lots[number].stage is :open and @lots[number].bids == lot.bids
+  }
+
   number = match call {
     :resume(named) | :go_to(named) | :reopen(named, _) => named
     else => @on_block() else fail Refusal.nothing_on_block
@@ -171,6 +183,7 @@ fn Auction.apply(edit self, call: Call, number: LotNumber) -> Outcome {
     }
     :pass => {
       @lots[number].pass()
+      @latest = :pass(number)
       :passed(number)
     }
     :resume(_) => {
@@ -195,6 +208,7 @@ fn Auction.award(edit self, number: LotNumber, items: [Size]) -> Outcome {
 
   win = @lots[number].award(items, @last_sale + 1)
   @last_sale += 1
+  @latest = :sale
   if not @buyers.has(win.paddle) { @buyers[win.paddle] = Buyer {} }
   :sold(number, win, items.size)
 }

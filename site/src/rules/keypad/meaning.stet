@@ -65,11 +65,11 @@ fn Keypad.pass_call(self, auction: Auction) -> Call {
   if auction.lots[number].stage is :open { :pass } else { :resume(number) }
 }
 
-// With a number, this reopens that whole lot. Without one, it reopens the last sale.
+// With a number, this reopens that whole lot. Without one, it takes back the latest sale or pass.
 fn Keypad.reopen_call(self, auction: Auction) -> Call {
-  // Unless the clerk names a lot, no sale comes off a bill but the last one that was made.
+  // Unless the clerk names a lot, no sale comes off a bill if a sale or a pass has followed it.
   claim if succeeds and @digits.is_empty() and result is :reopen(_, scope) {
-    scope == :sale(auction.last_sale)
+    scope == :sale(auction.last_sale) and auction.latest is :sale
   }
 
   if not @digits.is_empty() {
@@ -84,10 +84,7 @@ fn Keypad.reopen_call(self, auction: Auction) -> Call {
     return :resume(block)
   }
 
-  (number, sale) = auction.sales().last() else fail Refusal.nothing_sold
-
-  // The last sale may be off its bill already, and a double press mustn't take the one before.
-  if sale.id != auction.last_sale { fail Refusal.lot_needed }
+  (number, call) = taking_back_latest(auction)
 
   // Once there's a bid, or she has gone back to a closed lot, she may mean the lot on the block.
   if auction.on_block() is some(block) {
@@ -95,5 +92,18 @@ fn Keypad.reopen_call(self, auction: Auction) -> Call {
     if not lot.bids.is_empty() or (block != number and lot.is_closed()) { fail Refusal.lot_needed }
   }
 
-  :reopen(number, :sale(sale.id))
+  call
+}
+
+// The latest may have been taken back already, and a double press mustn't take the one before.
+fn taking_back_latest(auction: Auction) -> (LotNumber, Call) {
+  if auction.latest is :pass(number) {
+    lot = auction.lots.get(number) else fail Refusal.lot_needed
+    if lot.stage is not :passed or lot.is_sold_out() { fail Refusal.lot_needed }
+    return (number, :resume(number))
+  }
+
+  (number, sale) = auction.sales().last() else fail Refusal.nothing_sold
+  if auction.latest is :unknown or sale.id != auction.last_sale { fail Refusal.lot_needed }
+  (number, :reopen(number, :sale(sale.id)))
 }
