@@ -48,3 +48,32 @@ test "an old sale in a choice lot can be reopened by itself" {
   expect reply(tab) == "Lot 8 reopened. $9 is off paddle 12's bill."
   expect text_of(tab, ".particulars") == "Tolland Grange · Choice, 1 of 8 left"
 }
+
+test "once a reopened lot is resold, the interrupted lot comes back as it was left" {
+  tab = open_tab("/")
+  key_in(tab, "200+ 27; 10/ 60+ 12; 15+ 4r")
+  expect text_of(tab, ".coming .lot-number") == "11 | 12 | 5 | 6"
+  key_in(tab, "210+ 48;")
+  expect text_of(tab, ".tag") == "Lot 11"
+  expect text_of(tab, ".standing") == "The room has it at $15 asking $16 each"
+  expect text_of(tab, ".latest h2 small") == "$372.50 so far"
+}
+
+test "of several interrupted lots the latest comes back first, even after a reload" {
+  tab = open_tab("/")
+  key_in(tab, "200+ 27; 10/ 4r 1r 45+ 56;")
+  expect text_of(tab, ".tag") == "Lot 4" and text_of(tab, ".standing strong") == "$200"
+  tab.reload()
+  key_in(tab, "48;")
+  expect text_of(tab, ".tag") == "Lot 10" and text_of(tab, ".latest h2 small") == "$305 so far"
+}
+
+test "going to a lot by its number or its button forgets the interruptions" {
+  tab = open_tab("/")
+  key_in(tab, "200+ 27; 10/ 4r 7/ -")
+  expect text_of(tab, ".tag") == "Lot 8"
+  key_in(tab, "11/ 1r 2r")
+  tab.click("Go to lot 1")
+  key_in(tab, "12;")
+  expect text_of(tab, ".tag") == "Lot 2"
+}
