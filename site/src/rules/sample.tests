@@ -10,12 +10,14 @@ import ./unsold
 // These are paddles, lots, counts and prices that mean something in the sample.
 const numbers = ["", "", "", "1", "2", "5", "6", "12", "45", "77", "180", "200", "901", "903"]
 
-// Few random presses end in a sale or a pass, or take one back, so those have steps of their own.
+// Few random presses would sell, pass or reopen a lot, so those have steps of their own.
 type Step =
   | press(number: u8, action: Action)
   | sell(number: u8)
   | pass
   | take_back
+  | reopen(number: u8)
+  | go_on
   | withdraw_leader
 
 // The latest sale or pass that was read back. A pass has no charges.
@@ -26,6 +28,7 @@ type Session {
   keypad: Keypad = Keypad(),
   tally: Map<Paddle, Usd> = Map(),
   latest: Latest = Latest { number: 3 },
+  interrupted: List<LotNumber> = [],
 }
 
 fn Session.press(edit self, digits: Str, action: Action) {
@@ -39,6 +42,7 @@ fn Session.press(edit self, digits: Str, action: Action) {
 
   @note(outcome)
   @note_latest(outcome)
+  @check_block(before, outcome, digits, action)
 
   // The claim that the hammer isn't refused leaves out a buyer who has all that they asked for.
   for _, lot in @auction.lots {
@@ -63,6 +67,40 @@ fn Session.note_latest(edit self, outcome: Outcome) {
   lot = @auction.lots[@latest.number]
   stands = if @latest.charges.first() is some(it) { lot.charges.has(it) } else { lot.is_closed() }
   if not stands { @latest.is_taken_back = true }
+}
+
+// The lot that's due after this one, if that's left or finished with.
+fn Session.due_after(self, number: LotNumber) -> LotNumber? {
+  open = @auction.lot_numbers().filter(it => it != number and not @auction.lots[it].is_closed())
+  @interrupted.last_where(it => open.has(it))
+    else open.first_where(it => it > number)
+    else open.first()
+}
+
+// Follows the interruptions, and checks which lot is on the block and which is coming up.
+fn Session.check_block(edit self, before: Auction, outcome: Outcome, digits: Str, action: Action) {
+  was_on = before.on_block()
+  is_on = @auction.on_block()
+  if action is :go_to and not digits.is_empty() { @interrupted = [] }
+  if outcome is :reopened(named, _) | :offered(named) {
+    expect is_on == named
+    if was_on is some(left) and left != named {
+      expect @auction.lots[left] == before.lots[left]
+      if action is :reopen { @interrupted.push(left) }
+      if action is :go_to and digits.is_empty() { expect named == @due_after(left) }
+    }
+  } else if was_on is some(left) {
+    expect is_on == if @auction.lots[left].is_closed() { @due_after(left) } else { left }
+  }
+
+  block = is_on else return
+  @interrupted.retain(it => it != block)
+  coming = @auction.next_lots(block)
+  expect coming.first() == @due_after(block)
+  expect coming.sorted()
+    == @auction.lot_numbers().filter(it => it != block and not @auction.lots[it].is_closed())
+  waiting = @interrupted.reversed().filter(it => coming.has(it))
+  expect coming[..waiting.size] == waiting
 }
 
 // Presses R alone, which has to take back the latest sale or pass and nothing else.
@@ -106,6 +144,8 @@ fn Session.take_step(edit self, step: Step) {
     }
     :pass => @press("", :pass)
     :take_back => @take_back()
+    :reopen(number) => @press("{number % 12 + 1}", :reopen)
+    :go_on => @press("", :go_to)
     :withdraw_leader => {
       number = @auction.on_block() else return
       due = @auction.lots[number].prompt() else return
