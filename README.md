@@ -23,8 +23,6 @@ the page is used at a real sale.
    that opens at $50.
 3. **Should a paid bill be frozen?** A change of rate alters it, so a buyer who has gone home can
    owe more. A sold lot's seller can be changed too, which moves its proceeds.
-5. **Where does the sale go on after a reopened lot?** At the next open lot after that one. If the
-   auctioneer had jumped ahead, that's a skipped lot, and not the one that was interrupted.
 6. **May a buyer leave a written bid on a choice that they've bought from?** It's refused, so one
    that's partly filled can be withdrawn, but not left again with a new limit.
 7. **Should a jump below $1,000 need a second press?** It doesn't, so that keying only the last bid
@@ -57,6 +55,12 @@ sale or "passed lot 10" for a pass. A passed lot comes back with no bid, and wha
 stays sold. `R` needs the lot's number if the lot on the block has a bid or is another one that's
 closed, or if that latest sale or pass is no longer there to take back. An auction that an earlier
 version saved doesn't say which came last, so there `R` needs a number until the next sale or pass.
+
+Reopening a lot or taking back its pass interrupts the lot on the block, which comes back as it was
+left once the reopened lot is sold out or passed. If there are several, the latest comes first, and
+any that's since been closed or removed is skipped. Coming up shows that order, and `/` alone
+follows it. Going to a lot by its number or its button forgets the interruptions. With none, the
+sale goes on at the next open lot, and then round to any that were skipped.
 
 While a winner is choosing, `R` or `-` goes back to the bidding,
 but in a lot of 18 or more, `R` picks item R. Letters don't pick in a lot of more than 26, so type a

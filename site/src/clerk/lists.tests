@@ -77,3 +77,23 @@ test "going to a lot by its number or its button forgets the interruptions" {
   key_in(tab, "12;")
   expect text_of(tab, ".tag") == "Lot 2"
 }
+
+test "the Go to key alone follows Coming up, and forgets no interruption" {
+  tab = open_tab("/")
+  key_in(tab, "200+ 27; 10/")
+  tab.click("Reopen lot 4")
+  key_in(tab, "3r")
+  expect text_of(tab, ".coming .lot-number") == "4 | 10 | 11 | 12"
+  for next in ["Lot 4", "Lot 10", "Lot 11"] {
+    key_in(tab, "/")
+    expect text_of(tab, ".tag") == next
+  }
+}
+
+test "Undo brings back an interruption that was finished with or forgotten" {
+  tab = open_tab("/")
+  key_in(tab, "200+ 27; 10/ 4r" + each("48;", "7/"))
+  tab.press("ctrl+z")
+  key_in(tab, "--")
+  expect reply(tab) == "Lot 4 passed." and text_of(tab, ".tag") == "Lot 10"
+}

@@ -10,7 +10,7 @@ pub fn caption(call: Call) -> Text {
     :room_bid(amount) | :book_bid(amount) => spoken(amount)
     :hammer(paddle) => "to {paddle}"
     :choice(items) => items.size.with_noun("item", "items")
-    :go_to(number) | :resume(number) | :reopen(number, _) => "lot {number}"
+    :go_to(number) | :go_on(number) | :resume(number) | :reopen(number, _) => "lot {number}"
     :pass | :strike_bid => ""
   }
 }
@@ -24,7 +24,7 @@ pub fn name(call: Call) -> Text {
     :choice(_) => "the choice of {caption(call)}"
     :pass => "the pass"
     :resume(number) => "offering lot {number} again"
-    :go_to(number) => "the move to lot {number}"
+    :go_to(number) | :go_on(number) => "the move to lot {number}"
     :reopen(number, _) => "reopening lot {number}"
   }
 }

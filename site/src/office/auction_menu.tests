@@ -104,3 +104,15 @@ test "an auction that lacks any of its parts isn't read, from a file or from the
   tab.store(:unsent, "auction", partial)
   expect text_of(tab, ".trouble").starts_with("The saved auction couldn't be read")
 }
+
+test "a backup keeps the latest pass and the interrupted lots" {
+  tab = open_tab("/")
+  key_in(tab, "200+ 27; 10/ 3r 4r --")
+  other = open_tab("/", browser: "tablet")
+  open_backup(other, saved_backup(tab))
+  other.click("Replace")
+  key_in(other, "r")
+  expect reply(other) == "Lot 4 is on the block."
+  key_in(other, "200+ 48; -")
+  expect text_of(other, ".tag") == "Lot 10"
+}

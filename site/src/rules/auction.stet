@@ -40,6 +40,9 @@ pub type Auction {
   pub readonly sellers: Map<SellerId, Seller> = Map(),
   pub readonly lots: Map<LotNumber, Lot> = Map(),
   called: LotNumber? = none,
+
+  // The lots that a reopening took off the block, from the earliest to the latest.
+  interrupted: List<LotNumber> = [],
   pub readonly last_sale: Int = 0,
   pub readonly latest: Latest = :unknown,
 }
@@ -56,6 +59,10 @@ pub type Auction {
     every charge in lot.charges { charge.sale <= @last_sale }
   }
   claim has_distinct_sales(@lots)
+
+  // An interrupted lot comes back once, and a new lot can't inherit a removed one's turn.
+  claim @interrupted.all_distinct(number => number)
+  claim every number in @interrupted { @lots.has(number) }
 
   // A written bid keeps its place until it's withdrawn, whatever the keypad or the office does.
   claim every method except [leave_bid, withdraw_bid] {
@@ -225,6 +232,7 @@ pub fn Auction.remove_lot(edit self, number: LotNumber) {
   }
 
   @lots.retain((other, _) => other != number)
+  @interrupted.retain(other => other != number)
 }
 
 pub fn Auction.leave_bid(edit self, number: LotNumber, left: WrittenBid) {

@@ -130,3 +130,41 @@ test "a lot isn't removed while its winner is choosing" {
   record_all(edit auction, [:go_to(2), :room_bid(20), :hammer(7)])
   expect auction.remove_lot(2) fails :choice_pending
 }
+
+// Lot 1 is on the block again. It interrupted lot 2, which is part sold and had interrupted lot 9.
+fn twice_interrupted() -> Auction {
+  var auction = small_auction()
+  auction.add_lot(9, Listing { title: "Vise", seller: 1, opening: 5 })
+  record_all(edit auction, [:pass, :room_bid(20), :hammer(7), :choice([0]), :pass])
+  record_all(edit auction, [:go_to(9), :resume(2), :resume(1)])
+  auction
+}
+
+test "an interrupted lot is skipped if it's since been closed" {
+  var auction = twice_interrupted()
+  expect auction.next_lots(1) == [2, 9, 3]
+  auction.relist(2, Listing { title: "Crock", seller: 1, opening: 10 })
+  auction.record(:pass)
+  expect auction.on_block() == 9
+}
+
+test "an interrupted lot is skipped if it's since been removed, though a new lot has its number" {
+  var auction = twice_interrupted()
+  auction.remove_lot(9)
+  auction.add_lot(9, Listing { title: "Saw", seller: 1, opening: 5 })
+  expect auction.next_lots(1) == [2, 3, 9]
+}
+
+test "the interrupted lot comes back if the reopened one is removed" {
+  var auction = twice_interrupted()
+  record_all(edit auction, [:pass, :pass, :resume(1)])
+  auction.remove_lot(1)
+  expect auction.on_block() == 9 and auction.next_lots(9) == [3]
+}
+
+test "a winner who was interrupted is still choosing when their lot comes back" {
+  var auction = small_auction()
+  record_all(edit auction, [:go_to(3), :pass, :go_to(2), :room_bid(20), :hammer(7)])
+  record_all(edit auction, [:resume(3), :pass, :choice([1])])
+  expect auction.lots[2].bought_by(7) == 1
+}

@@ -2,7 +2,8 @@ part of auction
 
 // What the clerk records as the auctioneer calls it.
 
-// Each call is about the lot that's on the block, unless it names another.
+// Each call is about the lot that's on the block, unless it names another. `go_to` is a jump, which
+// forgets the interrupted lots, and `go_on` is a step to the lot that's coming up, which doesn't.
 pub type Call =
   | room_bid(Price)
   | book_bid(Price)
@@ -12,6 +13,7 @@ pub type Call =
   | pass
   | resume(LotNumber)
   | go_to(LotNumber)
+  | go_on(LotNumber)
   | reopen(LotNumber, Scope)
 
 // What came of a call, to read back to the clerk.
@@ -32,13 +34,20 @@ pub fn Auction.on_block(self) -> LotNumber? {
   @next_lots(0).first()
 }
 
-// The lots that are still to sell, in order from the one after `number`, and round to any skipped.
+// The lots that are still to sell after `number`. The interrupted ones come first, from the latest
+// back. The rest go on in order from there, and round to any that were skipped.
 pub fn Auction.next_lots(self, number: Int) -> List<LotNumber> {
   claim every next in result { @lots.has(next) }
 
-  var waiting = @lots.keys().filter(other => other != number and not @lots[other].is_closed())
-  waiting.sort_by(other => (other < number, other))
-  waiting
+  resumed = @interrupted.filter(other => @is_waiting(other, number)).reversed()
+  from = resumed.last() else number
+  var rest = @lots.keys().filter(other => @is_waiting(other, number) and not resumed.has(other))
+  rest.sort_by(other => (other < from, other))
+  resumed + rest
+}
+
+fn Auction.is_waiting(self, number: LotNumber, block: Int) -> Bool {
+  number != block and not @lots[number].is_closed()
 }
 
 // Every sale that stands, from the first to the latest.
@@ -139,7 +148,8 @@ pub fn Auction.record(edit self, call: Call) -> ignorable Outcome {
     if lot.has_won(paddle) and wants_more { succeeds }
   }
 
-  claim if succeeds and call is :go_to(number) | :resume(number) | :reopen(number, _) {
+  claim if succeeds
+      and call is :go_to(number) | :go_on(number) | :resume(number) | :reopen(number, _) {
     @on_block() == number
   }
 
@@ -155,15 +165,23 @@ pub fn Auction.record(edit self, call: Call) -> ignorable Outcome {
     succeeds and @lots[number].stage is :open and @lots[number].bids == lot.bids
   }
 
+  shown = @on_block()
   number = match call {
-    :resume(named) | :go_to(named) | :reopen(named, _) => named
-    else => @on_block() else fail Refusal.nothing_on_block
+    :resume(named) | :go_to(named) | :go_on(named) | :reopen(named, _) => named
+    else => shown else fail Refusal.nothing_on_block
   }
 
   @check_has_lot(number)
   outcome = @apply(call, number)
   is_done = outcome is :sold(..) | :passed(_) and @lots[number].is_closed()
-  @called = if is_done { @next_lots(number).first() } else { number }
+  next = if is_done { @next_lots(number).first() } else { some(number) }
+  @called = next
+  @interrupted.retain(other => other != shown and other != next)
+  if call is :go_to(_) { @interrupted = [] }
+  if call is :resume(_) | :reopen(..) and shown is some(left) and @is_waiting(left, number) {
+    @interrupted.push(left)
+  }
+
   outcome
 }
 
@@ -175,7 +193,7 @@ fn Auction.apply(edit self, call: Call, number: LotNumber) -> Outcome {
     :book_bid(amount) => :bid_taken(@lots[number].bid_from_book(amount))
     :hammer(paddle) => @knock_down(number, paddle)
     :choice(items) => @award(number, items)
-    :go_to(_) => :offered(number)
+    :go_to(_) | :go_on(_) => :offered(number)
     :reopen(_, scope) => :reopened(number, @lots[number].reopen(scope))
     :strike_bid => {
       @lots[number].strike_last_bid()

@@ -8,7 +8,11 @@ pub fn Keypad.meaning(self, action: Action, auction: Auction) -> Call {
     :book => @book_call(lot_on_block(auction))
     :sold => @sold_call(lot_on_block(auction))
     :pass => @pass_call(auction)
-    :go_to => :go_to(@lot_number(auction))
+    :go_to => if @digits.is_empty() {
+      :go_on(coming_up(auction))
+    } else {
+      :go_to(@lot_number(auction))
+    }
     :reopen => @reopen_call(auction)
     :strike => if @digits.is_empty() { :strike_bid } else { fail Refusal.stray_number }
   }
@@ -23,11 +27,11 @@ fn Keypad.price_or(self, usual: Price) -> Price {
   read_price(@digits) else fail Refusal.not_a_price
 }
 
-fn Keypad.lot_number(self, auction: Auction) -> LotNumber {
-  if @digits.is_empty() {
-    return auction.next_lots(auction.on_block() else 0).first() else fail Refusal.lot_needed
-  }
+fn coming_up(auction: Auction) -> LotNumber {
+  auction.next_lots(auction.on_block() else 0).first() else fail Refusal.lot_needed
+}
 
+fn Keypad.lot_number(self, auction: Auction) -> LotNumber {
   typed = @digits.to_int() else fail Refusal.lot_needed
   if LotNumber.of(typed) is some(number) and auction.lots.has(number) { return number }
   fail Refusal.no_such_lot(typed)
