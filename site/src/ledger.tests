@@ -1,4 +1,4 @@
-import test_tabs { open_tab }
+import test_tabs { BrowserTab, open_tab }
 import ./helpers { key_in, reply, text_of }
 
 with test_tabs
@@ -114,4 +114,23 @@ test "the browser asks before a reload loses sales that it couldn't save, and on
   expect tab.address() == "/buyers" and tab.browser_messages().is_empty()
   tab.reload()
   expect tab.browser_messages().has("Leave site?") == is_full
+}
+
+// The first tab couldn't save a sale, and so has missed the payment that the second then took.
+fn after_missed_payment() -> (BrowserTab, BrowserTab) {
+  first = open_tab("/")
+  first.set_storage_full(true)
+  key_in(first, "200+ 27;")
+  first.set_storage_full(false)
+  second = open_tab("/buyers/33")
+  second.click("Take $66.00")
+  (first, second)
+}
+
+test "undo in a tab that couldn't save doesn't erase another tab's payment" {
+  (first, second) = after_missed_payment()
+  first.press("ctrl+z")
+  second.reload()
+  expect text_of(second, "tfoot tr").ends_with("Paid $66.00 | Still to pay $0.00")
+  expect text_of(first, ".trouble").starts_with("This browser isn't saving.")
 }
