@@ -134,3 +134,29 @@ test "undo in a tab that couldn't save doesn't erase another tab's payment" {
   expect text_of(second, "tfoot tr").ends_with("Paid $66.00 | Still to pay $0.00")
   expect text_of(first, ".trouble").starts_with("This browser isn't saving.")
 }
+
+test "whatever this tab has missed, and however, nothing but a replacement saves over it" {
+  set_time_limit(120s)
+  (is_full, is_readable) = each((true, true), (true, false), (false, false))
+  is_heard = each(true, false)
+  clicks = each("Undo > Bid > Undo > Redo", "Redo > Undo > Undo", "Bid > Bid > Undo")
+  tab = open_tab("/")
+  key_in(tab, "200+")
+  theirs = if is_readable {
+    saved_text(tab).replace(`"paid":0.00`, `"paid":5.00`)
+  } else {
+    "nonsense"
+  }
+
+  tab.set_storage_full(is_full)
+  key_in(tab, "27; 50+")
+  tab.click("Undo")
+  tab.set_storage_full(false)
+  tab.store(:unsent, "auction", theirs, is_heard: is_heard)
+  for label in clicks.split_text(" > ") {
+    if not tab.is_disabled(label) { tab.click(label) }
+    expect saved_text(tab) == theirs and text_of(tab, ".trouble") != ""
+  }
+}
+
+fn saved_text(tab: BrowserTab) -> Text { tab.stored(:unsent, "auction") else "" }
