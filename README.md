@@ -27,9 +27,6 @@ the page is used at a real sale.
    that's partly filled can be withdrawn, but not left again with a new limit.
 7. **Should a jump below $1,000 need a second press?** It doesn't, so that keying only the last bid
    stays quick. But 9 and 10 run together are then taken as $910.
-8. **Must two tabs be safe to work in at once?** If they save within a few milliseconds, one change
-   is lost. And a tab that couldn't save writes over the others' changes once it can. Ruling both
-   out would mean letting only one tab make changes.
 
 ## Using it
 
@@ -146,8 +143,16 @@ The speed was measured by hand. With 1,000 lots and 300 buyers, a key takes abou
 - If the saved auction can't be read, nothing can be changed until another is opened or started.
   Until then, a backup holds the unreadable text.
 
-The auction is saved in one browser. Its tabs follow each other, but two computers can't share a
-sale. Each screen has its own address, so a host has to serve the site at its top, and answer other
+The auction is saved in one browser, so two computers can't share a sale. Several tabs may make
+changes, and they follow each other, but two saves within milliseconds may lose one.
+
+A tab that couldn't save shows a warning, and stops following the others. If one of them then saves
+a change, this tab never saves over it, and has no Undo or Redo. Its keys still work, its warning
+stays for as long as it has unsaved work, and it can save a backup. Confirming a backup, the sample
+or a new auction there still replaces everything, and undoing that only brings back this tab's own
+auction.
+
+Each screen has its own address, so a host has to serve the site at its top, and answer other
 paths with index.html.
 
 ## The code

@@ -85,7 +85,7 @@ view Trouble() {
   if ledger.has_save_failed {
     <p class="alert danger trouble" role="alert">
       "This browser isn't saving. Keep this tab open, and save a backup from the menu. "
-      "Work only here, since changes in other tabs will be lost."
+      "Work only here. Once another tab has made a change, this one can't save or undo."
     </p>
   } else if ledger.is_unreadable {
     <p class="alert danger trouble" role="alert">

@@ -20,6 +20,9 @@ var last_change = ""
 // Unreadable text stays in the slot after it's replaced, if that's by the sample or the save fails.
 var is_replaced = false
 
+// While this tab's saves are failing, this is what the browser held when the first one failed.
+var stored_at_failure: Text? = none
+
 // This area outlasts a crash of the browser, where the usual one could lose the last two lots. The
 // history goes when another tab saves, or else Undo would erase that tab's work.
 live saved = storage.slot(
@@ -36,12 +39,26 @@ pub live settled = accounts.settle(@current)
 pub live unsold_goods = unsold.goods(@current)
 pub live has_save_failed = @saved.has_failed
 pub live is_unreadable = @saved.is_unreadable and not @is_replaced
-pub live can_undo = @history.can_undo()
-pub live can_redo = @history.can_redo()
+pub live can_undo = @history.can_undo() and not @is_unreadable
+pub live can_redo = @history.can_redo() and not @is_unreadable
 
 fn follow_other_tab() {
   @history.clear()
   @is_replaced = false
+}
+
+fn stored_text() -> Text { Storage.get(:unsent, storage_key) else "" }
+
+// A slot whose save has failed doesn't follow the other tabs, so their saves have to be looked for.
+fn catch_up() {
+  @saved.read_again()
+  if @stored_at_failure is some(text) and text != stored_text() { @history.clear() }
+}
+
+fn note_save(name: Str) {
+  @last_change = name
+  @stored_at_failure = if @has_save_failed { @stored_at_failure else stored_text() } else { none }
+  if not @saved.is_unreadable { @is_replaced = false }
 }
 
 fn this_version() -> Version { Version { auction: @current, made_by: @last_change } }
@@ -50,12 +67,12 @@ fn this_version() -> Version { Version { auction: @current, made_by: @last_chang
 // read, they're all refused, since each would save the sample over it.
 pub fn change<R: Owned>(name: Str, make_change: pure fn(edit Auction) -> R fails Refusal) -> R
     fails Refusal {
-  @saved.read_again()
+  catch_up()
   if @is_unreadable { fail Refusal.unreadable_auction }
   before = this_version()
   answer = @saved.change(make_change)
   @history.record(before)
-  @last_change = name
+  note_save(name)
   answer
 }
 
@@ -65,11 +82,14 @@ pub fn attempt(name: Str, make_change: pure fn(edit Auction) fails Refusal) -> T
   none
 }
 
+// Only this may use the slot's `set`, which saves over whatever is there. Its `change` stays
+// unsaved in a tab that has missed another's save.
 pub fn replace_auction(name: Str, next: Auction) {
-  @saved.read_again()
+  catch_up()
   @history.record(this_version())
-  restore(Version { auction: next, made_by: name })
+  @saved.set(next)
   @is_replaced = true
+  note_save(name)
 }
 
 // An auction that can't be read is copied as it is, so that someone can mend it.
@@ -83,23 +103,25 @@ pub fn backup() -> File {
 
 // Returns the name of the change that was undone.
 pub fn step_back() -> Text? {
-  @saved.read_again()
+  catch_up()
+  if not @can_undo { return none }
   var version = this_version()
   undone = copy @last_change
-  if not @history.undo(edit version) { return none }
+  @history.undo(edit version)
   restore(version)
   undone
 }
 
 pub fn step_forward() -> Text? {
-  @saved.read_again()
+  catch_up()
+  if not @can_redo { return none }
   var version = this_version()
-  if not @history.redo(edit version) { return none }
+  @history.redo(edit version)
   restore(version)
   version.made_by
 }
 
 fn restore(version: Version) {
-  @saved.set(version.auction)
-  @last_change = version.made_by
+  @saved.change(auction => auction = version.auction)
+  note_save(version.made_by)
 }

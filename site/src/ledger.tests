@@ -1,4 +1,4 @@
-import test_tabs { BrowserTab, open_tab }
+import test_tabs { BrowserTab, css, open_tab }
 import ./helpers { key_in, reply, text_of }
 
 with test_tabs
@@ -139,7 +139,12 @@ test "whatever this tab has missed, and however, nothing but a replacement saves
   set_time_limit(120s)
   (is_full, is_readable) = each((true, true), (true, false), (false, false))
   is_heard = each(true, false)
-  clicks = each("Undo > Bid > Undo > Redo", "Redo > Undo > Undo", "Bid > Bid > Undo")
+  clicks = each(
+    "Undo > Bid > Undo > Redo",
+    "Redo > Undo > Undo",
+    "Bid > Bid > Undo",
+    "Go to lot 9 > Pass > Pass > Reopen",
+  )
   tab = open_tab("/")
   key_in(tab, "200+")
   theirs = if is_readable {
@@ -160,3 +165,81 @@ test "whatever this tab has missed, and however, nothing but a replacement saves
 }
 
 fn saved_text(tab: BrowserTab) -> Text { tab.stored(:unsent, "auction") else "" }
+
+test "a tab that has missed a payment keeps up with the sale, and can back it up" {
+  (first, second) = after_missed_payment()
+  key_in(first, "10/ 60+ 12;")
+  for label in ["More", "Backups…", "Save a backup", "Close"] { first.click(label) }
+  expect read_auction(first.downloads()[0].text())?.last_sale == 4
+  second.reload()
+  expect text_of(second, "tfoot tr").ends_with("Paid $66.00 | Still to pay $0.00")
+}
+
+test "a replacement that's confirmed there is still saved over everything" {
+  set_time_limit(120s)
+  (first, second) = after_missed_payment()
+  first.click("More")
+  match each("backup", "sample", "new") {
+    "backup" => {
+      for label in ["Backups…", "Save a backup"] { first.click(label) }
+      first.add_file("sale.json", "application/json", first.downloads()[0].text().bytes)
+      first.type(css("input[type=file]"), "sale.json")
+      first.click("Replace")
+    }
+    "sample" => for label in ["Open the sample…", "Replace"] { first.click(label) }
+    else => {
+      first.click("Start a new auction…")
+      first.type("The auction's name", "Spring sale")
+      first.click("Replace and start")
+    }
+  }
+
+  expect text_of(first, ".trouble") == ""
+  second.reload()
+  expect not text_of(second, "tfoot tr").contains("Paid")
+}
+
+test "but if that replacement couldn't be saved either, undoing it erases nothing" {
+  (first, second) = after_missed_payment()
+  paid = saved_text(second)
+  first.set_storage_full(true)
+  for label in ["More", "Open the sample…", "Replace"] { first.click(label) }
+  first.set_storage_full(false)
+  first.press("ctrl+z")
+  expect saved_text(second) == paid and text_of(first, ".trouble") != ""
+}
+
+test "undo saves again once there's room, if no other tab has saved meanwhile" {
+  tab = open_tab("/")
+  tab.set_storage_full(true)
+  key_in(tab, "200+ 27;")
+  tab.set_storage_full(false)
+  tab.press("ctrl+z")
+  expect text_of(tab, ".trouble") == ""
+  tab.reload()
+  expect text_of(tab, ".standing strong") == "$200"
+}
+
+test "having replaced one unreadable auction, a tab doesn't save over the next" {
+  tab = open_tab("/")
+  tab.store(:unsent, "auction", "nonsense")
+  for label in ["More", "Open the sample…", "Replace", "Bid"] { tab.click(label) }
+  tab.store(:unsent, "auction", "more nonsense", is_heard: each(true, false))
+  tab.press(each("ctrl+z", "+"))
+  expect saved_text(tab) == "more nonsense"
+}
+
+test "a tab that strikes out its only unsaved bid catches up with what it missed" {
+  first = open_tab("/")
+  key_in(first, "200+")
+  first.set_storage_full(true)
+  key_in(first, "+")
+  first.set_storage_full(false)
+  open_tab("/buyers/33").click("Take $66.00")
+  first.press("delete")
+  key_in(first, "27;")
+  first.press("ctrl+z")
+  first.press("ctrl+z")
+  first.visit("/buyers/33")
+  expect text_of(first, "tfoot tr").ends_with("Paid $66.00 | Still to pay $0.00")
+}
