@@ -298,3 +298,20 @@ test "R takes no sale that another tab has followed unheard, with the same lot o
   expect reply(tab) == "Another tab has moved the sale on, so nothing was done."
   expect tab.stored(:unsent, "auction") == followed
 }
+
+test "two small bids that run together need a second press" {
+  amount = each(910, 90)
+  tab = open_tab("/")
+  key_in(tab, "8/ 8+ {amount}+")
+  expect reply(tab) == "${amount} is a big jump. Press Bid again if it's right."
+  expect text_of(tab, ".standing strong") == "$8"
+  key_in(tab, "+")
+  expect text_of(tab, ".standing strong") == "${amount}"
+}
+
+test "a smaller jump is taken at once, and so is a small first bid" {
+  (keys, standing) = each(("8/ 8+ 89+", "$89"), ("8/ 60+", "$60"))
+  tab = open_tab("/")
+  key_in(tab, keys)
+  expect text_of(tab, ".standing strong") == standing
+}
