@@ -1,6 +1,7 @@
 import ./auction { Buyer, Seller, read_auction }
 import ./book { WrittenBid }
 import ./lot { Listing }
+import ./money { Usd, step_above }
 
 // Lot 2 is a choice of four, on which paddle 901 has left $30 each for two.
 fn small_auction() -> Auction {
@@ -135,4 +136,27 @@ test "an older save opens, and the reopen key needs a number until the next sale
   expect Keypad().meaning(:reopen, auction) fails :lot_needed
   for call in [Call.room_bid(15), :hammer(7)] { auction.record(call) }
   expect Keypad().meaning(:reopen, auction) == :reopen(3, :sale(2))
+}
+
+// Whether the bid key asks about this number, on a lot that opens at $10.
+fn asks_about(digits: Str, standing: Price?) -> Bool {
+  var auction = small_auction(), keypad = Keypad()
+  if standing is some(amount) { auction.record(:room_bid(amount)) }
+  keypad.add_digit(digits)
+  keypad.press(:bid, auction) is none
+}
+
+test "whatever bid stands, the next two are never taken as one" {
+  for dollars in 1..=950 {
+    standing: Price = Usd(dollars)
+    next = step_above(standing)
+    expect asks_about("{next.units / 100}{step_above(next).units / 100}", standing)
+  }
+}
+
+test "a bid needs a second press from ten times what's asked, and a first bid only from $1,000" {
+  standing: Price = each(0.25, 8, 42.5, 95, 1500)
+  least = step_above(standing) * 10
+  expect asks_about("{least}", standing) and not asks_about("{least - 0.01}", standing)
+  expect asks_about("1000", none) and not asks_about("999.99", none)
 }
