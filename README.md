@@ -25,8 +25,6 @@ the page is used at a real sale.
    owe more. A sold lot's seller can be changed too, which moves its proceeds.
 6. **May a buyer leave a written bid on a choice that they've bought from?** It's refused, so one
    that's partly filled can be withdrawn, but not left again with a new limit.
-7. **Should a jump below $1,000 need a second press?** It doesn't, so that keying only the last bid
-   stays quick. But 9 and 10 run together are then taken as $910.
 
 ## Using it
 
@@ -43,9 +41,10 @@ that says what it is. Each key on the screen shows what it would do.
 | "Hold on, I missed a bid" | `R` takes back the latest sale or pass, and `2` `R` reopens all of lot 2 |
 | "Let's jump to lot nine" | `9` `/` |
 
-A likely slip needs a second press, such as an unknown paddle, or a bid of $1,000 or more that's ten
-times what's asked. Ctrl+Z undoes the changes made since the page was loaded or another tab saved,
-up to 200 of them.
+A likely slip needs a second press, such as an unknown paddle, or a bid from the room that's at
+least ten times what's asked. A round's first bid only needs one if it's also $1,000 or more, so
+there 9 and 10 run together are still taken as $910. Ctrl+Z undoes the changes made since the page
+was loaded or another tab saved, up to 200 of them.
 
 `R` alone takes back the latest sale or pass, whichever came last, and its key reads "lot 4" for a
 sale or "passed lot 10" for a pass. A passed lot comes back with no bid, and what was sold from it

@@ -71,10 +71,15 @@ fn doubt_about(call: Call, auction: Auction) -> Doubt? {
   lot = auction.lots[try auction.on_block()]
   match call {
     :hammer(paddle) if not auction.buyers.has(paddle) => :unknown_paddle(paddle)
-
-    // This catches two numbers that have run together, as 45 and 50 make 4550.
-    :room_bid(amount) if amount >= 1000 and amount >= lot.asking() * 10 => :big_jump(amount)
+    :room_bid(amount) if is_big_jump(amount, lot) => :big_jump(amount)
     :pass if lot.has_buyer() => :live_bid
     else => none
   }
+}
+
+// This catches two numbers that have run together, as 9 and 10 make 910. A round's first bid gets
+// more room, since the clerk may key only the bid that won.
+fn is_big_jump(amount: Price, lot: Lot) -> Bool {
+  is_raise = lot.takes_bids() and lot.standing() is not none
+  amount >= lot.asking() * 10 and (is_raise or amount >= 1000)
 }
