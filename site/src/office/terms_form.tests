@@ -1,5 +1,5 @@
 import test_tabs { BrowserTab, css, open_tab }
-import ../helpers { fill, text_of }
+import ../helpers { fill, key_in, text_of }
 
 with test_tabs
 
@@ -25,4 +25,30 @@ test "a new rate only alters a paid bill once that's confirmed" {
   for label in ["Save", "Change the rates"] { tab.click(label) }
   expect text_of(tab, "tfoot td") == "$60.00 | $9.00 | $0.00 | $69.00 | $66.00 | $3.00"
   expect tab.count(css("dialog")) == 0
+}
+
+// Paddle 33 is exempt and has paid $66.00, 12 has paid $49.67, and 27 has a bill but hasn't paid.
+test "whichever way the rates move, the paid bills that would change are counted first" {
+  set_time_limit(120s)
+  (premium, tax, warning) = each(
+    ("10", "7", "1 paid bill goes up by $0.35."),
+    ("10", "0", "1 paid bill goes down by $2.92."),
+    ("15", "6.25", "2 paid bills change, and in all go up by $5.27."),
+    ("5", "6.25", "2 paid bills change, and in all go down by $5.25."),
+    ("15", "0", "2 paid bills change, and in all go up by $2.21."),
+    ("5", "18.015", "2 paid bills change, for a net change of $0.00."),
+    ("10", "6.26", "1 paid bill goes up by $0.01."),
+    ("10", "6.255", ""),
+  )
+  tab = open_tab("/")
+  key_in(tab, "200+ 27;")
+  for (address, label) in [("/buyers/33", "Take $66.00"), ("/buyers/12", "Take $49.67")] {
+    tab.visit(address)
+    tab.click(label)
+  }
+
+  saved = tab.stored(:unsent, "auction")
+  save_rates(tab, premium, tax)
+  expect (tab.stored(:unsent, "auction") == saved) == (warning != "")
+  expect if warning == "" { tab.count(css("dialog")) == 0 } else { tab.is_visible(warning) }
 }
