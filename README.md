@@ -21,8 +21,6 @@ the page is used at a real sale.
    aloud. In the sample, 902 still pays $325 for lot 9 after 903 withdraws, unless it's struck out.
 2. **Is the opening bid a floor for written bids?** Only a reserve is, so a lone $1 limit buys a lot
    that opens at $50.
-3. **Should a paid bill be frozen?** A change of rate alters it, so a buyer who has gone home can
-   owe more. A sold lot's seller can be changed too, which moves its proceeds.
 6. **May a buyer leave a written bid on a choice that they've bought from?** It's refused, so one
    that's partly filled can be withdrawn, but not left again with a new limit.
 
@@ -134,7 +132,10 @@ The speed was measured by hand. With 1,000 lots and 300 buyers, a key takes abou
 - Reopened bidding goes on from the earlier price, and `Del` strikes that bid out. If the bill was
   already paid, it shows a refund.
 - Fees are rounded once for each bill or statement, with half a cent going up. Tax is on the hammer
-  price and the premium together. A change of rate also applies to what's already sold.
+  price and the premium together.
+- A change of rate also applies to what's already sold. If a new premium or tax would change the
+  total of any bill with money paid on it, the page first says how many and by how much in all, and
+  asks. Declining changes nothing.
 - Amounts are in dollars. Lots and paddles go up to 9999, and a choice has up to 99 items.
 - A number pad's comma is a decimal point. The main keyboard's has to mark thousands, as in `1,250`.
 - A pasted catalog is refused if it has ditto marks for prices or across rows, known headings in the

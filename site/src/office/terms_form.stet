@@ -1,7 +1,10 @@
 import router
+import widgets/dialog
 import ../ledger
+import ../rules/accounts { Repricing, repricing }
 import ../rules/auction { Auction, Terms }
-import ../rules/money { Rate }
+import ../rules/money { Rate, exact }
+import ../rules/refusal { Refusal }
 import ./backups
 import ./form_dialog { FormDialog }
 
@@ -17,13 +20,21 @@ pub view TermsForm(is_new: Bool, on.close) {
     Terms { name: @name.trim(), premium: try @premium, tax: try @tax, commission: try @commission }
   }
 
-  fn save() {
+  action save() {
+    skip if running
+
     terms = typed_terms() else return
     if is_new {
       backups.switch_to(Auction(terms), "starting a new auction")
       router.push("/lots")
     } else {
-      @problem = ledger.attempt("the change of terms", auction => auction.set_terms(terms))
+      shown = repricing(ledger.current, terms)
+      if shown.count > 0 and not await confirm_repricing(shown) { return }
+      @problem = ledger.attempt("the change of terms", auction => {
+        // Another tab may have taken a payment while the question was open.
+        if repricing(auction, terms) != shown { fail Refusal.paid_bills_changed }
+        auction.set_terms(terms)
+      })
     }
 
     if @problem is none { on.close() }
@@ -57,4 +68,23 @@ pub view TermsForm(is_new: Bool, on.close) {
       "Commission for new sellers, %" <input inputmode="decimal" required value={edit @commission}/>
     </label>
   </FormDialog>
+}
+
+fn confirm_repricing(effect: Repricing) -> Bool {
+  await dialog.confirm(
+    "Change bills that have been paid?",
+    detail: describe(effect),
+    accept: "Change the rates",
+    is_destructive: true,
+  )
+}
+
+fn describe(effect: Repricing) -> Text {
+  move = "{if effect.net > 0 { "up" } else { "down" }} by {exact(effect.net.abs())}"
+  if effect.count == 1 { return "1 paid bill goes {move}." }
+  if effect.net == 0 {
+    return "{effect.count} paid bills change, for a net change of $0.00."
+  }
+
+  "{effect.count} paid bills change, and in all go {move}."
 }

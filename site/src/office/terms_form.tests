@@ -52,3 +52,25 @@ test "whichever way the rates move, the paid bills that would change are counted
   expect (tab.stored(:unsent, "auction") == saved) == (warning != "")
   expect if warning == "" { tab.count(css("dialog")) == 0 } else { tab.is_visible(warning) }
 }
+
+test "a confirmation doesn't cover a bill that's paid while the question is open" {
+  tab = open_tab("/buyers/33")
+  tab.click("Take $66.00")
+  save_rates(tab, "15", "6.25")
+  open_tab("/buyers/12").click("Take $49.67")
+  tab.click("Change the rates")
+  expect text_of(tab, "dialog .alert").starts_with("Another tab has changed the paid bills")
+  expect text_of(tab, ".total td") == "$66.00 | $0.00"
+  tab.click("Save")
+  expect tab.is_visible("2 paid bills change, and in all go up by $5.27.")
+}
+
+test "Enter means Sold again, whether the new rate is confirmed or declined" {
+  tab = open_tab("/buyers/33")
+  for label in ["Take $66.00", "Keypad"] { tab.click(label) }
+  key_in(tab, "*")
+  save_rates(tab, "15", "6.25")
+  for label in each("Change the rates", "Cancel > Close").split_text(" > ") { tab.click(label) }
+  key_in(tab, ";")
+  expect text_of(tab, ".reply") == "Lot 4 sold to 901 (Edith Crane) for $140."
+}

@@ -109,6 +109,17 @@ fn add_up(bills: [Bill], statements: [Statement]) -> Totals {
   }
 }
 
+// What new terms would do to the bills that have money paid on them: how many totals would change,
+// and by how much in all. `net` can be zero though `count` isn't.
+pub data Repricing { count: Int, net: Usd }
+
+pub fn repricing(auction: Auction, terms: Terms) -> Repricing {
+  changes = settle(auction).bills
+    .filter(bill => bill.buyer.paid != 0)
+    .map(bill => bill_for(bill.paddle, bill.buyer, bill.lines, terms).total() - bill.total())
+  Repricing { count: changes.count(change => change != 0), net: changes.sum() }
+}
+
 // Every item that's sold, in the catalog's order.
 pub fn sold_lines(auction: Auction) -> List<Line> {
   claim worth(result) == charged(auction.lots.values())

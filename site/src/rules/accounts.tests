@@ -60,3 +60,24 @@ test "items of one price each have a line, in the catalog's order" {
   expect settle(auction).bills[2].lines.map(line => "{line.number} {line.description}")
     == ["5 Vise", "9 Crocks: Jug (A)", "9 Crocks: Pot (C)"]
 }
+
+test "a repricing is what the new rates then do to the bills with any money on them" (
+  premium: Rate,
+  tax: Rate,
+  payments: [u8],
+) {
+  var auction = finished_auction()
+  for i, dollars in payments { auction.take_payment(7 + i % 3, Usd(dollars)) }
+  foreseen = repricing(auction, Terms { premium, tax })
+  before = settle(auction).bills
+  auction.set_terms(Terms { premium, tax })
+  var count = 0, net: Usd = 0
+  for i, bill in settle(auction).bills {
+    if bill.buyer.paid > 0 and bill.balance() != before[i].balance() {
+      count += 1
+      net += bill.balance() - before[i].balance()
+    }
+  }
+
+  expect foreseen == Repricing { count, net }
+}
