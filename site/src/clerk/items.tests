@@ -102,3 +102,9 @@ test "a comma between letters keeps both picks" {
   key_in(tab, "a,d;")
   expect text_of(tab, ".item.gone b") == "A | D"
 }
+
+test "a winner with no name is asked for by their paddle" {
+  tab = open_tab("/")
+  key_in(tab, "8/ 60+ 77;;")
+  expect text_of(tab, ".choice strong") == "How many for paddle 77?"
+}
