@@ -108,3 +108,16 @@ test "a winner with no name is asked for by their paddle" {
   key_in(tab, "8/ 60+ 77;;")
   expect text_of(tab, ".choice strong") == "How many for paddle 77?"
 }
+
+test "at every step of a choice, whatever speaks of a winner with no name gives their paddle" {
+  tab = open_tab("/")
+  key_in(tab, "8/ 60+ 77;")
+
+  // Paddle 77 isn't registered for the first round, and is registered with no name for the second.
+  for keys in [";", "2", ";", "50+ 77;", "d", ";"] {
+    key_in(tab, keys)
+    for words in tab.texts(css(".choice strong, .reply, .latest li")) {
+      expect words.contains("77") or not words.contains("Name needed")
+    }
+  }
+}
