@@ -31,7 +31,7 @@ pub view Items(lot: Lot) {
 
 pub view ChoicePanel(lot: Lot, win: Win) {
   live count = desk.chosen.size
-  live name = ledger.current.buyer_name(win.paddle)
+  live name = ledger.current.known_name(win.paddle) else "paddle {win.paddle}"
   live how = if lot.has_single_letters() { "Press the items' letters" } else { "Click the items" }
 
   <p class="choice" role="status">

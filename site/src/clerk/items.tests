@@ -107,6 +107,8 @@ test "a winner with no name is asked for by their paddle" {
   tab = open_tab("/")
   key_in(tab, "8/ 60+ 77;;")
   expect text_of(tab, ".choice strong") == "How many for paddle 77?"
+  key_in(tab, "2")
+  expect text_of(tab, ".choice strong") == "2 for paddle 77, $120 in all"
 }
 
 test "at every step of a choice, whatever speaks of a winner with no name gives their paddle" {

@@ -127,10 +127,13 @@ pub fn Auction.set_terms(edit self, terms: Terms) { @terms = terms }
 
 pub fn Auction.lot_numbers(self) -> List<LotNumber> { @lots.keys().sorted() }
 
-pub fn Auction.buyer_name(self, paddle: Paddle) -> Text {
-  name = @buyers.get(paddle)?.name else ""
-  if name.is_empty() { "Name needed" } else { name }
+pub fn Auction.known_name(self, paddle: Paddle) -> Text? {
+  name = try @buyers.get(paddle)?.name
+  if name.is_empty() { none } else { name }
 }
+
+// This is for showing beside the paddle, since by itself it may not say who's meant.
+pub fn Auction.buyer_name(self, paddle: Paddle) -> Text { @known_name(paddle) else "Name needed" }
 
 pub fn Auction.register(edit self, paddle: Paddle, buyer: Buyer) {
   claim every other, known in old @buyers { @buyers.get(other) == known }
