@@ -61,8 +61,10 @@ pub type Auction {
   claim has_distinct_sales(@lots)
 
   // An interrupted lot comes back once, and a new lot can't inherit a removed one's turn.
-  claim @interrupted.all_distinct(number => number)
-  claim every number in @interrupted { @lots.has(number) }
+  // allow(slow-guard): Only a handful are interrupted at once, each by hand.
+  claim every i, number in @interrupted {
+    @lots.has(number) and every j in 0..i { @interrupted[j] != number }
+  }
 
   // A written bid keeps its place until it's withdrawn, whatever the keypad or the office does.
   claim every method except [leave_bid, withdraw_bid] {

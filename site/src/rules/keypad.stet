@@ -53,6 +53,14 @@ pub fn Keypad.chosen(self, lot: Lot, win: Win) -> List<Size> {
 // Returns the call to record, or none if it has raised a question. The number is cleared whatever
 // happens, since a clerk who's watching the room would type the next one onto its end.
 pub fn Keypad.press(edit self, action: Action, auction: Auction) -> Call? {
+  // Once a bid stands, one of ten times what's asked is only made if it has just been asked about.
+  claim if succeeds and result is some(:room_bid(amount)) and auction.on_block() is some(block) {
+    lot = auction.lots[block]
+    if lot.takes_bids() and not lot.bids.is_empty() and amount >= lot.asking() * 10 {
+      old @question?.call == result
+    }
+  }
+
   before = replace(edit self, Keypad {})
   call = before.meaning(action, auction)
   if before.question?.call != call and doubt_about(call, auction) is some(doubt) {

@@ -97,7 +97,8 @@ pub fn Refusal.message(self) -> Text {
     :lot_needed => "Type the lot's number first."
     :stray_number => "That key doesn't take a number, so nothing was done."
     :moved_on => "Another tab has moved the sale on, so nothing was done."
-    :paid_bills_changed => "Another tab has changed the paid bills, so nothing was done. Save again."
+    :paid_bills_changed =>
+      "Another tab has changed the paid bills, so nothing was done. Save again."
     :unreadable_auction => "Open a backup or start a new auction first."
   }
 }

@@ -38,6 +38,9 @@ pub fn Auction.on_block(self) -> LotNumber? {
 // back. The rest go on in order from there, and round to any that were skipped.
 pub fn Auction.next_lots(self, number: Int) -> List<LotNumber> {
   claim every next in result { @lots.has(next) }
+  claim every i, back in @interrupted {
+    if is_due_back(self, i, number) { result.first() == back }
+  }
 
   resumed = @interrupted.filter(other => @is_waiting(other, number)).reversed()
   from = resumed.last() else number
@@ -163,6 +166,35 @@ pub fn Auction.record(edit self, call: Call) -> ignorable Outcome {
   // Taking back a pass is never refused. The lot is open again, and is otherwise as it was.
   claim if call is :resume(number) and (old @lots).get(number) is some(lot) {
     succeeds and @lots[number].stage is :open and @lots[number].bids == lot.bids
+  }
+
+  // A reopening leaves the open lot that it interrupts as it was, and makes it the latest of those.
+  claim if succeeds and call is :resume(number) | :reopen(number, _) and block is some(left) {
+    if left != number and not (old @lots)[left].is_closed() {
+      @interrupted.last() == left and @lots[left] == (old @lots)[left]
+    }
+  }
+
+  // Once the lot on the block is sold out or passed, the latest of them that's open comes back.
+  claim if succeeds
+      and result is :sold(number, ..) | :passed(number)
+      and @lots[number].is_closed() {
+    every i, back in old @interrupted {
+      if is_due_back(old self, i, number) {
+        @on_block() == back and @lots[back] == (old @lots)[back]
+      }
+    }
+  }
+
+  // A jump forgets them all. Otherwise each waits, unchanged, until it's on the block.
+  claim if succeeds and call is :go_to(_) {
+    @interrupted.is_empty()
+  } else {
+    every left in old @interrupted {
+      left == block
+        or left == @on_block()
+        or (@interrupted.has(left) and @lots[left] == (old @lots)[left])
+    }
   }
 
   shown = @on_block()

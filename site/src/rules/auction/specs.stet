@@ -50,3 +50,10 @@ spec fn is_sale(
     and charges_on(after.lots, number)
       == charges_on(before.lots, number) + items.map(item => Charge { item, sale, win })
 }
+
+// Whether the interrupted lot at this position is the latest that's open, apart from the block's.
+spec fn is_due_back(auction: Auction, position: Int, block: Int) -> Bool {
+  every i, number in auction.interrupted {
+    i < position or (i == position) == (number != block and not auction.lots[number].is_closed())
+  }
+}
