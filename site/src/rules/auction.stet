@@ -79,6 +79,7 @@ pub type Auction {
     every number: LotNumber { winner_on(@lots, number) == winner_on(old @lots, number) }
   }
 
+  // Nor does it change which sale or pass came last.
   claim every pub method except [record] { @latest == old @latest and @last_sale == old @last_sale }
 
   // Only a correction can move an item to another seller, or change its reserve.

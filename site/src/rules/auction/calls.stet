@@ -205,16 +205,29 @@ pub fn Auction.record(edit self, call: Call) -> ignorable Outcome {
 
   @check_has_lot(number)
   outcome = @apply(call, number)
+
+  // A call only touches its own lot, and only a reopening takes a charge from that.
+  prove every other, before in old @lots { other == number or @lots.get(other) == before }
+  prove call is :reopen(..)
+    or every charge in (old @lots)[number].charges { @lots[number].charges.has(charge) }
+
   is_done = outcome is :sold(..) | :passed(_) and @lots[number].is_closed()
-  next = if is_done { @next_lots(number).first() } else { some(number) }
-  @called = next
-  @interrupted.retain(other => other != shown and other != next)
-  if call is :go_to(_) { @interrupted = [] }
-  if call is :resume(_) | :reopen(..) and shown is some(left) and @is_waiting(left, number) {
-    @interrupted.push(left)
+  @called = if is_done { @next_lots(number).first() } else { number }
+  @interrupted = @interrupted_after(call, shown)
+  outcome
+}
+
+// Returns the lots that are interrupted once a call has moved the block on from `shown`.
+fn Auction.interrupted_after(self, call: Call, shown: LotNumber?) -> List<LotNumber> {
+  if call is :go_to(_) { return [] }
+  var waiting = @interrupted.filter(other => other != shown and other != @called)
+  if call is :resume(number) | :reopen(number, _)
+      and shown is some(left)
+      and @is_waiting(left, number) {
+    waiting.push(left)
   }
 
-  outcome
+  waiting
 }
 
 fn Auction.apply(edit self, call: Call, number: LotNumber) -> Outcome {
