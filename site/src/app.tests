@@ -78,3 +78,14 @@ test "on a phone every screen fits, and the keys stay put from lot to lot" {
     expect not tab.overflows_horizontally(css("html"))
   }
 }
+
+test "on a phone, the R key has room to say that it takes back a pass" {
+  var auction = Auction()
+  _ = spreadsheet.add_lots(edit auction, "1000, Hay, Ned")
+  tab = open_tab("/")
+  tab.resize(360, 740)
+  tab.store(:unsent, "auction", json.encode(auction))
+  key_in(tab, "-")
+  caption = css(".key small", text: "passed 1000")
+  expect tab.bounding_box(caption).width <= tab.bounding_box("Reopen").width
+}

@@ -268,7 +268,7 @@ test "what was sold from a choice stays sold when its pass is taken back, after 
 
 test "the R key says beforehand whether it takes back a sale or a pass" {
   tab = open_tab("/")
-  for (keys, caption) in [("200+ 27;", "lot 4"), ("10/ -", "passed lot 10"), ("r", "")] {
+  for (keys, caption) in [("200+ 27;", "lot 4"), ("10/ -", "passed 10"), ("r", "")] {
     key_in(tab, keys)
     expect text_of(tab, ".key[data-does=reopen] small") == caption
   }

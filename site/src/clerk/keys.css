@@ -131,5 +131,6 @@ footer { display: flex; justify-content: space-between }
   .entry output { font-size: 1.6rem }
   .keys { grid-template-rows: repeat(5, clamp(2.4rem, (100dvh - 33rem) / 5, 4.5rem)); gap: 0.35rem }
   .keys, footer { grid-column: 1 / -1 }
+  .key small { font-size: 0.8rem }
   .key:not([data-does="bid"], [data-does="sold"]) kbd { display: none }
 }

@@ -60,7 +60,7 @@ fn caption(does: Action) -> Text? {
   var trial = copy ledger.current
   trial.record(call) catch _ { return none }
   if does is :reopen and call is :resume(number) and ledger.current.lots[number].stage is :passed {
-    return "passed lot {number}"
+    return "passed {number}"
   }
 
   wording.caption(call)
