@@ -12,18 +12,6 @@ only been tried in Chromium.
     stet prove           # proves the claims
     stet release         # writes the site to site/dist
 
-## Questions for the owner
-
-The spec doesn't settle these, and each can put a wrong figure on a bill, so decide them before
-the page is used at a real sale.
-
-1. **Should the book's bid come down when a rival withdraws?** It stands, since it has been called
-   aloud. In the sample, 902 still pays $325 for lot 9 after 903 withdraws, unless it's struck out.
-2. **Is the opening bid a floor for written bids?** Only a reserve is, so a lone $1 limit buys a lot
-   that opens at $50.
-6. **May a buyer leave a written bid on a choice that they've bought from?** It's refused, so one
-   that's partly filled can be withdrawn, but not left again with a new limit.
-
 ## Using it
 
 A first visit opens a sample sale, part way through lot 4. Type a number, and then press the key
@@ -36,7 +24,7 @@ that says what it is. Each key on the screen shows what it would do.
 | "Sold, to number twenty-seven" | `27` `Enter`, or just `Enter` for an absent buyer |
 | "She'll take two", in a choice | `2` `Enter`, or their letters and `Enter`, or `*` for all |
 | "Pass it" | `-` |
-| "Hold on, I missed a bid" | `R` takes back the latest sale or pass, and `2` `R` reopens all of lot 2 |
+| "Hold on, I missed a bid" | `R` for the latest sale or pass, or `2` `R` for all of lot 2 |
 | "Let's jump to lot nine" | `9` `/` |
 
 A likely slip needs a second press, such as an unknown paddle, or a bid from the room that's at
@@ -45,10 +33,11 @@ there 9 and 10 run together are still taken as $910. Ctrl+Z undoes the changes m
 was loaded or another tab saved, up to 200 of them.
 
 `R` alone takes back the latest sale or pass, whichever came last, and its key reads "lot 4" for a
-sale or "passed lot 10" for a pass. A passed lot comes back with no bid, and what was sold from it
+sale or "passed 10" for a pass. A passed lot comes back with no bid, and what was sold from it
 stays sold. `R` needs the lot's number if the lot on the block has a bid or is another one that's
-closed, or if that latest sale or pass is no longer there to take back. An auction that an earlier
-version saved doesn't say which came last, so there `R` needs a number until the next sale or pass.
+closed, or if that latest sale or pass is no longer there to take back. An earlier sale that was
+reopened doesn't stop it from taking back a later pass. An auction that an earlier version saved
+doesn't say which came last, so there `R` needs a number until the next sale or pass.
 
 Reopening a lot or taking back its pass interrupts the lot on the block, which comes back as it was
 left once the reopened lot is sold out or passed. If there are several, the latest comes first, and
@@ -56,9 +45,9 @@ any that's since been closed or removed is skipped. Coming up shows that order, 
 follows it. Going to a lot by its number or its button forgets the interruptions. With none, the
 sale goes on at the next open lot, and then round to any that were skipped.
 
-While a winner is choosing, `R` or `-` goes back to the bidding,
-but in a lot of 18 or more, `R` picks item R. Letters don't pick in a lot of more than 26, so type a
-count, click the items, or use Tab and Space.
+While a winner is choosing, `R` or `-` goes back to the bidding, but in a lot of 18 or more, `R`
+picks item R. Letters don't pick in a lot of more than 26, so type a count, click the items, or use
+Tab and Space.
 
 **Lots** has the catalog, which can be pasted from a spreadsheet, and **Absentees** the written
 bids. **Buyers** and **Sellers** have the bills and statements to print, and **Totals** has the
@@ -78,6 +67,12 @@ may change are on every method of a lot or an auction, so they also cover one th
   who's still choosing.
 - **Reopening a lot removes its charges.** No two sales share a number, so reopening one sale of a
   choice lot removes just that sale's. No other call removes or alters a charge.
+- **Taking back a pass changes no charge, rate or payment,** and bills and statements follow from
+  those. `R` alone never removes a sale that another sale or a pass has followed.
+- **An interrupted lot comes back as it was left.** Once the lot on the block is sold out or passed,
+  the latest interrupted lot that's still open takes its place. Until then, the only call that
+  forgets it is going to a lot by its number or its button.
+- **Once a bid stands, one from the room of ten times what's asked needs a second press.**
 - **An absent buyer is never prompted, bid or charged above their limit,** or sold more items than
   they asked for, for as long as their written bid stands. Nor is a prompt higher than it takes to
   open the bidding, meet the reserve, or go one step over someone else's bid or limit.
@@ -97,38 +92,47 @@ may change are on every method of a lot or an auction, so they also cover one th
 - **The book doesn't hold up the hammer.** Once the prompted bid is made, no other is due, and it
   has met the reserve if its limit allows.
 
-**Where the proofs stop.** They start from a call, and not from the key that made it, and they end
-at the figures, and not at what's drawn. Undo, a backup, a new auction and another tab each replace
-the whole auction, so the rules about what may change don't apply to them. The last rule is
-proved for the list of bids that are still waiting, and not across two calls.
+**Where the proofs stop.** Apart from the rules on `R` and on a second press, they start from a
+call, and not from the key that made it. They end at the figures, and not at what's drawn. Undo, a
+backup, a new auction and another tab each replace the whole auction, so the rules about what may
+change don't apply to them. The last rule is proved for the list of bids that are still waiting, and
+not across two calls.
 
 **Checked at run time.** An auction that's read from a backup or from the browser is refused if it
 lacks its terms or one of its lists, sells an item twice, goes over a written bid, names a buyer or
-a seller who isn't there, or has sales whose numbers clash with each other or with the next. That
-can't show an edit by hand that keeps those rules, such as a lower price or two written bids that
-are swapped.
+a seller who isn't there, or has sales whose numbers clash with each other or with the next. So is
+one whose interrupted lots are missing or repeated. That can't show an edit by hand that keeps those
+rules, such as a lower price or two written bids that are swapped.
 
 **Only tested:**
 
-- which call a key makes, though it's proved that `R` alone reopens no sale but the last;
-- which lot comes up next, and that an absent buyer who has all they asked for never holds the bid;
+- which call a key makes, such as that `R` takes back a pass, and that a second press is taken;
+- that interrupted lots keep their order while they wait, and which lot comes up if there are none;
+- that an absent buyer who has all they asked for never holds the bid;
+- the question before a new rate changes paid bills, and its figures;
 - that a sale goes through from the first bid to the bill;
 - which bid stands after a reopening, a pass, a withdrawal or a bid that's struck out;
 - the size of a step, and the wording and order of the lines and the unsold goods;
-- undo, saving, backups, pasting a catalog, and working in two tabs;
+- undo, saving, backups, pasting a catalog, and working in two tabs, including that Undo and Redo
+  never erase what another tab has saved;
 - everything that's drawn, including the figures on each bill and what's left to pay;
 - that a long list of unsold goods prints whole, and each bill and statement starts a sheet;
 - a number pad's comma, and opening with no network.
 
 The speed was measured by hand. With 1,000 lots and 300 buyers, a key takes about 11 ms.
 
-## Where the brief was silent
+## Other rules and limits
 
 - If the room bids exactly an absent buyer's limit, the written bid takes it, since it came first.
 - The book bids one step over the room or the next written bid, and jumps to a reserve that it can
   meet. The hammer waits until that bid is made. A limit is for each item, before fees.
+- A reserve is a floor, and the opening isn't, so a lone $1 limit buys a lot that opens at $50.
+- A bid that was called stands when a rival withdraws, until it's struck out.
 - To change a written bid, withdraw it and leave it again, which puts it last. A buyer who turns up
   has to withdraw theirs to win that lot from the room. What a bid has already won stays sold.
+- Someone who has bought from a lot can't leave a written bid on it, so one that's partly filled can
+  be withdrawn, but not left again.
+- A sold lot's seller can be corrected, which moves its proceeds.
 - Reopened bidding goes on from the earlier price, and `Del` strikes that bid out. If the bill was
   already paid, it shows a refund.
 - Fees are rounded once for each bill or statement, with half a cent going up. Tax is on the hammer
