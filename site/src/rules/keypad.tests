@@ -160,3 +160,7 @@ test "a bid needs a second press from ten times what's asked, and a first bid on
   expect asks_about("{least}", standing) and not asks_about("{least - 0.01}", standing)
   expect asks_about("1000", none) and not asks_about("999.99", none)
 }
+
+test "the reopen key leaves a sale while a later winner of its lot is still choosing" {
+  expect charged_after("2/ 40+ 7= a= 35+ 8= / R") fails :choice_pending
+}

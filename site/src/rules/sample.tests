@@ -118,7 +118,9 @@ fn Session.take_back(edit self) {
 
   @keypad = Keypad()
   @press("", :reopen)
-  if needs_number {
+
+  // No sale is reopened while another winner is choosing from its lot.
+  if needs_number or before.lots[latest.number].stage is :choosing(_) {
     expect @auction == before
     return
   }
