@@ -23,6 +23,8 @@ that says what it is. Each key on the screen shows what it would do.
 | (the amber prompt wants a bid) | `*`, or `140` `*` if another amount was called for them |
 | "Sold, to number twenty-seven" | `27` `Enter`, or just `Enter` for an absent buyer |
 | "She'll take two", in a choice | `2` `Enter`, or their letters and `Enter`, or `*` for all |
+| "Put it with the next" | `W`, or `3` `W` for lot 3 |
+| "All the rest for one money", in lot 8 | `8` `W` |
 | "Pass it" | `-` |
 | "Hold on, I missed a bid" | `R` for the latest sale or pass, or `2` `R` for all of lot 2 |
 | "Let's jump to lot nine" | `9` `/` |
@@ -53,6 +55,46 @@ Tab and Space.
 bids. **Buyers** and **Sellers** have the bills and statements to print, and **Totals** has the
 reconciliation and the unsold goods. The ⋯ menu starts your own auction, sets the fees, saves a
 backup, and opens a board for the room that shows no limits or reserves.
+
+## Several things for one money
+
+A **group** is everything that's left of one or more lots, sold for one price.
+
+**Making one.** The lot on the block leads the group, and has to be open. `W` adds the lot that's
+coming up, and `3` `W` adds lot 3, even if it was passed. The block's own number makes a group of
+what's left of its choice, if that's two items or more. `W` is refused if either lot has a bid
+standing, a winner choosing, nothing left, or a written bid that still wants an item, or if the
+added lot is already in a group. During a choice in a lot of 23 or more, `W` picks item W.
+
+**While it lasts,** it asks the highest of its lots' openings, and counts as one lot in its leader's
+place. Going to any of its lots brings it up. Those can't be corrected, removed or given a written
+bid. With no bid standing, `Del` breaks it up, and leaves its lots open and the leader on the block.
+
+**At the hammer,** the winner takes everything. A paddle with a written bid on any of its lots has to
+withdraw that first. Each item's weight is its reserve, or its opening if it has none. The price is
+shared in proportion to the weights, each share is rounded down to the cent, and the odd cents go
+one each, by lot number and then by letter. If any item has a reserve, the group's is the sum of all
+the weights. A price is refused if it's below that, or if it leaves an item with nothing even after
+the odd cents. Each item is a line at its share, which gives the group's lots and its whole price.
+
+**Taking it back.** Reopening any part of a group's sale removes all of it, in every lot, and the
+group returns with its bid standing. Other sales stay, unless their whole lot was reopened. `-`
+passes all of a group's lots and ends it. `R` alone restores the group if they're all still passed,
+and otherwise needs a number. A lot's number and `R` takes back only that lot's pass.
+
+If a returning group's lots now have other unsold items, or a written bid that wants one, they
+return apart, open and with no bid. The lot that was named, or else the leader, goes on the block.
+
+The ticket left these open, so they're for the owner to confirm:
+
+- Reopening an earlier sale from a lot that's now in a group breaks that group up, and drops its
+  bid, which was for other goods. An ordinary sale's bidding then goes on from its price, as usual.
+- A group's sale can't be reopened while a winner is choosing from any of its lots.
+- If a part-sold lot was passed in a group, its number and `R` leaves its sales alone. Keying that
+  again reopens them. A part-sold lot that was passed alone still has its sales reopened at once.
+- An interrupted lot that's put in a group goes with the group, and has its turn back if that's
+  broken up.
+- A passed group that's been corrected down to one item comes back as a plain lot.
 
 ## The rules, and what's proved
 
