@@ -19,6 +19,46 @@ pub fn share(amount: Usd, rate: Rate) -> Usd {
   Usd.units((amount.units * rate.units + 50_000) / 100_000)
 }
 
+// Divides a price in proportion to the weights. Each part is rounded down to the cent, and the odd
+// cents go one each to the first parts.
+pub fn divide(price: Price, weights: [Price]) -> List<Usd> {
+  require not weights.is_empty()
+  claim result.size == weights.size and result.sum() == price
+  claim every i, part in result {
+    odd_cents = price.units - weights.sum(it => price.units * it.units / weights.sum().units)
+    part.units
+      == price.units * weights[i].units / weights.sum().units + if i < odd_cents { 1 } else { 0 }
+  }
+
+  // A price that covers all the weights leaves no part short of its own.
+  claim if price >= weights.sum() {
+    every i, part in result { part >= weights[i] }
+  }
+
+  whole = weights.sum().units
+  rounded = weights.map(weight => price.units * weight.units / whole)
+  odd = price.units - rounded.sum()
+  proof rounding_loses_under_a_cent_each(price, weights, whole)
+  prove 0 <= odd <= weights.size
+  var parts = List<Usd>()
+  for i, cents in rounded {
+    invariant parts.size == i and parts.sum().units == rounded[..i].sum() + min(i, odd)
+
+    parts.push(Usd.units(if i < odd { cents + 1 } else { cents }))
+  }
+
+  parts
+}
+
+proof fn rounding_loses_under_a_cent_each(price: Price, weights: [Price], whole: Int) {
+  require whole > 0
+
+  spec kept = weights.sum(weight => price.units * weight.units / whole)
+  claim kept * whole <= price.units * weights.sum().units <= (kept + weights.size) * whole
+
+  if weights.size > 0 { rounding_loses_under_a_cent_each(price, weights[1..], whole) }
+}
+
 table step(whole_dollars: Int) -> Usd {
   0..=19      => 1
   20..=99     => 5

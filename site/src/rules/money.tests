@@ -5,6 +5,17 @@ test "a share is rounded to the nearest cent, and half a cent goes up" {
   expect share(max_price, 100) == max_price
 }
 
+test "a price is divided by weight, and the odd cents go to the first parts, not the nearest" {
+  expect divide(40, [50, 25]) == [26.67, 13.33]
+  expect divide(40, [25, 50]) == [13.34, 26.66]
+  expect divide(110, [50, 50, 10, 10, 10]) == [42.31, 42.31, 8.46, 8.46, 8.46]
+  expect divide(0.02, [5, 5, 5]) == [0.01, 0.01, 0]
+}
+
+test "the highest price is divided exactly among the highest weights" {
+  expect divide(max_price, [max_price, max_price - 0.01, 0.01]) == [5_000_000, 4_999_999.99, 0]
+}
+
 test "bids rise by larger steps as they grow, and land on round numbers" {
   bids: List<Price> = [0.5, 19, 20, 42, 95, 100, 240, 250, 1000, 2500, 10_000]
   expect bids.map(bid => spoken(step_above(bid))).join(" ")
