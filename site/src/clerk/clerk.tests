@@ -55,13 +55,13 @@ test "the higher of two limits pays one step over the lower" {
 
 test "each key says what it would do with the typed number" {
   tab = open_tab("/")
-  expect tab.texts(css(".key small")) == ["", "lot 5", "$140", "", "$140", ""]
+  expect tab.texts(css(".key small")) == ["", "lot 5", "$140", "", "$140", "", ""]
   key_in(tab, "200+ 129")
   tab.press("backspace")
-  expect tab.texts(css(".key small")) == ["", "lot 12", "", "", "", "to 12"]
+  expect tab.texts(css(".key small")) == ["", "lot 12", "", "", "", "to 12", ""]
   expect text_of(tab, ".entry small") == "Dale Hutchins"
   tab.press("escape")
-  expect tab.texts(css(".key small")) == ["", "lot 5", "", "", "$210", ""]
+  expect tab.texts(css(".key small")) == ["", "lot 5", "", "", "$210", "", ""]
 }
 
 test "Enter still means Sold after a key on the screen is clicked" {

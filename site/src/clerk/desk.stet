@@ -117,6 +117,7 @@ table action_for(key: Str) -> Action? {
   "-"        => :pass
   "/"        => :go_to
   "r" or "R" => :reopen
+  "w" or "W" => :join
   "Delete"   => :strike
   else       => none
 }
@@ -163,7 +164,7 @@ fn obey(key: Str) -> Bool {
   true
 }
 
-// R is only an item's letter in a lot that's large enough to have an item R.
+// R or W is only an item's letter in a lot that's large enough to have that item.
 fn is_in_choice(item: Size) -> Bool {
   @choosing is not none and @lot is some(lot) and item < lot.listing.items.size
 }

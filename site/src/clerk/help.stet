@@ -12,6 +12,10 @@ const examples = [
   Example { heard: "“She'll take two”", keys: "2 Enter" },
   Example { heard: "“She'll take that one and that one”", keys: "A D Enter" },
   Example { heard: "“She'll take them all”", keys: "∗" },
+  Example { heard: "“Put it with the next”", keys: "W" },
+  Example { heard: "“Put lot three with it”", keys: "3 W" },
+  Example { heard: "“All the rest for one money”, in lot 8", keys: "8 W" },
+  Example { heard: "“We'll sell them apart after all”", keys: "Del" },
   Example { heard: "“No takers, pass it”", keys: "−" },
   Example { heard: "“Hold on, I missed a bid”", keys: "R" },
   Example { heard: "“Wait, there's a hand”, after a pass", keys: "R" },

@@ -90,6 +90,12 @@ test "in a lot of any size, an item's letters pick just that item, or are refuse
   expect count > 26 or not is_refused
 }
 
+test "during a choice, W picks item W and makes no group" {
+  tab = choosing_bales(23)
+  key_in(tab, "w;")
+  expect text_of(tab, ".item.gone b") == "W"
+}
+
 test "Enter sells an item that was picked with Tab and Space" {
   tab = choosing_bales(40)
   tab.press_in("AB", "space")

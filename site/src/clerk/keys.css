@@ -57,7 +57,7 @@
 
 .keys {
   display: grid;
-  grid-template: 5rem repeat(4, clamp(3rem, 9dvh, 4.75rem)) / repeat(4, minmax(0, 1fr));
+  grid-template: 5rem repeat(4, clamp(3rem, 9dvh, 4.75rem)) 2.5rem / repeat(4, minmax(0, 1fr));
   gap: 0.5rem;
 }
 
@@ -110,6 +110,8 @@
   font-size: 1.25rem;
 }
 
+.key[data-does="join"] { grid-area: 6 / 1 / auto / -1; flex-direction: row; gap: 0.5rem }
+
 footer { display: flex; justify-content: space-between }
 
 @media (width < 56rem) {
@@ -129,7 +131,12 @@ footer { display: flex; justify-content: space-between }
 
   .entry small { max-width: 5.5rem; font-size: 0.7rem }
   .entry output { font-size: 1.6rem }
-  .keys { grid-template-rows: repeat(5, clamp(2.4rem, (100dvh - 33rem) / 5, 4.5rem)); gap: 0.35rem }
+
+  .keys {
+    grid-template-rows: repeat(5, clamp(2.4rem, (100dvh - 35.75rem) / 5, 4.5rem)) 2.4rem;
+    gap: 0.35rem;
+  }
+
   .keys, footer { grid-column: 1 / -1 }
   .key small { font-size: 0.8rem }
   .key:not([data-does="bid"], [data-does="sold"]) kbd { display: none }

@@ -22,9 +22,12 @@ pub view Keys(on.help) {
       <button class="key digit" aria-label="Erase" on.click={desk.erase()}>
         <Icon name={icons.delete}/>
       </button>
+      <ActionKey does={:join}/>
     </div>
     <footer>
-      (sign, name) = label(:strike, :open)
+      (sign, usual) = label(:strike, :open)
+      breaks_up = desk.lot is some(lot) and lot.leader is not none and lot.bids.is_empty()
+      name: Str = if breaks_up { "Break up group" } else { usual }
       <button class="ghost small" aria-label={name} on.click={desk.press(:strike)}>
         <kbd>{sign}</kbd>{name}
       </button>
@@ -45,6 +48,7 @@ table label(does: Action, stage: Stage) -> (Str, Str) {
   :pass   | :passed      => ("−", "Reoffer")
   :bid    | _            => ("+", "Bid")
   :sold   | _            => ("Enter", "Sold")
+  :join   | _            => ("W", "With")
   :strike | _            => ("Del", "Strike last bid")
 }
 
@@ -63,6 +67,7 @@ fn caption(does: Action) -> Text? {
     return "passed {number}"
   }
 
+  if call is :join(added) and desk.number == added { return "the rest of lot {added}" }
   wording.caption(call)
 }
 

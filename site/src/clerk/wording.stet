@@ -1,8 +1,18 @@
 // What the keypad says: on its keys, when it asks, and when it reads a call back.
-import ../rules/auction { Auction, Call, Outcome }
+import ../rules/auction { Auction, Call, LotNumber, Outcome }
 import ../rules/keypad { Doubt }
 import ../rules/lot { Charge, Win }
 import ../rules/money { spoken }
+
+// Writes "lot 8", "lots 10 and 12" or "lots 3, 10 and 11".
+pub fn lots_named(numbers: [LotNumber]) -> Text {
+  last = numbers[numbers.size - 1]
+  if numbers.size == 1 { return "lot {last}" }
+  "lots {numbers[..numbers.size - 1].map(number => "{number}").join(", ")} and {last}"
+}
+
+// The same, to begin a sentence.
+pub fn lots_heading(numbers: [LotNumber]) -> Text { "L" + lots_named(numbers)[1..] }
 
 // The few words under a key's name that say what it would do now.
 pub fn caption(call: Call) -> Text {
@@ -11,7 +21,8 @@ pub fn caption(call: Call) -> Text {
     :hammer(paddle) => "to {paddle}"
     :choice(items) => items.size.with_noun("item", "items")
     :go_to(number) | :go_on(number) | :resume(number) | :reopen(number, _) => "lot {number}"
-    :pass | :strike_bid => ""
+    :join(added) => "lot {added}"
+    :pass | :strike_bid | :break_up => ""
   }
 }
 
@@ -26,6 +37,8 @@ pub fn name(call: Call) -> Text {
     :resume(number) => "offering lot {number} again"
     :go_to(number) | :go_on(number) => "the move to lot {number}"
     :reopen(number, _) => "reopening lot {number}"
+    :join(added) => "putting lot {added} in a group"
+    :break_up => "breaking up the group"
   }
 }
 
@@ -54,8 +67,15 @@ pub fn read_back(outcome: Outcome, auction: Auction) -> Text {
       "{count} from lot {number} sold to {winner(win, auction)} at {prices}."
     }
     :passed(number) => "Lot {number} passed."
-    :offered(number) => "Lot {number} is on the block."
-    :reopened(number, charges) => "Lot {number} reopened. {taken_off(charges)}"
+    :offered(number) => match auction.group_of(number) {
+      some(group) => "On the block for one money: {lots_named(group.numbers)}."
+      none => "Lot {number} is on the block."
+    }
+    :reopened(number, charges, has_parted) => {
+      parting = if has_parted { " The group is broken up." } else { "" }
+      "Lot {number} reopened. {taken_off(charges)}{parting}"
+    }
+    :broken_up(leader) => "The group is broken up. Lot {leader} is on the block."
   }
 }
 

@@ -2,6 +2,7 @@
 import json { Json, RawJson }
 import unicode
 import ./book { Bid, Paddle, WrittenBid }
+import ./group { Group }
 import ./lot { Charge, Listing, Lot, Sale, Scope, SellerId, Win }
 import ./money { Price, Rate, Usd }
 import ./refusal { Refusal }
@@ -64,6 +65,11 @@ pub type Auction {
   // allow(slow-guard): Only a handful are interrupted at once, each by hand.
   claim every i, number in @interrupted {
     @lots.has(number) and every j in 0..i { @interrupted[j] != number }
+  }
+
+  // A group's leader is in that group.
+  claim every _, lot in @lots {
+    if lot.leader is some(leader) { @lots.get(leader)?.leader == leader }
   }
 
   // A written bid keeps its place until it's withdrawn, whatever the keypad or the office does.
@@ -232,6 +238,7 @@ pub fn Auction.remove_lot(edit self, number: LotNumber) {
   claim every other, lot in old @lots { other == number or @lots.get(other) == lot }
 
   @check_has_lot(number)
+  if @lots[number].leader is not none { fail Refusal.in_group }
   if @lots[number].stage is :choosing(_) { fail Refusal.choice_pending }
   if not (@lots[number].charges.is_empty() and @lots[number].written.is_empty()) {
     fail Refusal.lot_in_use

@@ -8,7 +8,7 @@ import ./refusal { Refusal }
 
 part keypad/meaning
 
-pub type Action = bid | book | sold | pass | go_to | reopen | strike
+pub type Action = bid | book | sold | pass | go_to | reopen | strike | join
 
 // Why a call needs its key pressed a second time.
 pub type Doubt = unknown_paddle(Paddle) | big_jump(Price) | live_bid | several_sales(LotNumber)
@@ -76,10 +76,11 @@ fn doubt_about(call: Call, auction: Auction) -> Doubt? {
     return :several_sales(number)
   }
 
-  lot = auction.lots[try auction.on_block()]
+  block = try auction.on_block()
+  lot = auction.lots[block]
   match call {
     :hammer(paddle) if not auction.buyers.has(paddle) => :unknown_paddle(paddle)
-    :room_bid(amount) if is_big_jump(amount, lot) => :big_jump(amount)
+    :room_bid(amount) if is_big_jump(amount, lot, auction.asking(block)) => :big_jump(amount)
     :pass if lot.has_buyer() => :live_bid
     else => none
   }
@@ -87,7 +88,7 @@ fn doubt_about(call: Call, auction: Auction) -> Doubt? {
 
 // This catches two numbers that have run together, as 9 and 10 make 910. A round's first bid gets
 // more room, since the clerk may key only the bid that won.
-fn is_big_jump(amount: Price, lot: Lot) -> Bool {
+fn is_big_jump(amount: Price, lot: Lot, asking: Price) -> Bool {
   is_raise = lot.takes_bids() and lot.standing() is not none
-  amount >= lot.asking() * 10 and (is_raise or amount >= 1000)
+  amount >= asking * 10 and (is_raise or amount >= 1000)
 }

@@ -138,6 +138,16 @@ test "an older save opens, and the reopen key needs a number until the next sale
   expect Keypad().meaning(:reopen, auction) == :reopen(3, :sale(2))
 }
 
+// The page wrote this before it had groups. Paddle 901 has two crocks, and lot 3 was passed last.
+const save_before_groups: Str = embed "save_before_groups.json"
+
+test "a save from before groups opens, and its lots can be grouped" {
+  var auction = read_auction(save_before_groups) else panic("it wasn't read")
+  expect auction.sales().size == 2 and Keypad().meaning(:reopen, auction) == :resume(3)
+  auction.record(:join(3))
+  expect auction.group_of(3)?.numbers == [2, 3]
+}
+
 // Whether the bid key asks about this number, on a lot that opens at $10.
 fn asks_about(digits: Str, standing: Price?) -> Bool {
   var auction = small_auction(), keypad = Keypad()

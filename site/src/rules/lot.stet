@@ -1,11 +1,12 @@
 // One lot, from its listing to its last sale. Only this module can change a Lot, and everything in
 // it has to keep the claims below.
 import json { Json }
+import ./auction { LotNumber }
 import ./book { Bid, Paddle, Prompt, WrittenBid, max_items }
 import ./money { Price, Usd }
-import ./refusal { Refusal }
+import ./refusal { Obstacle, Refusal }
 
-part lot/bidding, lot/selling
+part lot/bidding, lot/grouping, lot/selling
 
 pub type SellerId = Int
 
@@ -34,6 +35,10 @@ pub type Lot {
   pub readonly bids: List<Bid> = [],
   pub readonly charges: List<Charge> = [],
   pub readonly stage: Stage = :open,
+
+  // While the lot is in a group, this is the lot that leads it and holds its bids, which may be
+  // this one.
+  pub readonly leader: LotNumber? = none,
 }
   // No item is sold twice, and nothing is sold that isn't in the lot.
   // allow(slow-guard): A lot has at most 99 items.
@@ -57,6 +62,14 @@ pub type Lot {
     (every j in 0..i { @written[j].paddle != left.paddle })
       and (every charge in @charges { keeps_to_limit(charge.win, left) })
       and @charges.count(it => it.win.paddle == left.paddle) <= left.quantity
+  }
+
+  // A lot in a group is open and has something left, and no written bid wants any of that.
+  // allow(slow-guard): A lot has a handful of written bids, each keyed by hand.
+  claim if @leader is not none {
+    @stage is :open and @charges.size < @listing.items.size and every left in @written {
+      @charges.count(it => it.win.paddle == left.paddle) >= left.quantity
+    }
   }
 
   // The order of the written bids settles equal limits, so nothing else may touch them.
@@ -144,8 +157,11 @@ pub fn Lot.still_wants(self, left: WrittenBid) -> Bool {
 // Adds a written bid behind those that came before it.
 pub fn Lot.leave_bid(edit self, left: WrittenBid) {
   claim if fails { identical(self, old self) } else { @written == old @written + [left] }
-  claim if old @takes_bids() and not old @involves(left.paddle) { succeeds }
+  claim if old @takes_bids() and not old @involves(left.paddle) {
+    succeeds == (old @leader is none)
+  }
 
+  @check_is_alone()
   if @is_sold_out() { fail Refusal.sold_out }
   if @stage is :choosing(_) { fail Refusal.choice_pending }
   if @has_written_bid(left.paddle) { fail Refusal.bid_already_left(left.paddle) }

@@ -2,6 +2,17 @@
 import ./book { Paddle, Prompt }
 import ./money { Price, spoken }
 
+// Why a lot can't go in a group.
+pub table Obstacle | words: Str {
+  nothing_left     | "has nothing left"
+  choosing         | "has a winner who's still choosing"
+  bid_standing     | "has a bid standing"
+  wanted           | "has a written bid that still wants an item"
+  grouped          | "is already in a group"
+  passed           | "was passed, so it can't lead a group. Offer it again first"
+  one_item         | "has just one item left, so it needs another lot to go with it"
+}
+
 pub type Refusal =
   | nothing_on_block
   | sold_out
@@ -23,6 +34,9 @@ pub type Refusal =
   | too_many(allowed: Int)
   | nothing_sold
   | item_is_billed
+  | cannot_group(number: Int, obstacle: Obstacle)
+  | in_group
+  | no_group
   | no_such_lot(Int)
   | no_such_paddle(Paddle)
   | no_such_seller
@@ -74,6 +88,9 @@ pub fn Refusal.message(self) -> Text {
     :too_many(allowed) => "This buyer can take {allowed} at most."
     :nothing_sold => "There's no sale to reopen."
     :item_is_billed => "An item that's sold can't be renamed, moved or removed. Reopen it first."
+    :cannot_group(number, obstacle) => "Lot {number} {obstacle.words}."
+    :in_group => "That lot is in a group. Break the group up first."
+    :no_group => "That group is no longer there."
     :no_such_lot(number) => "There's no lot {number}."
     :no_such_paddle(paddle) => "Paddle {paddle} isn't registered."
     :no_such_seller => "Choose a seller."

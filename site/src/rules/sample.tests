@@ -53,7 +53,7 @@ fn Session.press(edit self, digits: Str, action: Action) {
 
 fn Session.note(edit self, outcome: Outcome) {
   if outcome is :sold(_, win, count) { @tally.get_or_insert(win.paddle, 0) += win.price * count }
-  if outcome is :reopened(_, charges) {
+  if outcome is :reopened(_, charges, _) {
     for charge in charges { @tally[charge.win.paddle] -= charge.win.price }
   }
 }
@@ -69,9 +69,20 @@ fn Session.note_latest(edit self, outcome: Outcome) {
   if not stands { @latest.is_taken_back = true }
 }
 
+// A group counts as one lot, in its leader's place.
+fn place_of(auction: Auction, number: LotNumber) -> LotNumber {
+  auction.lots[number].leader else number
+}
+
+fn Session.open_besides(self, number: LotNumber) -> List<LotNumber> {
+  @auction.lot_numbers().filter(
+    it => it != number and not @auction.lots[it].is_closed() and place_of(@auction, it) == it
+  )
+}
+
 // The lot that's due after this one, if that's left or finished with.
 fn Session.due_after(self, number: LotNumber) -> LotNumber? {
-  open = @auction.lot_numbers().filter(it => it != number and not @auction.lots[it].is_closed())
+  open = @open_besides(number)
   @interrupted.last_where(it => open.has(it))
     else open.first_where(it => it > number)
     else open.first()
@@ -82,10 +93,13 @@ fn Session.check_block(edit self, before: Auction, outcome: Outcome, digits: Str
   was_on = before.on_block()
   is_on = @auction.on_block()
   if action is :go_to and not digits.is_empty() { @interrupted = [] }
-  if outcome is :reopened(named, _) | :offered(named) {
-    expect is_on == named
-    if was_on is some(left) and left != named {
-      expect @auction.lots[left] == before.lots[left]
+  if outcome is :reopened(named, ..) | :offered(named) {
+    expect is_on == place_of(@auction, named)
+    if was_on is some(left) and left != is_on {
+      if action is :go_to or place_of(before, named) != left {
+        expect @auction.lots[left] == before.lots[left]
+      }
+
       if action is :reopen { @interrupted.push(left) }
       if action is :go_to and digits.is_empty() { expect named == @due_after(left) }
     }
@@ -97,8 +111,7 @@ fn Session.check_block(edit self, before: Auction, outcome: Outcome, digits: Str
   @interrupted.retain(it => it != block)
   coming = @auction.next_lots(block)
   expect coming.first() == @due_after(block)
-  expect coming.sorted()
-    == @auction.lot_numbers().filter(it => it != block and not @auction.lots[it].is_closed())
+  expect coming.sorted() == @open_besides(block)
   waiting = @interrupted.reversed().filter(it => coming.has(it))
   expect coming[..waiting.size] == waiting
 }

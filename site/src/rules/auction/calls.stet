@@ -4,6 +4,7 @@ part of auction
 
 // Each call is about the lot that's on the block, unless it names another. `go_to` is a jump, which
 // forgets the interrupted lots, and `go_on` is a step to the lot that's coming up, which doesn't.
+// A group counts as one lot, under its leader's number.
 pub type Call =
   | room_bid(Price)
   | book_bid(Price)
@@ -15,6 +16,8 @@ pub type Call =
   | go_to(LotNumber)
   | go_on(LotNumber)
   | reopen(LotNumber, Scope)
+  | join(added: LotNumber)
+  | break_up
 
 // What came of a call, to read back to the clerk.
 pub type Outcome =
@@ -24,14 +27,28 @@ pub type Outcome =
   | sold(number: LotNumber, win: Win, count: Int)
   | passed(LotNumber)
   | offered(LotNumber)
-  | reopened(LotNumber, List<Charge>)
+  | reopened(number: LotNumber, removed: List<Charge>, has_parted: Bool)
+  | broken_up(leader: LotNumber)
 
 // The lot that's being sold. It's none once every lot has been sold or passed.
 pub fn Auction.on_block(self) -> LotNumber? {
   claim if result is some(number) { @lots.has(number) }
 
-  if @called is some(number) and @lots.has(number) { return number }
+  if @called is some(number) and @lots.has(number) { return @place_of(number) }
   @next_lots(0).first()
+}
+
+// The number that a lot is sold under: its own, or its leader's.
+fn Auction.place_of(self, number: LotNumber) -> LotNumber { @lots[number].leader else number }
+
+pub fn Auction.group_of(self, number: LotNumber) -> Group? {
+  group.led_by(@lots, try @lots.get(number)?.leader)
+}
+
+// What the auctioneer is asking for a lot, or for the group that it leads.
+pub fn Auction.asking(self, number: LotNumber) -> Price {
+  lot = @lots[number]
+  book.asking(lot.standing(), @group_of(number)?.opening else lot.listing.opening)
 }
 
 // The lots that are still to sell after `number`. The interrupted ones come first, from the latest
@@ -50,7 +67,7 @@ pub fn Auction.next_lots(self, number: Int) -> List<LotNumber> {
 }
 
 fn Auction.is_waiting(self, number: LotNumber, block: Int) -> Bool {
-  number != block and not @lots[number].is_closed()
+  number != block and not @lots[number].is_closed() and @place_of(number) == number
 }
 
 // Every sale that stands, from the first to the latest.
@@ -212,7 +229,7 @@ pub fn Auction.record(edit self, call: Call) -> ignorable Outcome {
     or every charge in (old @lots)[number].charges { @lots[number].charges.has(charge) }
 
   is_done = outcome is :sold(..) | :passed(_) and @lots[number].is_closed()
-  @called = if is_done { @next_lots(number).first() } else { number }
+  @called = if is_done { @next_lots(number).first() } else { @place_of(number) }
   @interrupted = @interrupted_after(call, shown)
   outcome
 }
@@ -223,7 +240,7 @@ fn Auction.interrupted_after(self, call: Call, shown: LotNumber?) -> List<LotNum
   var waiting = @interrupted.filter(other => other != shown and other != @called)
   if call is :resume(number) | :reopen(number, _)
       and shown is some(left)
-      and @is_waiting(left, number) {
+      and @is_waiting(left, @place_of(number)) {
     waiting.push(left)
   }
 
@@ -239,7 +256,21 @@ fn Auction.apply(edit self, call: Call, number: LotNumber) -> Outcome {
     :hammer(paddle) => @knock_down(number, paddle)
     :choice(items) => @award(number, items)
     :go_to(_) | :go_on(_) => :offered(number)
-    :reopen(_, scope) => :reopened(number, @lots[number].reopen(scope))
+    :reopen(_, scope) => {
+      was_grouped = @lots[number].leader is not none
+      :reopened(number, group.reopen(edit @lots, number, scope), was_grouped)
+    }
+    :join(added) => {
+      @check_has_lot(added)
+      group.join(edit @lots, number, added)
+      :offered(number)
+    }
+    :break_up => {
+      if @lots[number].leader is none { fail Refusal.no_group }
+      if not @lots[number].bids.is_empty() { fail Refusal.cannot_group(number, :bid_standing) }
+      group.break_up(edit @lots, number)
+      :broken_up(number)
+    }
     :strike_bid => {
       @lots[number].strike_last_bid()
       :bid_struck

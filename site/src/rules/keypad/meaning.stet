@@ -4,7 +4,7 @@ part of keypad
 pub fn Keypad.meaning(self, action: Action, auction: Auction) -> Call {
   if @question is some(asked) and asked.action == action { return asked.call }
   match action {
-    :bid => :room_bid(@price_or(lot_on_block(auction).asking()))
+    :bid => :room_bid(@price_or(auction.asking(block_number(auction))))
     :book => @book_call(lot_on_block(auction))
     :sold => @sold_call(lot_on_block(auction))
     :pass => @pass_call(auction)
@@ -14,13 +14,16 @@ pub fn Keypad.meaning(self, action: Action, auction: Auction) -> Call {
       :go_to(@lot_number(auction))
     }
     :reopen => @reopen_call(auction)
-    :strike => if @digits.is_empty() { :strike_bid } else { fail Refusal.stray_number }
+    :strike => @strike_call(auction)
+    :join => :join(if @digits.is_empty() { coming_up(auction) } else { @lot_number(auction) })
   }
 }
 
-fn lot_on_block(auction: Auction) -> read Lot {
-  auction.lots[auction.on_block() else fail Refusal.nothing_on_block]
+fn block_number(auction: Auction) -> LotNumber {
+  auction.on_block() else fail Refusal.nothing_on_block
 }
+
+fn lot_on_block(auction: Auction) -> read Lot { auction.lots[block_number(auction)] }
 
 fn Keypad.price_or(self, usual: Price) -> Price {
   if @digits.is_empty() { return usual }
@@ -65,8 +68,14 @@ fn Keypad.sold_call(self, lot: Lot) -> Call {
 // This key is next to the bid key, so a number before it was probably meant as a bid.
 fn Keypad.pass_call(self, auction: Auction) -> Call {
   if not @digits.is_empty() { fail Refusal.stray_number }
-  number = auction.on_block() else fail Refusal.nothing_on_block
+  number = block_number(auction)
   if auction.lots[number].stage is :open { :pass } else { :resume(number) }
+}
+
+fn Keypad.strike_call(self, auction: Auction) -> Call {
+  if not @digits.is_empty() { fail Refusal.stray_number }
+  lot = lot_on_block(auction)
+  if lot.leader is not none and lot.bids.is_empty() { :break_up } else { :strike_bid }
 }
 
 // With a number, this reopens that whole lot. Without one, it takes back the latest sale or pass.

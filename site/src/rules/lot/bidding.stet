@@ -83,6 +83,7 @@ pub fn Lot.strike_last_bid(edit self) {
 pub spec fn Lot.has_won(self, paddle: Paddle) -> Bool {
   top = @bids.last() else return false
   if not @takes_bids() or top.amount < (@listing.reserve else 0) { return false }
+  if @leader is not none { return false }
   if top.absentee == paddle { return @prompt() is none }
   top.absentee is none and every left in @written {
     left.paddle != paddle and (not @still_wants(left) or left.limit < top.amount)
@@ -130,6 +131,7 @@ pub fn Lot.knock_down(edit self, paddle: Paddle) -> ignorable Win {
   }
 
   @check_takes_bids()
+  @check_is_alone()
   if @prompt() is some(due) { fail Refusal.book_is_due(due) }
   bid = @standing() else fail Refusal.no_bid
   if @listing.reserve is some(reserve) and bid.amount < reserve {

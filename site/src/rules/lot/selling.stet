@@ -67,6 +67,7 @@ pub fn Lot.sales(self) -> List<Sale> {
 // Gives up on the items that are left.
 pub fn Lot.pass(edit self) {
   @check_takes_bids()
+  @check_is_alone()
   @bids = []
   @stage = :passed
 }
@@ -85,7 +86,7 @@ fn Scope.covers(self, charge: Charge) -> Bool {
 }
 
 // Takes charges off their bills, and returns them. The bidding goes on from the earliest one's
-// price.
+// price, and isn't for any group that the lot was in.
 pub fn Lot.reopen(edit self, scope: Scope) -> ignorable List<Charge> {
   claim if fails { identical(self, old self) } else { @stage is :open }
   claim if succeeds and scope is :whole_lot { @charges.is_empty() and result == old @charges }
@@ -101,6 +102,7 @@ pub fn Lot.reopen(edit self, scope: Scope) -> ignorable List<Charge> {
   if @stage is :choosing(_) { fail Refusal.choice_pending }
   removed = @charges.filter(charge => scope.covers(charge))
   first = removed.first() else fail Refusal.nothing_sold
+  @leader = none
   @charges.retain(charge => not scope.covers(charge))
   @bids = @bids_behind(first.win)
   @stage = :open
@@ -121,6 +123,7 @@ pub fn Lot.relist(edit self, listing: Listing) {
     @listing.items[charge.item] == (old @listing).items[charge.item]
   }
 
+  @check_is_alone()
   if @stage is :choosing(_) { fail Refusal.choice_pending }
   if @charges.any(it => listing.items.get(it.item) != @listing.items.get(it.item)) {
     fail Refusal.item_is_billed

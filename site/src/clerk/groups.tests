@@ -1,0 +1,84 @@
+// Several things for one money, from the keys to the paper.
+import test_tabs { BrowserTab, css, open_tab }
+import ../helpers { fill, key_in, reply, text_of }
+
+with test_tabs
+
+fn saved(tab: BrowserTab) -> Text? { tab.stored(:unsent, "auction") }
+
+test "the W key says beforehand which lot it adds, on the keyboard and on the screen" {
+  (keys, caption, read_back) = each(
+    ("10/", "lot 11", "lots 10 and 11"),
+    ("10/ 3", "lot 3", "lots 3 and 10"),
+    ("10/ w", "lot 12", "lots 10, 11 and 12"),
+    ("8/ 8", "the rest of lot 8", "lot 8"),
+  )
+  tab = open_tab("/")
+  key_in(tab, keys)
+  expect text_of(tab, ".key[data-does=join] small") == caption
+  if each(true, false) { tab.click("With") } else { key_in(tab, "W") }
+  expect reply(tab) == "On the block for one money: {read_back}."
+}
+
+test "a W that's refused says why, and changes nothing" {
+  (keys, why) = each(
+    ("10/ 6", "Lot 6 has a written bid that still wants an item."),
+    ("10/ 1", "Lot 1 has nothing left."),
+    ("10/ 10", "Lot 10 has just one item left, so it needs another lot to go with it."),
+    ("10/ 60+ 12", "Lot 10 has a bid standing."),
+    ("10/ 12w 12", "Lot 12 is already in a group."),
+    ("10/ 12w 11/ 10", "Lot 10 is already in a group."),
+    ("10/ 4", "Lot 4 has a bid standing."),
+    ("9/", "Lot 9 has a written bid that still wants an item."),
+    ("1/ 10", "Lot 1 has nothing left."),
+    ("3/ 10", "Lot 3 was passed, so it can't lead a group. Offer it again first."),
+    ("8/ 6+ 12;", "Lot 8 has a winner who's still choosing."),
+    ("8/ 6+ 12; 10/ 8", "Lot 8 has a winner who's still choosing."),
+    ("10/ 13", "There's no lot 13."),
+  )
+  tab = open_tab("/")
+  key_in(tab, keys)
+  before = saved(tab)
+  expect text_of(tab, ".key[data-does=join] small") == ""
+  key_in(tab, "w")
+  expect reply(tab) == why and saved(tab) == before
+}
+
+test "a group asks its highest opening, and Del strikes its bid before it breaks it up" {
+  tab = open_tab("/")
+  key_in(tab, "12/ 3w +")
+  expect reply(tab) == "$50 bid in the room."
+  tab.press("delete")
+  expect reply(tab) == "The last bid is struck out."
+  tab.click("Break up group")
+  expect reply(tab) == "The group is broken up. Lot 12 is on the block."
+  key_in(tab, "3/")
+  expect text_of(tab, ".standing") == "No bid yet. Asking $50"
+}
+
+test "a group's lots can't be corrected, removed or given a written bid" {
+  tab = open_tab("/")
+  key_in(tab, "10/ 12w")
+  before = saved(tab)
+  number = each(10, 12)
+  match each("Save", "Remove", "Leave a bid") {
+    "Leave a bid" => {
+      for label in ["Absentees", "Leave a bid"] { tab.click(label) }
+      fill(tab, [("Lot number", "{number}"), ("Highest bid", "60"), ("Paddle", "901")])
+      tab.click("Save")
+    }
+    button => for label in ["Lots", "Edit lot {number}", button] { tab.click(label) }
+  }
+
+  expect tab.is_visible("That lot is in a group. Break the group up first.")
+  expect saved(tab) == before
+}
+
+test "reopening an earlier sale from one of its lots breaks a group up, and drops its bid" {
+  tab = open_tab("/")
+  key_in(tab, "8/ 6+ 12; 3; 10/ 8w 70+ 8r")
+  expect reply(tab) == "Lot 8 reopened. $18 is off paddle 12's bill. The group is broken up."
+  expect text_of(tab, ".standing") == "The room has it at $6 asking $7 each"
+  key_in(tab, "--")
+  expect text_of(tab, ".tag") == "Lot 10" and text_of(tab, ".standing") == "No bid yet. Asking $50"
+}

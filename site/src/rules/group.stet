@@ -1,0 +1,53 @@
+// A group is everything that's left of one or more lots, offered for one price. Each of its lots
+// names the leader, and the rest is worked out from that.
+import ./auction { LotNumber }
+import ./lot { Charge, Lot, Scope }
+import ./money { Price }
+import ./refusal { Refusal }
+
+pub type Lots = Map<LotNumber, Lot>
+
+// `numbers` are in order, so the leader needn't be first.
+pub data Group { leader: LotNumber, numbers: List<LotNumber>, opening: Price }
+
+pub fn led_by(lots: Lots, leader: LotNumber) -> Group {
+  numbers = lots.keys().filter(number => lots[number].leader == leader).sorted()
+  opening = numbers.map(number => lots[number].listing.opening).max()
+    else panic("a group has its leader")
+  Group { leader, numbers, opening }
+}
+
+// Puts a lot with the leader. The leader's own number makes a group of just that lot.
+pub fn join(edit lots: Lots, leader: LotNumber, added: LotNumber) {
+  require lots.has(leader) and lots.has(added)
+
+  for number in [leader, added] {
+    if lots[number].obstacle() is some(obstacle) { fail Refusal.cannot_group(number, obstacle) }
+  }
+
+  if lots[leader].stage is :passed { fail Refusal.cannot_group(leader, :passed) }
+  if lots[added].leader is not none { fail Refusal.cannot_group(added, :grouped) }
+  if added == leader and lots[leader].unsold_items().size < 2 {
+    fail Refusal.cannot_group(leader, :one_item)
+  }
+
+  lots[leader].join_group(leader)
+  lots[added].join_group(leader)
+}
+
+pub fn break_up(edit lots: Lots, leader: LotNumber) {
+  for _, edit lot in lots {
+    if lot.leader == leader { lot.leave_group() }
+  }
+}
+
+// A lot that gets items back no longer has the goods that its group was offered with, so that group
+// is broken up.
+pub fn reopen(edit lots: Lots, number: LotNumber, scope: Scope) -> List<Charge> {
+  require lots.has(number)
+
+  former = copy lots[number].leader
+  removed = lots[number].reopen(scope)
+  if former is some(leader) { break_up(edit lots, leader) }
+  removed
+}

@@ -1,0 +1,29 @@
+part of lot
+
+// One lot's side of being in a group. What holds across a group's lots is in group.stet.
+
+// A lot that was passed can go in a group, and so can one whose written bids are all filled.
+pub fn Lot.obstacle(self) -> Obstacle? {
+  if @is_sold_out() { return :nothing_left }
+  if @stage is :choosing(_) { return :choosing }
+  if not @bids.is_empty() { return :bid_standing }
+  if not @waiting().is_empty() { return :wanted }
+  none
+}
+
+fn Lot.check_is_alone(self) {
+  if @leader is not none { fail Refusal.in_group }
+}
+
+pub fn Lot.join_group(edit self, leader: LotNumber) {
+  require @obstacle() is none
+
+  @stage = :open
+  @leader = leader
+}
+
+// A group's bid was for all of its goods, so no lot keeps it.
+pub fn Lot.leave_group(edit self) {
+  @leader = none
+  @bids = []
+}
