@@ -89,3 +89,9 @@ test "on a phone, the R key has room to say that it takes back a pass" {
   caption = css(".key small", text: "passed 1000")
   expect tab.bounding_box(caption).width <= tab.bounding_box("Reopen").width
 }
+
+test "on a phone, the With key is clear of the links at the foot" {
+  tab = open_tab("/")
+  tab.resize(360, 740)
+  expect not tab.bounding_box("With").overlaps(tab.bounding_box(css("nav")))
+}

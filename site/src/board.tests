@@ -21,3 +21,15 @@ test "the board keeps limits and reserves from the room" {
   key_in(clerk, "7/")
   expect clerk.screen().contains("$1,800") and not board.screen().contains("800")
 }
+
+test "the board shows all of a group's goods for one money, and not its reserve" {
+  clerk = open_tab("/")
+  board = open_tab("/board")
+  key_in(clerk, "12/ 7w")
+  expect text_of(board, ".stage > *")
+    == "Lots 7 and 12 | 1951 Ford 8N tractor, runs + Schoolhouse clock | $1,000 | "
+      + "All for one money. Who'll start us off?"
+  expect clerk.screen().contains("Reserve $1,825") and not board.screen().contains("1,8")
+  key_in(clerk, "+")
+  expect text_of(board, ".terms") == "All for one money. Who'll give $1,050?"
+}

@@ -61,9 +61,37 @@ h1 { font-size: 1.9rem; line-height: 1.15; overflow-wrap: anywhere }
 .ladder small { font-weight: 400; color: inherit }
 .ladder .absent { color: var(--amber) }
 
+.goods {
+  display: flex;
+  flex-wrap: wrap;
+  gap: 0.4rem;
+  max-height: 13rem;
+  margin: 0;
+  padding: 0;
+  overflow: auto;
+  list-style: none;
+}
+
+.goods li {
+  margin: 0;
+  padding: 0.4rem 0.75rem;
+  border: 1px solid #ffffff55;
+  border-radius: 0.5rem;
+  overflow-wrap: anywhere;
+}
+
+.goods b { color: var(--manila) }
+
 @media (width < 56rem) {
   /* The keypad is underneath, so the height is fixed to keep its keys from moving. */
-  .block { gap: 0.5rem; height: 19rem; min-height: 0; padding: 0.75rem; overflow: auto }
+  .block {
+    gap: 0.5rem;
+    height: clamp(18rem, 100dvh - 28.25rem, 19rem);
+    min-height: 0;
+    padding: 0.75rem;
+    overflow: auto;
+  }
+
   h1 { font-size: 1.2rem }
   .particulars { font-size: 0.8rem }
   .tag { font-size: 1.3rem }
@@ -71,4 +99,6 @@ h1 { font-size: 1.9rem; line-height: 1.15; overflow-wrap: anywhere }
   .standing small, .standing span { font-size: 0.9rem }
   .standing strong { font-size: 2.6rem }
   .ladder { display: none }
+  .goods { font-size: 0.8rem }
+  .goods li { padding: 0.2rem 0.5rem }
 }

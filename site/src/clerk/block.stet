@@ -1,10 +1,12 @@
 // The lot that's being sold: what it is, where the bidding stands, and what the book wants.
 import ../ledger
 import ../rules/book { Bid }
+import ../rules/group { Group }
 import ../rules/lot { Lot }
-import ../rules/money { spoken }
+import ../rules/money { Price, spoken }
 import ./book_panel { BookPanel }
 import ./items { ChoicePanel, Items }
+import ./wording
 
 const bids_shown = 5
 
@@ -17,13 +19,32 @@ pub view Block(number: Int, lot: Lot) {
         <p class="particulars">{particulars(lot)}</p>
       </div>
     </header>
-    <div class="bidding">
-      <Standing lot={lot}/>
-      <Ladder bids={lot.bids}/>
-    </div>
+    <Bidding shown={headline(lot)} bids={lot.bids}/>
     if lot.is_choice() { <Items lot={lot}/> }
     if lot.takes_bids() { <BookPanel lot={lot}/> }
     if lot.stage is :choosing(win) { <ChoicePanel lot={lot} win={win}/> }
+  </section>
+}
+
+pub view GroupBlock(group: Group, bids: [Bid]) {
+  live reserve: Text = if group.reserve is some(least) { " · Reserve {spoken(least)}" } else { "" }
+  live asking = book.asking(bids.last(), group.opening)
+
+  <section class="block" aria-label="On the block">
+    <header>
+      <p class="tag"><small>"Lot "</small>"{group.leader}"</p>
+      <div>
+        <h1>"{group.goods.size} items for one money"</h1>
+        <p class="particulars">"{wording.lots_heading(group.numbers)}{@reserve}"</p>
+      </div>
+    </header>
+    <Bidding shown={bidding_headline(bids.last(), @asking, "for all")} bids={bids}/>
+    <ul class="goods" aria-label="Goods in this group" tabindex="0">
+      for number in group.numbers {
+        lot = ledger.current.lots.get(number) else continue
+        <li><b>"{number} "</b>{lot.describe_unsold()}</li>
+      }
+    </ul>
   </section>
 }
 
@@ -56,25 +77,29 @@ fn headline(lot: Lot) -> Headline {
     }
   }
 
-  each = if lot.is_choice() { "each" } else { "" }
-  bid = lot.standing()
-    else return Headline { label: "No bid yet. Asking", figure: spoken(lot.asking()), note: each }
+  bidding_headline(lot.standing(), lot.asking(), if lot.is_choice() { "each" } else { "" })
+}
+
+fn bidding_headline(standing: Bid?, asking: Price, unit: Str) -> Headline {
+  bid = standing
+    else return Headline { label: "No bid yet. Asking", figure: spoken(asking), note: unit }
   holder: Text = if bid.absentee is some(paddle) { "Absent paddle {paddle}" } else { "The room" }
   Headline {
     label: "{holder} has it at",
     figure: spoken(bid.amount),
-    note: "asking {spoken(lot.asking())} {each}",
+    note: "asking {spoken(asking)} {unit}",
   }
 }
 
-view Standing(lot: Lot) {
-  live shown = headline(lot)
-
-  <p class="standing" class.quiet={lot.bids.is_empty()}>
-    <small>"{@shown.label} "</small>
-    <strong>{@shown.figure}</strong>
-    <span>" {@shown.note}"</span>
-  </p>
+view Bidding(shown: Headline, bids: [Bid]) {
+  <div class="bidding">
+    <p class="standing" class.quiet={bids.is_empty()}>
+      <small>"{shown.label} "</small>
+      <strong>{shown.figure}</strong>
+      <span>" {shown.note}"</span>
+    </p>
+    <Ladder bids={bids}/>
+  </div>
 }
 
 view Ladder(bids: [Bid]) {

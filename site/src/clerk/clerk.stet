@@ -1,6 +1,6 @@
 // The screen that the clerk works from during the sale.
 import ../layout { Layout }
-import ./block { Block }
+import ./block { Block, GroupBlock }
 import ./desk
 import ./empty_block { EmptyBlock }
 import ./help { Help }
@@ -13,7 +13,11 @@ view Clerk() at "/" in Layout {
   <title>"Live Auction Clerk"</title>
   <main class="clerk" id="desk" tabindex="-1" autofocus on.pointerup={desk.take_focus()}>
     if desk.number is some(number) and desk.lot is some(lot) {
-      <Block number={number} lot={lot}/>
+      if desk.group is some(group) {
+        <GroupBlock group={group} bids={lot.bids}/>
+      } else {
+        <Block number={number} lot={lot}/>
+      }
     } else {
       <EmptyBlock/>
     }

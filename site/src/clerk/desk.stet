@@ -22,6 +22,7 @@ var is_focus_from_click = false
 pub live is_showing = router.segments().is_empty()
 pub live number = ledger.current.on_block()
 pub live lot = @number.map(it => ledger.current.lots[it])
+pub live group = if @number is some(number) { ledger.current.group_of(number) } else { none }
 
 pub live choosing: Win? = if @lot?.stage is some(:choosing(win)) { win } else { none }
 
@@ -34,7 +35,7 @@ pub live chosen: List<Size> = if @lot is some(lot) and @choosing is some(win) {
 // A question or a half-typed number is dropped if the clerk leaves the screen, or if another tab
 // moves the sale on.
 task start_afresh {
-  restart on @number, @lot?.stage, @is_showing
+  restart on @number, @lot?.stage, @group, @is_showing
 
   clear()
 }

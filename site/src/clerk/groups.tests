@@ -82,3 +82,38 @@ test "reopening an earlier sale from one of its lots breaks a group up, and drop
   key_in(tab, "--")
   expect text_of(tab, ".tag") == "Lot 10" and text_of(tab, ".standing") == "No bid yet. Asking $50"
 }
+
+test "the block shows what's left of each of a group's lots" {
+  tab = open_tab("/")
+  key_in(tab, "8/ 6+ 12; 3; 11/ 20+ 27; b; 10/ w 8w")
+  expect text_of(tab, "h1") == "8 items for one money"
+  expect text_of(tab, ".particulars") == "Lots 8, 10 and 11"
+  expect text_of(tab, ".standing") == "No bid yet. Asking $50 for all"
+  expect tab.texts(css(".goods li")) == [
+    "8 Oak folding chairs (D, E, F, G, H)",
+    "10 Cider press with grinder",
+    "11 Barn lanterns: Red globe (A), Tin (C)",
+  ]
+}
+
+test "a group is interrupted as one lot, and going to any of its lots brings it up" {
+  tab = open_tab("/")
+  key_in(tab, "10/ 12w 30+ 1r")
+  expect text_of(tab, ".coming .lot-number") == "10 | 11 | 4 | 5"
+  expect text_of(tab, ".coming h2 small") == "8 lots to go"
+  expect tab.texts(css(".coming li"))[0]
+    == "10 Cider press with grinder + Schoolhouse clock Lots 10 and 12, for one money"
+  for keys in ["45+ 56;", "11/ 12/"] {
+    key_in(tab, keys)
+    expect text_of(tab, ".tag") == "Lot 10" and text_of(tab, ".particulars") == "Lots 10 and 12"
+    expect text_of(tab, ".standing") == "The room has it at $30 asking $35 for all"
+  }
+}
+
+test "a group's first bid is measured against its highest opening" {
+  tab = open_tab("/")
+  key_in(tab, "12/ 7w 10000+")
+  expect reply(tab) == "$10,000 is a big jump. Press Bid again if it's right."
+  key_in(tab, "9999+")
+  expect reply(tab) == "$9,999 bid in the room."
+}

@@ -133,7 +133,7 @@ footer { display: flex; justify-content: space-between }
   .entry output { font-size: 1.6rem }
 
   .keys {
-    grid-template-rows: repeat(5, clamp(2.4rem, (100dvh - 35.75rem) / 5, 4.5rem)) 2.4rem;
+    grid-template-rows: repeat(5, clamp(2.4rem, (100dvh - 35.35rem) / 5, 4.5rem)) 2rem;
     gap: 0.35rem;
   }
 

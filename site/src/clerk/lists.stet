@@ -5,6 +5,7 @@ import ../rules/auction { LotNumber }
 import ../rules/lot { Lot, Sale }
 import ../rules/money { spoken }
 import ./desk
+import ./wording
 
 const rows_shown = 4
 
@@ -47,6 +48,10 @@ fn sales_to_show() -> List<(LotNumber, Sale)> {
   shown
 }
 
+fn titles(numbers: [LotNumber]) -> Text {
+  numbers.filter_map(number => ledger.current.lots.get(number)?.listing.title).join(" + ")
+}
+
 view SaleRow(number: LotNumber, lot: Lot, sale: Sale) {
   live items: Text = if lot.is_choice() { " ({sale.letters()})" } else { "" }
   live times: Text = if sale.items.size > 1 { "{sale.items.size} × " } else { "" }
@@ -73,8 +78,13 @@ view ComingRow(number: LotNumber, lot: Lot) {
   <li>
     <b class="lot-number">"{number} "</b>
     <div>
-      <span>"{lot.listing.title} "</span>
-      if lot.is_choice() { <small>"Choice of {lot.unsold_items().size} "</small> }
+      if ledger.current.group_of(number) is some(group) {
+        <span>"{titles(group.numbers)} "</span>
+        <small>"{wording.lots_heading(group.numbers)}, for one money "</small>
+      } else {
+        <span>"{lot.listing.title} "</span>
+        if lot.is_choice() { <small>"Choice of {lot.unsold_items().size} "</small> }
+      }
     </div>
     if not lot.waiting().is_empty() {
       <span class="badge absent">"{lot.waiting().size} absent"</span>

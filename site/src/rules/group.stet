@@ -2,19 +2,36 @@
 // names the leader, and the rest is worked out from that.
 import ./auction { LotNumber }
 import ./lot { Charge, Lot, Scope }
-import ./money { Price }
+import ./money { Price, Usd }
 import ./refusal { Refusal }
 
 pub type Lots = Map<LotNumber, Lot>
 
-// `numbers` are in order, so the leader needn't be first.
-pub data Group { leader: LotNumber, numbers: List<LotNumber>, opening: Price }
+// One item in a group. Its weight is its reserve, or its opening if it has none.
+pub data Good { number: LotNumber, item: Size, weight: Price }
+
+// The lots and their goods are in the catalog's order, so the leader needn't be first.
+pub data Group {
+  leader: LotNumber,
+  numbers: List<LotNumber>,
+  goods: List<Good>,
+  opening: Price,
+  reserve: Usd?,
+}
 
 pub fn led_by(lots: Lots, leader: LotNumber) -> Group {
   numbers = lots.keys().filter(number => lots[number].leader == leader).sorted()
   opening = numbers.map(number => lots[number].listing.opening).max()
     else panic("a group has its leader")
-  Group { leader, numbers, opening }
+  goods = numbers.flat_map(number => goods_in(number, lots[number]))
+  has_reserve = numbers.any(number => lots[number].listing.reserve is not none)
+  reserve: Usd? = if has_reserve { goods.sum(good => good.weight) } else { none }
+  Group { leader, numbers, goods, opening, reserve }
+}
+
+fn goods_in(number: LotNumber, lot: Lot) -> List<Good> {
+  weight = lot.listing.reserve else lot.listing.opening
+  lot.unsold_items().map(item => Good { number, item, weight })
 }
 
 // Puts a lot with the leader. The leader's own number makes a group of just that lot.

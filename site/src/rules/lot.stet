@@ -107,6 +107,18 @@ pub fn Lot.describe(self, item: Size) -> Text {
   if @is_choice() { "{title} ({letter(item)})" } else { title }
 }
 
+// Describes all that's left, as in "Chairs (D, E)" or "Lanterns: Brass (B), Tin (C)".
+pub fn Lot.describe_unsold(self) -> Text {
+  if not @is_choice() { return @describe(0) }
+  items = @unsold_items()
+  if items.all(item => @listing.items[item].is_empty()) {
+    return "{@listing.title} ({items.map(letter).join(", ")})"
+  }
+
+  names = items.map(item => Text("{@listing.items[item]} ({letter(item)})".trim()))
+  "{@listing.title}: {names.join(", ")}"
+}
+
 pub fn Lot.hammer_total(self) -> Usd { @charges.sum(charge => charge.win.price) }
 
 pub fn Lot.is_sold(self, item: Int) -> Bool { @charges.any(charge => charge.item == item) }
