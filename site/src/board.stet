@@ -29,8 +29,9 @@ view Board() at "/board" {
     </div>
     <footer>
       if ledger.current.sales().last() is some((sold, sale)) {
-        each = if sale.items.size > 1 { " each" } else { "" }
-        "Last sale: lot {sold} to paddle {sale.win.paddle} at {spoken(sale.win.price)}{each}"
+        lots = wording.lots_named(ledger.sold_together.get(sale.id) else [sold])
+        each = if sale.is_priced_each() { " each" } else { "" }
+        "Last sale: {lots} to paddle {sale.win.paddle} at {spoken(sale.win.price)}{each}"
       }
     </footer>
   </main>

@@ -5,6 +5,7 @@ import storage
 import extra/undo { History }
 import ./rules/accounts
 import ./rules/auction { Auction, read_auction }
+import ./rules/group
 import ./rules/refusal { Refusal }
 import ./rules/sample
 import ./rules/unsold
@@ -37,6 +38,7 @@ live saved = storage.slot(
 pub live current: Auction = @saved.value
 pub live settled = accounts.settle(@current)
 pub live unsold_goods = unsold.goods(@current)
+pub live sold_together = group.sold_together(@current.lots)
 pub live has_save_failed = @saved.has_failed
 pub live is_unreadable = @saved.is_unreadable and not @is_replaced
 pub live can_undo = @history.can_undo() and not @is_unreadable

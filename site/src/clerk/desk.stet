@@ -100,7 +100,7 @@ pub fn record(call: Call) {
     return
   }
 
-  tone: Tone = if outcome is :sold(..) { :sold } else { :plain }
+  tone: Tone = if outcome is :sold(..) | :sold_group(..) { :sold } else { :plain }
   @reply = Reply { text: wording.read_back(outcome, ledger.current), tone }
 }
 

@@ -1,6 +1,6 @@
 // Several things for one money, from the keys to the paper.
 import test_tabs { BrowserTab, css, open_tab }
-import ../helpers { fill, key_in, reply, text_of }
+import ../helpers { fill, key_in, reply, rows, text_of }
 
 with test_tabs
 
@@ -116,4 +116,79 @@ test "a group's first bid is measured against its highest opening" {
   expect reply(tab) == "$10,000 is a big jump. Press Bid again if it's right."
   key_in(tab, "9999+")
   expect reply(tab) == "$9,999 bid in the room."
+}
+
+// The lines of a bill or a statement, each as its lot and its price.
+fn charged(tab: BrowserTab, address: Str) -> Text {
+  tab.visit(address)
+  rows(tab).map(row => "{row.cut(' ').0} {row.cut_last(' ').1 else ""}").join(", ")
+}
+
+test "a group's price is shared between its sellers, and each line says of what" {
+  tab = open_tab("/")
+  key_in(tab, "10/ 12w")
+  expect text_of(tab, ".standing strong") == "$50"
+  key_in(tab, "40+ 27;")
+  expect reply(tab) == "Sold to 27 (Rosa Alvarez) at $40 for one money: lots 10 and 12."
+  expect text_of(tab, ".tag") == "Lot 11" and tab.count(css(".latest li")) == 3
+  expect tab.texts(css(".latest li"))[0]
+    == "10 Lots 10 and 12 for one money: Cider press with grinder + Schoolhouse clock "
+      + "27 Rosa Alvarez $40"
+  press = "10 | Cider press with grinder · share of $40.00 for lots 10 and 12, one money | $26.67"
+  clock = "12 | Schoolhouse clock · share of $40.00 for lots 10 and 12, one money | $13.33"
+  tab.visit("/buyers/27")
+  expect rows(tab) == [press, clock] and text_of(tab, ".total td") == "$46.75"
+  tab.visit("/sellers/1")
+  expect rows(tab)[1..] == [press] and text_of(tab, ".total td") == "$55.34"
+  tab.visit("/sellers/3")
+  expect rows(tab) == [clock] and text_of(tab, ".total td") == "$11.66"
+  tab.visit("/board")
+  expect text_of(tab, "footer") == "Last sale: lots 10 and 12 to paddle 27 at $40"
+}
+
+test "the odd cents go by lot number, and a passed lot that's sold leaves the unsold goods" {
+  tab = open_tab("/")
+  key_in(tab, "10/ w 3w 100+ 56;")
+  expect text_of(tab, ".tag") == "Lot 12"
+  expect charged(tab, "/buyers/56") == "3 $38.47, 10 $38.46, 11 $7.69, 11 $7.69, 11 $7.69"
+  tab.visit("/sellers/3")
+  expect not text_of(tab, ".returns").contains("organ")
+}
+
+test "a reserve on one item makes a reserve of all the weights" {
+  tab = open_tab("/")
+  key_in(tab, "7/ 12w 1800+ 27;")
+  expect reply(tab) == "Not sold. The reserve is $1,825."
+  key_in(tab, "1900+ 27;")
+  expect charged(tab, "/buyers/27") == "7 $1,873.98, 12 $26.02"
+}
+
+test "a price has to leave every item a cent, which may be an odd one" {
+  tab = open_tab("/")
+  key_in(tab, "8/ 8w .07+ 27;")
+  expect reply(tab) == "Not sold. That price would leave an item with nothing."
+  key_in(tab, "12/ 10w .02+ 27;")
+  expect reply(tab) == "Not sold. That price would leave an item with nothing."
+  tab.press("delete")
+  tab.press("delete")
+  key_in(tab, "11/ 20+ 12; 2; 11/ 12w .02+ 27;")
+  expect charged(tab, "/buyers/27") == "11 $0.01, 12 $0.01"
+}
+
+test "a paddle whose written bid is filled has to withdraw it to buy the rest" {
+  tab = open_tab("/")
+  key_in(tab, "5/ *; * " + each("5w", "10/ 5w") + " 30+ 903;")
+  expect reply(tab).starts_with("Not sold. Paddle 903 left a written bid.")
+  for label in ["Absentees", "Withdraw 903 from lot 5", "Keypad"] { tab.click(label) }
+  key_in(tab, "903;")
+  expect reply(tab).starts_with("Sold to 903 (Priya Nair) at $30 for one money")
+}
+
+test "the rest of a choice is sold with no choosing" {
+  tab = open_tab("/")
+  key_in(tab, "5/ *; * 5w 30+ 903; 27;")
+  expect text_of(tab, ".latest h2 small") == "$172.50 so far" and text_of(tab, ".tag") == "Lot 6"
+  expect tab.texts(css(".latest li"))[0]
+    == "5 Lot 5 for one money: Stoneware crocks 27 Rosa Alvarez $30"
+  expect charged(tab, "/buyers/27") == "5 $10.00, 5 $10.00, 5 $10.00"
 }

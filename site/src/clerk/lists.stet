@@ -38,11 +38,17 @@ pub view Lists() {
   </div>
 }
 
-// The latest few, and every sale from the block's lot, so that any of those can be reopened alone.
+// The latest few, and every sale from the block's lots, so that any of those can be reopened alone.
 fn sales_to_show() -> List<(LotNumber, Sale)> {
+  var on_block = Set<Int>()
+  for number, lot in ledger.current.lots {
+    if (lot.leader else number) != desk.number { continue }
+    for charge in lot.charges { on_block.add(charge.sale) }
+  }
+
   var shown = List<(LotNumber, Sale)>()
   for (number, sale) in reverse ledger.current.sales() {
-    if shown.size < rows_shown or desk.number == number { shown.push((number, sale)) }
+    if shown.size < rows_shown or on_block.has(sale.id) { shown.push((number, sale)) }
   }
 
   shown
@@ -54,12 +60,16 @@ fn titles(numbers: [LotNumber]) -> Text {
 
 view SaleRow(number: LotNumber, lot: Lot, sale: Sale) {
   live items: Text = if lot.is_choice() { " ({sale.letters()})" } else { "" }
-  live times: Text = if sale.items.size > 1 { "{sale.items.size} × " } else { "" }
+  live times: Text = if sale.is_priced_each() { "{sale.items.size} × " } else { "" }
 
   <li>
     <b class="lot-number">"{number} "</b>
     <div>
-      <span>"{lot.listing.title}{@items} "</span>
+      if ledger.sold_together.get(sale.id) is some(numbers) {
+        <span>"{wording.lots_heading(numbers)} for one money: {titles(numbers)} "</span>
+      } else {
+        <span>"{lot.listing.title}{@items} "</span>
+      }
       <small>"{sale.win.paddle} {ledger.current.buyer_name(sale.win.paddle)} "</small>
     </div>
     <b>"{@times}{spoken(sale.win.price)}"</b>

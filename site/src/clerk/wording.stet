@@ -66,6 +66,8 @@ pub fn read_back(outcome: Outcome, auction: Auction) -> Text {
       prices = "{spoken(win.price)} each, {spoken(win.price * count)} in all"
       "{count} from lot {number} sold to {winner(win, auction)} at {prices}."
     }
+    :sold_group(numbers, win) =>
+      "Sold to {winner(win, auction)} at {spoken(win.price)} for one money: {lots_named(numbers)}."
     :passed(number) => "Lot {number} passed."
     :offered(number) => match auction.group_of(number) {
       some(group) => "On the block for one money: {lots_named(group.numbers)}."

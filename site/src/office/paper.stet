@@ -1,5 +1,6 @@
 // The parts that a bill and a statement share. Each prints on a sheet of its own.
 import icons { Icon }
+import ../clerk/wording
 import ../ledger
 import ../rules/accounts { Line }
 import ../rules/money { Usd, exact }
@@ -27,6 +28,10 @@ pub view Account(lines: [Line], empty: Str, children: view()) {
           <td>"{line.number}"</td>
           <td>
             {line.description} if line.charge.win.is_absentee { <small>" · written bid"</small> }
+            if line.charge.group is some(whole)
+                and ledger.sold_together.get(line.charge.sale) is some(numbers) {
+              <small>" · share of {exact(whole.price)} for {wording.lots_named(numbers)}, one money"</small>
+            }
           </td>
           <td class="amount">{exact(line.price())}</td>
         </tr>

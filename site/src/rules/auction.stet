@@ -3,7 +3,7 @@ import json { Json, RawJson }
 import unicode
 import ./book { Bid, Paddle, WrittenBid }
 import ./group { Group }
-import ./lot { Charge, Listing, Lot, Sale, Scope, SellerId, Win }
+import ./lot { Charge, Listing, Lot, OneMoney, Sale, Scope, SellerId, Win }
 import ./money { Price, Rate, Usd }
 import ./refusal { Refusal }
 

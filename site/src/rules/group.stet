@@ -1,8 +1,9 @@
 // A group is everything that's left of one or more lots, offered for one price. Each of its lots
 // names the leader, and the rest is worked out from that.
 import ./auction { LotNumber }
-import ./lot { Charge, Lot, Scope }
-import ./money { Price, Usd }
+import ./book { Paddle }
+import ./lot { Charge, Lot, OneMoney, Scope, Win }
+import ./money { Price, Usd, divide }
 import ./refusal { Refusal }
 
 pub type Lots = Map<LotNumber, Lot>
@@ -34,6 +35,19 @@ fn goods_in(number: LotNumber, lot: Lot) -> List<Good> {
   lot.unsold_items().map(item => Good { number, item, weight })
 }
 
+// Returns each of the goods' share of a price, or refuses a price that's too low.
+pub fn Group.shares(self, price: Price) -> List<Usd> {
+  if @reserve is some(least) and price < least { fail Refusal.below_reserve(least) }
+  shares = divide(price, @goods.map(good => good.weight))
+  if shares.has(0) { fail Refusal.item_for_nothing }
+  shares
+}
+
+pub fn Group.would_sell_at(self, price: Price) -> Bool {
+  _ = @shares(price) catch _ { return false }
+  true
+}
+
 // Puts a lot with the leader. The leader's own number makes a group of just that lot.
 pub fn join(edit lots: Lots, leader: LotNumber, added: LotNumber) {
   require lots.has(leader) and lots.has(added)
@@ -56,6 +70,45 @@ pub fn break_up(edit lots: Lots, leader: LotNumber) {
   for _, edit lot in lots {
     if lot.leader == leader { lot.leave_group() }
   }
+}
+
+// Charges the winner for all the goods, at the bid that stands, and ends the group.
+pub fn sell(edit lots: Lots, leader: LotNumber, paddle: Paddle, sale: Int) -> Win {
+  require lots.get(leader)?.leader == leader
+
+  price = lots[leader].standing()?.amount else fail Refusal.no_bid
+  group = led_by(lots, leader)
+  shares = group.shares(price)
+  if group.numbers.any(number => lots[number].has_written_bid(paddle)) {
+    fail Refusal.buyer_is_absent(paddle)
+  }
+
+  break_up(edit lots, leader)
+  for i, good in group.goods {
+    lots[good.number].award_share(Charge {
+      item: good.item,
+      sale,
+      win: Win { paddle, price: shares[i], is_absentee: false },
+      group: OneMoney { leader, price },
+    })
+  }
+
+  Win { paddle, price, is_absentee: false }
+}
+
+// The lots that each group was sold from, in order, under the number of its sale.
+pub fn sold_together(lots: Lots) -> Map<Int, List<LotNumber>> {
+  var found = Map<Int, List<LotNumber>>()
+  for number, lot in lots {
+    for charge in lot.charges {
+      if charge.group is none { continue }
+      edit numbers = found.get_or_insert(charge.sale, [])
+      if numbers.last() != number { numbers.push(number) }
+    }
+  }
+
+  for _, edit numbers in found { numbers.sort() }
+  found
 }
 
 // A lot that gets items back no longer has the goods that its group was offered with, so that group

@@ -22,8 +22,12 @@ pub data Listing is Json {
 
 pub data Win is Json { paddle: Paddle, price: Price, is_absentee: Bool }
 
-// One item on someone's bill. Items that were taken together have the same `sale` number.
-pub data Charge is Json { item: Size, sale: Int, win: Win }
+// The group that an item was sold in, and the price of all its goods.
+pub data OneMoney is Json { leader: LotNumber, price: Price }
+
+// One item on someone's bill. Items that were taken together have the same `sale` number. In a
+// group, the win's price is this item's share.
+pub data Charge is Json { item: Size, sale: Int, win: Win, group: OneMoney? = none }
 
 // A lot that's `open` takes bids for as long as it has items left.
 pub type Stage = open | choosing(Win) | passed
@@ -76,7 +80,7 @@ pub type Lot {
   claim every method except [leave_bid, withdraw_bid] { @written == old @written }
 
   // A charge only comes from a win, and a win only from the hammer, so no sale escapes its rules.
-  claim every method except [award, reopen] { @charges == old @charges }
+  claim every method except [award, award_share, reopen] { @charges == old @charges }
   claim every method except [knock_down] { @stage is not :choosing(_) or @stage == old @stage }
 
   // The seller, the reserve and the items only change by a correction.

@@ -1,6 +1,6 @@
 // The reasons that a change to the auction can be turned down, and how each is put to the clerk.
 import ./book { Paddle, Prompt }
-import ./money { Price, spoken }
+import ./money { Price, Usd, spoken }
 
 // Why a lot can't go in a group.
 pub table Obstacle | words: Str {
@@ -27,7 +27,8 @@ pub type Refusal =
   | book_is_due(Prompt)
   | held_by_book(Paddle)
   | buyer_is_absent(Paddle)
-  | below_reserve(Price)
+  | below_reserve(Usd)
+  | item_for_nothing
   | nobody_choosing
   | nothing_chosen
   | item_gone
@@ -82,6 +83,7 @@ pub fn Refusal.message(self) -> Text {
     :buyer_is_absent(paddle) =>
       "Not sold. Paddle {paddle} left a written bid. If they're here, withdraw it first."
     :below_reserve(reserve) => "Not sold. The reserve is {spoken(reserve)}."
+    :item_for_nothing => "Not sold. That price would leave an item with nothing."
     :nobody_choosing => "Nobody has won a choice of that lot."
     :nothing_chosen => "Pick the items, or type how many."
     :item_gone => "That item isn't for sale any more."

@@ -53,6 +53,7 @@ fn Session.press(edit self, digits: Str, action: Action) {
 
 fn Session.note(edit self, outcome: Outcome) {
   if outcome is :sold(_, win, count) { @tally.get_or_insert(win.paddle, 0) += win.price * count }
+  if outcome is :sold_group(_, win) { @tally.get_or_insert(win.paddle, 0) += win.price }
   if outcome is :reopened(_, charges, _) {
     for charge in charges { @tally[charge.win.paddle] -= charge.win.price }
   }

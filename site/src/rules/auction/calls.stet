@@ -25,6 +25,7 @@ pub type Outcome =
   | bid_struck
   | choosing(Win)
   | sold(number: LotNumber, win: Win, count: Int)
+  | sold_group(numbers: List<LotNumber>, win: Win)
   | passed(LotNumber)
   | offered(LotNumber)
   | reopened(number: LotNumber, removed: List<Charge>, has_parted: Bool)
@@ -70,10 +71,11 @@ fn Auction.is_waiting(self, number: LotNumber, block: Int) -> Bool {
   number != block and not @lots[number].is_closed() and @place_of(number) == number
 }
 
-// Every sale that stands, from the first to the latest.
+// Every sale that stands, from the first to the latest. A group's is listed once, under its leader.
 pub fn Auction.sales(self) -> List<(LotNumber, Sale)> {
   @lots.keys()
     .flat_map(number => @lots[number].sales().map(sale => (number, sale)))
+    .filter(((number, sale)) => (sale.leader else number) == number)
     .sorted_by(((_, sale)) => sale.id)
 }
 
@@ -228,7 +230,7 @@ pub fn Auction.record(edit self, call: Call) -> ignorable Outcome {
   prove call is :reopen(..)
     or every charge in (old @lots)[number].charges { @lots[number].charges.has(charge) }
 
-  is_done = outcome is :sold(..) | :passed(_) and @lots[number].is_closed()
+  is_done = outcome is :sold(..) | :sold_group(..) | :passed(_) and @lots[number].is_closed()
   @called = if is_done { @next_lots(number).first() } else { @place_of(number) }
   @interrupted = @interrupted_after(call, shown)
   outcome
@@ -287,22 +289,34 @@ fn Auction.apply(edit self, call: Call, number: LotNumber) -> Outcome {
   }
 }
 
-// With only one item left there's nothing to choose, so the hammer sells it.
+// With a group or only one item left there's nothing to choose, so the hammer sells it.
 fn Auction.knock_down(edit self, number: LotNumber, paddle: Paddle) -> Outcome {
   require @lots.has(number)
+
+  if @group_of(number) is some(whole) {
+    won = group.sell(edit @lots, number, paddle, @last_sale + 1)
+    @last_sale += 1
+    @latest = :sale
+    open_account(edit @buyers, paddle)
+    return :sold_group(whole.numbers, won)
+  }
 
   win = @lots[number].knock_down(paddle)
   items = @lots[number].unsold_items()
   if items.size == 1 { @award(number, items) } else { :choosing(win) }
 }
 
-// The sale can't wait for the office, so a paddle that isn't known is registered without a name.
 fn Auction.award(edit self, number: LotNumber, items: [Size]) -> Outcome {
   require @lots.has(number)
 
   win = @lots[number].award(items, @last_sale + 1)
   @last_sale += 1
   @latest = :sale
-  if not @buyers.has(win.paddle) { @buyers[win.paddle] = Buyer {} }
+  open_account(edit @buyers, win.paddle)
   :sold(number, win, items.size)
+}
+
+// The sale can't wait for the office, so a paddle that isn't known is registered without a name.
+fn open_account(edit buyers: Map<Paddle, Buyer>, paddle: Paddle) {
+  if not buyers.has(paddle) { buyers[paddle] = Buyer {} }
 }

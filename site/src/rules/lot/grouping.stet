@@ -27,3 +27,14 @@ pub fn Lot.leave_group(edit self) {
   @leader = none
   @bids = []
 }
+
+// Charges one item its share of a group's price, once the group has left the block.
+pub fn Lot.award_share(edit self, charge: Charge) {
+  require @leader is none and charge.group is not none
+  require charge.item < @listing.items.size and not @is_sold(charge.item)
+  require @waiting().is_empty() and not @has_written_bid(charge.win.paddle)
+  claim identical(self, Lot { ..old self, charges: @charges })
+  claim @charges == old @charges + [charge]
+
+  @charges.push(charge)
+}

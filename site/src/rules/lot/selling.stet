@@ -54,15 +54,24 @@ pub fn Lot.award(edit self, items: [Size], sale: Int) -> ignorable Win {
 }
 
 // The items that one winner took at one fall of the hammer.
-pub data Sale { key id: Int, win: Win, items: List<Size> }
+// In a group, those are just this lot's, but the win is at the whole price.
+pub data Sale { key id: Int, win: Win, items: List<Size>, leader: LotNumber? }
+
+pub fn Sale.is_priced_each(self) -> Bool { @leader is none and @items.size > 1 }
 
 pub fn Sale.letters(self) -> Text { @items.map(letter).join(", ") }
 
 pub fn Lot.sales(self) -> List<Sale> {
-  @charges
-    .group_by(charge => charge.sale)
-    .map((id, charges) => Sale { id, win: charges[0].win, items: charges.map(it => it.item) })
+  @charges.group_by(charge => charge.sale).map((id, charges) => Sale {
+    id,
+    win: charges[0].called(),
+    items: charges.map(it => it.item),
+    leader: charges[0].group?.leader,
+  })
 }
+
+// The win as the auctioneer called it.
+pub fn Charge.called(self) -> Win { Win { ..@win, price: @group?.price else @win.price } }
 
 // Gives up on the items that are left.
 pub fn Lot.pass(edit self) {
