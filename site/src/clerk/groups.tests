@@ -192,3 +192,80 @@ test "the rest of a choice is sold with no choosing" {
     == "5 Lot 5 for one money: Stoneware crocks 27 Rosa Alvarez $30"
   expect charged(tab, "/buyers/27") == "5 $10.00, 5 $10.00, 5 $10.00"
 }
+
+test "after a reload, reopening any of its lots brings the whole group back with its bid" {
+  tab = open_tab("/")
+  key_in(tab, "10/ w 3w 100+ 56;")
+  tab.reload()
+  match each("11r", "3r", "r", "11/ r", "button") {
+    "button" => tab.click("Reopen lot 10")
+    keys => key_in(tab, keys)
+  }
+
+  expect reply(tab) == "Lots 3, 10 and 11 reopened. $100 is off paddle 56's bill."
+  expect text_of(tab, ".tag") == "Lot 10" and text_of(tab, "h1") == "5 items for one money"
+  expect text_of(tab, ".standing") == "The room has it at $100 asking $110 for all"
+  key_in(tab, "110+ 48;")
+  expect text_of(tab, ".latest h2 small") == "$212.50 so far"
+  expect charged(tab, "/buyers/48") == "3 $42.31, 10 $42.31, 11 $8.46, 11 $8.46, 11 $8.46"
+  tab.visit("/buyers/56")
+  expect rows(tab) == ["Nothing bought."]
+}
+
+test "reopening a group's sale leaves the other sales of its lot" {
+  tab = open_tab("/")
+  key_in(tab, "8/ 6+ 12; 3; 8w 12+ 48;")
+  expect charged(tab, "/buyers/48") == "8 $2.40, 8 $2.40, 8 $2.40, 8 $2.40, 8 $2.40"
+  tab.visit("/")
+  key_in(tab, "r")
+  expect text_of(tab, ".goods li") == "8 Oak folding chairs (D, E, F, G, H)"
+  expect text_of(tab, ".standing") == "The room has it at $12 asking $13 for all"
+  expect charged(tab, "/buyers/12") == "1 $42.50, 8 $6.00, 8 $6.00, 8 $6.00"
+}
+
+test "reopening the whole lot takes both sales, and offers it by choice with no bid" {
+  tab = open_tab("/")
+  key_in(tab, "8/ 6+ 12; 3; 8w 12+ 48; 8r")
+  expect reply(tab) == "Lot 8 had several sales. Press Reopen again to take them all off."
+  key_in(tab, "r")
+  expect reply(tab)
+    == "Lot 8 reopened. $18 is off paddle 12's bill. $12 is off paddle 48's bill. "
+      + "The group is broken up."
+  expect text_of(tab, ".particulars") == "Tolland Grange · Choice, 8 of 8 left"
+  expect text_of(tab, ".standing") == "No bid yet. Asking $5 each"
+}
+
+test "a group returns apart if one of its lots has other items by now, even in another group" {
+  tab = open_tab("/")
+  key_in(tab, "8/ 6+ 12; 3; 10/ 8w 75+ 48; 8/")
+  tab.click("Reopen lot 8 (A, B, C)")
+  if each(true, false) {
+    tab.press("delete")
+    key_in(tab, "12/ 8w 30+")
+  }
+
+  key_in(tab, "10r")
+  expect reply(tab) == "Lot 10 reopened. $75 is off paddle 48's bill. The group is broken up."
+  for (keys, asking) in [("", "$50"), ("8/", "$5 each"), ("12/", "$25")] {
+    key_in(tab, keys)
+    expect text_of(tab, ".standing") == "No bid yet. Asking {asking}"
+  }
+}
+
+test "a group's sale isn't reopened while a winner is choosing from one of its lots" {
+  tab = open_tab("/")
+  key_in(tab, "8/ 6+ 12; 3; 10/ 8w 75+ 48; 8/")
+  tab.click("Reopen lot 8 (A, B, C)")
+  key_in(tab, "12; 11/")
+  before = saved(tab)
+  key_in(tab, "10r")
+  expect reply(tab) == "The winner of that lot is still choosing." and saved(tab) == before
+}
+
+test "a written bid that gets its wants back is prompted again, and no group stands in its way" {
+  tab = open_tab("/")
+  (keys, position) = each(("5r", "leading"), ("30+ 27; 5rr", "wants 2"))
+  key_in(tab, "5/ *; * 5w " + keys)
+  expect text_of(tab, ".particulars") == "Marjorie Ives · Choice, 5 of 5 left"
+  expect text_of(tab, ".written b") == position
+}

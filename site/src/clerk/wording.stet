@@ -75,7 +75,8 @@ pub fn read_back(outcome: Outcome, auction: Auction) -> Text {
     }
     :reopened(number, charges, has_parted) => {
       parting = if has_parted { " The group is broken up." } else { "" }
-      "Lot {number} reopened. {taken_off(charges)}{parting}"
+      lots = lots_heading(auction.group_of(number)?.numbers else [number])
+      "{lots} reopened. {taken_off(charges)}{parting}"
     }
     :broken_up(leader) => "The group is broken up. Lot {leader} is on the block."
   }

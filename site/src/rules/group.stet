@@ -111,13 +111,53 @@ pub fn sold_together(lots: Lots) -> Map<Int, List<LotNumber>> {
   found
 }
 
-// A lot that gets items back no longer has the goods that its group was offered with, so that group
-// is broken up.
+// Takes a lot's sales off their bills, and returns their charges. A lot that gets items back no
+// longer has the goods that its group was offered with, so any such group is broken up.
 pub fn reopen(edit lots: Lots, number: LotNumber, scope: Scope) -> List<Charge> {
   require lots.has(number)
+
+  covered = lots[number].charges.filter(charge => scope.covers(charge))
+  if covered.first_where(charge => charge.group is not none)?.group is some(whole) {
+    return reopen_together(edit lots, covered.map(charge => charge.sale), whole)
+  }
 
   former = copy lots[number].leader
   removed = lots[number].reopen(scope)
   if former is some(leader) { break_up(edit lots, leader) }
   removed
+}
+
+// Removes these sales from every lot. The group only returns if its goods are then all that's left.
+fn reopen_together(edit lots: Lots, sales: [Int], whole: OneMoney) -> List<Charge> {
+  numbers = lots.keys().filter(number => lots[number].has_part_in(sales))
+  if numbers.any(number => lots[number].stage is :choosing(_)) { fail Refusal.choice_pending }
+  removed = numbers.flat_map(number => lots[number].charges.filter(it => sales.has(it.sale)))
+  has_other_goods =
+    sales.any(sale => sale != sales[0]) or numbers.any(number => not lots[number].is_sold_out())
+  take_back(edit lots, sales)
+  if not has_other_goods and regroup(edit lots, whole.leader, numbers) {
+    lots[whole.leader].bid_from_room(whole.price) catch _ { panic("a new group takes any bid") }
+  }
+
+  removed
+}
+
+fn take_back(edit lots: Lots, sales: [Int]) {
+  leaders = lots.filter_map((_, lot) => if lot.has_part_in(sales) { lot.leader } else { none })
+  for _, edit lot in lots {
+    if lot.has_part_in(sales) {
+      lot.take_back(sales)
+    } else if lot.leader is some(leader) and leaders.has(leader) {
+      lot.leave_group()
+    }
+  }
+}
+
+// Makes a group of lots that are open and apart. It returns false if a written bid now wants one.
+fn regroup(edit lots: Lots, leader: LotNumber, numbers: [LotNumber]) -> Bool {
+  require numbers.has(leader)
+
+  if numbers.any(number => lots[number].obstacle() is not none) { return false }
+  for number in numbers { lots[number].join_group(leader) }
+  true
 }

@@ -2,6 +2,7 @@
 // call, and stops to ask about the ones that look like slips.
 import ./auction { Auction, Call, LotNumber }
 import ./book { Paddle }
+import ./group
 import ./lot { Lot, Win }
 import ./money { Price, read_price }
 import ./refusal { Refusal }

@@ -260,7 +260,13 @@ fn Auction.apply(edit self, call: Call, number: LotNumber) -> Outcome {
     :go_to(_) | :go_on(_) => :offered(number)
     :reopen(_, scope) => {
       was_grouped = @lots[number].leader is not none
-      :reopened(number, group.reopen(edit @lots, number, scope), was_grouped)
+      removed = group.reopen(edit @lots, number, scope)
+      is_apart = @lots[number].leader is none
+      :reopened(
+        number,
+        removed,
+        is_apart and (was_grouped or removed.any(it => it.group is not none)),
+      )
     }
     :join(added) => {
       @check_has_lot(added)

@@ -97,26 +97,29 @@ fn Keypad.reopen_call(self, auction: Auction) -> Call {
     return :resume(block)
   }
 
-  (number, call) = taking_back_latest(auction)
+  (numbers, call) = taking_back_latest(auction)
 
   // Once there's a bid, or she has gone back to a closed lot, she may mean the lot on the block.
   if auction.on_block() is some(block) {
     lot = auction.lots[block]
-    if not lot.bids.is_empty() or (block != number and lot.is_closed()) { fail Refusal.lot_needed }
+    if not lot.bids.is_empty() or (not numbers.has(block) and lot.is_closed()) {
+      fail Refusal.lot_needed
+    }
   }
 
   call
 }
 
-// The latest may have been taken back already, and a double press mustn't take the one before.
-fn taking_back_latest(auction: Auction) -> (LotNumber, Call) {
+// Returns the lots of the latest sale or pass, and the call that takes it back. That may have been
+// done already, and a double press mustn't take the one before.
+fn taking_back_latest(auction: Auction) -> (List<LotNumber>, Call) {
   if auction.latest is :pass(number) {
     lot = auction.lots.get(number) else fail Refusal.lot_needed
     if lot.stage is not :passed or lot.is_sold_out() { fail Refusal.lot_needed }
-    return (number, :resume(number))
+    return ([number], :resume(number))
   }
 
   (number, sale) = auction.sales().last() else fail Refusal.nothing_sold
   if auction.latest is :unknown or sale.id != auction.last_sale { fail Refusal.lot_needed }
-  (number, :reopen(number, :sale(sale.id)))
+  (group.sold_together(auction.lots).get(sale.id) else [number], :reopen(number, :sale(sale.id)))
 }

@@ -38,3 +38,15 @@ pub fn Lot.award_share(edit self, charge: Charge) {
 
   @charges.push(charge)
 }
+
+pub fn Lot.has_part_in(self, sales: [Int]) -> Bool { @charges.any(it => sales.has(it.sale)) }
+
+// Takes these sales' charges off their bills, and leaves the lot open, alone and with no bid.
+pub fn Lot.take_back(edit self, sales: [Int]) {
+  require @stage is not :choosing(_)
+
+  @leader = none
+  @bids = []
+  @stage = :open
+  @charges.retain(it => not sales.has(it.sale))
+}

@@ -87,7 +87,7 @@ pub fn Lot.resume(edit self) { @stage = :open }
 // A choice lot may have had several sales, and a dispute is usually about just one of them.
 pub type Scope = whole_lot | sale(Int)
 
-fn Scope.covers(self, charge: Charge) -> Bool {
+pub fn Scope.covers(self, charge: Charge) -> Bool {
   match self {
     :whole_lot => true
     :sale(number) => charge.sale == number
