@@ -90,7 +90,7 @@ pub fn record(call: Call) {
     if auction.on_block() != shown { fail Refusal.moved_on }
 
     // Another tab can sell or pass a lot, and leave the same one on the block.
-    if call is :reopen(..) | :resume(_) and (auction.latest, auction.last_sale) != latest {
+    if call is :reopen(..) | :resume(_) | :resume_group(_) and (auction.latest, auction.last_sale) != latest {
       fail Refusal.moved_on
     }
 

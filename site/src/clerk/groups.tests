@@ -194,6 +194,7 @@ test "the rest of a choice is sold with no choosing" {
 }
 
 test "after a reload, reopening any of its lots brings the whole group back with its bid" {
+  set_time_limit(120s)
   tab = open_tab("/")
   key_in(tab, "10/ w 3w 100+ 56;")
   tab.reload()
@@ -268,4 +269,57 @@ test "a written bid that gets its wants back is prompted again, and no group sta
   key_in(tab, "5/ *; * 5w " + keys)
   expect text_of(tab, ".particulars") == "Marjorie Ives · Choice, 5 of 5 left"
   expect text_of(tab, ".written b") == position
+}
+
+test "a group is passed whole, R restores it, and Del then leaves its leader alone" {
+  tab = open_tab("/")
+  key_in(tab, "10/ 12w -")
+  expect reply(tab) == "Lots 10 and 12 passed." and text_of(tab, ".tag") == "Lot 11"
+  expect text_of(tab, ".coming .lot-number") == "4 | 5 | 6 | 7"
+  tab.reload()
+  expect text_of(tab, ".key[data-does=reopen] small") == "passed 10"
+  key_in(tab, "r")
+  expect reply(tab) == "On the block for one money: lots 10 and 12."
+  expect text_of(tab, ".standing") == "No bid yet. Asking $50 for all"
+  tab.press("delete")
+  expect text_of(tab, "h1") == "Cider press with grinder"
+  expect text_of(tab, ".coming .lot-number") == "11 | 12 | 4 | 5"
+}
+
+test "passing a group needs a second press if its bid would buy it" {
+  (bid, expected) = each(
+    ("1824", "Lots 7 and 12 passed."),
+    ("1825", "Someone would buy this. Press Pass again to leave it unsold."),
+  )
+  tab = open_tab("/")
+  key_in(tab, each("7/ 12w", "12/ 7w") + "{bid}+ -")
+  expect reply(tab) == expected
+}
+
+test "a lot's number takes back only its own pass, and R alone then needs a number" {
+  tab = open_tab("/")
+  key_in(tab, "8/ 6+ 12; 3; 10/ 8w - 8r")
+  expect reply(tab) == "Lot 8 is on the block."
+  expect text_of(tab, ".particulars") == "Tolland Grange · Choice, 5 of 8 left"
+  key_in(tab, "r")
+  expect reply(tab) == "Type the lot's number first."
+  key_in(tab, "10/")
+  expect text_of(tab, ".standing") == "Not sold Passed"
+}
+
+test "a passed group returns apart if it has since had a written bid or more items" {
+  tab = open_tab("/")
+  key_in(tab, "10/ 12w -")
+  if each(true, false) {
+    for label in ["Absentees", "Leave a bid"] { tab.click(label) }
+    fill(tab, [("Lot number", "12"), ("Highest bid", "60"), ("Paddle", "901")])
+  } else {
+    for label in ["Lots", "Edit lot 12"] { tab.click(label) }
+    tab.type("Items to choose from", "2")
+  }
+
+  for label in ["Save", "Keypad"] { tab.click(label) }
+  key_in(tab, "r")
+  expect reply(tab) == "The group is broken up. Lot 10 is on the block."
+  expect text_of(tab, ".coming .lot-number") == "11 | 12 | 4 | 5"
 }

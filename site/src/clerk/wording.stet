@@ -22,6 +22,7 @@ pub fn caption(call: Call) -> Text {
     :choice(items) => items.size.with_noun("item", "items")
     :go_to(number) | :go_on(number) | :resume(number) | :reopen(number, _) => "lot {number}"
     :join(added) => "lot {added}"
+    :resume_group(leader) => "passed {leader}"
     :pass | :strike_bid | :break_up => ""
   }
 }
@@ -39,6 +40,7 @@ pub fn name(call: Call) -> Text {
     :reopen(number, _) => "reopening lot {number}"
     :join(added) => "putting lot {added} in a group"
     :break_up => "breaking up the group"
+    :resume_group(_) => "offering the group again"
   }
 }
 
@@ -69,6 +71,7 @@ pub fn read_back(outcome: Outcome, auction: Auction) -> Text {
     :sold_group(numbers, win) =>
       "Sold to {winner(win, auction)} at {spoken(win.price)} for one money: {lots_named(numbers)}."
     :passed(number) => "Lot {number} passed."
+    :passed_group(numbers) => "{lots_heading(numbers)} passed."
     :offered(number) => match auction.group_of(number) {
       some(group) => "On the block for one money: {lots_named(group.numbers)}."
       none => "Lot {number} is on the block."

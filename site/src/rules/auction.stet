@@ -2,7 +2,7 @@
 import json { Json, RawJson }
 import unicode
 import ./book { Bid, Paddle, WrittenBid }
-import ./group { Group }
+import ./group { Group, PassedGroup }
 import ./lot { Charge, Listing, Lot, OneMoney, Sale, Scope, SellerId, Win }
 import ./money { Price, Rate, Usd }
 import ./refusal { Refusal }
@@ -32,7 +32,7 @@ pub data Seller is Json { name: Text, commission: Rate }
 
 // Which came last, a sale or a pass. It stays the latest even once it's been taken back. An auction
 // that was saved before this was kept has `unknown`, as does a new one.
-pub type Latest = unknown | sale | pass(LotNumber)
+pub type Latest = unknown | sale | pass(LotNumber) | group_pass(PassedGroup)
 pub Latest is Json
 
 pub type Auction {

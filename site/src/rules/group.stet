@@ -1,5 +1,6 @@
 // A group is everything that's left of one or more lots, offered for one price. Each of its lots
 // names the leader, and the rest is worked out from that.
+import json { Json }
 import ./auction { LotNumber }
 import ./book { Paddle }
 import ./lot { Charge, Lot, OneMoney, Scope, Win }
@@ -94,6 +95,40 @@ pub fn sell(edit lots: Lots, leader: LotNumber, paddle: Paddle, sale: Int) -> Wi
   }
 
   Win { paddle, price, is_absentee: false }
+}
+
+// A group that was passed, with how many items each of its lots had left. Those lots can then be
+// corrected, so this is how it's known whether they have other items when it returns.
+pub data Remnant is Json { number: LotNumber, left: Size }
+pub data PassedGroup is Json { leader: LotNumber, remnants: List<Remnant> }
+  where remnants.any(it => it.number == leader)
+
+pub fn PassedGroup.numbers(self) -> List<LotNumber> { @remnants.map(it => it.number) }
+
+pub fn PassedGroup.is_still_passed(self, lots: Lots) -> Bool {
+  @remnants.all(it => lots.get(it.number) is some(lot) and lot.is_still_passed())
+}
+
+pub fn pass(edit lots: Lots, leader: LotNumber) -> PassedGroup {
+  require lots.get(leader)?.leader == leader
+
+  remnants = led_by(lots, leader).numbers
+    .map(number => Remnant { number, left: lots[number].unsold_items().size })
+  for _, edit lot in lots {
+    if lot.leader == leader { lot.pass_with_group() }
+  }
+
+  PassedGroup { leader, remnants }
+}
+
+// Takes back a group's pass. It returns false if the lots have come back apart.
+pub fn resume(edit lots: Lots, passed: PassedGroup) -> Bool {
+  if not passed.is_still_passed(lots) { fail Refusal.no_group }
+  has_other_goods = passed.remnants.any(it => lots[it.number].unsold_items().size > it.left)
+  is_one_item = passed.remnants.size == 1 and lots[passed.leader].unsold_items().size == 1
+  numbers = passed.numbers()
+  for number in numbers { lots[number].resume() }
+  not has_other_goods and not is_one_item and regroup(edit lots, passed.leader, numbers)
 }
 
 // The lots that each group was sold from, in order, under the number of its sale.

@@ -82,9 +82,15 @@ fn doubt_about(call: Call, auction: Auction) -> Doubt? {
   match call {
     :hammer(paddle) if not auction.buyers.has(paddle) => :unknown_paddle(paddle)
     :room_bid(amount) if is_big_jump(amount, lot, auction.asking(block)) => :big_jump(amount)
-    :pass if lot.has_buyer() => :live_bid
+    :pass if has_buyer(auction, block) => :live_bid
     else => none
   }
+}
+
+fn has_buyer(auction: Auction, block: LotNumber) -> Bool {
+  lot = auction.lots[block]
+  whole = auction.group_of(block) else return lot.has_buyer()
+  lot.standing() is some(bid) and whole.would_sell_at(bid.amount)
 }
 
 // This catches two numbers that have run together, as 9 and 10 make 910. A round's first bid gets

@@ -43,6 +43,9 @@ pub type Lot {
   // While the lot is in a group, this is the lot that leads it and holds its bids, which may be
   // this one.
   pub readonly leader: LotNumber? = none,
+
+  // Whether its last pass was a group's.
+  pub readonly was_passed_in_group: Bool = false,
 }
   // No item is sold twice, and nothing is sold that isn't in the lot.
   // allow(slow-guard): A lot has at most 99 items.

@@ -10,7 +10,7 @@ import ./unsold
 // These are paddles, lots, counts and prices that mean something in the sample.
 const numbers = ["", "", "", "1", "2", "5", "6", "12", "45", "77", "180", "200", "901", "903"]
 
-// Few random presses would sell, pass or reopen a lot, so those have steps of their own.
+// Few random presses would sell, group, pass or reopen a lot, so those have steps of their own.
 type Step =
   | press(number: u8, action: Action)
   | sell(number: u8)
@@ -18,16 +18,22 @@ type Step =
   | take_back
   | reopen(number: u8)
   | go_on
+  | join(leader: u8, added: u8)
   | withdraw_leader
 
-// The latest sale or pass that was read back. A pass has no charges.
-data Latest { number: LotNumber, charges: List<Charge> = [], is_taken_back: Bool = false }
+// The latest sale or pass that was read back, and its lots. A pass has no charges.
+data Latest {
+  number: LotNumber,
+  lots: List<LotNumber>,
+  charges: List<Charge> = [],
+  is_taken_back: Bool = false,
+}
 
 type Session {
   auction: Auction,
   keypad: Keypad = Keypad(),
   tally: Map<Paddle, Usd> = Map(),
-  latest: Latest = Latest { number: 3 },
+  latest: Latest = Latest { number: 3, lots: [3] },
   interrupted: List<LotNumber> = [],
 }
 
@@ -41,7 +47,7 @@ fn Session.press(edit self, digits: Str, action: Action) {
   }
 
   @note(outcome)
-  @note_latest(outcome)
+  @note_latest(before, outcome)
   @check_block(before, outcome, digits, action)
 
   // The claim that the hammer isn't refused leaves out a buyer who has all that they asked for.
@@ -59,14 +65,24 @@ fn Session.note(edit self, outcome: Outcome) {
   }
 }
 
-fn Session.note_latest(edit self, outcome: Outcome) {
-  if outcome is :passed(number) { @latest = Latest { number } }
+fn Session.note_latest(edit self, before: Auction, outcome: Outcome) {
+  if outcome is :passed(number) { @latest = Latest { number, lots: [number] } }
   if outcome is :sold(number, _, count) {
-    @latest = Latest { number, charges: @auction.lots[number].charges.reversed()[..count] }
+    charges = @auction.lots[number].charges.reversed()[..count]
+    @latest = Latest { number, lots: [number], charges }
   }
 
-  lot = @auction.lots[@latest.number]
-  stands = if @latest.charges.first() is some(it) { lot.charges.has(it) } else { lot.is_closed() }
+  if outcome is :sold_group(lots, _) | :passed_group(lots) and before.on_block() is some(number) {
+    charges = lots.flat_map(it => @auction.lots[it].charges[before.lots[it].charges.size..].list())
+    @latest = Latest { number, lots, charges }
+  }
+
+  stands = if @latest.charges.first() is some(it) {
+    @auction.lots[@latest.lots[0]].charges.has(it)
+  } else {
+    @latest.lots.all(it => @auction.lots[it].is_closed())
+  }
+
   if not stands { @latest.is_taken_back = true }
 }
 
@@ -94,14 +110,17 @@ fn Session.check_block(edit self, before: Auction, outcome: Outcome, digits: Str
   was_on = before.on_block()
   is_on = @auction.on_block()
   if action is :go_to and not digits.is_empty() { @interrupted = [] }
-  if outcome is :reopened(named, ..) | :offered(named) {
+  if outcome is :reopened(named, ..) | :offered(named) | :broken_up(named) {
     expect is_on == place_of(@auction, named)
     if was_on is some(left) and left != is_on {
-      if action is :go_to or place_of(before, named) != left {
-        expect @auction.lots[left] == before.lots[left]
-      }
+      // A reopening can reach the lot on the block through a group.
+      is_reached = action is :reopen and before.lots.any((number, lot) => {
+        place_of(before, number) == left and lot.charges != @auction.lots[number].charges
+      })
 
-      if action is :reopen { @interrupted.push(left) }
+      is_returning = action is :reopen and digits.is_empty() and @latest.lots.has(left)
+      if not is_reached and not is_returning { expect @auction.lots[left] == before.lots[left] }
+      if action is :reopen and @open_besides(named).has(left) { @interrupted.push(left) }
       if action is :go_to and digits.is_empty() { expect named == @due_after(left) }
     }
   } else if was_on is some(left) {
@@ -125,7 +144,7 @@ fn Session.take_back(edit self) {
   if before.on_block() is some(block) {
     lot = before.lots[block]
     if lot.stage is :choosing(_) { return }
-    if lot.standing() is not none or (lot.is_closed() and block != latest.number) {
+    if lot.standing() is not none or (lot.is_closed() and not latest.lots.has(block)) {
       needs_number = true
     }
   }
@@ -134,7 +153,7 @@ fn Session.take_back(edit self) {
   @press("", :reopen)
 
   // No sale is reopened while another winner is choosing from its lot.
-  if needs_number or before.lots[latest.number].stage is :choosing(_) {
+  if needs_number or latest.lots.any(it => before.lots[it].stage is :choosing(_)) {
     expect @auction == before
     return
   }
@@ -162,6 +181,10 @@ fn Session.take_step(edit self, step: Step) {
     :take_back => @take_back()
     :reopen(number) => @press("{number % 12 + 1}", :reopen)
     :go_on => @press("", :go_to)
+    :join(leader, added) => {
+      if leader % 2 == 0 { @press("{leader / 2 % 12 + 1}", :go_to) }
+      @press("{added % 12 + 1}", :join)
+    }
     :withdraw_leader => {
       number = @auction.on_block() else return
       due = @auction.lots[number].prompt() else return

@@ -18,6 +18,7 @@ pub type Call =
   | reopen(LotNumber, Scope)
   | join(added: LotNumber)
   | break_up
+  | resume_group(leader: LotNumber)
 
 // What came of a call, to read back to the clerk.
 pub type Outcome =
@@ -27,6 +28,7 @@ pub type Outcome =
   | sold(number: LotNumber, win: Win, count: Int)
   | sold_group(numbers: List<LotNumber>, win: Win)
   | passed(LotNumber)
+  | passed_group(numbers: List<LotNumber>)
   | offered(LotNumber)
   | reopened(number: LotNumber, removed: List<Charge>, has_parted: Bool)
   | broken_up(leader: LotNumber)
@@ -218,7 +220,8 @@ pub fn Auction.record(edit self, call: Call) -> ignorable Outcome {
 
   shown = @on_block()
   number = match call {
-    :resume(named) | :go_to(named) | :go_on(named) | :reopen(named, _) => named
+    :go_to(named) | :go_on(named) => named
+    :resume(named) | :resume_group(named) | :reopen(named, _) => named
     else => shown else fail Refusal.nothing_on_block
   }
 
@@ -230,7 +233,8 @@ pub fn Auction.record(edit self, call: Call) -> ignorable Outcome {
   prove call is :reopen(..)
     or every charge in (old @lots)[number].charges { @lots[number].charges.has(charge) }
 
-  is_done = outcome is :sold(..) | :sold_group(..) | :passed(_) and @lots[number].is_closed()
+  is_done = outcome is :sold(..) | :sold_group(..) | :passed(_) | :passed_group(_)
+    and @lots[number].is_closed()
   @called = if is_done { @next_lots(number).first() } else { @place_of(number) }
   @interrupted = @interrupted_after(call, shown)
   outcome
@@ -240,7 +244,7 @@ pub fn Auction.record(edit self, call: Call) -> ignorable Outcome {
 fn Auction.interrupted_after(self, call: Call, shown: LotNumber?) -> List<LotNumber> {
   if call is :go_to(_) { return [] }
   var waiting = @interrupted.filter(other => other != shown and other != @called)
-  if call is :resume(number) | :reopen(number, _)
+  if call is :resume(number) | :resume_group(number) | :reopen(number, _)
       and shown is some(left)
       and @is_waiting(left, @place_of(number)) {
     waiting.push(left)
@@ -282,6 +286,16 @@ fn Auction.apply(edit self, call: Call, number: LotNumber) -> Outcome {
     :strike_bid => {
       @lots[number].strike_last_bid()
       :bid_struck
+    }
+    :pass if @lots[number].leader is not none => {
+      passed = group.pass(edit @lots, number)
+      @latest = :group_pass(passed)
+      :passed_group(passed.numbers())
+    }
+    :resume_group(_) => {
+      :group_pass(passed) = copy @latest else fail Refusal.no_group
+      if passed.leader != number { fail Refusal.no_group }
+      if group.resume(edit @lots, passed) { :offered(number) } else { :broken_up(number) }
     }
     :pass => {
       @lots[number].pass()

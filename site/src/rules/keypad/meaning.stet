@@ -78,7 +78,8 @@ fn Keypad.strike_call(self, auction: Auction) -> Call {
   if lot.leader is not none and lot.bids.is_empty() { :break_up } else { :strike_bid }
 }
 
-// With a number, this reopens that whole lot. Without one, it takes back the latest sale or pass.
+// With a number, this reopens that whole lot, or takes back its own part of a group's pass. Without
+// one, it takes back the latest sale or pass.
 fn Keypad.reopen_call(self, auction: Auction) -> Call {
   // Unless the clerk names a lot, no sale comes off a bill if a sale or a pass has followed it.
   claim if succeeds and @digits.is_empty() and result is :reopen(_, scope) {
@@ -88,7 +89,8 @@ fn Keypad.reopen_call(self, auction: Auction) -> Call {
   if not @digits.is_empty() {
     number = @lot_number(auction)
     lot = auction.lots[number]
-    was_passed = lot.stage is :passed and lot.charges.is_empty()
+    was_passed = (lot.stage is :passed and lot.charges.is_empty())
+      or (lot.is_still_passed() and lot.was_passed_in_group)
     return if was_passed { :resume(number) } else { :reopen(number, :whole_lot) }
   }
 
@@ -115,8 +117,13 @@ fn Keypad.reopen_call(self, auction: Auction) -> Call {
 fn taking_back_latest(auction: Auction) -> (List<LotNumber>, Call) {
   if auction.latest is :pass(number) {
     lot = auction.lots.get(number) else fail Refusal.lot_needed
-    if lot.stage is not :passed or lot.is_sold_out() { fail Refusal.lot_needed }
+    if not lot.is_still_passed() { fail Refusal.lot_needed }
     return ([number], :resume(number))
+  }
+
+  if auction.latest is :group_pass(passed) {
+    if not passed.is_still_passed(auction.lots) { fail Refusal.lot_needed }
+    return (passed.numbers(), :resume_group(passed.leader))
   }
 
   (number, sale) = auction.sales().last() else fail Refusal.nothing_sold

@@ -28,6 +28,12 @@ pub fn Lot.leave_group(edit self) {
   @bids = []
 }
 
+pub fn Lot.pass_with_group(edit self) {
+  @leave_group()
+  @stage = :passed
+  @was_passed_in_group = true
+}
+
 // Charges one item its share of a group's price, once the group has left the block.
 pub fn Lot.award_share(edit self, charge: Charge) {
   require @leader is none and charge.group is not none

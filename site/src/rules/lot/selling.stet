@@ -79,7 +79,11 @@ pub fn Lot.pass(edit self) {
   @check_is_alone()
   @bids = []
   @stage = :passed
+  @was_passed_in_group = false
 }
+
+// A correction can leave a passed lot with nothing to offer again.
+pub fn Lot.is_still_passed(self) -> Bool { @stage is :passed and not @is_sold_out() }
 
 // Goes back to bidding, after a pass or in the middle of a choice.
 pub fn Lot.resume(edit self) { @stage = :open }
