@@ -85,9 +85,11 @@ pub fn press(key: Action) {
 pub fn record(call: Call) {
   @pad = Keypad()
   shown = copy @number
+  goods = copy @group
   latest = (ledger.current.latest, ledger.current.last_sale)
   outcome = ledger.change(wording.name(call), auction => {
     if auction.on_block() != shown { fail Refusal.moved_on }
+    if shown is some(block) and auction.group_of(block) != goods { fail Refusal.moved_on }
 
     // Another tab can sell or pass a lot, and leave the same one on the block.
     if call is :reopen(..) | :resume(_) | :resume_group(_) and (auction.latest, auction.last_sale) != latest {

@@ -323,3 +323,47 @@ test "a passed group returns apart if it has since had a written bid or more ite
   expect reply(tab) == "The group is broken up. Lot 10 is on the block."
   expect text_of(tab, ".coming .lot-number") == "11 | 12 | 4 | 5"
 }
+
+test "Undo and Redo step through a group's making, pass, sale and reopening" {
+  tab = open_tab("/")
+  key_in(tab, "10/")
+  var versions: List<Text?> = [saved(tab)]
+  for keys in ["12w", "-", "r", "40+", "27;", "12r"] {
+    key_in(tab, keys)
+    versions.push(saved(tab))
+  }
+
+  for version in reverse versions[..6] {
+    tab.press("ctrl+z")
+    expect saved(tab) == version
+  }
+
+  for version in versions[1..] {
+    tab.press("ctrl+shift+z")
+    expect saved(tab) == version
+  }
+}
+
+test "a key isn't applied to other goods, if another tab has changed the group unheard" {
+  (seen, unheard) = each(("10/", "12w"), ("10/ 12w", "11w"), ("10/ 12w", "11w 40+"))
+  tab = open_tab("/")
+  key_in(tab, seen)
+  before = saved(tab)
+  key_in(tab, unheard)
+  changed = saved(tab)
+  tab.store(:unsent, "auction", before)
+  tab.store(:unsent, "auction", changed, is_heard: false)
+  key_in(tab, each("60+", "27;", "-"))
+  expect reply(tab) == "Another tab has moved the sale on, so nothing was done."
+  expect saved(tab) == changed
+}
+
+test "a question about one lot isn't answered for a group that another tab has made of it" {
+  first = open_tab("/")
+  second = open_tab("/")
+  key_in(first, "10/ 5000+")
+  expect reply(first) == "$5,000 is a big jump. Press Bid again if it's right."
+  key_in(second, "12w")
+  key_in(first, "+")
+  expect text_of(second, ".standing") == "The room has it at $50 asking $55 for all"
+}

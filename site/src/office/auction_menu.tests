@@ -56,6 +56,20 @@ test "a new auction starts empty, and a backup brings the last one back" {
   expect text_of(tab, ".latest h2 small") == "$302.50 so far"
 }
 
+test "a backup keeps a group, a group's sale and a group's pass" {
+  tab = open_tab("/")
+  key_in(tab, "10/ 12w 40+ 27; 7/ 3w - 11/ 8w 20+")
+  other = open_tab("/", browser: "tablet")
+  open_backup(other, saved_backup(tab))
+  other.click("Replace")
+  expect text_of(other, ".particulars") == "Lots 8 and 11"
+  expect text_of(other, ".standing strong") == "$20"
+  key_in(other, "5/ r")
+  expect reply(other) == "On the block for one money: lots 3 and 7."
+  key_in(other, "12r")
+  expect reply(other) == "Lots 10 and 12 reopened. $40 is off paddle 27's bill."
+}
+
 test "a backup that sells an item twice, or bids over a limit, isn't opened" {
   (sound, broken) = each((`"item":1`, `"item":0`), (`"limit":180`, `"limit":110`))
   tab = open_tab("/")

@@ -124,10 +124,12 @@ data RequiredParts is Json {
   last_sale: RawJson,
 }
 
-// Reading an auction tests its types' claims, so one that breaks a rule is never returned.
+// Reading an auction tests its types' claims, so one that breaks a rule is never returned. Nor is
+// one that has just part of a group's sale.
 pub fn read_auction(text: Str) -> Auction? {
   _ = try json.try_decode<RequiredParts>(text)
-  json.try_decode<Auction>(text)
+  auction = try json.try_decode<Auction>(text)
+  if group.has_whole_sales(auction.lots) { auction } else { none }
 }
 
 pub fn Auction.new(terms: Terms = Terms {}) -> Auction { Auction { terms } }

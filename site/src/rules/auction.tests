@@ -168,3 +168,26 @@ test "a winner who was interrupted is still choosing when their lot comes back" 
   record_all(edit auction, [:resume(3), :pass, :choice([1])])
   expect auction.lots[2].bought_by(7) == 1
 }
+
+// Lots 3 and 1 were sold for $30, and lot 2 leads a group with lot 9.
+fn with_groups() -> Auction {
+  var auction = small_auction()
+  auction.add_lot(9, Listing { title: "Vise", seller: 1, opening: 5 })
+  auction.relist(3, Listing { title: "Churn", seller: 1, opening: 20 })
+  record_all(edit auction, [:go_to(3), :join(1), :room_bid(30), :hammer(7), :go_to(2), :join(9)])
+  auction.register(8, Buyer { name: "Bo" })
+  auction
+}
+
+test "an auction isn't read if a group's sale isn't whole, or a group has no leader" {
+  text = json.encode(with_groups())
+  (sound, broken) = each(
+    (`"paddle":7,"price":10.00`, `"paddle":7,"price":10.01`),
+    (`"paddle":7,"price":10.00`, `"paddle":8,"price":10.00`),
+    (`"leader":3`, `"leader":2`),
+    (`"leader":2`, `"leader":1`),
+    (`"stage":"open","leader"`, `"stage":"passed","leader"`),
+  )
+  expect read_auction(text) == with_groups()
+  expect read_auction(text.replace(sound, broken)) is none
+}

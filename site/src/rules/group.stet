@@ -146,6 +146,23 @@ pub fn sold_together(lots: Lots) -> Map<Int, List<LotNumber>> {
   found
 }
 
+// Whether each group's charges add up to its price, and include one from its leader.
+pub fn has_whole_sales(lots: Lots) -> Bool {
+  var shares = Map<Int, Usd>(), led = Set<Int>()
+  for number, lot in lots {
+    for charge in lot.charges {
+      whole = charge.group else continue
+      shares.get_or_insert(charge.sale, 0) += charge.win.price
+      if whole.leader == number { led.add(charge.sale) }
+    }
+  }
+
+  lots.all((_, lot) => lot.charges.all(charge => {
+    whole = charge.group else return true
+    led.has(charge.sale) and shares[charge.sale] == whole.price
+  }))
+}
+
 // Takes a lot's sales off their bills, and returns their charges. A lot that gets items back no
 // longer has the goods that its group was offered with, so any such group is broken up.
 pub fn reopen(edit lots: Lots, number: LotNumber, scope: Scope) -> List<Charge> {
