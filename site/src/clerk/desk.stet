@@ -92,7 +92,8 @@ pub fn record(call: Call) {
     if shown is some(block) and auction.group_of(block) != goods { fail Refusal.moved_on }
 
     // Another tab can sell or pass a lot, and leave the same one on the block.
-    if call is :reopen(..) | :resume(_) | :resume_group(_) and (auction.latest, auction.last_sale) != latest {
+    if call is :reopen(..) | :resume(_) | :resume_group(_)
+        and (auction.latest, auction.last_sale) != latest {
       fail Refusal.moved_on
     }
 

@@ -30,7 +30,9 @@ pub view Account(lines: [Line], empty: Str, children: view()) {
             {line.description} if line.charge.win.is_absentee { <small>" · written bid"</small> }
             if line.charge.group is some(whole)
                 and ledger.sold_together.get(line.charge.sale) is some(numbers) {
-              <small>" · share of {exact(whole.price)} for {wording.lots_named(numbers)}, one money"</small>
+              <small>
+                " · share of {exact(whole.price)} for {wording.lots_named(numbers)}, one money"
+              </small>
             }
           </td>
           <td class="amount">{exact(line.price())}</td>

@@ -23,8 +23,8 @@ pub data Group {
 
 pub fn led_by(lots: Lots, leader: LotNumber) -> Group {
   numbers = lots.keys().filter(number => lots[number].leader == leader).sorted()
-  opening = numbers.map(number => lots[number].listing.opening).max()
-    else panic("a group has its leader")
+  opening =
+    numbers.map(number => lots[number].listing.opening).max() else panic("a group has its leader")
   goods = numbers.flat_map(number => goods_in(number, lots[number]))
   has_reserve = numbers.any(number => lots[number].listing.reserve is not none)
   reserve: Usd? = if has_reserve { goods.sum(good => good.weight) } else { none }
@@ -100,6 +100,7 @@ pub fn sell(edit lots: Lots, leader: LotNumber, paddle: Paddle, sale: Int) -> Wi
 // A group that was passed, with how many items each of its lots had left. Those lots can then be
 // corrected, so this is how it's known whether they have other items when it returns.
 pub data Remnant is Json { number: LotNumber, left: Size }
+
 pub data PassedGroup is Json { leader: LotNumber, remnants: List<Remnant> }
   where remnants.any(it => it.number == leader)
 
