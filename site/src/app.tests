@@ -61,6 +61,20 @@ test "the largest sale that can be keyed is billed to the cent" {
   expect text_of(tab, ".total td") == "$3,959,960,396.14"
 }
 
+test "the highest price for a group of the dearest goods is shared to the cent" {
+  var auction = Auction()
+  lots = List.filled_by(6, i => "{i + 1}, Gold bars, Midas, 9999999.99, , 99")
+  _ = spreadsheet.add_lots(edit auction, lots.join("\n"))
+  tab = open_tab("/")
+  tab.store(:unsent, "auction", json.encode(auction))
+  key_in(tab, "wwwww + 7;;")
+  tab.visit("/buyers/7")
+  expect text_of(tab, ".total td") == "$9,999,999.99"
+  expect text_of(tab, "tbody tr:first-child td")
+    == "1 | Gold bars (A) · share of $9,999,999.99 for lots 1–6, one money | $16,835.02"
+  expect text_of(tab, "tbody tr:last-child .amount") == "$16,835.01"
+}
+
 test "on a phone every screen fits, and the keys stay put from lot to lot" {
   set_time_limit(120s)
   tab = open_tab("/")

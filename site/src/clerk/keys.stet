@@ -1,7 +1,9 @@
 // The keypad on the screen. It's laid out as a keyboard's number pad is, and teaches its keys.
 import icons { Icon }
 import ../ledger
+import ../rules/auction { LotNumber }
 import ../rules/book { Paddle }
+import ../rules/group
 import ../rules/keypad { Action }
 import ../rules/lot { Stage }
 import ./desk
@@ -61,14 +63,21 @@ fn typed_buyer() -> Text {
 // The call is tried on a copy, so a key never promises something that would be refused.
 fn caption(does: Action) -> Text? {
   call = desk.pad.meaning(does, ledger.current) catch _ { return none }
+  if call is :join(added) { return join_caption(added) }
   var trial = copy ledger.current
   trial.record(call) catch _ { return none }
   if does is :reopen and call is :resume(number) and ledger.current.lots[number].stage is :passed {
     return "passed {number}"
   }
 
-  if call is :join(added) and desk.number == added { return "the rest of lot {added}" }
   wording.caption(call)
+}
+
+// This one is checked without a copy, which would slow every key in a long catalog.
+fn join_caption(added: LotNumber) -> Text? {
+  block = try ledger.current.on_block()
+  group.check_join(ledger.current.lots, block, added) catch _ { return none }
+  if added == block { "the rest of lot {added}" } else { wording.caption(:join(added)) }
 }
 
 // A key that can do nothing is dimmed but not disabled, so that pressing it says why.

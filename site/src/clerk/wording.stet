@@ -4,12 +4,30 @@ import ../rules/keypad { Doubt }
 import ../rules/lot { Charge, Win }
 import ../rules/money { spoken }
 
-// Writes "lot 8", "lots 10 and 12" or "lots 3, 10 and 11".
+const shortest_range = 5
+
+// Writes "lot 8", "lots 3, 10 and 11" or "lots 3 and 20–45", from numbers that are in order.
 pub fn lots_named(numbers: [LotNumber]) -> Text {
-  last = numbers[numbers.size - 1]
-  if numbers.size == 1 { return "lot {last}" }
-  "lots {numbers[..numbers.size - 1].map(number => "{number}").join(", ")} and {last}"
+  if numbers is [only] { return "lot {only}" }
+  var parts = List<Text>(), start = 0
+  for i, number in numbers {
+    if numbers.get(i + 1) == Int(number) + 1 { continue }
+    run = numbers[start..i + 1]
+    start = i + 1
+    if run.size < shortest_range {
+      parts.append(run.map(it => "{it}"))
+    } else {
+      parts.push("{run[0]}–{number}")
+    }
+  }
+
+  last = parts.pop() else panic("a group has a lot")
+  if parts.is_empty() { "lots {last}" } else { "lots {parts.join(", ")} and {last}" }
 }
+
+expect lots_named([1, 2, 3, 4, 6]) == "lots 1, 2, 3, 4 and 6"
+expect lots_named([3, 5, 6, 7, 8, 9, 12]) == "lots 3, 5–9 and 12"
+expect lots_named([9995, 9996, 9997, 9998, 9999]) == "lots 9995–9999"
 
 // The same, to begin a sentence.
 pub fn lots_heading(numbers: [LotNumber]) -> Text { "L" + lots_named(numbers)[1..] }

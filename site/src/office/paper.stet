@@ -5,6 +5,10 @@ import ../ledger
 import ../rules/accounts { Line }
 import ../rules/money { Usd, exact }
 
+// Every line of a group's sale names its lots, so that's written out just once.
+live group_names =
+  Map.of_pairs(ledger.sold_together.map((sale, numbers) => (sale, wording.lots_named(numbers))))
+
 pub view Paper(kind: Str, addressee: Str, detail: Str, children: view()) {
   <article class="paper">
     <header>
@@ -29,10 +33,8 @@ pub view Account(lines: [Line], empty: Str, children: view()) {
           <td>
             {line.description} if line.charge.win.is_absentee { <small>" · written bid"</small> }
             if line.charge.group is some(whole)
-                and ledger.sold_together.get(line.charge.sale) is some(numbers) {
-              <small>
-                " · share of {exact(whole.price)} for {wording.lots_named(numbers)}, one money"
-              </small>
+                and @group_names.get(line.charge.sale) is some(lots) {
+              <small>" · share of {exact(whole.price)} for {lots}, one money"</small>
             }
           </td>
           <td class="amount">{exact(line.price())}</td>

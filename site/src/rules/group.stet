@@ -53,6 +53,12 @@ pub fn Group.would_sell_at(self, price: Price) -> Bool {
 pub fn join(edit lots: Lots, leader: LotNumber, added: LotNumber) {
   require lots.has(leader) and lots.has(added)
 
+  check_join(lots, leader, added)
+  lots[leader].join_group(leader)
+  lots[added].join_group(leader)
+}
+
+pub fn check_join(lots: Lots, leader: LotNumber, added: LotNumber) {
   for number in [leader, added] {
     if lots[number].obstacle() is some(obstacle) { fail Refusal.cannot_group(number, obstacle) }
   }
@@ -62,9 +68,6 @@ pub fn join(edit lots: Lots, leader: LotNumber, added: LotNumber) {
   if added == leader and lots[leader].unsold_items().size < 2 {
     fail Refusal.cannot_group(leader, :one_item)
   }
-
-  lots[leader].join_group(leader)
-  lots[added].join_group(leader)
 }
 
 pub fn break_up(edit lots: Lots, leader: LotNumber) {

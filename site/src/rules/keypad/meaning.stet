@@ -128,5 +128,10 @@ fn taking_back_latest(auction: Auction) -> (List<LotNumber>, Call) {
 
   (number, sale) = auction.sales().last() else fail Refusal.nothing_sold
   if auction.latest is :unknown or sale.id != auction.last_sale { fail Refusal.lot_needed }
-  (group.sold_together(auction.lots).get(sale.id) else [number], :reopen(number, :sale(sale.id)))
+  call: Call = :reopen(number, :sale(sale.id))
+  if sale.leader is none {
+    ([number], call)
+  } else {
+    (group.sold_together(auction.lots)[sale.id], call)
+  }
 }
