@@ -7,7 +7,7 @@ import ./lot { Charge, Listing, Lot, OneMoney, Sale, Scope, SellerId, Win }
 import ./money { Price, Rate, Usd }
 import ./refusal { Refusal }
 
-part auction/calls, auction/sale_numbers, auction/specs
+part auction/calls, auction/group_calls, auction/sale_numbers, auction/specs
 
 pub type LotNumber = Int where 1 <= it <= 9999, "A lot's number is from 1 to 9999."
 
@@ -87,6 +87,11 @@ pub type Auction {
 
   // Nor does it change which sale or pass came last.
   claim every pub method except [record] { @latest == old @latest and @last_sale == old @last_sale }
+
+  // Nor does it correct, remove or leave a written bid on a lot that's in a group.
+  claim every pub method except [record, withdraw_bid] {
+    every number, before in old @lots { before.leader is none or @lots.get(number) == before }
+  }
 
   // Only a correction can move an item to another seller, or change its reserve.
   claim every method except [relist] {

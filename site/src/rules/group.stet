@@ -7,6 +7,8 @@ import ./lot { Charge, Lot, OneMoney, Scope, Win }
 import ./money { Price, Usd, divide }
 import ./refusal { Refusal }
 
+part group/specs
+
 pub type Lots = Map<LotNumber, Lot>
 
 // One item in a group. Its weight is its reserve, or its opening if it has none.
@@ -22,22 +24,64 @@ pub data Group {
 }
 
 pub fn led_by(lots: Lots, leader: LotNumber) -> Group {
+  claim every number: LotNumber {
+    result.numbers.has(number) == (lots.get(number)?.leader == leader)
+  }
+
+  claim every good in result.goods {
+    lots.get(good.number) is some(lot)
+      and lot.leader == leader
+      and good.weight == (lot.listing.reserve else lot.listing.opening)
+      and (lot.listing.reserve is none or result.reserve is not none)
+  }
+
+  claim every number, lot in lots {
+    every item in 0..lot.listing.items.size {
+      lot.leader != leader
+        or lot.is_sold(item)
+        or any good in result.goods { good.number == number and good.item == item }
+    }
+  }
+
+  claim result.reserve is none or result.reserve == result.goods.sum(good => good.weight)
+
   numbers = lots.keys().filter(number => lots[number].leader == leader).sorted()
   opening =
     numbers.map(number => lots[number].listing.opening).max() else panic("a group has its leader")
   goods = numbers.flat_map(number => goods_in(number, lots[number]))
+  prove every number in numbers {
+    every good in goods_in(number, lots[number]) { goods.has(good) }
+  }
+
+  prove every number, lot in lots { lot.leader != leader or numbers.has(number) }
+  prove every number in numbers {
+    every item in 0..lots[number].listing.items.size {
+      lots[number].is_sold(item)
+        or any good in goods { good.number == number and good.item == item }
+    }
+  }
+
   has_reserve = numbers.any(number => lots[number].listing.reserve is not none)
   reserve: Usd? = if has_reserve { goods.sum(good => good.weight) } else { none }
   Group { leader, numbers, goods, opening, reserve }
 }
 
 fn goods_in(number: LotNumber, lot: Lot) -> List<Good> {
+  claim every item in 0..lot.listing.items.size {
+    lot.is_sold(item) or any good in result { good.number == number and good.item == item }
+  }
+
   weight = lot.listing.reserve else lot.listing.opening
   lot.unsold_items().map(item => Good { number, item, weight })
 }
 
 // Returns each of the goods' share of a price, or refuses a price that's too low.
 pub fn Group.shares(self, price: Price) -> List<Usd> {
+  claim if succeeds { result.size == @goods.size and result.sum() == price }
+  claim if succeeds and @reserve == @goods.sum(good => good.weight) {
+    every i, good in @goods { result[i] >= good.weight }
+  }
+
   if @reserve is some(least) and price < least { fail Refusal.below_reserve(least) }
   shares = divide(price, @goods.map(good => good.weight))
   if shares.has(0) { fail Refusal.item_for_nothing }
@@ -52,6 +96,17 @@ pub fn Group.would_sell_at(self, price: Price) -> Bool {
 // Puts a lot with the leader. The leader's own number makes a group of just that lot.
 pub fn join(edit lots: Lots, leader: LotNumber, added: LotNumber) {
   require lots.has(leader) and lots.has(added)
+  claim if fails { identical(lots, old lots) }
+  claim keeps_catalog(old lots, lots) and keeps_charges(old lots, lots)
+  claim every number, was in old lots {
+    if succeeds and (number == leader or number == added) {
+      lots[number].leader == leader
+    } else {
+      lots[number] == was
+    }
+  }
+
+  claim if succeeds { (old lots)[added].leader is none }
 
   check_join(lots, leader, added)
   lots[leader].join_group(leader)
@@ -71,6 +126,12 @@ pub fn check_join(lots: Lots, leader: LotNumber, added: LotNumber) {
 }
 
 pub fn break_up(edit lots: Lots, leader: LotNumber) {
+  claim keeps_catalog(old lots, lots) and keeps_charges(old lots, lots)
+  claim hammer_total(lots) == hammer_total(old lots)
+  claim every number, was in old lots {
+    if was.leader == leader { is_released(was, lots[number]) } else { lots[number] == was }
+  }
+
   for _, edit lot in lots {
     if lot.leader == leader { lot.leave_group() }
   }
@@ -79,6 +140,29 @@ pub fn break_up(edit lots: Lots, leader: LotNumber) {
 // Charges the winner for all the goods, at the bid that stands, and ends the group.
 pub fn sell(edit lots: Lots, leader: LotNumber, paddle: Paddle, sale: Int) -> Win {
   require lots.get(leader)?.leader == leader
+  claim if fails { identical(lots, old lots) }
+  claim keeps_catalog(old lots, lots)
+  claim if succeeds {
+    result.paddle == paddle
+      and (old lots)[leader].bids.last()?.amount == result.price
+      and hammer_total(lots) == hammer_total(old lots) + result.price
+  }
+
+  claim if succeeds {
+    every number, was in old lots {
+      if was.leader == leader {
+        lots[number].leader is none
+          and lots[number].is_sold_out()
+          and may_be_sold_to(was, paddle)
+          and is_sold_whole(was, lots[number], sale, paddle, OneMoney {
+            leader,
+            price: result.price,
+          })
+      } else {
+        lots[number] == was
+      }
+    }
+  }
 
   price = lots[leader].standing()?.amount else fail Refusal.no_bid
   group = led_by(lots, leader)
@@ -87,14 +171,37 @@ pub fn sell(edit lots: Lots, leader: LotNumber, paddle: Paddle, sale: Int) -> Wi
     fail Refusal.buyer_is_absent(paddle)
   }
 
+  prove every number, lot in lots { lot.leader != leader or group.numbers.has(number) }
+  prove every _, lot in lots { lot.leader != leader or may_be_sold_to(lot, paddle) }
   break_up(edit lots, leader)
+  spec released = lots
   for i, good in group.goods {
+    invariant hammer_total(lots) == hammer_total(released) + shares[..i].sum()
+    invariant keeps_catalog(released, lots)
+    invariant every done in group.goods[..i] { lots[done.number].is_sold(done.item) }
+    invariant every number, was in old lots {
+      now = lots[number]
+      if was.leader == leader {
+        now.leader is none and has_only_shares(was, now, sale, paddle, OneMoney { leader, price })
+      } else {
+        now == was
+      }
+    }
+
     lots[good.number].award_share(Charge {
       item: good.item,
       sale,
       win: Win { paddle, price: shares[i], is_absentee: false },
       group: OneMoney { leader, price },
     })
+  }
+
+  prove every number, was in old lots {
+    every item in 0..was.listing.items.size { was.leader != leader or lots[number].is_sold(item) }
+  }
+
+  prove every number, was in old lots { was.leader != leader or lots[number].is_sold_out() } by {
+    sold_out_once_all_sold(lots[number])
   }
 
   Win { paddle, price, is_absentee: false }
@@ -115,10 +222,29 @@ pub fn PassedGroup.is_still_passed(self, lots: Lots) -> Bool {
 
 pub fn pass(edit lots: Lots, leader: LotNumber) -> PassedGroup {
   require lots.get(leader)?.leader == leader
+  claim keeps_catalog(old lots, lots) and keeps_charges(old lots, lots)
+  claim result.leader == leader
+  claim every number, was in old lots {
+    now = lots[number]
+    if was.leader == leader {
+      now.stage is :passed and now.leader is none and now.bids.is_empty()
+    } else {
+      now == was
+    }
+  }
 
   remnants = led_by(lots, leader).numbers
     .map(number => Remnant { number, left: lots[number].unsold_items().size })
   for _, edit lot in lots {
+    invariant every number, was in old lots {
+      lots.get(number) is some(now)
+        and if was.leader == leader and not _rest.has(number) {
+          is_passed_with_group(was, now)
+        } else {
+          now == was
+        }
+    }
+
     if lot.leader == leader { lot.pass_with_group() }
   }
 
@@ -127,11 +253,28 @@ pub fn pass(edit lots: Lots, leader: LotNumber) -> PassedGroup {
 
 // Takes back a group's pass. It returns false if the lots have come back apart.
 pub fn resume(edit lots: Lots, passed: PassedGroup) -> Bool {
+  claim if fails { identical(lots, old lots) }
+  claim keeps_catalog(old lots, lots) and keeps_charges(old lots, lots)
+  claim if has_leaders(old lots) { has_leaders(lots) }
+  claim if succeeds {
+    lots.get(passed.leader) is some(lot) and (lot.leader else passed.leader) == passed.leader
+  }
+
+  claim every number, was in old lots { was.stage is :passed or lots[number] == was }
+
   if not passed.is_still_passed(lots) { fail Refusal.no_group }
   has_other_goods = passed.remnants.any(it => lots[it.number].unsold_items().size > it.left)
   is_one_item = passed.remnants.size == 1 and lots[passed.leader].unsold_items().size == 1
   numbers = passed.numbers()
-  for number in numbers { lots[number].resume() }
+  for number in numbers {
+    invariant every other, was in old lots {
+      lots[other].leader == was.leader and (numbers.has(other) or lots[other] == was)
+    }
+
+    lots[number].resume()
+  }
+
+  prove every number in numbers { lots[number].leader is none }
   not has_other_goods and not is_one_item and regroup(edit lots, passed.leader, numbers)
 }
 
@@ -171,26 +314,70 @@ pub fn has_whole_sales(lots: Lots) -> Bool {
 // longer has the goods that its group was offered with, so any such group is broken up.
 pub fn reopen(edit lots: Lots, number: LotNumber, scope: Scope) -> List<Charge> {
   require lots.has(number)
+  proved require has_leaders(lots) and has_own_sales(lots, number)
+  spec sales = (old lots)[number].sales_in(scope)
+  claim fails
+    == (sales.is_empty()
+      or any _, lot in old lots { lot.has_part_in(sales) and lot.stage is :choosing(_) })
+  claim if fails { identical(lots, old lots) }
+  claim keeps_catalog(old lots, lots) and has_leaders(lots)
+  claim if succeeds {
+    every other, was in old lots {
+      lots[other].charges == was.charges.filter(charge => not sales.has(charge.sale))
+    }
+  }
 
-  covered = lots[number].charges.filter(charge => scope.covers(charge))
-  if covered.first_where(charge => charge.group is not none)?.group is some(whole) {
-    return reopen_together(edit lots, covered.map(charge => charge.sale), whole)
+  claim if succeeds and scope is :whole_lot { lots[number].charges.is_empty() }
+  claim if succeeds and scope is :sale(sale) {
+    lots[number].charges == (old lots)[number].charges.filter(charge => charge.sale != sale)
+  }
+
+  claim every other, was in old lots { is_reached(old lots, sales, was) or lots[other] == was }
+
+  prove every charge in lots[number].charges { scope.covers(charge) == sales.has(charge.sale) }
+  shared = lots[number].charges.first_where(it => scope.covers(it) and it.group is not none)
+  if shared?.group is some(whole) {
+    return reopen_together(edit lots, lots[number].sales_in(scope), whole)
+  }
+
+  prove every other, lot in lots { other == number or not lot.has_part_in(sales) }
+  prove every other, lot in lots {
+    other == number or lot.charges == lot.charges.filter(charge => not sales.has(charge.sale))
   }
 
   former = copy lots[number].leader
   removed = lots[number].reopen(scope)
+  prove lots[number].leader is none
+  prove lots[number].charges
+    == (old lots)[number].charges.filter(charge => not sales.has(charge.sale))
   if former is some(leader) { break_up(edit lots, leader) }
   removed
 }
 
 // Removes these sales from every lot. The group only returns if its goods are then all that's left.
 fn reopen_together(edit lots: Lots, sales: [Int], whole: OneMoney) -> List<Charge> {
+  proved require has_leaders(lots)
+  claim fails == any _, lot in old lots { lot.has_part_in(sales) and lot.stage is :choosing(_) }
+  claim if fails { identical(lots, old lots) }
+  claim keeps_catalog(old lots, lots) and has_leaders(lots)
+  claim if succeeds {
+    every other, was in old lots {
+      lots[other].charges == was.charges.filter(charge => not sales.has(charge.sale))
+    }
+  }
+
+  claim every other, was in old lots { is_reached(old lots, sales, was) or lots[other] == was }
+
   numbers = lots.keys().filter(number => lots[number].has_part_in(sales))
   if numbers.any(number => lots[number].stage is :choosing(_)) { fail Refusal.choice_pending }
   removed = numbers.flat_map(number => lots[number].charges.filter(it => sales.has(it.sale)))
   has_other_goods =
     sales.any(sale => sale != sales[0]) or numbers.any(number => not lots[number].is_sold_out())
   take_back(edit lots, sales)
+  prove every number in numbers {
+    lots[number].leader is none and is_reached(old lots, sales, (old lots)[number])
+  }
+
   if not has_other_goods and regroup(edit lots, whole.leader, numbers) {
     lots[whole.leader].bid_from_room(whole.price) catch _ { panic("a new group takes any bid") }
   }
@@ -199,8 +386,31 @@ fn reopen_together(edit lots: Lots, sales: [Int], whole: OneMoney) -> List<Charg
 }
 
 fn take_back(edit lots: Lots, sales: [Int]) {
+  claim if has_leaders(old lots) { has_leaders(lots) }
+  claim keeps_catalog(old lots, lots)
+  claim every number, was in old lots {
+    now = lots[number]
+    now.charges == was.charges.filter(charge => not sales.has(charge.sale))
+      and if is_reached(old lots, sales, was) { now.leader is none } else { now == was }
+  }
+
   leaders = lots.filter_map((_, lot) => if lot.has_part_in(sales) { lot.leader } else { none })
+  prove every _, lot in lots {
+    is_reached(lots, sales, lot)
+      == (lot.has_part_in(sales) or (lot.leader is some(leader) and leaders.has(leader)))
+  }
+
   for _, edit lot in lots {
+    invariant every number, was in old lots {
+      lots.get(number) is some(now)
+        and if _rest.has(number) or not is_reached(old lots, sales, was) {
+          now == was
+        } else {
+          now.leader is none
+            and now.charges == was.charges.filter(charge => not sales.has(charge.sale))
+        }
+    }
+
     if lot.has_part_in(sales) {
       lot.take_back(sales)
     } else if lot.leader is some(leader) and leaders.has(leader) {
@@ -212,8 +422,24 @@ fn take_back(edit lots: Lots, sales: [Int]) {
 // Makes a group of lots that are open and apart. It returns false if a written bid now wants one.
 fn regroup(edit lots: Lots, leader: LotNumber, numbers: [LotNumber]) -> Bool {
   require numbers.has(leader)
+  claim if has_leaders(old lots)
+      and (every number in numbers { (old lots).get(number)?.leader is none }) {
+    has_leaders(lots)
+  }
+
+  claim keeps_catalog(old lots, lots) and keeps_charges(old lots, lots)
+  claim every number, was in old lots {
+    if result and numbers.has(number) { lots[number].leader == leader } else { lots[number] == was }
+  }
 
   if numbers.any(number => lots[number].obstacle() is not none) { return false }
-  for number in numbers { lots[number].join_group(leader) }
+  for at, number in numbers {
+    invariant every other, was in old lots {
+      if numbers[..at].has(other) { lots[other].leader == leader } else { lots[other] == was }
+    }
+
+    lots[number].join_group(leader)
+  }
+
   true
 }

@@ -35,14 +35,16 @@ pub type Outcome =
 
 // The lot that's being sold. It's none once every lot has been sold or passed.
 pub fn Auction.on_block(self) -> LotNumber? {
-  claim if result is some(number) { @lots.has(number) }
+  claim if result is some(number) {
+    @lots.has(number) and (@lots[number].leader else number) == number
+  }
 
   if @called is some(number) and @lots.has(number) { return @place_of(number) }
   @next_lots(0).first()
 }
 
 // The number that a lot is sold under: its own, or its leader's.
-fn Auction.place_of(self, number: LotNumber) -> LotNumber { @lots[number].leader else number }
+fn Auction.place_of(self, number: LotNumber) -> LotNumber { @lots.get(number)?.leader else number }
 
 pub fn Auction.group_of(self, number: LotNumber) -> Group? {
   group.led_by(@lots, try @lots.get(number)?.leader)
@@ -57,7 +59,7 @@ pub fn Auction.asking(self, number: LotNumber) -> Price {
 // The lots that are still to sell after `number`. The interrupted ones come first, from the latest
 // back. The rest go on in order from there, and round to any that were skipped.
 pub fn Auction.next_lots(self, number: Int) -> List<LotNumber> {
-  claim every next in result { @lots.has(next) }
+  claim every next in result { @lots.has(next) and (@lots[next].leader else next) == next }
   claim every i, back in @interrupted {
     if is_due_back(self, i, number) { result.first() == back }
   }
@@ -82,11 +84,20 @@ pub fn Auction.sales(self) -> List<(LotNumber, Sale)> {
 }
 
 pub fn Auction.record(edit self, call: Call) -> ignorable Outcome {
-  // Nothing but a reopening takes a charge off a bill or alters one, and only in the lot it names.
+  // Nothing but a reopening takes a charge off a bill or alters one.
   claim every number, before in old @lots {
-    (call is :reopen(reopened, _) and reopened == number)
+    call is :reopen(..)
       or (@lots.get(number) is some(after)
         and every charge in before.charges { after.charges.has(charge) })
+  }
+
+  // That takes just the sales that it names, from whichever lots they're in, so a group's sale
+  // never comes off a bill in part.
+  claim if succeeds and call is :reopen(named, scope) {
+    sales = (old @lots)[named].sales_in(scope)
+    every number, before in old @lots {
+      @lots[number].charges == before.charges.filter(charge => not sales.has(charge.sale))
+    }
   }
 
   claim if succeeds and call is :reopen(number, :whole_lot) { @lots[number].charges.is_empty() }
@@ -94,27 +105,48 @@ pub fn Auction.record(edit self, call: Call) -> ignorable Outcome {
     @lots[number].charges == (old @lots)[number].charges.filter(charge => charge.sale != sale)
   }
 
-  // Only a hammer or a choice adds a charge, and only in the lot on the block. A call that's
-  // refused changes no bill.
+  // Only a hammer or a choice adds a charge, and only in the lot or the group on the block. A call
+  // that's refused changes no bill.
   spec block = old @on_block()
   claim every number: LotNumber {
     charges_on(@lots, number) == charges_on(old @lots, number)
       or (succeeds and call is :hammer(_) | :choice(_) and block == number)
-      or (succeeds and call is :reopen(reopened, _) and reopened == number)
+      or (succeeds
+        and call is :hammer(_)
+        and block is not none
+        and leader_on(old @lots, number) == block)
+      or (succeeds and call is :reopen(..))
   }
 
   // The hammer's win is the paddle that was called, at the last bid. They're charged for the last
   // item, or else are left to choose.
-  claim if succeeds and call is :hammer(paddle) {
-    block is some(number)
-      and winning((old @lots)[number], paddle) is some(win)
-      and if (old @lots)[number].unsold_items() is [item] {
-        is_sale(old self, self, number, win, [item]) and result == :sold(number, win, 1)
-      } else {
-        @lots[number].charges == (old @lots)[number].charges
-          and @lots[number].stage == :choosing(win)
-          and result == :choosing(win)
+  spec is_group = block is some(leader) and leader_on(old @lots, leader) is not none
+  claim if succeeds and call is :hammer(paddle) and not is_group {
+    block is some(number) and is_knocked_down(old self, self, number, paddle, result)
+  }
+
+  // A group's winner is charged for all that's left of its lots, in one new sale. The shares add up
+  // to the last bid, and none is below its item's reserve.
+  claim if succeeds and call is :hammer(paddle) and is_group {
+    block is some(leader)
+      and (old @lots)[leader].bids.last() is some(bid)
+      and @last_sale > old @last_sale
+      and group.hammer_total(@lots) == group.hammer_total(old @lots) + bid.amount
+      and every number, before in old @lots {
+        whole = OneMoney { leader, price: bid.amount }
+        before.leader != leader
+          or group.is_sold_whole(before, @lots[number], @last_sale, paddle, whole)
       }
+  }
+
+  // No group is sold over a written bid that still wants an item, or to a paddle that has left one.
+  claim if succeeds and call is :hammer(paddle) and is_group {
+    every number, before in old @lots {
+      @lots[number].charges == before.charges or every left in before.written {
+        left.paddle != paddle
+          and before.charges.count(it => it.win.paddle == left.paddle) >= left.quantity
+      }
+    }
   }
 
   // No other call makes a winner.
@@ -131,17 +163,18 @@ pub fn Auction.record(edit self, call: Call) -> ignorable Outcome {
   }
 
   // A winner's choice of what's left is never refused, and nor is reopening a sale that stands,
-  // unless a choice is still being made in that lot.
+  // unless a choice is still being made in one of its lots.
   claim if call is :choice(items)
       and block is some(number)
       and (old @lots)[number].stage is :choosing(win) {
     if (old @lots)[number].may_take(win.paddle, items) { succeeds }
   }
 
-  claim if call is :reopen(number, scope) and (old @lots).get(number) is some(lot) {
-    succeeds
-      == (lot.stage is not :choosing(_)
-        and any charge in lot.charges { scope is :whole_lot or scope == :sale(charge.sale) })
+  claim if call is :reopen(number, scope) and (old @lots).has(number) {
+    sales = (old @lots)[number].sales_in(scope)
+    fails
+      == (sales.is_empty()
+        or any _, lot in old @lots { lot.has_part_in(sales) and lot.stage is :choosing(_) })
   }
 
   // A bid becomes the last one on the block's lot, and that lot stays on the block.
@@ -174,12 +207,18 @@ pub fn Auction.record(edit self, call: Call) -> ignorable Outcome {
 
   claim if succeeds
       and call is :go_to(number) | :go_on(number) | :resume(number) | :reopen(number, _) {
-    @on_block() == number
+    @on_block() == (leader_on(@lots, number) else number)
   }
 
   // Each sale or pass becomes the latest, and nothing else does.
   claim if succeeds and call is :pass {
-    block is some(number) and @latest == :pass(number) and @lots[number].bids.is_empty()
+    block is some(number)
+      and @lots[number].bids.is_empty()
+      and if is_group {
+        @latest is :group_pass(passed) and passed.leader == number
+      } else {
+        @latest == :pass(number)
+      }
   } else {
     @latest == if @last_sale == old @last_sale { old @latest } else { :sale }
   }
@@ -189,16 +228,22 @@ pub fn Auction.record(edit self, call: Call) -> ignorable Outcome {
     succeeds and @lots[number].stage is :open and @lots[number].bids == lot.bids
   }
 
-  // A reopening leaves the open lot that it interrupts as it was, and makes it the latest of those.
-  claim if succeeds and call is :resume(number) | :reopen(number, _) and block is some(left) {
-    if left != number and not (old @lots)[left].is_closed() {
+  // A reopening leaves the open lot that it interrupts as it was, and makes it the latest of those,
+  // unless it reaches that lot through a group.
+  claim if succeeds
+      and call is :resume(_) | :resume_group(_) | :reopen(..)
+      and block is some(left) {
+    if left != @on_block()
+        and not (old @lots)[left].is_closed()
+        and not is_drawn_in(old @lots, block, call, left) {
       @interrupted.last() == left and @lots[left] == (old @lots)[left]
     }
   }
 
   // Once the lot on the block is sold out or passed, the latest of them that's open comes back.
   claim if succeeds
-      and result is :sold(number, ..) | :passed(number)
+      and result is :sold(..) | :sold_group(..) | :passed(_) | :passed_group(_)
+      and block is some(number)
       and @lots[number].is_closed() {
     every i, back in old @interrupted {
       if is_due_back(old self, i, number) {
@@ -207,17 +252,20 @@ pub fn Auction.record(edit self, call: Call) -> ignorable Outcome {
     }
   }
 
-  // A jump forgets them all. Otherwise each waits, unchanged, until it's on the block.
+  // A jump forgets them all. Otherwise each waits until it's on the block, and only changes if a
+  // group draws it in.
   claim if succeeds and call is :go_to(_) {
     @interrupted.is_empty()
   } else {
     every left in old @interrupted {
       left == block
         or left == @on_block()
-        or (@interrupted.has(left) and @lots[left] == (old @lots)[left])
+        or (@interrupted.has(left)
+          and (@lots[left] == (old @lots)[left] or is_drawn_in(old @lots, block, call, left)))
     }
   }
 
+  proof unfold Auction.apply
   shown = @on_block()
   number = match call {
     :go_to(named) | :go_on(named) => named
@@ -228,16 +276,84 @@ pub fn Auction.record(edit self, call: Call) -> ignorable Outcome {
   @check_has_lot(number)
   outcome = @apply(call, number)
 
-  // A call only touches its own lot, and only a reopening takes a charge from that.
-  prove every other, before in old @lots { other == number or @lots.get(other) == before }
-  prove call is :reopen(..)
-    or every charge in (old @lots)[number].charges { @lots[number].charges.has(charge) }
+  // A call only touches its own lot, and those that a group draws in.
+  prove every other, before in old @lots {
+    @lots.get(other) is some(after)
+      and (after == before or other == number or is_drawn_in(old @lots, block, call, other))
+  } by {
+    cases call
+  }
+
+  prove if call is :hammer(paddle) and (old @lots)[number].leader is none {
+    is_knocked_down(old self, self, number, paddle, outcome)
+  }
+
+  prove if call is :pass { @lots[number].bids.is_empty() }
+  prove if call is :resume(_) {
+    @lots[number].stage is :open and @lots[number].bids == (old @lots)[number].bids
+  }
+
+  prove shown == number
+      or (leader_on(@lots, number) else number) == number
+      or @lots[number] == (old @lots)[number]
+      or is_drawn_in(old @lots, block, call, number) by {
+    cases call
+  }
 
   is_done = outcome is :sold(..) | :sold_group(..) | :passed(_) | :passed_group(_)
     and @lots[number].is_closed()
+  prove if is_done {
+    every other, before in old @lots {
+      other == number
+        or (is_offered(before, other) == is_offered(@lots[other], other)
+          and (not is_offered(before, other) or @lots[other] == before))
+    }
+  }
+
+  prove if is_done {
+    every i in 0..@interrupted.size {
+      if is_due_back(old self, i, number) { is_due_back(self, i, number) }
+    }
+  }
+
+  prove if is_done { shown == number and call is :hammer(_) | :choice(_) | :pass }
+  prove @interrupted == old @interrupted
+  @move_block(call, shown, number, is_done)
+  outcome
+}
+
+// Puts the call's lot on the block, or the next one if that's done with.
+fn Auction.move_block(edit self, call: Call, shown: LotNumber?, number: LotNumber, is_done: Bool) {
+  require @lots.has(number)
+  proved require if shown is some(left) { @lots.has(left) }
+  claim identical(self, Auction { ..old self, called: @called, interrupted: @interrupted })
+  claim if is_done {
+    every i, back in old @interrupted {
+      if is_due_back(old self, i, number) { @called == back }
+    }
+  } else {
+    @called == (leader_on(@lots, number) else number)
+  }
+
+  claim if @called is some(next) {
+    @lots.has(next) and (leader_on(@lots, next) else next) == next
+  }
+
+  claim if call is :go_to(_) {
+    @interrupted.is_empty()
+  } else {
+    every left in old @interrupted { left == shown or left == @called or @interrupted.has(left) }
+  }
+
+  claim if call is :resume(named) | :resume_group(named) | :reopen(named, _)
+      and shown is some(left) {
+    if named == number and not is_done and left != @called and is_offered(@lots[left], left) {
+      @interrupted.last() == left
+    }
+  }
+
   @called = if is_done { @next_lots(number).first() } else { @place_of(number) }
   @interrupted = @interrupted_after(call, shown)
-  outcome
 }
 
 // Returns the lots that are interrupted once a call has moved the block on from `shown`.
@@ -256,47 +372,23 @@ fn Auction.interrupted_after(self, call: Call, shown: LotNumber?) -> List<LotNum
 fn Auction.apply(edit self, call: Call, number: LotNumber) -> Outcome {
   require @lots.has(number)
 
+  is_group = @lots[number].leader is not none
   match call {
     :room_bid(amount) => :bid_taken(@lots[number].bid_from_room(amount))
     :book_bid(amount) => :bid_taken(@lots[number].bid_from_book(amount))
+    :hammer(paddle) if is_group => @sell_group(number, paddle)
     :hammer(paddle) => @knock_down(number, paddle)
     :choice(items) => @award(number, items)
     :go_to(_) | :go_on(_) => :offered(number)
-    :reopen(_, scope) => {
-      was_grouped = @lots[number].leader is not none
-      removed = group.reopen(edit @lots, number, scope)
-      is_apart = @lots[number].leader is none
-      :reopened(
-        number,
-        removed,
-        is_apart and (was_grouped or removed.any(it => it.group is not none)),
-      )
-    }
-    :join(added) => {
-      @check_has_lot(added)
-      group.join(edit @lots, number, added)
-      :offered(number)
-    }
-    :break_up => {
-      if @lots[number].leader is none { fail Refusal.no_group }
-      if not @lots[number].bids.is_empty() { fail Refusal.cannot_group(number, :bid_standing) }
-      group.break_up(edit @lots, number)
-      :broken_up(number)
-    }
+    :reopen(_, scope) => @reopen(number, scope)
+    :join(added) => @join(number, added)
+    :break_up => @break_up(number)
+    :resume_group(_) => @resume_group(number)
     :strike_bid => {
       @lots[number].strike_last_bid()
       :bid_struck
     }
-    :pass if @lots[number].leader is not none => {
-      passed = group.pass(edit @lots, number)
-      @latest = :group_pass(passed)
-      :passed_group(passed.numbers())
-    }
-    :resume_group(_) => {
-      :group_pass(passed) = copy @latest else fail Refusal.no_group
-      if passed.leader != number { fail Refusal.no_group }
-      if group.resume(edit @lots, passed) { :offered(number) } else { :broken_up(number) }
-    }
+    :pass if is_group => @pass_group(number)
     :pass => {
       @lots[number].pass()
       @latest = :pass(number)
@@ -309,17 +401,9 @@ fn Auction.apply(edit self, call: Call, number: LotNumber) -> Outcome {
   }
 }
 
-// With a group or only one item left there's nothing to choose, so the hammer sells it.
+// With only one item left there's nothing to choose, so the hammer sells it.
 fn Auction.knock_down(edit self, number: LotNumber, paddle: Paddle) -> Outcome {
   require @lots.has(number)
-
-  if @group_of(number) is some(whole) {
-    won = group.sell(edit @lots, number, paddle, @last_sale + 1)
-    @last_sale += 1
-    @latest = :sale
-    open_account(edit @buyers, paddle)
-    return :sold_group(whole.numbers, won)
-  }
 
   win = @lots[number].knock_down(paddle)
   items = @lots[number].unsold_items()

@@ -13,6 +13,10 @@ spec fn charges_on(lots: Map<LotNumber, Lot>, number: LotNumber) -> [Charge] {
   lot.charges
 }
 
+spec fn leader_on(lots: Map<LotNumber, Lot>, number: LotNumber) -> LotNumber? {
+  lots.get(number)?.leader
+}
+
 spec fn winner_on(lots: Map<LotNumber, Lot>, number: LotNumber) -> Win? {
   lot = try lots.get(number)
   if lot.stage is :choosing(win) { win } else { none }
@@ -51,9 +55,51 @@ spec fn is_sale(
       == charges_on(before.lots, number) + items.map(item => Charge { item, sale, win })
 }
 
+// Whether this paddle has won a lot at its last bid, and has its last item or is left to choose.
+spec fn is_knocked_down(
+  before: Auction,
+  after: Auction,
+  number: LotNumber,
+  paddle: Paddle,
+  outcome: Outcome,
+) -> Bool {
+  win = winning(before.lots[number], paddle) else return false
+  if before.lots[number].unsold_items() is [item] {
+    is_sale(before, after, number, win, [item]) and outcome == :sold(number, win, 1)
+  } else {
+    after.lots[number].charges == before.lots[number].charges
+      and after.lots[number].stage == :choosing(win)
+      and outcome == :choosing(win)
+  }
+}
+
+// Whether a lot is still to sell under its own number. One in a group only is if it's the leader.
+spec fn is_offered(lot: Lot, number: LotNumber) -> Bool {
+  not lot.is_closed() and (lot.leader else number) == number
+}
+
 // Whether the interrupted lot at this position is the latest that's open, apart from the block's.
 spec fn is_due_back(auction: Auction, position: Int, block: Int) -> Bool {
   every i, number in auction.interrupted {
-    i < position or (i == position) == (number != block and not auction.lots[number].is_closed())
+    i < position
+      or (i == position) == (number != block and is_offered(auction.lots[number], number))
+  }
+}
+
+// Whether a call reaches a lot through a group: one that it's put in, is in, or is coming back to.
+spec fn is_drawn_in(
+  lots: Map<LotNumber, Lot>,
+  block: LotNumber?,
+  call: Call,
+  number: LotNumber,
+) -> Bool {
+  lot = lots[number]
+  match call {
+    :join(added) => added == number
+    :hammer(_) | :pass | :break_up => lot.leader is not none and lot.leader == block
+    :resume_group(_) => lot.stage is :passed
+    :reopen(named, scope) =>
+      lots.has(named) and group.is_reached(lots, lots[named].sales_in(scope), lot)
+    else => false
   }
 }

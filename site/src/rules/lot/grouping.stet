@@ -45,7 +45,22 @@ pub fn Lot.award_share(edit self, charge: Charge) {
   @charges.push(charge)
 }
 
-pub fn Lot.has_part_in(self, sales: [Int]) -> Bool { @charges.any(it => sales.has(it.sale)) }
+// The numbers of the sales that a reopening is about.
+pub fn Lot.sales_in(self, scope: Scope) -> List<Int> {
+  claim every sale: Int {
+    result.has(sale) == any charge in @charges {
+      charge.sale == sale and (scope is :whole_lot or scope == :sale(sale))
+    }
+  }
+
+  @charges.filter(charge => scope.covers(charge)).map(charge => charge.sale)
+}
+
+pub fn Lot.has_part_in(self, sales: [Int]) -> Bool {
+  claim result == any charge in @charges { sales.has(charge.sale) }
+
+  @charges.any(charge => sales.has(charge.sale))
+}
 
 // Takes these sales' charges off their bills, and leaves the lot open, alone and with no bid.
 pub fn Lot.take_back(edit self, sales: [Int]) {
