@@ -335,6 +335,10 @@ pub fn reopen(edit lots: Lots, number: LotNumber, scope: Scope) -> List<Charge> 
   claim every other, was in old lots { is_reached(old lots, sales, was) or lots[other] == was }
 
   prove every charge in lots[number].charges { scope.covers(charge) == sales.has(charge.sale) }
+  prove if scope is :whole_lot {
+    lots[number].charges.filter(charge => not sales.has(charge.sale)).is_empty()
+  }
+
   shared = lots[number].charges.first_where(it => scope.covers(it) and it.group is not none)
   if shared?.group is some(whole) {
     return reopen_together(edit lots, lots[number].sales_in(scope), whole)

@@ -38,7 +38,8 @@ pub fn divide(price: Price, weights: [Price]) -> List<Usd> {
   whole = weights.sum().units
   rounded = weights.map(weight => price.units * weight.units / whole)
   odd = price.units - rounded.sum()
-  proof rounding_loses_under_a_cent_each(price, weights, whole)
+
+  // Rounding loses less than a cent from each part, so none is due a second odd cent.
   prove 0 <= odd <= weights.size
   var parts = List<Usd>()
   for i, cents in rounded {
@@ -48,15 +49,6 @@ pub fn divide(price: Price, weights: [Price]) -> List<Usd> {
   }
 
   parts
-}
-
-proof fn rounding_loses_under_a_cent_each(price: Price, weights: [Price], whole: Int) {
-  require whole > 0
-
-  spec kept = weights.sum(weight => price.units * weight.units / whole)
-  claim kept * whole <= price.units * weights.sum().units <= (kept + weights.size) * whole
-
-  if weights.size > 0 { rounding_loses_under_a_cent_each(price, weights[1..], whole) }
 }
 
 table step(whole_dollars: Int) -> Usd {

@@ -33,6 +33,18 @@ fn Auction.sell_group(edit self, leader: LotNumber, paddle: Paddle) -> Outcome {
     }
   }
 
+  prove every number, lot in @lots {
+    every charge in lot.charges {
+      if charge.sale <= @last_sale {
+        is_only_sale(old @lots, charge.sale, origin_of(number, charge))
+      }
+    }
+  }
+
+  prove every number, lot in @lots {
+    every charge in lot.charges { is_only_sale(@lots, charge.sale, origin_of(number, charge)) }
+  }
+
   @last_sale += 1
   @latest = :sale
   open_account(edit @buyers, paddle)

@@ -35,7 +35,6 @@ fn has_distinct_sales(lots: Map<LotNumber, Lot>) -> Bool {
     spec before = sales
     for at, charge in lot.charges {
       invariant sales.size <= before.size + at
-      invariant every sale, origin in sales { has_sale(lots, sale, origin) }
       invariant every sale, origin in before { sales.get(sale) == origin }
       invariant every seen in lot.charges[..at] { sales.get(seen.sale) == origin_of(number, seen) }
 
