@@ -76,6 +76,7 @@ shared in proportion to the weights, each share is rounded down to the cent, and
 one each, by lot number and then by letter. If any item has a reserve, the group's is the sum of all
 the weights. A price is refused if it's below that, or if it leaves an item with nothing even after
 the odd cents. Each item is a line at its share, which gives the group's lots and its whole price.
+Five or more lots in a row are written as a range, such as 20–45.
 
 **Taking it back.** Reopening any part of a group's sale removes all of it, in every lot, and the
 group returns with its bid standing. Other sales stay, unless their whole lot was reopened. `-`
@@ -103,17 +104,24 @@ may change are on every method of a lot or an auction, so they also cover one th
 
 - **No item is sold twice.** Every item is either charged once, or listed once as unsold under its
   own seller, and never both.
-- **Only a hammer or a choice adds a charge.** It's in the lot on the block, to the paddle that was
-  called, at the last bid, for each item taken. A call that's refused changes no charge, and nor
-  does a change to the catalog, the people or the written bids. Nor can such a change lose a winner
-  who's still choosing.
+- **Only a hammer or a choice adds a charge.** It's in the lot or the group on the block, to the
+  paddle that was called, at the last bid or a share of it, for each item taken. A call that's
+  refused changes no charge, and nor does a change to the catalog, the people or the written bids.
+  Nor can such a change lose a winner who's still choosing.
 - **Reopening a lot removes its charges.** No two sales share a number, so reopening one sale of a
   choice lot removes just that sale's. No other call removes or alters a charge.
+- **A group's shares add up to its price, to the cent,** and at the hammer none is below its item's
+  reserve.
+- **A group's sale is on one buyer's bill whole, or on none.** The hammer charges that buyer for all
+  that's left of its lots, and a reopening takes every charge of a sale or none.
+- **No group is sold while a written bid still wants an item from one of its lots,** or to a paddle
+  that has left one there. A lot in a group can't be corrected, removed or given a written bid.
 - **Taking back a pass changes no charge, rate or payment,** and bills and statements follow from
   those. `R` alone never removes a sale that another sale or a pass has followed.
 - **An interrupted lot comes back as it was left.** Once the lot on the block is sold out or passed,
   the latest interrupted lot that's still open takes its place. Until then, the only call that
-  forgets it is going to a lot by its number or its button.
+  forgets it is going to a lot by its number or its button. This leaves out a lot that's put in a
+  group meanwhile, or that a reopening reaches through a group.
 - **Once a bid stands, one from the room of ten times what's asked needs a second press.**
 - **An absent buyer is never prompted, bid or charged above their limit,** or sold more items than
   they asked for, for as long as their written bid stands. Nor is a prompt higher than it takes to
@@ -128,9 +136,10 @@ may change are on every method of a lot or an auction, so they also cover one th
 - **Each fee is its rate of the right amount, to the nearest cent,** and no seller ends up owing
   money. What a registered buyer has paid only changes by a payment or a refund. A rate or an
   exemption only changes where it's edited, and a lot only leaves the catalog when it's removed.
-- **A fair call isn't refused.** A lot that's open takes a higher bid from the room, the bid that's
-  prompted, a written bid from someone new to it, and the hammer for a rightful winner. A winner's
-  choice of what's left goes through. So does reopening a sale, unless that lot is mid-choice.
+- **A fair call isn't refused.** A lot or a group that's open takes a higher bid from the room. A lot
+  that's in no group also takes the bid that's prompted, a written bid from someone new to it, and
+  the hammer for a rightful winner. A winner's choice of what's left goes through. So does reopening
+  a sale, unless one of its lots is mid-choice.
 - **The book doesn't hold up the hammer.** Once the prompted bid is made, no other is due, and it
   has met the reserve if its limit allows.
 
@@ -143,8 +152,9 @@ not across two calls.
 **Checked at run time.** An auction that's read from a backup or from the browser is refused if it
 lacks its terms or one of its lists, sells an item twice, goes over a written bid, names a buyer or
 a seller who isn't there, or has sales whose numbers clash with each other or with the next. So is
-one whose interrupted lots are missing or repeated. That can't show an edit by hand that keeps those
-rules, such as a lower price or two written bids that are swapped.
+one whose interrupted lots are missing or repeated, whose group has no leader or has a lot that's
+closed or wanted, or whose group's sale doesn't add up. That can't show an edit by hand that keeps
+those rules, such as a lower price or two written bids that are swapped.
 
 **Only tested:**
 
@@ -152,6 +162,8 @@ rules, such as a lower price or two written bids that are swapped.
 - that interrupted lots keep their order while they wait, and which lot comes up if there are none;
 - that an absent buyer who has all they asked for never holds the bid;
 - the question before a new rate changes paid bills, and its figures;
+- against a slow model: when a group can be made, sold or broken up, which item gets which share and
+  the odd cents, and whether it returns whole or apart;
 - that a sale goes through from the first bid to the bill;
 - which bid stands after a reopening, a pass, a withdrawal or a bid that's struck out;
 - the size of a step, and the wording and order of the lines and the unsold goods;
@@ -161,7 +173,8 @@ rules, such as a lower price or two written bids that are swapped.
 - that a long list of unsold goods prints whole, and each bill and statement starts a sheet;
 - a number pad's comma, and opening with no network.
 
-The speed was measured by hand. With 1,000 lots and 300 buyers, a key takes about 11 ms.
+The speed was measured by hand. With 1,000 lots and 300 buyers, a key takes about 11 ms. With all
+1,000 in one group, it takes up to 0.1 s.
 
 ## Other rules and limits
 
@@ -181,7 +194,7 @@ The speed was measured by hand. With 1,000 lots and 300 buyers, a key takes abou
   price and the premium together.
 - A change of rate also applies to what's already sold. If a new premium or tax would change the
   total of any bill with money paid on it, the page first says how many and by how much in all, and
-  asks. Declining changes nothing.
+  asks. Declining changes nothing. Changing one buyer's tax exemption needs no confirmation.
 - Amounts are in dollars. Lots and paddles go up to 9999, and a choice has up to 99 items.
 - A number pad's comma is a decimal point. The main keyboard's has to mark thousands, as in `1,250`.
 - A pasted catalog is refused if it has ditto marks for prices or across rows, known headings in the
@@ -205,7 +218,7 @@ paths with index.html.
 
 | In site/src | |
 |-|-|
-| rules/ | The rules and their claims, with no vars or views. Start at lot.stet |
+| rules/ | The rules and their claims, with no vars or views. Start at lot.stet, and then group.stet |
 | ledger.stet | The saved auction, and undo |
 | clerk/ | The keypad's screen |
 | office/ | The other screens and their forms |
