@@ -367,3 +367,9 @@ test "a question about one lot isn't answered for a group that another tab has m
   key_in(first, "+")
   expect text_of(second, ".standing") == "The room has it at $50 asking $55 for all"
 }
+
+test "the help gives the W key" {
+  tab = open_tab("/")
+  tab.click("How to key a sale")
+  expect tab.texts(css("dd")).filter(keys => keys.contains("W")) == ["W", "3 W", "8 W"]
+}

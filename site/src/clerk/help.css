@@ -1,4 +1,5 @@
-dl { display: block; margin-block: 0.5rem 1rem }
+/* The list scrolls by itself, or else a short window would open at its end, by the Close button. */
+dl { display: block; max-height: max(100dvh - 18rem, 8rem); margin-block: 0.5rem 1rem; overflow: auto }
 
 dl div {
   display: flex;

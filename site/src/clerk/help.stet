@@ -40,6 +40,6 @@ pub view Help(on.close) {
       "You needn't key every bid, only the last. With no number pad, = works for + "
       "and Space for ∗. Esc clears the number, and Ctrl+Z undoes."
     </p>
-    <footer><button class="primary" on.click={on.close()}>"Close"</button></footer>
+    <footer><button class="primary" autofocus on.click={on.close()}>"Close"</button></footer>
   </dialog.Dialog>
 }
