@@ -67,12 +67,13 @@ pub fn Auction.next_lots(self, number: Int) -> List<LotNumber> {
   resumed = @interrupted.filter(other => @is_waiting(other, number)).reversed()
   from = resumed.last() else number
   var rest = @lots.keys().filter(other => @is_waiting(other, number) and not resumed.has(other))
-  rest.sort_by(other => (other < from, other))
-  resumed + rest
+  rest.sort()
+  resumed + rest.filter(other => other >= from) + rest.filter(other => other < from)
 }
 
 fn Auction.is_waiting(self, number: LotNumber, block: Int) -> Bool {
-  number != block and not @lots[number].is_closed() and @place_of(number) == number
+  lot = @lots[number]
+  number != block and not lot.is_closed() and (lot.leader else number) == number
 }
 
 // Every sale that stands, from the first to the latest. A group's is listed once, under its leader.
