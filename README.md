@@ -86,7 +86,7 @@ and otherwise needs a number. A lot's number and `R` takes back only that lot's 
 If a returning group's lots now have other unsold items, or a written bid that wants one, they
 return apart, open and with no bid. The lot that was named, or else the leader, goes on the block.
 
-The ticket left these open, so they're for the owner to confirm:
+**The rarer cases.**
 
 - Reopening an earlier sale from a lot that's now in a group breaks that group up, and drops its
   bid, which was for other goods. An ordinary sale's bidding then goes on from its price, as usual.
@@ -96,6 +96,32 @@ The ticket left these open, so they're for the owner to confirm:
 - An interrupted lot that's put in a group goes with the group, and has its turn back if that's
   broken up.
 - A passed group that's been corrected down to one item comes back as a plain lot.
+
+## Moving a sale to the right paddle
+
+On one buyer's bill, each line has a **Move** button, which doesn't print. It names the goods and
+their price, asks for the right paddle, and shows that buyer's name before anything is changed.
+
+Everything that went at that fall of the hammer goes to the new bill, at the same prices, including
+all the lots of a group. Other sales stay, even from the same lot. Premium and tax are worked out
+afresh. Money stays with whoever paid it, so their bill may show a refund.
+
+The sale keeps its place in Just sold and on the board, and reopening it takes it off the new bill.
+The block, its bids, Coming up and what `R` alone takes back stay as they were. A move is one step
+of Undo.
+
+A move is refused, with the reason, if no paddle is typed, if that paddle isn't registered or
+already has the sale, or if another tab has changed the sale since it was shown.
+
+The ticket doesn't mention written bids, so these are for the owner to confirm:
+
+- A paddle with a written bid on any of the sale's lots has to withdraw that first, as it would to
+  win at the hammer. Otherwise a move could go over its limit, or past an earlier equal one.
+- A sale that a written bid won can be moved, though that buyer's limit may be above the price. The
+  form warns of it. It then counts as a sale in the room, and the written bid wants those items
+  again, so it's prompted for any that are left or reopened.
+- While that written bid stands, such a move is refused if its lot is in a group, or if a winner is
+  choosing from it. Neither can take a new written bid.
 
 ## The rules, and what's proved
 
