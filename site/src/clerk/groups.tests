@@ -134,8 +134,8 @@ test "a group's price is shared between its sellers, and each line says of what"
   expect tab.texts(css(".latest li"))[0]
     == "10 Lots 10 and 12 for one money: Cider press with grinder + Schoolhouse clock "
       + "27 Rosa Alvarez $40"
-  press = "10 | Cider press with grinder · share of $40.00 for lots 10 and 12, one money | $26.67"
-  clock = "12 | Schoolhouse clock · share of $40.00 for lots 10 and 12, one money | $13.33"
+  press = "10 | Cider press with grinder share of $40.00 for lots 10 and 12, one money | $26.67"
+  clock = "12 | Schoolhouse clock share of $40.00 for lots 10 and 12, one money | $13.33"
   tab.visit("/buyers/27")
   expect rows(tab) == [press, clock] and text_of(tab, ".total td") == "$46.75"
   tab.visit("/sellers/1")

@@ -34,7 +34,7 @@ pub view Account(lines: [Line], empty: Str, children: view()) {
             {line.description} if line.charge.win.is_absentee { <small>" · written bid"</small> }
             if line.charge.group is some(whole)
                 and @group_names.get(line.charge.sale) is some(lots) {
-              <small>" · share of {exact(whole.price)} for {lots}, one money"</small>
+              <small>" share of {exact(whole.price)} for {lots}, one money"</small>
             }
           </td>
           <td class="amount">{exact(line.price())}</td>
