@@ -7,7 +7,7 @@ import ./lot { Charge, Listing, Lot, OneMoney, Sale, Scope, SellerId, Win }
 import ./money { Price, Rate, Usd }
 import ./refusal { Refusal }
 
-part auction/calls, auction/group_calls, auction/sale_numbers, auction/specs
+part auction/calls, auction/group_calls, auction/moves, auction/sale_numbers, auction/specs
 
 pub type LotNumber = Int where 1 <= it <= 9999, "A lot's number is from 1 to 9999."
 
@@ -77,8 +77,9 @@ pub type Auction {
     every number: LotNumber { written_on(@lots, number) == written_on(old @lots, number) }
   }
 
-  // Nothing that's done in the office adds, alters or removes a charge or a winner.
-  claim every pub method except [record] {
+  // Nothing that's done in the office adds, alters or removes a charge or a winner, except that a
+  // move changes whose charge it is.
+  claim every pub method except [record, move_sale] {
     every number: LotNumber { charges_on(@lots, number) == charges_on(old @lots, number) }
   }
   claim every pub method except [record] {
@@ -89,7 +90,7 @@ pub type Auction {
   claim every pub method except [record] { @latest == old @latest and @last_sale == old @last_sale }
 
   // Nor does it correct, remove or leave a written bid on a lot that's in a group.
-  claim every pub method except [record, withdraw_bid] {
+  claim every pub method except [record, withdraw_bid, move_sale] {
     every number, before in old @lots { before.leader is none or @lots.get(number) == before }
   }
 

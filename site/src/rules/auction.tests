@@ -191,3 +191,86 @@ test "an auction isn't read if a group's sale isn't whole, or a group has no lea
   expect read_auction(text) == with_groups()
   expect read_auction(text.replace(sound, broken)) is none
 }
+
+// Who has each sale, from the first to the latest.
+fn buyers_of_sales(auction: Auction) -> List<Paddle> {
+  auction.sales().map(((_, sale)) => sale.win.paddle)
+}
+
+test "a move takes one sale from a lot that has several, and can be taken back by another" {
+  var auction = three_sales()
+  auction.move_sale(2, 8)
+  expect buyers_of_sales(auction) == [7, 8, 8] and auction.lots[2].bought_by(8) == 3
+  auction.move_sale(2, 7)
+  expect auction == three_sales()
+}
+
+test "a group's sale moves whole" {
+  var auction = with_groups()
+  auction.move_sale(1, 8)
+  expect auction.lots[1].bought_by(8) == 1 and auction.lots[3].bought_by(8) == 1
+  expect read_auction(json.encode(auction)) == auction
+}
+
+test "a move needs a sale that stands, and another paddle that's registered" {
+  var auction = three_sales()
+  expect auction.move_sale(4, 8) fails :no_such_sale
+  expect auction.move_sale(1, 9) fails :no_such_paddle(9)
+  expect auction.move_sale(1, 7) fails :already_has_sale(7)
+  expect auction == three_sales()
+}
+
+// Paddle 7's written bid for one crock has won it at $10, in sale 1. Two are left on the block.
+fn with_filled_bid() -> Auction {
+  var auction = small_auction()
+  for paddle in [8, 9] { auction.register(paddle, Buyer {}) }
+  auction.leave_bid(2, WrittenBid { paddle: 7, limit: 50 })
+  record_all(edit auction, [:go_to(2), :book_bid(10), :hammer(7), :choice([0])])
+  auction
+}
+
+test "a written bid on any of a sale's lots has to be withdrawn before its paddle takes the sale" {
+  var auction = with_filled_bid()
+  record_all(edit auction, [:go_to(3), :join(2), :room_bid(30), :hammer(8)])
+  before = copy auction
+  expect auction.move_sale(2, 7) fails :new_buyer_is_absent(7, 2)
+  expect auction == before
+  auction.withdraw_bid(2, 7)
+  auction.move_sale(2, 7)
+  expect buyers_of_sales(auction) == [7, 7]
+}
+
+test "a move doesn't give a lot to the later of two equal limits" {
+  var auction = small_auction()
+  auction.register(6, Buyer { name: "Bo" })
+  for paddle in [7, 6] { auction.leave_bid(1, WrittenBid { paddle, limit: 50 }) }
+  record_all(edit auction, [:book_bid(50), :hammer(7)])
+  expect auction.move_sale(1, 6) fails :new_buyer_is_absent(6, 1)
+}
+
+test "a written bid's sale becomes one in the room, and the bid wants an item again" {
+  var auction = with_filled_bid()
+  expect auction.lots[2].prompt() is none
+  auction.move_sale(1, 8)
+  expect auction.lots[2].prompt()?.written.paddle == 7
+  auction.record(:reopen(2, :sale(1)))
+  expect auction.lots[2].standing() == Bid { amount: 10 }
+}
+
+test "a move doesn't make a written bid want a lot that's in a group" {
+  var auction = with_filled_bid()
+  auction.record(:join(3))
+  expect auction.move_sale(1, 8) fails :wanted_from_group(7, 2)
+  auction.withdraw_bid(2, 7)
+  auction.move_sale(1, 8)
+  expect buyers_of_sales(auction) == [8] and auction.group_of(2)?.numbers == [2, 3]
+}
+
+test "nor one whose winner is still choosing" {
+  var auction = with_filled_bid()
+  record_all(edit auction, [:room_bid(5), :hammer(9)])
+  expect auction.move_sale(1, 8) fails :wanted_from_choice(7, 2)
+  auction.record(:choice([1]))
+  auction.move_sale(1, 8)
+  expect buyers_of_sales(auction) == [8, 9]
+}

@@ -6,7 +6,7 @@ import ./book { Bid, Paddle, Prompt, WrittenBid, max_items }
 import ./money { Price, Usd }
 import ./refusal { Obstacle, Refusal }
 
-part lot/bidding, lot/grouping, lot/selling
+part lot/bidding, lot/grouping, lot/moving, lot/selling
 
 pub type SellerId = Int
 
@@ -83,7 +83,7 @@ pub type Lot {
   claim every method except [leave_bid, withdraw_bid] { @written == old @written }
 
   // A charge only comes from a win, and a win only from the hammer, so no sale escapes its rules.
-  claim every method except [award, award_share, reopen, take_back] { @charges == old @charges }
+  claim every method except [award, award_share, move_sale, reopen, take_back] { @charges == old @charges }
   claim every method except [knock_down] { @stage is not :choosing(_) or @stage == old @stage }
 
   // The seller, the reserve and the items only change by a correction.

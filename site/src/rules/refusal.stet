@@ -38,6 +38,11 @@ pub type Refusal =
   | cannot_group(number: Int, obstacle: Obstacle)
   | in_group
   | no_group
+  | no_such_sale
+  | already_has_sale(Paddle)
+  | new_buyer_is_absent(paddle: Paddle, number: Int)
+  | wanted_from_group(paddle: Paddle, number: Int)
+  | wanted_from_choice(paddle: Paddle, number: Int)
   | no_such_lot(Int)
   | no_such_paddle(Paddle)
   | no_such_seller
@@ -93,6 +98,16 @@ pub fn Refusal.message(self) -> Text {
     :cannot_group(number, obstacle) => "Lot {number} {obstacle.words}."
     :in_group => "That lot is in a group. Break the group up first."
     :no_group => "That group is no longer there."
+    :no_such_sale => "That sale is no longer there."
+    :already_has_sale(paddle) => "Paddle {paddle} already has this sale."
+    :new_buyer_is_absent(paddle, number) =>
+      "Paddle {paddle} left a written bid on lot {number}. If they bid here, withdraw it first."
+    :wanted_from_group(paddle, number) =>
+      "Paddle {paddle}'s written bid would want lot {number} again, and that's in a group. "
+        + "Break the group up or withdraw the bid first."
+    :wanted_from_choice(paddle, number) =>
+      "Paddle {paddle}'s written bid would want lot {number} again, and its winner is still "
+        + "choosing. Finish that first."
     :no_such_lot(number) => "There's no lot {number}."
     :no_such_paddle(paddle) => "Paddle {paddle} isn't registered."
     :no_such_seller => "Choose a seller."

@@ -1,0 +1,44 @@
+part of lot
+
+// One lot's side of moving a sale to the right paddle.
+
+// The new buyer has no written bid on the lot, so the sale is then one in the room.
+fn Charge.moved_to(self, paddle: Paddle) -> Charge {
+  Charge { ..self, win: Win { paddle, price: @win.price, is_absentee: false } }
+}
+
+// Returns why this lot's part of a sale can't go to this paddle, or none if it can or has no part.
+pub fn Lot.move_refusal(self, number: LotNumber, sale: Int, paddle: Paddle) -> Refusal? {
+  for charge in @charges {
+    if charge.sale != sale { continue }
+    owner = charge.win.paddle
+    if owner == paddle { return :already_has_sale(paddle) }
+
+    // A move mustn't get round a limit, or round the order of the written bids.
+    if @has_written_bid(paddle) { return :new_buyer_is_absent(paddle, number) }
+
+    // The written bid that won would want these items again, which is like leaving a new one.
+    if @has_written_bid(owner) {
+      if @leader is not none { return :wanted_from_group(owner, number) }
+      if @stage is :choosing(_) { return :wanted_from_choice(owner, number) }
+    }
+  }
+
+  none
+}
+
+// Whether the written bids allow it, which is what keeps a lot's claims true.
+pub spec fn Lot.may_move(self, sale: Int, paddle: Paddle) -> Bool {
+  every charge in @charges {
+    charge.sale != sale or every left in @written {
+      left.paddle != paddle
+        and (left.paddle != charge.win.paddle or (@leader is none and @stage is not :choosing(_)))
+    }
+  }
+}
+
+pub fn Lot.move_sale(edit self, sale: Int, paddle: Paddle) {
+  proved require @may_move(sale, paddle)
+
+  @charges = @charges.map(charge => if charge.sale == sale { charge.moved_to(paddle) } else { charge })
+}
