@@ -70,7 +70,7 @@ test "the highest price for a group of the dearest goods is shared to the cent" 
   key_in(tab, "wwwww + 7;;")
   tab.visit("/buyers/7")
   expect text_of(tab, ".total td") == "$9,999,999.99"
-  expect text_of(tab, "tbody tr:first-child td")
+  expect text_of(tab, "tbody tr:first-child td:not(.move)")
     == "1 | Gold bars (A) share of $9,999,999.99 for lots 1–6, one money | $16,835.02"
   expect text_of(tab, "tbody tr:last-child .amount") == "$16,835.01"
 }

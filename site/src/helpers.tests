@@ -17,13 +17,15 @@ pub fn fill(tab: BrowserTab, entries: [(Str, Str)]) {
   for (label, text) in entries { tab.type(label, text) }
 }
 
-// Each row of the one table that's showing. Empty cells are left out, as are a long list's spacers.
+// Each row of the one table that's showing. Empty cells are left out, as are a bill's Move buttons
+// and a long list's spacers.
 pub fn rows(tab: BrowserTab, within: Str = "tbody") -> List<Text> {
   var found = List<Text>()
 
   // A spacer with no height isn't counted, though it comes first.
   for row in 1..=tab.count(css("{within} tr")) + 1 {
-    cells = tab.texts(css("{within} tr:nth-child({row}) > *")).filter(cell => not cell.is_empty())
+    cells = tab.texts(css("{within} tr:nth-child({row}) > :not(.move)"))
+      .filter(cell => not cell.is_empty())
     if not cells.is_empty() { found.push(cells.join(" | ")) }
   }
 

@@ -1,14 +1,16 @@
 import widgets/toasts
 import ../layout { Layout }
 import ../ledger
-import ../rules/accounts { Bill }
+import ../rules/accounts { Bill, Line }
 import ../rules/book { Paddle }
 import ../rules/money { Usd, exact, percent }
 import ./buyer_form { BuyerForm }
+import ./move_form { MoveForm }
 import ./paper { Account, Paper, PrintButton, Sum, Toolbar }
 
 view OneBill(paddle: Int) at "/buyers/{paddle}" in Layout {
   var is_editing = false
+  var moving: List<Line>? = none
 
   live bill = ledger.settled.bills.first_where(it => it.paddle == paddle)
 
@@ -22,7 +24,12 @@ view OneBill(paddle: Int) at "/buyers/{paddle}" in Layout {
       }
     </Toolbar>
     if @bill is some(bill) {
-      <BillPaper bill={bill}/>
+      <BillPaper
+        bill={bill}
+        can_move
+        on.move={@moving = bill.lines.filter(line => line.charge.sale == value)}
+      />
+      if @moving is some(lines) { <MoveForm lines={lines} on.close={@moving = none}/> }
       if @is_editing {
         <BuyerForm existing={bill.paddle} on.close={@is_editing = false}/>
       }
@@ -70,7 +77,7 @@ fn take_payment(paddle: Paddle, amount: Usd) {
   if problem is some(message) { toasts.show(message, kind: :error) }
 }
 
-view BillPaper(bill: Bill) {
+view BillPaper(bill: Bill, can_move: Bool = false, on.move: Int) {
   live terms = ledger.current.terms
   live phone: Text = if bill.buyer.phone.is_empty() { "" } else { " · {bill.buyer.phone}" }
   live tax_rate: Text = if bill.buyer.is_tax_exempt { "exempt" } else { percent(@terms.tax) }
@@ -80,7 +87,12 @@ view BillPaper(bill: Bill) {
     addressee={ledger.current.buyer_name(bill.paddle)}
     detail="Paddle {bill.paddle}{@phone}"
   >
-    <Account lines={bill.lines} empty="Nothing bought.">
+    <Account
+      lines={bill.lines}
+      empty="Nothing bought."
+      can_move={can_move}
+      on.move={on.move(value)}
+    >
       <Sum label="Hammer total" amount={bill.hammer}/>
       <Sum label="Buyer's premium, {percent(@terms.premium)}" amount={bill.premium}/>
       <Sum label="Sales tax, {@tax_rate}" amount={bill.tax}/>

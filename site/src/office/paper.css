@@ -25,6 +25,10 @@ table { display: table; width: 100% }
 .description { width: 100% }
 .amount { text-align: end; white-space: nowrap; font-variant-numeric: tabular-nums }
 
+/* A price lines up with the sums below it, whether or not a button follows. */
+.amount, .move { padding-inline-end: 0 }
+.move { padding-block: 0 }
+
 th[scope="row"], th[scope="row"] + td {
   height: auto;
   padding-block: 0.35rem;

@@ -20,11 +20,20 @@ pub view Paper(kind: Str, addressee: Str, detail: Str, children: view()) {
   </article>
 }
 
-// `children` are the sums that go under the items.
-pub view Account(lines: [Line], empty: Str, children: view()) {
+// `children` are the sums that go under the items. `on.move` is sent the number of a line's sale.
+pub view Account(
+  lines: [Line],
+  empty: Str,
+  can_move: Bool = false,
+  on.move: Int,
+  children: view(),
+) {
   <table>
     <thead>
-      <tr><th>"Lot"</th><th class="description">"Item"</th><th class="amount">"Price"</th></tr>
+      <tr>
+        <th>"Lot"</th><th class="description">"Item"</th><th class="amount">"Price"</th>
+        if can_move and not lines.is_empty() { <th class="move screen-only" aria-label="Corrections"></th> }
+      </tr>
     </thead>
     <tbody>
       for i, line in lines key i {
@@ -38,6 +47,17 @@ pub view Account(lines: [Line], empty: Str, children: view()) {
             }
           </td>
           <td class="amount">{exact(line.price())}</td>
+          if can_move {
+            <td class="move screen-only">
+              <button
+                class="small"
+                aria-label="Move lot {line.number}, {line.description}"
+                on.click={on.move(line.charge.sale)}
+              >
+                "Move"
+              </button>
+            </td>
+          }
         </tr>
       }
       if lines.is_empty() { <tr><td colspan="3" class="muted">{empty}</td></tr> }

@@ -83,7 +83,9 @@ pub type Lot {
   claim every method except [leave_bid, withdraw_bid] { @written == old @written }
 
   // A charge only comes from a win, and a win only from the hammer, so no sale escapes its rules.
-  claim every method except [award, award_share, move_sale, reopen, take_back] { @charges == old @charges }
+  claim every method except [award, award_share, move_sale, reopen, take_back] {
+    @charges == old @charges
+  }
   claim every method except [knock_down] { @stage is not :choosing(_) or @stage == old @stage }
 
   // The seller, the reserve and the items only change by a correction.

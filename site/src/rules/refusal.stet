@@ -66,6 +66,7 @@ pub type Refusal =
   | lot_needed
   | stray_number
   | moved_on
+  | sale_changed
   | paid_bills_changed
   | unreadable_auction
 
@@ -131,6 +132,7 @@ pub fn Refusal.message(self) -> Text {
     :lot_needed => "Type the lot's number first."
     :stray_number => "That key doesn't take a number, so nothing was done."
     :moved_on => "Another tab has moved the sale on, so nothing was done."
+    :sale_changed => "Another tab has changed this sale, so nothing was done."
     :paid_bills_changed =>
       "Another tab has changed the paid bills, so nothing was done. Save again."
     :unreadable_auction => "Open a backup or start a new auction first."

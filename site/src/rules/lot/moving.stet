@@ -40,5 +40,6 @@ pub spec fn Lot.may_move(self, sale: Int, paddle: Paddle) -> Bool {
 pub fn Lot.move_sale(edit self, sale: Int, paddle: Paddle) {
   proved require @may_move(sale, paddle)
 
-  @charges = @charges.map(charge => if charge.sale == sale { charge.moved_to(paddle) } else { charge })
+  @charges =
+    @charges.map(charge => if charge.sale == sale { charge.moved_to(paddle) } else { charge })
 }

@@ -1,0 +1,84 @@
+import widgets/toasts
+import ../ledger
+import ../rules/accounts { Line }
+import ../rules/book { Paddle }
+import ../rules/money { exact }
+import ../rules/refusal { Refusal }
+import ./form_dialog { FormDialog }
+
+// `lines` are all of one sale's, as they were when its button was pressed.
+pub view MoveForm(lines: [Line], on.close) {
+  var paddle: Paddle? = none
+  var problem: Text? = none
+
+  live owner = lines[0].paddle()
+  live is_from_book = ledger.current.lots.get(lines[0].number)?.has_written_bid(@owner) else false
+
+  fn save() {
+    buyer = @paddle else {
+      @problem = "Type the right paddle first."
+      return
+    }
+
+    @problem = try_move(lines, buyer)
+    if @problem is none {
+      toasts.show("Moved to paddle {buyer}, {ledger.current.buyer_name(buyer)}.")
+      on.close()
+    }
+  }
+
+  <FormDialog
+    title="Move this sale"
+    submit="Move the sale"
+    problem={@problem}
+    on.save={save()}
+    on.close={on.close()}
+  >
+    <ul class="goods">
+      for i, line in lines key i {
+        <li>
+          <span>"Lot {line.number}, {line.description} "</span><span>{exact(line.price())}</span>
+        </li>
+      }
+    </ul>
+    if lines.size > 1 {
+      <p class="together">
+        <span>"These went together "</span><span>{exact(lines.sum(line => line.price()))}</span>
+      </p>
+    }
+    if @is_from_book {
+      <p class="alert warning">
+        "Paddle {@owner}'s written bid won this, and will be unfilled again."
+      </p>
+    }
+    <label>
+      "The right paddle"
+      <input
+        aria-label="The right paddle"
+        inputmode="numeric"
+        autofocus
+        value={edit @paddle}
+        on.input={@problem = none}
+      />
+      <output>{name_for(@paddle)}</output>
+    </label>
+  </FormDialog>
+}
+
+fn name_for(paddle: Paddle?) -> Text {
+  typed = paddle else return ""
+  if ledger.current.buyers.has(typed) { ledger.current.buyer_name(typed) } else { "Not registered" }
+}
+
+// Returns why the move was refused, or none if it was made.
+fn try_move(lines: [Line], paddle: Paddle) -> Text? {
+  sale = lines[0].charge.sale
+  ledger.attempt("moving a sale to paddle {paddle}", auction => {
+    // Another tab may have moved it, or undone it and given its number to another sale.
+    if accounts.sold_lines(auction).filter(line => line.charge.sale == sale) != lines {
+      fail Refusal.sale_changed
+    }
+
+    auction.move_sale(sale, paddle)
+  })
+}

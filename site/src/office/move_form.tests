@@ -1,0 +1,150 @@
+// Moving a sale to the right paddle, from the bill to the board.
+import test_tabs { BrowserTab, css, open_tab }
+import ../helpers { key_in, reply, rows, text_of }
+
+with test_tabs
+
+const planes = "Move lot 1, Box of hand planes and spokeshaves"
+
+// These go by the links, since a visit would forget what there is to undo.
+fn open_bill(tab: BrowserTab, name: Str) {
+  tab.click("Buyers")
+  tab.click(name)
+}
+
+fn move(tab: BrowserTab, button: Str, paddle: Str) {
+  tab.click(button)
+  confirm(tab, paddle)
+}
+
+fn confirm(tab: BrowserTab, paddle: Str) {
+  tab.type("The right paddle", paddle)
+  tab.click("Move the sale")
+}
+
+// A bill's or a statement's total, and then what's left to pay or refund if anything was paid.
+fn totals(tab: BrowserTab, address: Str) -> Text {
+  tab.visit(address)
+  text_of(tab, ".total td")
+}
+
+test "the planes go to the buyer who's named, and the sale goes on as it was" {
+  tab = open_tab("/buyers/12")
+  tab.click(planes)
+  expect text_of(tab, "dialog li") == "Lot 1, Box of hand planes and spokeshaves $42.50"
+  tab.type("The right paddle", "27")
+  expect text_of(tab, "output") == "Rosa Alvarez" and text_of(tab, ".total td") == "$49.67"
+  tab.click("Move the sale")
+  expect tab.is_visible("Moved to paddle 27, Rosa Alvarez.") and tab.count(css("dialog")) == 0
+  if each(false, true) { tab.reload() }
+  expect rows(tab) == ["Nothing bought."]
+  open_bill(tab, "Rosa Alvarez")
+  expect text_of(tab, ".total td") == "$49.67"
+  tab.click("Keypad")
+  expect text_of(tab, ".tag") == "Lot 4" and text_of(tab, ".standing strong") == "$130"
+  expect tab.texts(css(".latest li")) == [
+    "2 Painted milk cans (A, B) 33 Old Mill Antiques 2 × $30",
+    "1 Box of hand planes and spokeshaves 27 Rosa Alvarez $42.50",
+  ]
+  expect totals(tab, "/sellers/1") == "$34.00"
+}
+
+test "either milk can takes the other with it, the tax is worked out afresh, and one Undo is enough" {
+  tab = open_tab("/buyers/33")
+  tab.click("Move lot 2, Painted milk cans: {each("Red (A)", "Blue (B)")}")
+  expect text_of(tab, "dialog li, .together")
+    == "Lot 2, Painted milk cans: Red (A) $30.00 | Lot 2, Painted milk cans: Blue (B) $30.00 | "
+      + "These went together $60.00"
+  confirm(tab, "48")
+  open_bill(tab, "Amos Yoder")
+  expect text_of(tab, "tfoot td") == "$60.00 | $6.00 | $4.13 | $70.13"
+  tab.click("Totals")
+  expect tab.has_text(css("main"), "$7.05") and text_of(tab, ".billed strong") == "$119.80"
+  tab.click("Undo")
+  expect tab.is_visible("Undid moving a sale to paddle 48.") and tab.is_disabled("Undo")
+  expect totals(tab, "/buyers/33") == "$66.00" and totals(tab, "/buyers/48") == "$0.00"
+}
+
+test "money stays with whoever paid it" {
+  tab = open_tab("/buyers/12")
+  tab.click("Take $49.67")
+  move(tab, planes, "33")
+  expect rows(tab, within: "tfoot")[3..]
+    == ["Total | $0.00", "Paid | $49.67", "Refund due | $49.67"]
+  expect totals(tab, "/buyers/33") == "$112.75"
+}
+
+test "another sale from the same lot stays where it is" {
+  tab = open_tab("/")
+  key_in(tab, "8/ 6+ 12; 3; 5+ 12; 2;")
+  open_bill(tab, "Dale Hutchins")
+  move(tab, "Move lot 8, Oak folding chairs (E)", "56")
+  expect text_of(tab, "tbody td:nth-child(2)")
+    == "Box of hand planes and spokeshaves | Oak folding chairs (A) | Oak folding chairs (B) | "
+      + "Oak folding chairs (C)"
+  expect text_of(tab, ".total td") == "$70.71" and totals(tab, "/buyers/56") == "$11.69"
+  expect rows(tab) == ["8 | Oak folding chairs (D) | $5.00", "8 | Oak folding chairs (E) | $5.00"]
+}
+
+test "a group's sale moves whole, and R takes it off the new bill" {
+  tab = open_tab("/")
+  board = open_tab("/board")
+  key_in(tab, "10/ 12w 40+ 27;")
+  open_bill(tab, "Rosa Alvarez")
+  move(tab, "Move lot 12, Schoolhouse clock", "48")
+  expect text_of(board, "footer") == "Last sale: lots 10 and 12 to paddle 48 at $40"
+  open_bill(tab, "Amos Yoder")
+  expect rows(tab) == [
+    "10 | Cider press with grinder share of $40.00 for lots 10 and 12, one money | $26.67",
+    "12 | Schoolhouse clock share of $40.00 for lots 10 and 12, one money | $13.33",
+  ]
+  expect text_of(tab, ".total td") == "$46.75"
+  tab.click("Keypad")
+  key_in(tab, "r")
+  expect reply(tab) == "Lots 10 and 12 reopened. $40 is off paddle 48's bill."
+  expect text_of(tab, ".particulars") == "Lots 10 and 12"
+  expect text_of(tab, ".standing strong") == "$40" and totals(tab, "/buyers/48") == "$0.00"
+}
+
+test "R still takes back the pass that came before a move" {
+  tab = open_tab("/")
+  key_in(tab, "10/ -")
+  open_bill(tab, "Dale Hutchins")
+  move(tab, planes, "56")
+  tab.click("Keypad")
+  expect text_of(tab, ".tag") == "Lot 11"
+  key_in(tab, "r")
+  expect reply(tab) == "Lot 10 is on the block." and totals(tab, "/buyers/56") == "$49.67"
+}
+
+test "a move that's refused says why, and neither that nor closing the form changes anything" {
+  tab = open_tab("/buyers/12")
+  tab.click(planes)
+  for (paddle, name, problem) in [
+    ("77", "Not registered", "Paddle 77 isn't registered."),
+    ("12", "Dale Hutchins", "Paddle 12 already has this sale."),
+    ("", "", "Type the right paddle first."),
+  ] {
+    confirm(tab, paddle)
+    expect text_of(tab, "output") == name and text_of(tab, ".alert") == problem
+  }
+
+  tab.type("The right paddle", "27")
+  expect text_of(tab, ".alert") == ""
+  if each(true, false) { tab.click("Close") } else { tab.press("escape") }
+  expect tab.count(css("dialog")) == 0 and text_of(tab, ".total td") == "$49.67"
+  expect tab.is_disabled("Undo") and tab.stored(:unsent, "auction") is none
+}
+
+test "only one buyer's bill has the button, and not on paper" {
+  tab = open_tab("/buyers/12")
+  expect tab.is_visible(planes) and text_of(tab, "tbody button") == "Move"
+  tab.set_printing(true)
+  expect not tab.is_visible(planes)
+  expect text_of(tab, "tbody td") == "1 | Box of hand planes and spokeshaves | $42.50"
+  tab.set_printing(false)
+  for address in ["/buyers/bills", "/sellers/1"] {
+    tab.visit(address)
+    expect tab.is_visible("Box of hand planes and spokeshaves") and not tab.is_visible(planes)
+  }
+}
