@@ -130,3 +130,14 @@ test "a backup keeps the latest pass and the interrupted lots" {
   key_in(other, "200+ 48; -")
   expect text_of(other, ".tag") == "Lot 10"
 }
+
+test "a backup keeps a sale that was moved" {
+  tab = open_tab("/buyers/12")
+  tab.click("Move lot 1, Box of hand planes and spokeshaves")
+  tab.type("The right paddle", "27")
+  tab.press("enter")
+  other = open_tab("/", browser: "tablet")
+  open_backup(other, saved_backup(tab))
+  other.click("Replace")
+  expect text_of(other, ".latest li small") == "33 Old Mill Antiques | 27 Rosa Alvarez"
+}

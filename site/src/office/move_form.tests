@@ -148,3 +148,93 @@ test "only one buyer's bill has the button, and not on paper" {
     expect tab.is_visible("Box of hand planes and spokeshaves") and not tab.is_visible(planes)
   }
 }
+
+const anvil = "Move lot 4, Blacksmith's anvil, 140 lb"
+
+test "an absent buyer isn't moved a sale above their limit" {
+  tab = open_tab("/")
+  key_in(tab, "200+ 27;")
+  open_bill(tab, "Rosa Alvarez")
+  move(tab, anvil, "901")
+  expect text_of(tab, ".alert")
+    == "Paddle 901 left a written bid on lot 4. If they bid here, withdraw it first."
+  expect totals(tab, "/buyers/901") == "$0.00"
+}
+
+test "a written bid's sale is moved under a warning, and is then a sale in the room" {
+  tab = open_tab("/")
+  key_in(tab, "*;")
+  open_bill(tab, "Edith Crane")
+  expect rows(tab) == ["4 | Blacksmith's anvil, 140 lb · written bid | $140.00"]
+  tab.click(anvil)
+  expect text_of(tab, ".alert") == "Paddle 901's written bid won this, and will be unfilled again."
+  confirm(tab, "27")
+  open_bill(tab, "Rosa Alvarez")
+  expect rows(tab) == ["4 | Blacksmith's anvil, 140 lb | $140.00"]
+  tab.click("Absentees")
+  expect rows(tab)[0].ends_with("901 Edith Crane | $180.00 | 1 | Sold to another")
+  tab.click("Keypad")
+  key_in(tab, "r")
+  expect text_of(tab, ".standing") == "The room has it at $140 asking $150"
+  expect text_of(tab, ".prompt strong") == "Bid $150 for paddle 901"
+}
+
+test "the form says what to do first if that written bid's lot is in a group or a choice" {
+  (keys, problem) = each(
+    ("5w", "that's in a group. Break the group up or withdraw the bid first."),
+    ("10+ 12;", "its winner is still choosing. Finish that first."),
+  )
+  tab = open_tab("/")
+  key_in(tab, "5/ *; *" + keys)
+  open_bill(tab, "Priya Nair")
+  move(tab, "Move lot 5, Stoneware crocks: 2 gallon (A)", "27")
+  expect text_of(tab, ".alert.danger")
+    == "Paddle 903's written bid would want lot 5 again, and {problem}"
+}
+
+test "the clerk and the cashier work at once, and neither loses anything" {
+  clerk = open_tab("/")
+  cashier = open_tab("/buyers/12")
+  cashier.click(planes)
+  key_in(clerk, "200+ 12; 8/ 6+ 4")
+  confirm(cashier, "27")
+  key_in(clerk, "8; 2;")
+  expect text_of(clerk, ".latest li small")
+    == "48 Amos Yoder | 12 Dale Hutchins | 33 Old Mill Antiques | 27 Rosa Alvarez"
+  expect rows(cashier) == ["4 | Blacksmith's anvil, 140 lb | $200.00"]
+}
+
+test "a sale isn't moved if another tab has reopened it, moved it, or reused its number" {
+  other = open_tab("/")
+  key_in(other, "200+ 12;")
+  tab = open_tab("/buyers/12")
+  tab.click(anvil)
+  match each(0..3) {
+    0 => key_in(other, "r")
+    1 => {
+      open_bill(other, "Dale Hutchins")
+      move(other, anvil, "48")
+    }
+    else => {
+      other.press("ctrl+z")
+      key_in(other, "10/ 50+ 12;")
+    }
+  }
+
+  before = tab.stored(:unsent, "auction")
+  confirm(tab, "27")
+  expect text_of(tab, ".alert") == "Another tab has changed this sale, so nothing was done."
+  expect tab.stored(:unsent, "auction") == before
+}
+
+test "nor if this tab hasn't heard of that yet" {
+  tab = open_tab("/buyers/12")
+  move(tab, planes, "48")
+  moved = tab.stored(:unsent, "auction")
+  tab.click("Undo")
+  tab.click(planes)
+  tab.store(:unsent, "auction", moved, is_heard: false)
+  confirm(tab, "27")
+  expect text_of(tab, ".alert") == "Another tab has changed this sale, so nothing was done."
+  expect totals(tab, "/buyers/48") == "$49.67"
+}

@@ -46,7 +46,12 @@ fn outcome_of(left: WrittenBid, lot: Lot) -> Text {
     return "Won " + won.map(sale => "{sale.items.size} at {spoken(sale.win.price)}").join(", ")
   }
 
-  if lot.is_sold_out() { "Outbid" } else if lot.is_closed() { "Lot passed" } else { "Waiting" }
+  if not lot.is_sold_out() {
+    return if lot.is_closed() { "Lot passed" } else { "Waiting" }
+  }
+
+  // A sale that's moved can leave a written bid with nothing, though nobody reached its limit.
+  if lot.charges.any(it => it.called().price >= left.limit) { "Outbid" } else { "Sold to another" }
 }
 
 live columns = [
