@@ -19,10 +19,12 @@ type Step =
   | reoffer(Number)
   | reopen_lot(Number)
   | reopen_sale(Number, which: u8)
+  | move_sale(Number, which: u8, to: Few)
   | leave_bid(Number)
   | withdraw_bid(Number)
   | correct(Number, items: Few, has_reserve: Bool)
 
+const paddles: List<Paddle> = [7, 8, 901]
 const prices: List<Price> = [0.02, 0.05, 7, 33.34, 57, 100.01, 9_999_999.99]
 
 data Item { number: LotNumber, item: Size }
@@ -40,7 +42,7 @@ type Model {
 
 fn new_model() -> Model {
   var auction = Auction()
-  for paddle in [7, 901] { auction.register(paddle, Buyer {}) }
+  for paddle in paddles { auction.register(paddle, Buyer {}) }
   for name in ["Hale", "Ives"] { auction.put_seller(Seller { name, commission: 20 }) }
   auction.add_lot(4, Listing { title: "Jugs", seller: 1, opening: 3, items: ["", ""] })
   auction.add_lot(2, Listing { title: "Crocks", seller: 2, opening: 7, items: ["", "", ""] })
@@ -182,6 +184,26 @@ fn Model.reopen(edit self, number: LotNumber, scope: Scope) {
   expect @auction.on_block() == (@group_with(number)?.leader else number)
 }
 
+fn Model.move_sale(edit self, charge: Charge, paddle: Paddle) {
+  before = copy @auction
+  owner = charge.win.paddle
+  is_fair = paddle != owner and before.lots.all((number, lot) => {
+    is_busy = @group_with(number) is not none or lot.stage is :choosing(_)
+    lot.charges.all(it => it.sale != charge.sale)
+      or lot.written.all(left => left.paddle != paddle and not (is_busy and left.paddle == owner))
+  })
+
+  @auction.move_sale(charge.sale, paddle) catch _ {
+    expect not is_fair and @auction == before
+    return
+  }
+
+  expect is_fair
+  for edit sale in @sold {
+    if sale.id == charge.sale { sale.paddle = paddle }
+  }
+}
+
 fn Model.pass(edit self, block: LotNumber) {
   is_taken = @call(:pass)
   bundle = @group_with(block) else return
@@ -243,6 +265,10 @@ fn Model.take_step(edit self, step: Step) {
       sales = @auction.lots[number].charges.map(it => it.sale)
       if not sales.is_empty() { @reopen(number, :sale(sales[which % sales.size])) }
     }
+    :move_sale(number, which, to) => {
+      charges = copy @auction.lots[number].charges
+      if not charges.is_empty() { @move_sale(charges[which % charges.size], paddles[to - 1]) }
+    }
     :leave_bid(number) => {
       @auction.leave_bid(number, WrittenBid { paddle: 901, limit: 40 }) catch _ { return }
       expect @group_with(number) is none
@@ -285,7 +311,9 @@ fn Model.check(self) {
     == @sold.sum(sale => sale.shares.size)
 }
 
-test "groups are made, sold, passed and taken back as the slow model says" (steps: List<Step>) {
+test "groups are made, sold, moved, passed and taken back as the slow model says" (
+  steps: List<Step>,
+) {
   var model = new_model()
 
   // Few short runs would get this far by themselves.
@@ -293,6 +321,7 @@ test "groups are made, sold, passed and taken back as the slow model says" (step
     [],
     [:sell(2, 2, false), :join(4, 2), :sell(2, 5, false)],
     [:leave_bid(2), :sell(2, 2, true), :join(2, 1), :join(2, 3), :pass(2)],
+    [:leave_bid(2), :sell(2, 2, true), :join(4, 2)],
   )
   for step in start + steps {
     model.take_step(step)

@@ -1,9 +1,9 @@
 // Random sessions at the keypad, checked against a plain tally of what the clerk was told.
 import json
-import ./accounts
+import ./accounts { Line }
 import ./auction { Outcome }
 import ./keypad { Action, Keypad }
-import ./lot { Charge }
+import ./lot { Charge, Win }
 import ./money { Usd }
 import ./unsold
 
@@ -11,6 +11,7 @@ import ./unsold
 const numbers = ["", "", "", "1", "2", "5", "6", "12", "45", "77", "180", "200", "901", "903"]
 
 // Few random presses would sell, group, pass or reopen a lot, so those have steps of their own.
+// So does the cashier's move.
 type Step =
   | press(number: u8, action: Action)
   | sell(number: u8)
@@ -20,6 +21,7 @@ type Step =
   | go_on
   | join(leader: u8, added: u8)
   | withdraw_leader
+  | move(line: u8, buyer: u8)
 
 // The latest sale or pass that was read back, and its lots. A pass has no charges.
 data Latest {
@@ -169,6 +171,41 @@ fn Session.take_back(edit self) {
   }
 }
 
+// What the keypad shows, and what R alone would do.
+fn keypad_view(auction: Auction) -> (LotNumber?, List<LotNumber>, List<Int>, Call?) {
+  block = auction.on_block()
+  taking_back: Call? = Keypad().meaning(:reopen, auction) catch _ { none }
+  (block, auction.next_lots(block else 0), auction.sales().map(((_, sale)) => sale.id), taking_back)
+}
+
+// Moves the sale that a line is from. Nothing else may change, apart from the two bills.
+fn Session.move(edit self, line: Line, paddle: Paddle) {
+  before = copy @auction
+  lines = accounts.sold_lines(before).filter(it => it.charge.sale == line.charge.sale)
+  is_fair = paddle != line.paddle() and lines.all(it => {
+    lot = before.lots[it.number]
+    is_busy = lot.leader is not none or lot.stage is :choosing(_)
+    not lot.has_written_bid(paddle) and not (is_busy and lot.has_written_bid(line.paddle()))
+  })
+
+  @auction.move_sale(line.charge.sale, paddle) catch _ {
+    expect not is_fair and @auction == before
+    return
+  }
+
+  expect is_fair and keypad_view(@auction) == keypad_view(before)
+  expect @auction.lots.all((number, lot) => lot.bids == before.lots[number].bids)
+  expect accounts.settle(@auction).statements.map(it => it.proceeds())
+    == accounts.settle(before).statements.map(it => it.proceeds())
+  for moved in lines {
+    @tally[line.paddle()] -= moved.price()
+    @tally.get_or_insert(paddle, 0) += moved.price()
+    if @latest.charges.find(moved.charge) is some(at) {
+      @latest.charges[at].win = Win { paddle, price: moved.price(), is_absentee: false }
+    }
+  }
+}
+
 fn Session.take_step(edit self, step: Step) {
   match step {
     :press(number, action) => @press(numbers[number % numbers.size], action)
@@ -189,6 +226,12 @@ fn Session.take_step(edit self, step: Step) {
       number = @auction.on_block() else return
       due = @auction.lots[number].prompt() else return
       @auction.withdraw_bid(number, due.written.paddle)
+    }
+    :move(line, buyer) => {
+      lines = accounts.sold_lines(@auction)
+      if not lines.is_empty() {
+        @move(lines[line % lines.size], buyers[buyer % buyers.size].0)
+      }
     }
   }
 }
