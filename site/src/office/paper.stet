@@ -32,7 +32,9 @@ pub view Account(
     <thead>
       <tr>
         <th>"Lot"</th><th class="description">"Item"</th><th class="amount">"Price"</th>
-        if can_move and not lines.is_empty() { <th class="move screen-only" aria-label="Corrections"></th> }
+        if can_move and not lines.is_empty() {
+          <th class="move screen-only" aria-label="Corrections"></th>
+        }
       </tr>
     </thead>
     <tbody>

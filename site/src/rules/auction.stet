@@ -2,8 +2,8 @@
 import json { Json, RawJson }
 import unicode
 import ./book { Bid, Paddle, WrittenBid }
-import ./group { Group, PassedGroup }
-import ./lot { Charge, Listing, Lot, OneMoney, Sale, Scope, SellerId, Win }
+import ./group { Group, Lots, PassedGroup }
+import ./lot { Charge, Listing, Lot, OneMoney, Sale, Scope, SellerId, Win, is_moved }
 import ./money { Price, Rate, Usd }
 import ./refusal { Refusal }
 

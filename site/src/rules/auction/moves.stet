@@ -2,12 +2,59 @@ part of auction
 
 // Puts everything that went at one fall of the hammer on another buyer's bill.
 pub fn Auction.move_sale(edit self, sale: Int, paddle: Paddle) {
-  numbers = @lots.keys().filter(number => @lots[number].has_part_in([sale]))
-  if numbers.is_empty() { fail Refusal.no_such_sale }
-  if not @buyers.has(paddle) { fail Refusal.no_such_paddle(paddle) }
-  for number in numbers {
-    if @lots[number].move_refusal(number, sale, paddle) is some(refusal) { fail refusal }
+  claim if fails { identical(self, old self) }
+
+  // The whole sale changes hands, and nothing else changes: no item, price, bid, payment or turn.
+  claim identical(self, Auction { ..old self, lots: @lots }) and @lots.keys() == (old @lots).keys()
+  claim if succeeds {
+    every number, was in old @lots { is_moved(was, @lots[number], sale, paddle) }
   }
 
-  for number in numbers { @lots[number].move_sale(sale, paddle) }
+  // A sale that stands can go to any other registered paddle, if the written bids allow it.
+  claim succeeds
+    == (@buyers.has(paddle)
+      and (any _, was in old @lots {
+        any charge in was.charges { charge.sale == sale }
+      })
+      and every _, was in old @lots {
+        was.may_move(sale, paddle)
+          and every charge in was.charges { charge.sale != sale or charge.win.paddle != paddle }
+      })
+
+  if not @lots.any((_, lot) => lot.has_part_in([sale])) { fail Refusal.no_such_sale }
+  if not @buyers.has(paddle) { fail Refusal.no_such_paddle(paddle) }
+  for number, lot in @lots {
+    if lot.move_refusal(number, sale, paddle) is some(refusal) { fail refusal }
+  }
+
+  move_charges(edit @lots, sale, paddle)
+  proof sales_stay_distinct(old @lots, @lots, sale, paddle)
+}
+
+fn move_charges(edit lots: Lots, sale: Int, paddle: Paddle) {
+  proved require every _, lot in lots { lot.may_move(sale, paddle) }
+  claim lots.keys() == (old lots).keys()
+  claim every number, was in old lots { is_moved(was, lots[number], sale, paddle) }
+
+  for _, edit lot in lots { lot.move_sale(sale, paddle) }
+}
+
+// Two charges that had one origin still have, since they moved together or not at all.
+proof fn sales_stay_distinct(before: Lots, after: Lots, sale: Int, paddle: Paddle) {
+  require has_distinct_sales(before) and after.keys() == before.keys()
+  require every number, was in before { is_moved(was, after[number], sale, paddle) }
+  claim has_distinct_sales(after)
+
+  prove every number, now in after {
+    every other, beside in after {
+      every i, charge in now.charges {
+        every j, shared in beside.charges {
+          shared.sale != charge.sale or origin_of(other, shared) == origin_of(number, charge)
+        }
+      }
+    }
+  } by {
+    prove shared.sale != charge.sale
+      or origin_of(other, before[other].charges[j]) == origin_of(number, before[number].charges[i])
+  }
 }

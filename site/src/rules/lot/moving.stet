@@ -9,6 +9,10 @@ fn Charge.moved_to(self, paddle: Paddle) -> Charge {
 
 // Returns why this lot's part of a sale can't go to this paddle, or none if it can or has no part.
 pub fn Lot.move_refusal(self, number: LotNumber, sale: Int, paddle: Paddle) -> Refusal? {
+  claim (result is none)
+    == (@may_move(sale, paddle)
+      and every charge in @charges { charge.sale != sale or charge.win.paddle != paddle })
+
   for charge in @charges {
     if charge.sale != sale { continue }
     owner = charge.win.paddle
@@ -37,8 +41,33 @@ pub spec fn Lot.may_move(self, sale: Int, paddle: Paddle) -> Bool {
   }
 }
 
+// Whether this sale's charges are now this paddle's, and all else about the lot is as it was.
+pub spec fn is_moved(was: Lot, now: Lot, sale: Int, paddle: Paddle) -> Bool {
+  now.listing == was.listing
+    and now.written == was.written
+    and now.bids == was.bids
+    and now.stage == was.stage
+    and now.leader == was.leader
+    and now.was_passed_in_group == was.was_passed_in_group
+    and now.charges.size == was.charges.size
+    and every i, before in was.charges {
+      after = now.charges[i]
+      if before.sale == sale {
+        after.item == before.item
+          and after.sale == sale
+          and after.group == before.group
+          and after.win.price == before.win.price
+          and after.win.paddle == paddle
+          and not after.win.is_absentee
+      } else {
+        after == before
+      }
+    }
+}
+
 pub fn Lot.move_sale(edit self, sale: Int, paddle: Paddle) {
   proved require @may_move(sale, paddle)
+  claim is_moved(old self, self, sale, paddle)
 
   @charges =
     @charges.map(charge => if charge.sale == sale { charge.moved_to(paddle) } else { charge })
