@@ -2,7 +2,7 @@
 // sale that's reopened leaves nothing behind on either.
 import ./auction { Auction, Buyer, LotNumber, Seller, Terms }
 import ./book { Paddle }
-import ./lot { Charge, Lot, SellerId }
+import ./lot { Charge, Lot, SellerId, is_moved }
 import ./money { Rate, Usd, share }
 
 part accounts/specs
@@ -89,6 +89,10 @@ pub fn settle(auction: Auction) -> Accounts {
       and statement.proceeds() == statement.hammer - statement.commission
   }
 
+  claim every statement in result.statements {
+    statement.hammer == charged_for(auction.lots.values(), statement.id)
+  }
+
   lines = sold_lines(auction)
   bills = bills_for(auction, lines)
   statements = statements_for(auction, lines)
@@ -124,6 +128,9 @@ pub fn repricing(auction: Auction, terms: Terms) -> Repricing {
 pub fn sold_lines(auction: Auction) -> List<Line> {
   claim worth(result) == charged(auction.lots.values())
   claim every line in result { is_charged(auction, line) }
+  claim every id: SellerId {
+    worth(result.filter(line => line.seller == id)) == charged_for(auction.lots.values(), id)
+  }
 
   // Every charge has a line, and no item has two.
   claim every number, lot in auction.lots { lists_charges(result, number, lot) }
@@ -133,6 +140,10 @@ pub fn sold_lines(auction: Auction) -> List<Line> {
   numbers = auction.lots.keys()
   for at, number in numbers {
     invariant worth(lines) == charged(auction.lots.values()[..at])
+    invariant every id: SellerId {
+      worth(lines.filter(line => line.seller == id)) == charged_for(auction.lots.values()[..at], id)
+    }
+
     invariant every line in lines { is_charged(auction, line) }
     invariant every done in numbers[..at] { lists_charges(lines, done, auction.lots[done]) }
     invariant every line in lines { numbers[..at].has(line.number) }

@@ -1,6 +1,7 @@
 // A whole auction: its terms, its people and its lots. This is the one value that's saved.
 import json { Json, RawJson }
 import unicode
+import ./accounts
 import ./book { Bid, Paddle, WrittenBid }
 import ./group { Group, Lots, PassedGroup }
 import ./lot { Charge, Listing, Lot, OneMoney, Sale, Scope, SellerId, Win, is_moved }

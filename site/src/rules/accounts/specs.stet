@@ -1,10 +1,18 @@
 part of accounts
 
-// What the claims about accounts are written in, and the one lemma that they need.
+// What the claims about accounts are written in, and the lemmas that they need.
 
 spec fn worth(lines: [Line]) -> Usd { lines.sum(line => line.price()) }
 
 spec fn charged(lots: [Lot]) -> Usd { lots.sum(lot => lot.charges.sum(charge => charge.win.price)) }
+
+spec fn charged_for(lots: [Lot], seller: SellerId) -> Usd {
+  lots.sum(lot => if lot.listing.seller == seller {
+    lot.charges.sum(it => it.win.price)
+  } else {
+    0
+  })
+}
 
 spec fn is_charged(auction: Auction, line: Line) -> Bool {
   lot = auction.lots.get(line.number) else return false
@@ -51,5 +59,26 @@ proof fn shared_out<A>(
 
   if accounts.size > 0 {
     shared_out(lines, accounts[1..], owner_of, holder_of, hammer)
+  }
+}
+
+// A move keeps each lot's seller and prices, and a statement's sums follow from those.
+pub proof fn move_keeps_proceeds(before: Auction, after: Auction, sale: Int, paddle: Paddle) {
+  require identical(after.sellers, before.sellers) and after.lots.keys() == before.lots.keys()
+  require every number, was in before.lots { is_moved(was, after.lots[number], sale, paddle) }
+  claim every was in settle(before).statements {
+    every now in settle(after).statements { now.id != was.id or now.proceeds() == was.proceeds() }
+  }
+
+  prove every number, was in before.lots {
+    after.lots[number].charges.map(it => it.win.price) == was.charges.map(it => it.win.price)
+  }
+
+  prove every number, was in before.lots {
+    after.lots[number].charges.sum(it => it.win.price) == was.charges.sum(it => it.win.price)
+  }
+
+  prove every id: SellerId {
+    charged_for(after.lots.values(), id) == charged_for(before.lots.values(), id)
   }
 }

@@ -10,6 +10,15 @@ pub fn Auction.move_sale(edit self, sale: Int, paddle: Paddle) {
     every number, was in old @lots { is_moved(was, @lots[number], sale, paddle) }
   }
 
+  // No seller gains or loses a cent by it.
+  claim if succeeds {
+    every was in accounts.settle(old self).statements {
+      every now in accounts.settle(self).statements {
+        now.id != was.id or now.proceeds() == was.proceeds()
+      }
+    }
+  }
+
   // A sale that stands can go to any other registered paddle, if the written bids allow it.
   claim succeeds
     == (@buyers.has(paddle)
@@ -29,6 +38,7 @@ pub fn Auction.move_sale(edit self, sale: Int, paddle: Paddle) {
 
   move_charges(edit @lots, sale, paddle)
   proof sales_stay_distinct(old @lots, @lots, sale, paddle)
+  proof accounts.move_keeps_proceeds(old self, self, sale, paddle)
 }
 
 fn move_charges(edit lots: Lots, sale: Int, paddle: Paddle) {
