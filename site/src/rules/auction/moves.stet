@@ -54,17 +54,4 @@ proof fn sales_stay_distinct(before: Lots, after: Lots, sale: Int, paddle: Paddl
   require has_distinct_sales(before) and after.keys() == before.keys()
   require every number, was in before { is_moved(was, after[number], sale, paddle) }
   claim has_distinct_sales(after)
-
-  prove every number, now in after {
-    every other, beside in after {
-      every i, charge in now.charges {
-        every j, shared in beside.charges {
-          shared.sale != charge.sale or origin_of(other, shared) == origin_of(number, charge)
-        }
-      }
-    }
-  } by {
-    prove shared.sale != charge.sale
-      or origin_of(other, before[other].charges[j]) == origin_of(number, before[number].charges[i])
-  }
 }
