@@ -119,7 +119,8 @@ The ticket doesn't mention written bids, so these are for the owner to confirm:
   win at the hammer. Otherwise a move could go over its limit, or past an earlier equal one.
 - A sale that a written bid won can be moved, though that buyer's limit may be above the price. The
   form warns of it. It then counts as a sale in the room, and the written bid wants those items
-  again, so it's prompted for any that are left or reopened.
+  again, so it's prompted for any that are left or reopened, and a group that `R` brings back with
+  that lot returns apart. If the lot is sold out below its limit, Absentees says "Sold to another".
 - While that written bid stands, such a move is refused if its lot is in a group, or if a winner is
   choosing from it. Neither can take a new written bid.
 
@@ -135,7 +136,11 @@ may change are on every method of a lot or an auction, so they also cover one th
   refused changes no charge, and nor does a change to the catalog, the people or the written bids.
   Nor can such a change lose a winner who's still choosing.
 - **Reopening a lot removes its charges.** No two sales share a number, so reopening one sale of a
-  choice lot removes just that sale's. No other call removes or alters a charge.
+  choice lot removes just that sale's. Nothing else removes a charge, and only a move alters one.
+- **A move changes who owes for one sale,** all of it, and never its goods, its prices or any
+  seller's proceeds. It changes no other sale, no bid or payment, and not which sale or pass came
+  last. One that's refused changes nothing. It's refused just when the sale is gone, the paddle is
+  unregistered or has it already, or a written bid is in the way, as above.
 - **A group's shares add up to its price, to the cent,** and at the hammer none is below its item's
   reserve.
 - **A group's sale is on one buyer's bill whole, or on none.** The hammer charges that buyer for all
@@ -155,7 +160,8 @@ may change are on every method of a lot or an auction, so they also cover one th
 - **Equal limits go to the earlier instruction.** A new written bid goes last, and none is changed,
   moved or lost until it's withdrawn. At the hammer, an absent buyer who still wants an item never
   loses to a lower limit, to an equal one that came in later, or to a bid from the room that isn't
-  above their own. The price is never below the reserve, or below such a loser's limit.
+  above their own. The price is never below the reserve, or below such a loser's limit. A move
+  can later take a sale from an absent buyer, but never gives it to a written bid on that lot.
 - **The bills add up to the sellers' proceeds, commissions, premiums and tax, to the cent.** Those
   totals are the sums of the bills and statements. Each charge is one line on its buyer's bill and
   one on its seller's statement, and there are no other lines.
@@ -190,6 +196,8 @@ those rules, such as a lower price or two written bids that are swapped.
 - the question before a new rate changes paid bills, and its figures;
 - against a slow model: when a group can be made, sold or broken up, which item gets which share and
   the odd cents, and whether it returns whole or apart;
+- that the Move button names the right sale and buyer, that closing its form changes nothing, and
+  that the block, Coming up and `R` show the same afterward;
 - that a sale goes through from the first bid to the bill;
 - which bid stands after a reopening, a pass, a withdrawal or a bid that's struck out;
 - the size of a step, and the wording and order of the lines and the unsold goods;
@@ -200,7 +208,7 @@ those rules, such as a lower price or two written bids that are swapped.
 - a number pad's comma, and opening with no network.
 
 The speed was measured by hand. With 1,000 lots and 300 buyers, a key takes about 11 ms. With all
-1,000 in one group, it takes up to 0.1 s.
+1,000 in one group, it takes up to 0.1 s. A move takes about as long as that.
 
 ## Other rules and limits
 
@@ -251,10 +259,12 @@ paths with index.html.
 | board.stet | The board for the room |
 
 The page uses Stet's look, data tables, dialogs, menus, toasts, tooltips, combobox, shortcuts, file
-button, icons and undo. Three parts might have fitted, and were left:
+button, icons and undo. Four parts might have fitted, and were left:
 
 - **extra/data_table, for the lines of a bill or a statement.** Those are documents, with sums at
   the foot, and mustn't be paged, sorted or filtered. Every other table uses it.
 - **widgets/shortcuts, for the keypad's own keys.** They type numbers and pick items as well as run
   commands, and their help is a list of phrases. It does handle Undo and Redo.
+- **widgets/combobox, for the paddle that a sale moves to.** The cashier reads a whole number off a
+  card, and a list of near matches would invite a second slip.
 - **widgets/tabs.** The screens are links, so that Back works and one can open in a second tab.
