@@ -126,15 +126,16 @@ The ticket doesn't mention written bids, so these are for the owner to confirm:
 
 ## The rules, and what's proved
 
-These are proved for the code in site/src/rules, for every call that returns. The rules about what
-may change are on every method of a lot or an auction, so they also cover one that's added later.
+These are proved for the code in site/src/rules, except where a rule says otherwise. A *charge* is
+one item on a buyer's bill. A *call* is one thing that the clerk records, such as a bid, a hammer or
+a pass.
 
 - **No item is sold twice.** Every item is either charged once, or listed once as unsold under its
   own seller, and never both.
-- **Only a hammer or a choice adds a charge.** It's in the lot or the group on the block, to the
-  paddle that was called, at the last bid or a share of it, for each item taken. A call that's
-  refused changes no charge, and nor does a change to the catalog, the people or the written bids.
-  Nor can such a change lose a winner who's still choosing.
+- **Only a hammer or a choice adds a charge.** Each item that's taken from the block goes to the
+  paddle that was called, at the last bid or a share of it. A call that's refused changes no charge.
+  Editing the catalog, the people or the written bids changes none either, and never loses a winner
+  who's still choosing.
 - **Reopening a lot removes its charges.** No two sales share a number, so reopening one sale of a
   choice lot removes just that sale's. Nothing else removes a charge, and only a move alters one.
 - **A move changes who owes for one sale,** all of it, and never its goods, its prices or any
@@ -151,11 +152,12 @@ may change are on every method of a lot or an auction, so they also cover one th
   those. `R` alone never removes a sale that another sale or a pass has followed.
 - **An interrupted lot comes back as it was left.** Once the lot on the block is sold out or passed,
   the latest interrupted lot that's still open takes its place. Until then, the only call that
-  forgets it is going to a lot by its number or its button. This leaves out a lot that's put in a
-  group meanwhile, or that a reopening reaches through a group.
+  forgets it is going to a lot by its number or its button. This is proved for the clerk's calls,
+  and not for edits or payments made meanwhile. It also leaves out a lot that joins a group, or
+  whose group is changed by a reopening.
 - **Once a bid stands, one from the room of ten times what's asked needs a second press.**
-- **An absent buyer is never prompted, bid or charged above their limit,** or sold more items than
-  they asked for, for as long as their written bid stands. Nor is a prompt higher than it takes to
+- **An absent buyer is never prompted, bid or charged above their limit,** before fees, or sold more
+  items than they asked for, while their written bid stands. Nor is a prompt higher than it takes to
   open the bidding, meet the reserve, or go one step over someone else's bid or limit.
 - **Equal limits go to the earlier instruction.** A new written bid goes last, and none is changed,
   moved or lost until it's withdrawn. At the hammer, an absent buyer who still wants an item never
@@ -167,19 +169,27 @@ may change are on every method of a lot or an auction, so they also cover one th
   one on its seller's statement, and there are no other lines.
 - **Each fee is its rate of the right amount, to the nearest cent,** and no seller ends up owing
   money. What a registered buyer has paid only changes by a payment or a refund. A rate or an
-  exemption only changes where it's edited, and a lot only leaves the catalog when it's removed.
-- **A fair call isn't refused.** A lot or a group that's open takes a higher bid from the room. A lot
-  that's in no group also takes the bid that's prompted, a written bid from someone new to it, and
-  the hammer for a rightful winner. A winner's choice of what's left goes through. So does reopening
-  a sale, unless one of its lots is mid-choice.
-- **The book doesn't hold up the hammer.** Once the prompted bid is made, no other is due, and it
-  has met the reserve if its limit allows.
+  exemption only changes when the terms, that seller or that buyer is saved. A lot only leaves the
+  catalog when it's removed.
+- **A fair call isn't refused.** A lot or a group that's open takes a higher bid from the room. An
+  open lot that's in no group also takes the bid that's prompted, and the hammer once the reserve is
+  met and no written bid is in the way. A winner's choice of what's left goes through. So does
+  reopening a sale, unless a winner is choosing from one of its lots. An open lot that's in no group
+  also takes a written bid from someone new to it, but that is only tested.
+- **Written bids don't hold up the hammer.** Once the prompted bid is made, no other is due, and it
+  has met the reserve if its limit allows. This is proved for how a prompt is worked out. Keying it
+  and then selling is only tested.
 
-**Where the proofs stop.** Apart from the rules on `R` and on a second press, they start from a
-call, and not from the key that made it. They end at the figures, and not at what's drawn. Undo, a
-backup, a new auction and another tab each replace the whole auction, so the rules about what may
-change don't apply to them. The last rule is proved for the list of bids that are still waiting, and
-not across two calls.
+**Where the proofs stop.**
+
+- They don't cover which call a key makes, apart from the rules on `R` and on a second press.
+- They don't cover what a form saves. A form saves all its fields, so one that was left open can put
+  back a reserve, a rate or an exemption that another tab has since changed (bug 1 in REVIEWS.md).
+- They don't say which lot is on the block after the catalog is edited (bug 2 in REVIEWS.md).
+- They cover the figures, and not how those are shown or printed.
+- They don't cover saving. Undo, a backup, a new auction and another tab's save each replace the
+  whole auction, so any of those can take away a sale or a payment.
+- They don't rule out a step stopping with an error.
 
 **Checked at run time.** An auction that's read from a backup or from the browser is refused if it
 lacks its terms or one of its lists, sells an item twice, goes over a written bid, names a buyer or
@@ -197,7 +207,7 @@ those rules, such as a lower price or two written bids that are swapped.
 - against a slow model: when a group can be made, sold or broken up, which item gets which share and
   the odd cents, and whether it returns whole or apart;
 - that the Move button names the right sale and buyer, that closing its form changes nothing, and
-  that the block, Coming up and `R` show the same afterward;
+  that the block, Coming up and `R` show the same afterward, unless a written bid won that sale;
 - that a sale goes through from the first bid to the bill;
 - which bid stands after a reopening, a pass, a withdrawal or a bid that's struck out;
 - the size of a step, and the wording and order of the lines and the unsold goods;
