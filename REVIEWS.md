@@ -83,3 +83,84 @@ A partly filled bid that's withdrawn can't be left again. An exemption changes a
 
 README.md doesn't name this one: a long description pushes the price off the room's board. At
 1024 × 768, it's cut off by one of 195 characters.
+
+## 2027-01-08, a second look, of commit 3daf7f1
+
+Three more bugs were found, numbered on from those above. None is in the sums. The code hasn't
+changed since the first review, so its bugs still stand.
+
+**What was tried,** all on the built site in Chromium, where the first review didn't look:
+
+- A killed browser, with one tab and with two, and with the clock set back. A store that was full,
+  blocked, cleared or unreadable. Keying while another tab reloads, and each screen with no network.
+- 3,120 random steps, with corrections, written bids, payments and new rates among the clerk's keys.
+  Nothing panicked, 277 Undos and Redos were exact, and every bill and statement that was compared
+  matched a sum that was made separately.
+- Bills, statements and unsold goods printed to PDF, and a bill in dark mode. No printer was used.
+- Keys with no pause on a slowed processor, keys while a dialog is open, and double clicks on rows.
+- Odd numbers and names in the forms, a German locale, and the tables' searches and sorting.
+- 99,000 items, and 9,999 lots from 3,000 sellers. Pasting the latter took 22 s, and each screen
+  that was timed took under 3 s.
+
+### Bugs, worst first
+
+Each starts from the sample, as on a first visit.
+
+**4. After a crash, a key that's pressed just as the page opens loses the last sales for good.**
+
+- *Input:* Key `*`, and close the browser normally. Open it, and key `Enter 10/ 60+ 27 Enter`. Two
+  seconds later, kill the browser. Open the page again, and press `+` the moment that it's drawn.
+- *Right:* Both sales are there, with $302.50 sold so far, as they are if no key is pressed. The
+  page says that the auction is saved after every change.
+- *Seen:* $102.50 is sold so far, with no warning, and a reload doesn't bring the sales back. The
+  anvil and the cider press are off their bills, and can be sold again.
+
+The moment is short. The page shows the older auction for about 25 ms with the sample, and 170 ms
+with 1,000 lots on a processor slowed four times. A key that was timed for it lost the sales in 6
+tries of 6. Tapping `+` four times a second while the page loaded lost them in 3 of 3 on the slowed
+processor, and in none of 4 at full speed.
+
+**5. A long link in a description prints a bill with no prices and no total.**
+
+- *Input:* Add lot 20 for Marjorie Ives. Its description is `Walnut table, see
+  https://photos.example/` and then `a1B2c3D4e5` nine times, which makes a link of 113 characters.
+  Key `20/ 60+ 27 Enter`, and print paddle 27's bill on Letter paper.
+- *Right:* The sheet shows $60.00 and the total of $70.13. The description was accepted, and a bill
+  has to say what's owed.
+- *Seen:* The whole Price column is off the sheet, and so are the sums. Her statement prints the
+  same way, with no figure even for the milk cans. In All bills, a longer link did the same to its
+  own bill, and shrank the others.
+
+**6. The prompt says that a written bid came before the room's, when it came after.**
+
+- *Input:* Key `10/ 60+`. Then, under Absentees, leave a bid of $60 on lot 10 for paddle 901. Key
+  `27 Enter`.
+- *Right:* The clerk isn't told that the written bid came first, since it didn't. That's the reason
+  that she's given for the room, and README.md's only reason for letting a written bid win a tie.
+- *Seen:* The hammer is refused, and the prompt reads "They left this bid before the room made it."
+  `* Enter` sells to 901 for $60. It's the same if lot 10 was sold to 27 and reopened before the
+  written bid was left.
+
+Who should win that tie is for the owner. README.md's proved rule gives it to the written bid,
+whenever that was left.
+
+### For the owner to decide
+
+Each was seen. They aren't counted as bugs, but could hurt someone.
+
+- **A space between letters takes the whole choice.** After `8/ 6+ 12 Enter`, `A Space D Enter`
+  bills all eight chairs, and the read-back is replaced by "Type the winner's paddle first." Space
+  stands for `*`, which ignores the picks, though it's refused after a count.
+- **A pasted seller's name that only looks the same makes a new seller, with no word of it.**
+  `20,Urn,Tolland  Grange,5`, with two spaces, gives two rows that both read "Tolland Grange". The
+  new one is charged 20%, so a $100 urn pays $80.00, and not $87.50. A no-break space or a curly
+  apostrophe also makes a new seller, and curly ditto marks make one called ”.
+- **While the clerk's tab can't save, no other tab says so.** After she sold lot 10 to 27, that
+  bill read "Nothing bought" in the cashier's tab, and the room's board stayed on lot 4.
+- **An unreadable auction is easy to throw away.** The question says that it replaces "Hale Farm
+  Auction (sample)", and not the clerk's own. After a new auction is started, Undo brings back the
+  sample, and the unreadable text is gone. The board shows the sample with no warning at all.
+- **Clearing the browser's data swaps an open auction for the sample at once,** with no warning, no
+  Undo and no chance to save a backup.
+- **A winner who's still choosing can be left behind without a question.** After
+  `8/ 6+ 12 Enter /`, paddle 12's bill can be paid with no sign of the chairs.
