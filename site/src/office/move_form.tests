@@ -192,6 +192,60 @@ test "the form says what to do first if that written bid's lot is in a group or 
     == "Paddle 903's written bid would want lot 5 again, and {problem}"
 }
 
+fn withdraw(tab: BrowserTab, bid: Str) {
+  tab.click("Absentees")
+  tab.click("Withdraw {bid}")
+}
+
+test "a written bid's sale isn't moved until that bid is withdrawn, though a lower one stands" {
+  weathervane = "Move lot 9, Copper rooster weathervane"
+  tab = open_tab("/")
+  key_in(tab, "9/ *;")
+  open_bill(tab, "Tom Bellweather")
+  move(tab, weathervane, "27")
+  expect totals(tab, "/buyers/902") == "$379.84"
+  move(tab, weathervane, "27")
+  expect text_of(tab, ".alert")
+    == "Paddle 902's written bid won this. To move it, withdraw that bid on lot 9 first."
+  tab.click("Close")
+  withdraw(tab, "902 from lot 9")
+  open_bill(tab, "Tom Bellweather")
+  move(tab, weathervane, "27")
+  open_bill(tab, "Rosa Alvarez")
+  expect rows(tab) == ["9 | Copper rooster weathervane | $325.00"]
+  expect text_of(tab, ".total td") == "$379.84"
+}
+
+test "nor while another written bid would have paid as much" {
+  quilt = "Move lot 6, Log cabin quilt, about 1890"
+  tab = open_tab("/")
+  key_in(tab, "6/ *;")
+  withdraw(tab, "902 from lot 6")
+  open_bill(tab, "Tom Bellweather")
+  move(tab, quilt, "27")
+  expect text_of(tab, ".alert")
+    == "Paddle 901's written bid on lot 6 would pay this price. To move it, withdraw that bid first."
+  tab.click("Close")
+  withdraw(tab, "901 from lot 6")
+  open_bill(tab, "Tom Bellweather")
+  move(tab, quilt, "27")
+  expect totals(tab, "/buyers/27") == "$233.75"
+}
+
+test "a move doesn't hold up the hammer, and the room's sale from the same lot still moves" {
+  clerk = open_tab("/")
+  key_in(clerk, "5/ *;; 20+")
+  cashier = open_tab("/buyers/903")
+  move(cashier, "Move lot 5, Stoneware crocks: 2 gallon (A)", "27")
+  expect text_of(clerk, ".prompt") == "No written bid is due."
+  expect text_of(cashier, ".alert").starts_with("Paddle 903's written bid won this.")
+  key_in(clerk, "12; 1;")
+  expect reply(clerk) == "Lot 5 sold to 12 (Dale Hutchins) for $20."
+  cashier.visit("/buyers/12")
+  move(cashier, "Move lot 5, Stoneware crocks: 5 gallon (C)", "48")
+  expect totals(cashier, "/buyers/48") == "$23.38"
+}
+
 test "the clerk and the cashier work at once, and neither loses anything" {
   clerk = open_tab("/")
   cashier = open_tab("/buyers/12")
