@@ -19,6 +19,24 @@ pub fn Auction.move_sale(edit self, sale: Int, paddle: Paddle) {
     }
   }
 
+  // What the book won only goes to the room at a price that would have won it at the hammer: above
+  // the limit of everyone who then wants an item, including the buyer who gives it up.
+  claim every number, was in old @lots {
+    now = @lots[number]
+    every i, charge in was.charges {
+      if charge.win.is_absentee and not now.charges[i].win.is_absentee {
+        every left in now.written { not now.still_wants(left) or left.limit < charge.win.price }
+      }
+    }
+  }
+
+  // No written bid gains or loses an item, so a move can't make one due and hold up the hammer.
+  claim every number, was in old @lots {
+    every left in was.written {
+      @lots[number].bought_by(left.paddle) == was.bought_by(left.paddle)
+    }
+  }
+
   // A sale that stands can go to any other registered paddle, if the written bids allow it.
   claim succeeds
     == (@buyers.has(paddle)
