@@ -113,16 +113,15 @@ of Undo.
 A move is refused, with the reason, if no paddle is typed, if that paddle isn't registered or
 already has the sale, or if another tab has changed the sale since it was shown.
 
-The ticket doesn't mention written bids, so these are for the owner to confirm:
+Written bids can be in the way too, and the refusal names the paddle whose bid it is:
 
 - A paddle with a written bid on any of the sale's lots has to withdraw that first, as it would to
   win at the hammer. Otherwise a move could go over its limit, or past an earlier equal one.
-- A sale that a written bid won can be moved, though that buyer's limit may be above the price. The
-  form warns of it. It then counts as a sale in the room, and the written bid wants those items
-  again, so it's prompted for any that are left or reopened, and a group that `R` brings back with
-  that lot returns apart. If the lot is sold out below its limit, Absentees says "Sold to another".
-- While that written bid stands, such a move is refused if its lot is in a group, or if a winner is
-  choosing from it. Neither can take a new written bid.
+- A sale that a written bid won can't be moved while that bid stands. Once it's withdrawn, the move
+  is still refused while another written bid on that lot wants an item, and has a limit of at least
+  the sale's price. After a move, it counts as a sale in the room.
+- A sale that was won in the room isn't held back by anyone else's written bid, even a higher one
+  that was left afterward.
 
 ## The rules, and what's proved
 
@@ -162,8 +161,10 @@ a pass.
 - **Equal limits go to the earlier instruction.** A new written bid goes last, and none is changed,
   moved or lost until it's withdrawn. At the hammer, an absent buyer who still wants an item never
   loses to a lower limit, to an equal one that came in later, or to a bid from the room that isn't
-  above their own. The price is never below the reserve, or below such a loser's limit. A move
-  can later take a sale from an absent buyer, but never gives it to a written bid on that lot.
+  above their own. The price is never below the reserve, or below such a loser's limit.
+- **No move gives the room a sale that a standing written bid should have had.** What a written bid
+  won only moves at a price above the limit of every one on that lot that wants an item. No standing
+  written bid gains or loses an item by a move.
 - **The bills add up to the sellers' proceeds, commissions, premiums and tax, to the cent.** Those
   totals are the sums of the bills and statements. Each charge is one line on its buyer's bill and
   one on its seller's statement, and there are no other lines.
@@ -207,7 +208,8 @@ those rules, such as a lower price or two written bids that are swapped.
 - against a slow model: when a group can be made, sold or broken up, which item gets which share and
   the odd cents, and whether it returns whole or apart;
 - that the Move button names the right sale and buyer, that closing its form changes nothing, and
-  that the block, Coming up and `R` show the same afterward, unless a written bid won that sale;
+  that the block, its prompt, Coming up and `R` show the same afterward;
+- which paddle is named when a written bid is in the way of a move;
 - that a sale goes through from the first bid to the bill;
 - which bid stands after a reopening, a pass, a withdrawal or a bid that's struck out;
 - the size of a step, and the wording and order of the lines and the unsold goods;

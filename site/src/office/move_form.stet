@@ -11,9 +11,6 @@ pub view MoveForm(lines: [Line], on.close) {
   var paddle: Paddle? = none
   var problem: Text? = none
 
-  live owner = lines[0].paddle()
-  live is_from_book = ledger.current.lots.get(lines[0].number)?.has_written_bid(@owner) else false
-
   fn save() {
     buyer = @paddle else {
       @problem = "Type the right paddle first."
@@ -44,11 +41,6 @@ pub view MoveForm(lines: [Line], on.close) {
     if lines.size > 1 {
       <p class="together">
         <span>"These went together "</span><span>{exact(lines.sum(line => line.price()))}</span>
-      </p>
-    }
-    if @is_from_book {
-      <p class="alert warning">
-        "Paddle {@owner}'s written bid won this, and will be unfilled again."
       </p>
     }
     <label>

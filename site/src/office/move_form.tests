@@ -22,6 +22,11 @@ fn confirm(tab: BrowserTab, paddle: Str) {
   tab.click("Move the sale")
 }
 
+fn withdraw(tab: BrowserTab, bid: Str) {
+  tab.click("Absentees")
+  tab.click("Withdraw {bid}")
+}
+
 // A bill's or a statement's total, and then what's left to pay or refund if anything was paid.
 fn totals(tab: BrowserTab, address: Str) -> Text {
   tab.visit(address)
@@ -161,40 +166,42 @@ test "an absent buyer isn't moved a sale above their limit" {
   expect totals(tab, "/buyers/901") == "$0.00"
 }
 
-test "a written bid's sale is moved under a warning, and is then a sale in the room" {
+test "a written bid's sale is one in the room once it's moved" {
   tab = open_tab("/")
   key_in(tab, "*;")
+  withdraw(tab, "901 from lot 4")
   open_bill(tab, "Edith Crane")
   expect rows(tab) == ["4 | Blacksmith's anvil, 140 lb · written bid | $140.00"]
-  tab.click(anvil)
-  expect text_of(tab, ".alert") == "Paddle 901's written bid won this, and will be unfilled again."
-  confirm(tab, "27")
+  move(tab, anvil, "27")
   open_bill(tab, "Rosa Alvarez")
   expect rows(tab) == ["4 | Blacksmith's anvil, 140 lb | $140.00"]
-  tab.click("Absentees")
-  expect rows(tab)[0].ends_with("901 Edith Crane | $180.00 | 1 | Sold to another")
   tab.click("Keypad")
   key_in(tab, "r")
   expect text_of(tab, ".standing") == "The room has it at $140 asking $150"
+}
+
+test "a sale that an earlier version moved away from a written bid still opens" {
+  tab = open_tab("/")
+  key_in(tab, "*;")
+  moved = (tab.stored(:unsent, "auction") else "").replace(
+    `"paddle":901,"price":140.00,"is_absentee":true`,
+    `"paddle":27,"price":140.00,"is_absentee":false`,
+  )
+  tab.store(:unsent, "auction", moved)
+  tab.visit("/absent")
+  expect rows(tab)[0].ends_with("901 Edith Crane | $180.00 | 1 | Sold to another")
+  tab.click("Keypad")
+  key_in(tab, "r")
   expect text_of(tab, ".prompt strong") == "Bid $150 for paddle 901"
 }
 
-test "the form says what to do first if that written bid's lot is in a group or a choice" {
-  (keys, problem) = each(
-    ("5w", "that's in a group. Break the group up or withdraw the bid first."),
-    ("10+ 12;", "its winner is still choosing. Finish that first."),
-  )
+test "the form names the written bid that won, though its lot is in a group or a choice" {
   tab = open_tab("/")
-  key_in(tab, "5/ *; *" + keys)
+  key_in(tab, "5/ *; *" + each("5w", "10+ 12;"))
   open_bill(tab, "Priya Nair")
   move(tab, "Move lot 5, Stoneware crocks: 2 gallon (A)", "27")
-  expect text_of(tab, ".alert.danger")
-    == "Paddle 903's written bid would want lot 5 again, and {problem}"
-}
-
-fn withdraw(tab: BrowserTab, bid: Str) {
-  tab.click("Absentees")
-  tab.click("Withdraw {bid}")
+  expect text_of(tab, ".alert")
+    == "Paddle 903's written bid won this. To move it, withdraw that bid on lot 5 first."
 }
 
 test "a written bid's sale isn't moved until that bid is withdrawn, though a lower one stands" {

@@ -50,7 +50,7 @@ fn outcome_of(left: WrittenBid, lot: Lot) -> Text {
     return if lot.is_closed() { "Lot passed" } else { "Waiting" }
   }
 
-  // A sale that's moved can leave a written bid with nothing, though nobody reached its limit.
+  // An earlier version could move a sale away from a written bid, though nobody reached its limit.
   if lot.charges.any(it => it.called().price >= left.limit) { "Outbid" } else { "Sold to another" }
 }
 

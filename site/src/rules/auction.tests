@@ -248,19 +248,46 @@ test "a move doesn't give a lot to the later of two equal limits" {
   expect auction.move_sale(1, 6) fails :new_buyer_is_absent(6, 1)
 }
 
-test "a written bid's sale becomes one in the room, and the bid wants an item again" {
+test "a written bid's sale only moves once that's withdrawn, and becomes one in the room" {
   var auction = with_filled_bid()
+  expect auction.move_sale(1, 8) fails :won_by_book(7, 2)
   expect auction.lots[2].prompt() is none
+  auction.withdraw_bid(2, 7)
   auction.move_sale(1, 8)
-  expect auction.lots[2].prompt()?.written.paddle == 7
   auction.record(:reopen(2, :sale(1)))
   expect auction.lots[2].standing() == Bid { amount: 10 }
+}
+
+test "another written bid is then in the way if it wants an item, and would pay that price" {
+  limit: Price = each(9.99, 10, 10.01)
+  is_filled = each(false, true)
+  var auction = with_filled_bid()
+  auction.withdraw_bid(2, 7)
+  auction.leave_bid(2, WrittenBid { paddle: 9, limit })
+  if is_filled {
+    record_all(edit auction, [:book_bid(5), :hammer(9), :choice([1])])
+  }
+
+  if limit >= 10 and not is_filled {
+    expect auction.move_sale(1, 8) fails :wanted_by_book(9, 2)
+  } else {
+    auction.move_sale(1, 8)
+  }
+}
+
+test "a sale in the room moves, though a higher written bid has been left since" {
+  var auction = small_auction()
+  for paddle in [8, 9] { auction.register(paddle, Buyer {}) }
+  record_all(edit auction, [:go_to(2), :room_bid(10), :hammer(7), :choice([0])])
+  auction.leave_bid(2, WrittenBid { paddle: 9, limit: 50 })
+  auction.move_sale(1, 8)
+  expect buyers_of_sales(auction) == [8]
 }
 
 test "a move doesn't make a written bid want a lot that's in a group" {
   var auction = with_filled_bid()
   auction.record(:join(3))
-  expect auction.move_sale(1, 8) fails :wanted_from_group(7, 2)
+  expect auction.move_sale(1, 8) fails :won_by_book(7, 2)
   auction.withdraw_bid(2, 7)
   auction.move_sale(1, 8)
   expect buyers_of_sales(auction) == [8] and auction.group_of(2)?.numbers == [2, 3]
@@ -269,8 +296,9 @@ test "a move doesn't make a written bid want a lot that's in a group" {
 test "nor one whose winner is still choosing" {
   var auction = with_filled_bid()
   record_all(edit auction, [:room_bid(5), :hammer(9)])
-  expect auction.move_sale(1, 8) fails :wanted_from_choice(7, 2)
+  expect auction.move_sale(1, 8) fails :won_by_book(7, 2)
   auction.record(:choice([1]))
+  auction.withdraw_bid(2, 7)
   auction.move_sale(1, 8)
   expect buyers_of_sales(auction) == [8, 9]
 }

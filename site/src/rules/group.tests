@@ -187,10 +187,12 @@ fn Model.reopen(edit self, number: LotNumber, scope: Scope) {
 fn Model.move_sale(edit self, charge: Charge, paddle: Paddle) {
   before = copy @auction
   owner = charge.win.paddle
-  is_fair = paddle != owner and before.lots.all((number, lot) => {
-    is_busy = @group_with(number) is not none or lot.stage is :choosing(_)
-    lot.charges.all(it => it.sale != charge.sale)
-      or lot.written.all(left => left.paddle != paddle and not (is_busy and left.paddle == owner))
+  is_fair = paddle != owner and before.lots.all((_, lot) => {
+    lot.charges.all(it => it.sale != charge.sale) or lot.written.all(left => {
+      wants_one = lot.charges.count(it => it.win.paddle == left.paddle) < left.quantity
+      is_in_way = left.paddle == owner or (wants_one and left.limit >= charge.win.price)
+      left.paddle != paddle and not (charge.win.is_absentee and is_in_way)
+    })
   })
 
   @auction.move_sale(charge.sale, paddle) catch _ {

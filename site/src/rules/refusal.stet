@@ -41,8 +41,8 @@ pub type Refusal =
   | no_such_sale
   | already_has_sale(Paddle)
   | new_buyer_is_absent(paddle: Paddle, number: Int)
-  | wanted_from_group(paddle: Paddle, number: Int)
-  | wanted_from_choice(paddle: Paddle, number: Int)
+  | won_by_book(paddle: Paddle, number: Int)
+  | wanted_by_book(paddle: Paddle, number: Int)
   | no_such_lot(Int)
   | no_such_paddle(Paddle)
   | no_such_seller
@@ -103,12 +103,11 @@ pub fn Refusal.message(self) -> Text {
     :already_has_sale(paddle) => "Paddle {paddle} already has this sale."
     :new_buyer_is_absent(paddle, number) =>
       "Paddle {paddle} left a written bid on lot {number}. If they bid here, withdraw it first."
-    :wanted_from_group(paddle, number) =>
-      "Paddle {paddle}'s written bid would want lot {number} again, and that's in a group. "
-        + "Break the group up or withdraw the bid first."
-    :wanted_from_choice(paddle, number) =>
-      "Paddle {paddle}'s written bid would want lot {number} again, and its winner is still "
-        + "choosing. Finish that first."
+    :won_by_book(paddle, number) =>
+      "Paddle {paddle}'s written bid won this. To move it, withdraw that bid on lot {number} first."
+    :wanted_by_book(paddle, number) =>
+      "Paddle {paddle}'s written bid on lot {number} would pay this price. "
+        + "To move it, withdraw that bid first."
     :no_such_lot(number) => "There's no lot {number}."
     :no_such_paddle(paddle) => "Paddle {paddle} isn't registered."
     :no_such_seller => "Choose a seller."

@@ -21,6 +21,7 @@ type Step =
   | go_on
   | join(leader: u8, added: u8)
   | withdraw_leader
+  | withdraw_winner(line: u8)
   | move(line: u8, buyer: u8)
 
 // The latest sale or pass that was read back, and its lots. A pass has no charges.
@@ -184,8 +185,9 @@ fn Session.move(edit self, line: Line, paddle: Paddle) {
   lines = accounts.sold_lines(before).filter(it => it.charge.sale == line.charge.sale)
   is_fair = paddle != line.paddle() and lines.all(it => {
     lot = before.lots[it.number]
-    is_busy = lot.leader is not none or lot.stage is :choosing(_)
-    not lot.has_written_bid(paddle) and not (is_busy and lot.has_written_bid(line.paddle()))
+    is_in_way =
+      lot.has_written_bid(line.paddle()) or lot.waiting().any(left => left.limit >= it.price())
+    not lot.has_written_bid(paddle) and not (it.charge.win.is_absentee and is_in_way)
   })
 
   @auction.move_sale(line.charge.sale, paddle) catch _ {
@@ -195,6 +197,7 @@ fn Session.move(edit self, line: Line, paddle: Paddle) {
 
   expect is_fair and keypad_view(@auction) == keypad_view(before)
   expect @auction.lots.all((number, lot) => lot.bids == before.lots[number].bids)
+  expect @auction.lots.all((number, lot) => lot.prompt() == before.lots[number].prompt())
   expect accounts.settle(@auction).statements.map(it => it.proceeds())
     == accounts.settle(before).statements.map(it => it.proceeds())
   for moved in lines {
@@ -227,6 +230,12 @@ fn Session.take_step(edit self, step: Step) {
       due = @auction.lots[number].prompt() else return
       @auction.withdraw_bid(number, due.written.paddle)
     }
+    :withdraw_winner(line) => {
+      lines = accounts.sold_lines(@auction).filter(it => it.charge.win.is_absentee)
+      if lines.is_empty() { return }
+      won = lines[line % lines.size]
+      @auction.withdraw_bid(won.number, won.paddle()) catch :choice_pending {}
+    }
     :move(line, buyer) => {
       lines = accounts.sold_lines(@auction)
       if not lines.is_empty() {
@@ -240,7 +249,10 @@ test "after any keys, the bills are what was read back to the clerk" (steps: Lis
   var session = Session { auction: auction_in_progress() }
   session.tally[12] = 42.5
   session.tally[33] = 60
-  for step in steps { session.take_step(step) }
+
+  // Few short runs would withdraw a bid that has won. These sell lots 4, 5 and 6 to the book.
+  start: List<Step> = each([], [:sell(0), :sell(0), :go_on, :sell(0), :withdraw_winner(3)])
+  for step in start + steps { session.take_step(step) }
 
   bills = accounts.settle(session.auction).bills
   for bill in bills {

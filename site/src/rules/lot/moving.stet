@@ -21,22 +21,25 @@ pub fn Lot.move_refusal(self, number: LotNumber, sale: Int, paddle: Paddle) -> R
     // A move mustn't get round a limit, or round the order of the written bids.
     if @has_written_bid(paddle) { return :new_buyer_is_absent(paddle, number) }
 
-    // The written bid that won would want these items again, which is like leaving a new one.
-    if @has_written_bid(owner) {
-      if @leader is not none { return :wanted_from_group(owner, number) }
-      if @stage is :choosing(_) { return :wanted_from_choice(owner, number) }
+    if @has_written_bid(owner) { return :won_by_book(owner, number) }
+
+    // Once the winner's bid is withdrawn, the sale would have gone to any that matches its price.
+    if charge.win.is_absentee
+        and @waiting().first_where(left => left.limit >= charge.win.price) is some(rival) {
+      return :wanted_by_book(rival.paddle, number)
     }
   }
 
   none
 }
 
-// Whether the written bids allow it, which is what keeps a lot's claims true.
+// Whether the written bids allow it.
 pub spec fn Lot.may_move(self, sale: Int, paddle: Paddle) -> Bool {
   every charge in @charges {
     charge.sale != sale or every left in @written {
       left.paddle != paddle
-        and (left.paddle != charge.win.paddle or (@leader is none and @stage is not :choosing(_)))
+        and left.paddle != charge.win.paddle
+        and not (charge.win.is_absentee and @still_wants(left) and left.limit >= charge.win.price)
     }
   }
 }
