@@ -224,7 +224,8 @@ The speed was measured by hand. With 1,000 lots and 300 buyers, a key takes abou
 
 ## Other rules and limits
 
-- If the room bids exactly an absent buyer's limit, the written bid takes it, since it came first.
+- If the room bids exactly an absent buyer's limit, the written bid wins the tie, even if it was left
+  after the room's bid.
 - The book bids one step over the room or the next written bid, and jumps to a reserve that it can
   meet. The hammer waits until that bid is made. A limit is for each item, before fees.
 - A reserve is a floor, and the opening isn't, so a lone $1 limit buys a lot that opens at $50.

@@ -49,8 +49,8 @@ fn least_to_win(book: [WrittenBid], written: WrittenBid, reserve: Price?) -> Pri
   hurdles.max()
 }
 
-// Returns the bid that's due from the book, given the one that stands. A written bid came in before
-// any from the room, so if the room reaches its limit exactly, it takes the bid at that amount.
+// Returns the bid that's due from the book, given the one that stands. If the room reaches a
+// written bid's limit exactly, the written bid takes it at that amount, whichever came first.
 pub fn prompt(book: [WrittenBid], standing: Bid?, opening: Price, reserve: Price?) -> Prompt? {
   claim if result is some(due) { due.amount <= due.written.limit }
   claim if result is some(due) { leader(book) is some(first) and due.written == book[first] }
