@@ -7,15 +7,16 @@ with test_tabs
 const refusal =
   "This has changed since the form was opened, so nothing was saved. Close it and open it again."
 
-table Form | address: Str | clicks: Str             | name_field: Str {
-  lot      | "/lots"      | "Edit lot 10"           | "Description"
-  buyer    | "/buyers/12" | "Edit"                  | "Name"
-  seller   | "/sellers/1" | "Edit"                  | "Name"
-  terms    | "/buyers/12" | "More > Terms of sale…" | "The auction's name"
+table Form | address: Str | clicks: Str {
+  lot      | "/lots"      | "Edit lot 10"
+  choice   | "/lots"      | "Edit lot 11"
+  buyer    | "/buyers/12" | "Edit"
+  seller   | "/sellers/1" | "Edit"
+  terms    | "/buyers/12" | "More > Terms of sale…"
 }
 
-fn open_form(form: Form) -> BrowserTab {
-  tab = open_tab(form.address)
+fn open_form(form: Form, browser: Str = "tab") -> BrowserTab {
+  tab = open_tab(form.address, browser: browser)
   for label in form.clicks.split_text(" > ") { tab.click(label) }
   tab
 }
@@ -59,4 +60,62 @@ test "a payment meanwhile doesn't stop a buyer's form, and is kept" {
   open_tab("/buyers/12").click("Take $49.67")
   save(tab, "Phone", "555-0199")
   expect tab.is_visible("Paddle 12 · 555-0199") and tab.is_visible("Nothing to pay")
+}
+
+test "whichever field another tab corrects, an open form neither saves over it nor removes it" {
+  set_time_limit(120s)
+  (ours, theirs, field, text) = each(
+    (Form.choice, Form.choice, "Description", "Lamps"),
+    (Form.choice, Form.choice, "Seller", "Ned"),
+    (Form.choice, Form.choice, "Items to choose from", "4"),
+    (Form.choice, Form.choice, "Opening bid", "15"),
+    (Form.choice, Form.choice, "Reserve", "20"),
+    (Form.choice, Form.choice, "The items' names", "Red globe\nCopper\nTin"),
+    (Form.choice, Form.seller, "Name", "Hale estate"),
+    (Form.buyer, Form.buyer, "Name", "Dale Hutchings"),
+    (Form.buyer, Form.buyer, "Phone", "555-0199"),
+    (Form.buyer, Form.buyer, "Pays no sales tax", ""),
+    (Form.seller, Form.seller, "Name", "Hale estate"),
+    (Form.seller, Form.seller, "Commission, %", "10"),
+    (Form.terms, Form.terms, "The auction's name", "Spring sale"),
+    (Form.terms, Form.terms, "Buyer's premium, %", "15"),
+    (Form.terms, Form.terms, "Sales tax, %", "7"),
+    (Form.terms, Form.terms, "Commission for new sellers, %", "15"),
+  )
+  other = open_form(theirs, browser: "other")
+  save(other, field, text)
+  corrected = other.stored(:unsent, "auction")
+
+  tab = open_form(ours)
+  tab.store(:unsent, "auction", corrected, is_heard: each(true, false))
+  buttons: List<Str> = if ours is :terms { ["Save"] } else { ["Save", "Save", "Remove"] }
+  for button in buttons {
+    tab.click(button)
+    expect tab.stored(:unsent, "auction") == corrected and text_of(tab, "dialog .alert") == refusal
+  }
+}
+
+test "any other work goes on beside an open form, and is all kept" {
+  set_time_limit(120s)
+  tab = open_form(each(Form.choice, Form.buyer, Form.seller, Form.terms))
+  other = open_form(:lot)
+  save(other, "Reserve", "300")
+  other.click("Keypad")
+  key_in(other, "11/ 20+ 12; a; 15+")
+  other.visit("/buyers/12")
+  other.click("Take $73.05")
+  worked = other.stored(:unsent, "auction")
+  tab.click("Save")
+  expect tab.count(css("dialog")) == 0 and tab.stored(:unsent, "auction") == worked
+}
+
+test "terms that have changed are refused before the question about paid bills, and after it" {
+  is_asked_first = each(false, true)
+  tab = open_form(:terms)
+  open_tab("/buyers/33").click("Take $66.00")
+  tab.type("Buyer's premium, %", "15")
+  if is_asked_first { tab.click("Save") }
+  save(open_form(:terms), "Sales tax, %", "7")
+  tab.click(if is_asked_first { "Change the rates" } else { "Save" })
+  expect text_of(tab, "dialog .alert") == refusal and text_of(tab, ".total td") == "$50.02"
 }
