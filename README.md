@@ -184,8 +184,7 @@ a pass.
 **Where the proofs stop.**
 
 - They don't cover which call a key makes, apart from the rules on `R` and on a second press.
-- They don't cover what a form saves. A form saves all its fields, so one that was left open can put
-  back a reserve, a rate or an exemption that another tab has since changed (bug 1 in REVIEWS.md).
+- They don't cover what a form saves.
 - They don't say which lot is on the block after the catalog is edited (bug 2 in REVIEWS.md).
 - They cover the figures, and not how those are shown or printed.
 - They don't cover saving. Undo, a backup, a new auction and another tab's save each replace the
@@ -210,6 +209,7 @@ those rules, such as a lower price or two written bids that are swapped.
 - that the Move button names the right sale and buyer, that closing its form changes nothing, and
   that the block, its prompt, Coming up and `R` show the same afterward;
 - which paddle is named when a written bid is in the way of a move;
+- that a form never saves over a correction that it didn't show, and keeps all other work;
 - that a sale goes through from the first bid to the bill;
 - which bid stands after a reopening, a pass, a withdrawal or a bid that's struck out;
 - the size of a step, and the wording and order of the lines and the unsold goods;
@@ -251,6 +251,10 @@ The speed was measured by hand. With 1,000 lots and 300 buyers, a key takes abou
 
 The auction is saved in one browser, so two computers can't share a sale. Several tabs may make
 changes, and they follow each other, but two saves within milliseconds may lose one.
+
+If anything that a form edits has changed since it was opened, it neither saves nor removes, and has
+to be opened again. For a lot, that includes its seller's name. Bids, sales and payments meanwhile
+are no such change, and are kept.
 
 A tab that couldn't save shows a warning, and stops following the others. If one of them then saves
 a change, this tab never saves over it, and has no Undo or Redo. Its keys still work, its warning

@@ -6,6 +6,7 @@ import extra/undo { History }
 import ./rules/accounts
 import ./rules/auction { Auction, read_auction }
 import ./rules/group
+import ./rules/original { Original }
 import ./rules/refusal { Refusal }
 import ./rules/sample
 import ./rules/unsold
@@ -82,6 +83,18 @@ pub fn change<R: Owned>(name: Str, make_change: pure fn(edit Auction) -> R fails
 pub fn attempt(name: Str, make_change: pure fn(edit Auction) fails Refusal) -> Text? {
   change(name, make_change) catch refusal { return refusal.message() }
   none
+}
+
+// The same for a form that corrects or removes something, which has to be as the form found it.
+pub fn correct(
+  name: Str,
+  original: Original,
+  make_change: pure fn(edit Auction) fails Refusal,
+) -> Text? {
+  attempt(name, auction => {
+    original.check_is_current(auction)
+    make_change(edit auction)
+  })
 }
 
 // Only this may use the slot's `set`, which saves over whatever is there. Its `change` stays

@@ -6,7 +6,8 @@ import ./form_dialog { FormDialog, RemoveButton }
 
 pub view BuyerForm(existing: Paddle?, on.close) {
   var paddle: Paddle? = existing else first_free_paddle()
-  var buyer = saved_buyer(existing) else Buyer {}
+  var original = saved_buyer(existing) else Buyer {}
+  var buyer = @original
   var problem: Text? = none
 
   fn save() {
@@ -15,8 +16,9 @@ pub view BuyerForm(existing: Paddle?, on.close) {
     @problem = if existing is none {
       ledger.attempt("registering paddle {number}", auction => auction.register(number, details))
     } else {
-      ledger.attempt(
+      ledger.correct(
         "the change to paddle {number}",
+        :buyer(number, @original),
         auction => auction.correct_buyer(number, details),
       )
     }
@@ -25,7 +27,11 @@ pub view BuyerForm(existing: Paddle?, on.close) {
   }
 
   fn remove(number: Paddle) {
-    @problem = ledger.attempt("removing paddle {number}", auction => auction.remove_buyer(number))
+    @problem = ledger.correct(
+      "removing paddle {number}",
+      :buyer(number, @original),
+      auction => auction.remove_buyer(number),
+    )
     if @problem is none { router.replace("/buyers") }
   }
 

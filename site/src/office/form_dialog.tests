@@ -62,11 +62,24 @@ test "a payment meanwhile doesn't stop a buyer's form, and is kept" {
   expect tab.is_visible("Paddle 12 · 555-0199") and tab.is_visible("Nothing to pay")
 }
 
+fn expect_to_outlast(ours: Form, theirs: Form, field: Str, text: Str) {
+  other = open_form(theirs, browser: "other")
+  save(other, field, text)
+  corrected = other.stored(:unsent, "auction")
+
+  tab = open_form(ours)
+  tab.store(:unsent, "auction", corrected, is_heard: each(true, false))
+  buttons: List<Str> = if ours is :terms { ["Save"] } else { ["Save", "Save", "Remove"] }
+  for button in buttons {
+    tab.click(button)
+    expect tab.stored(:unsent, "auction") == corrected and text_of(tab, "dialog .alert") == refusal
+  }
+}
+
 test "whichever field another tab corrects, an open form neither saves over it nor removes it" {
   set_time_limit(120s)
   (ours, theirs, field, text) = each(
     (Form.choice, Form.choice, "Description", "Lamps"),
-    (Form.choice, Form.choice, "Seller", "Ned"),
     (Form.choice, Form.choice, "Items to choose from", "4"),
     (Form.choice, Form.choice, "Opening bid", "15"),
     (Form.choice, Form.choice, "Reserve", "20"),
@@ -82,17 +95,12 @@ test "whichever field another tab corrects, an open form neither saves over it n
     (Form.terms, Form.terms, "Sales tax, %", "7"),
     (Form.terms, Form.terms, "Commission for new sellers, %", "15"),
   )
-  other = open_form(theirs, browser: "other")
-  save(other, field, text)
-  corrected = other.stored(:unsent, "auction")
+  expect_to_outlast(ours, theirs, field, text)
+}
 
-  tab = open_form(ours)
-  tab.store(:unsent, "auction", corrected, is_heard: each(true, false))
-  buttons: List<Str> = if ours is :terms { ["Save"] } else { ["Save", "Save", "Remove"] }
-  for button in buttons {
-    tab.click(button)
-    expect tab.stored(:unsent, "auction") == corrected and text_of(tab, "dialog .alert") == refusal
-  }
+// This one needs Chromium, which would slow all the others.
+test "nor does it put a lot back with its earlier seller" {
+  expect_to_outlast(:choice, :choice, "Seller", "Ned")
 }
 
 test "any other work goes on beside an open form, and is all kept" {

@@ -42,16 +42,21 @@ pub view LotForm(existing: Entry?, on.close) {
     Window.focus("lot-title")
   }
 
-  fn correct(new: Entry) {
-    @problem = ledger.attempt(
+  fn correct(saved: Entry, new: Entry) {
+    @problem = ledger.correct(
       "the change to lot {new.number}",
+      :lot(saved),
       auction => catalog.correct(edit auction, new),
     )
     if @problem is none { on.close() }
   }
 
-  fn remove(removed: LotNumber) {
-    @problem = ledger.attempt("removing lot {removed}", auction => auction.remove_lot(removed))
+  fn remove(saved: Entry) {
+    @problem = ledger.correct(
+      "removing lot {saved.number}",
+      :lot(saved),
+      auction => auction.remove_lot(saved.number),
+    )
     if @problem is none { on.close() }
   }
 
@@ -61,13 +66,13 @@ pub view LotForm(existing: Entry?, on.close) {
     problem={@problem}
     on.save={
       if entry() is some(new) {
-        if existing is none { add(new) } else { correct(new) }
+        if existing is some(saved) { correct(saved, new) } else { add(new) }
       }
     }
     on.close={on.close()}
   >
     view other_buttons() {
-      if existing is some(saved) { <RemoveButton on.click={remove(saved.number)}/> }
+      if existing is some(saved) { <RemoveButton on.click={remove(saved)}/> }
     }
     <label>"Description" <input id="lot-title" required autofocus value={edit @title}/></label>
     <SellerField name={edit @seller}/>

@@ -6,22 +6,32 @@ import ../rules/money { Rate }
 import ./form_dialog { FormDialog, RemoveButton }
 
 pub view SellerForm(existing: SellerId?, on.close) {
-  var name: Text = saved_seller(existing)?.name else ""
-  var commission: Rate? = saved_seller(existing)?.commission else ledger.current.terms.commission
+  var original = saved_seller(existing)
+    else Seller { name: "", commission: ledger.current.terms.commission }
+  var name = @original.name
+  var commission: Rate? = @original.commission
   var problem: Text? = none
 
   fn save() {
     seller = Seller { name: @name.trim(), commission: @commission else return }
-    id = copy existing
-    @problem = ledger.attempt("saving the seller {seller.name}", auction => {
-      _ = auction.put_seller(seller, id)
-    })
+    change_name = "saving the seller {seller.name}"
+    @problem = if copy existing is some(id) {
+      ledger.correct(change_name, :seller(id, @original), auction => {
+        _ = auction.put_seller(seller, id)
+      })
+    } else {
+      ledger.attempt(change_name, auction => { _ = auction.put_seller(seller) })
+    }
 
     if @problem is none { on.close() }
   }
 
   fn remove(id: SellerId) {
-    @problem = ledger.attempt("removing a seller", auction => auction.remove_seller(id))
+    @problem = ledger.correct(
+      "removing a seller",
+      :seller(id, @original),
+      auction => auction.remove_seller(id),
+    )
     if @problem is none { router.replace("/sellers") }
   }
 

@@ -10,10 +10,11 @@ import ./form_dialog { FormDialog }
 
 // This corrects the auction's terms, or with `is_new` asks for those of the next auction.
 pub view TermsForm(is_new: Bool, on.close) {
-  var name: Text = if is_new { "" } else { ledger.current.terms.name }
-  var premium: Rate? = ledger.current.terms.premium
-  var tax: Rate? = ledger.current.terms.tax
-  var commission: Rate? = ledger.current.terms.commission
+  var original = ledger.current.terms
+  var name: Text = if is_new { "" } else { @original.name }
+  var premium: Rate? = @original.premium
+  var tax: Rate? = @original.tax
+  var commission: Rate? = @original.commission
   var problem: Text? = none
 
   fn typed_terms() -> Terms? {
@@ -29,8 +30,11 @@ pub view TermsForm(is_new: Bool, on.close) {
       router.push("/lots")
     } else {
       shown = repricing(ledger.current, terms)
-      if shown.count > 0 and not await confirm_repricing(shown) { return }
-      @problem = ledger.attempt("the change of terms", auction => {
+
+      // There's nothing to ask if the save is going to be refused.
+      needs_asking = shown.count > 0 and ledger.current.terms == @original
+      if needs_asking and not await confirm_repricing(shown) { return }
+      @problem = ledger.correct("the change of terms", :terms(@original), auction => {
         // Another tab may have taken a payment while the question was open.
         if repricing(auction, terms) != shown { fail Refusal.paid_bills_changed }
         auction.set_terms(terms)

@@ -67,6 +67,7 @@ pub type Refusal =
   | stray_number
   | moved_on
   | sale_changed
+  | form_is_stale
   | paid_bills_changed
   | unreadable_auction
 
@@ -132,6 +133,8 @@ pub fn Refusal.message(self) -> Text {
     :stray_number => "That key doesn't take a number, so nothing was done."
     :moved_on => "Another tab has moved the sale on, so nothing was done."
     :sale_changed => "Another tab has changed this sale, so nothing was done."
+    :form_is_stale => "This has changed since the form was opened, so nothing was saved. "
+      + "Close it and open it again."
     :paid_bills_changed =>
       "Another tab has changed the paid bills, so nothing was done. Save again."
     :unreadable_auction => "Open a backup or start a new auction first."
