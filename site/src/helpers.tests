@@ -1,10 +1,14 @@
 import test_tabs { BrowserTab, css }
 
-// Presses each key of a script, in which ";" stands for Enter and spaces are only for the reader.
+// Presses each key of a script, in which ";" stands for Enter and "_" for Space. Spaces are only
+// for the reader.
 pub fn key_in(tab: BrowserTab, script: Str) {
   for sign in script.chars {
-    if sign != ' ' {
-      tab.press(if sign == ';' { "enter" } else { "{sign}" })
+    match sign {
+      ' ' => {}
+      ';' => tab.press("enter")
+      '_' => tab.press("space")
+      else => tab.press("{sign}")
     }
   }
 }

@@ -109,6 +109,24 @@ test "a comma between letters keeps both picks" {
   expect text_of(tab, ".item.gone b") == "A | D"
 }
 
+test "a space between letters sells just those items" {
+  tab = open_tab("/")
+  key_in(tab, "8/ 6+ 12; a_d_f;")
+  expect reply(tab) == "3 from lot 8 sold to 12 (Dale Hutchins) at $6 each, $18 in all."
+  expect text_of(tab, ".tag") == "Lot 8" and text_of(tab, ".item.gone b") == "A | D | F"
+  key_in(tab, "9/")
+  expect text_of(tab, ".standing") == "No bid yet. Asking $100"
+  tab.visit("/buyers/12")
+  expect text_of(tab, ".total td") == "$70.71"
+}
+
+test "Space takes everything if nothing is picked, and * does whatever is" {
+  tab = open_tab("/")
+  key_in(tab, "8/ 6+ 12;" + each("_", "aa_", "a*"))
+  tab.visit("/buyers/12")
+  expect text_of(tab, ".total td") == "$105.77"
+}
+
 test "a winner with no name is asked for by their paddle" {
   tab = open_tab("/")
   key_in(tab, "8/ 60+ 77;;")
