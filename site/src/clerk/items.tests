@@ -127,6 +127,39 @@ test "Space takes everything if nothing is picked, and * does whatever is" {
   expect text_of(tab, ".total td") == "$105.77"
 }
 
+test "however an item was picked, and wherever the focus is, Space leaves the choice as it was" {
+  set_time_limit(120s)
+  tab = open_tab("/")
+  key_in(tab, "5/" + each("60+ 12;", "*;"))
+  match each("letter", "click", "tab") {
+    "letter" => key_in(tab, "d")
+    "click" => tab.click("D Cobalt bird")
+    else => {
+      tab.press("tab")
+      tab.press_in("D Cobalt bird", "space")
+      tab.focus(each("Reopen", "Take all"))
+    }
+  }
+
+  before = (tab.screen(), tab.stored(:unsent, "auction"))
+  key_in(tab, "__")
+  expect (tab.screen(), tab.stored(:unsent, "auction")) == before
+  key_in(tab, "b_;")
+  expect text_of(tab, ".item.gone b") == "B | D"
+}
+
+test "Space goes on picking and unpicking the items that Tab reaches" {
+  tab = choosing_bales(5)
+  tab.press_in("A", "space")
+  for keys in ["_", "__", "_"] {
+    tab.press("tab")
+    key_in(tab, keys)
+  }
+
+  key_in(tab, ";")
+  expect text_of(tab, ".item.gone b") == "A | B | D"
+}
+
 test "a winner with no name is asked for by their paddle" {
   tab = open_tab("/")
   key_in(tab, "8/ 60+ 77;;")
