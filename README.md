@@ -49,7 +49,7 @@ sale goes on at the next open lot, and then round to any that were skipped.
 
 While a winner is choosing, `R` or `-` goes back to the bidding, but in a lot of 18 or more, `R`
 picks item R. Letters don't pick in a lot of more than 26, so type a count, click the items, or use
-Tab and Space.
+Tab and Space. Otherwise Space stands for `*`, but does nothing once an item is picked.
 
 **Lots** has the catalog, which can be pasted from a spreadsheet, and **Absentees** the written
 bids. **Buyers** and **Sellers** have the bills and statements to print, and **Totals** has the
@@ -200,7 +200,8 @@ those rules, such as a lower price or two written bids that are swapped.
 
 **Only tested:**
 
-- which call a key makes, such as that `R` takes back a pass, and that a second press is taken;
+- which call a key makes, such as that `R` takes back a pass, that a second press is taken, and
+  that Space leaves the picks alone;
 - that interrupted lots keep their order while they wait, and which lot comes up if there are none;
 - that an absent buyer who has all they asked for never holds the bid;
 - the question before a new rate changes paid bills, and its figures;

@@ -130,6 +130,11 @@ pub fn hear(event: KeyEvent) {
   if event.key == "Tab" { @is_focus_from_click = false }
   if event.ctrl or event.meta or event.alt or has_focus("[role=menu]") { return }
 
+  // A space between a winner's letters mustn't stand for *, which would sell everything.
+  if event.key == " " and @pad.has_picks() and (@is_focus_from_click or not has_focus(".item")) {
+    return event.prevent_default()
+  }
+
   // A key that's held down mustn't run the bidding up, or pass lot after lot.
   if event.repeat { return }
   if presses_control(event.key) { return }

@@ -38,7 +38,7 @@ pub view Help(on.close) {
     </dl>
     <p class="muted">
       "You needn't key every bid, only the last. With no number pad, = works for + "
-      "and Space for ∗. Esc clears the number, and Ctrl+Z undoes."
+      "and Space for ∗, unless an item is picked. Esc clears the number, and Ctrl+Z undoes."
     </p>
     <footer><button class="primary" autofocus on.click={on.close()}>"Close"</button></footer>
   </dialog.Dialog>

@@ -42,9 +42,11 @@ pub fn Keypad.toggle(edit self, item: Size) {
   self = Keypad { picked: picked.sorted() }
 }
 
+pub fn Keypad.has_picks(self) -> Bool { not @picked.is_empty() }
+
 // The items that the winner would get if the clerk confirmed now.
 pub fn Keypad.chosen(self, lot: Lot, win: Win) -> List<Size> {
-  if not @picked.is_empty() { return @picked }
+  if @has_picks() { return @picked }
   proposed = if win.is_absentee { lot.allowance(win.paddle) } else { 0 }
   count = if @digits.is_empty() { proposed } else { @digits.to_int() else 0 }
   unsold = lot.unsold_items()
