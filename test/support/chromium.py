@@ -5,6 +5,7 @@ import http.server
 import json
 import os
 import shutil
+import signal
 import subprocess
 import tempfile
 import threading
@@ -27,11 +28,25 @@ class SiteHandler(http.server.SimpleHTTPRequestHandler):
 
 
 class Tab:
-    def __init__(self, browser, server):
-        self.browser, self.server = browser, server
+    def __init__(self, profile, server):
+        self.profile, self.server, self.browser = profile, server, None
+
+    def open_browser(self):
+        self.browser = start_browser(self.profile)
         self.last_id, self.unread, self.session = 0, b"", {}
         target = self.call("Target.createTarget", url="about:blank")
         self.session = self.call("Target.attachToTarget", flatten=True, **target)
+
+    def close_browser(self):
+        self.session = {}
+        self.call("Browser.close")
+        self.browser.wait()
+
+    def kill_browser(self):
+        """Ends all of its processes at once, so that none can finish a write."""
+        with contextlib.suppress(ProcessLookupError):
+            os.killpg(self.browser.pid, signal.SIGKILL)
+        self.browser.wait()
 
     def call(self, method, **params):
         self.last_id += 1
@@ -65,9 +80,16 @@ class Tab:
     def expect_text(self, selector, text):
         self.wait_for(f"document.querySelector({json.dumps(selector)})?.textContent", text)
 
+    def run_in_each_page(self, script):
+        self.call("Page.enable")
+        self.call("Page.addScriptToEvaluateOnNewDocument", source=script)
+
     def visit(self, path):
         host, port = self.server.server_address
         self.call("Page.navigate", url=f"http://{host}:{port}{path}")
+
+    def wait_until_ready(self):
+        self.wait_for("!!document.querySelector('.shell:not([aria-busy=true]) main')", True)
 
     def press(self, key, code=""):
         for kind in ["keyDown", "keyUp"]:
@@ -89,7 +111,8 @@ def start_browser(profile):
 
     # The protocol is spoken on descriptors 3 and 4.
     command = ["sh", "-c", 'exec "$@" 3<&0 4>&1 >/dev/null 2>&1', "sh", program, *flags]
-    return subprocess.Popen(command, stdin=subprocess.PIPE, stdout=subprocess.PIPE)
+    pipe = subprocess.PIPE
+    return subprocess.Popen(command, stdin=pipe, stdout=pipe, start_new_session=True)
 
 
 @contextlib.contextmanager
@@ -98,13 +121,14 @@ def open_tab():
     server = http.server.ThreadingHTTPServer(("127.0.0.1", 0), handler)
     threading.Thread(target=server.serve_forever, daemon=True).start()
     with tempfile.TemporaryDirectory(ignore_cleanup_errors=True) as profile:
-        browser = start_browser(profile)
-        watchdog = threading.Timer(120, browser.kill)
+        tab = Tab(profile, server)
+        watchdog = threading.Timer(120, tab.kill_browser)
         watchdog.start()
         try:
-            yield Tab(browser, server)
+            tab.open_browser()
+            yield tab
         finally:
-            browser.terminate()
-            browser.wait()
+            if tab.browser:
+                tab.kill_browser()
             watchdog.cancel()
             server.shutdown()
