@@ -91,6 +91,15 @@ class Tab:
     def wait_until_ready(self):
         self.wait_for("!!document.querySelector('.shell:not([aria-busy=true]) main')", True)
 
+    def press_button(self, label):
+        """Presses the last button that has this label or text, once there is one."""
+        button = f"""[...document.querySelectorAll("button, [role=menuitem]")]
+          .findLast(it => (it.ariaLabel ?? it.textContent) == {json.dumps(label)})"""
+        self.wait_for(f"!!{button}", True)
+        self.evaluate(f"{button}.focus()")
+        self.call("Input.dispatchKeyEvent", type="keyDown", key="Enter", text="\r")
+        self.call("Input.dispatchKeyEvent", type="keyUp", key="Enter")
+
     def press(self, key, code=""):
         for kind in ["keyDown", "keyUp"]:
             self.call("Input.dispatchKeyEvent", type=kind, key=key, code=code)
