@@ -8,7 +8,7 @@ only been tried in Chromium.
 
     stet run --watch     # serves it, and prints its address
     stet test            # runs the tests
-    stet test --scripts  # also tries the built site, by test/built_site.py, which needs Python
+    stet test --scripts  # also tries the built site, by the scripts in test/, which need Python
     stet prove           # proves the claims
     stet release         # writes the site to site/dist
 
@@ -218,6 +218,7 @@ those rules, such as a lower price or two written bids that are swapped.
   never erase what another tab has saved;
 - everything that's drawn, including the figures on each bill and what's left to pay;
 - that a long list of unsold goods prints whole, and each bill and statement starts a sheet;
+- that nothing done as the page opens loses the sales that are coming back after a crash;
 - a number pad's comma, and opening with no network.
 
 The speed was measured by hand. With 1,000 lots and 300 buyers, a key takes about 11 ms. With all
@@ -252,6 +253,16 @@ The speed was measured by hand. With 1,000 lots and 300 buyers, a key takes abou
 
 The auction is saved in one browser, so two computers can't share a sale. Several tabs may make
 changes, and they follow each other, but two saves within milliseconds may lose one.
+
+After a crash, the latest sales come back a moment after the page opens. So each time it opens, it
+refuses every change, and says so, until the browser has looked for them. That's usually a few
+hundredths of a second. Two losses can't be ruled out:
+
+- The page waits ten seconds at most. If the browser's storage hasn't answered by then, or answers
+  with an error, the sale goes on from what's shown, and the next change replaces what hadn't come
+  back. So after a crash, check Just sold, and reload before keying anything if a sale is missing.
+- A change takes a moment to reach the disk, usually under a tenth of a second, and a crash in that
+  moment can take it.
 
 If anything that a form edits has changed since it was opened, it neither saves nor removes, and has
 to be opened again. For a lot, that includes its seller's name. Bids, sales and payments meanwhile

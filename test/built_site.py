@@ -61,5 +61,6 @@ def the_page_opens_with_no_network(tab):
 for run in TESTS:
     with open_tab() as fresh_tab:
         fresh_tab.visit("/")
+        fresh_tab.wait_until_ready()
         fresh_tab.expect_text(".standing strong", "$130")
         run(fresh_tab)

@@ -114,24 +114,29 @@ def no_change_loses_a_sale_that_is_still_to_come_back(tab):
 REFUSE = "() => { throw new DOMException('Refused', 'SecurityError') }"
 
 
-def expect_a_sale_despite(tab, fault):
-    tab.run_in_each_page(fault)
-    open_page(tab)
+def expect_a_sale(tab):
+    tab.wait_until_ready()
     key_in(tab, "*;")
     tab.expect_text(SOLD, "$242.50 so far")
 
 
 @test
 def the_page_works_if_the_browser_allows_no_storage(tab):
-    expect_a_sale_despite(tab, f"""for (const name of ["localStorage", "indexedDB"]) {{
+    tab.run_in_each_page(f"""for (const name of ["localStorage", "indexedDB"]) {{
       Object.defineProperty(window, name, {{ get: {REFUSE} }})
     }}""")
+    tab.visit("/")
+    expect_a_sale(tab)
     tab.wait_for("document.querySelector('.trouble')?.textContent.includes(`isn't saving`)", True)
 
 
 @test
 def the_page_works_if_its_databases_never_answer(tab):
-    expect_a_sale_despite(tab, HOLD_DATABASES)
+    tab.run_in_each_page(HOLD_DATABASES)
+    tab.visit("/")
+    tab.press_button("Bid")
+    tab.expect_text(".reply", "The page was still opening, so nothing was done. Try again.")
+    expect_a_sale(tab)
 
 
 for run in TESTS:

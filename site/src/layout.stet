@@ -21,6 +21,7 @@ pub view Layout(children: view()) {
 
   <div
     class="shell"
+    aria-busy={ledger.is_opening}
     on.pointerdown={desk.hear_click()}
     on.keydown={
       if @listener.press(event, commands) is some(shortcut) {

@@ -16,6 +16,13 @@ data Version { auction: Auction, made_by: Text }
 
 const storage_key = "auction"
 
+// A browser whose storage never answers mustn't hold up the sale for longer than this.
+const longest_opening = 10s
+
+// After a crash, the page opens on an older auction, and the latest comes back a moment later.
+// Anything that was saved before then would take its place for good.
+pub var is_opening = true
+
 var history = History<Version>.new(max_steps: 200)
 var last_change = ""
 
@@ -45,6 +52,14 @@ pub live is_unreadable = @saved.is_unreadable and not @is_replaced
 pub live can_undo = @history.can_undo() and not @is_unreadable
 pub live can_redo = @history.can_redo() and not @is_unreadable
 
+// Nothing says that there was nothing to bring back. But a tab reads its files in turn, after it
+// has looked for that, so any answer means that it's done. test/crash.py checks that this is still
+// so.
+task finish_opening {
+  await race(() => { _ = await Storage.get_file(storage_key) }, () => await sleep(longest_opening))
+  @is_opening = false
+}
+
 fn follow_other_tab() {
   @history.clear()
   @is_replaced = false
@@ -70,6 +85,7 @@ fn this_version() -> Version { Version { auction: @current, made_by: @last_chang
 // read, they're all refused, since each would save the sample over it.
 pub fn change<R: Owned>(name: Str, make_change: pure fn(edit Auction) -> R fails Refusal) -> R
     fails Refusal {
+  if @is_opening { fail Refusal.still_opening }
   catch_up()
   if @is_unreadable { fail Refusal.unreadable_auction }
   before = this_version()
@@ -99,7 +115,8 @@ pub fn correct(
 
 // Only this may use the slot's `set`, which saves over whatever is there. Its `change` stays
 // unsaved in a tab that has missed another's save.
-pub fn replace_auction(name: Str, next: Auction) {
+pub fn replace_auction(name: Str, next: Auction) fails Refusal {
+  if @is_opening { fail Refusal.still_opening }
   catch_up()
   @history.record(this_version())
   @saved.set(next)

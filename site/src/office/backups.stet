@@ -17,14 +17,19 @@ pub action open(file: File) {
     return
   }
 
-  if await confirm_switch(auction) { switch_to(auction, "opening a backup") }
+  await offer(auction, "opening a backup")
 }
 
 pub action open_sample() {
   skip if running
 
-  auction = sample.auction_in_progress()
-  if await confirm_switch(auction) { switch_to(auction, "opening the sample") }
+  await offer(sample.auction_in_progress(), "opening the sample")
+}
+
+fn offer(next: Auction, change_name: Str) {
+  if await confirm_switch(next) and switch_to(next, change_name) is some(problem) {
+    toasts.show(problem, kind: :error)
+  }
 }
 
 fn confirm_switch(next: Auction) -> Bool {
@@ -36,7 +41,9 @@ fn confirm_switch(next: Auction) -> Bool {
   )
 }
 
-pub fn switch_to(next: Auction, change_name: Str) {
-  ledger.replace_auction(change_name, next)
+// Returns why the auction wasn't replaced, or none if it was.
+pub fn switch_to(next: Auction, change_name: Str) -> Text? {
+  ledger.replace_auction(change_name, next) catch refusal { return refusal.message() }
   desk.start_over(desk.first_hint)
+  none
 }

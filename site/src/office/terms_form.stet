@@ -26,8 +26,8 @@ pub view TermsForm(is_new: Bool, on.close) {
 
     terms = typed_terms() else return
     if is_new {
-      backups.switch_to(Auction(terms), "starting a new auction")
-      router.push("/lots")
+      @problem = backups.switch_to(Auction(terms), "starting a new auction")
+      if @problem is none { router.push("/lots") }
     } else {
       shown = repricing(ledger.current, terms)
 

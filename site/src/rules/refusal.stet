@@ -69,6 +69,7 @@ pub type Refusal =
   | sale_changed
   | form_is_stale
   | paid_bills_changed
+  | still_opening
   | unreadable_auction
 
 pub fn Refusal.message(self) -> Text {
@@ -137,6 +138,7 @@ pub fn Refusal.message(self) -> Text {
       + "Close it and open it again."
     :paid_bills_changed =>
       "Another tab has changed the paid bills, so nothing was done. Save again."
+    :still_opening => "The page was still opening, so nothing was done. Try again."
     :unreadable_auction => "Open a backup or start a new auction first."
   }
 }
