@@ -1,5 +1,5 @@
-import test_tabs { open_tab, role }
-import ../helpers { fill, key_in, rows, text_of }
+import test_tabs { BrowserTab, css, open_tab, role }
+import ../helpers { fill, key_in, reply, rows, text_of }
 
 with test_tabs
 
@@ -76,4 +76,27 @@ test "a correction keeps the lot's reserve and opening bid" {
   for label in ["Edit lot 7", "Save", "Go to lot 7"] { tab.click(label) }
   expect text_of(tab, ".particulars") == "Estate of Walter Hale · Reserve $1,800"
   expect text_of(tab, ".standing strong") == "$1,000"
+}
+
+// Removes a lot in the clerk's own tab or in another, and leaves hers at the keypad.
+fn remove_lot(clerk: BrowserTab, number: Int, is_elsewhere: Bool) {
+  tab = if is_elsewhere { open_tab("/") } else { clerk }
+  for label in ["Lots", "Edit lot {number}", "Remove", "Keypad"] { tab.click(label) }
+}
+
+test "removing the lot on the block brings up the one that was coming up" {
+  tab = open_tab("/")
+  key_in(tab, "10/")
+  remove_lot(tab, 10, each(false, true))
+  expect text_of(tab, ".tag") == "Lot 11" and reply(tab) == "Lot 11 is on the block."
+  expect tab.texts(css(".coming .lot-number")) == ["12", "4", "5", "6"]
+  key_in(tab, "200+ 27; *")
+  expect reply(tab) == "3 from lot 11 sold to 27 (Rosa Alvarez) at $200 each, $600 in all."
+}
+
+test "that's the interrupted lot, if there is one" {
+  tab = open_tab("/")
+  key_in(tab, "10/ 3r")
+  remove_lot(tab, 3, each(false, true))
+  expect text_of(tab, ".tag") == "Lot 10" and reply(tab) == "Lot 10 is on the block."
 }
