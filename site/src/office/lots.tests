@@ -100,3 +100,30 @@ test "that's the interrupted lot, if there is one" {
   remove_lot(tab, 3, each(false, true))
   expect text_of(tab, ".tag") == "Lot 10" and reply(tab) == "Lot 10 is on the block."
 }
+
+test "whatever the keypad last said of a lot on the block, it stops once that lot is removed" {
+  set_time_limit(120s)
+  (keys, breaks_up, number, news) = each(
+    ("10/ 60+", false, 10, "Lot 11 is on the block."),
+    ("10/ 12w", true, 10, "Lot 11 is on the block."),
+    ("10/ 12w", true, 12, "Lot 10 is on the block."),
+    ("11/ 12w 10/", false, 10, "On the block for one money: lots 11 and 12."),
+    ("1r", false, 1, "Lot 4 is on the block."),
+    ("10/ 60+", false, 12, "$60 bid in the room."),
+    ("10/ 60+ 27;", false, 11, "Lot 10 sold to 27 (Rosa Alvarez) for $60."),
+  )
+  tab = open_tab("/")
+  key_in(tab, keys)
+  if breaks_up { open_tab("/").press("delete") }
+  remove_lot(tab, number, true)
+  expect reply(tab) == news
+}
+
+test "nor does it name a lot once the last one that's open is removed" {
+  tab = open_tab("/")
+  key_in(tab, "-- -- -- - - -- - -")
+  tab.click("Lots")
+  tab.click("Go to lot 12")
+  remove_lot(tab, 12, false)
+  expect tab.is_visible("That was the last lot") and reply(tab) == "There's no lot on the block."
+}

@@ -90,6 +90,13 @@ pub type Auction {
   // Nor does it change which sale or pass came last.
   claim every pub method except [record] { @latest == old @latest and @last_sale == old @last_sale }
 
+  // Nor does it take the lot that the clerk has called off the block, unless it removes that lot.
+  claim every pub method except [record] {
+    if old @called is some(number) and (old @lots).has(number) and @lots.has(number) {
+      @on_block() == old @on_block()
+    }
+  }
+
   // Nor does it correct, remove or leave a written bid on a lot that's in a group.
   claim every pub method except [record, withdraw_bid, move_sale] {
     every number, before in old @lots { before.leader is none or @lots.get(number) == before }
@@ -245,6 +252,11 @@ pub fn Auction.relist(edit self, number: LotNumber, listing: Listing) {
 pub fn Auction.remove_lot(edit self, number: LotNumber) {
   claim every other, lot in old @lots { lot.charges.is_empty() or @lots.get(other) == lot }
   claim every other, lot in old @lots { other == number or @lots.get(other) == lot }
+
+  // If it was on the block, the sale goes on to the lot that was coming up.
+  claim if succeeds and old @on_block() == number and old @next_lots(number).first() is some(next) {
+    @on_block() == next
+  }
 
   @check_has_lot(number)
   if @lots[number].leader is not none { fail Refusal.in_group }

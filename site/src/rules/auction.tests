@@ -302,3 +302,52 @@ test "nor one whose winner is still choosing" {
   auction.move_sale(1, 8)
   expect buyers_of_sales(auction) == [8, 9]
 }
+
+type SmallNumber = Int where 1 <= it <= 5
+
+type Errand =
+  | go_to(SmallNumber)
+  | pass
+  | resume(SmallNumber)
+  | join(SmallNumber)
+  | add(SmallNumber)
+  | remove(SmallNumber)
+
+test "whatever came before, a removal leaves the block alone, or brings up what was coming" (
+  errands: List<Errand>,
+) {
+  var auction = small_auction(), was_called = false
+  for errand in errands {
+    block = auction.on_block()
+    coming = auction.next_lots(block else 0).first()
+    {
+      match errand {
+        :go_to(number) => _ = auction.record(:go_to(number))
+        :pass => _ = auction.record(:pass)
+        :resume(number) => _ = auction.record(:resume(number))
+        :join(number) => _ = auction.record(:join(number))
+        :add(number) => auction.add_lot(number, Listing { title: "Saw", seller: 1, opening: 5 })
+        :remove(number) => auction.remove_lot(number)
+      }
+    } catch _ {
+      continue
+    }
+
+    if errand is :remove(number) {
+      expect auction.on_block() == if number == block { coming } else { block }
+    }
+
+    // Once the sale is under way, a new lot waits its turn, even if it has a removed one's number.
+    if errand is :add(_) and was_called { expect auction.on_block() == block }
+    was_called =
+      auction.on_block() is not none and (was_called or errand is not :add(_) | :remove(_))
+  }
+}
+
+test "until the first call, the sale starts at the lowest lot, even one that's listed again" {
+  var auction = small_auction()
+  auction.remove_lot(1)
+  expect auction.on_block() == 2
+  auction.add_lot(1, Listing { title: "Saw", seller: 1, opening: 5 })
+  expect auction.on_block() == 1
+}
