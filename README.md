@@ -47,6 +47,10 @@ any that's since been closed or removed is skipped. Coming up shows that order, 
 follows it. Going to a lot by its number or its button forgets the interruptions. With none, the
 sale goes on at the next open lot, and then round to any that were skipped.
 
+If the lot on the block is removed, in any tab, the one that Coming up showed first takes its place.
+If the keypad was speaking of a lot that the office or another tab has taken off the block, it says
+which is there now.
+
 While a winner is choosing, `R` or `-` goes back to the bidding, but in a lot of 18 or more, `R`
 picks item R. Letters don't pick in a lot of more than 26, so type a count, click the items, or use
 Tab and Space. Otherwise Space stands for `*`, but does nothing once an item is picked.
@@ -154,6 +158,8 @@ a pass.
   forgets it is going to a lot by its number or its button. This is proved for the clerk's calls,
   and not for edits or payments made meanwhile. It also leaves out a lot that joins a group, or
   whose group is changed by a reopening.
+- **Removing the lot on the block brings up the one that was coming up.** No other work in the
+  office takes a lot that the clerk has called off the block.
 - **Once a bid stands, one from the room of ten times what's asked needs a second press.**
 - **An absent buyer is never prompted, bid or charged above their limit,** before fees, or sold more
   items than they asked for, while their written bid stands. Nor is a prompt higher than it takes to
@@ -185,7 +191,8 @@ a pass.
 
 - They don't cover which call a key makes, apart from the rules on `R` and on a second press.
 - They don't cover what a form saves.
-- They don't say which lot is on the block after the catalog is edited (bug 2 in REVIEWS.md).
+- They don't say which lot an edit leaves on the block while none has been called, as in a new
+  auction, unless the edit removes the one that's there.
 - They cover the figures, and not how those are shown or printed.
 - They don't cover saving. Undo, a backup, a new auction and another tab's save each replace the
   whole auction, so any of those can take away a sale or a payment.
@@ -203,6 +210,7 @@ those rules, such as a lower price or two written bids that are swapped.
 - which call a key makes, such as that `R` takes back a pass, that a second press is taken, and
   that Space leaves the picks alone;
 - that interrupted lots keep their order while they wait, and which lot comes up if there are none;
+- that the keypad stops speaking of a lot that's been removed;
 - that an absent buyer who has all they asked for never holds the bid;
 - the question before a new rate changes paid bills, and its figures;
 - against a slow model: when a group can be made, sold or broken up, which item gets which share and

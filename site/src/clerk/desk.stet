@@ -1,14 +1,16 @@
 // What the clerk has half typed, and what the keypad last told her.
 import router
 import ../ledger
-import ../rules/auction { Call }
+import ../rules/auction { Call, LotNumber }
 import ../rules/keypad { Action, Keypad }
 import ../rules/lot { Win }
 import ../rules/refusal { Refusal }
 import ./wording
 
 pub type Tone = plain | sold | asking | refused
-pub data Reply { text: Text, tone: Tone = :plain }
+
+// A reply that's `about` some lots only holds while those are the ones on the block.
+pub data Reply { text: Text, tone: Tone = :plain, about: List<LotNumber>? = none }
 
 pub const first_hint =
   "For a bid, type the price and press +. At the hammer, type the paddle and press Enter."
@@ -24,6 +26,9 @@ pub live number = ledger.current.on_block()
 pub live lot = @number.map(it => ledger.current.lots[it])
 pub live group = if @number is some(number) { ledger.current.group_of(number) } else { none }
 
+live lots_on_block: List<LotNumber> = @group?.numbers
+  else if @number is some(it) { [it] } else { [] }
+
 pub live choosing: Win? = if @lot?.stage is some(:choosing(win)) { win } else { none }
 
 pub live chosen: List<Size> = if @lot is some(lot) and @choosing is some(win) {
@@ -38,6 +43,20 @@ task start_afresh {
   restart on @number, @lot?.stage, @group, @is_showing
 
   clear()
+}
+
+// The office or another tab can take a lot off the block, and she mustn't go on keying for it.
+task announce_block {
+  restart on @lots_on_block
+
+  if @reply.about is some(numbers) and numbers != @lots_on_block {
+    text = match @number {
+      some(number) => wording.read_back(:offered(number), ledger.current)
+      none => Refusal.nothing_on_block.message()
+    }
+
+    @reply = Reply { text, about: @lots_on_block }
+  }
 }
 
 pub fn add_digit(digit: Str) {
@@ -104,7 +123,9 @@ pub fn record(call: Call) {
   }
 
   tone: Tone = if outcome is :sold(..) | :sold_group(..) { :sold } else { :plain }
-  @reply = Reply { text: wording.read_back(outcome, ledger.current), tone }
+  is_history = outcome is :sold(..) | :sold_group(..) | :passed(_) | :passed_group(_)
+  about: List<LotNumber>? = if is_history { none } else { @lots_on_block }
+  @reply = Reply { text: wording.read_back(outcome, ledger.current), tone, about }
 }
 
 // Takes the focus from whichever button has it, so that Enter means Sold again.

@@ -254,9 +254,7 @@ pub fn Auction.remove_lot(edit self, number: LotNumber) {
   claim every other, lot in old @lots { other == number or @lots.get(other) == lot }
 
   // If it was on the block, the sale goes on to the lot that was coming up.
-  claim if succeeds and old @on_block() == number and old @next_lots(number).first() is some(next) {
-    @on_block() == next
-  }
+  claim if succeeds and old @on_block() == number { @on_block() == old @next_lots(number).first() }
 
   @check_has_lot(number)
   if @lots[number].leader is not none { fail Refusal.in_group }
@@ -265,8 +263,13 @@ pub fn Auction.remove_lot(edit self, number: LotNumber) {
     fail Refusal.lot_in_use
   }
 
+  was_on_block = @on_block() == number
+  coming_up = @next_lots(number).first()
   @lots.retain((other, _) => other != number)
   @interrupted.retain(other => other != number)
+
+  // A catalog that's still being made has no lot called, so that it goes on starting at its top.
+  if was_on_block and (@called is not none or @on_block() != coming_up) { @called = coming_up }
 }
 
 pub fn Auction.leave_bid(edit self, number: LotNumber, left: WrittenBid) {

@@ -60,6 +60,10 @@ pub fn Auction.asking(self, number: LotNumber) -> Price {
 // back. The rest go on in order from there, and round to any that were skipped.
 pub fn Auction.next_lots(self, number: Int) -> List<LotNumber> {
   claim every next in result { @lots.has(next) and (@lots[next].leader else next) == next }
+  claim every other, lot in @lots {
+    result.has(other) == (other != number and is_offered(lot, other))
+  }
+
   claim every i, back in @interrupted {
     if is_due_back(self, i, number) { result.first() == back }
   }
