@@ -168,9 +168,9 @@ a pass.
   moved or lost until it's withdrawn. At the hammer, an absent buyer who still wants an item never
   loses to a lower limit, to an equal one that came in later, or to a bid from the room that isn't
   above their own. The price is never below the reserve, or below such a loser's limit.
-- **No move gives the room a sale that a standing written bid should have had.** What a written bid
-  won only moves at a price above the limit of every one on that lot that wants an item. No standing
-  written bid gains or loses an item by a move.
+- **No move gives the room a sale that a standing written bid should have had.** A sale that one won
+  only moves if its price is above the limit of every written bid on that lot that wants an item. No
+  standing written bid gains or loses an item by a move.
 - **The bills add up to the sellers' proceeds, commissions, premiums and tax, to the cent.** Those
   totals are the sums of the bills and statements. Each charge is one line on its buyer's bill and
   one on its seller's statement, and there are no other lines.
@@ -234,8 +234,8 @@ The speed was measured by hand. With 1,000 lots and 300 buyers, a key takes abou
 
 ## Other rules and limits
 
-- If the room bids exactly an absent buyer's limit, the written bid wins the tie, even if it was left
-  after the room's bid.
+- If the room bids exactly an absent buyer's limit, the written bid wins the tie, even if it was
+  left after the room's bid.
 - The book bids one step over the room or the next written bid, and jumps to a reserve that it can
   meet. The hammer waits until that bid is made. A limit is for each item, before fees.
 - A reserve is a floor, and the opening isn't, so a lone $1 limit buys a lot that opens at $50.
@@ -272,9 +272,9 @@ hundredths of a second. Two losses can't be ruled out:
 - A change takes a moment to reach the disk, usually under a tenth of a second, and a crash in that
   moment can take it.
 
-If anything that a form edits has changed since it was opened, it neither saves nor removes, and has
-to be opened again. For a lot, that includes its seller's name. Bids, sales and payments meanwhile
-are no such change, and are kept.
+If anything that a form edits has changed since it was opened, Save and Remove are refused, and the
+form has to be opened again. For a lot, that includes its seller's name. Bids, sales and payments
+meanwhile are no such change, and are kept.
 
 A tab that couldn't save shows a warning, and stops following the others. If one of them then saves
 a change, this tab never saves over it, and has no Undo or Redo. Its keys still work, its warning

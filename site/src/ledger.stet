@@ -52,9 +52,8 @@ pub live is_unreadable = @saved.is_unreadable and not @is_replaced
 pub live can_undo = @history.can_undo() and not @is_unreadable
 pub live can_redo = @history.can_redo() and not @is_unreadable
 
-// Nothing says that there was nothing to bring back. But a tab reads its files in turn, after it
-// has looked for that, so any answer means that it's done. test/crash.py checks that this is still
-// so.
+// The slot doesn't say when it has finished looking for lost sales, but a read of a file is only
+// answered after that. Stet's guides don't promise this order, so test/crash.py checks it.
 task finish_opening {
   await race(() => { _ = await Storage.get_file(storage_key) }, () => await sleep(longest_opening))
   @is_opening = false
