@@ -1,9 +1,7 @@
-import json
 import test_tabs { css, open_tab }
-import ./helpers { key_in, text_of }
+import ./helpers { auction_of, key_in, open_auction, text_of }
 import ./rules/auction { Auction, Buyer, Terms }
 import ./rules/money { Usd }
-import ./rules/spreadsheet
 
 with test_tabs
 
@@ -29,10 +27,9 @@ test "random clicking and typing breaks nothing" {
 
 // That's over eight hours at two lots a minute. Every lot but the last is sold, for its number.
 fn long_day() -> Auction {
-  var auction = Auction()
-  for paddle in 1..=300 { auction.register(paddle, Buyer { name: "Buyer {paddle}" }) }
   lots = List.filled_by(1000, i => "{i + 1}, Box of sundries, Seller {i % 40}")
-  _ = spreadsheet.add_lots(edit auction, lots.join("\n"))
+  var auction = auction_of(lots.join("\n"))
+  for paddle in 1..=300 { auction.register(paddle, Buyer { name: "Buyer {paddle}" }) }
   for number in 1..1000 {
     auction.record(:room_bid(Usd(number)))
     auction.record(:hammer(number % 300 + 1))
@@ -43,8 +40,7 @@ fn long_day() -> Auction {
 
 test "the thousandth lot is sold like the first" {
   set_time_limit(120s)
-  tab = open_tab("/")
-  tab.store(:unsent, "auction", json.encode(long_day()))
+  tab = open_auction(long_day())
   key_in(tab, "500+ 7;")
   expect tab.is_visible("That was the last lot")
   tab.click("Totals")
@@ -52,21 +48,19 @@ test "the thousandth lot is sold like the first" {
 }
 
 test "the largest sale that can be keyed is billed to the cent" {
-  var auction = Auction(Terms { premium: 99.999, tax: 99.999 })
-  _ = spreadsheet.add_lots(edit auction, "1, Gold bars, Midas, , , 99")
-  tab = open_tab("/")
-  tab.store(:unsent, "auction", json.encode(auction))
+  tab = open_auction(auction_of("1, Gold bars, Midas, , , 99", terms: Terms {
+    premium: 99.999,
+    tax: 99.999,
+  }))
+
   key_in(tab, "9999999.99++ 7;; *")
   tab.visit("/buyers/7")
   expect text_of(tab, ".total td") == "$3,959,960,396.14"
 }
 
 test "the highest price for a group of the dearest goods is shared to the cent" {
-  var auction = Auction()
   lots = List.filled_by(6, i => "{i + 1}, Gold bars, Midas, 9999999.99, , 99")
-  _ = spreadsheet.add_lots(edit auction, lots.join("\n"))
-  tab = open_tab("/")
-  tab.store(:unsent, "auction", json.encode(auction))
+  tab = open_auction(auction_of(lots.join("\n")))
   key_in(tab, "wwwww + 7;;")
   tab.visit("/buyers/7")
   expect text_of(tab, ".total td") == "$9,999,999.99"
@@ -94,11 +88,8 @@ test "on a phone every screen fits, and the keys stay put from lot to lot" {
 }
 
 test "on a phone, the R key has room to say that it takes back a pass" {
-  var auction = Auction()
-  _ = spreadsheet.add_lots(edit auction, "1000, Hay, Ned")
-  tab = open_tab("/")
+  tab = open_auction(auction_of("1000, Hay, Ned"))
   tab.resize(360, 740)
-  tab.store(:unsent, "auction", json.encode(auction))
   key_in(tab, "-")
   caption = css(".key small", text: "passed 1000")
   expect tab.bounding_box(caption).width <= tab.bounding_box("Reopen").width

@@ -1,4 +1,8 @@
-import test_tabs { BrowserTab, css }
+// What the page's tests share. Look here before writing out a step by hand.
+import json
+import test_tabs { BrowserTab, css, open_tab }
+import ./rules/auction { Auction, Terms }
+import ./rules/spreadsheet
 
 // Presses each key of a script, in which ";" stands for Enter and "_" for Space. Spaces are only
 // for the reader.
@@ -34,4 +38,26 @@ pub fn rows(tab: BrowserTab, within: Str = "tbody") -> List<Text> {
   }
 
   found
+}
+
+// The auction as the browser holds it. It's none until something has changed.
+pub fn saved_text(tab: BrowserTab) -> Text? { tab.stored(:unsent, "auction") }
+
+// Saves as another tab would. Without `is_heard`, the news doesn't reach this one.
+pub fn set_saved_text(tab: BrowserTab, text: Str?, is_heard: Bool = true) {
+  tab.store(:unsent, "auction", text, is_heard: is_heard)
+}
+
+// An auction that has the lots of a pasted catalog, and no buyers yet.
+pub fn auction_of(catalog: Str, terms: Terms = Terms {}) -> Auction {
+  var auction = Auction(terms)
+  _ = spreadsheet.add_lots(edit auction, catalog)
+  auction
+}
+
+// Opens a tab on this auction, in place of the sample.
+pub fn open_auction(auction: Auction, address: Str = "/") -> BrowserTab {
+  tab = open_tab(address)
+  set_saved_text(tab, json.encode(auction))
+  tab
 }

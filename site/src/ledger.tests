@@ -1,5 +1,5 @@
 import test_tabs { BrowserTab, css, open_tab }
-import ./helpers { key_in, reply, text_of }
+import ./helpers { key_in, reply, saved_text, set_saved_text, text_of }
 
 with test_tabs
 
@@ -38,9 +38,9 @@ test "undo never erases another tab's work" {
 test "nor does it when this tab hasn't heard of that work yet" {
   tab = open_tab("/")
   key_in(tab, "200+ 27;")
-  after_sale = tab.stored(:unsent, "auction")
+  after_sale = saved_text(tab)
   tab.press("ctrl+z")
-  tab.store(:unsent, "auction", after_sale, is_heard: false)
+  set_saved_text(tab, after_sale, is_heard: false)
   tab.press("ctrl+z")
   expect text_of(tab, ".latest h2 small") == "$302.50 so far"
 }
@@ -60,16 +60,16 @@ test "if the browser can't save, the sale goes on under a warning" {
 
 test "a saved auction that can't be read isn't silently replaced by the sample" {
   tab = open_tab("/")
-  tab.store(:unsent, "auction", "nonsense")
+  set_saved_text(tab, "nonsense")
   tab.reload()
   expect text_of(tab, ".trouble").starts_with("The saved auction couldn't be read")
 }
 
 test "nor is it replaced by the next key" {
   tab = open_tab("/")
-  tab.store(:unsent, "auction", "nonsense")
+  set_saved_text(tab, "nonsense")
   key_in(tab, "+")
-  expect tab.stored(:unsent, "auction") == "nonsense"
+  expect saved_text(tab) == "nonsense"
 }
 
 test "on every screen, it stays until another auction is chosen, and can be saved to a file" {
@@ -83,9 +83,9 @@ test "on every screen, it stays until another auction is chosen, and can be save
     ("/", "More > Terms of sale… > Save"),
   )
   tab = open_tab(address)
-  tab.store(:unsent, "auction", "nonsense")
+  set_saved_text(tab, "nonsense")
   for label in clicks.split_text(" > ") { tab.click(label) }
-  expect tab.stored(:unsent, "auction") == "nonsense"
+  expect saved_text(tab) == "nonsense"
 
   tab.visit("/")
   for label in ["More", "Backups…", "Save a backup", "Close"] { tab.click(label) }
@@ -97,7 +97,7 @@ test "on every screen, it stays until another auction is chosen, and can be save
 
 test "its replacement can be used even if the browser can't save" {
   tab = open_tab("/")
-  tab.store(:unsent, "auction", "nonsense")
+  set_saved_text(tab, "nonsense")
   tab.set_storage_full(true)
   for label in ["More", "Open the sample…", "Replace"] { tab.click(label) }
   key_in(tab, "200+ 27;")
@@ -148,7 +148,7 @@ test "whatever this tab has missed, and however, nothing but a replacement saves
   tab = open_tab("/")
   key_in(tab, "200+")
   theirs = if is_readable {
-    saved_text(tab).replace(`"paid":0.00`, `"paid":5.00`)
+    (saved_text(tab) else panic("the bid was saved")).replace(`"paid":0.00`, `"paid":5.00`)
   } else {
     "nonsense"
   }
@@ -157,14 +157,12 @@ test "whatever this tab has missed, and however, nothing but a replacement saves
   key_in(tab, "27; 50+")
   tab.click("Undo")
   tab.set_storage_full(false)
-  tab.store(:unsent, "auction", theirs, is_heard: is_heard)
+  set_saved_text(tab, theirs, is_heard: is_heard)
   for label in clicks.split_text(" > ") {
     if not tab.is_disabled(label) { tab.click(label) }
     expect saved_text(tab) == theirs and text_of(tab, ".trouble") != ""
   }
 }
-
-fn saved_text(tab: BrowserTab) -> Text { tab.stored(:unsent, "auction") else "" }
 
 test "a tab that has missed a payment keeps up with the sale, and can back it up" {
   (first, second) = after_missed_payment()
@@ -222,9 +220,9 @@ test "undo saves again once there's room, if no other tab has saved meanwhile" {
 
 test "having replaced one unreadable auction, a tab doesn't save over the next" {
   tab = open_tab("/")
-  tab.store(:unsent, "auction", "nonsense")
+  set_saved_text(tab, "nonsense")
   for label in ["More", "Open the sample…", "Replace", "Bid"] { tab.click(label) }
-  tab.store(:unsent, "auction", "more nonsense", is_heard: each(true, false))
+  set_saved_text(tab, "more nonsense", is_heard: each(true, false))
   tab.press(each("ctrl+z", "+"))
   expect saved_text(tab) == "more nonsense"
 }

@@ -1,5 +1,5 @@
 import test_tabs { css, open_tab }
-import ../helpers { key_in, reply, text_of }
+import ../helpers { key_in, reply, saved_text, set_saved_text, text_of }
 
 with test_tabs
 
@@ -142,9 +142,9 @@ test "the help keeps keys to itself, and its spare keys work once it's closed" {
 test "a key isn't applied to another lot, if the sale has moved on unheard" {
   tab = open_tab("/")
   key_in(tab, "12/ 30+")
-  moved_on = tab.stored(:unsent, "auction")
+  moved_on = saved_text(tab)
   key_in(tab, "10/ 70+ 27")
-  tab.store(:unsent, "auction", moved_on, is_heard: false)
+  set_saved_text(tab, moved_on, is_heard: false)
   key_in(tab, ";")
   expect reply(tab) == "Another tab has moved the sale on, so nothing was done."
   expect text_of(tab, ".tag") == "Lot 12"
@@ -200,7 +200,7 @@ test "at every stage, a key on the keyboard does what the same key on the screen
   key_in(clicked, script)
   clicked.click(css(".key[data-does={does}]"))
   expect reply(typed) == reply(clicked)
-  expect typed.stored(:unsent, "auction") == clicked.stored(:unsent, "auction")
+  expect saved_text(typed) == saved_text(clicked)
 }
 
 test "after any errand with the mouse, Enter means Sold" {
@@ -246,9 +246,9 @@ test "R takes back a pass, and leaves the sale before it on its bill" {
   expect text_of(tab, ".standing") == "No bid yet. Asking $50"
   expect text_of(tab, ".latest li").starts_with("4 Blacksmith's anvil, 140 lb 27 Rosa Alvarez $200")
   expect text_of(tab, ".latest h2 small") == "$302.50 so far"
-  saved = tab.stored(:unsent, "auction")
+  saved = saved_text(tab)
   key_in(tab, "r")
-  expect reply(tab) == "Type the lot's number first." and tab.stored(:unsent, "auction") == saved
+  expect reply(tab) == "Type the lot's number first." and saved_text(tab) == saved
   key_in(tab, "60+ 12;")
   expect reply(tab) == "Lot 10 sold to 12 (Dale Hutchins) for $60."
   expect text_of(tab, ".tag") == "Lot 11"
@@ -289,14 +289,14 @@ test "R follows Undo and Redo" {
 test "R takes no sale that another tab has followed unheard, with the same lot on the block" {
   tab = open_tab("/")
   key_in(tab, "200+ 27; 8/")
-  seen = tab.stored(:unsent, "auction")
+  seen = saved_text(tab)
   key_in(tab, each("6+ 12; 1;", "10/ - 8/"))
-  followed = tab.stored(:unsent, "auction")
-  tab.store(:unsent, "auction", seen)
-  tab.store(:unsent, "auction", followed, is_heard: false)
+  followed = saved_text(tab)
+  set_saved_text(tab, seen)
+  set_saved_text(tab, followed, is_heard: false)
   key_in(tab, "r")
   expect reply(tab) == "Another tab has moved the sale on, so nothing was done."
-  expect tab.stored(:unsent, "auction") == followed
+  expect saved_text(tab) == followed
 }
 
 test "two small bids that run together need a second press" {

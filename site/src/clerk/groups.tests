@@ -1,10 +1,8 @@
 // Several things for one money, from the keys to the paper.
 import test_tabs { BrowserTab, css, open_tab }
-import ../helpers { fill, key_in, reply, rows, text_of }
+import ../helpers { fill, key_in, reply, rows, saved_text, set_saved_text, text_of }
 
 with test_tabs
-
-fn saved(tab: BrowserTab) -> Text? { tab.stored(:unsent, "auction") }
 
 test "the W key says beforehand which lot it adds, on the keyboard and on the screen" {
   (keys, caption, read_back) = each(
@@ -38,10 +36,10 @@ test "a W that's refused says why, and changes nothing" {
   )
   tab = open_tab("/")
   key_in(tab, keys)
-  before = saved(tab)
+  before = saved_text(tab)
   expect text_of(tab, ".key[data-does=join] small") == ""
   key_in(tab, "w")
-  expect reply(tab) == why and saved(tab) == before
+  expect reply(tab) == why and saved_text(tab) == before
 }
 
 test "a group asks its highest opening, and Del strikes its bid before it breaks it up" {
@@ -59,7 +57,7 @@ test "a group asks its highest opening, and Del strikes its bid before it breaks
 test "a group's lots can't be corrected, removed or given a written bid" {
   tab = open_tab("/")
   key_in(tab, "10/ 12w")
-  before = saved(tab)
+  before = saved_text(tab)
   number = each(10, 12)
   match each("Save", "Remove", "Leave a bid") {
     "Leave a bid" => {
@@ -71,7 +69,7 @@ test "a group's lots can't be corrected, removed or given a written bid" {
   }
 
   expect tab.is_visible("That lot is in a group. Break the group up first.")
-  expect saved(tab) == before
+  expect saved_text(tab) == before
 }
 
 test "reopening an earlier sale from one of its lots breaks a group up, and drops its bid" {
@@ -258,9 +256,9 @@ test "a group's sale isn't reopened while a winner is choosing from one of its l
   key_in(tab, "8/ 6+ 12; 3; 10/ 8w 75+ 48; 8/")
   tab.click("Reopen lot 8 (A, B, C)")
   key_in(tab, "12; 11/")
-  before = saved(tab)
+  before = saved_text(tab)
   key_in(tab, "10r")
-  expect reply(tab) == "The winner of that lot is still choosing." and saved(tab) == before
+  expect reply(tab) == "The winner of that lot is still choosing." and saved_text(tab) == before
 }
 
 test "a written bid that gets its wants back is prompted again, and no group stands in its way" {
@@ -327,20 +325,20 @@ test "a passed group returns apart if it has since had a written bid or more ite
 test "Undo and Redo step through a group's making, pass, sale and reopening" {
   tab = open_tab("/")
   key_in(tab, "10/")
-  var versions: List<Text?> = [saved(tab)]
+  var versions: List<Text?> = [saved_text(tab)]
   for keys in ["12w", "-", "r", "40+", "27;", "12r"] {
     key_in(tab, keys)
-    versions.push(saved(tab))
+    versions.push(saved_text(tab))
   }
 
   for version in reverse versions[..6] {
     tab.press("ctrl+z")
-    expect saved(tab) == version
+    expect saved_text(tab) == version
   }
 
   for version in versions[1..] {
     tab.press("ctrl+shift+z")
-    expect saved(tab) == version
+    expect saved_text(tab) == version
   }
 }
 
@@ -348,14 +346,14 @@ test "a key isn't applied to other goods, if another tab has changed the group u
   (seen, unheard) = each(("10/", "12w"), ("10/ 12w", "11w"), ("10/ 12w", "11w 40+"))
   tab = open_tab("/")
   key_in(tab, seen)
-  before = saved(tab)
+  before = saved_text(tab)
   key_in(tab, unheard)
-  changed = saved(tab)
-  tab.store(:unsent, "auction", before)
-  tab.store(:unsent, "auction", changed, is_heard: false)
+  changed = saved_text(tab)
+  set_saved_text(tab, before)
+  set_saved_text(tab, changed, is_heard: false)
   key_in(tab, each("60+", "27;", "-"))
   expect reply(tab) == "Another tab has moved the sale on, so nothing was done."
-  expect saved(tab) == changed
+  expect saved_text(tab) == changed
 }
 
 test "a question about one lot isn't answered for a group that another tab has made of it" {

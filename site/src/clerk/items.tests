@@ -1,8 +1,5 @@
-import json
 import test_tabs { BrowserTab, css, open_tab }
-import ../helpers { key_in, reply, text_of }
-import ../rules/auction { Auction }
-import ../rules/spreadsheet
+import ../helpers { auction_of, key_in, open_auction, reply, saved_text, text_of }
 
 with test_tabs
 
@@ -66,10 +63,7 @@ test "R still reopens while a winner is choosing" {
 
 // Paddle 7 has just won the choice of this many bales.
 fn choosing_bales(count: Int) -> BrowserTab {
-  var auction = Auction()
-  _ = spreadsheet.add_lots(edit auction, "1, Hay, Ned, , , {count}")
-  tab = open_tab("/")
-  tab.store(:unsent, "auction", json.encode(auction))
+  tab = open_auction(auction_of("1, Hay, Ned, , , {count}"))
   key_in(tab, "9+ 7;;")
   tab
 }
@@ -141,9 +135,9 @@ test "however an item was picked, and wherever the focus is, Space leaves the ch
     }
   }
 
-  before = (tab.screen(), tab.stored(:unsent, "auction"))
+  before = (tab.screen(), saved_text(tab))
   key_in(tab, "__")
-  expect (tab.screen(), tab.stored(:unsent, "auction")) == before
+  expect (tab.screen(), saved_text(tab)) == before
   key_in(tab, "b_;")
   expect text_of(tab, ".item.gone b") == "B | D"
 }

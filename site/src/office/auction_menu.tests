@@ -1,5 +1,5 @@
 import test_tabs { BrowserTab, css, open_tab }
-import ../helpers { fill, key_in, reply, text_of }
+import ../helpers { fill, key_in, reply, set_saved_text, text_of }
 
 with test_tabs
 
@@ -115,7 +115,7 @@ test "an auction that lacks any of its parts isn't read, from a file or from the
   partial = saved_backup(tab).replace("\"{missing}\":", `"other":`)
   open_backup(tab, partial)
   expect text_of(tab, ".toast").contains("That file isn't a sound backup")
-  tab.store(:unsent, "auction", partial)
+  set_saved_text(tab, partial)
   expect text_of(tab, ".trouble").starts_with("The saved auction couldn't be read")
 }
 

@@ -1,8 +1,5 @@
-import json
 import test_tabs { BrowserTab, css, open_tab, wait }
-import ../helpers { key_in, rows, text_of }
-import ../rules/auction { Auction }
-import ../rules/spreadsheet
+import ../helpers { auction_of, key_in, open_auction, rows, text_of }
 
 with test_tabs
 
@@ -64,10 +61,10 @@ test "a refund that's due isn't hidden by what others owe" {
 
 test "a long list of unsold goods prints whole, wherever it's scrolled to" {
   set_time_limit(120s)
-  var auction = Auction()
-  _ = spreadsheet.add_lots(edit auction, List.filled_by(400, i => "{i + 1}, Box, Hale").join("\n"))
-  tab = open_tab("/totals")
-  tab.store(:unsent, "auction", json.encode(auction))
+  tab = open_auction(
+    auction_of(List.filled_by(400, i => "{i + 1}, Box, Hale").join("\n")),
+    address: "/totals",
+  )
   tab.scroll_by(css(".unsold"), 0.0, each(0.0, 5000.0))
   expect tab.count(css("tbody tr")) < 100
   tab.set_printing(true)

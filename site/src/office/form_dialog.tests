@@ -1,6 +1,6 @@
 // Forms that are left open while another tab goes on working.
 import test_tabs { BrowserTab, css, open_tab }
-import ../helpers { key_in, reply, text_of }
+import ../helpers { key_in, reply, saved_text, set_saved_text, text_of }
 
 with test_tabs
 
@@ -65,14 +65,14 @@ test "a payment meanwhile doesn't stop a buyer's form, and is kept" {
 fn expect_to_outlast(ours: Form, theirs: Form, field: Str, text: Str) {
   other = open_form(theirs, browser: "other")
   save(other, field, text)
-  corrected = other.stored(:unsent, "auction")
+  corrected = saved_text(other)
 
   tab = open_form(ours)
-  tab.store(:unsent, "auction", corrected, is_heard: each(true, false))
+  set_saved_text(tab, corrected, is_heard: each(true, false))
   buttons: List<Str> = if ours is :terms { ["Save"] } else { ["Save", "Save", "Remove"] }
   for button in buttons {
     tab.click(button)
-    expect tab.stored(:unsent, "auction") == corrected and text_of(tab, "dialog .alert") == refusal
+    expect saved_text(tab) == corrected and text_of(tab, "dialog .alert") == refusal
   }
 }
 
@@ -112,9 +112,9 @@ test "any other work goes on beside an open form, and is all kept" {
   key_in(other, "11/ 20+ 12; a; 15+")
   other.visit("/buyers/12")
   other.click("Take $73.05")
-  worked = other.stored(:unsent, "auction")
+  worked = saved_text(other)
   tab.click("Save")
-  expect tab.count(css("dialog")) == 0 and tab.stored(:unsent, "auction") == worked
+  expect tab.count(css("dialog")) == 0 and saved_text(tab) == worked
 }
 
 test "terms that have changed are refused before the question about paid bills, and after it" {

@@ -1,6 +1,6 @@
 // Moving a sale to the right paddle, from the bill to the board.
 import test_tabs { BrowserTab, css, open_tab }
-import ../helpers { key_in, reply, rows, text_of }
+import ../helpers { key_in, reply, rows, saved_text, set_saved_text, text_of }
 
 with test_tabs
 
@@ -138,7 +138,7 @@ test "a move that's refused says why, and neither that nor closing the form chan
   expect text_of(tab, ".alert") == ""
   if each(true, false) { tab.click("Close") } else { tab.press("escape") }
   expect tab.count(css("dialog")) == 0 and text_of(tab, ".total td") == "$49.67"
-  expect tab.is_disabled("Undo") and tab.stored(:unsent, "auction") is none
+  expect tab.is_disabled("Undo") and saved_text(tab) is none
 }
 
 test "only one buyer's bill has the button, and not on paper" {
@@ -183,11 +183,11 @@ test "a written bid's sale is one in the room once it's moved" {
 test "a sale that an earlier version moved away from a written bid still opens" {
   tab = open_tab("/")
   key_in(tab, "*;")
-  moved = (tab.stored(:unsent, "auction") else "").replace(
+  moved = (saved_text(tab) else "").replace(
     `"paddle":901,"price":140.00,"is_absentee":true`,
     `"paddle":27,"price":140.00,"is_absentee":false`,
   )
-  tab.store(:unsent, "auction", moved)
+  set_saved_text(tab, moved)
   tab.visit("/absent")
   expect rows(tab)[0].ends_with("901 Edith Crane | $180.00 | 1 | Sold to another")
   tab.click("Keypad")
@@ -282,19 +282,19 @@ test "a sale isn't moved if another tab has reopened it, moved it, or reused its
     }
   }
 
-  before = tab.stored(:unsent, "auction")
+  before = saved_text(tab)
   confirm(tab, "27")
   expect text_of(tab, ".alert") == "Another tab has changed this sale, so nothing was done."
-  expect tab.stored(:unsent, "auction") == before
+  expect saved_text(tab) == before
 }
 
 test "nor if this tab hasn't heard of that yet" {
   tab = open_tab("/buyers/12")
   move(tab, planes, "48")
-  moved = tab.stored(:unsent, "auction")
+  moved = saved_text(tab)
   tab.click("Undo")
   tab.click(planes)
-  tab.store(:unsent, "auction", moved, is_heard: false)
+  set_saved_text(tab, moved, is_heard: false)
   confirm(tab, "27")
   expect text_of(tab, ".alert") == "Another tab has changed this sale, so nothing was done."
   expect totals(tab, "/buyers/48") == "$49.67"

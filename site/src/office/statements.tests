@@ -1,5 +1,5 @@
 import test_tabs { css, open_tab }
-import ../helpers { fill, key_in, rows, text_of }
+import ../helpers { key_in, rows, text_of }
 
 with test_tabs
 

@@ -1,5 +1,5 @@
 import test_tabs { BrowserTab, css, open_tab }
-import ../helpers { fill, key_in, text_of }
+import ../helpers { fill, key_in, saved_text, text_of }
 
 with test_tabs
 
@@ -14,13 +14,13 @@ test "a new rate only alters a paid bill once that's confirmed" {
   tab.click("Take $66.00")
   save_rates(tab, "10", "7")
   expect tab.count(css("dialog")) == 0
-  saved = tab.stored(:unsent, "auction")
+  saved = saved_text(tab)
 
   save_rates(tab, "15", "7")
   expect text_of(tab, "tfoot td") == "$60.00 | $6.00 | $0.00 | $66.00 | $66.00 | $0.00"
   expect tab.is_visible("1 paid bill goes up by $3.00.")
   tab.click("Cancel")
-  expect tab.stored(:unsent, "auction") == saved
+  expect saved_text(tab) == saved
 
   for label in ["Save", "Change the rates"] { tab.click(label) }
   expect text_of(tab, "tfoot td") == "$60.00 | $9.00 | $0.00 | $69.00 | $66.00 | $3.00"
@@ -47,9 +47,9 @@ test "whichever way the rates move, the paid bills that would change are counted
     tab.click(label)
   }
 
-  saved = tab.stored(:unsent, "auction")
+  saved = saved_text(tab)
   save_rates(tab, premium, tax)
-  expect (tab.stored(:unsent, "auction") == saved) == (warning != "")
+  expect (saved_text(tab) == saved) == (warning != "")
   expect if warning == "" { tab.count(css("dialog")) == 0 } else { tab.is_visible(warning) }
 }
 
