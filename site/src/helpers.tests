@@ -17,6 +17,11 @@ pub fn key_in(tab: BrowserTab, script: Str) {
   }
 }
 
+// Clicks each label of a path such as "Lots > Edit lot 7 > Save".
+pub fn click_through(tab: BrowserTab, path: Str) {
+  for label in path.split_text(" > ") { tab.click(label) }
+}
+
 pub fn text_of(tab: BrowserTab, selector: Str) -> Text { tab.texts(css(selector)).join(" | ") }
 
 pub fn reply(tab: BrowserTab) -> Text { text_of(tab, ".reply") }
@@ -60,4 +65,40 @@ pub fn open_auction(auction: Auction, address: Str = "/") -> BrowserTab {
   tab = open_tab(address)
   set_saved_text(tab, json.encode(auction))
   tab
+}
+
+// The errands below start from any screen. They go by the links, since a visit would forget what
+// there is to undo.
+
+pub fn open_bill(tab: BrowserTab, name: Str) { click_through(tab, "Buyers > {name}") }
+
+pub fn leave_bid(tab: BrowserTab, lot: Int, paddle: Int, limit: Int) {
+  click_through(tab, "Absentees > Leave a bid")
+  fill(tab, [("Lot number", "{lot}"), ("Highest bid", "{limit}"), ("Paddle", "{paddle}")])
+  tab.click("Save")
+}
+
+pub fn withdraw_bid(tab: BrowserTab, lot: Int, paddle: Int) {
+  click_through(tab, "Absentees > Withdraw {paddle} from lot {lot}")
+}
+
+// Returns the text of the file.
+pub fn save_backup(tab: BrowserTab) -> Text {
+  click_through(tab, "More > Backups… > Save a backup > Close")
+  tab.downloads()[0].text()
+}
+
+// This stops before "Replace", which a backup that's refused never gets to.
+pub fn open_backup(tab: BrowserTab, text: Str) {
+  click_through(tab, "More > Backups…")
+  tab.add_file("sale.json", "application/json", text.bytes)
+  tab.type(css("input[type=file]"), "sale.json")
+}
+
+pub fn open_sample(tab: BrowserTab) { click_through(tab, "More > Open the sample… > Replace") }
+
+pub fn start_auction(tab: BrowserTab, name: Str) {
+  click_through(tab, "More > Start a new auction…")
+  tab.type("The auction's name", name)
+  tab.click("Replace and start")
 }

@@ -1,5 +1,8 @@
-import test_tabs { BrowserTab, css, open_tab }
-import ./helpers { key_in, reply, saved_text, set_saved_text, text_of }
+import test_tabs { BrowserTab, open_tab }
+import ./helpers {
+  click_through, key_in, open_backup, open_bill, open_sample, reply, save_backup, saved_text,
+  set_saved_text, start_auction, text_of,
+}
 
 with test_tabs
 
@@ -12,8 +15,7 @@ test "undo takes back a sale and then its bid, and redo puts them back" {
   expect text_of(tab, ".latest h2 small") == "$102.50 so far"
   tab.press("ctrl+z")
   expect reply(tab) == "Undid the $200 bid." and tab.is_disabled("Undo")
-  tab.click("Redo")
-  tab.click("Redo")
+  click_through(tab, "Redo > Redo")
   expect text_of(tab, ".latest h2 small") == "$302.50 so far"
 }
 
@@ -84,14 +86,14 @@ test "on every screen, it stays until another auction is chosen, and can be save
   )
   tab = open_tab(address)
   set_saved_text(tab, "nonsense")
-  for label in clicks.split_text(" > ") { tab.click(label) }
+  click_through(tab, clicks)
   expect saved_text(tab) == "nonsense"
 
   tab.visit("/")
-  for label in ["More", "Backups…", "Save a backup", "Close"] { tab.click(label) }
-  expect tab.downloads()[0].text() == "nonsense"
+  expect save_backup(tab) == "nonsense"
 
-  for label in ["More", "Open the sample…", "Replace", "Bid"] { tab.click(label) }
+  open_sample(tab)
+  tab.click("Bid")
   expect reply(tab) == "$140 bid in the room." and text_of(tab, ".trouble") == ""
 }
 
@@ -99,7 +101,7 @@ test "its replacement can be used even if the browser can't save" {
   tab = open_tab("/")
   set_saved_text(tab, "nonsense")
   tab.set_storage_full(true)
-  for label in ["More", "Open the sample…", "Replace"] { tab.click(label) }
+  open_sample(tab)
   key_in(tab, "200+ 27;")
   expect text_of(tab, ".latest h2 small") == "$302.50 so far"
 }
@@ -109,7 +111,7 @@ test "the browser asks before a reload loses sales that it couldn't save, and on
   tab = open_tab("/")
   tab.set_storage_full(is_full)
   key_in(tab, "200+ 27;")
-  for label in ["Buyers", "Rosa Alvarez"] { tab.click(label) }
+  open_bill(tab, "Rosa Alvarez")
   tab.back()
   expect tab.address() == "/buyers" and tab.browser_messages().is_empty()
   tab.reload()
@@ -167,8 +169,7 @@ test "whatever this tab has missed, and however, nothing but a replacement saves
 test "a tab that has missed a payment keeps up with the sale, and can back it up" {
   (first, second) = after_missed_payment()
   key_in(first, "10/ 60+ 12;")
-  for label in ["More", "Backups…", "Save a backup", "Close"] { first.click(label) }
-  expect read_auction(first.downloads()[0].text())?.last_sale == 4
+  expect read_auction(save_backup(first))?.last_sale == 4
   second.reload()
   expect text_of(second, "tfoot tr").ends_with("Paid $66.00 | Still to pay $0.00")
 }
@@ -176,20 +177,13 @@ test "a tab that has missed a payment keeps up with the sale, and can back it up
 test "a replacement that's confirmed there is still saved over everything" {
   set_time_limit(120s)
   (first, second) = after_missed_payment()
-  first.click("More")
   match each("backup", "sample", "new") {
     "backup" => {
-      for label in ["Backups…", "Save a backup"] { first.click(label) }
-      first.add_file("sale.json", "application/json", first.downloads()[0].text().bytes)
-      first.type(css("input[type=file]"), "sale.json")
+      open_backup(first, save_backup(first))
       first.click("Replace")
     }
-    "sample" => for label in ["Open the sample…", "Replace"] { first.click(label) }
-    else => {
-      first.click("Start a new auction…")
-      first.type("The auction's name", "Spring sale")
-      first.click("Replace and start")
-    }
+    "sample" => open_sample(first)
+    else => start_auction(first, "Spring sale")
   }
 
   expect text_of(first, ".trouble") == ""
@@ -201,7 +195,7 @@ test "but if that replacement couldn't be saved either, undoing it erases nothin
   (first, second) = after_missed_payment()
   paid = saved_text(second)
   first.set_storage_full(true)
-  for label in ["More", "Open the sample…", "Replace"] { first.click(label) }
+  open_sample(first)
   first.set_storage_full(false)
   first.press("ctrl+z")
   expect saved_text(second) == paid and text_of(first, ".trouble") != ""
@@ -221,7 +215,8 @@ test "undo saves again once there's room, if no other tab has saved meanwhile" {
 test "having replaced one unreadable auction, a tab doesn't save over the next" {
   tab = open_tab("/")
   set_saved_text(tab, "nonsense")
-  for label in ["More", "Open the sample…", "Replace", "Bid"] { tab.click(label) }
+  open_sample(tab)
+  tab.click("Bid")
   set_saved_text(tab, "more nonsense", is_heard: each(true, false))
   tab.press(each("ctrl+z", "+"))
   expect saved_text(tab) == "more nonsense"

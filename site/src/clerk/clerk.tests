@@ -1,5 +1,7 @@
 import test_tabs { css, open_tab }
-import ../helpers { key_in, reply, saved_text, set_saved_text, text_of }
+import ../helpers {
+  click_through, key_in, reply, saved_text, set_saved_text, text_of, withdraw_bid,
+}
 
 with test_tabs
 
@@ -66,7 +68,7 @@ test "each key says what it would do with the typed number" {
 
 test "Enter still means Sold after a key on the screen is clicked" {
   tab = open_tab("/")
-  for label in ["2", "0", "0", "Bid", "4", "8"] { tab.click(label) }
+  click_through(tab, "2 > 0 > 0 > Bid > 4 > 8")
   tab.press("enter")
   expect reply(tab) == "Lot 4 sold to 48 (Amos Yoder) for $200."
 }
@@ -184,7 +186,8 @@ test "R reopens the last sale, though the next lot is already part sold" {
 test "a double R takes one sale, though its written bid has been withdrawn" {
   tab = open_tab("/")
   key_in(tab, "*;")
-  for label in ["Absentees", "Withdraw 901 from lot 4", "Keypad"] { tab.click(label) }
+  withdraw_bid(tab, 4, paddle: 901)
+  tab.click("Keypad")
   key_in(tab, "rr")
   expect text_of(tab, ".latest h2 small") == "$102.50 so far"
 }
@@ -219,7 +222,7 @@ test "after any errand with the mouse, Enter means Sold" {
   )
   tab = open_tab("/")
   key_in(tab, "*")
-  for label in errand.split_text(" > ") { tab.click(label) }
+  click_through(tab, errand)
   key_in(tab, ";")
   expect reply(tab) == "Lot 4 sold to 901 (Edith Crane) for $140."
 }

@@ -1,6 +1,8 @@
 // Several things for one money, from the keys to the paper.
 import test_tabs { BrowserTab, css, open_tab }
-import ../helpers { fill, key_in, reply, rows, saved_text, set_saved_text, text_of }
+import ../helpers {
+  click_through, key_in, leave_bid, reply, rows, saved_text, set_saved_text, text_of, withdraw_bid,
+}
 
 with test_tabs
 
@@ -60,12 +62,8 @@ test "a group's lots can't be corrected, removed or given a written bid" {
   before = saved_text(tab)
   number = each(10, 12)
   match each("Save", "Remove", "Leave a bid") {
-    "Leave a bid" => {
-      for label in ["Absentees", "Leave a bid"] { tab.click(label) }
-      fill(tab, [("Lot number", "{number}"), ("Highest bid", "60"), ("Paddle", "901")])
-      tab.click("Save")
-    }
-    button => for label in ["Lots", "Edit lot {number}", button] { tab.click(label) }
+    "Leave a bid" => leave_bid(tab, number, paddle: 901, limit: 60)
+    button => click_through(tab, "Lots > Edit lot {number} > {button}")
   }
 
   expect tab.is_visible("That lot is in a group. Break the group up first.")
@@ -177,7 +175,8 @@ test "a paddle whose written bid is filled has to withdraw it to buy the rest" {
   tab = open_tab("/")
   key_in(tab, "5/ *; * " + each("5w", "10/ 5w") + " 30+ 903;")
   expect reply(tab).starts_with("Not sold. Paddle 903 left a written bid.")
-  for label in ["Absentees", "Withdraw 903 from lot 5", "Keypad"] { tab.click(label) }
+  withdraw_bid(tab, 5, paddle: 903)
+  tab.click("Keypad")
   key_in(tab, "903;")
   expect reply(tab).starts_with("Sold to 903 (Priya Nair) at $30 for one money")
 }
@@ -309,14 +308,14 @@ test "a passed group returns apart if it has since had a written bid or more ite
   tab = open_tab("/")
   key_in(tab, "10/ 12w -")
   if each(true, false) {
-    for label in ["Absentees", "Leave a bid"] { tab.click(label) }
-    fill(tab, [("Lot number", "12"), ("Highest bid", "60"), ("Paddle", "901")])
+    leave_bid(tab, 12, paddle: 901, limit: 60)
   } else {
-    for label in ["Lots", "Edit lot 12"] { tab.click(label) }
+    click_through(tab, "Lots > Edit lot 12")
     tab.type("Items to choose from", "2")
+    tab.click("Save")
   }
 
-  for label in ["Save", "Keypad"] { tab.click(label) }
+  tab.click("Keypad")
   key_in(tab, "r")
   expect reply(tab) == "The group is broken up. Lot 10 is on the block."
   expect text_of(tab, ".coming .lot-number") == "11 | 12 | 4 | 5"

@@ -1,29 +1,14 @@
-import test_tabs { BrowserTab, css, open_tab }
-import ../helpers { fill, key_in, reply, set_saved_text, text_of }
+import test_tabs { css, open_tab }
+import ../helpers {
+  click_through, fill, key_in, open_backup, reply, save_backup, set_saved_text, start_auction,
+  text_of,
+}
 
 with test_tabs
 
-fn choose(tab: BrowserTab, item: Str) {
-  tab.click("More")
-  tab.click(item)
-}
-
-fn saved_backup(tab: BrowserTab) -> Text {
-  choose(tab, "Backups…")
-  tab.click("Save a backup")
-  tab.click("Close")
-  tab.downloads()[0].text()
-}
-
-fn open_backup(tab: BrowserTab, text: Str) {
-  choose(tab, "Backups…")
-  tab.add_file("sale.json", "application/json", text.bytes)
-  tab.type(css("input[type=file]"), "sale.json")
-}
-
 test "new terms change the bills" {
   tab = open_tab("/buyers/12")
-  choose(tab, "Terms of sale…")
+  click_through(tab, "More > Terms of sale…")
   fill(tab, [("Buyer's premium, %", "20"), ("Sales tax, %", "8.875")])
   tab.click("Save")
   expect text_of(tab, "tfoot td") == "$42.50 | $8.50 | $4.53 | $55.53"
@@ -33,10 +18,8 @@ test "a new auction starts empty, and a backup brings the last one back" {
   set_time_limit(120s)
   tab = open_tab("/")
   key_in(tab, "200+ 27;")
-  backup = saved_backup(tab)
-  choose(tab, "Start a new auction…")
-  tab.type("The auction's name", "Spring sale")
-  tab.click("Replace and start")
+  backup = save_backup(tab)
+  start_auction(tab, "Spring sale")
   expect tab.is_visible("There are no lots yet. Add the first one.")
   for (screen, words) in [
     ("Absentees", "Nobody has left a bid."),
@@ -60,7 +43,7 @@ test "a backup keeps a group, a group's sale and a group's pass" {
   tab = open_tab("/")
   key_in(tab, "10/ 12w 40+ 27; 7/ 3w - 11/ 8w 20+")
   other = open_tab("/", browser: "tablet")
-  open_backup(other, saved_backup(tab))
+  open_backup(other, save_backup(tab))
   other.click("Replace")
   expect text_of(other, ".particulars") == "Lots 8 and 11"
   expect text_of(other, ".standing strong") == "$20"
@@ -73,13 +56,13 @@ test "a backup keeps a group, a group's sale and a group's pass" {
 test "a backup that sells an item twice, or bids over a limit, isn't opened" {
   (sound, broken) = each((`"item":1`, `"item":0`), (`"limit":180`, `"limit":110`))
   tab = open_tab("/")
-  open_backup(tab, saved_backup(tab).replace(sound, broken))
+  open_backup(tab, save_backup(tab).replace(sound, broken))
   expect tab.has_text(css(".toast"), "That file isn't a sound backup")
 }
 
 test "nor is one that would give the next sale an earlier one's number" {
   tab = open_tab("/")
-  open_backup(tab, saved_backup(tab).replace(`"last_sale":2`, `"last_sale":1`))
+  open_backup(tab, save_backup(tab).replace(`"last_sale":2`, `"last_sale":1`))
   expect tab.has_text(css(".toast"), "That file isn't a sound backup")
 }
 
@@ -97,7 +80,7 @@ test "keys that are pressed in the menu don't reach the keypad" {
 test "the keypad works straight after a backup is saved" {
   tab = open_tab("/")
   key_in(tab, "*")
-  _ = saved_backup(tab)
+  _ = save_backup(tab)
   key_in(tab, ";")
   expect reply(tab) == "Lot 4 sold to 901 (Edith Crane) for $140."
 }
@@ -112,7 +95,7 @@ test "an auction that lacks any of its parts isn't read, from a file or from the
   set_time_limit(120s)
   missing = each("terms", "buyers", "sellers", "lots", "last_sale")
   tab = open_tab("/")
-  partial = saved_backup(tab).replace("\"{missing}\":", `"other":`)
+  partial = save_backup(tab).replace("\"{missing}\":", `"other":`)
   open_backup(tab, partial)
   expect text_of(tab, ".toast").contains("That file isn't a sound backup")
   set_saved_text(tab, partial)
@@ -123,7 +106,7 @@ test "a backup keeps the latest pass and the interrupted lots" {
   tab = open_tab("/")
   key_in(tab, "200+ 27; 10/ 3r 4r --")
   other = open_tab("/", browser: "tablet")
-  open_backup(other, saved_backup(tab))
+  open_backup(other, save_backup(tab))
   other.click("Replace")
   key_in(other, "r")
   expect reply(other) == "Lot 4 is on the block."
@@ -137,7 +120,7 @@ test "a backup keeps a sale that was moved" {
   tab.type("The right paddle", "27")
   tab.press("enter")
   other = open_tab("/", browser: "tablet")
-  open_backup(other, saved_backup(tab))
+  open_backup(other, save_backup(tab))
   other.click("Replace")
   expect text_of(other, ".latest li small") == "33 Old Mill Antiques | 27 Rosa Alvarez"
 }

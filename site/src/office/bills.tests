@@ -1,13 +1,12 @@
 import test_tabs { open_tab }
-import ../helpers { fill, key_in, rows, text_of }
+import ../helpers { click_through, fill, key_in, open_bill, rows, text_of }
 
 with test_tabs
 
 test "a bill lists each item, and adds the premium and then the tax" {
   tab = open_tab("/")
   key_in(tab, "11/ 17.5+ 12; ac;")
-  tab.click("Buyers")
-  tab.click("Dale Hutchins")
+  open_bill(tab, "Dale Hutchins")
   expect rows(tab) == [
     "1 | Box of hand planes and spokeshaves | $42.50",
     "11 | Barn lanterns: Red globe (A) | $17.50",
@@ -36,16 +35,14 @@ test "a sale that's reopened after it was paid for becomes a refund" {
   tab.click("Old Mill Antiques")
   expect rows(tab, within: "tfoot")[2..]
     == ["Sales tax, exempt | $0.00", "Total | $33.00", "Paid | $66.00", "Refund due | $33.00"]
-  tab.click("Refund $33.00")
-  tab.click("All buyers")
+  click_through(tab, "Refund $33.00 > All buyers")
   expect rows(tab)[2] == "33 | Old Mill Antiques | Paid | 1 | $33.00 | $0.00"
 }
 
 test "a paddle that won before it was registered can be named afterward" {
   tab = open_tab("/")
   key_in(tab, "200+ 7;;")
-  tab.click("Buyers")
-  tab.click("Name needed")
+  open_bill(tab, "Name needed")
   tab.click("Edit")
   tab.type("Name", "Gus")
   tab.click("Save")
@@ -62,12 +59,12 @@ test "a buyer is registered under a free paddle, and can be removed again" {
   tab.type("Paddle number", "1300")
   tab.click("Save")
   expect rows(tab)[8] == "1300 | Gus | No bill | 0 | $0.00 | $0.00"
-  for label in ["Gus", "Edit", "Remove"] { tab.click(label) }
+  click_through(tab, "Gus > Edit > Remove")
   expect rows(tab).size == 8
 }
 
 test "a buyer who shows an exemption at the desk loses the tax" {
   tab = open_tab("/buyers/12")
-  for label in ["Edit", "Pays no sales tax", "Save"] { tab.click(label) }
+  click_through(tab, "Edit > Pays no sales tax > Save")
   expect text_of(tab, "tfoot td") == "$42.50 | $4.25 | $0.00 | $46.75"
 }

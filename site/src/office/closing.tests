@@ -1,5 +1,5 @@
 import test_tabs { BrowserTab, css, open_tab, wait }
-import ../helpers { auction_of, key_in, open_auction, rows, text_of }
+import ../helpers { auction_of, click_through, key_in, open_auction, rows, text_of }
 
 with test_tabs
 
@@ -51,8 +51,7 @@ test "the bar gives each share its part of the width" {
 
 test "a refund that's due isn't hidden by what others owe" {
   tab = open_tab("/buyers/33")
-  tab.click("Take $66.00")
-  tab.click("Keypad")
+  click_through(tab, "Take $66.00 > Keypad")
   key_in(tab, "2r")
   tab.click("Totals")
   expect text_of(tab, ".stats dd") == "1 of 26 | $42.50 | $66.00 | $49.67 | $66.00"

@@ -1,6 +1,6 @@
 // Forms that are left open while another tab goes on working.
 import test_tabs { BrowserTab, css, open_tab }
-import ../helpers { key_in, reply, saved_text, set_saved_text, text_of }
+import ../helpers { click_through, key_in, reply, saved_text, set_saved_text, text_of }
 
 with test_tabs
 
@@ -17,7 +17,7 @@ table Form | address: Str | clicks: Str {
 
 fn open_form(form: Form, browser: Str = "tab") -> BrowserTab {
   tab = open_tab(form.address, browser: browser)
-  for label in form.clicks.split_text(" > ") { tab.click(label) }
+  click_through(tab, form.clicks)
   tab
 }
 
@@ -31,12 +31,12 @@ test "a reserve that another tab has given a lot outlasts a form that was alread
   save(open_form(:lot), "Reserve", "300")
   save(tab, "Description", "Apple press")
   expect text_of(tab, "dialog .alert") == refusal
-  for label in ["Close", "Keypad"] { tab.click(label) }
+  click_through(tab, "Close > Keypad")
   key_in(tab, "10/ 60+ 27;")
   expect reply(tab) == "Not sold. The reserve is $300."
   expect text_of(tab, "h1") == "Cider press with grinder"
 
-  for label in ["Lots", "Edit lot 10"] { tab.click(label) }
+  click_through(tab, "Lots > Edit lot 10")
   expect tab.value("Reserve") == "300.00"
   save(tab, "Description", "Apple press")
   tab.click("Keypad")

@@ -1,5 +1,5 @@
 import test_tabs { BrowserTab, css, open_tab }
-import ../helpers { fill, key_in, reply, rows, text_of }
+import ../helpers { click_through, fill, key_in, reply, rows, text_of }
 
 with test_tabs
 
@@ -28,8 +28,7 @@ test "lots are added one after another, and a reserve doesn't carry over" {
   ])
   tab.click("Add")
   tab.type("Description", "Ladder")
-  tab.click("Add")
-  tab.click("Close")
+  click_through(tab, "Add > Close")
   expect rows(tab)[12..] == ["13 | Saws | Ned | 3 | To come", "14 | Ladder | Ned | 1 | To come"]
   tab.click("Go to lot 13")
   expect text_of(tab, ".item") == "A Buck | B Crosscut | C"
@@ -49,13 +48,10 @@ test "a lot that's refused leaves no new seller behind" {
 
 test "a lot can be corrected, and removed only if it's unsold" {
   tab = open_tab("/lots")
-  tab.click("Edit lot 2")
-  tab.click("Remove")
+  click_through(tab, "Edit lot 2 > Remove")
   expect text_of(tab, ".alert") == "A lot with a sale or a written bid can't be removed."
   fill(tab, [("Seller", "tolland grange"), ("Description", "Cans")])
-  tab.click("Save")
-  tab.click("Edit lot 3")
-  tab.click("Remove")
+  click_through(tab, "Save > Edit lot 3 > Remove")
   expect rows(tab)[1] == "2 | Cans | Tolland Grange | 2 | Sold | 33 | $60.00"
   expect rows(tab)[2].starts_with("4 |")
 }
@@ -73,7 +69,7 @@ test "a pasted catalog is added whole or not at all" {
 
 test "a correction keeps the lot's reserve and opening bid" {
   tab = open_tab("/lots")
-  for label in ["Edit lot 7", "Save", "Go to lot 7"] { tab.click(label) }
+  click_through(tab, "Edit lot 7 > Save > Go to lot 7")
   expect text_of(tab, ".particulars") == "Estate of Walter Hale · Reserve $1,800"
   expect text_of(tab, ".standing strong") == "$1,000"
 }
@@ -81,7 +77,7 @@ test "a correction keeps the lot's reserve and opening bid" {
 // Removes a lot in the clerk's own tab or in another, and leaves hers at the keypad.
 fn remove_lot(clerk: BrowserTab, number: Int, is_elsewhere: Bool) {
   tab = if is_elsewhere { open_tab("/") } else { clerk }
-  for label in ["Lots", "Edit lot {number}", "Remove", "Keypad"] { tab.click(label) }
+  click_through(tab, "Lots > Edit lot {number} > Remove > Keypad")
 }
 
 test "removing the lot on the block brings up the one that was coming up" {
@@ -122,8 +118,7 @@ test "whatever the keypad last said of a lot on the block, it stops once that lo
 test "nor does it name a lot once the last one that's open is removed" {
   tab = open_tab("/")
   key_in(tab, "-- -- -- - - -- - -")
-  tab.click("Lots")
-  tab.click("Go to lot 12")
+  click_through(tab, "Lots > Go to lot 12")
   remove_lot(tab, 12, false)
   expect tab.is_visible("That was the last lot") and reply(tab) == "There's no lot on the block."
 }

@@ -1,16 +1,12 @@
 // Moving a sale to the right paddle, from the bill to the board.
 import test_tabs { BrowserTab, css, open_tab }
-import ../helpers { key_in, reply, rows, saved_text, set_saved_text, text_of }
+import ../helpers {
+  key_in, open_bill, reply, rows, saved_text, set_saved_text, text_of, withdraw_bid,
+}
 
 with test_tabs
 
 const planes = "Move lot 1, Box of hand planes and spokeshaves"
-
-// These go by the links, since a visit would forget what there is to undo.
-fn open_bill(tab: BrowserTab, name: Str) {
-  tab.click("Buyers")
-  tab.click(name)
-}
 
 fn move(tab: BrowserTab, button: Str, paddle: Str) {
   tab.click(button)
@@ -20,11 +16,6 @@ fn move(tab: BrowserTab, button: Str, paddle: Str) {
 fn confirm(tab: BrowserTab, paddle: Str) {
   tab.type("The right paddle", paddle)
   tab.click("Move the sale")
-}
-
-fn withdraw(tab: BrowserTab, bid: Str) {
-  tab.click("Absentees")
-  tab.click("Withdraw {bid}")
 }
 
 // A bill's or a statement's total, and then what's left to pay or refund if anything was paid.
@@ -169,7 +160,7 @@ test "an absent buyer isn't moved a sale above their limit" {
 test "a written bid's sale is one in the room once it's moved" {
   tab = open_tab("/")
   key_in(tab, "*;")
-  withdraw(tab, "901 from lot 4")
+  withdraw_bid(tab, 4, paddle: 901)
   open_bill(tab, "Edith Crane")
   expect rows(tab) == ["4 | Blacksmith's anvil, 140 lb · written bid | $140.00"]
   move(tab, anvil, "27")
@@ -215,7 +206,7 @@ test "a written bid's sale isn't moved until that bid is withdrawn, though a low
   expect text_of(tab, ".alert")
     == "Paddle 902's written bid won this. To move it, withdraw that bid on lot 9 first."
   tab.click("Close")
-  withdraw(tab, "902 from lot 9")
+  withdraw_bid(tab, 9, paddle: 902)
   open_bill(tab, "Tom Bellweather")
   move(tab, weathervane, "27")
   open_bill(tab, "Rosa Alvarez")
@@ -227,13 +218,13 @@ test "nor while another written bid would have paid as much" {
   quilt = "Move lot 6, Log cabin quilt, about 1890"
   tab = open_tab("/")
   key_in(tab, "6/ *;")
-  withdraw(tab, "902 from lot 6")
+  withdraw_bid(tab, 6, paddle: 902)
   open_bill(tab, "Tom Bellweather")
   move(tab, quilt, "27")
   expect text_of(tab, ".alert")
     == "Paddle 901's written bid on lot 6 would pay this price. To move it, withdraw that bid first."
   tab.click("Close")
-  withdraw(tab, "901 from lot 6")
+  withdraw_bid(tab, 6, paddle: 901)
   open_bill(tab, "Tom Bellweather")
   move(tab, quilt, "27")
   expect totals(tab, "/buyers/27") == "$233.75"

@@ -1,10 +1,10 @@
 import test_tabs { BrowserTab, css, open_tab }
-import ../helpers { fill, key_in, saved_text, text_of }
+import ../helpers { click_through, fill, key_in, reply, saved_text, text_of }
 
 with test_tabs
 
 fn save_rates(tab: BrowserTab, premium: Str, tax: Str) {
-  for label in ["More", "Terms of sale…"] { tab.click(label) }
+  click_through(tab, "More > Terms of sale…")
   fill(tab, [("Buyer's premium, %", premium), ("Sales tax, %", tax)])
   tab.click("Save")
 }
@@ -22,7 +22,7 @@ test "a new rate only alters a paid bill once that's confirmed" {
   tab.click("Cancel")
   expect saved_text(tab) == saved
 
-  for label in ["Save", "Change the rates"] { tab.click(label) }
+  click_through(tab, "Save > Change the rates")
   expect text_of(tab, "tfoot td") == "$60.00 | $9.00 | $0.00 | $69.00 | $66.00 | $3.00"
   expect tab.count(css("dialog")) == 0
 }
@@ -67,10 +67,10 @@ test "a confirmation doesn't cover a bill that's paid while the question is open
 
 test "Enter means Sold again, whether the new rate is confirmed or declined" {
   tab = open_tab("/buyers/33")
-  for label in ["Take $66.00", "Keypad"] { tab.click(label) }
+  click_through(tab, "Take $66.00 > Keypad")
   key_in(tab, "*")
   save_rates(tab, "15", "6.25")
-  for label in each("Change the rates", "Cancel > Close").split_text(" > ") { tab.click(label) }
+  click_through(tab, each("Change the rates", "Cancel > Close"))
   key_in(tab, ";")
-  expect text_of(tab, ".reply") == "Lot 4 sold to 901 (Edith Crane) for $140."
+  expect reply(tab) == "Lot 4 sold to 901 (Edith Crane) for $140."
 }
