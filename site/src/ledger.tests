@@ -37,7 +37,7 @@ test "undo never erases another tab's work" {
   expect text_of(first, ".latest h2 small") == "$302.50 so far"
 }
 
-test "nor does it when this tab hasn't heard of that work yet" {
+test "undo doesn't erase another tab's work that this tab hasn't heard of yet" {
   tab = open_tab("/")
   key_in(tab, "200+ 27;")
   after_sale = saved_text(tab)
@@ -67,14 +67,14 @@ test "a saved auction that can't be read isn't silently replaced by the sample" 
   expect text_of(tab, ".trouble").starts_with("The saved auction couldn't be read")
 }
 
-test "nor is it replaced by the next key" {
+test "a saved auction that can't be read isn't replaced by the next key" {
   tab = open_tab("/")
   set_saved_text(tab, "nonsense")
   key_in(tab, "+")
   expect saved_text(tab) == "nonsense"
 }
 
-test "on every screen, it stays until another auction is chosen, and can be saved to a file" {
+test "on every screen, an unreadable auction stays until it's replaced, and can be saved to a file" {
   set_time_limit(120s)
   (address, clicks) = each(
     ("/", "Make this bid"),
@@ -97,7 +97,7 @@ test "on every screen, it stays until another auction is chosen, and can be save
   expect reply(tab) == "$140 bid in the room." and text_of(tab, ".trouble") == ""
 }
 
-test "its replacement can be used even if the browser can't save" {
+test "an unreadable auction's replacement can be used even if the browser can't save" {
   tab = open_tab("/")
   set_saved_text(tab, "nonsense")
   tab.set_storage_full(true)
@@ -174,7 +174,7 @@ test "a tab that has missed a payment keeps up with the sale, and can back it up
   expect text_of(second, "tfoot tr").ends_with("Paid $66.00 | Still to pay $0.00")
 }
 
-test "a replacement that's confirmed there is still saved over everything" {
+test "in a tab that has missed a payment, a confirmed replacement is saved over everything" {
   set_time_limit(120s)
   (first, second) = after_missed_payment()
   match each("backup", "sample", "new") {
@@ -191,7 +191,7 @@ test "a replacement that's confirmed there is still saved over everything" {
   expect not text_of(second, "tfoot tr").contains("Paid")
 }
 
-test "but if that replacement couldn't be saved either, undoing it erases nothing" {
+test "in a tab that has missed a payment, undoing a replacement that wasn't saved erases nothing" {
   (first, second) = after_missed_payment()
   paid = saved_text(second)
   first.set_storage_full(true)

@@ -79,7 +79,7 @@ test "Enter presses a button that was reached by the keyboard" {
   expect text_of(tab, ".standing strong") == "$120"
 }
 
-test "and so it does if Tab was pressed after a click" {
+test "Enter follows a link that Tab has reached after a click" {
   tab = open_tab("/")
   tab.click("Keypad")
   tab.press("tab")
@@ -139,6 +139,17 @@ test "the help keeps keys to itself, and its spare keys work once it's closed" {
   tab.press("space")
   key_in(tab, "=")
   expect tab.texts(css(".ladder li"))[2..] == ["room $130", "for 901 $140", "room $150"]
+}
+
+test "keys that are pressed in the menu don't reach the keypad" {
+  tab = open_tab("/")
+  tab.click("More")
+  key_in(tab, "+")
+  tab.press("delete")
+  tab.press("escape")
+  expect text_of(tab, ".standing strong") == "$130" and tab.is_disabled("Undo")
+  key_in(tab, "200+ 27;")
+  expect reply(tab) == "Lot 4 sold to 27 (Rosa Alvarez) for $200."
 }
 
 test "a key isn't applied to another lot, if the sale has moved on unheard" {
@@ -312,7 +323,7 @@ test "two small bids that run together need a second press" {
   expect text_of(tab, ".standing strong") == "${amount}"
 }
 
-test "a smaller jump is taken at once, and so is a small first bid" {
+test "a jump of less than ten times is taken at once, and so is a small first bid" {
   (keys, standing) = each(("8/ 8+ 89+", "$89"), ("8/ 60+", "$60"))
   tab = open_tab("/")
   key_in(tab, keys)

@@ -221,7 +221,7 @@ test "reopening a group's sale leaves the other sales of its lot" {
   expect charged(tab, "/buyers/12") == "1 $42.50, 8 $6.00, 8 $6.00, 8 $6.00"
 }
 
-test "reopening the whole lot takes both sales, and offers it by choice with no bid" {
+test "reopening a whole lot takes its own sale and its group's, and offers it by choice with no bid" {
   tab = open_tab("/")
   key_in(tab, "8/ 6+ 12; 3; 8w 12+ 48; 8r")
   expect reply(tab) == "Lot 8 had several sales. Press Reopen again to take them all off."

@@ -90,7 +90,7 @@ test "removing the lot on the block brings up the one that was coming up" {
   expect reply(tab) == "3 from lot 11 sold to 27 (Rosa Alvarez) at $200 each, $600 in all."
 }
 
-test "that's the interrupted lot, if there is one" {
+test "removing the lot on the block brings up the interrupted lot, if there is one" {
   tab = open_tab("/")
   key_in(tab, "10/ 3r")
   remove_lot(tab, 3, each(false, true))
@@ -115,7 +115,7 @@ test "whatever the keypad last said of a lot on the block, it stops once that lo
   expect reply(tab) == news
 }
 
-test "nor does it name a lot once the last one that's open is removed" {
+test "the keypad names no lot once the last one that's open is removed" {
   tab = open_tab("/")
   key_in(tab, "-- -- -- - - -- - -")
   click_through(tab, "Lots > Go to lot 12")

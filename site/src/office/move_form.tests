@@ -214,7 +214,7 @@ test "a written bid's sale isn't moved until that bid is withdrawn, though a low
   expect text_of(tab, ".total td") == "$379.84"
 }
 
-test "nor while another written bid would have paid as much" {
+test "a withdrawn bid's sale isn't moved while another written bid would have paid as much" {
   quilt = "Move lot 6, Log cabin quilt, about 1890"
   tab = open_tab("/")
   key_in(tab, "6/ *;")
@@ -279,7 +279,7 @@ test "a sale isn't moved if another tab has reopened it, moved it, or reused its
   expect saved_text(tab) == before
 }
 
-test "nor if this tab hasn't heard of that yet" {
+test "a sale isn't moved if another tab has moved it, and this one hasn't heard yet" {
   tab = open_tab("/buyers/12")
   move(tab, planes, "48")
   moved = saved_text(tab)

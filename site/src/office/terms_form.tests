@@ -9,6 +9,12 @@ fn save_rates(tab: BrowserTab, premium: Str, tax: Str) {
   tab.click("Save")
 }
 
+test "new terms change the bills" {
+  tab = open_tab("/buyers/12")
+  save_rates(tab, "20", "8.875")
+  expect text_of(tab, "tfoot td") == "$42.50 | $8.50 | $4.53 | $55.53"
+}
+
 test "a new rate only alters a paid bill once that's confirmed" {
   tab = open_tab("/buyers/33")
   tab.click("Take $66.00")

@@ -258,7 +258,7 @@ test "a written bid's sale only moves once that's withdrawn, and becomes one in 
   expect auction.lots[2].standing() == Bid { amount: 10 }
 }
 
-test "another written bid is then in the way if it wants an item, and would pay that price" {
+test "a withdrawn bid's sale can't move if another written bid wants an item at that price" {
   limit: Price = each(9.99, 10, 10.01)
   is_filled = each(false, true)
   var auction = with_filled_bid()
@@ -293,7 +293,7 @@ test "a move doesn't make a written bid want a lot that's in a group" {
   expect buyers_of_sales(auction) == [8] and auction.group_of(2)?.numbers == [2, 3]
 }
 
-test "nor one whose winner is still choosing" {
+test "a move doesn't make a written bid want a lot whose winner is still choosing" {
   var auction = with_filled_bid()
   record_all(edit auction, [:room_bid(5), :hammer(9)])
   expect auction.move_sale(1, 8) fails :won_by_book(7, 2)

@@ -107,7 +107,7 @@ test "after a pass, the reopen key needs a number if there's a bid or another cl
   expect charged_after("20+ 7= 3/ - 3/ R 15+ 8=") == "1A to 7 at 20.00; 3A to 8 at 15.00"
 }
 
-test "and so it does once that pass isn't there to take back" {
+test "the reopen key needs a number once the latest pass isn't there to take back" {
   var auction = small_auction()
   calls: List<Call> = [:go_to(2), :room_bid(40), :hammer(7), :choice([0]), :pass]
   for call in calls { auction.record(call) }
@@ -127,11 +127,12 @@ test "and so it does once that pass isn't there to take back" {
   expect Keypad().meaning(:reopen, auction) fails :lot_needed
 }
 
-// The page wrote this before it kept which came last. Lot 1 was sold, and then lot 2 was passed.
-const older_save: Str = embed "older_save.json"
+// The page wrote this before it kept whether a sale or a pass came last. Lot 1 was sold, and then
+// lot 2 was passed.
+const save_before_latest_was_kept: Str = embed "save_before_latest_was_kept.json"
 
-test "an older save opens, and the reopen key needs a number until the next sale or pass" {
-  var auction = read_auction(older_save) else panic("it wasn't read")
+test "a save that doesn't say what came last opens, and R needs a number until a sale or pass" {
+  var auction = read_auction(save_before_latest_was_kept) else panic("it wasn't read")
   expect auction.on_block() == 3 and auction.lots[1].hammer_total() == 20
   expect Keypad().meaning(:reopen, auction) fails :lot_needed
   for call in [Call.room_bid(15), :hammer(7)] { auction.record(call) }

@@ -33,7 +33,7 @@ test "a price is read as people write it" {
   expect read_price(" $1,250.75 ") == 1250.75
 }
 
-test "anything else isn't a price" {
+test "blank text, zero, a sign, a stray comma and too many digits aren't prices" {
   expect read_price(each("", ".", "0", "-5", "1e3", "2,50", "1.005", "1.2.3", "10000000")) is none
 }
 

@@ -1,18 +1,9 @@
 import test_tabs { css, open_tab }
 import ../helpers {
-  click_through, fill, key_in, open_backup, reply, save_backup, set_saved_text, start_auction,
-  text_of,
+  key_in, open_backup, reply, save_backup, set_saved_text, start_auction, text_of,
 }
 
 with test_tabs
-
-test "new terms change the bills" {
-  tab = open_tab("/buyers/12")
-  click_through(tab, "More > Terms of sale…")
-  fill(tab, [("Buyer's premium, %", "20"), ("Sales tax, %", "8.875")])
-  tab.click("Save")
-  expect text_of(tab, "tfoot td") == "$42.50 | $8.50 | $4.53 | $55.53"
-}
 
 test "a new auction starts empty, and a backup brings the last one back" {
   set_time_limit(120s)
@@ -60,21 +51,10 @@ test "a backup that sells an item twice, or bids over a limit, isn't opened" {
   expect tab.has_text(css(".toast"), "That file isn't a sound backup")
 }
 
-test "nor is one that would give the next sale an earlier one's number" {
+test "a backup that would give the next sale an earlier one's number isn't opened" {
   tab = open_tab("/")
   open_backup(tab, save_backup(tab).replace(`"last_sale":2`, `"last_sale":1`))
   expect tab.has_text(css(".toast"), "That file isn't a sound backup")
-}
-
-test "keys that are pressed in the menu don't reach the keypad" {
-  tab = open_tab("/")
-  tab.click("More")
-  key_in(tab, "+")
-  tab.press("delete")
-  tab.press("escape")
-  expect text_of(tab, ".standing strong") == "$130" and tab.is_disabled("Undo")
-  key_in(tab, "200+ 27;")
-  expect reply(tab) == "Lot 4 sold to 27 (Rosa Alvarez) for $200."
 }
 
 test "the keypad works straight after a backup is saved" {

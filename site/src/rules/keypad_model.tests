@@ -1,14 +1,19 @@
 // Random sessions at the keypad, checked against a plain tally of what the clerk was told.
 import json
 import ./accounts { Line }
-import ./auction { Outcome }
+import ./auction { Auction, Call, LotNumber, Outcome }
+import ./book { Paddle }
 import ./keypad { Action, Keypad }
 import ./lot { Charge, Win }
 import ./money { Usd }
+import ./sample
 import ./unsold
 
 // These are paddles, lots, counts and prices that mean something in the sample.
 const numbers = ["", "", "", "1", "2", "5", "6", "12", "45", "77", "180", "200", "901", "903"]
+
+// The sample's buyers.
+const paddles: List<Paddle> = [12, 27, 33, 48, 56, 901, 902, 903]
 
 // Few random presses would sell, group, pass or reopen a lot, so those have steps of their own.
 // So does the cashier's move.
@@ -239,14 +244,14 @@ fn Session.take_step(edit self, step: Step) {
     :move(line, buyer) => {
       lines = accounts.sold_lines(@auction)
       if not lines.is_empty() {
-        @move(lines[line % lines.size], buyers[buyer % buyers.size].0)
+        @move(lines[line % lines.size], paddles[buyer % paddles.size])
       }
     }
   }
 }
 
 test "after any keys, the bills are what was read back to the clerk" (steps: List<Step>) {
-  var session = Session { auction: auction_in_progress() }
+  var session = Session { auction: sample.auction_in_progress() }
   session.tally[12] = 42.5
   session.tally[33] = 60
 

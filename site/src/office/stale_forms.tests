@@ -43,7 +43,7 @@ test "a reserve that another tab has given a lot outlasts a form that was alread
   expect text_of(tab, "h1, .particulars") == "Apple press | Estate of Walter Hale · Reserve $300"
 }
 
-test "so does an exemption, a commission or a tax" {
+test "another tab's exemption, commission or tax outlasts a form that was already open" {
   (form, theirs, text, ours, total) = each(
     (Form.buyer, "Pays no sales tax", "", "Phone", "$46.75"),
     (Form.seller, "Commission, %", "10", "Name", "$38.25"),
@@ -99,11 +99,11 @@ test "whichever field another tab corrects, an open form neither saves over it n
 }
 
 // This one needs Chromium, which would slow all the others.
-test "nor does it put a lot back with its earlier seller" {
+test "an open form doesn't put a lot back with the seller that another tab took it from" {
   expect_to_outlast(:choice, :choice, "Seller", "Ned")
 }
 
-test "any other work goes on beside an open form, and is all kept" {
+test "work that leaves an open form's fields alone doesn't stop its save, and is all kept" {
   set_time_limit(120s)
   tab = open_form(each(Form.choice, Form.buyer, Form.seller, Form.terms))
   other = open_form(:lot)
