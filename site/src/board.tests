@@ -33,3 +33,17 @@ test "the board shows all of a group's goods for one money, and not its reserve"
   key_in(clerk, "+")
   expect text_of(board, ".terms") == "All for one money. Who'll give $1,050?"
 }
+
+test "the board shows a choice, a sold lot, a passed lot and the end of the sale" {
+  clerk = open_tab("/")
+  board = open_tab("/board")
+  key_in(clerk, "8/ 6+ 12;")
+  expect text_of(board, ".price, .terms") == "$6 | Paddle 12 has the choice"
+  key_in(clerk, "1/")
+  expect text_of(board, ".price") == "Sold"
+  key_in(clerk, "3/")
+  expect text_of(board, ".price") == "Passed"
+  key_in(clerk, "8/ * 4/ -- -- -- - -- - - -")
+  expect text_of(board, "h1") == "Thank you for coming"
+  expect text_of(board, "footer") == "Last sale: lot 8 to paddle 12 at $6 each"
+}

@@ -19,6 +19,24 @@ test "undo takes back a sale and then its bid, and redo puts them back" {
   expect text_of(tab, ".latest h2 small") == "$302.50 so far"
 }
 
+test "undo and redo name each step, and say when there's nothing to redo" {
+  tab = open_tab("/")
+  key_in(tab, "10/ 12W")
+  for (button, news) in [
+    ("Undo", "Undid putting lot 12 in a group."),
+    ("Undo", "Undid the move to lot 10."),
+    ("Redo", "Redid the move to lot 10."),
+    ("Redo", "Redid putting lot 12 in a group."),
+  ] {
+    tab.click(button)
+    expect reply(tab) == news
+  }
+
+  tab.press("ctrl+shift+z")
+  expect reply(tab) == "There's nothing to redo."
+  expect text_of(tab, ".particulars") == "Lots 10 and 12"
+}
+
 test "the keypad works straight after a click on Undo" {
   tab = open_tab("/")
   key_in(tab, "*;")

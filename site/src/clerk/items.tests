@@ -1,5 +1,7 @@
 import test_tabs { BrowserTab, css, open_tab }
-import ../helpers { auction_of, key_in, open_auction, reply, saved_text, text_of }
+import ../helpers {
+  auction_of, click_through, key_in, open_auction, open_bill, reply, saved_text, text_of,
+}
 
 with test_tabs
 
@@ -82,6 +84,22 @@ test "in a lot of any size, an item's letters pick just that item, or are refuse
   is_refused = tab.attribute(css(".reply"), "data-tone") == "refused"
   expect text_of(tab, ".item[aria-pressed=true]") == if is_refused { "" } else { name }
   expect count > 26 or not is_refused
+}
+
+test "a choice of thirty refuses a letter, and takes a count" {
+  tab = open_tab("/lots")
+  tab.click("Paste a catalog")
+  tab.type("Rows from a spreadsheet", "20,Hay,Marjorie Ives,5,,30")
+  click_through(tab, "Add > Keypad")
+  key_in(tab, "20/ 6+ 27;")
+  expect text_of(tab, ".choice span")
+    == "Click the items, or type a count up to 30. Then press Enter."
+  key_in(tab, "A")
+  expect reply(tab) == "This lot is too large to pick from by letter."
+  key_in(tab, "28;")
+  expect text_of(tab, ".item:not(.gone)") == "AC | AD"
+  open_bill(tab, "Rosa Alvarez")
+  expect text_of(tab, ".total td") == "$196.35"
 }
 
 test "during a choice, W picks item W and makes no group" {

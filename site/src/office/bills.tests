@@ -68,3 +68,7 @@ test "a buyer who shows an exemption at the desk loses the tax" {
   click_through(tab, "Edit > Pays no sales tax > Save")
   expect text_of(tab, "tfoot td") == "$42.50 | $4.25 | $0.00 | $46.75"
 }
+
+test "the address of a bill says so if nobody has that paddle" {
+  expect open_tab("/buyers/77").is_visible("Nobody has paddle 77.")
+}

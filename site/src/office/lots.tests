@@ -74,6 +74,17 @@ test "a correction keeps the lot's reserve and opening bid" {
   expect text_of(tab, ".standing strong") == "$1,000"
 }
 
+test "a choice is only cut to fewer items once its names are cut too" {
+  tab = open_tab("/lots")
+  tab.click("Edit lot 11")
+  tab.type("Items to choose from", "2")
+  tab.click("Save")
+  expect text_of(tab, ".alert") == "There are more names than items."
+  tab.type("The items' names", "Red globe\nBrass")
+  click_through(tab, "Save > Totals")
+  expect tab.texts(css(".stats dd"))[0] == "3 of 25"
+}
+
 // Removes a lot in the clerk's own tab or in another, and leaves hers at the keypad.
 fn remove_lot(clerk: BrowserTab, number: Int, is_elsewhere: Bool) {
   tab = if is_elsewhere { open_tab("/") } else { clerk }

@@ -1,6 +1,6 @@
 // Forms that are left open while another tab goes on working.
 import test_tabs { BrowserTab, css, open_tab }
-import ../helpers { click_through, key_in, reply, saved_text, set_saved_text, text_of }
+import ../helpers { click_through, key_in, reply, rows, saved_text, set_saved_text, text_of }
 
 with test_tabs
 
@@ -126,4 +126,14 @@ test "terms that have changed are refused before the question about paid bills, 
   save(open_form(:terms), "Sales tax, %", "7")
   tab.click(if is_asked_first { "Change the rates" } else { "Save" })
   expect text_of(tab, "dialog .alert") == refusal and text_of(tab, ".total td") == "$50.02"
+}
+
+test "an open form doesn't bring back a lot that another tab has removed" {
+  tab = open_tab("/lots")
+  tab.click("Edit lot 12")
+  click_through(open_tab("/lots"), "Edit lot 12 > Remove")
+  tab.click("Save")
+  expect text_of(tab, "dialog .alert") == "There's no lot 12."
+  tab.click("Close")
+  expect rows(tab).size == 11
 }

@@ -1,5 +1,5 @@
 import test_tabs { css, open_tab }
-import ../helpers { key_in, rows, text_of }
+import ../helpers { click_through, key_in, rows, text_of }
 
 with test_tabs
 
@@ -47,4 +47,16 @@ test "a new seller needs a name of their own" {
   }
 
   expect rows(tab)[2] == "Ned | 0 | 0 | $0.00 | $0.00 | $0.00"
+}
+
+test "only a seller with no lots can be removed, and their address then says that they're gone" {
+  tab = open_tab("/sellers")
+  click_through(tab, "Tolland Grange > Edit > Remove")
+  expect text_of(tab, ".alert") == "A seller who has lots can't be removed."
+  click_through(tab, "Close > All sellers > Add a seller")
+  tab.type("Name", "Ned")
+  click_through(tab, "Save > Ned > Edit > Remove")
+  expect tab.address() == "/sellers" and rows(tab).size == 3
+  tab.visit("/sellers/4")
+  expect tab.is_visible("There's no such seller.")
 }

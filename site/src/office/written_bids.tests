@@ -1,5 +1,5 @@
 import test_tabs { open_tab }
-import ../helpers { fill, key_in, rows, text_of }
+import ../helpers { fill, key_in, leave_bid, open_bill, rows, text_of }
 
 with test_tabs
 
@@ -55,4 +55,23 @@ test "a bid on a choice lot says how many it's for" {
   ])
   tab.click("Save")
   expect rows(tab)[4] == "8 | Oak folding chairs | #1 | 12 Dale Hutchins | $7.50 | 6 | Waiting"
+}
+
+test "a written bid that can meet the reserve is prompted to, and buys the lot there" {
+  tab = open_tab("/")
+  leave_bid(tab, 7, paddle: 901, limit: 2000)
+  tab.click("Keypad")
+  key_in(tab, "7/")
+  expect text_of(tab, ".prompt > *") == "Bid $1,800 for paddle 901 | That meets the reserve."
+  key_in(tab, "*;")
+  open_bill(tab, "Edith Crane")
+  expect rows(tab) == ["7 | 1951 Ford 8N tractor, runs · written bid | $1,800.00"]
+  expect text_of(tab, ".total td") == "$2,103.75"
+}
+
+test "someone who has bought from a lot can't leave a written bid on it" {
+  tab = open_tab("/")
+  key_in(tab, "8/ 6+ 12; 3;")
+  leave_bid(tab, 8, paddle: 12, limit: 10)
+  expect text_of(tab, ".alert") == "Paddle 12 has already bought from that lot."
 }
