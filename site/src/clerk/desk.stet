@@ -111,10 +111,7 @@ pub fn record(call: Call) {
     if shown is some(block) and auction.group_of(block) != goods { fail Refusal.moved_on }
 
     // Another tab can sell or pass a lot, and leave the same one on the block.
-    if call is :reopen(..) | :resume(_) | :resume_group(_)
-        and (auction.latest, auction.last_sale) != latest {
-      fail Refusal.moved_on
-    }
+    if call.takes_back() and (auction.latest, auction.last_sale) != latest { fail Refusal.moved_on }
 
     auction.record(call)
   }) catch refusal {
@@ -122,9 +119,8 @@ pub fn record(call: Call) {
     return
   }
 
-  tone: Tone = if outcome is :sold(..) | :sold_group(..) { :sold } else { :plain }
-  is_history = outcome is :sold(..) | :sold_group(..) | :passed(_) | :passed_group(_)
-  about: List<LotNumber>? = if is_history { none } else { @lots_on_block }
+  tone: Tone = if outcome.is_sale() { :sold } else { :plain }
+  about: List<LotNumber>? = if outcome.is_sale_or_pass() { none } else { @lots_on_block }
   @reply = Reply { text: wording.read_back(outcome, ledger.current), tone, about }
 }
 

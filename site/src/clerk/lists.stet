@@ -42,7 +42,7 @@ pub view Lists() {
 fn sales_to_show() -> List<(LotNumber, Sale)> {
   var on_block = Set<Int>()
   for number, lot in ledger.current.lots {
-    if (lot.leader else number) != desk.number { continue }
+    if ledger.current.place_of(number) != desk.number { continue }
     for charge in lot.charges { on_block.add(charge.sale) }
   }
 

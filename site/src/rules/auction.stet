@@ -8,7 +8,8 @@ import ./lot { Charge, Listing, Lot, OneMoney, Sale, Scope, SellerId, Win, is_mo
 import ./money { Price, Rate, Usd }
 import ./refusal { Refusal }
 
-part auction/calls, auction/group_calls, auction/moves, auction/sale_numbers, auction/specs
+part auction/calls, auction/group_calls, auction/lot_order, auction/moves, auction/sale_numbers
+part auction/specs
 
 pub type LotNumber = Int where 1 <= it <= 9999, "A lot's number is from 1 to 9999."
 
@@ -151,6 +152,24 @@ pub fn Auction.new(terms: Terms = Terms {}) -> Auction { Auction { terms } }
 pub fn Auction.set_terms(edit self, terms: Terms) { @terms = terms }
 
 pub fn Auction.lot_numbers(self) -> List<LotNumber> { @lots.keys().sorted() }
+
+pub fn Auction.group_of(self, number: LotNumber) -> Group? {
+  group.led_by(@lots, try @lots.get(number)?.leader)
+}
+
+// What the auctioneer is asking for a lot, or for the group that it leads.
+pub fn Auction.asking(self, number: LotNumber) -> Price {
+  lot = @lots[number]
+  book.asking(lot.standing(), @group_of(number)?.opening else lot.listing.opening)
+}
+
+// Every sale that stands, from the first to the latest. A group's is listed once, under its leader.
+pub fn Auction.sales(self) -> List<(LotNumber, Sale)> {
+  @lots.keys()
+    .flat_map(number => @lots[number].sales().map(sale => (number, sale)))
+    .filter(((number, sale)) => (sale.leader else number) == number)
+    .sorted_by(((_, sale)) => sale.id)
+}
 
 pub fn Auction.known_name(self, paddle: Paddle) -> Text? {
   name = try @buyers.get(paddle)?.name

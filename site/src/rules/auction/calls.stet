@@ -20,6 +20,17 @@ pub type Call =
   | break_up
   | resume_group(leader: LotNumber)
 
+// Whether it takes back a sale or a pass, or the hammer of a winner who's still choosing.
+pub fn Call.takes_back(self) -> Bool { self is :reopen(..) | :resume(_) | :resume_group(_) }
+
+fn Call.named_lot(self) -> LotNumber? {
+  match self {
+    :go_to(number) | :go_on(number) => number
+    :resume(number) | :resume_group(number) | :reopen(number, _) => number
+    else => none
+  }
+}
+
 // What came of a call, to read back to the clerk.
 pub type Outcome =
   | bid_taken(Bid)
@@ -33,60 +44,9 @@ pub type Outcome =
   | reopened(number: LotNumber, removed: List<Charge>, has_parted: Bool)
   | broken_up(leader: LotNumber)
 
-// The lot that's being sold. It's none once every lot has been sold or passed.
-pub fn Auction.on_block(self) -> LotNumber? {
-  claim if result is some(number) {
-    @lots.has(number) and (@lots[number].leader else number) == number
-  }
+pub fn Outcome.is_sale(self) -> Bool { self is :sold(..) | :sold_group(..) }
 
-  if @called is some(number) and @lots.has(number) { return @place_of(number) }
-  @next_lots(0).first()
-}
-
-// The number that a lot is sold under: its own, or its leader's.
-fn Auction.place_of(self, number: LotNumber) -> LotNumber { @lots.get(number)?.leader else number }
-
-pub fn Auction.group_of(self, number: LotNumber) -> Group? {
-  group.led_by(@lots, try @lots.get(number)?.leader)
-}
-
-// What the auctioneer is asking for a lot, or for the group that it leads.
-pub fn Auction.asking(self, number: LotNumber) -> Price {
-  lot = @lots[number]
-  book.asking(lot.standing(), @group_of(number)?.opening else lot.listing.opening)
-}
-
-// The lots that are still to sell after `number`. The interrupted ones come first, from the latest
-// back. The rest go on in order from there, and round to any that were skipped.
-pub fn Auction.next_lots(self, number: Int) -> List<LotNumber> {
-  claim every next in result { @lots.has(next) and (@lots[next].leader else next) == next }
-  claim every other, lot in @lots {
-    result.has(other) == (other != number and is_offered(lot, other))
-  }
-
-  claim every i, back in @interrupted {
-    if is_due_back(self, i, number) { result.first() == back }
-  }
-
-  resumed = @interrupted.filter(other => @is_waiting(other, number)).reversed()
-  from = resumed.last() else number
-  var rest = @lots.keys().filter(other => @is_waiting(other, number) and not resumed.has(other))
-  rest.sort()
-  resumed + rest.filter(other => other >= from) + rest.filter(other => other < from)
-}
-
-fn Auction.is_waiting(self, number: LotNumber, block: Int) -> Bool {
-  lot = @lots[number]
-  number != block and not lot.is_closed() and (lot.leader else number) == number
-}
-
-// Every sale that stands, from the first to the latest. A group's is listed once, under its leader.
-pub fn Auction.sales(self) -> List<(LotNumber, Sale)> {
-  @lots.keys()
-    .flat_map(number => @lots[number].sales().map(sale => (number, sale)))
-    .filter(((number, sale)) => (sale.leader else number) == number)
-    .sorted_by(((_, sale)) => sale.id)
-}
+pub fn Outcome.is_sale_or_pass(self) -> Bool { @is_sale() or self is :passed(_) | :passed_group(_) }
 
 pub fn Auction.record(edit self, call: Call) -> ignorable Outcome {
   // Nothing but a reopening takes a charge off a bill or alters one.
@@ -272,12 +232,7 @@ pub fn Auction.record(edit self, call: Call) -> ignorable Outcome {
 
   proof unfold Auction.apply
   shown = @on_block()
-  number = match call {
-    :go_to(named) | :go_on(named) => named
-    :resume(named) | :resume_group(named) | :reopen(named, _) => named
-    else => shown else fail Refusal.nothing_on_block
-  }
-
+  number = call.named_lot() else shown else fail Refusal.nothing_on_block
   @check_has_lot(number)
   outcome = @apply(call, number)
 
@@ -305,8 +260,7 @@ pub fn Auction.record(edit self, call: Call) -> ignorable Outcome {
     cases call
   }
 
-  is_done = outcome is :sold(..) | :sold_group(..) | :passed(_) | :passed_group(_)
-    and @lots[number].is_closed()
+  is_done = outcome.is_sale_or_pass() and @lots[number].is_closed()
   prove if is_done {
     every other, before in old @lots {
       other == number
@@ -325,53 +279,6 @@ pub fn Auction.record(edit self, call: Call) -> ignorable Outcome {
   prove @interrupted == old @interrupted
   @move_block(call, shown, number, is_done)
   outcome
-}
-
-// Puts the call's lot on the block, or the next one if that's done with.
-fn Auction.move_block(edit self, call: Call, shown: LotNumber?, number: LotNumber, is_done: Bool) {
-  require @lots.has(number)
-  proved require if shown is some(left) { @lots.has(left) }
-  claim identical(self, Auction { ..old self, called: @called, interrupted: @interrupted })
-  claim if is_done {
-    every i, back in old @interrupted {
-      if is_due_back(old self, i, number) { @called == back }
-    }
-  } else {
-    @called == (leader_on(@lots, number) else number)
-  }
-
-  claim if @called is some(next) {
-    @lots.has(next) and (leader_on(@lots, next) else next) == next
-  }
-
-  claim if call is :go_to(_) {
-    @interrupted.is_empty()
-  } else {
-    every left in old @interrupted { left == shown or left == @called or @interrupted.has(left) }
-  }
-
-  claim if call is :resume(named) | :resume_group(named) | :reopen(named, _)
-      and shown is some(left) {
-    if named == number and not is_done and left != @called and is_offered(@lots[left], left) {
-      @interrupted.last() == left
-    }
-  }
-
-  @called = if is_done { @next_lots(number).first() } else { @place_of(number) }
-  @interrupted = @interrupted_after(call, shown)
-}
-
-// Returns the lots that are interrupted once a call has moved the block on from `shown`.
-fn Auction.interrupted_after(self, call: Call, shown: LotNumber?) -> List<LotNumber> {
-  if call is :go_to(_) { return [] }
-  var waiting = @interrupted.filter(other => other != shown and other != @called)
-  if call is :resume(number) | :resume_group(number) | :reopen(number, _)
-      and shown is some(left)
-      and @is_waiting(left, @place_of(number)) {
-    waiting.push(left)
-  }
-
-  waiting
 }
 
 fn Auction.apply(edit self, call: Call, number: LotNumber) -> Outcome {
