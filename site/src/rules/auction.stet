@@ -10,6 +10,7 @@ import ./refusal { Refusal }
 
 part auction/calls, auction/group_calls, auction/lot_order, auction/moves, auction/sale_numbers
 part auction/specs
+part auction/claims/block, auction/claims/charges, auction/claims/fair_calls, auction/claims/wins
 
 pub type LotNumber = Int where 1 <= it <= 9999, "A lot's number is from 1 to 9999."
 

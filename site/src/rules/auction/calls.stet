@@ -48,188 +48,40 @@ pub fn Outcome.is_sale(self) -> Bool { self is :sold(..) | :sold_group(..) }
 
 pub fn Outcome.is_sale_or_pass(self) -> Bool { @is_sale() or self is :passed(_) | :passed_group(_) }
 
+// Makes a call, and then sees to which lot is on the block. Each claim is spelled out in the file
+// that's named above it.
 pub fn Auction.record(edit self, call: Call) -> ignorable Outcome {
-  // Nothing but a reopening takes a charge off a bill or alters one.
-  claim every number, before in old @lots {
-    call is :reopen(..)
-      or (@lots.get(number) is some(after)
-        and every charge in before.charges { after.charges.has(charge) })
-  }
+  // claims/charges.stet
+  claim only_reopening_removes_charges(old self, call, self)
+  claim if succeeds { reopening_removes_just_its_sales(old self, call, self) }
+  claim if succeeds { reopening_a_lot_leaves_no_charge(call, self) }
+  claim if succeeds { reopening_a_sale_leaves_the_others(old self, call, self) }
+  claim only_selling_adds_charges(old self, call, self, succeeds)
 
-  // That takes just the sales that it names, from whichever lots they're in, so a group's sale
-  // never comes off a bill in part.
-  claim if succeeds and call is :reopen(named, scope) {
-    sales = (old @lots)[named].sales_in(scope)
-    every number, before in old @lots {
-      @lots[number].charges == before.charges.filter(charge => not sales.has(charge.sale))
-    }
-  }
+  // claims/wins.stet
+  claim only_hammer_makes_a_winner(old self, call, self)
+  claim if succeeds { hammer_wins_at_last_bid(old self, call, self, result) }
+  claim if succeeds { choice_charges_its_items(old self, call, self, result) }
+  claim if succeeds { group_is_sold_whole(old self, call, self) }
+  claim if succeeds { group_sale_respects_written_bids(old self, call, self) }
 
-  claim if succeeds and call is :reopen(number, :whole_lot) { @lots[number].charges.is_empty() }
-  claim if succeeds and call is :reopen(number, :sale(sale)) {
-    @lots[number].charges == (old @lots)[number].charges.filter(charge => charge.sale != sale)
-  }
+  // claims/fair_calls.stet
+  claim higher_room_bid_is_taken(old self, call, self, succeeds)
+  claim prompted_bid_is_taken(old self, call, self, succeeds)
+  claim rightful_hammer_is_taken(old self, call, succeeds)
+  claim fair_choice_is_taken(old self, call, succeeds)
+  claim fair_reopening_is_taken(old self, call, succeeds)
+  claim resuming_is_taken(old self, call, self, succeeds)
 
-  // Only a hammer or a choice adds a charge, and only in the lot or the group on the block. A call
-  // that's refused changes no bill.
+  // claims/block.stet
+  claim if succeeds { bid_stands_on_block(old self, call, self) }
+  claim if succeeds { named_lot_goes_on_block(call, self) }
+  claim sale_or_pass_becomes_latest(old self, call, self, succeeds)
+  claim if succeeds { taking_back_interrupts_block(old self, call, self) }
+  claim if succeeds { interrupted_lot_comes_back(old self, self, result) }
+  claim only_jump_forgets_interruptions(old self, call, self, succeeds)
+
   spec block = old @on_block()
-  claim every number: LotNumber {
-    charges_on(@lots, number) == charges_on(old @lots, number)
-      or (succeeds and call is :hammer(_) | :choice(_) and block == number)
-      or (succeeds
-        and call is :hammer(_)
-        and block is not none
-        and leader_on(old @lots, number) == block)
-      or (succeeds and call is :reopen(..))
-  }
-
-  // The hammer's win is the paddle that was called, at the last bid. They're charged for the last
-  // item, or else are left to choose.
-  spec is_group = block is some(leader) and leader_on(old @lots, leader) is not none
-  claim if succeeds and call is :hammer(paddle) and not is_group {
-    block is some(number) and is_knocked_down(old self, self, number, paddle, result)
-  }
-
-  // A group's winner is charged for all that's left of its lots, in one new sale. The shares add up
-  // to the last bid, and none is below its item's reserve.
-  claim if succeeds and call is :hammer(paddle) and is_group {
-    block is some(leader)
-      and (old @lots)[leader].bids.last() is some(bid)
-      and @last_sale > old @last_sale
-      and group.hammer_total(@lots) == group.hammer_total(old @lots) + bid.amount
-      and every number, before in old @lots {
-        whole = OneMoney { leader, price: bid.amount }
-        before.leader != leader
-          or group.is_sold_whole(before, @lots[number], @last_sale, paddle, whole)
-      }
-  }
-
-  // No group is sold over a written bid that still wants an item, or to a paddle that has left one.
-  claim if succeeds and call is :hammer(paddle) and is_group {
-    every number, before in old @lots {
-      @lots[number].charges == before.charges or every left in before.written {
-        left.paddle != paddle
-          and before.charges.count(it => it.win.paddle == left.paddle) >= left.quantity
-      }
-    }
-  }
-
-  // No other call makes a winner.
-  claim every number: LotNumber {
-    if has_new_winner(old @lots, @lots, number) { call is :hammer(_) and block == number }
-  }
-
-  // A choice charges that win for each item that's named.
-  claim if succeeds and call is :choice(items) {
-    block is some(number)
-      and (old @lots)[number].stage is :choosing(win)
-      and is_sale(old self, self, number, win, items)
-      and result == :sold(number, win, items.size)
-  }
-
-  // A winner's choice of what's left is never refused, and nor is reopening a sale that stands,
-  // unless a choice is still being made in one of its lots.
-  claim if call is :choice(items)
-      and block is some(number)
-      and (old @lots)[number].stage is :choosing(win) {
-    if (old @lots)[number].may_take(win.paddle, items) { succeeds }
-  }
-
-  claim if call is :reopen(number, scope) and (old @lots).has(number) {
-    sales = (old @lots)[number].sales_in(scope)
-    fails
-      == (sales.is_empty()
-        or any _, lot in old @lots { lot.has_part_in(sales) and lot.stage is :choosing(_) })
-  }
-
-  // A bid becomes the last one on the block's lot, and that lot stays on the block.
-  claim if succeeds and call is :room_bid(amount) | :book_bid(amount) {
-    block is some(number) and @lots[number].bids.last()?.amount == amount and @on_block() == number
-  }
-
-  // It's put down to the room or to the prompted buyer, as it was called. A fair bid is never
-  // refused, and nor is the hammer for a rightful winner.
-  claim if call is :room_bid(amount) and block is some(number) {
-    lot = (old @lots)[number]
-    succeeds == (lot.takes_bids() and amount > (lot.standing()?.amount else 0))
-      and (fails or @lots[number].bids.last() == Bid { amount })
-  }
-
-  claim if call is :book_bid(amount) and block is some(number) {
-    due = (old @lots)[number].prompt()
-    if fails {
-      due?.amount != amount
-    } else {
-      @lots[number].bids.last()?.absentee == due?.written.paddle
-    }
-  }
-
-  claim if call is :hammer(paddle) and block is some(number) {
-    lot = (old @lots)[number]
-    wants_more = every left in lot.written { left.paddle != paddle or lot.still_wants(left) }
-    if lot.has_won(paddle) and wants_more { succeeds }
-  }
-
-  claim if succeeds
-      and call is :go_to(number) | :go_on(number) | :resume(number) | :reopen(number, _) {
-    @on_block() == (leader_on(@lots, number) else number)
-  }
-
-  // Each sale or pass becomes the latest, and nothing else does.
-  claim if succeeds and call is :pass {
-    block is some(number)
-      and @lots[number].bids.is_empty()
-      and if is_group {
-        @latest is :group_pass(passed) and passed.leader == number
-      } else {
-        @latest == :pass(number)
-      }
-  } else {
-    @latest == if @last_sale == old @last_sale { old @latest } else { :sale }
-  }
-
-  // Taking back a pass is never refused. The lot is open again, and is otherwise as it was.
-  claim if call is :resume(number) and (old @lots).get(number) is some(lot) {
-    succeeds and @lots[number].stage is :open and @lots[number].bids == lot.bids
-  }
-
-  // A reopening leaves the open lot that it interrupts as it was, and makes it the latest of those,
-  // unless it reaches that lot through a group.
-  claim if succeeds
-      and call is :resume(_) | :resume_group(_) | :reopen(..)
-      and block is some(left) {
-    if left != @on_block()
-        and not (old @lots)[left].is_closed()
-        and not is_drawn_in(old @lots, block, call, left) {
-      @interrupted.last() == left and @lots[left] == (old @lots)[left]
-    }
-  }
-
-  // Once the lot on the block is sold out or passed, the latest of them that's open comes back.
-  claim if succeeds
-      and result is :sold(..) | :sold_group(..) | :passed(_) | :passed_group(_)
-      and block is some(number)
-      and @lots[number].is_closed() {
-    every i, back in old @interrupted {
-      if is_due_back(old self, i, number) {
-        @on_block() == back and @lots[back] == (old @lots)[back]
-      }
-    }
-  }
-
-  // A jump forgets them all. Otherwise each waits until it's on the block, and only changes if a
-  // group draws it in.
-  claim if succeeds and call is :go_to(_) {
-    @interrupted.is_empty()
-  } else {
-    every left in old @interrupted {
-      left == block
-        or left == @on_block()
-        or (@interrupted.has(left)
-          and (@lots[left] == (old @lots)[left] or is_drawn_in(old @lots, block, call, left)))
-    }
-  }
-
   proof unfold Auction.apply
   shown = @on_block()
   number = call.named_lot() else shown else fail Refusal.nothing_on_block

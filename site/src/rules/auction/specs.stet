@@ -26,51 +26,8 @@ spec fn paid_by(buyers: Map<Paddle, Buyer>, paddle: Paddle) -> Usd {
   buyers.get(paddle)?.paid else 0
 }
 
-spec fn winning(lot: Lot, paddle: Paddle) -> Win? {
-  bid = try lot.bids.last()
-  Win { paddle, price: bid.amount, is_absentee: bid.absentee == paddle }
-}
-
-spec fn has_new_winner(
-  before: Map<LotNumber, Lot>,
-  after: Map<LotNumber, Lot>,
-  number: LotNumber,
-) -> Bool {
-  lot = after.get(number) else return false
-  lot.stage is :choosing(_) and before.get(number)?.stage != lot.stage
-}
-
-// Whether the lot has gained a charge for each of these items and no other, under a new sale
-// number.
-spec fn is_sale(
-  before: Auction,
-  after: Auction,
-  number: LotNumber,
-  win: Win,
-  items: [Size],
-) -> Bool {
-  sale = after.last_sale
-  sale > before.last_sale
-    and charges_on(after.lots, number)
-      == charges_on(before.lots, number) + items.map(item => Charge { item, sale, win })
-}
-
-// Whether this paddle has won a lot at its last bid, and has its last item or is left to choose.
-spec fn is_knocked_down(
-  before: Auction,
-  after: Auction,
-  number: LotNumber,
-  paddle: Paddle,
-  outcome: Outcome,
-) -> Bool {
-  win = winning(before.lots[number], paddle) else return false
-  if before.lots[number].unsold_items() is [item] {
-    is_sale(before, after, number, win, [item]) and outcome == :sold(number, win, 1)
-  } else {
-    after.lots[number].charges == before.lots[number].charges
-      and after.lots[number].stage == :choosing(win)
-      and outcome == :choosing(win)
-  }
+spec fn has_group_on_block(auction: Auction) -> Bool {
+  auction.on_block() is some(number) and leader_on(auction.lots, number) is not none
 }
 
 // Whether a lot is still to sell under its own number. One in a group only is if it's the leader.
