@@ -81,60 +81,66 @@ pub fn Auction.record(edit self, call: Call) -> ignorable Outcome {
   claim if succeeds { interrupted_lot_comes_back(old self, self, result) }
   claim only_jump_forgets_interruptions(old self, call, self, succeeds)
 
-  spec block = old @on_block()
-  proof unfold Auction.apply
+  // Those are proved from the code of each call, and from what `apply` and `move_block` claim.
+  proof {
+    unfold Auction.apply
+    unfold Auction.join
+    unfold Auction.break_up
+    unfold Auction.sell_group
+    unfold Auction.pass_group
+    unfold Auction.resume_group
+    unfold Auction.reopen
+  }
+
   shown = @on_block()
   number = call.named_lot() else shown else fail Refusal.nothing_on_block
   @check_has_lot(number)
   outcome = @apply(call, number)
+  is_done = outcome.is_sale_or_pass() and @lots[number].is_closed()
+  @move_block(call, shown, number, is_done)
+  outcome
+}
 
-  // A call only touches its own lot, and those that a group draws in.
-  prove every other, before in old @lots {
-    @lots.get(other) is some(after)
-      and (after == before or other == number or is_drawn_in(old @lots, block, call, other))
+// Makes the call on this lot. Its claims are the steps on the way to those of `record`.
+fn Auction.apply(edit self, call: Call, number: LotNumber) -> Outcome {
+  require @lots.has(number)
+  proved require if call.named_lot() is some(named) { number == named }
+
+  // An interrupted lot comes back as it was, since a call only touches its own lot and those that a
+  // group draws in.
+  claim @interrupted == old @interrupted
+  claim touches_only(old @lots, @lots, call, number) by { cases call }
+
+  // The lot that's named may be an interrupted one. It goes on the block, unless it's in a group.
+  claim call.named_lot() is none
+      or (leader_on(@lots, number) else number) == number
+      or @lots[number] == (old @lots)[number]
+      or is_drawn_in(old @lots, number, call, number) by {
+    cases call
+  }
+
+  // A sale or a pass doesn't change which lot is due back.
+  claim if succeeds and result.is_sale_or_pass() {
+    call is :hammer(_) | :choice(_) | :pass and keeps_offered_lots(old @lots, @lots, number)
   } by {
     cases call
   }
 
-  prove if call is :hammer(paddle) and (old @lots)[number].leader is none {
-    is_knocked_down(old self, self, number, paddle, outcome)
-  }
-
-  prove if call is :pass { @lots[number].bids.is_empty() }
-  prove if call is :resume(_) {
-    @lots[number].stage is :open and @lots[number].bids == (old @lots)[number].bids
-  }
-
-  prove shown == number
-      or (leader_on(@lots, number) else number) == number
-      or @lots[number] == (old @lots)[number]
-      or is_drawn_in(old @lots, block, call, number) by {
-    cases call
-  }
-
-  is_done = outcome.is_sale_or_pass() and @lots[number].is_closed()
-  prove if is_done {
-    every other, before in old @lots {
-      other == number
-        or (is_offered(before, other) == is_offered(@lots[other], other)
-          and (not is_offered(before, other) or @lots[other] == before))
-    }
-  }
-
-  prove if is_done {
+  claim if succeeds and result.is_sale_or_pass() {
     every i in 0..@interrupted.size {
       if is_due_back(old self, i, number) { is_due_back(self, i, number) }
     }
   }
 
-  prove if is_done { shown == number and call is :hammer(_) | :choice(_) | :pass }
-  prove @interrupted == old @interrupted
-  @move_block(call, shown, number, is_done)
-  outcome
-}
+  // The claims on a hammer, a pass and resuming are too long a search unless they start from these.
+  claim if succeeds and call is :hammer(paddle) and (old @lots)[number].leader is none {
+    is_knocked_down(old self, self, number, paddle, result)
+  }
 
-fn Auction.apply(edit self, call: Call, number: LotNumber) -> Outcome {
-  require @lots.has(number)
+  claim if succeeds and call is :pass { @lots[number].bids.is_empty() }
+  claim if succeeds and call is :resume(_) {
+    @lots[number].stage is :open and @lots[number].bids == (old @lots)[number].bids
+  }
 
   is_group = @lots[number].leader is not none
   match call {

@@ -60,3 +60,20 @@ spec fn is_drawn_in(
     else => false
   }
 }
+
+// Whether a call on this lot has changed no other, apart from those that a group draws in.
+spec fn touches_only(before: Lots, after: Lots, call: Call, number: LotNumber) -> Bool {
+  every other, was in before {
+    after.get(other) is some(now)
+      and (now == was or other == number or is_drawn_in(before, number, call, other))
+  }
+}
+
+// Whether the same lots are still to sell, and are as they were, apart from the block's.
+spec fn keeps_offered_lots(before: Lots, after: Lots, block: LotNumber) -> Bool {
+  every number, was in before {
+    number == block
+      or (is_offered(was, number) == is_offered(after[number], number)
+        and (not is_offered(was, number) or after[number] == was))
+  }
+}
