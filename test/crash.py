@@ -98,8 +98,8 @@ def no_change_loses_a_sale_that_is_still_to_come_back(tab):
     tab.run_in_each_page(HOLD_DATABASES)
     for i, (address, labels) in enumerate(CHANGES):
         # A crash leaves localStorage as it was a while ago, which on a first visit is empty.
-        left = before_sales if i % 2 else "{}"
-        tab.evaluate(f"localStorage.clear(); void Object.assign(localStorage, {left})")
+        stale = before_sales if i % 2 else "{}"
+        tab.evaluate(f"localStorage.clear(); void Object.assign(localStorage, {stale})")
         tab.visit(address)
         for label in labels.split(" > "):
             tab.press_button(label)

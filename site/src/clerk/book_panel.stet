@@ -23,11 +23,11 @@ pub view BookPanel(lot: Lot) {
       }
     </p>
     <ol aria-label="Written bids, in the order they came in">
-      for left in lot.written key left.paddle {
+      for written in lot.written key written.paddle {
         <li class="written">
-          <span>"{left.paddle} {ledger.current.buyer_name(left.paddle)} "</span>
-          <span>"to {spoken(left.limit)} "</span>
-          <b>{position(lot, left)}</b>
+          <span>"{written.paddle} {ledger.current.buyer_name(written.paddle)} "</span>
+          <span>"to {spoken(written.limit)} "</span>
+          <b>{position(lot, written)}</b>
         </li>
       }
     </ol>
@@ -36,7 +36,7 @@ pub view BookPanel(lot: Lot) {
 
 // Explains a prompt, so that the clerk can answer if the room asks why the bid jumped.
 fn reason(lot: Lot, due: Prompt) -> Str {
-  if lot.waiting().count(left => left.limit == due.written.limit) > 1 {
+  if lot.unfilled_bids().count(written => written.limit == due.written.limit) > 1 {
     "The limits are equal, and theirs came in first."
   } else if lot.standing()?.amount == due.amount {
     "They left this bid before the room made it."
@@ -53,13 +53,13 @@ fn reason(lot: Lot, due: Prompt) -> Str {
   }
 }
 
-fn position(lot: Lot, left: WrittenBid) -> Text {
-  if not lot.still_wants(left) { return "filled" }
+fn position(lot: Lot, written: WrittenBid) -> Text {
+  if not lot.still_wants(written) { return "filled" }
   if lot.standing() is some(bid) {
-    if bid.absentee == left.paddle { return "leading" }
-    is_due = lot.prompt()?.written.paddle == left.paddle
-    if bid.amount >= left.limit and not is_due { return "out" }
+    if bid.absentee == written.paddle { return "leading" }
+    is_due = lot.prompt()?.written.paddle == written.paddle
+    if bid.amount >= written.limit and not is_due { return "out" }
   }
 
-  if lot.is_choice() { "wants {lot.allowance(left.paddle)}" } else { "in" }
+  if lot.is_choice() { "wants {lot.allowance(written.paddle)}" } else { "in" }
 }

@@ -11,7 +11,7 @@ const rows_shown = 4
 
 pub view Lists() {
   live latest = sales_to_show()
-  live waiting = ledger.current.next_lots(desk.number else 0)
+  live coming = ledger.current.next_lots(desk.number else 0)
   live hammer_total = ledger.current.lots.values().sum(lot => lot.hammer_total())
 
   <div class="lists">
@@ -26,10 +26,10 @@ pub view Lists() {
       </ul>
     </section>
     <section class="coming">
-      <h2>"Coming up " <small>"{@waiting.size.with_noun("lot", "lots")} to go"</small></h2>
-      if @waiting.is_empty() { <p class="muted">"There are no more lots."</p> }
+      <h2>"Coming up " <small>"{@coming.size.with_noun("lot", "lots")} to go"</small></h2>
+      if @coming.is_empty() { <p class="muted">"There are no more lots."</p> }
       <ul>
-        for number in @waiting[..min(rows_shown, @waiting.size)] {
+        for number in @coming[..min(rows_shown, @coming.size)] {
           lot = ledger.current.lots.get(number) else continue
           <ComingRow number={number} lot={lot}/>
         }
@@ -96,8 +96,8 @@ view ComingRow(number: LotNumber, lot: Lot) {
         if lot.is_choice() { <small>"Choice of {lot.unsold_items().size} "</small> }
       }
     </div>
-    if not lot.waiting().is_empty() {
-      <span class="badge absent">"{lot.waiting().size} absent"</span>
+    if not lot.unfilled_bids().is_empty() {
+      <span class="badge absent">"{lot.unfilled_bids().size} absent"</span>
     }
     <button
       class="ghost icon small"

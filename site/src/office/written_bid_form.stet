@@ -25,12 +25,12 @@ pub view WrittenBidForm(on.close) {
   }
 
   fn save() {
-    left = written_bid() else return
+    written = written_bid() else return
     lot = @number else return
     newcomer = Buyer { name: @name.trim() }
-    @problem = ledger.attempt("paddle {left.paddle}'s written bid", auction => {
-      if not auction.buyers.has(left.paddle) { auction.register(left.paddle, newcomer) }
-      auction.leave_bid(lot, left)
+    @problem = ledger.attempt("paddle {written.paddle}'s written bid", auction => {
+      if not auction.buyers.has(written.paddle) { auction.register(written.paddle, newcomer) }
+      auction.leave_bid(lot, written)
     })
 
     if @problem is none { on.close() }

@@ -26,22 +26,22 @@ pub Row is fields.Fields
 
 fn rows_for(number: LotNumber, lot: Lot) -> List<Row> {
   List.filled_by(lot.written.size, position => {
-    left = lot.written[position]
+    written = lot.written[position]
     Row {
       number,
       title: lot.listing.title,
       place: position + 1,
-      paddle: left.paddle,
-      name: ledger.current.buyer_name(left.paddle),
-      limit: left.limit,
-      quantity: left.quantity,
-      outcome: outcome_of(left, lot),
+      paddle: written.paddle,
+      name: ledger.current.buyer_name(written.paddle),
+      limit: written.limit,
+      quantity: written.quantity,
+      outcome: outcome_of(written, lot),
     }
   })
 }
 
-fn outcome_of(left: WrittenBid, lot: Lot) -> Text {
-  won = lot.sales().filter(sale => sale.win.paddle == left.paddle)
+fn outcome_of(written: WrittenBid, lot: Lot) -> Text {
+  won = lot.sales().filter(sale => sale.win.paddle == written.paddle)
   if not won.is_empty() {
     return "Won " + won.map(sale => "{sale.items.size} at {spoken(sale.win.price)}").join(", ")
   }
@@ -51,7 +51,11 @@ fn outcome_of(left: WrittenBid, lot: Lot) -> Text {
   }
 
   // An earlier version could move a sale away from a written bid, though nobody reached its limit.
-  if lot.charges.any(it => it.called().price >= left.limit) { "Outbid" } else { "Sold to another" }
+  if lot.charges.any(it => it.called().price >= written.limit) {
+    "Outbid"
+  } else {
+    "Sold to another"
+  }
 }
 
 live columns = [

@@ -54,7 +54,7 @@ pub type Auction {
   claim every _, lot in @lots { @sellers.has(lot.listing.seller) }
   claim every _, lot in @lots {
     (every charge in lot.charges { @buyers.has(charge.win.paddle) })
-      and every left in lot.written { @buyers.has(left.paddle) }
+      and every written in lot.written { @buyers.has(written.paddle) }
   }
 
   // A sale is reopened by its number, so no two sales share one, and the next one is still free.
@@ -292,9 +292,9 @@ pub fn Auction.remove_lot(edit self, number: LotNumber) {
   if was_on_block and (@called is not none or @on_block() != coming_up) { @called = coming_up }
 }
 
-pub fn Auction.leave_bid(edit self, number: LotNumber, left: WrittenBid) {
+pub fn Auction.leave_bid(edit self, number: LotNumber, written: WrittenBid) {
   claim if succeeds {
-    written_on(@lots, number) == written_on(old @lots, number) + [left]
+    written_on(@lots, number) == written_on(old @lots, number) + [written]
   }
 
   claim every other: LotNumber {
@@ -302,13 +302,14 @@ pub fn Auction.leave_bid(edit self, number: LotNumber, left: WrittenBid) {
   }
 
   @check_has_lot(number)
-  if not @buyers.has(left.paddle) { fail Refusal.no_such_paddle(left.paddle) }
-  @lots[number].leave_bid(left)
+  if not @buyers.has(written.paddle) { fail Refusal.no_such_paddle(written.paddle) }
+  @lots[number].leave_bid(written)
 }
 
 pub fn Auction.withdraw_bid(edit self, number: LotNumber, paddle: Paddle) {
   claim if succeeds {
-    written_on(@lots, number) == written_on(old @lots, number).filter(left => left.paddle != paddle)
+    written_on(@lots, number)
+      == written_on(old @lots, number).filter(written => written.paddle != paddle)
   }
 
   claim every other: LotNumber {

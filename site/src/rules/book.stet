@@ -26,7 +26,7 @@ pub spec fn ranks_first(book: [WrittenBid], position: Int) -> Bool {
 }
 
 // Returns the position of the highest limit. Of equal limits, that's the earliest.
-pub fn leader(book: [WrittenBid]) -> Size? {
+pub fn highest(book: [WrittenBid]) -> Size? {
   claim (result is none) == book.is_empty()
   claim if result is some(position) { ranks_first(book, position) }
 
@@ -39,8 +39,8 @@ pub fn leader(book: [WrittenBid]) -> Size? {
   best
 }
 
-// Returns the least that the leader has to bid whatever the room does, which is enough to clear the
-// other written bids and to meet the reserve. It's none if there's nothing of the kind to clear.
+// Returns the least that has to be bid for the highest limit, whatever the room does. That's enough
+// to clear the other written bids and to meet the reserve, or none if nothing needs clearing.
 fn least_to_win(book: [WrittenBid], written: WrittenBid, reserve: Price?) -> Price? {
   var hurdles = book
     .filter(other => other.paddle != written.paddle)
@@ -53,7 +53,7 @@ fn least_to_win(book: [WrittenBid], written: WrittenBid, reserve: Price?) -> Pri
 // written bid's limit exactly, the written bid takes it at that amount, whichever came first.
 pub fn prompt(book: [WrittenBid], standing: Bid?, opening: Price, reserve: Price?) -> Prompt? {
   claim if result is some(due) { due.amount <= due.written.limit }
-  claim if result is some(due) { leader(book) is some(first) and due.written == book[first] }
+  claim if result is some(due) { highest(book) is some(first) and due.written == book[first] }
   claim if result is some(due) and standing is some(bid) { due.amount >= bid.amount }
 
   // Nobody is run up. A bid only answers the auctioneer, the reserve or another written bid, and a
@@ -67,17 +67,17 @@ pub fn prompt(book: [WrittenBid], standing: Bid?, opening: Price, reserve: Price
       }
   }
 
-  // The book is only silent if it's been outbid, or if its leader holds the bid.
-  claim if result is none and leader(book) is some(first) {
+  // The book is only silent if it's been outbid, or if its highest limit holds the bid.
+  claim if result is none and highest(book) is some(first) {
     standing is some(bid) and (bid.amount > book[first].limit or bid.absentee == book[first].paddle)
   }
 
   // A buyer whose limit meets the reserve is never left short of it.
-  claim if result is none and leader(book) is some(first) and reserve is some(least) {
+  claim if result is none and highest(book) is some(first) and reserve is some(least) {
     book[first].limit < least or (standing is some(bid) and bid.amount >= least)
   }
 
-  written = book[try leader(book)]
+  written = book[try highest(book)]
   hurdle = least_to_win(book, written, reserve)
   if standing is some(bid) {
     if bid.amount > written.limit { return none }

@@ -38,7 +38,7 @@ test "equal limits go to the earlier instruction, at that limit" {
   expect call(limits([50, 80, 80]), Bid { amount: 80, absentee: 902 }) == "silent"
 }
 
-test "a rival that comes in during the bidding makes the leader raise" {
+test "a rival that comes in during the bidding makes the highest limit raise" {
   expect call(limits([100, 60]), Bid { amount: 20, absentee: 901 }) == "901 bids 65.00"
 }
 

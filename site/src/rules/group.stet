@@ -209,7 +209,8 @@ pub fn sell(edit lots: Lots, leader: LotNumber, paddle: Paddle, sale: Int) -> Wi
 
 // A group that was passed, with how many items each of its lots had left. Those lots can then be
 // corrected, so this is how it's known whether they have other items when it returns.
-pub data Remnant is Json { number: LotNumber, left: Size }
+pub data Remnant { number: LotNumber, unsold_count: Size }
+pub Remnant is Json { unsold_count as "left" }
 
 pub data PassedGroup is Json { leader: LotNumber, remnants: List<Remnant> }
   where remnants.any(it => it.number == leader)
@@ -234,7 +235,7 @@ pub fn pass(edit lots: Lots, leader: LotNumber) -> PassedGroup {
   }
 
   remnants = led_by(lots, leader).numbers
-    .map(number => Remnant { number, left: lots[number].unsold_items().size })
+    .map(number => Remnant { number, unsold_count: lots[number].unsold_items().size })
   for _, edit lot in lots {
     invariant every number, was in old lots {
       lots.get(number) is some(now)
@@ -263,7 +264,7 @@ pub fn resume(edit lots: Lots, passed: PassedGroup) -> Bool {
   claim every number, was in old lots { was.stage is :passed or lots[number] == was }
 
   if not passed.is_still_passed(lots) { fail Refusal.no_group }
-  has_other_goods = passed.remnants.any(it => lots[it.number].unsold_items().size > it.left)
+  has_other_goods = passed.remnants.any(it => lots[it.number].unsold_items().size > it.unsold_count)
   is_one_item = passed.remnants.size == 1 and lots[passed.leader].unsold_items().size == 1
   numbers = passed.numbers()
   for number in numbers {
@@ -377,7 +378,7 @@ fn reopen_together(edit lots: Lots, sales: [Int], whole: OneMoney) -> List<Charg
   removed = numbers.flat_map(number => lots[number].charges.filter(it => sales.has(it.sale)))
   has_other_goods =
     sales.any(sale => sale != sales[0]) or numbers.any(number => not lots[number].is_sold_out())
-  take_back(edit lots, sales)
+  remove_sales(edit lots, sales)
   prove every number in numbers {
     lots[number].leader is none and is_reached(old lots, sales, (old lots)[number])
   }
@@ -389,7 +390,7 @@ fn reopen_together(edit lots: Lots, sales: [Int], whole: OneMoney) -> List<Charg
   removed
 }
 
-fn take_back(edit lots: Lots, sales: [Int]) {
+fn remove_sales(edit lots: Lots, sales: [Int]) {
   claim if has_leaders(old lots) { has_leaders(lots) }
   claim keeps_catalog(old lots, lots)
   claim every number, was in old lots {
@@ -416,7 +417,7 @@ fn take_back(edit lots: Lots, sales: [Int]) {
     }
 
     if lot.has_part_in(sales) {
-      lot.take_back(sales)
+      lot.remove_sales(sales)
     } else if lot.leader is some(leader) and leaders.has(leader) {
       lot.leave_group()
     }

@@ -51,7 +51,7 @@ fn new_model() -> Model {
   Model { auction }
 }
 
-fn Model.left_in(self, is_wanted: fn(LotNumber) -> Bool) -> List<Item> {
+fn Model.unsold_in(self, is_wanted: fn(LotNumber) -> Bool) -> List<Item> {
   var goods = List<Item>()
   for number in 1..=4 {
     lot = @auction.lots[number]
@@ -67,7 +67,9 @@ fn Model.left_in(self, is_wanted: fn(LotNumber) -> Bool) -> List<Item> {
 
 fn Model.is_wanted(self, number: LotNumber) -> Bool {
   lot = @auction.lots[number]
-  lot.written.any(left => lot.charges.count(it => it.win.paddle == left.paddle) < left.quantity)
+  lot.written.any(
+    written => lot.charges.count(it => it.win.paddle == written.paddle) < written.quantity
+  )
 }
 
 fn Model.group_with(self, number: LotNumber) -> Bundle? {
@@ -93,7 +95,7 @@ fn Model.go_to(edit self, number: LotNumber) -> LotNumber {
 }
 
 fn Model.join(edit self, leader: LotNumber, added: LotNumber) {
-  goods = @left_in(it => it == leader or it == added or @group_with(it)?.leader == leader)
+  goods = @unsold_in(it => it == leader or it == added or @group_with(it)?.leader == leader)
   is_fair = @auction.lots[leader].stage is :open
     and @group_with(added) is none
     and goods.size >= 2
@@ -123,7 +125,9 @@ fn Model.sell_group(edit self, bundle: Bundle, paddle: Paddle) {
 
   is_fair = not shares.has(0)
     and (price >= weights.sum() or listings.all(it => it.reserve is none))
-    and bundle.goods.all(it => @auction.lots[it.number].written.all(left => left.paddle != paddle))
+    and bundle.goods.all(
+      it => @auction.lots[it.number].written.all(written => written.paddle != paddle)
+    )
   expect not bundle.goods.any(it => @is_wanted(it.number))
   expect @call(:hammer(paddle)) == is_fair
   if is_fair {
@@ -143,7 +147,7 @@ fn Model.sell_alone(edit self, number: LotNumber, paddle: Paddle) {
 }
 
 fn Model.bring_back(edit self, bundle: Bundle, bid: Price?) {
-  goods = @left_in(it => bundle.has_lot(it))
+  goods = @unsold_in(it => bundle.has_lot(it))
   is_whole = goods.size >= 2 and goods.all(it => bundle.goods.has(it) and not @is_wanted(it.number))
   if is_whole { @groups.push(Bundle { ..bundle, goods }) }
   for good in goods {
@@ -188,10 +192,10 @@ fn Model.move_sale(edit self, charge: Charge, paddle: Paddle) {
   before = copy @auction
   owner = charge.win.paddle
   is_fair = paddle != owner and before.lots.all((_, lot) => {
-    lot.charges.all(it => it.sale != charge.sale) or lot.written.all(left => {
-      wants_one = lot.charges.count(it => it.win.paddle == left.paddle) < left.quantity
-      is_in_way = left.paddle == owner or (wants_one and left.limit >= charge.win.price)
-      left.paddle != paddle and not (charge.win.is_absentee and is_in_way)
+    lot.charges.all(it => it.sale != charge.sale) or lot.written.all(written => {
+      wants_one = lot.charges.count(it => it.win.paddle == written.paddle) < written.quantity
+      is_in_way = written.paddle == owner or (wants_one and written.limit >= charge.win.price)
+      written.paddle != paddle and not (charge.win.is_absentee and is_in_way)
     })
   })
 
@@ -217,7 +221,8 @@ fn Model.pass(edit self, block: LotNumber) {
 fn Model.take_back_pass(edit self) {
   bundle = copy @passed else return
   is_there = bundle.goods.all(good => {
-    @auction.lots[good.number].stage is :passed and not @left_in(it => it == good.number).is_empty()
+    @auction.lots[good.number].stage is :passed
+      and not @unsold_in(it => it == good.number).is_empty()
   })
 
   expect @call(:resume_group(bundle.leader)) == is_there

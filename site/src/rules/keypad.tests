@@ -1,3 +1,4 @@
+import json
 import ./auction { Buyer, Seller, read_auction }
 import ./book { WrittenBid }
 import ./lot { Listing }
@@ -146,6 +147,16 @@ test "a save from before groups opens, and its lots can be grouped" {
   var auction = read_auction(save_before_groups) else panic("it wasn't read")
   expect auction.sales().size == 2 and Keypad().meaning(:reopen, auction) == :resume(3)
   auction.record(:join(3))
+  expect auction.group_of(3)?.numbers == [2, 3]
+}
+
+// The page wrote this just after lots 2 and 3 were passed as a group.
+const save_with_passed_group: Str = embed "save_with_passed_group.json"
+
+test "a save with a passed group is written back as it was read, and R restores the group" {
+  var auction = read_auction(save_with_passed_group) else panic("it wasn't read")
+  expect json.encode(auction) == save_with_passed_group.trim()
+  auction.record(Keypad().meaning(:reopen, auction))
   expect auction.group_of(3)?.numbers == [2, 3]
 }
 

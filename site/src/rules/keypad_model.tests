@@ -25,7 +25,7 @@ type Step =
   | reopen(number: u8)
   | go_on
   | join(leader: u8, added: u8)
-  | withdraw_leader
+  | withdraw_prompted
   | withdraw_winner(line: u8)
   | move(line: u8, buyer: u8)
 
@@ -61,7 +61,7 @@ fn Session.press(edit self, digits: Str, action: Action) {
   // The claim that the hammer isn't refused leaves out a buyer who has all that they asked for.
   for _, lot in @auction.lots {
     holder = lot.standing()?.absentee else continue
-    expect lot.waiting().any(left => left.paddle == holder)
+    expect lot.unfilled_bids().any(written => written.paddle == holder)
   }
 }
 
@@ -120,19 +120,23 @@ fn Session.check_block(edit self, before: Auction, outcome: Outcome, digits: Str
   if action is :go_to and not digits.is_empty() { @interrupted = [] }
   if outcome is :reopened(named, ..) | :offered(named) | :broken_up(named) {
     expect is_on == place_of(@auction, named)
-    if was_on is some(left) and left != is_on {
+    if was_on is some(outgoing) and outgoing != is_on {
       // A reopening can reach the lot on the block through a group.
       is_reached = action is :reopen and before.lots.any((number, lot) => {
-        place_of(before, number) == left and lot.charges != @auction.lots[number].charges
+        place_of(before, number) == outgoing and lot.charges != @auction.lots[number].charges
       })
 
-      is_returning = action is :reopen and digits.is_empty() and @latest.lots.has(left)
-      if not is_reached and not is_returning { expect @auction.lots[left] == before.lots[left] }
-      if action is :reopen and @open_besides(named).has(left) { @interrupted.push(left) }
-      if action is :go_to and digits.is_empty() { expect named == @due_after(left) }
+      is_returning = action is :reopen and digits.is_empty() and @latest.lots.has(outgoing)
+      if not is_reached and not is_returning {
+        expect @auction.lots[outgoing] == before.lots[outgoing]
+      }
+
+      if action is :reopen and @open_besides(named).has(outgoing) { @interrupted.push(outgoing) }
+      if action is :go_to and digits.is_empty() { expect named == @due_after(outgoing) }
     }
-  } else if was_on is some(left) {
-    expect is_on == if @auction.lots[left].is_closed() { @due_after(left) } else { left }
+  } else if was_on is some(outgoing) {
+    expect is_on
+      == if @auction.lots[outgoing].is_closed() { @due_after(outgoing) } else { outgoing }
   }
 
   block = is_on else return
@@ -140,8 +144,8 @@ fn Session.check_block(edit self, before: Auction, outcome: Outcome, digits: Str
   coming = @auction.next_lots(block)
   expect coming.first() == @due_after(block)
   expect coming.sorted() == @open_besides(block)
-  waiting = @interrupted.reversed().filter(it => coming.has(it))
-  expect coming[..waiting.size] == waiting
+  due_back = @interrupted.reversed().filter(it => coming.has(it))
+  expect coming[..due_back.size] == due_back
 }
 
 // Presses R alone, which has to take back the latest sale or pass and nothing else.
@@ -190,8 +194,8 @@ fn Session.move(edit self, line: Line, paddle: Paddle) {
   lines = accounts.sold_lines(before).filter(it => it.charge.sale == line.charge.sale)
   is_fair = paddle != line.paddle() and lines.all(it => {
     lot = before.lots[it.number]
-    is_in_way =
-      lot.has_written_bid(line.paddle()) or lot.waiting().any(left => left.limit >= it.price())
+    is_in_way = lot.has_written_bid(line.paddle())
+      or lot.unfilled_bids().any(written => written.limit >= it.price())
     not lot.has_written_bid(paddle) and not (it.charge.win.is_absentee and is_in_way)
   })
 
@@ -230,7 +234,7 @@ fn Session.take_step(edit self, step: Step) {
       if leader % 2 == 0 { @press("{leader / 2 % 12 + 1}", :go_to) }
       @press("{added % 12 + 1}", :join)
     }
-    :withdraw_leader => {
+    :withdraw_prompted => {
       number = @auction.on_block() else return
       due = @auction.lots[number].prompt() else return
       @auction.withdraw_bid(number, due.written.paddle)

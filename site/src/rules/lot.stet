@@ -56,26 +56,27 @@ pub type Lot {
   // An absent buyer is never bid above their limit.
   // allow(slow-guard): A round has a few dozen bids, each keyed by hand.
   claim every bid in @bids {
-    bid.absentee is none
-      or any left in @written { bid.absentee == left.paddle and bid.amount <= left.limit }
+    bid.absentee is none or any written in @written {
+      bid.absentee == written.paddle and bid.amount <= written.limit
+    }
   }
   claim if @stage is :choosing(win) {
-    every left in @written { keeps_to_limit(win, left) }
+    every written in @written { keeps_to_limit(win, written) }
   }
 
   // They have just one written bid, and aren't charged more, or for more items, than it says.
   // allow(slow-guard): A lot has a handful of written bids, each keyed by hand.
-  claim every i, left in @written {
-    (every j in 0..i { @written[j].paddle != left.paddle })
-      and (every charge in @charges { keeps_to_limit(charge.win, left) })
-      and @charges.count(it => it.win.paddle == left.paddle) <= left.quantity
+  claim every i, written in @written {
+    (every j in 0..i { @written[j].paddle != written.paddle })
+      and (every charge in @charges { keeps_to_limit(charge.win, written) })
+      and @charges.count(it => it.win.paddle == written.paddle) <= written.quantity
   }
 
   // A lot in a group is open and has something left, and no written bid wants any of that.
   // allow(slow-guard): A lot has a handful of written bids, each keyed by hand.
   claim if @leader is not none {
-    @stage is :open and @charges.size < @listing.items.size and every left in @written {
-      @charges.count(it => it.win.paddle == left.paddle) >= left.quantity
+    @stage is :open and @charges.size < @listing.items.size and every written in @written {
+      @charges.count(it => it.win.paddle == written.paddle) >= written.quantity
     }
   }
 
@@ -83,7 +84,7 @@ pub type Lot {
   claim every method except [leave_bid, withdraw_bid] { @written == old @written }
 
   // A charge only comes from a win, and a win only from the hammer, so no sale escapes its rules.
-  claim every method except [award, award_share, move_sale, reopen, take_back] {
+  claim every method except [award, award_share, move_sale, reopen, remove_sales] {
     @charges == old @charges
   }
   claim every method except [knock_down] { @stage is not :choosing(_) or @stage == old @stage }
@@ -93,8 +94,8 @@ pub type Lot {
 
 pub Lot is Json
 
-spec fn keeps_to_limit(win: Win, left: WrittenBid) -> Bool {
-  win.paddle != left.paddle or win.price <= left.limit
+spec fn keeps_to_limit(win: Win, written: WrittenBid) -> Bool {
+  win.paddle != written.paddle or win.price <= written.limit
 }
 
 pub fn Lot.new(listing: Listing) -> Lot { Lot { listing } }
@@ -161,7 +162,7 @@ pub fn Lot.takes_bids(self) -> Bool {
 pub fn Lot.bought_by(self, paddle: Paddle) -> Int { @charges.count(it => it.win.paddle == paddle) }
 
 pub fn Lot.has_written_bid(self, paddle: Paddle) -> Bool {
-  @written.any(left => left.paddle == paddle)
+  @written.any(written => written.paddle == paddle)
 }
 
 pub fn Lot.involves(self, paddle: Paddle) -> Bool {
@@ -169,25 +170,25 @@ pub fn Lot.involves(self, paddle: Paddle) -> Bool {
   @has_written_bid(paddle) or @bought_by(paddle) > 0
 }
 
-pub fn Lot.still_wants(self, left: WrittenBid) -> Bool {
-  claim result == (@charges.count(charge => charge.win.paddle == left.paddle) < left.quantity)
+pub fn Lot.still_wants(self, written: WrittenBid) -> Bool {
+  claim result == (@charges.count(charge => charge.win.paddle == written.paddle) < written.quantity)
 
-  @bought_by(left.paddle) < left.quantity
+  @bought_by(written.paddle) < written.quantity
 }
 
 // Adds a written bid behind those that came before it.
-pub fn Lot.leave_bid(edit self, left: WrittenBid) {
-  claim if fails { identical(self, old self) } else { @written == old @written + [left] }
-  claim if old @takes_bids() and not old @involves(left.paddle) {
+pub fn Lot.leave_bid(edit self, written: WrittenBid) {
+  claim if fails { identical(self, old self) } else { @written == old @written + [written] }
+  claim if old @takes_bids() and not old @involves(written.paddle) {
     succeeds == (old @leader is none)
   }
 
   @check_is_alone()
   if @is_sold_out() { fail Refusal.sold_out }
   if @stage is :choosing(_) { fail Refusal.choice_pending }
-  if @has_written_bid(left.paddle) { fail Refusal.bid_already_left(left.paddle) }
-  if @bought_by(left.paddle) > 0 { fail Refusal.already_bought(left.paddle) }
-  @written.push(left)
+  if @has_written_bid(written.paddle) { fail Refusal.bid_already_left(written.paddle) }
+  if @bought_by(written.paddle) > 0 { fail Refusal.already_bought(written.paddle) }
+  @written.push(written)
 }
 
 // Takes away a written bid, with the bids that it has made in this round. What it has won stays
@@ -195,10 +196,10 @@ pub fn Lot.leave_bid(edit self, left: WrittenBid) {
 pub fn Lot.withdraw_bid(edit self, paddle: Paddle) {
   claim if fails { identical(self, old self) }
   claim if succeeds {
-    @written == (old @written).filter(left => left.paddle != paddle)
+    @written == (old @written).filter(written => written.paddle != paddle)
   }
 
   if @stage is :choosing(_) { fail Refusal.choice_pending }
-  @written.retain(left => left.paddle != paddle)
+  @written.retain(written => written.paddle != paddle)
   @bids.retain(bid => bid.absentee != paddle)
 }

@@ -73,6 +73,6 @@ fn fill(edit auction: Auction) {
   for seller in sellers { auction.put_seller(seller) }
   for (paddle, buyer) in buyers { auction.register(paddle, buyer) }
   for i, listing in listings { auction.add_lot(i + 1, listing) }
-  for (number, left) in written_bids { auction.leave_bid(number, left) }
+  for (number, written) in written_bids { auction.leave_bid(number, written) }
   for call in calls_so_far.flatten() { auction.record(call) }
 }

@@ -29,21 +29,21 @@ pub fn Auction.next_lots(self, number: Int) -> List<LotNumber> {
     if is_due_back(self, i, number) { result.first() == back }
   }
 
-  resumed = @interrupted.filter(other => @is_waiting(other, number)).reversed()
+  resumed = @interrupted.filter(other => @is_to_come(other, number)).reversed()
   from = resumed.last() else number
-  var rest = @lots.keys().filter(other => @is_waiting(other, number) and not resumed.has(other))
+  var rest = @lots.keys().filter(other => @is_to_come(other, number) and not resumed.has(other))
   rest.sort()
   resumed + rest.filter(other => other >= from) + rest.filter(other => other < from)
 }
 
-fn Auction.is_waiting(self, number: LotNumber, block: Int) -> Bool {
+fn Auction.is_to_come(self, number: LotNumber, block: Int) -> Bool {
   number != block and not @lots[number].is_closed() and @place_of(number) == number
 }
 
 // Puts the call's lot on the block, or the next one if that's done with.
 fn Auction.move_block(edit self, call: Call, shown: LotNumber?, number: LotNumber, is_done: Bool) {
   require @lots.has(number)
-  proved require if shown is some(left) { @lots.has(left) }
+  proved require if shown is some(outgoing) { @lots.has(outgoing) }
   claim identical(self, Auction { ..old self, called: @called, interrupted: @interrupted })
   claim if is_done {
     every i, back in old @interrupted {
@@ -60,13 +60,16 @@ fn Auction.move_block(edit self, call: Call, shown: LotNumber?, number: LotNumbe
   claim if call is :go_to(_) {
     @interrupted.is_empty()
   } else {
-    every left in old @interrupted { left == shown or left == @called or @interrupted.has(left) }
+    every back in old @interrupted { back == shown or back == @called or @interrupted.has(back) }
   }
 
   claim if call is :resume(named) | :resume_group(named) | :reopen(named, _)
-      and shown is some(left) {
-    if named == number and not is_done and left != @called and is_offered(@lots[left], left) {
-      @interrupted.last() == left
+      and shown is some(outgoing) {
+    if named == number
+        and not is_done
+        and outgoing != @called
+        and is_offered(@lots[outgoing], outgoing) {
+      @interrupted.last() == outgoing
     }
   }
 
@@ -82,10 +85,10 @@ fn Auction.interrupted_after(
   number: LotNumber,
 ) -> List<LotNumber> {
   if call is :go_to(_) { return [] }
-  var waiting = @interrupted.filter(other => other != shown and other != @called)
-  if call.takes_back() and shown is some(left) and @is_waiting(left, @place_of(number)) {
-    waiting.push(left)
+  var interrupted = @interrupted.filter(other => other != shown and other != @called)
+  if call.takes_back() and shown is some(outgoing) and @is_to_come(outgoing, @place_of(number)) {
+    interrupted.push(outgoing)
   }
 
-  waiting
+  interrupted
 }

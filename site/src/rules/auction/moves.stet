@@ -25,15 +25,17 @@ pub fn Auction.move_sale(edit self, sale: Int, paddle: Paddle) {
     now = @lots[number]
     every i, charge in was.charges {
       if charge.win.is_absentee and not now.charges[i].win.is_absentee {
-        every left in now.written { not now.still_wants(left) or left.limit < charge.win.price }
+        every written in now.written {
+          not now.still_wants(written) or written.limit < charge.win.price
+        }
       }
     }
   }
 
   // No written bid gains or loses an item, so a move can't make one due and hold up the hammer.
   claim every number, was in old @lots {
-    every left in was.written {
-      @lots[number].bought_by(left.paddle) == was.bought_by(left.paddle)
+    every written in was.written {
+      @lots[number].bought_by(written.paddle) == was.bought_by(written.paddle)
     }
   }
 

@@ -87,8 +87,9 @@ spec fn is_passed_with_group(was: Lot, now: Lot) -> Bool {
 
 // Whether all of a lot's written bids are filled, and none of them is this paddle's.
 pub spec fn may_be_sold_to(lot: Lot, paddle: Paddle) -> Bool {
-  every left in lot.written {
-    left.paddle != paddle and lot.charges.count(it => it.win.paddle == left.paddle) >= left.quantity
+  every written in lot.written {
+    written.paddle != paddle
+      and lot.charges.count(it => it.win.paddle == written.paddle) >= written.quantity
   }
 }
 

@@ -7,7 +7,9 @@ pub fn Lot.standing(self) -> Bid? { @bids.last() }
 pub fn Lot.asking(self) -> Price { book.asking(@standing(), @listing.opening) }
 
 // The written bids that haven't been filled yet, in the order that they came in.
-pub fn Lot.waiting(self) -> List<WrittenBid> { @written.filter(left => @still_wants(left)) }
+pub fn Lot.unfilled_bids(self) -> List<WrittenBid> {
+  @written.filter(written => @still_wants(written))
+}
 
 pub fn Lot.prompt(self) -> Prompt? {
   claim if result is some(due) {
@@ -15,11 +17,11 @@ pub fn Lot.prompt(self) -> Prompt? {
   }
 
   claim if @takes_bids() {
-    result == book.prompt(@waiting(), @bids.last(), @listing.opening, @listing.reserve)
+    result == book.prompt(@unfilled_bids(), @bids.last(), @listing.opening, @listing.reserve)
   }
 
   if not @takes_bids() { return none }
-  book.prompt(@waiting(), @standing(), @listing.opening, @listing.reserve)
+  book.prompt(@unfilled_bids(), @standing(), @listing.opening, @listing.reserve)
 }
 
 // Whether the lot would sell if the room made no more bids.
@@ -78,15 +80,15 @@ pub fn Lot.strike_last_bid(edit self) {
   _ = @bids.pop() else fail Refusal.no_bid
 }
 
-// A bid from the room wins if it clears the reserve and the limit of everyone who's still waiting.
+// A bid from the room wins if it clears the reserve and the limit of every unfilled written bid.
 // An absent buyer who holds the bid wins once it meets the reserve and the book is silent.
 pub spec fn Lot.has_won(self, paddle: Paddle) -> Bool {
   top = @bids.last() else return false
   if not @takes_bids() or top.amount < (@listing.reserve else 0) { return false }
   if @leader is not none { return false }
   if top.absentee == paddle { return @prompt() is none }
-  top.absentee is none and every left in @written {
-    left.paddle != paddle and (not @still_wants(left) or left.limit < top.amount)
+  top.absentee is none and every written in @written {
+    written.paddle != paddle and (not @still_wants(written) or written.limit < top.amount)
   }
 }
 
@@ -105,13 +107,13 @@ pub fn Lot.knock_down(edit self, paddle: Paddle) -> ignorable Win {
 
   // The room only wins by going above every absent buyer who still wants an item.
   claim if succeeds and not @has_written_bid(paddle) {
-    every left in @written { not @still_wants(left) or left.limit < result.price }
+    every written in @written { not @still_wants(written) or written.limit < result.price }
   }
 
   // The seller never gets less than another absent buyer had offered.
   claim if succeeds {
-    every left in @written {
-      left.paddle == paddle or not @still_wants(left) or left.limit <= result.price
+    every written in @written {
+      written.paddle == paddle or not @still_wants(written) or written.limit <= result.price
     }
   }
 

@@ -7,7 +7,7 @@ pub fn Lot.obstacle(self) -> Obstacle? {
   if @is_sold_out() { return :nothing_left }
   if @stage is :choosing(_) { return :choosing }
   if not @bids.is_empty() { return :bid_standing }
-  if not @waiting().is_empty() { return :wanted }
+  if not @unfilled_bids().is_empty() { return :wanted }
   none
 }
 
@@ -38,7 +38,7 @@ pub fn Lot.pass_with_group(edit self) {
 pub fn Lot.award_share(edit self, charge: Charge) {
   require @leader is none and charge.group is not none
   require charge.item < @listing.items.size and not @is_sold(charge.item)
-  require @waiting().is_empty() and not @has_written_bid(charge.win.paddle)
+  require @unfilled_bids().is_empty() and not @has_written_bid(charge.win.paddle)
   claim identical(self, Lot { ..old self, charges: @charges })
   claim @charges == old @charges + [charge]
 
@@ -63,7 +63,7 @@ pub fn Lot.has_part_in(self, sales: [Int]) -> Bool {
 }
 
 // Takes these sales' charges off their bills, and leaves the lot open, alone and with no bid.
-pub fn Lot.take_back(edit self, sales: [Int]) {
+pub fn Lot.remove_sales(edit self, sales: [Int]) {
   require @stage is not :choosing(_)
 
   @leader = none

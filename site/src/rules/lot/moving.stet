@@ -25,7 +25,8 @@ pub fn Lot.move_refusal(self, number: LotNumber, sale: Int, paddle: Paddle) -> R
 
     // Once the winner's bid is withdrawn, the sale would have gone to any that matches its price.
     if charge.win.is_absentee
-        and @waiting().first_where(left => left.limit >= charge.win.price) is some(rival) {
+        and @unfilled_bids().first_where(written => written.limit >= charge.win.price)
+          is some(rival) {
       return :wanted_by_book(rival.paddle, number)
     }
   }
@@ -36,10 +37,12 @@ pub fn Lot.move_refusal(self, number: LotNumber, sale: Int, paddle: Paddle) -> R
 // Whether the written bids allow it.
 pub spec fn Lot.may_move(self, sale: Int, paddle: Paddle) -> Bool {
   every charge in @charges {
-    charge.sale != sale or every left in @written {
-      left.paddle != paddle
-        and left.paddle != charge.win.paddle
-        and not (charge.win.is_absentee and @still_wants(left) and left.limit >= charge.win.price)
+    charge.sale != sale or every written in @written {
+      written.paddle != paddle
+        and written.paddle != charge.win.paddle
+        and not (charge.win.is_absentee
+          and @still_wants(written)
+          and written.limit >= charge.win.price)
     }
   }
 }

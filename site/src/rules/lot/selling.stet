@@ -5,8 +5,8 @@ part of lot
 // The most items that a winner may take. Only a written bid limits that.
 pub fn Lot.allowance(self, paddle: Paddle) -> Int {
   remaining = @unsold_items().size
-  left = @written.first_where(it => it.paddle == paddle) else return remaining
-  min(remaining, left.quantity - @bought_by(paddle))
+  written = @written.first_where(it => it.paddle == paddle) else return remaining
+  min(remaining, written.quantity - @bought_by(paddle))
 }
 
 // A winner may take any of the items that are left, up to what their written bid still asks for.
@@ -17,8 +17,8 @@ pub spec fn Lot.may_take(self, paddle: Paddle, items: [Size]) -> Bool {
     and (every item in items {
       item < @listing.items.size and every charge in @charges { charge.item != item }
     })
-    and every left in @written {
-      left.paddle != paddle or bought + items.size <= left.quantity
+    and every written in @written {
+      written.paddle != paddle or bought + items.size <= written.quantity
     }
 }
 

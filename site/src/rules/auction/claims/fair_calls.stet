@@ -31,7 +31,10 @@ spec fn prompted_bid_is_taken(before: Auction, call: Call, after: Auction, is_ta
 spec fn rightful_hammer_is_taken(before: Auction, call: Call, is_taken: Bool) -> Bool {
   if call is :hammer(paddle) and before.on_block() is some(number) {
     lot = before.lots[number]
-    wants_more = every left in lot.written { left.paddle != paddle or lot.still_wants(left) }
+    wants_more = every written in lot.written {
+      written.paddle != paddle or lot.still_wants(written)
+    }
+
     if lot.has_won(paddle) and wants_more { is_taken }
   }
 }

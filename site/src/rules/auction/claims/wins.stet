@@ -58,9 +58,9 @@ spec fn group_is_sold_whole(before: Auction, call: Call, after: Auction) -> Bool
 spec fn group_sale_respects_written_bids(before: Auction, call: Call, after: Auction) -> Bool {
   if call is :hammer(paddle) and has_group_on_block(before) {
     every number, was in before.lots {
-      after.lots[number].charges == was.charges or every left in was.written {
-        left.paddle != paddle
-          and was.charges.count(it => it.win.paddle == left.paddle) >= left.quantity
+      after.lots[number].charges == was.charges or every written in was.written {
+        written.paddle != paddle
+          and was.charges.count(it => it.win.paddle == written.paddle) >= written.quantity
       }
     }
   }
