@@ -84,9 +84,9 @@ fn this_version() -> Version { Version { auction: @current, made_by: @last_chang
 // read, they're all refused, since each would save the sample over it.
 pub fn change<R: Owned>(name: Str, make_change: pure fn(edit Auction) -> R fails Refusal) -> R
     fails Refusal {
-  if @is_opening { fail Refusal.still_opening }
+  if @is_opening { fail Refusal.browser(:still_opening) }
   catch_up()
-  if @is_unreadable { fail Refusal.unreadable_auction }
+  if @is_unreadable { fail Refusal.browser(:unreadable_auction) }
   before = this_version()
   answer = @saved.change(make_change)
   @history.record(before)
@@ -115,7 +115,7 @@ pub fn correct(
 // Only this may use the slot's `set`, which saves over whatever is there. Its `change` stays
 // unsaved in a tab that has missed another's save.
 pub fn replace_auction(name: Str, next: Auction) fails Refusal {
-  if @is_opening { fail Refusal.still_opening }
+  if @is_opening { fail Refusal.browser(:still_opening) }
   catch_up()
   @history.record(this_version())
   @saved.set(next)

@@ -52,7 +52,7 @@ task announce_block {
   if @reply.about is some(numbers) and numbers != @lots_on_block {
     text = match @number {
       some(number) => wording.read_back(:offered(number), ledger.current)
-      none => Refusal.nothing_on_block.message()
+      none => Refusal.lot(:nothing_on_block).message()
     }
 
     @reply = Reply { text, about: @lots_on_block }
@@ -107,11 +107,13 @@ pub fn record(call: Call) {
   goods = copy @group
   latest = (ledger.current.latest, ledger.current.last_sale)
   outcome = ledger.change(wording.name(call), auction => {
-    if auction.on_block() != shown { fail Refusal.moved_on }
-    if shown is some(block) and auction.group_of(block) != goods { fail Refusal.moved_on }
+    if auction.on_block() != shown { fail Refusal.stale(:moved_on) }
+    if shown is some(block) and auction.group_of(block) != goods { fail Refusal.stale(:moved_on) }
 
     // Another tab can sell or pass a lot, and leave the same one on the block.
-    if call.takes_back() and (auction.latest, auction.last_sale) != latest { fail Refusal.moved_on }
+    if call.takes_back() and (auction.latest, auction.last_sale) != latest {
+      fail Refusal.stale(:moved_on)
+    }
 
     auction.record(call)
   }) catch refusal {

@@ -68,7 +68,7 @@ fn try_move(lines: [Line], paddle: Paddle) -> Text? {
   ledger.attempt("moving a sale to paddle {paddle}", auction => {
     // Another tab may have moved it, or undone it and given its number to another sale.
     if accounts.sold_lines(auction).filter(line => line.charge.sale == sale) != lines {
-      fail Refusal.sale_changed
+      fail Refusal.stale(:sale_changed)
     }
 
     auction.move_sale(sale, paddle)

@@ -36,7 +36,7 @@ pub view TermsForm(is_new: Bool, on.close) {
       if needs_asking and not await confirm_repricing(shown) { return }
       @problem = ledger.correct("the change of terms", :terms(@original), auction => {
         // Another tab may have taken a payment while the question was open.
-        if repricing(auction, terms) != shown { fail Refusal.paid_bills_changed }
+        if repricing(auction, terms) != shown { fail Refusal.stale(:paid_bills_changed) }
         auction.set_terms(terms)
       })
     }

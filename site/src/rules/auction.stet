@@ -183,7 +183,7 @@ pub fn Auction.buyer_name(self, paddle: Paddle) -> Text { @known_name(paddle) el
 pub fn Auction.register(edit self, paddle: Paddle, buyer: Buyer) {
   claim every other, known in old @buyers { @buyers.get(other) == known }
 
-  if @buyers.has(paddle) { fail Refusal.paddle_taken(paddle) }
+  if @buyers.has(paddle) { fail Refusal.people(:paddle_taken(paddle)) }
   @buyers[paddle] = buyer
 }
 
@@ -191,7 +191,7 @@ pub fn Auction.register(edit self, paddle: Paddle, buyer: Buyer) {
 pub fn Auction.correct_buyer(edit self, paddle: Paddle, details: Buyer) {
   claim every other, known in old @buyers { other == paddle or @buyers.get(other) == known }
 
-  paid = @buyers.get(paddle)?.paid else fail Refusal.no_such_paddle(paddle)
+  paid = @buyers.get(paddle)?.paid else fail Refusal.people(:no_such_paddle(paddle))
   @buyers[paddle] = Buyer { ..details, paid }
 }
 
@@ -207,7 +207,7 @@ pub fn Auction.take_payment(edit self, paddle: Paddle, amount: Usd) {
     @buyers.get(other) is some(now) and now == Buyer { ..known, paid: now.paid }
   }
 
-  if not @buyers.has(paddle) { fail Refusal.no_such_paddle(paddle) }
+  if not @buyers.has(paddle) { fail Refusal.people(:no_such_paddle(paddle)) }
   @buyers[paddle].paid += amount
 }
 
@@ -215,7 +215,7 @@ pub fn Auction.remove_buyer(edit self, paddle: Paddle) {
   claim every other, known in old @buyers { other == paddle or @buyers.get(other) == known }
 
   has_paid = (@buyers.get(paddle)?.paid else 0) != 0
-  if has_paid or @lots.any((_, lot) => lot.involves(paddle)) { fail Refusal.buyer_in_use }
+  if has_paid or @lots.any((_, lot) => lot.involves(paddle)) { fail Refusal.people(:buyer_in_use) }
   @buyers.retain((other, _) => other != paddle)
 }
 
@@ -234,8 +234,11 @@ pub fn Auction.seller_named(self, name: Str) -> SellerId? {
 pub fn Auction.put_seller(edit self, seller: Seller, id: SellerId? = none) -> ignorable SellerId {
   claim every other, known in old @sellers { other == id or @sellers.get(other) == known }
 
-  if seller.name.is_blank() { fail Refusal.unnamed_seller }
-  if @seller_named(seller.name) is some(other) and other != id { fail Refusal.seller_exists }
+  if seller.name.is_blank() { fail Refusal.people(:unnamed_seller) }
+  if @seller_named(seller.name) is some(other) and other != id {
+    fail Refusal.people(:seller_exists)
+  }
+
   chosen = id else ((@sellers.keys().max() else 0) + 1)
   @sellers[chosen] = seller
   chosen
@@ -244,20 +247,20 @@ pub fn Auction.put_seller(edit self, seller: Seller, id: SellerId? = none) -> ig
 pub fn Auction.remove_seller(edit self, id: SellerId) {
   claim every other, known in old @sellers { other == id or @sellers.get(other) == known }
 
-  if @lots.any((_, lot) => lot.listing.seller == id) { fail Refusal.seller_in_use }
+  if @lots.any((_, lot) => lot.listing.seller == id) { fail Refusal.people(:seller_in_use) }
   @sellers.retain((other, _) => other != id)
 }
 
 pub fn Auction.add_lot(edit self, number: LotNumber, listing: Listing) {
   claim every other, lot in old @lots { @lots.get(other) == lot }
 
-  if @lots.has(number) { fail Refusal.lot_taken(number) }
-  if not @sellers.has(listing.seller) { fail Refusal.no_such_seller }
+  if @lots.has(number) { fail Refusal.catalog(:lot_taken(number)) }
+  if not @sellers.has(listing.seller) { fail Refusal.catalog(:no_such_seller) }
   @lots[number] = Lot(listing)
 }
 
 fn Auction.check_has_lot(self, number: LotNumber) {
-  if not @lots.has(number) { fail Refusal.no_such_lot(number) }
+  if not @lots.has(number) { fail Refusal.lot(:no_such_lot(number)) }
 }
 
 pub fn Auction.relist(edit self, number: LotNumber, listing: Listing) {
@@ -265,7 +268,7 @@ pub fn Auction.relist(edit self, number: LotNumber, listing: Listing) {
   claim every other, lot in old @lots { (succeeds and other == number) or @lots.get(other) == lot }
 
   @check_has_lot(number)
-  if not @sellers.has(listing.seller) { fail Refusal.no_such_seller }
+  if not @sellers.has(listing.seller) { fail Refusal.catalog(:no_such_seller) }
   @lots[number].relist(listing)
 }
 
@@ -277,10 +280,10 @@ pub fn Auction.remove_lot(edit self, number: LotNumber) {
   claim if succeeds and old @on_block() == number { @on_block() == old @next_lots(number).first() }
 
   @check_has_lot(number)
-  if @lots[number].leader is not none { fail Refusal.in_group }
-  if @lots[number].stage is :choosing(_) { fail Refusal.choice_pending }
+  if @lots[number].leader is not none { fail Refusal.lot(:in_group) }
+  if @lots[number].stage is :choosing(_) { fail Refusal.lot(:choice_pending) }
   if not (@lots[number].charges.is_empty() and @lots[number].written.is_empty()) {
-    fail Refusal.lot_in_use
+    fail Refusal.catalog(:lot_in_use)
   }
 
   was_on_block = @on_block() == number
@@ -302,7 +305,7 @@ pub fn Auction.leave_bid(edit self, number: LotNumber, written: WrittenBid) {
   }
 
   @check_has_lot(number)
-  if not @buyers.has(written.paddle) { fail Refusal.no_such_paddle(written.paddle) }
+  if not @buyers.has(written.paddle) { fail Refusal.people(:no_such_paddle(written.paddle)) }
   @lots[number].leave_bid(written)
 }
 

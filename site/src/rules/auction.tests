@@ -11,25 +11,29 @@ fn small_auction() -> Auction {
 
 test "a paddle, a lot's number and a seller's name are each used once" {
   var auction = small_auction()
-  expect auction.register(7, Buyer { name: "Bo" }) fails :paddle_taken(7)
-  expect auction.add_lot(1, Listing { title: "Vise", seller: 1, opening: 5 }) fails :lot_taken(1)
-  expect auction.put_seller(Seller { name: "hale Estate", commission: 5 }) fails :seller_exists
+  expect auction.register(7, Buyer { name: "Bo" }) fails :people(:paddle_taken(7))
+  expect auction.add_lot(1, Listing { title: "Vise", seller: 1, opening: 5 }) fails :catalog(
+    :lot_taken(1)
+  )
+  expect auction.put_seller(Seller { name: "hale Estate", commission: 5 }) fails :people(
+    :seller_exists
+  )
   auction.put_seller(Seller { name: "Hale Estate", commission: 5 }, id: 1)
   expect auction.sellers.size == 1 and auction.lot_numbers() == [1, 2, 3]
 }
 
 test "a written bid needs a lot and a registered paddle" {
   var auction = small_auction()
-  expect auction.leave_bid(9, WrittenBid { paddle: 7, limit: 50 }) fails :no_such_lot(9)
-  expect auction.leave_bid(1, WrittenBid { paddle: 8, limit: 50 }) fails :no_such_paddle(8)
+  expect auction.leave_bid(9, WrittenBid { paddle: 7, limit: 50 }) fails :lot(:no_such_lot(9))
+  expect auction.leave_bid(1, WrittenBid { paddle: 8, limit: 50 }) fails :people(:no_such_paddle(8))
 }
 
 test "nothing is removed while something else depends on it" {
   var auction = small_auction()
   auction.leave_bid(1, WrittenBid { paddle: 7, limit: 50 })
-  expect auction.remove_buyer(7) fails :buyer_in_use
-  expect auction.remove_seller(1) fails :seller_in_use
-  expect auction.remove_lot(1) fails :lot_in_use
+  expect auction.remove_buyer(7) fails :people(:buyer_in_use)
+  expect auction.remove_seller(1) fails :people(:seller_in_use)
+  expect auction.remove_lot(1) fails :catalog(:lot_in_use)
   auction.withdraw_bid(1, 7)
   auction.remove_buyer(7)
   for number in auction.lot_numbers() { auction.remove_lot(number) }
@@ -42,7 +46,7 @@ test "a payment outlasts a correction, and keeps its buyer on the list" {
   auction.take_payment(7, 25)
   auction.correct_buyer(7, Buyer { name: "Anne" })
   expect auction.buyers[7] == Buyer { name: "Anne", paid: 25 }
-  expect auction.remove_buyer(7) fails :buyer_in_use
+  expect auction.remove_buyer(7) fails :people(:buyer_in_use)
 }
 
 fn record_all(edit auction: Auction, calls: [Call]) {
@@ -60,7 +64,7 @@ test "the block moves on in order, stays on a choice, and comes back for a skipp
   expect auction.on_block() == 1
   auction.record(:pass)
   expect auction.on_block() is none
-  expect auction.record(:room_bid(5)) fails :nothing_on_block
+  expect auction.record(:room_bid(5)) fails :lot(:nothing_on_block)
 }
 
 test "a reopened lot goes back on the block, and the sale then picks up where it was" {
@@ -90,7 +94,7 @@ test "the earlier of two equal limits still wins after any detour" {
   ]
   record_all(edit auction, detours[each(0..4)])
   auction.relist(1, Listing { title: "Large anvil", seller: 1, opening: 15 })
-  expect auction.record(:hammer(6)) fails :held_by_book(7)
+  expect auction.record(:hammer(6)) fails :hammer(:absentee_holds_bid(7))
   expect auction.record(:hammer(7)) == :sold(1, Win { paddle: 7, price: 50, is_absentee: true }, 1)
 }
 
@@ -128,7 +132,7 @@ test "an auction reads back, even an empty one" {
 test "a lot isn't removed while its winner is choosing" {
   var auction = small_auction()
   record_all(edit auction, [:go_to(2), :room_bid(20), :hammer(7)])
-  expect auction.remove_lot(2) fails :choice_pending
+  expect auction.remove_lot(2) fails :lot(:choice_pending)
 }
 
 // Lot 1 is on the block again. It interrupted lot 2, which is part sold and had interrupted lot 9.
@@ -214,9 +218,9 @@ test "a group's sale moves whole" {
 
 test "a move needs a sale that stands, and another paddle that's registered" {
   var auction = three_sales()
-  expect auction.move_sale(4, 8) fails :no_such_sale
-  expect auction.move_sale(1, 9) fails :no_such_paddle(9)
-  expect auction.move_sale(1, 7) fails :already_has_sale(7)
+  expect auction.move_sale(4, 8) fails :move(:no_such_sale)
+  expect auction.move_sale(1, 9) fails :people(:no_such_paddle(9))
+  expect auction.move_sale(1, 7) fails :move(:already_has_sale(7))
   expect auction == three_sales()
 }
 
@@ -233,7 +237,7 @@ test "a written bid on any of a sale's lots has to be withdrawn before its paddl
   var auction = with_filled_bid()
   record_all(edit auction, [:go_to(3), :join(2), :room_bid(30), :hammer(8)])
   before = copy auction
-  expect auction.move_sale(2, 7) fails :new_buyer_is_absent(7, 2)
+  expect auction.move_sale(2, 7) fails :move(:new_buyer_has_written_bid(7, 2))
   expect auction == before
   auction.withdraw_bid(2, 7)
   auction.move_sale(2, 7)
@@ -245,12 +249,12 @@ test "a move doesn't give a lot to the later of two equal limits" {
   auction.register(6, Buyer { name: "Bo" })
   for paddle in [7, 6] { auction.leave_bid(1, WrittenBid { paddle, limit: 50 }) }
   record_all(edit auction, [:book_bid(50), :hammer(7)])
-  expect auction.move_sale(1, 6) fails :new_buyer_is_absent(6, 1)
+  expect auction.move_sale(1, 6) fails :move(:new_buyer_has_written_bid(6, 1))
 }
 
 test "a written bid's sale only moves once that's withdrawn, and becomes one in the room" {
   var auction = with_filled_bid()
-  expect auction.move_sale(1, 8) fails :won_by_book(7, 2)
+  expect auction.move_sale(1, 8) fails :move(:won_by_written_bid(7, 2))
   expect auction.lots[2].prompt() is none
   auction.withdraw_bid(2, 7)
   auction.move_sale(1, 8)
@@ -269,7 +273,7 @@ test "a withdrawn bid's sale can't move if another written bid wants an item at 
   }
 
   if limit >= 10 and not is_filled {
-    expect auction.move_sale(1, 8) fails :wanted_by_book(9, 2)
+    expect auction.move_sale(1, 8) fails :move(:wanted_by_written_bid(9, 2))
   } else {
     auction.move_sale(1, 8)
   }
@@ -287,7 +291,7 @@ test "a sale in the room moves, though a higher written bid has been left since"
 test "a move doesn't make a written bid want a lot that's in a group" {
   var auction = with_filled_bid()
   auction.record(:join(3))
-  expect auction.move_sale(1, 8) fails :won_by_book(7, 2)
+  expect auction.move_sale(1, 8) fails :move(:won_by_written_bid(7, 2))
   auction.withdraw_bid(2, 7)
   auction.move_sale(1, 8)
   expect buyers_of_sales(auction) == [8] and auction.group_of(2)?.numbers == [2, 3]
@@ -296,7 +300,7 @@ test "a move doesn't make a written bid want a lot that's in a group" {
 test "a move doesn't make a written bid want a lot whose winner is still choosing" {
   var auction = with_filled_bid()
   record_all(edit auction, [:room_bid(5), :hammer(9)])
-  expect auction.move_sale(1, 8) fails :won_by_book(7, 2)
+  expect auction.move_sale(1, 8) fails :move(:won_by_written_bid(7, 2))
   auction.record(:choice([1]))
   auction.withdraw_bid(2, 7)
   auction.move_sale(1, 8)

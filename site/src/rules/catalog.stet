@@ -47,8 +47,8 @@ pub fn correct(edit auction: Auction, entry: Entry) {
 
 // A seller who isn't known yet is added, at the usual commission.
 fn listing_for(edit auction: Auction, entry: Entry) -> Listing {
-  if entry.title.is_blank() or entry.seller.is_blank() { fail Refusal.incomplete_lot }
-  if entry.names.size > entry.quantity { fail Refusal.too_many_names }
+  if entry.title.is_blank() or entry.seller.is_blank() { fail Refusal.catalog(:incomplete_lot) }
+  if entry.names.size > entry.quantity { fail Refusal.catalog(:too_many_names) }
   seller = auction.seller_named(entry.seller)
     else auction.put_seller(Seller { name: entry.seller, commission: auction.terms.commission })
   items = List.filled_by(entry.quantity, item => Text(entry.names.get(item) else ""))

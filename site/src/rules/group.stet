@@ -82,9 +82,9 @@ pub fn Group.shares(self, price: Price) -> List<Usd> {
     every i, good in @goods { result[i] >= good.weight }
   }
 
-  if @reserve is some(least) and price < least { fail Refusal.below_reserve(least) }
+  if @reserve is some(least) and price < least { fail Refusal.hammer(:below_reserve(least)) }
   shares = divide(price, @goods.map(good => good.weight))
-  if shares.has(0) { fail Refusal.item_for_nothing }
+  if shares.has(0) { fail Refusal.hammer(:item_for_nothing) }
   shares
 }
 
@@ -115,13 +115,15 @@ pub fn join(edit lots: Lots, leader: LotNumber, added: LotNumber) {
 
 pub fn check_join(lots: Lots, leader: LotNumber, added: LotNumber) {
   for number in [leader, added] {
-    if lots[number].obstacle() is some(obstacle) { fail Refusal.cannot_group(number, obstacle) }
+    if lots[number].obstacle() is some(obstacle) {
+      fail Refusal.group(:cannot_group(number, obstacle))
+    }
   }
 
-  if lots[leader].stage is :passed { fail Refusal.cannot_group(leader, :passed) }
-  if lots[added].leader is not none { fail Refusal.cannot_group(added, :grouped) }
+  if lots[leader].stage is :passed { fail Refusal.group(:cannot_group(leader, :passed)) }
+  if lots[added].leader is not none { fail Refusal.group(:cannot_group(added, :grouped)) }
   if added == leader and lots[leader].unsold_items().size < 2 {
-    fail Refusal.cannot_group(leader, :one_item)
+    fail Refusal.group(:cannot_group(leader, :one_item))
   }
 }
 
@@ -164,11 +166,11 @@ pub fn sell(edit lots: Lots, leader: LotNumber, paddle: Paddle, sale: Int) -> Wi
     }
   }
 
-  price = lots[leader].standing()?.amount else fail Refusal.no_bid
+  price = lots[leader].standing()?.amount else fail Refusal.bid(:no_bid)
   group = led_by(lots, leader)
   shares = group.shares(price)
   if group.numbers.any(number => lots[number].has_written_bid(paddle)) {
-    fail Refusal.buyer_is_absent(paddle)
+    fail Refusal.hammer(:winner_has_written_bid(paddle))
   }
 
   prove every number, lot in lots { lot.leader != leader or group.numbers.has(number) }
@@ -263,7 +265,7 @@ pub fn resume(edit lots: Lots, passed: PassedGroup) -> Bool {
 
   claim every number, was in old lots { was.stage is :passed or lots[number] == was }
 
-  if not passed.is_still_passed(lots) { fail Refusal.no_group }
+  if not passed.is_still_passed(lots) { fail Refusal.group(:no_group) }
   has_other_goods = passed.remnants.any(it => lots[it.number].unsold_items().size > it.unsold_count)
   is_one_item = passed.remnants.size == 1 and lots[passed.leader].unsold_items().size == 1
   numbers = passed.numbers()
@@ -374,7 +376,7 @@ fn reopen_together(edit lots: Lots, sales: [Int], whole: OneMoney) -> List<Charg
   claim every other, was in old lots { is_reached(old lots, sales, was) or lots[other] == was }
 
   numbers = lots.keys().filter(number => lots[number].has_part_in(sales))
-  if numbers.any(number => lots[number].stage is :choosing(_)) { fail Refusal.choice_pending }
+  if numbers.any(number => lots[number].stage is :choosing(_)) { fail Refusal.lot(:choice_pending) }
   removed = numbers.flat_map(number => lots[number].charges.filter(it => sales.has(it.sale)))
   has_other_goods =
     sales.any(sale => sale != sales[0]) or numbers.any(number => not lots[number].is_sold_out())

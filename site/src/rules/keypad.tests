@@ -45,8 +45,8 @@ fn charged_after(script: Str) -> Text {
 test "a sale is a price and a paddle, and a bare bid key takes the next step" {
   expect charged_after("42.5+ 7=") == "1A to 7 at 42.50"
   expect charged_after("20+++ 7=") == "1A to 7 at 30.00"
-  expect charged_after("20+ =") fails :paddle_needed
-  expect charged_after("0+") fails :not_a_price
+  expect charged_after("20+ =") fails :key(:paddle_needed)
+  expect charged_after("0+") fails :key(:not_a_price)
 }
 
 test "a choice is made by letters, by a count, or by taking all" {
@@ -56,16 +56,16 @@ test "a choice is made by letters, by a count, or by taking all" {
 }
 
 test "a slip in a choice takes nothing" {
-  expect charged_after("2/ 40+ 7==") fails :nothing_chosen
-  expect charged_after("2/ 40+ 7= 8=") fails :too_many(4)
-  expect charged_after("2/ 40+ 7= 2*") fails :stray_number
+  expect charged_after("2/ 40+ 7==") fails :choice(:nothing_chosen)
+  expect charged_after("2/ 40+ 7= 8=") fails :choice(:too_many(4))
+  expect charged_after("2/ 40+ 7= 2*") fails :key(:stray_number)
   expect charged_after("2/ 40+ 7= - 8= 1=") == "2A to 8 at 40.00"
 }
 
 test "an absent winner needs no paddle, and gets as many as they asked for" {
   expect charged_after("2/ *==") == "2A, B to 901 at 10.00"
   expect charged_after("2/ *= cd=") == "2C, D to 901 at 10.00"
-  expect charged_after("2/ *= bcd=") fails :too_many(2)
+  expect charged_after("2/ *= bcd=") fails :choice(:too_many(2))
 }
 
 test "a likely slip needs a second press, and any other key drops it" {
@@ -75,18 +75,18 @@ test "a likely slip needs a second press, and any other key drops it" {
   expect charged_after("20+ 2530+ 7=") == "1A to 7 at 20.00"
   expect charged_after("2530++ 7=") == "1A to 7 at 2530.00"
   expect charged_after("20+ - 7=") == "1A to 7 at 20.00"
-  expect charged_after("20-") fails :stray_number
+  expect charged_after("20-") fails :key(:stray_number)
 }
 
 test "the reopen key takes back one sale, however often it's pressed" {
   expect charged_after("20+ 7= R 8=") == "1A to 8 at 20.00"
   expect charged_after("20+ 7= 3/ 15+ 8= R") == "1A to 7 at 20.00"
-  expect charged_after("20+ 7= 3/ 15+ 8= RR") fails :lot_needed
-  expect charged_after("R") fails :nothing_sold
+  expect charged_after("20+ 7= 3/ 15+ 8= RR") fails :key(:lot_needed)
+  expect charged_after("R") fails :lot(:nothing_sold)
 }
 
 test "the reopen key needs a number once the clerk has gone back to an earlier lot" {
-  expect charged_after("20+ 7= 3/ 15+ 8= 1/ R") fails :lot_needed
+  expect charged_after("20+ 7= 3/ 15+ 8= 1/ R") fails :key(:lot_needed)
   expect charged_after("20+ 7= 3/ 15+ 8= 3/ R") == "1A to 7 at 20.00"
 }
 
@@ -103,8 +103,8 @@ test "the reopen key takes back a pass, though nothing is sold or the last sale 
 }
 
 test "after a pass, the reopen key needs a number if there's a bid or another closed lot" {
-  expect charged_after("20+ 7= 3/ - 40+ R") fails :lot_needed
-  expect charged_after("20+ 7= 3/ - 1/ R") fails :lot_needed
+  expect charged_after("20+ 7= 3/ - 40+ R") fails :key(:lot_needed)
+  expect charged_after("20+ 7= 3/ - 1/ R") fails :key(:lot_needed)
   expect charged_after("20+ 7= 3/ - 3/ R 15+ 8=") == "1A to 7 at 20.00; 3A to 8 at 15.00"
 }
 
@@ -125,7 +125,7 @@ test "the reopen key needs a number once the latest pass isn't there to take bac
     }
   }
 
-  expect Keypad().meaning(:reopen, auction) fails :lot_needed
+  expect Keypad().meaning(:reopen, auction) fails :key(:lot_needed)
 }
 
 // The page wrote this before it kept whether a sale or a pass came last. Lot 1 was sold, and then
@@ -135,7 +135,7 @@ const save_before_latest_was_kept: Str = embed "save_before_latest_was_kept.json
 test "a save that doesn't say what came last opens, and R needs a number until a sale or pass" {
   var auction = read_auction(save_before_latest_was_kept) else panic("it wasn't read")
   expect auction.on_block() == 3 and auction.lots[1].hammer_total() == 20
-  expect Keypad().meaning(:reopen, auction) fails :lot_needed
+  expect Keypad().meaning(:reopen, auction) fails :key(:lot_needed)
   for call in [Call.room_bid(15), :hammer(7)] { auction.record(call) }
   expect Keypad().meaning(:reopen, auction) == :reopen(3, :sale(2))
 }
@@ -184,5 +184,5 @@ test "a bid needs a second press from ten times what's asked, and a first bid on
 }
 
 test "the reopen key leaves a sale while a later winner of its lot is still choosing" {
-  expect charged_after("2/ 40+ 7= a= 35+ 8= / R") fails :choice_pending
+  expect charged_after("2/ 40+ 7= a= 35+ 8= / R") fails :lot(:choice_pending)
 }

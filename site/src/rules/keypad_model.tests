@@ -243,7 +243,7 @@ fn Session.take_step(edit self, step: Step) {
       lines = accounts.sold_lines(@auction).filter(it => it.charge.win.is_absentee)
       if lines.is_empty() { return }
       won = lines[line % lines.size]
-      @auction.withdraw_bid(won.number, won.paddle()) catch :choice_pending {}
+      @auction.withdraw_bid(won.number, won.paddle()) catch :lot(:choice_pending) {}
     }
     :move(line, buyer) => {
       lines = accounts.sold_lines(@auction)

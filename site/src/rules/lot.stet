@@ -184,10 +184,13 @@ pub fn Lot.leave_bid(edit self, written: WrittenBid) {
   }
 
   @check_is_alone()
-  if @is_sold_out() { fail Refusal.sold_out }
-  if @stage is :choosing(_) { fail Refusal.choice_pending }
-  if @has_written_bid(written.paddle) { fail Refusal.bid_already_left(written.paddle) }
-  if @bought_by(written.paddle) > 0 { fail Refusal.already_bought(written.paddle) }
+  if @is_sold_out() { fail Refusal.lot(:sold_out) }
+  if @stage is :choosing(_) { fail Refusal.lot(:choice_pending) }
+  if @has_written_bid(written.paddle) {
+    fail Refusal.written_bid(:bid_already_left(written.paddle))
+  }
+
+  if @bought_by(written.paddle) > 0 { fail Refusal.written_bid(:already_bought(written.paddle)) }
   @written.push(written)
 }
 
@@ -199,7 +202,7 @@ pub fn Lot.withdraw_bid(edit self, paddle: Paddle) {
     @written == (old @written).filter(written => written.paddle != paddle)
   }
 
-  if @stage is :choosing(_) { fail Refusal.choice_pending }
+  if @stage is :choosing(_) { fail Refusal.lot(:choice_pending) }
   @written.retain(written => written.paddle != paddle)
   @bids.retain(bid => bid.absentee != paddle)
 }

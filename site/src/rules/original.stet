@@ -12,16 +12,17 @@ pub type Original = lot(Entry) | buyer(Paddle, Buyer) | seller(SellerId, Seller)
 pub fn Original.check_is_current(self, auction: Auction) {
   is_current = match self {
     :lot(entry) => {
-      now = catalog.entry_for(auction, entry.number) else fail Refusal.no_such_lot(entry.number)
+      now = catalog.entry_for(auction, entry.number)
+        else fail Refusal.lot(:no_such_lot(entry.number))
       now == entry
     }
     :buyer(paddle, buyer) => {
-      now = auction.buyers.get(paddle) else fail Refusal.no_such_paddle(paddle)
+      now = auction.buyers.get(paddle) else fail Refusal.people(:no_such_paddle(paddle))
       now == Buyer { ..buyer, paid: now.paid }
     }
     :seller(id, seller) => auction.sellers.get(id) == seller
     :terms(terms) => auction.terms == terms
   }
 
-  if not is_current { fail Refusal.form_is_stale }
+  if not is_current { fail Refusal.stale(:form_changed) }
 }

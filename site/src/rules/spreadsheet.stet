@@ -32,7 +32,7 @@ pub fn add_lots(edit auction: Auction, text: Str) -> Int {
   separator: csv.Separator = if text.has('\t') { '\t' } else { ',' }
   for index, cells in rows_in(text, separator) {
     add_row(edit auction, cells, separator, is_first: index == 0) catch refusal {
-      fail Refusal.bad_row(index + 1, refusal.message())
+      fail Refusal.spreadsheet(:bad_row(index + 1, refusal.message()))
     }
   }
 
@@ -40,8 +40,8 @@ pub fn add_lots(edit auction: Auction, text: Str) -> Int {
 }
 
 fn add_row(edit auction: Auction, cells: [Text], separator: csv.Separator, is_first: Bool) {
-  if cells.any(cell => holds_other_cells(cell)) { fail Refusal.unpaired_quotes }
-  if separator == ',' and has_split_price(cells) { fail Refusal.split_price }
+  if cells.any(cell => holds_other_cells(cell)) { fail Refusal.spreadsheet(:unpaired_quotes) }
+  if separator == ',' and has_split_price(cells) { fail Refusal.spreadsheet(:split_price) }
   if is_first and is_heading(cells) { return check_order(cells) }
   if cells.any(cell => not cell.is_blank()) { catalog.add(edit auction, entry_in(cells)) }
 }
@@ -72,7 +72,7 @@ fn is_heading(cells: [Text]) -> Bool {
 fn check_order(headings: [Text]) {
   for at, heading in headings {
     if column_headed(heading) is some(column) and Int(column) != at {
-      fail Refusal.misplaced_column(column.heading, Int(column) + 1)
+      fail Refusal.spreadsheet(:misplaced_column(column.heading, Int(column) + 1))
     }
   }
 }
@@ -81,13 +81,13 @@ fn check_order(headings: [Text]) {
 fn rows_in(text: Str, separator: csv.Separator) -> List<List<Text>> {
   leniency = csv.Leniency { quotes: :allow_stray, trim_around_quotes: true }
   csv.rows(csv.repair(text, separator, leniency), separator) catch error {
-    fail Refusal.bad_row(error.line, Refusal.unpaired_quotes.message())
+    fail Refusal.spreadsheet(:bad_row(error.line, Refusal.spreadsheet(:unpaired_quotes).message()))
   }
 }
 
 fn entry_in(cells: [Text]) -> Entry {
   if cells.find_last_where(it => not it.is_blank()) is some(last) and last >= Column.all.size {
-    fail Refusal.too_many_cells
+    fail Refusal.spreadsheet(:too_many_cells)
   }
 
   Entry {
@@ -112,4 +112,4 @@ fn quantity_in(cells: [Text]) -> Quantity {
   Quantity.of(cell(cells, :quantity).to_int() else 0) else fail unreadable(:quantity)
 }
 
-fn unreadable(column: Column) -> Refusal { :unreadable_cell(column.heading) }
+fn unreadable(column: Column) -> Refusal { :spreadsheet(:unreadable_cell(column.heading)) }

@@ -93,7 +93,7 @@ pub fn Auction.record(edit self, call: Call) -> ignorable Outcome {
   }
 
   shown = @on_block()
-  number = call.named_lot() else shown else fail Refusal.nothing_on_block
+  number = call.named_lot() else shown else fail Refusal.lot(:nothing_on_block)
   @check_has_lot(number)
   outcome = @apply(call, number)
   is_done = outcome.is_sale_or_pass() and @lots[number].is_closed()

@@ -13,8 +13,8 @@ fn Auction.join(edit self, leader: LotNumber, added: LotNumber) -> Outcome {
 fn Auction.break_up(edit self, leader: LotNumber) -> Outcome {
   require @lots.has(leader)
 
-  if @lots[leader].leader is none { fail Refusal.no_group }
-  if not @lots[leader].bids.is_empty() { fail Refusal.cannot_group(leader, :bid_standing) }
+  if @lots[leader].leader is none { fail Refusal.group(:no_group) }
+  if not @lots[leader].bids.is_empty() { fail Refusal.group(:cannot_group(leader, :bid_standing)) }
   group.break_up(edit @lots, leader)
   :broken_up(leader)
 }
@@ -58,8 +58,8 @@ fn Auction.pass_group(edit self, leader: LotNumber) -> Outcome {
 }
 
 fn Auction.resume_group(edit self, leader: LotNumber) -> Outcome {
-  :group_pass(passed) = copy @latest else fail Refusal.no_group
-  if passed.leader != leader { fail Refusal.no_group }
+  :group_pass(passed) = copy @latest else fail Refusal.group(:no_group)
+  if passed.leader != leader { fail Refusal.group(:no_group) }
   if group.resume(edit @lots, passed) { :offered(leader) } else { :broken_up(leader) }
 }
 

@@ -50,11 +50,9 @@ pub fn Auction.move_sale(edit self, sale: Int, paddle: Paddle) {
           and every charge in was.charges { charge.sale != sale or charge.win.paddle != paddle }
       })
 
-  if not @lots.any((_, lot) => lot.has_part_in([sale])) { fail Refusal.no_such_sale }
-  if not @buyers.has(paddle) { fail Refusal.no_such_paddle(paddle) }
-  for number, lot in @lots {
-    if lot.move_refusal(number, sale, paddle) is some(refusal) { fail refusal }
-  }
+  if not @lots.any((_, lot) => lot.has_part_in([sale])) { fail Refusal.move(:no_such_sale) }
+  if not @buyers.has(paddle) { fail Refusal.people(:no_such_paddle(paddle)) }
+  for number, lot in @lots { lot.check_move(number, sale, paddle) }
 
   move_charges(edit @lots, sale, paddle)
   proof sales_stay_distinct(old @lots, @lots, sale, paddle)

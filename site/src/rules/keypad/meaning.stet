@@ -20,60 +20,60 @@ pub fn Keypad.meaning(self, action: Action, auction: Auction) -> Call {
 }
 
 fn block_number(auction: Auction) -> LotNumber {
-  auction.on_block() else fail Refusal.nothing_on_block
+  auction.on_block() else fail Refusal.lot(:nothing_on_block)
 }
 
 fn lot_on_block(auction: Auction) -> read Lot { auction.lots[block_number(auction)] }
 
 fn Keypad.price_or(self, usual: Price) -> Price {
   if @digits.is_empty() { return usual }
-  read_price(@digits) else fail Refusal.not_a_price
+  read_price(@digits) else fail Refusal.key(:not_a_price)
 }
 
 fn coming_up(auction: Auction) -> LotNumber {
-  auction.next_lots(auction.on_block() else 0).first() else fail Refusal.lot_needed
+  auction.next_lots(auction.on_block() else 0).first() else fail Refusal.key(:lot_needed)
 }
 
 fn Keypad.lot_number(self, auction: Auction) -> LotNumber {
-  typed = @digits.to_int() else fail Refusal.lot_needed
+  typed = @digits.to_int() else fail Refusal.key(:lot_needed)
   if LotNumber.of(typed) is some(number) and auction.lots.has(number) { return number }
-  fail Refusal.no_such_lot(typed)
+  fail Refusal.lot(:no_such_lot(typed))
 }
 
 // In a choice, the same key takes everything that the winner may have.
 fn Keypad.book_call(self, lot: Lot) -> Call {
   if lot.stage is :choosing(win) {
-    if not @digits.is_empty() { fail Refusal.stray_number }
+    if not @digits.is_empty() { fail Refusal.key(:stray_number) }
     return :choice(lot.unsold_items()[..lot.allowance(win.paddle)])
   }
 
-  due = lot.prompt() else fail Refusal.book_is_silent
+  due = lot.prompt() else fail Refusal.bid(:book_is_silent)
   :book_bid(@price_or(due.amount))
 }
 
 fn Keypad.sold_call(self, lot: Lot) -> Call {
   if lot.stage is :choosing(win) {
     allowed = lot.allowance(win.paddle)
-    if (@digits.to_int() else 0) > allowed { fail Refusal.too_many(allowed) }
+    if (@digits.to_int() else 0) > allowed { fail Refusal.choice(:too_many(allowed)) }
     return :choice(@chosen(lot, win))
   }
 
   if @digits.is_empty() {
-    return :hammer(lot.standing()?.absentee else fail Refusal.paddle_needed)
+    return :hammer(lot.standing()?.absentee else fail Refusal.key(:paddle_needed))
   }
 
-  :hammer(Paddle.of(@digits.to_int() else 0) else fail Refusal.paddle_needed)
+  :hammer(Paddle.of(@digits.to_int() else 0) else fail Refusal.key(:paddle_needed))
 }
 
 // This key is next to the bid key, so a number before it was probably meant as a bid.
 fn Keypad.pass_call(self, auction: Auction) -> Call {
-  if not @digits.is_empty() { fail Refusal.stray_number }
+  if not @digits.is_empty() { fail Refusal.key(:stray_number) }
   number = block_number(auction)
   if auction.lots[number].stage is :open { :pass } else { :resume(number) }
 }
 
 fn Keypad.strike_call(self, auction: Auction) -> Call {
-  if not @digits.is_empty() { fail Refusal.stray_number }
+  if not @digits.is_empty() { fail Refusal.key(:stray_number) }
   lot = lot_on_block(auction)
   if lot.leader is not none and lot.bids.is_empty() { :break_up } else { :strike_bid }
 }
@@ -105,7 +105,7 @@ fn Keypad.reopen_call(self, auction: Auction) -> Call {
   if auction.on_block() is some(block) {
     lot = auction.lots[block]
     if not lot.bids.is_empty() or (not numbers.has(block) and lot.is_closed()) {
-      fail Refusal.lot_needed
+      fail Refusal.key(:lot_needed)
     }
   }
 
@@ -116,18 +116,18 @@ fn Keypad.reopen_call(self, auction: Auction) -> Call {
 // done already, and a double press mustn't take the one before.
 fn taking_back_latest(auction: Auction) -> (List<LotNumber>, Call) {
   if auction.latest is :pass(number) {
-    lot = auction.lots.get(number) else fail Refusal.lot_needed
-    if not lot.is_still_passed() { fail Refusal.lot_needed }
+    lot = auction.lots.get(number) else fail Refusal.key(:lot_needed)
+    if not lot.is_still_passed() { fail Refusal.key(:lot_needed) }
     return ([number], :resume(number))
   }
 
   if auction.latest is :group_pass(passed) {
-    if not passed.is_still_passed(auction.lots) { fail Refusal.lot_needed }
+    if not passed.is_still_passed(auction.lots) { fail Refusal.key(:lot_needed) }
     return (passed.numbers(), :resume_group(passed.leader))
   }
 
-  (number, sale) = auction.sales().last() else fail Refusal.nothing_sold
-  if auction.latest is :unknown or sale.id != auction.last_sale { fail Refusal.lot_needed }
+  (number, sale) = auction.sales().last() else fail Refusal.lot(:nothing_sold)
+  if auction.latest is :unknown or sale.id != auction.last_sale { fail Refusal.key(:lot_needed) }
   call: Call = :reopen(number, :sale(sale.id))
   if sale.leader is none {
     ([number], call)

@@ -31,11 +31,11 @@ pub fn Lot.has_buyer(self) -> Bool {
 }
 
 fn Lot.check_takes_bids(self) {
-  if @is_sold_out() { fail Refusal.sold_out }
+  if @is_sold_out() { fail Refusal.lot(:sold_out) }
   match @stage {
     :open => {}
-    :choosing(_) => fail Refusal.choice_pending
-    :passed => fail Refusal.passed
+    :choosing(_) => fail Refusal.lot(:choice_pending)
+    :passed => fail Refusal.lot(:passed)
   }
 }
 
@@ -45,7 +45,7 @@ pub fn Lot.bid_from_room(edit self, amount: Price) -> ignorable Bid {
   claim identical(self, Lot { ..old self, bids: @bids })
 
   @check_takes_bids()
-  if @standing() is some(bid) and amount <= bid.amount { fail Refusal.too_low(bid.amount) }
+  if @standing() is some(bid) and amount <= bid.amount { fail Refusal.bid(:too_low(bid.amount)) }
   placed = Bid { amount }
   @bids.push(placed)
   placed
@@ -61,13 +61,13 @@ pub fn Lot.bid_from_book(edit self, amount: Price) -> ignorable Bid {
   claim identical(self, Lot { ..old self, bids: @bids })
 
   @check_takes_bids()
-  due = @prompt() else fail Refusal.book_is_silent
+  due = @prompt() else fail Refusal.bid(:book_is_silent)
   if amount > due.written.limit {
-    fail Refusal.above_limit(due.written.paddle, due.written.limit)
+    fail Refusal.bid(:above_limit(due.written.paddle, due.written.limit))
   }
 
   if @standing() is some(bid) and amount <= bid.amount and amount != due.amount {
-    fail Refusal.too_low(bid.amount)
+    fail Refusal.bid(:too_low(bid.amount))
   }
 
   placed = Bid { amount, absentee: due.written.paddle }
@@ -77,7 +77,7 @@ pub fn Lot.bid_from_book(edit self, amount: Price) -> ignorable Bid {
 
 pub fn Lot.strike_last_bid(edit self) {
   @check_takes_bids()
-  _ = @bids.pop() else fail Refusal.no_bid
+  _ = @bids.pop() else fail Refusal.bid(:no_bid)
 }
 
 // A bid from the room wins if it clears the reserve and the limit of every unfilled written bid.
@@ -134,17 +134,17 @@ pub fn Lot.knock_down(edit self, paddle: Paddle) -> ignorable Win {
 
   @check_takes_bids()
   @check_is_alone()
-  if @prompt() is some(due) { fail Refusal.book_is_due(due) }
-  bid = @standing() else fail Refusal.no_bid
+  if @prompt() is some(due) { fail Refusal.hammer(:book_is_due(due)) }
+  bid = @standing() else fail Refusal.bid(:no_bid)
   if @listing.reserve is some(reserve) and bid.amount < reserve {
-    fail Refusal.below_reserve(reserve)
+    fail Refusal.hammer(:below_reserve(reserve))
   }
 
   match bid.absentee {
-    some(holder) => if holder != paddle { fail Refusal.held_by_book(holder) }
+    some(holder) => if holder != paddle { fail Refusal.hammer(:absentee_holds_bid(holder)) }
 
     // Without this, a mistyped paddle could charge an absent buyer more than their limit.
-    none => if @has_written_bid(paddle) { fail Refusal.buyer_is_absent(paddle) }
+    none => if @has_written_bid(paddle) { fail Refusal.hammer(:winner_has_written_bid(paddle)) }
   }
 
   win = Win { paddle, price: bid.amount, is_absentee: bid.absentee is not none }

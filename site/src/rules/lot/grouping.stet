@@ -12,7 +12,7 @@ pub fn Lot.obstacle(self) -> Obstacle? {
 }
 
 fn Lot.check_is_alone(self) {
-  if @leader is not none { fail Refusal.in_group }
+  if @leader is not none { fail Refusal.lot(:in_group) }
 }
 
 pub fn Lot.join_group(edit self, leader: LotNumber) {

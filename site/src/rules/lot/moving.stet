@@ -7,31 +7,31 @@ fn Charge.moved_to(self, paddle: Paddle) -> Charge {
   Charge { ..self, win: Win { paddle, price: @win.price, is_absentee: false } }
 }
 
-// Returns why this lot's part of a sale can't go to this paddle, or none if it can or has no part.
-pub fn Lot.move_refusal(self, number: LotNumber, sale: Int, paddle: Paddle) -> Refusal? {
-  claim (result is none)
+// Fails if this lot has a part of the sale that can't go to this paddle.
+pub fn Lot.check_move(self, number: LotNumber, sale: Int, paddle: Paddle) {
+  claim succeeds
     == (@may_move(sale, paddle)
       and every charge in @charges { charge.sale != sale or charge.win.paddle != paddle })
 
   for charge in @charges {
     if charge.sale != sale { continue }
     owner = charge.win.paddle
-    if owner == paddle { return :already_has_sale(paddle) }
+    if owner == paddle { fail Refusal.move(:already_has_sale(paddle)) }
 
     // A move mustn't get round a limit, or round the order of the written bids.
-    if @has_written_bid(paddle) { return :new_buyer_is_absent(paddle, number) }
+    if @has_written_bid(paddle) {
+      fail Refusal.move(:new_buyer_has_written_bid(paddle, number))
+    }
 
-    if @has_written_bid(owner) { return :won_by_book(owner, number) }
+    if @has_written_bid(owner) { fail Refusal.move(:won_by_written_bid(owner, number)) }
 
     // Once the winner's bid is withdrawn, the sale would have gone to any that matches its price.
     if charge.win.is_absentee
         and @unfilled_bids().first_where(written => written.limit >= charge.win.price)
           is some(rival) {
-      return :wanted_by_book(rival.paddle, number)
+      fail Refusal.move(:wanted_by_written_bid(rival.paddle, number))
     }
   }
-
-  none
 }
 
 // Whether the written bids allow it.

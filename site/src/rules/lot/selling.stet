@@ -35,18 +35,18 @@ pub fn Lot.award(edit self, items: [Size], sale: Int) -> ignorable Win {
 
   claim succeeds == (old @stage is :choosing(won) and (old self).may_take(won.paddle, items))
 
-  :choosing(win) = copy @stage else fail Refusal.nobody_choosing
-  if items.is_empty() { fail Refusal.nothing_chosen }
+  :choosing(win) = copy @stage else fail Refusal.choice(:nobody_choosing)
+  if items.is_empty() { fail Refusal.choice(:nothing_chosen) }
   for i, item in items {
     if item >= @listing.items.size or @is_sold(item) or items[..i].has(item) {
-      fail Refusal.item_gone
+      fail Refusal.choice(:item_gone)
     }
   }
 
   // Different items that are all unsold can't outnumber what's left.
   allowed = @allowance(win.paddle)
   proof pigeonhole(items, item => item, @unsold_items())
-  if items.size > allowed { fail Refusal.too_many(allowed) }
+  if items.size > allowed { fail Refusal.choice(:too_many(allowed)) }
   @charges.append(items.map(item => Charge { item, sale, win }))
   @bids = []
   @stage = :open
@@ -112,9 +112,9 @@ pub fn Lot.reopen(edit self, scope: Scope) -> ignorable List<Charge> {
     never fails
   }
 
-  if @stage is :choosing(_) { fail Refusal.choice_pending }
+  if @stage is :choosing(_) { fail Refusal.lot(:choice_pending) }
   removed = @charges.filter(charge => scope.covers(charge))
-  first = removed.first() else fail Refusal.nothing_sold
+  first = removed.first() else fail Refusal.lot(:nothing_sold)
   @leader = none
   @charges.retain(charge => not scope.covers(charge))
   @bids = @bids_behind(first.win)
@@ -137,9 +137,9 @@ pub fn Lot.relist(edit self, listing: Listing) {
   }
 
   @check_is_alone()
-  if @stage is :choosing(_) { fail Refusal.choice_pending }
+  if @stage is :choosing(_) { fail Refusal.lot(:choice_pending) }
   if @charges.any(it => listing.items.get(it.item) != @listing.items.get(it.item)) {
-    fail Refusal.item_is_billed
+    fail Refusal.catalog(:item_is_billed)
   }
 
   @listing = listing
