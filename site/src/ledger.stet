@@ -6,9 +6,9 @@ import extra/undo { History }
 import ./rules/accounts
 import ./rules/auction { Auction, read_auction }
 import ./rules/group
-import ./rules/original { Original }
 import ./rules/refusal { Refusal }
 import ./rules/sample
+import ./rules/seen { Seen }
 import ./rules/unsold
 
 // `made_by` names the change that led to this version, in words that can follow "Undid".
@@ -80,36 +80,36 @@ fn note_save(name: Str) {
 
 fn this_version() -> Version { Version { auction: @current, made_by: @last_change } }
 
-// A change that's refused saves nothing. While the sample stands in for an auction that can't be
-// read, they're all refused, since each would save the sample over it.
-pub fn change<R: Owned>(name: Str, make_change: pure fn(edit Auction) -> R fails Refusal) -> R
-    fails Refusal {
+// `seen` is whatever the change relies on that the screen showed. Another tab may have changed
+// that. A change that's refused saves nothing. While the sample stands in for an auction that can't
+// be read, they're all refused, since each would save the sample over it.
+pub fn change<R: Owned>(
+  name: Str,
+  make_change: pure fn(edit Auction) -> R fails Refusal,
+  seen: [Seen] = [],
+) -> R fails Refusal {
   if @is_opening { fail Refusal.browser(:still_opening) }
   catch_up()
   if @is_unreadable { fail Refusal.browser(:unreadable_auction) }
   before = this_version()
-  answer = @saved.change(make_change)
+  answer = @saved.change(auction => {
+    for shown in seen { shown.check_is_current(auction) }
+    make_change(edit auction)
+  })
+
   @history.record(before)
   note_save(name)
   answer
 }
 
-// The same for a form. It returns why the change was refused, or none if it was made.
-pub fn attempt(name: Str, make_change: pure fn(edit Auction) fails Refusal) -> Text? {
-  change(name, make_change) catch refusal { return refusal.message() }
-  none
-}
-
-// The same for a form that corrects or removes something, which has to be as the form found it.
-pub fn correct(
+// The same, but it returns the refusal's message, or none if the change was made.
+pub fn change_or_explain(
   name: Str,
-  original: Original,
   make_change: pure fn(edit Auction) fails Refusal,
+  seen: [Seen] = [],
 ) -> Text? {
-  attempt(name, auction => {
-    original.check_is_current(auction)
-    make_change(edit auction)
-  })
+  change(name, make_change, seen: seen) catch refusal { return refusal.message() }
+  none
 }
 
 // Only this may use the slot's `set`, which saves over whatever is there. Its `change` stays

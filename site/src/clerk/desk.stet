@@ -5,6 +5,7 @@ import ../rules/auction { Call, LotNumber }
 import ../rules/keypad { Action, Keypad }
 import ../rules/lot { Win }
 import ../rules/refusal { Refusal }
+import ../rules/seen { Seen }
 import ./wording
 
 pub type Tone = plain | sold | asking | refused
@@ -103,20 +104,16 @@ pub fn press(key: Action) {
 
 pub fn record(call: Call) {
   @pad = Keypad()
-  shown = copy @number
-  goods = copy @group
-  latest = (ledger.current.latest, ledger.current.last_sale)
-  outcome = ledger.change(wording.name(call), auction => {
-    if auction.on_block() != shown { fail Refusal.stale(:moved_on) }
-    if shown is some(block) and auction.group_of(block) != goods { fail Refusal.stale(:moved_on) }
+  var seen: List<Seen> = [:block(@number, @group)]
+  if call.takes_back() {
+    seen.push(:latest(ledger.current.latest, ledger.current.last_sale))
+  }
 
-    // Another tab can sell or pass a lot, and leave the same one on the block.
-    if call.takes_back() and (auction.latest, auction.last_sale) != latest {
-      fail Refusal.stale(:moved_on)
-    }
-
-    auction.record(call)
-  }) catch refusal {
+  outcome = ledger.change(
+    wording.name(call),
+    auction => auction.record(call),
+    seen: seen,
+  ) catch refusal {
     @reply = Reply { text: refusal.message(), tone: :refused }
     return
   }

@@ -72,8 +72,10 @@ view SettleButton(bill: Bill) {
 // The amount is the one that was on the button, even if the clerk has just added to the bill.
 fn take_payment(paddle: Paddle, amount: Usd) {
   name = if amount > 0 { "payment" } else { "refund" }
-  problem =
-    ledger.attempt("paddle {paddle}'s {name}", auction => auction.take_payment(paddle, amount))
+  problem = ledger.change_or_explain(
+    "paddle {paddle}'s {name}",
+    auction => auction.take_payment(paddle, amount),
+  )
   if problem is some(message) { toasts.show(message, kind: :error) }
 }
 

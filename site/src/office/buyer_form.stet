@@ -14,12 +14,15 @@ pub view BuyerForm(existing: Paddle?, on.close) {
     number = @paddle else return
     details = Buyer { ..@buyer, name: @buyer.name.trim(), phone: @buyer.phone.trim() }
     @problem = if existing is none {
-      ledger.attempt("registering paddle {number}", auction => auction.register(number, details))
+      ledger.change_or_explain(
+        "registering paddle {number}",
+        auction => auction.register(number, details),
+      )
     } else {
-      ledger.correct(
+      ledger.change_or_explain(
         "the change to paddle {number}",
-        :buyer(number, @original),
         auction => auction.correct_buyer(number, details),
+        seen: [:buyer(number, @original)],
       )
     }
 
@@ -27,10 +30,10 @@ pub view BuyerForm(existing: Paddle?, on.close) {
   }
 
   fn remove(number: Paddle) {
-    @problem = ledger.correct(
+    @problem = ledger.change_or_explain(
       "removing paddle {number}",
-      :buyer(number, @original),
       auction => auction.remove_buyer(number),
+      seen: [:buyer(number, @original)],
     )
     if @problem is none { router.replace("/buyers") }
   }

@@ -34,7 +34,8 @@ pub view LotForm(existing: Entry?, on.close) {
   }
 
   fn add(new: Entry) {
-    @problem = ledger.attempt("adding lot {new.number}", auction => catalog.add(edit auction, new))
+    @problem =
+      ledger.change_or_explain("adding lot {new.number}", auction => catalog.add(edit auction, new))
     if @problem is not none { return }
     toasts.show("Lot {new.number} added.", duration: 2s)
     (@number, @title, @reserve, @quantity, @names) =
@@ -43,19 +44,19 @@ pub view LotForm(existing: Entry?, on.close) {
   }
 
   fn correct(saved: Entry, new: Entry) {
-    @problem = ledger.correct(
+    @problem = ledger.change_or_explain(
       "the change to lot {new.number}",
-      :lot(saved),
       auction => catalog.correct(edit auction, new),
+      seen: [:lot(saved)],
     )
     if @problem is none { on.close() }
   }
 
   fn remove(saved: Entry) {
-    @problem = ledger.correct(
+    @problem = ledger.change_or_explain(
       "removing lot {saved.number}",
-      :lot(saved),
       auction => auction.remove_lot(saved.number),
+      seen: [:lot(saved)],
     )
     if @problem is none { on.close() }
   }

@@ -3,7 +3,6 @@ import ../ledger
 import ../rules/accounts { Line }
 import ../rules/book { Paddle }
 import ../rules/money { exact }
-import ../rules/refusal { Refusal }
 import ./form_dialog { FormDialog }
 
 // `lines` are all of one sale's, as they were when its button was pressed.
@@ -17,7 +16,12 @@ pub view MoveForm(lines: [Line], on.close) {
       return
     }
 
-    @problem = try_move(lines, buyer)
+    sale = lines[0].charge.sale
+    @problem = ledger.change_or_explain(
+      "moving a sale to paddle {buyer}",
+      auction => auction.move_sale(sale, buyer),
+      seen: [:sale(sale, lines)],
+    )
     if @problem is none {
       toasts.show("Moved to paddle {buyer}, {ledger.current.buyer_name(buyer)}.")
       on.close()
@@ -60,17 +64,4 @@ pub view MoveForm(lines: [Line], on.close) {
 fn name_for(paddle: Paddle?) -> Text {
   typed = paddle else return ""
   if ledger.current.buyers.has(typed) { ledger.current.buyer_name(typed) } else { "Not registered" }
-}
-
-// Returns why the move was refused, or none if it was made.
-fn try_move(lines: [Line], paddle: Paddle) -> Text? {
-  sale = lines[0].charge.sale
-  ledger.attempt("moving a sale to paddle {paddle}", auction => {
-    // Another tab may have moved it, or undone it and given its number to another sale.
-    if accounts.sold_lines(auction).filter(line => line.charge.sale == sale) != lines {
-      fail Refusal.stale(:sale_changed)
-    }
-
-    auction.move_sale(sale, paddle)
-  })
 }

@@ -16,21 +16,23 @@ pub view SellerForm(existing: SellerId?, on.close) {
     seller = Seller { name: @name.trim(), commission: @commission else return }
     change_name = "saving the seller {seller.name}"
     @problem = if copy existing is some(id) {
-      ledger.correct(change_name, :seller(id, @original), auction => {
-        _ = auction.put_seller(seller, id)
-      })
+      ledger.change_or_explain(
+        change_name,
+        auction => { _ = auction.put_seller(seller, id) },
+        seen: [:seller(id, @original)],
+      )
     } else {
-      ledger.attempt(change_name, auction => { _ = auction.put_seller(seller) })
+      ledger.change_or_explain(change_name, auction => { _ = auction.put_seller(seller) })
     }
 
     if @problem is none { on.close() }
   }
 
   fn remove(id: SellerId) {
-    @problem = ledger.correct(
+    @problem = ledger.change_or_explain(
       "removing a seller",
-      :seller(id, @original),
       auction => auction.remove_seller(id),
+      seen: [:seller(id, @original)],
     )
     if @problem is none { router.replace("/sellers") }
   }

@@ -4,7 +4,7 @@ import ../ledger
 import ../rules/accounts { Repricing, repricing }
 import ../rules/auction { Auction, Terms }
 import ../rules/money { Rate, exact }
-import ../rules/refusal { Refusal }
+import ../rules/seen { Seen }
 import ./backups
 import ./form_dialog { FormDialog }
 
@@ -32,13 +32,13 @@ pub view TermsForm(is_new: Bool, on.close) {
       shown = repricing(ledger.current, terms)
 
       // There's nothing to ask if the save is going to be refused.
-      needs_asking = shown.count > 0 and ledger.current.terms == @original
+      needs_asking = shown.count > 0 and Seen.terms(@original).is_current(ledger.current)
       if needs_asking and not await confirm_repricing(shown) { return }
-      @problem = ledger.correct("the change of terms", :terms(@original), auction => {
-        // Another tab may have taken a payment while the question was open.
-        if repricing(auction, terms) != shown { fail Refusal.stale(:paid_bills_changed) }
-        auction.set_terms(terms)
-      })
+      @problem = ledger.change_or_explain(
+        "the change of terms",
+        auction => auction.set_terms(terms),
+        seen: [:terms(@original), :repricing(terms, shown)],
+      )
     }
 
     if @problem is none { on.close() }

@@ -28,7 +28,7 @@ pub view WrittenBidForm(on.close) {
     written = written_bid() else return
     lot = @number else return
     newcomer = Buyer { name: @name.trim() }
-    @problem = ledger.attempt("paddle {written.paddle}'s written bid", auction => {
+    @problem = ledger.change_or_explain("paddle {written.paddle}'s written bid", auction => {
       if not auction.buyers.has(written.paddle) { auction.register(written.paddle, newcomer) }
       auction.leave_bid(lot, written)
     })

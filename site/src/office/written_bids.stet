@@ -115,7 +115,9 @@ view WrittenBids() at "/absent" in Layout {
 }
 
 fn withdraw(number: LotNumber, paddle: Paddle) {
-  problem =
-    ledger.attempt("withdrawing a written bid", auction => auction.withdraw_bid(number, paddle))
+  problem = ledger.change_or_explain(
+    "withdrawing a written bid",
+    auction => auction.withdraw_bid(number, paddle),
+  )
   toasts.show(problem else "Paddle {paddle}'s bid on lot {number} is withdrawn.")
 }
