@@ -3,6 +3,7 @@ import uploads
 import widgets/dialog
 import widgets/menus { Menu, MenuItem, MenuLink }
 import ./backups
+import ./new_auction_form { NewAuctionForm }
 import ./terms_form { TermsForm }
 
 type Opened = terms | new_auction | backups
@@ -19,8 +20,8 @@ pub view AuctionMenu() {
     <MenuItem on.click={backups.open_sample()}>"Open the sample…"</MenuItem>
   </Menu>
   match @opened {
-    some(:terms) => <TermsForm is_new={false} on.close={@opened = none}/>
-    some(:new_auction) => <TermsForm is_new on.close={@opened = none}/>
+    some(:terms) => <TermsForm on.close={@opened = none}/>
+    some(:new_auction) => <NewAuctionForm on.close={@opened = none}/>
     some(:backups) => <BackupsDialog on.close={@opened = none}/>
     none => {}
   }
