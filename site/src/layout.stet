@@ -6,6 +6,7 @@ import widgets/shortcuts { Command }
 import widgets/toasts
 import widgets/tooltips
 import ./clerk/desk
+import ./clerk/keyboard
 import ./ledger
 import ./office/auction_menu { AuctionMenu }
 
@@ -22,12 +23,12 @@ pub view Layout(children: view()) {
   <div
     class="shell"
     aria-busy={ledger.is_opening}
-    on.pointerdown={desk.hear_click()}
+    on.pointerdown={keyboard.hear_click()}
     on.keydown={
       if @listener.press(event, commands) is some(shortcut) {
         run(shortcut)
       } else if desk.is_showing {
-        desk.hear(event)
+        keyboard.hear(event)
       }
     }
   >

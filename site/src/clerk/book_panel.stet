@@ -3,14 +3,16 @@ import ../ledger
 import ../rules/book { Prompt, WrittenBid }
 import ../rules/lot { Lot }
 import ../rules/money { spoken }
-import ./desk
+import ./recorder
 
 pub view BookPanel(lot: Lot) {
   live prompt = lot.prompt()
 
   <div class="book" class.due={@prompt is not none}>
     if @prompt is some(due) {
-      <button aria-label="Make this bid" on.click={desk.record(:book_bid(due.amount))}>"∗"</button>
+      <button aria-label="Make this bid" on.click={recorder.record(:book_bid(due.amount))}>
+        "∗"
+      </button>
     }
     <p class="prompt" role="status">
       if @prompt is some(due) {

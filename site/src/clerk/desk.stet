@@ -1,11 +1,10 @@
 // What the clerk has half typed, and what the keypad last told her.
 import router
 import ../ledger
-import ../rules/auction { Call, LotNumber }
+import ../rules/auction { Call, LotNumber, Outcome }
 import ../rules/keypad { Action, Keypad }
 import ../rules/lot { Win }
 import ../rules/refusal { Refusal }
-import ../rules/seen { Seen }
 import ./wording
 
 pub type Tone = plain | sold | asking | refused
@@ -18,9 +17,6 @@ pub const first_hint =
 
 pub var pad = Keypad()
 pub var reply = Reply { text: first_hint }
-
-// A click leaves the focus on a button or a link that the clerk doesn't mean to press again.
-var is_focus_from_click = false
 
 pub live is_showing = router.segments().is_empty()
 pub live number = ledger.current.on_block()
@@ -89,35 +85,24 @@ fn drop_question() {
   if @reply.tone is :asking { @reply = Reply { text: first_hint } }
 }
 
-pub fn press(key: Action) {
+// Uses up what's typed. It returns none if the key is refused, or has to be pressed again.
+pub fn take_call(key: Action) -> Call? {
   call = @pad.press(key, ledger.current) catch refusal {
-    @reply = Reply { text: refusal.message(), tone: :refused }
-    return
+    refuse(refusal.message())
+    return none
   }
 
   if @pad.question is some(asked) {
     @reply = Reply { text: wording.question(asked.doubt), tone: :asking }
   }
 
-  if call is some(made) { record(made) }
+  call
 }
 
-pub fn record(call: Call) {
-  @pad = Keypad()
-  var seen: List<Seen> = [:block(@number, @group)]
-  if call.takes_back() {
-    seen.push(:latest(ledger.current.latest, ledger.current.last_sale))
-  }
+pub fn refuse(why: Str) { @reply = Reply { text: why, tone: :refused } }
 
-  outcome = ledger.change(
-    wording.name(call),
-    auction => auction.record(call),
-    seen: seen,
-  ) catch refusal {
-    @reply = Reply { text: refusal.message(), tone: :refused }
-    return
-  }
-
+// A sale or a pass stays true whichever lot comes up, so it's about none.
+pub fn read_back(outcome: Outcome) {
   tone: Tone = if outcome.is_sale() { :sold } else { :plain }
   about: List<LotNumber>? = if outcome.is_sale_or_pass() { none } else { @lots_on_block }
   @reply = Reply { text: wording.read_back(outcome, ledger.current), tone, about }
@@ -126,75 +111,4 @@ pub fn record(call: Call) {
 // Takes the focus from whichever button has it, so that Enter means Sold again.
 pub fn take_focus() {
   if @is_showing { Window.focus("desk") }
-}
-
-pub fn hear_click() { @is_focus_from_click = true }
-
-table action_for(key: Str) -> Action? {
-  "+" or "=" => :bid
-  "*" or " " => :book
-  "Enter"    => :sold
-  "-"        => :pass
-  "/"        => :go_to
-  "r" or "R" => :reopen
-  "w" or "W" => :join
-  "Delete"   => :strike
-  else       => none
-}
-
-pub fn hear(event: KeyEvent) {
-  if event.key == "Tab" { @is_focus_from_click = false }
-  if event.ctrl or event.meta or event.alt or has_focus("[role=menu]") { return }
-
-  // A space between a winner's letters mustn't stand for *, which would sell everything.
-  if event.key == " " and @pad.has_picks() and (@is_focus_from_click or not has_focus(".item")) {
-    return event.prevent_default()
-  }
-
-  // A key that's held down mustn't run the bidding up, or pass lot after lot.
-  if event.repeat { return }
-  if presses_control(event.key) { return }
-
-  // Some number pads have a comma for their point. Any other comma marks thousands.
-  is_point = event.code == "NumpadDecimal" and event.key == ","
-  if obey(if is_point { "." } else { event.key }) {
-    event.prevent_default()
-    @is_focus_from_click = false
-    take_focus()
-  }
-}
-
-// An item is picked with Space, so that Enter can still sell it.
-fn presses_control(key: Str) -> Bool {
-  if @is_focus_from_click or (key == "Enter" and has_focus(".item")) { return false }
-  key is "Enter" | " " and has_focus(":is(a, button)")
-}
-
-fn has_focus(selector: Str) -> Bool { not Window.find("{selector}:focus-within", "").is_empty() }
-
-// Returns false if the key isn't one of the keypad's.
-fn obey(key: Str) -> Bool {
-  sign = if key.size == 1 { key.lower_ascii()[0] } else { 0 }
-  match key {
-    "Backspace" => erase()
-    "Escape" => clear()
-
-    // A comma between two letters mustn't start a count, which would drop the picks.
-    "," if @choosing is none or not @pad.digits.is_empty() => add_digit(key)
-    _ if sign is '0'..='9' | '.' => add_digit(key)
-    _ if sign is 'a'..='z' and is_in_choice(sign - 'a') => toggle_by_letter(sign - 'a')
-    else => press(action_for(key) else return false)
-  }
-
-  true
-}
-
-// R or W is only an item's letter in a lot that's large enough to have that item.
-fn is_in_choice(item: Size) -> Bool {
-  @choosing is not none and @lot is some(lot) and item < lot.listing.items.size
-}
-
-fn toggle_by_letter(item: Size) {
-  if @lot is some(lot) and lot.has_single_letters() { return toggle(item) }
-  @reply = Reply { text: "This lot is too large to pick from by letter.", tone: :refused }
 }

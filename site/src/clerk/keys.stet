@@ -7,6 +7,7 @@ import ../rules/group
 import ../rules/keypad { Action }
 import ../rules/lot { Stage }
 import ./desk
+import ./recorder
 import ./wording
 
 pub view Keys(on.help) {
@@ -30,7 +31,7 @@ pub view Keys(on.help) {
       (sign, usual) = label(:strike, :open)
       breaks_up = desk.lot is some(lot) and lot.leader is not none and lot.bids.is_empty()
       name: Str = if breaks_up { "Break up group" } else { usual }
-      <button class="ghost small" aria-label={name} on.click={desk.press(:strike)}>
+      <button class="ghost small" aria-label={name} on.click={recorder.press(:strike)}>
         <kbd>{sign}</kbd>{name}
       </button>
       <button class="ghost small" on.click={on.help()}>
@@ -91,7 +92,7 @@ view ActionKey(does: Action) {
     class.idle={@words is none}
     data-does={does}
     aria-label={name}
-    on.click={desk.press(does)}
+    on.click={recorder.press(does)}
   >
     <kbd>{sign}</kbd>
     <b>{name}</b>

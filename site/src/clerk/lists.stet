@@ -5,6 +5,7 @@ import ../rules/auction { LotNumber }
 import ../rules/lot { Lot, Sale }
 import ../rules/money { spoken }
 import ./desk
+import ./recorder
 import ./wording
 
 const rows_shown = 4
@@ -77,7 +78,7 @@ view SaleRow(number: LotNumber, lot: Lot, sale: Sale) {
       class="ghost icon small"
       aria-label="Reopen lot {number}{@items}"
       data-tip="Reopen this sale"
-      on.click={desk.record(:reopen(number, :sale(sale.id)))}
+      on.click={recorder.record(:reopen(number, :sale(sale.id)))}
     >
       <Icon name={icons.rotate_ccw}/>
     </button>
@@ -103,7 +104,7 @@ view ComingRow(number: LotNumber, lot: Lot) {
       class="ghost icon small"
       aria-label="Go to lot {number}"
       data-tip="Sell this now"
-      on.click={desk.record(:go_to(number))}
+      on.click={recorder.record(:go_to(number))}
     >
       <Icon name={icons.gavel}/>
     </button>

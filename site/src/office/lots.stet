@@ -3,7 +3,7 @@ import fields
 import icons { Icon }
 import router
 import extra/data_table { DataTable, column }
-import ../clerk/desk
+import ../clerk/recorder
 import ../layout { Layout }
 import ../ledger
 import ../rules/auction { LotNumber }
@@ -112,7 +112,7 @@ view Actions(number: LotNumber, on.edit) {
       aria-label="Go to lot {number}"
       data-tip="Put on the block"
       on.click={
-        desk.record(:go_to(number))
+        recorder.record(:go_to(number))
         router.push("/")
       }
     >
