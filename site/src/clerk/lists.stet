@@ -43,7 +43,7 @@ pub view Lists() {
 fn sales_to_show() -> List<(LotNumber, Sale)> {
   var on_block = Set<Int>()
   for number, lot in ledger.current.lots {
-    if ledger.current.place_of(number) != desk.number { continue }
+    if lot.place(number) != desk.number { continue }
     for charge in lot.charges { on_block.add(charge.sale) }
   }
 

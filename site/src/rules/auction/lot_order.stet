@@ -12,10 +12,7 @@ pub fn Auction.on_block(self) -> LotNumber? {
   @next_lots(0).first()
 }
 
-// The number that a lot is sold under: its own, or its leader's.
-pub fn Auction.place_of(self, number: LotNumber) -> LotNumber {
-  @lots.get(number)?.leader else number
-}
+fn Auction.place_of(self, number: LotNumber) -> LotNumber { @lots[number].place(number) }
 
 // The lots that are still to sell after `number`. The interrupted ones come first, from the latest
 // back. The rest go on in order from there, and round to any that were skipped.
@@ -37,7 +34,8 @@ pub fn Auction.next_lots(self, number: Int) -> List<LotNumber> {
 }
 
 fn Auction.is_to_come(self, number: LotNumber, block: Int) -> Bool {
-  number != block and not @lots[number].is_closed() and @place_of(number) == number
+  lot = @lots[number]
+  number != block and not lot.is_closed() and lot.place(number) == number
 }
 
 // Puts the call's lot on the block, or the next one if that's done with.

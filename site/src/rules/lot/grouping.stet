@@ -2,6 +2,9 @@ part of lot
 
 // One lot's side of being in a group. What holds across a group's lots is in group.stet.
 
+// The number that this lot is sold under: its own, or its leader's.
+pub fn Lot.place(self, own_number: LotNumber) -> LotNumber { @leader else own_number }
+
 // A lot that was passed can go in a group, and so can one whose written bids are all filled.
 pub fn Lot.obstacle(self) -> Obstacle? {
   if @is_sold_out() { return :nothing_left }
