@@ -285,6 +285,43 @@ auction.
 Each screen has its own address, so a host has to serve the site at its top, and answer other
 paths with index.html.
 
+## Known limits
+
+These are known, and haven't been mended.
+
+**At the keypad**
+
+- Space takes the whole choice after a letter that picked nothing, as when that item is sold or the
+  lot has more than 26.
+- If a part-sold lot was passed alone, its number and `R` reopens its sales, and doesn't just take
+  back the pass. With only one sale, it doesn't ask first.
+- On a tie, the prompt says "They left this bid before the room made it", even if they didn't.
+- The clerk can leave a winner who's still choosing without being asked, and that buyer's bill can
+  then be paid with no sign of the goods.
+
+**In the office**
+
+- A payment on the wrong bill can't be taken back once another tab has saved a change.
+- A choice with named items can't be corrected down to the one that's sold, until that sale is
+  reopened. If nothing is sold, cutting it to one item drops that item's name.
+- A pasted catalog can be misread without a word. `Ned,1,500` is an opening of $1 and a reserve of
+  $500, and a fourth column headed "Count" is taken for the opening.
+- A seller's name that only looks the same, as with a double space, a no-break space or a curly
+  apostrophe, makes a new seller at the usual commission. Curly ditto marks make one too.
+- A long link in a description pushes the prices and the total off a printed bill or statement, and
+  a description of about 200 characters can push the price off the board.
+
+**In saving**
+
+- Two tabs that save at once can lose a sale or a payment, with no warning. That was seen at 10 ms
+  apart, and at 200 ms with 9,999 lots.
+- While one tab can't save, no other says so. Their bills and the board just fall behind.
+- Clearing the browser's data swaps the auction for the sample at once, with no Undo.
+- An unreadable auction is easy to throw away. The question before it's replaced names the sample,
+  Undo only brings back the sample, and the board shows the sample with no warning.
+- A backup that's been edited by hand opens if it still keeps the rules, even with a lower price or
+  two written bids swapped.
+
 ## The code
 
 | In site/src | |
