@@ -1,5 +1,5 @@
 import test_tabs { css, open_tab }
-import ./helpers { auction_of, key_in, open_auction, text_of }
+import ./helpers { auction_of, key_in, open_auction, open_bill, reply, text_of }
 import ./rules/auction { Auction, Buyer, Terms }
 import ./rules/money { Usd }
 
@@ -12,6 +12,26 @@ test "a first visit shows the sample in the middle of a lot, with a written bid 
   expect tab.texts(css(".ladder li")) == ["for 901 $100", "room $110", "for 901 $120", "room $130"]
   expect tab.texts(css(".prompt strong")) == ["Bid $140 for paddle 901"]
   expect tab.texts(css(".written")) == ["901 Edith Crane to $180 in"]
+}
+
+test "README.md's first sale runs as it's shown" {
+  tab = open_tab("/")
+  for (keys, words) in [
+    ("*", "$140 bid for absent paddle 901."),
+    ("175+", "$175 bid in the room."),
+    ("*", "$180 bid for absent paddle 901."),
+    ("+", "$190 bid in the room."),
+    ("27;", "Lot 4 sold to 27 (Rosa Alvarez) for $190."),
+    ("60+", "$60 bid in the room."),
+    ("27;", "27 (Rosa Alvarez) has the choice at $60 each."),
+    ("AD;", "2 from lot 5 sold to 27 (Rosa Alvarez) at $60 each, $120 in all."),
+  ] {
+    key_in(tab, keys)
+    expect reply(tab) == words
+  }
+
+  open_bill(tab, "Rosa Alvarez")
+  expect text_of(tab, "tfoot td") == "$310.00 | $31.00 | $21.31 | $362.31"
 }
 
 test "an unknown address leads back to the keypad" {
