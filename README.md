@@ -100,9 +100,6 @@ Nothing else is proved, and no proof rules out a step stopping with an error. Th
 - everything that's drawn or printed, including each bill's figures, that each bill and statement
   starts a sheet, and that a long list of unsold goods prints whole.
 
-Undo, a backup, a new auction and another tab's save each replace the whole auction, so any of those
-can take away a sale or a payment.
-
 ## The rest of the rules
 
 ### Bidding
@@ -230,6 +227,9 @@ The auction is saved in one browser after every change, so two computers can't s
 tabs may make changes, and they follow each other. Undo goes back through up to 200 changes made
 since the page was loaded or another tab saved, and neither it nor Redo erases another tab's work.
 
+Undo, a backup, a new auction and another tab's save each replace the whole auction, so any of those
+can take away a sale or a payment.
+
 If anything that a form edits has changed since it was opened, Save and Remove are refused, and it
 has to be opened again. For a lot, that includes its seller's name. Bids, sales and payments
 meanwhile are no such change, and are kept.
@@ -254,6 +254,21 @@ changed until another is opened or started, and until then a backup holds the un
 
 These are known, and haven't been mended.
 
+**In saving**
+
+- Two tabs that save at once can lose a sale or a payment, with no warning. That was seen at 10 ms
+  apart, and at 200 ms with 9,999 lots.
+- While one tab can't save, no other says so. Their bills and the board just fall behind.
+- Clearing the browser's data swaps the auction for the sample at once, with no Undo.
+- An unreadable auction is easy to throw away. The question before it's replaced names the sample,
+  Undo only brings back the sample, and the board shows the sample with no warning.
+- A backup that's been edited by hand opens if it still keeps the rules, even with a lower price or
+  two written bids swapped.
+- A crash can take a change that hasn't reached the disk, which usually takes under a tenth of a
+  second. And if storage is slower than the opening wait, or answers with an error, the sale goes on
+  from what's shown, and the next change replaces what hadn't come back. So after a crash, check
+  Just sold, and reload before keying anything if a sale is missing.
+
 **At the keypad**
 
 - Space takes the whole choice after a letter that picked nothing, as when that item is sold or the
@@ -275,21 +290,6 @@ These are known, and haven't been mended.
   apostrophe, makes a new seller at the usual commission. Curly ditto marks make one too.
 - A long link in a description pushes the prices and the total off a printed bill or statement, and
   a description of about 200 characters can push the price off the board.
-
-**In saving**
-
-- Two tabs that save at once can lose a sale or a payment, with no warning. That was seen at 10 ms
-  apart, and at 200 ms with 9,999 lots.
-- While one tab can't save, no other says so. Their bills and the board just fall behind.
-- Clearing the browser's data swaps the auction for the sample at once, with no Undo.
-- An unreadable auction is easy to throw away. The question before it's replaced names the sample,
-  Undo only brings back the sample, and the board shows the sample with no warning.
-- A backup that's been edited by hand opens if it still keeps the rules, even with a lower price or
-  two written bids swapped.
-- A crash can take a change that hasn't reached the disk, which usually takes under a tenth of a
-  second. And if storage is slower than the opening wait, or answers with an error, the sale goes on
-  from what's shown, and the next change replaces what hadn't come back. So after a crash, check
-  Just sold, and reload before keying anything if a sale is missing.
 
 ## The code
 
